@@ -1,0 +1,164 @@
+// Addresses in the library, and how a reference spells one. Nothing here looks at the disk.
+import html
+import system
+
+// `path` is relative to the library's folder, and begins with `..` if it's outside. `anchor` is
+// empty for the top of a topic.
+pub data Address { path: Text, anchor: Text = "" }
+
+pub fn Address.top(self) -> Address { Address { path: @path } }
+
+pub fn Address.label(self) -> Text {
+  if @anchor.is_empty() { @path } else { "{@path}#{@anchor}" }
+}
+
+// Reads an address as the plan and published.txt give it: a plain path, and perhaps an anchor.
+// Returns none unless the path stays inside the library.
+pub fn parse(text: Str) -> Address? {
+  (path, anchor) = text.cut_last('#')
+  names = path.trim_prefix("./").split('/').list()
+  if names.any(name => name is "" | "." | "..") or path.has(0) { return none }
+  Address { path: names.join("/"), anchor: anchor else "" }
+}
+
+// Whether a file with this path is read as a topic. Hidden files and folders are left alone.
+pub fn is_topic(path: Str) -> Bool {
+  name = path.lower_ascii()
+  (name.ends_with(".md") or name.ends_with(".markdown"))
+    and not path.split('/').any(part => part.starts_with("."))
+}
+
+pub fn folder_of(path: Str) -> Str {
+  (folder, name) = path.cut_last('/')
+  if name is none { "" } else { folder }
+}
+
+// Returns "." for a topic that's in no manual.
+pub fn manual_of(path: Str) -> Str {
+  (manual, rest) = path.cut('/')
+  if rest is none { "." } else { manual }
+}
+
+// The names in the library's absolute path. They tell when a reference leaves the library by `..`
+// and comes back in.
+pub data Root { names: List<Text> = [] }
+
+// Returns the address that a reference in the topic `from` names. Returns none if it names no
+// file, as a URL or a bare `#` doesn't.
+pub fn Root.target(self, from: Str, spelling: [u8]) -> Address? {
+  (path, suffix) = split_spelling(spelling)
+  if is_url(path) { return none }
+  (_, fragment) = unescape(suffix).cut('#')
+  anchor = (fragment else "").bytes.percent_decode_lenient().utf8_lossy()
+  if path.is_empty() {
+    return if anchor.is_empty() { none } else { Address { path: from, anchor } }
+  }
+
+  decoded = system.decode_file_name(unescape(path).bytes.percent_decode_lenient())
+  start = if decoded.starts_with("/") { "" } else { folder_of(from) }
+  Address { path: @normalize("{start}/{decoded}"), anchor }
+}
+
+// Returns a spelling that names the file `path` from the topic `from`. It has the query and the
+// fragment of `spelling`, and is `spelling` itself if that will do.
+pub fn Root.respell(self, spelling: [u8], from: Str, path: Str) -> List<u8> {
+  if @target(from, spelling) is some(target) and target.path == path { return copy spelling }
+  (old_path, suffix) = split_spelling(spelling)
+  if from == path and suffix.size > 1 and suffix[0] == '#' { return copy suffix }
+
+  var new_path = if old_path.starts_with("/") { "/{path}" } else { relative(from, path) }
+  if old_path.starts_with("./") and not new_path.starts_with(".") { new_path = "./{new_path}" }
+  if old_path.ends_with("/") and not new_path.ends_with("/") { new_path += "/" }
+  concat([encode(new_path), suffix])
+}
+
+// Spells a new reference from one topic to an address in another.
+pub fn spell(from: Str, to: Address) -> Text {
+  path = encode(relative(from, to.path))
+  if to.anchor.is_empty() { path } else { "{path}#{encode(to.anchor)}" }
+}
+
+fn Root.normalize(self, path: Str) -> Text {
+  var ups = 0, names = List<Str>()
+  for name in path.split('/') {
+    if name is "" | "." { continue }
+    if name == ".." {
+      if names.pop() is none { ups += 1 }
+    } else if names.is_empty() and @names.get(@names.size - ups) is some(above) and above == name {
+      ups -= 1
+    } else {
+      names.push(name)
+    }
+  }
+
+  (List.filled(ups, ".."[..]) + names).join("/")
+}
+
+fn relative(from: Str, path: Str) -> Text {
+  here = folder_of(from).split('/').filter(name => not name.is_empty())
+  there = path.split('/').filter(name => not name.is_empty())
+  var shared = 0
+  while shared < min(here.size, there.size) and here[shared] == there[shared] { shared += 1 }
+  names = List.filled(here.size - shared, ".."[..]) + there[shared..]
+  if names.is_empty() { "." } else { names.join("/") }
+}
+
+// Splits a spelling before its query or fragment. The # of an entity such as &#32; begins neither.
+fn split_spelling(spelling: [u8]) -> ([u8], [u8]) {
+  for at, byte in spelling {
+    before = spelling[..at]
+    if byte == '?' or (byte == '#' and not before.ends_with("&")) {
+      end = if before.ends_with(`\`) { at - 1 } else { at }
+      return (spelling[..end], spelling[end..])
+    }
+  }
+
+  (spelling, spelling[spelling.size..])
+}
+
+const scheme_bytes = ascii_set_where(c => c is 'a'..='z' | 'A'..='Z' | '0'..='9' | '+' | '-' | '.')
+
+// A path that begins with a template's placeholder counts too, since it could name anything.
+fn is_url(path: [u8]) -> Bool {
+  scheme_size = path.skip(0, scheme_bytes)
+  path.starts_with("//")
+    or path.starts_with("\{")
+    or (scheme_size > 0 and path.get(scheme_size) == ':')
+}
+
+pub const punctuation = ascii_set_where(c => c is '!'..='/' | ':'..='@' | '['..='`' | '{'..='~')
+
+// Undoes Markdown's backslashes and HTML's entities.
+fn unescape(spelling: [u8]) -> Text {
+  var plain = List<u8>(), at = 0
+  while at < spelling.size {
+    if spelling[at] == '\\' and spelling.get(at + 1) is some(next) and punctuation.has(next) {
+      at += 1
+    }
+
+    plain.push(spelling[at])
+    at += 1
+  }
+
+  html.unescape_attribute(plain.utf8_lossy())
+}
+
+const plain_bytes = ascii_set_where(
+  c => c is 'a'..='z' | 'A'..='Z' | '0'..='9' | '-' | '.' | '_' | '~' | '/' | '+' | ',' | '@'
+)
+
+// Escapes whatever could end a reference or change its meaning, in Markdown, a table or HTML.
+// Letters of other scripts stay readable.
+fn encode(path: Str) -> Text {
+  var encoded = ""
+  for char in path.chars {
+    raw = system.raw_name_bytes("{char}")
+    if raw.size > 1 and not char.is_unsafe_to_print() {
+      encoded.push_char(char)
+    } else {
+      encoded += raw.percent_encode(plain_bytes)
+    }
+  }
+
+  encoded
+}

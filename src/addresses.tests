@@ -1,0 +1,71 @@
+fn root() -> Root { Root { names: ["srv", "docs"] } }
+
+fn read(spelling: Str) -> Text {
+  root().target("radio/setup.md", spelling).map(target => target.label()) else "nothing"
+}
+
+test "a reference is read from its topic's folder" {
+  expect read("alarms.md#power") == "radio/alarms.md#power"
+  expect read("./../core//a.md?plain=1#x") == "core/a.md#x"
+  expect read("#x") == "radio/setup.md#x"
+  expect read("/core/a.md") == "core/a.md"
+  expect read("../../other/a.md") == "../other/a.md"
+  expect read("../../../srv/docs/core/a.md") == "core/a.md"
+}
+
+test "escapes are undone" {
+  expect read(`my%20file\(1\).md#caf%C3%A9`) == "radio/my file(1).md#café"
+  expect read("q&amp;a&#32;1.md") == "radio/q&a 1.md"
+  expect read("100%.md") == "radio/100%.md"
+}
+
+test "a URL names no file" {
+  spelling =
+    each("https://a.example/b.md", "mailto:a@b", "//a.example/b.md", "", "#", "\{\{base}}/a.md")
+  expect read(spelling) == "nothing"
+}
+
+fn respelled(spelling: Str, path: Str) -> Text {
+  root().respell(spelling, "radio/setup.md", path).utf8_lossy()
+}
+
+test "a new spelling keeps the writer's style" {
+  expect respelled("../radio/./a.md#x", "radio/a.md") == "../radio/./a.md#x"
+  expect respelled("a.md?plain=1#caf%C3%A9", "core/b.md") == "../core/b.md?plain=1#caf%C3%A9"
+  expect respelled("./a.md", "radio/old/a.md") == "./old/a.md"
+  expect respelled("/radio/a.md", "core/a.md") == "/core/a.md"
+  expect respelled("a.md#x", "radio/setup.md") == "#x"
+  expect respelled("a.md", "radio/setup.md") == "setup.md"
+  expect respelled("../images/", "radio") == "./"
+  expect respelled("a.md", "radio/süd (2).md") == "süd%20%282%29.md"
+}
+
+table Name | text: Str {
+  plain    | "a"
+  other    | "docs"
+  spaced   | "a b"
+  scheme   | "c:d"
+  marks    | `#?%41&amp;\()<>"'|`
+  accented | "é"
+}
+
+fn path_of(folders: [Name], file: Name) -> Text {
+  folders.map(name => "{name.text}/").join("") + file.text + ".md"
+}
+
+test "a new spelling names the file that it's meant to" (from: [Name], to: [Name], file: Name) {
+  topic = path_of(from, :plain)
+  target = Address { path: path_of(to, file), anchor: "x" }
+  expect root().target(topic, root().respell("old.md#x", topic, target.path)) == target
+  expect root().target(topic, spell(topic, target)) == target
+}
+
+test "an address in a plan stays inside the library" {
+  expect parse("./a/b c.md#x") == Address { path: "a/b c.md", anchor: "x" }
+  expect parse(each("", "/a.md", "../a.md", "a//b.md", "a/../b.md", "#x")) is none
+}
+
+test "topics and manuals" {
+  expect is_topic("a/B.MD") and not is_topic("a/b.txt") and not is_topic(".git/b.md")
+  expect manual_of("radio/old/a.md") == "radio" and manual_of("index.md") == "."
+}
