@@ -1,0 +1,154 @@
+// Finds the references, anchors and code inside a block.
+import html
+import ./syntax { Span, white_space }
+
+// Something with a name, and where it is in the topic.
+pub data Named { name: Text, at: Size }
+
+pub data Found {
+  references: List<Span> = [],  // each one's spelling
+  anchors: List<Named> = [],
+  labels: List<Named> = [],  // where a definition or a footnote is used
+  code: List<Span> = [],
+  markup: List<Span> = [],  // what a reader doesn't see as text
+}
+
+// A `[` that hasn't been closed. `links_before` counts the links that had been found by then.
+type Opener { at: Size, is_image: Bool, links_before: Int }
+
+const special = ascii_set("\\`<[]!")
+
+// Reads a paragraph, a heading or a cell. `defined` has the labels that the topic defines.
+pub fn Found.scan_text(edit self, topic: [u8], content: Span, defined: Set<Text>) {
+  text = topic[..content.end]
+  var at = content.start, openers = List<Opener>(), link_count = 0
+  loop {
+    at += text[at..].find_in(special) else return
+    is_image = text[at..].starts_with("![")
+    if text[at] == '`' {
+      at = @scan_backticks(text, at)
+    } else if text[at] == '<' {
+      at = autolink_end(text, at) else @scan_tag(text, at) else at + 1
+    } else if text[at] == '[' or is_image {
+      if is_image { at += 1 }
+      openers.push(Opener { at, is_image, links_before: link_count })
+      at += 1
+    } else if text[at] == ']'
+        and openers.pop() is some(opener)
+        and (opener.is_image or opener.links_before == link_count)  // Links can't be nested.
+        and @scan_link(text, opener, at, defined) is some(end) {
+      if not opener.is_image and text[opener.at + 1] != '^' { link_count += 1 }
+      at = end
+    } else {
+      at = syntax.step(text, at)
+    }
+  }
+}
+
+// Reads a block of HTML, in which Markdown's marks mean nothing.
+pub fn Found.scan_html(edit self, topic: [u8], content: Span) {
+  text = topic[..content.end]
+  var at = content.start
+  loop {
+    at += text[at..].find('<') else return
+    at = @scan_tag(text, at, is_block: true) else at + 1
+  }
+}
+
+// Returns the position after a code span, or after the backticks if nothing closes them.
+fn Found.scan_backticks(edit self, text: [u8], start: Size) -> Size {
+  opened = text.skip(start, "`")
+  var at = opened
+  loop {
+    at += text[at..].find('`') else return opened
+    end = text.skip(at, "`")
+    if end - at == opened - start {
+      @code.push(Span { start, end })
+      return end
+    }
+
+    at = end
+  }
+}
+
+const url_ends = ascii_set_where(c => c <= ' ' or c is '<' | '>')
+
+fn autolink_end(text: [u8], at: Size) -> Size? {
+  end = at + 1 + (try text[at + 1..].find_in(url_ends))
+  if text[end] == '>' and text[at..end].has(':') { end + 1 } else { none }
+}
+
+// Returns the position after a comment or a tag, or after the whole element if it holds code. In a
+// block of HTML, one that isn't closed takes the rest of the block.
+fn Found.scan_tag(edit self, text: [u8], start: Size, is_block: Bool = false) -> Size? {
+  unclosed_end: Size? = if is_block { text.size } else { none }
+  if text[start..].starts_with("<!--") {
+    end = try (text[start + 2..].find_bytes("-->").map(at => start + 2 + at + 3) else unclosed_end)
+    @markup.push(Span { start, end })
+    return end
+  }
+
+  tag = try syntax.tag(text, start)
+  @markup.push(Span { start, end: tag.end })
+  for (key, value) in tag.attributes {
+    if key is "href" | "src" { @references.push(value) }
+    if key == "id" or (key == "name" and tag.name == "a") {
+      @anchors.push(Named { name: html.unescape_attribute(value.of(text).utf8_lossy()), at: start })
+    }
+  }
+
+  if tag.is_closing or not syntax.holds_code(tag.name) { return tag.end }
+  closed = syntax.closing_tag_end(text, tag.end, tag.name)
+  if closed is some(end) {
+    @markup.push(Span { start: end - "</{tag.name}>".size, end })
+  }
+
+  end = closed else unclosed_end else return tag.end
+  @code.push(Span { start: tag.end, end })
+  end
+}
+
+// If the brackets from `opener` to `close` are a link or an image, returns the position after it.
+fn Found.scan_link(
+  edit self,
+  text: [u8],
+  opener: Opener,
+  close: Size,
+  defined: Set<Text>,
+) -> Size? {
+  var end = close + 1
+  if inline_destination(text, end) is some((spelling, after)) {
+    @references.push(spelling)
+    end = after
+  } else {
+    (label, after) = try used_label(text, opener.at, close)
+    if not defined.has(label) { return none }
+    @labels.push(Named { name: label, at: opener.at })
+    end = after
+  }
+
+  @markup.push(Span {
+    start: if opener.is_image { opener.at - 1 } else { opener.at },
+    end: if opener.is_image { close } else { opener.at + 1 },
+  })
+
+  @markup.push(Span { start: close, end })
+  end
+}
+
+// Reads `(destination "title")`.
+fn inline_destination(text: [u8], at: Size) -> (Span, Size)? {
+  if text.get(at) != '(' { return none }
+  (spelling, after) = try syntax.destination(text, text.skip(at + 1, white_space))
+  close = text.skip(syntax.title_end(text, after) else after, white_space)
+  if text.get(close) == ')' { (spelling, close + 1) } else { none }
+}
+
+// Reads `[text][label]`, `[label][]` or `[label]`. Returns the label and the position after it.
+fn used_label(text: [u8], open: Size, close: Size) -> (Text, Size)? {
+  is_footnote = text[open + 1] == '^' or text[close + 1..].starts_with("[^")
+  end = if is_footnote { close + 1 } else { syntax.label_end(text, close + 1) else close + 1 }
+  if end > close + 3 { return (syntax.label_key(text[close + 2..end - 1]), end) }
+  if syntax.label_end(text, open) != close + 1 { return none }
+  (syntax.label_key(text[open + 1..close]), end)
+}

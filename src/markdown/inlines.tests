@@ -1,0 +1,54 @@
+fn scanned(text: Str) -> Found {
+  var found = Found {}
+  found.scan_text(text, Span { start: 0, end: text.size }, Set.of(["guide", "^1"]))
+  found
+}
+
+fn references(text: Str) -> Text {
+  scanned(text).references.map(span => span.of(text).utf8_lossy()).join(" ")
+}
+
+test "links, images and HTML" {
+  expect references("[a](a.md) ![b](<b c.png> 'title') [c\nd](\n d.md#x\n)")
+    == "a.md b c.png d.md#x"
+  expect references("[![a](a.png)](b.md) [c [d] e](f.md)") == "a.png b.md f.md"
+  expect references(`<a class=x href="a.md">a</a> <img src='b.png'/>`) == "a.md b.png"
+}
+
+test "what only looks like a link" {
+  text = each(
+    `\[a](a.md)`,
+    "[a] (a.md)",
+    "[a](a b.md)",
+    "a](a.md)",
+    "<!-- [a](a.md) -->",
+    "<https://a.example/[a](a.md)>",
+    "[x][guide](a.md)",
+  )
+  expect references(text) == ""
+  expect references("[a [b](b.md)](a.md)") == "b.md"
+}
+
+test "code hides references" {
+  expect references("`[a](a.md)` ``b ` [b](b.md)`` <code>[c](c.md)</code> [d](d.md)") == "d.md"
+  expect references("[a`](a.md)`") == ""
+  expect references("[`a`](a.md) `` [b](b.md) `") == "a.md b.md"
+  expect references("\\`[a](a.md)`") == "a.md"
+}
+
+test "a block of HTML has no Markdown in it" {
+  text = `<td>[a](a.md) <a href="b.md"> <pre><a href="c.md"></pre> <!-- <a href="d.md">`
+  var found = Found {}
+  found.scan_html(text, Span { start: 0, end: text.size })
+  expect found.references.map(span => span.of(text).utf8_lossy()) == ["b.md"]
+}
+
+test "only labels that are defined are used" {
+  labels = scanned("[a][Guide] [guide][] [GUIDE][^1] [other] [guide][other]").labels
+  expect labels.map(label => label.name) == ["guide", "guide", "guide", "^1"]
+}
+
+test "anchors" {
+  anchors = scanned(`<a name="a"></a> <span id="b&amp;c"> <input name="d">`).anchors
+  expect anchors.map(anchor => anchor.name) == ["a", "b&c"]
+}
