@@ -1,0 +1,116 @@
+// Headings, and the anchors that they get.
+import html
+import unicode
+import ./markdown/blocks { Block }
+import ./markdown/inlines { Found }
+import ./markdown/syntax { Span }
+
+// `name` is the anchor that the heading asks for. It's pinned if it was written out, as in
+// `## Power {#supply}`, and is otherwise made from the title.
+pub data Heading {
+  level: Int,
+  lines: Span,
+  content: Span,
+  is_nested: Bool,
+  title: Text,
+  name: Text,
+  is_pinned: Bool,
+}
+
+// `inside` is what was found in the heading's content.
+pub fn read(text: [u8], block: Block, level: Int, inside: Found) -> Heading {
+  pin = read_pin(block.content.of(text))
+  end = block.content.start + (pin?.0 else block.content.end - block.content.start)
+  title = visible_text(text, Span { start: block.content.start, end }, inside)
+  Heading {
+    level,
+    lines: block.lines,
+    content: block.content,
+    is_nested: block.is_nested,
+    name: pin?.1 else slug(title),
+    is_pinned: pin is not none,
+    title,
+  }
+}
+
+// Returns each heading's anchor. When a name is taken, a number is added, as in `example-1`.
+pub fn anchors(headings: [Heading]) -> List<Text> {
+  var taken = Set.of(headings.filter(heading => heading.is_pinned).map(heading => heading.name))
+  var repeats = Map<Text, Int>(), assigned = List<Text>()
+  for heading in headings {
+    var anchor = heading.name
+    while not heading.is_pinned and not anchor.is_empty() and taken.has(anchor) {
+      repeats.increment(heading.name)
+      anchor = "{heading.name}-{repeats[heading.name]}"
+    }
+
+    taken.add(anchor)
+    assigned.push(anchor)
+  }
+
+  assigned
+}
+
+// Reads a final `{#name}` or `{: #name .class }`, and returns where it begins and the name.
+fn read_pin(content: [u8]) -> (Size, Text)? {
+  (before, attributes) = (try content.strip_suffix("}")).cut_last('{')
+  word =
+    try (try attributes).trim_start_chars(":").words().first_where(word => word.starts_with("#"))
+  if word.size > 1 { (before.size, word[1..].utf8_lossy()) } else { none }
+}
+
+// GitHub's rule: lower case, a dash for each space, and no other punctuation but `-` and `_`.
+fn slug(title: Str) -> Text {
+  var name = ""
+  for char in unicode.lower(title).chars {
+    if char == ' ' {
+      name.push('-')
+    } else if char is '-' | '_' or unicode.category(char).label[0] is 'L' | 'M' | 'N' {
+      name.push_char(char)
+    }
+  }
+
+  name
+}
+
+// Returns the text that a reader sees.
+fn visible_text(text: [u8], content: Span, inside: Found) -> Text {
+  var visible = List<u8>(), emphasis: Span? = none, at = content.start
+  while at < content.end {
+    rest = text[at..content.end]
+    if inside.markup.first_where(span => span.has(at)) is some(markup) {
+      at = markup.end
+    } else if inside.code.first_where(span => span.has(at)) is some(code) {
+      visible.extend(code.of(text).trim_chars("`").trim())
+      at = code.end
+    } else if rest[0] == '&' and html.parse_reference(rest[1..], true) is some((character, size)) {
+      visible.extend(character)
+      at += 1 + size
+    } else if rest[0] is '_' | '*' {
+      // Marks are kept unless they pair up around some words, as they don't in `max_power`.
+      size = rest.skip(0, ascii_set("_*"))
+      if emphasis is some(opener) and not is_in_word(rest.get(size)) {
+        visible.remove_range(opener.start, opener.end)
+        emphasis = none
+      } else {
+        if not is_in_word(visible.last()) and rest.get(size) != ' ' {
+          emphasis = Span { start: visible.size, end: visible.size + size }
+        }
+
+        visible.extend(rest[..size])
+      }
+
+      at += size
+    } else {
+      size = syntax.step(rest, 0)
+      visible.push(if rest[0] is '\t' | '\r' | '\n' { ' ' } else { rest[size - 1] })
+      at += size
+    }
+  }
+
+  visible.trim().utf8_lossy()
+}
+
+fn is_in_word(neighbor: u8?) -> Bool {
+  neighbor is some(byte) and (byte.is_letter() or byte.is_digit() or byte >= 0x80)
+}

@@ -1,0 +1,59 @@
+import tasks
+
+fn parse(text: Str) -> Topic { Topic.parse(copy text.bytes) }
+
+fn anchors_of(text: Str) -> Text { parse(text).anchors().map(anchor => anchor.name).join(" ") }
+
+test "a heading's anchor is made from the text that a reader sees" {
+  expect anchors_of("# Power & Cooling (5G)") == "power--cooling-5g"
+  expect anchors_of("# Set `max_power` in [the _RAN_ tool](a.md) ![b](c.png)")
+    == "set-max_power-in-the-ran-tool"
+  expect anchors_of("# Größe <em>der</em> Q&amp;A\\!\n# rx_gain_db\n# ???")
+    == "größe-der-qa rx_gain_db"
+}
+
+test "headings with the same title are numbered" {
+  expect anchors_of("# A\n# A\n# A 1\n# A") == "a a-1 a-1-1 a-2"
+  expect anchors_of("# A\n# B \{#a}\n# C \{: #d .wide }") == "a-1 a d"
+}
+
+test "an anchor that stands above a heading belongs to its section" {
+  topic = parse("text\n\n<a id=\"x\"></a>\n## A\n<a id=\"y\"></a>text\n## B")
+  expect topic.sections.map(section => topic.line_number(section.start)) == [3, 6]
+}
+
+test "references are found in prose and not in examples" {
+  topic = parse("""
+    > [a](
+    > a.md) `[x](x.md)`
+
+    | ` | [b](b.md) | ` |
+    |-|-|-|
+
+    ```
+    [x](x.md)
+    ```
+
+        [x]: x.md
+
+    [c]: c.md
+    [^1]: [d](d.md)
+    """)
+  expect topic.references.map(span => span.of(topic.text).utf8_lossy())
+    == ["a.md", "b.md", "c.md", "d.md"]
+  expect topic.code.size == 3
+}
+
+// The pieces that texts are made of, between semicolons.
+const marks = "\n;\n\n;\r; ;    ;\t;> ;- ;1. ;# ;---;===;```;`;[;];](;);![;[^1];[a];:;|;|-|;<;>;"
+  + "<pre>;</pre>;<a href=;<!--;\";\\;_;&;\{#;};a;é"
+
+test "whatever the text, references are in order and outside code" (picks: List<u8>) {
+  pieces = marks.split(';').list()
+  text = picks.map(pick => pieces[pick % pieces.size]).join("")
+  topic = tasks.isolated(limits: tasks.Limits { cpu: :total(1s) }, () => parse(text))
+  for i, reference in topic.references {
+    expect i == 0 or topic.references[i - 1].end <= reference.start
+    expect topic.code.all(code => code.end <= reference.start or reference.end <= code.start)
+  }
+}
