@@ -1,0 +1,149 @@
+// Where every address in the library leads, and which changes to that are safe.
+//
+// A move is made in stages, each of which writes many files. A kill or a power failure can leave
+// any of a stage's files old and the rest new, so a stage is only safe if every such mix is.
+import ./addresses { Address }
+
+pub type Entry = section | stub(Address)
+
+pub data Atlas { entries: Map<Address, Entry> }
+
+// Where the plan takes each section that it moves. A section and its copy have the same home.
+pub data Homes { moved: Map<Address, Address> }
+
+pub fn Homes.of(self, address: Address) -> Address { @moved.get(address) else address }
+
+pub fn Atlas.is_section(self, address: Address) -> Bool { @entries.get(address) is some(:section) }
+
+pub fn Atlas.is_stub(self, address: Address) -> Bool { @entries.get(address) is some(:stub(_)) }
+
+// Where a reader is after following at most `hops` stubs.
+spec fn walk(atlas: Atlas, address: Address, hops: Int) -> Address {
+  if hops > 0 and atlas.entries.get(address) is some(:stub(next)) {
+    walk(atlas, next, hops - 1)
+  } else {
+    address
+  }
+}
+
+// Follows stubs to their end, which is a section unless the way is broken. In a loop, it gives up
+// at one of the stubs.
+pub fn Atlas.follow(self, address: Address) -> Address {
+  claim result == walk(self, address, @entries.size)
+
+  var here = address
+  for hops in 0..@entries.size {
+    invariant walk(self, here, @entries.size - hops) == walk(self, address, @entries.size)
+
+    :stub(next) = (@entries.get(here) else return here) else return here
+    here = next
+  }
+
+  here
+}
+
+// A stage, as the library before it and after it. `needed` has the addresses that references name,
+// and those that are published.
+pub data Transition { before: Atlas, after: Atlas, homes: Homes, needed: Set<Address> }
+
+// Returns an address that the stage would harm, or none if it's safe.
+pub fn Transition.harmed(self) -> Address? {
+  claim if result is none { is_safe(self) }
+
+  for address, entry in @before.entries {
+    if not @after.entries.has(address) and (entry is :section or @needed.has(address)) {
+      return address
+    }
+
+    if entry is :stub(next) and @before.entries.has(next) and not @after.entries.has(next) {
+      return next
+    }
+  }
+
+  for address, entry in @after.entries {
+    if not @may_have(address, entry) { return address }
+  }
+
+  none
+}
+
+// An entry that changes has to lead straight to a section that's there all through the stage, and
+// to the same one as before.
+fn Transition.may_have(self, address: Address, entry: Entry) -> Bool {
+  if @before.entries.get(address) == entry { return true }
+  if entry is :stub(next) and not (@before.is_section(next) and @after.is_section(next)) {
+    return false
+  }
+
+  if not @before.entries.has(address) { return true }
+
+  was = @before.follow(address)
+  now = if entry is :stub(next) { next } else { address }
+  @before.is_section(was) and @homes.of(was) == @homes.of(now)
+}
+
+spec fn is_safe(stage: Transition) -> Bool {
+  (every address, entry in stage.before.entries {
+    (stage.after.entries.has(address) or (entry is :stub(_) and not stage.needed.has(address)))
+      and if entry is :stub(next) and stage.before.entries.has(next) {
+        stage.after.entries.has(next)
+      }
+  }) and every address, entry in stage.after.entries { stage.may_have(address, entry) }
+}
+
+// Whether the library could be left like this partway through the stage, or at either end of it.
+spec fn is_partway(stage: Transition, now: Atlas) -> Bool {
+  every address: Address {
+    now.entries.get(address) == stage.before.entries.get(address)
+      or now.entries.get(address) == stage.after.entries.get(address)
+  }
+}
+
+// **References keep working.** If a needed address led to a section before a stage that passes the
+// check, it leads to that section or its copy however much of the stage has been done.
+pub proof fn references_keep_working(stage: Transition, now: Atlas, address: Address, hops: Int) {
+  require stage.harmed() is none, is_partway(stage, now), hops >= 0
+  require stage.needed.has(address), stage.before.is_section(walk(stage.before, address, hops))
+  claim now.is_section(walk(now, address, hops + 1))
+  claim stage.homes.of(walk(now, address, hops + 1))
+    == stage.homes.of(walk(stage.before, address, hops))
+
+  kept_address_works(stage, now, address, hops)
+}
+
+// **No loops.** If the stubs from an address came to an end before a stage that passes the check,
+// they do however much of the stage has been done. That covers addresses that the stage adds.
+pub proof fn stubs_never_loop(stage: Transition, now: Atlas, address: Address, hops: Int) {
+  require stage.harmed() is none, is_partway(stage, now), hops >= 0
+  require not stage.before.is_stub(walk(stage.before, address, hops))
+  claim not now.is_stub(walk(now, address, hops + 1))
+
+  if stage.before.entries.get(address) is some(:stub(next)) {
+    stubs_never_loop(stage, now, next, hops - 1)
+  }
+}
+
+proof fn kept_address_works(stage: Transition, now: Atlas, address: Address, hops: Int) {
+  require is_safe(stage), is_partway(stage, now), hops >= 0
+  require stage.after.entries.has(address),
+    stage.before.is_section(walk(stage.before, address, hops))
+  claim now.is_section(walk(now, address, hops + 1))
+  claim stage.homes.of(walk(now, address, hops + 1))
+    == stage.homes.of(walk(stage.before, address, hops))
+
+  one_end(stage.before, address, hops, stage.before.entries.size)
+  if stage.before.entries.get(address) is some(:stub(next)) {
+    kept_address_works(stage, now, next, hops - 1)
+  }
+}
+
+proof fn one_end(atlas: Atlas, address: Address, hops: Int, other_hops: Int) {
+  claim if atlas.is_section(walk(atlas, address, hops))
+      and atlas.is_section(walk(atlas, address, other_hops)) {
+    walk(atlas, address, hops) == walk(atlas, address, other_hops)
+  }
+
+  if hops > 0 and atlas.entries.get(address) is some(:stub(next)) {
+    one_end(atlas, next, hops - 1, other_hops - 1)
+  }
+}

@@ -1,0 +1,50 @@
+fn at(path: Str) -> Address { Address { path } }
+
+// In "a>b b", a is a stub that leads to the section b.
+fn atlas_of(text: Str) -> Atlas {
+  Atlas {
+    entries: Map.of(text.words().list(), word => {
+      (from, to) = word.cut('>')
+      (at(from), if to is some(next) { Entry.stub(at(next)) } else { Entry.section })
+    }),
+  }
+}
+
+// The plan moves a to b.
+fn harmed(before: Str, after: Str, needed: Str = "") -> Text {
+  stage = Transition {
+    before: atlas_of(before),
+    after: atlas_of(after),
+    homes: Homes { moved: Map.of_pairs([(at("a"), at("b"))]) },
+    needed: Set.of(needed.words().map(path => at(path))),
+  }
+
+  stage.harmed()?.path else "nothing"
+}
+
+test "stubs are followed to their end" {
+  atlas = atlas_of("a>b b>c c d>gone e>f f>e")
+  expect atlas.follow(at("a")) == at("c") and atlas.follow(at("c")) == at("c")
+  expect atlas.follow(at("d")) == at("gone")
+  expect atlas.is_stub(atlas.follow(at("e")))
+}
+
+test "each stage of a move is safe" {
+  expect harmed("a old>a", "a b old>a", "a old") == "nothing"
+  expect harmed("a b old>a", "a>b b old>a", "a old") == "nothing"
+  expect harmed("a>b b old>a", "a>b b old>b", "a b old") == "nothing"
+  expect harmed("a>b b old>b", "b old>b", "b old") == "nothing"
+}
+
+test "stages that could go wrong halfway are refused" {
+  expect harmed("a", "a>b b") == "a"      // The stub could come before the copy.
+  expect harmed("a b>a", "a>b b") == "a"  // That could be a loop.
+  expect harmed("a>b b old>a", "b old>b") == "a"
+}
+
+test "stages that end badly are refused" {
+  expect harmed("a c", "a>c c") == "a"
+  expect harmed("a b>c c", "a b c") == "b"
+  expect harmed("a>b b", "b", needed: "a") == "a"
+  expect harmed("a b", "b") == "a"
+}
