@@ -3,6 +3,7 @@ import ./headings { Heading }
 import ./markdown/blocks { Block }
 import ./markdown/inlines { Found, Named }
 import ./markdown/syntax { Span }
+import ./stubs { Stub }
 
 // A heading and its anchor. `start` is before any anchors of its own that stand just above it.
 pub data Section { heading: Heading, anchor: Text, start: Size }
@@ -10,7 +11,7 @@ pub data Section { heading: Heading, anchor: Text, start: Size }
 // The lines that define a link's label or a footnote.
 pub data Definition { label: Text, lines: Span }
 
-// Each list is in the order of the text.
+// Each list is in the order of the text. A stub's anchor and link are only listed in `stubs`.
 pub type Topic {
   pub readonly text: List<u8>,
   pub readonly body_start: Size,
@@ -20,6 +21,7 @@ pub type Topic {
   pub readonly code: List<Span>,
   pub readonly definitions: List<Definition>,
   pub readonly labels: List<Named>,
+  pub readonly stubs: List<Stub>,
 }
 
 pub fn Topic.parse(take text: List<u8>) -> Topic {
@@ -31,7 +33,16 @@ pub fn Topic.parse(take text: List<u8>) -> Topic {
 
   defined = Set.of(definitions.map(definition => definition.label))
   var all = Found {}, titled = List<Heading>(), starts = List<Size>(), anchors_start: Size? = none
+  var found_stubs = List<Stub>()
   for block in layout.blocks {
+    if block.kind is :paragraph
+        and not block.is_nested
+        and stubs.read(text, block.lines) is some(stub) {
+      found_stubs.push(stub)
+      anchors_start = none
+      continue
+    }
+
     inside = scan_block(layout.masked, block, defined)
     if block.kind is :heading(level) {
       titled.push(headings.read(layout.masked, block, level, inside))
@@ -62,6 +73,7 @@ pub fn Topic.parse(take text: List<u8>) -> Topic {
     references: all.references,
     code: all.code,
     labels: all.labels,
+    stubs: found_stubs,
     definitions,
     text,
   }
@@ -74,6 +86,12 @@ pub fn Topic.anchors(self) -> List<Named> {
   (of_headings + @html_anchors)
     .filter(anchor => not anchor.name.is_empty())
     .sorted_by(anchor => anchor.at)
+}
+
+// Whether this is the stub for a whole topic, and nobody has written anything else in it.
+pub fn Topic.is_only_stubs(self) -> Bool {
+  @stubs.any(stub => stub.anchor.is_empty())
+    and ink(@text) == @stubs.sum(stub => ink(stub.line.of(@text)))
 }
 
 pub fn Topic.line_number(self, at: Size) -> Int { 1 + @text[..at].count(byte => byte == '\n') }
@@ -98,7 +116,9 @@ fn scan_block(masked: [u8], block: Block, defined: Set<Text>) -> Found {
 
 fn is_only_anchors(text: [u8], block: Block, inside: Found) -> Bool {
   if block.is_nested or block.kind is not :paragraph or inside.anchors.is_empty() { return false }
-  shown = (block.content.of(text).words().map(word => word.size)).sum()
   inside.references.is_empty()
-    and shown == inside.markup.sum(tag => tag.of(text).words().map(word => word.size).sum())
+    and ink(block.content.of(text)) == inside.markup.sum(tag => ink(tag.of(text)))
 }
+
+// Counts the bytes that aren't white space.
+fn ink(text: [u8]) -> Int { text.count(byte => not byte.is_space()) }

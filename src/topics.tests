@@ -44,6 +44,13 @@ test "references are found in prose and not in examples" {
   expect topic.code.size == 3
 }
 
+test "a stub is a paragraph of its own, and isn't in an example" {
+  stub = "This topic has moved to [A](a.md). <!-- forwarding stub -->"
+  expect parse("{stub}\n").is_only_stubs() and parse("{stub}\n").references.is_empty()
+  expect parse("{stub}\n\nA note").stubs.size == 1 and not parse("{stub}\n\nA note").is_only_stubs()
+  expect parse(each("```\n{stub}\n```", "> {stub}", "{stub}\nA note")).stubs.is_empty()
+}
+
 // The pieces that texts are made of, between semicolons.
 const marks = "\n;\n\n;\r; ;    ;\t;> ;- ;1. ;# ;---;===;```;`;[;];](;);![;[^1];[a];:;|;|-|;<;>;"
   + "<pre>;</pre>;<a href=;<!--;\";\\;_;&;\{#;};a;é"
