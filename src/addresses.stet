@@ -24,9 +24,10 @@ pub fn parse(text: Str) -> Address? {
 // Whether a file with this path is read as a topic. Hidden files and folders are left alone.
 pub fn is_topic(path: Str) -> Bool {
   name = path.lower_ascii()
-  (name.ends_with(".md") or name.ends_with(".markdown"))
-    and not path.split('/').any(part => part.starts_with("."))
+  (name.ends_with(".md") or name.ends_with(".markdown")) and not is_hidden(path)
 }
+
+pub fn is_hidden(path: Str) -> Bool { path.split('/').any(name => name.starts_with(".")) }
 
 pub fn folder_of(path: Str) -> Str {
   (folder, name) = path.cut_last('/')

@@ -42,6 +42,17 @@ pub fn Atlas.follow(self, address: Address) -> Address {
   here
 }
 
+// Where a reference lands. As in a browser, an anchor that isn't there means the top of the topic.
+pub fn Atlas.landing(self, target: Address) -> Address {
+  if @entries.has(target) { target } else { target.top() }
+}
+
+// Returns the section that a reference reaches, directly or through stubs.
+pub fn Atlas.reached(self, target: Address) -> Address? {
+  end = @follow(@landing(target))
+  if @is_section(end) { end } else { none }
+}
+
 // A stage, as the library before it and after it. `needed` has the addresses that references name,
 // and those that are published.
 pub data Transition { before: Atlas, after: Atlas, homes: Homes, needed: Set<Address> }

@@ -1,0 +1,57 @@
+// Looks for references and stubs that don't lead to a section.
+import ./addresses { Address }
+import ./atlas { Atlas }
+import ./library { Library }
+
+table Fault | message: Str {
+  no_topic  | "no such topic"
+  no_anchor | "no such anchor"
+  dead_end  | "its stub leads nowhere"
+  circle    | "its stubs form a loop"
+}
+
+// Only references to topics are counted. Each problem is a line for the user.
+pub data Audit {
+  topic_count: Int,
+  reference_count: Int = 0,
+  stub_count: Int = 0,
+  problems: List<Text> = [],
+}
+
+pub fn audit(library: Library) -> Audit {
+  atlas = library.atlas()
+  var found = Audit { topic_count: library.topics.size }
+  for path, topic in library.topics {
+    found.stub_count += topic.stubs.size
+    for i, spelling in topic.references + topic.stubs.map(stub => stub.spelling) {
+      target = library.target(path, spelling) else continue
+      if not addresses.is_topic(target.path) { continue }
+      if i < topic.references.size { found.reference_count += 1 }
+      if fault(atlas, target) is some(reason) {
+        found.problems.push(
+          "{path}:{topic.line_number(spelling.start)}: {target.label()}: {reason.message}"
+        )
+      }
+    }
+  }
+
+  found
+}
+
+pub fn Audit.lines(self) -> List<Text> {
+  totals = [
+    @topic_count.with_noun("topic", "topics"),
+    @reference_count.with_noun("reference", "references"),
+    @stub_count.with_noun("stub", "stubs"),
+    @problems.size.with_noun("problem", "problems"),
+  ]
+
+  @problems + [totals.join(", ")]
+}
+
+fn fault(atlas: Atlas, target: Address) -> Fault? {
+  if not atlas.entries.has(target.top()) { return :no_topic }
+  if not atlas.entries.has(target) { return :no_anchor }
+  end = atlas.follow(target)
+  if atlas.is_section(end) { none } else if atlas.is_stub(end) { :circle } else { :dead_end }
+}

@@ -1,0 +1,29 @@
+// All the topics, as they are in memory.
+import ./addresses { Address, Root }
+import ./atlas { Atlas, Entry }
+import ./markdown/syntax { Span }
+import ./topics { Topic }
+
+// `topics` is keyed by path.
+pub data Library { root: Root, topics: Map<Text, Topic> }
+
+// Returns the address that's spelled at this place in a topic.
+pub fn Library.target(self, path: Str, spelling: Span) -> Address? {
+  @root.target(path, spelling.of(@topics[path].text))
+}
+
+pub fn Library.atlas(self) -> Atlas {
+  var entries = Map<Address, Entry>()
+  for path, topic in @topics {
+    entries[Address { path }] = :section
+    for stub in topic.stubs {
+      target = @target(path, stub.spelling) else panic("a stub names a file")
+      entries[Address { path, anchor: stub.anchor }] = :stub(target)
+    }
+
+    // If a writer has reused a stub's anchor, it names their section.
+    for anchor in topic.anchors() { entries[Address { path, anchor: anchor.name }] = :section }
+  }
+
+  Atlas { entries }
+}
