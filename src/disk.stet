@@ -2,7 +2,7 @@
 import io
 import ./addresses { Root }
 import ./library { Library }
-import ./refusal { refusal }
+import ./refusal { refuse }
 import ./topics { Topic }
 
 // While one is open, no other run can change the library.
@@ -14,7 +14,7 @@ pub fn open_to_read(path: Path) -> LibraryFolder {
 
 fn locked(path: Path, take folder: io.Folder, shared: Bool) -> LibraryFolder {
   lock = folder.lock(wait: 0s, shared: shared) catch io.Error { reason: :busy, .. } {
-    fail refusal("another run is using the library")
+    fail refuse("another run is using the library")
   }
 
   names = io.real_path(path).split('/').filter(name => not name.is_empty()).map(name => Text(name))
@@ -28,7 +28,7 @@ pub fn LibraryFolder.load(self) -> Library {
     if entry.stat.kind is not :file or not addresses.is_topic(entry.name) { continue }
     text = @folder.read(entry.name)
     if text.has(0) {
-      fail refusal("{entry.name} has NUL bytes. If it's UTF-16, save it as UTF-8")
+      fail refuse("{entry.name} has NUL bytes. If it's UTF-16, save it as UTF-8")
     }
 
     topics[entry.name] = Topic.parse(text)

@@ -1,4 +1,4 @@
 // Why the tool won't go on, in words for its user.
 pub data Refusal { message: Text }
 
-pub fn refusal(message: Str) -> Refusal { Refusal { message } }
+pub fn refuse(message: Str) -> Refusal { Refusal { message } }

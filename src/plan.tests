@@ -1,0 +1,41 @@
+fn complaint(text: Str) -> Text {
+  _ = parse("plan", text) catch e { return e.message }
+  "accepted"
+}
+
+test "a plan has moves, splits and comments" {
+  expect parse("plan", "# Release 9\r\n\nmove a b.md -> c/d.md\n split\t./a b.md#power->e.md\n")
+    == [
+      Order { from: Address { path: "a b.md" }, to: "c/d.md" },
+      Order { from: Address { path: "a b.md", anchor: "power" }, to: "e.md" },
+    ]
+}
+
+test "a line that can't be read" {
+  line = each(
+    "move",
+    "move a.md b.md",
+    "copy a.md -> b.md",
+    "move a.md#x -> b.md",
+    "split a.md -> b.md",
+    "move a.md -> b.md#x",
+    "move a.md -> b.md -> c.md",
+  )
+  expect complaint("\n{line}") == "plan:2: {usage}"
+}
+
+test "a plan can't reach outside the topics" {
+  expect complaint("move a.md -> ../b.md")
+    == "plan:1: `../b.md` isn't a plain path inside the library"
+  expect complaint(each("move a.md -> .git/b.md", "move a.png -> b.png"))
+    .contains("isn't a topic's name")
+}
+
+test "orders that clash" {
+  expect complaint("move a.md -> b.md\nmove a.md -> c.md") == "plan:2: a.md is moved twice"
+  expect complaint("move a.md -> c.md\nsplit b.md#x -> c.md") == "plan:2: two lines create c.md"
+  expect complaint(each("move a.md -> b.md\nmove b.md -> a.md", "move a.md -> a.md"))
+    == "plan: a.md is both a source and a destination. That takes two plans"
+  expect complaint("move a.md -> c.md\nmove b.md -> c.md/d.md")
+    == "plan: c.md can't be both a topic and a folder"
+}
