@@ -1,0 +1,165 @@
+// The only two ways in which a topic's text is changed: its references are respelled, or its parts
+// are rearranged. Each parses its result again, and returns none unless that reads as it should.
+import ./headings
+import ./markdown/syntax { Span }
+import ./topics { Section, Topic }
+
+pub data Edit { span: Span, text: List<u8> }
+
+// Replaces the spellings of some references or stubs. The edits have to be in order.
+pub fn respell(topic: Topic, edits: [Edit]) -> Topic? {
+  // **Code is left alone.** The new text has the same code examples as the old.
+  claim if result is some(new) { examples(new, whole(new)) == examples(topic, whole(topic)) }
+
+  if edits.is_empty() { return copy topic }
+  new = Topic.parse(spliced(topic.text, whole(topic)[0], edits))
+  changed = Map.of(edits, change => (change.span, change.text))
+  expected = Reading {
+    ..reading(topic, whole(topic)),
+    references: topic.references.map(span => changed.get(span) else copy span.of(topic.text)),
+  }
+
+  if examples(new, whole(new)) != examples(topic, whole(topic)) { return none }
+  if reading(new, whole(new)) == expected and new.stubs.size == topic.stubs.size {
+    new
+  } else {
+    none
+  }
+}
+
+// Whole lines of the topic, or a line to add.
+pub type Part = keep(Span) | add(List<u8>)
+
+// Makes a topic of these parts, which have to be in order, with its headings `raise` levels higher.
+// A heading that would be numbered differently there is pinned to the anchor that it has now.
+pub fn rearrange(topic: Topic, parts: [Part], raise: Int = 0) -> Topic? {
+  // The new text has the code examples of the parts that are kept, and no others.
+  claim if result is some(new) {
+    examples(new, whole(new)) == examples(topic, kept_spans(parts))
+  }
+
+  kept = kept_spans(parts)
+  sections = topic.sections.filter(section => covers(kept, section.heading.lines.start))
+  edits =
+    (raised(topic.text, sections, raise) + pins(sections)).sorted_by(change => change.span.start)
+  new = Topic.parse(joined(topic, parts, edits))
+  if examples(new, whole(new)) != examples(topic, kept) { return none }
+  if reading(new, whole(new)) == reading(topic, kept) { new } else { none }
+}
+
+pub fn whole(topic: Topic) -> List<Span> { [Span { start: 0, end: topic.text.size }] }
+
+// Whether one of the spans, which are in order, has this position.
+pub fn covers(spans: [Span], at: Size) -> Bool {
+  spans.get(spans.partition_point(span => span.end <= at)) is some(span) and span.has(at)
+}
+
+fn kept_spans(parts: [Part]) -> List<Span> {
+  parts.filter_map(piece => if piece is :keep(span) { some(span) } else { none })
+}
+
+// An example that ends a file may gain a line ending, so that isn't compared.
+fn examples(topic: Topic, within: [Span]) -> List<List<u8>> {
+  topic.code
+    .filter(code => covers(within, code.start))
+    .map(code => copy code.of(topic.text).trim_end())
+}
+
+// What references depend on, besides the text itself.
+data Reading { references: List<List<u8>>, anchors: List<Text>, labels: List<Text> }
+
+fn reading(topic: Topic, within: [Span]) -> Reading {
+  Reading {
+    references: topic.references
+      .filter(span => covers(within, span.start))
+      .map(span => copy span.of(topic.text)),
+    anchors: topic.anchors().filter(anchor => covers(within, anchor.at)).map(anchor => anchor.name),
+    labels: topic.labels.filter(label => covers(within, label.at)).map(label => label.name),
+  }
+}
+
+fn spliced(text: [u8], span: Span, edits: [Edit]) -> List<u8> {
+  var out = List<u8>(), at = span.start
+  for change in edits {
+    if change.span.start < span.start or change.span.end > span.end { continue }
+    out.extend(text[at..change.span.start])
+    out.extend(change.text)
+    at = change.span.end
+  }
+
+  out.extend(text[at..span.end])
+  out
+}
+
+// Parts that weren't neighbors get one blank line between them.
+fn joined(topic: Topic, parts: [Part], edits: [Edit]) -> List<u8> {
+  var out = List<u8>(), kept_end: Size? = 0
+  for piece in parts {
+    origin: Span? = if piece is :keep(span) { span } else { none }
+    text = match piece {
+      :keep(span) => spliced(topic.text, span, edits)
+      :add(line) => copy line
+    }
+
+    if origin is some(span) and kept_end == span.start {
+      out.extend(text)
+    } else if text.trim().is_empty() {
+      continue
+    } else {
+      end_last_line(edit out, topic.newline())
+      if not out.is_empty() { out.extend(topic.newline()) }
+      indent = text[..text.skip(0, syntax.white_space)]
+      out.extend(text[indent.trim_end_chars(syntax.blanks).size..])
+    }
+
+    kept_end = origin?.end
+  }
+
+  if kept_end != topic.text.size { end_last_line(edit out, topic.newline()) }
+  out
+}
+
+// Drops any blank lines from the end, and leaves one line ending.
+fn end_last_line(edit text: List<u8>, newline: Str) {
+  filled = text.trim_end().size
+  if filled == 0 { return text.clear() }
+  text.truncate(text.skip(filled, syntax.blanks))
+  text.extend(newline)
+}
+
+fn raised(text: [u8], sections: [Section], levels: Int) -> List<Edit> {
+  var edits = List<Edit>()
+  for section in sections {
+    heading = section.heading
+    if levels == 0 or heading.is_nested { continue }
+    after_title = Span { start: heading.content.end, end: heading.lines.end }
+    start = text.skip(heading.lines.start, syntax.blanks)
+    edits.push(
+      if start < heading.content.start {
+        Edit { span: Span { start, end: start + min(levels, heading.level - 1) }, text: [] }
+      } else {
+        underline = Span { start: syntax.next_line(text, after_title.start), end: after_title.end }
+        Edit { span: underline, text: underline.of(text).replace("-", "=") }
+      }
+    )
+  }
+
+  edits
+}
+
+// Pinning one heading frees the number that it took, so this goes on until none is renumbered.
+fn pins(sections: [Section]) -> List<Edit> {
+  var pinned = sections.map(section => section.heading), edits = List<Edit>()
+  loop {
+    pinned_before = edits.size
+    for i, anchor in headings.anchors(pinned) {
+      wanted = sections[i].anchor
+      if anchor == wanted { continue }
+      (pinned[i].name, pinned[i].is_pinned) = (wanted, true)
+      end = pinned[i].content.end
+      edits.push(Edit { span: Span { start: end, end }, text: concat([" \{#{wanted}}"]) })
+    }
+
+    if edits.size == pinned_before { return edits }
+  }
+}
