@@ -3,6 +3,7 @@
 // A move is made in stages, each of which writes many files. A kill or a power failure can leave
 // any of a stage's files old and the rest new, so a stage is only safe if every such mix is.
 import ./addresses { Address }
+import ./published { Published }
 
 pub type Entry = section | stub(Address)
 
@@ -53,18 +54,26 @@ pub fn Atlas.reached(self, target: Address) -> Address? {
   if @is_section(end) { end } else { none }
 }
 
-// A stage, as the library before it and after it. `needed` has the addresses that references name,
-// and those that are published.
-pub data Transition { before: Atlas, after: Atlas, homes: Homes, needed: Set<Address> }
+// A stage, as the library before it and after it. `referenced` has the addresses that references
+// land on, at either time.
+pub data Transition {
+  before: Atlas,
+  after: Atlas,
+  homes: Homes,
+  referenced: Set<Address>,
+  published: Published,
+}
+
+fn Transition.needs(self, address: Address) -> Bool {
+  @referenced.has(address) or @published.has(address)
+}
 
 // Returns an address that the stage would harm, or none if it's safe.
 pub fn Transition.harmed(self) -> Address? {
   claim if result is none { is_safe(self) }
 
   for address, entry in @before.entries {
-    if not @after.entries.has(address) and (entry is :section or @needed.has(address)) {
-      return address
-    }
+    if not @after.entries.has(address) and (entry is :section or @needs(address)) { return address }
 
     if entry is :stub(next) and @before.entries.has(next) and not @after.entries.has(next) {
       return next
@@ -95,7 +104,7 @@ fn Transition.may_have(self, address: Address, entry: Entry) -> Bool {
 
 spec fn is_safe(stage: Transition) -> Bool {
   (every address, entry in stage.before.entries {
-    (stage.after.entries.has(address) or (entry is :stub(_) and not stage.needed.has(address)))
+    (stage.after.entries.has(address) or (entry is :stub(_) and not stage.needs(address)))
       and if entry is :stub(next) and stage.before.entries.has(next) {
         stage.after.entries.has(next)
       }
@@ -110,11 +119,12 @@ spec fn is_partway(stage: Transition, now: Atlas) -> Bool {
   }
 }
 
-// **References keep working.** If a needed address led to a section before a stage that passes the
-// check, it leads to that section or its copy however much of the stage has been done.
+// **References keep working.** If a referenced or published address led to a section before a stage
+// that passes the check, it leads to that section or its copy however much of the stage is done.
 pub proof fn references_keep_working(stage: Transition, now: Atlas, address: Address, hops: Int) {
   require stage.harmed() is none, is_partway(stage, now), hops >= 0
-  require stage.needed.has(address), stage.before.is_section(walk(stage.before, address, hops))
+  require stage.referenced.has(address) or stage.published.has(address)
+  require stage.before.is_section(walk(stage.before, address, hops))
   claim now.is_section(walk(now, address, hops + 1))
   claim stage.homes.of(walk(now, address, hops + 1))
     == stage.homes.of(walk(stage.before, address, hops))

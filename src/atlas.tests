@@ -11,12 +11,13 @@ fn atlas_of(text: Str) -> Atlas {
 }
 
 // The plan moves a to b.
-fn harmed(before: Str, after: Str, needed: Str = "") -> Text {
+fn harmed(before: Str, after: Str, referenced: Str = "", public: Str = "") -> Text {
   stage = Transition {
     before: atlas_of(before),
     after: atlas_of(after),
     homes: Homes { moved: Map.of_pairs([(at("a"), at("b"))]) },
-    needed: Set.of(needed.words().map(path => at(path))),
+    referenced: Set.of(referenced.words().map(path => at(path))),
+    published: Published { addresses: Set.of(public.words().map(path => at(path))) },
   }
 
   stage.harmed()?.path else "nothing"
@@ -45,6 +46,7 @@ test "stages that could go wrong halfway are refused" {
 test "stages that end badly are refused" {
   expect harmed("a c", "a>c c") == "a"
   expect harmed("a b>c c", "a b c") == "b"
-  expect harmed("a>b b", "b", needed: "a") == "a"
+  expect harmed("a>b b", "b", referenced: "a") == "a"
+  expect harmed("a>b b", "b", public: "a") == "a"
   expect harmed("a b", "b") == "a"
 }

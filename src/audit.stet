@@ -2,6 +2,7 @@
 import ./addresses { Address }
 import ./atlas { Atlas }
 import ./library { Library }
+import ./published
 
 table Fault | message: Str {
   no_topic  | "no such topic"
@@ -35,7 +36,26 @@ pub fn audit(library: Library) -> Audit {
     }
   }
 
+  found.problems.append(published_problems(library, atlas))
   found
+}
+
+// A mistyped line would leave the address that was meant without its stub.
+pub fn published_problems(library: Library, atlas: Atlas) -> List<Text> {
+  var problems = List<Text>()
+  for address in library.published.addresses {
+    if fault(atlas, address) is some(reason) {
+      problems.push("{published.file_name}: {address.label()}: {reason.message}")
+    }
+  }
+
+  for folder in library.published.folders {
+    if not library.topics.any((path, _) => path.starts_with(folder)) {
+      problems.push("{published.file_name}: {folder}: no topics there")
+    }
+  }
+
+  problems
 }
 
 pub fn Audit.lines(self) -> List<Text> {

@@ -2,6 +2,7 @@
 import io
 import ./addresses { Root }
 import ./library { Library }
+import ./published
 import ./refusal { refuse }
 import ./topics { Topic }
 
@@ -34,5 +35,6 @@ pub fn LibraryFolder.load(self) -> Library {
     topics[entry.name] = Topic.parse(text)
   }
 
-  Library { root: @root, topics }
+  list = @folder.read_text(published.file_name) catch io.Error { reason: :missing, .. } { "" }
+  Library { root: @root, topics, published: published.parse(list) }
 }

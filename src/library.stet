@@ -2,10 +2,11 @@
 import ./addresses { Address, Root }
 import ./atlas { Atlas, Entry }
 import ./markdown/syntax { Span }
+import ./published { Published }
 import ./topics { Topic }
 
 // `topics` is keyed by path.
-pub data Library { root: Root, topics: Map<Text, Topic> }
+pub data Library { root: Root, topics: Map<Text, Topic>, published: Published }
 
 // Returns the address that's spelled at this place in a topic.
 pub fn Library.target(self, path: Str, spelling: Span) -> Address? {

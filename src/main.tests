@@ -49,6 +49,17 @@ test "check lists what doesn't" with scenarios {
   )
 }
 
+test "check tries the published addresses" with scenarios {
+  with_library([("a/a.md", "# A"), ("published.txt", "a/\nb/\na/a.md#a\na/a.md#b\n")], () => {
+    expect run_command("check docs").stdout == """
+      published.txt: a/a.md#b: no such anchor
+      published.txt: b/: no topics there
+      1 topic, 0 references, 0 stubs, 2 problems
+
+      """
+  })
+}
+
 test "a library that can't be read" with scenarios {
   with_library([("a.md", "#\u{0} \u{0}A\u{0}")], () => {
     expect run_command("check docs").stderr

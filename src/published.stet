@@ -1,0 +1,37 @@
+// The addresses that are known outside the library, where their references can't be rewritten.
+import ./addresses { Address }
+import ./plan
+import ./refusal { Refusal, refuse }
+
+pub const file_name = "published.txt"
+
+// Each folder ends in a slash.
+pub data Published { addresses: Set<Address> = Set(), folders: List<Text> = [] }
+
+// A published topic's sections are published too, and so is everything below a published folder.
+pub fn Published.has(self, address: Address) -> Bool {
+  @addresses.has(address)
+    or @addresses.has(address.top())
+    or @folders.any(folder => address.path.starts_with(folder))
+}
+
+pub fn parse(text: Str) -> Published {
+  var published = Published {}
+  plan.each_entry(file_name, text, entry => {
+    if entry.strip_suffix("/") is some(name) {
+      folder = addresses.parse(name) else fail refuse("`{entry}` isn't a folder inside the library")
+      published.folders.push("{folder.label()}/")
+    } else {
+      published.addresses.add(plan.topic_address(entry))
+    }
+  })
+
+  published
+}
+
+test "a line publishes a section, a topic or a folder" {
+  published = parse("# On the labels of the cabinets\na.md#x\nb.md\nc/\n")
+  expect published.has(try addresses.parse(each("a.md#x", "b.md", "b.md#y", "c/d/e.md#z")))
+  expect not published.has(try addresses.parse(each("a.md", "a.md#y", "cc/d.md")))
+  expect parse("https://docs.example/a.md") fails Refusal { .. }
+}
