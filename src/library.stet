@@ -13,6 +13,11 @@ pub fn Library.target(self, path: Str, spelling: Span) -> Address? {
   @root.target(path, spelling.of(@topics[path].text))
 }
 
+// Returns what each of a topic's references would name, if it were at `path`.
+pub fn Library.targets(self, path: Str, topic: Topic) -> List<Address?> {
+  topic.references.map(spelling => @root.target(path, spelling.of(topic.text)))
+}
+
 pub fn Library.atlas(self) -> Atlas {
   var entries = Map<Address, Entry>()
   for path, topic in @topics {

@@ -1,0 +1,43 @@
+import ./helpers { address, library_of, stub, topic }
+import ./refusal { Refusal }
+
+// a.md is to move to b.md, and c.md refers to it.
+fn rehearsal() -> Rehearsal {
+  moved = Map.of(["", "#x"], anchor => (address("a.md{anchor}"), address("b.md{anchor}")))
+  Rehearsal(library_of([("a.md", "# X"), ("c.md", "# X\n[x](a.md#x)")]), Homes { moved })
+}
+
+fn write(path: Str, text: Str) -> Write {
+  Write { path, topic: topic(text), origin: path, meant: [address("a.md#x")] }
+}
+
+fn verdict(edit run: Rehearsal, take writes: List<Write>) -> Text {
+  run.add(:rewrite, writes) catch e { return e.message }
+  "safe"
+}
+
+test "a reference can be pointed at a copy once that exists, and not in the same stage" {
+  (new, rewritten) = (write("b.md", "# X\n[x](#x)"), write("c.md", "# X\n[x](b.md#x)"))
+  var careful = rehearsal(), hasty = rehearsal()
+  expect verdict(edit careful, [new]) == "safe" and verdict(edit careful, [rewritten]) == "safe"
+  expect careful.stages.size == 2
+  expect verdict(edit hasty, [new, rewritten]) == "the reference in c.md to b.md#x would break"
+}
+
+test "a reference can't be pointed at another section" {
+  var run = rehearsal()
+  expect verdict(edit run, [write("c.md", "# X\n[x](#x)")])
+    == "the reference in c.md to b.md#x would break"
+}
+
+test "a topic's stub has to forward each of its sections" {
+  var run = rehearsal()
+  expect verdict(edit run, [write("b.md", "# X")]) == "safe"
+  expect verdict(edit run, [write("a.md", stub("a.md", "b.md"))])
+    == "a.md#x would no longer lead to the same section"
+}
+
+test "nothing is done in a library whose stubs form a loop" {
+  library = library_of([("a.md", stub("a.md", "b.md")), ("b.md", stub("b.md", "a.md"))])
+  expect Rehearsal(library, Homes { moved: Map() }) fails Refusal { .. }
+}
