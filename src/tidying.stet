@@ -1,0 +1,79 @@
+// The last two stages: point references past the stubs, and retire the stubs that nothing needs.
+// They go by what's in the library and not by the plan, so they can be repeated at any time.
+import ./addresses { Address }
+import ./editing { Edit, Part }
+import ./markdown/syntax { Span }
+import ./refusal { refuse }
+import ./rehearsal { Rehearsal, Write }
+import ./stubs { Stub }
+import ./topics { Topic }
+
+// Returns how many references change in each topic. A stub's own link isn't counted.
+pub fn rewrite(edit run: Rehearsal) -> Map<Text, Int> {
+  var writes = List<Write>(), counts = Map<Text, Int>()
+  for path, topic in run.library.topics {
+    var edits = topic.references.filter_map(spelling => shortcut(run, path, spelling))
+    if not edits.is_empty() { counts[path] = edits.size }
+    edits.append(topic.stubs.filter_map(stub => shortcut(run, path, stub.spelling, is_stub: true)))
+    if edits.is_empty() { continue }
+
+    edits.sort_by(change => change.span.start)
+    new = editing.respell(topic, edits)
+      else fail refuse("rewriting the references in {path} would change how it reads")
+    writes.push(Write { path, topic: new, origin: path, meant: run.library.targets(path, topic) })
+  }
+
+  run.add(:rewrite, writes)
+  counts
+}
+
+// A reference to an anchor that isn't there still follows its topic, but a broken stub stays put.
+fn shortcut(run: Rehearsal, path: Str, spelling: Span, is_stub: Bool = false) -> Edit? {
+  target = try run.library.target(path, spelling)
+  end = try run.atlas.reached(target)
+  if end.path == target.path or (is_stub and end.anchor != target.anchor) { return none }
+  Edit {
+    span: spelling,
+    text: run.library.root.respell(spelling.of(run.library.topics[path].text), path, end.path),
+  }
+}
+
+pub fn retire(edit run: Rehearsal) {
+  var in_use = run.landings()
+  for _, entry in run.atlas.entries {
+    if entry is :stub(next) { in_use.add(next) }
+  }
+
+  var writes = List<Write>()
+  for path, topic in run.library.topics {
+    unneeded = topic.stubs.filter(stub => {
+      address = Address { path, anchor: stub.anchor }
+      not in_use.has(address) and not run.library.published.has(address)
+    })
+
+    if unneeded.size == topic.stubs.size and topic.is_only_stubs() {
+      writes.push(Write { path, topic: none, origin: path, meant: [] })
+      continue
+    }
+
+    // A file that stays has to go on saying that its topic has moved.
+    retired = unneeded.filter(stub => not stub.anchor.is_empty())
+    if retired.is_empty() { continue }
+    new = editing.rearrange(topic, parts_without(topic, retired))
+      else fail refuse("retiring the stubs in {path} would change how it reads")
+    writes.push(Write.in_place(run.library, path, new))
+  }
+
+  run.add(:retire, writes)
+}
+
+fn parts_without(topic: Topic, retired: [Stub]) -> List<Part> {
+  var parts = List<Part>(), start = 0
+  for stub in retired {
+    parts.push(:keep(Span { start, end: stub.line.start }))
+    start = stub.line.end
+  }
+
+  parts.push(:keep(Span { start, end: topic.text.size }))
+  parts
+}
