@@ -1,0 +1,58 @@
+import ./helpers { stub, topic }
+
+// Cuts up a.md, and returns the text of each piece and then of what's left.
+fn cut_up(text: Str, orders: Str) -> List<Text> {
+  made = cut("a.md", topic(text), plan.parse("plan", orders)) catch e { return [e.message] }
+  (made.pieces.map(piece => piece.topic) + [made.left]).map(each => each.text.utf8_lossy())
+}
+
+fn forward(to: Str, title: Str) -> Text { stub("a.md", to, title) }
+
+test "a moved topic is copied exactly, and each of its anchors gets a stub" {
+  text = "---\nid: 7\n---\n\n# A\n\n\n## B\ntext"
+  expect cut_up(text, "move a.md -> b.md")
+    == [text, [forward("b.md", "A"), forward("b.md#a", "A"), forward("b.md#b", "B")].join("\n")]
+  expect cut_up("", "move a.md -> b.md") == ["", forward("b.md", "its new place")]
+}
+
+test "a split takes a section with its subsections" {
+  expect cut_up(
+    "# A\ntext\n## B\n### C\n```\n## not a heading\n```\n\n## D\n",
+    "split a.md#b -> b.md",
+  )
+    == [
+      "# B\n## C\n```\n## not a heading\n```\n",
+      "# A\ntext\n\n{forward("b.md#b", "B")}\n{forward("b.md#c", "C")}\n## D\n",
+    ]
+}
+
+test "splits can be nested, in a topic that moves too" {
+  texts = cut_up(
+    "# A\n## B\n### C\n### D\n## E\n",
+    "move a.md -> m.md\nsplit a.md#c -> c.md\nsplit a.md#b -> b.md",
+  )
+  expect texts[..3] == ["# A\n\n## E\n", "# C\n", "# B\n\n## D\n"]
+  expect topic(texts[3]).is_only_stubs() and topic(texts[3]).stubs.size == 6
+}
+
+test "each side gets the definitions and footnotes that it uses" {
+  text =
+    "# A\n[one]\n## B\n[^n]\n\n[one]: 1.md\n## C\n\n[two]: 2.md\n[three]: 3.md\n\n[^n]: [two]\n"
+  expect cut_up(text, "split a.md#b -> b.md") == [
+    "# B\n[^n]\n\n[one]: 1.md\n\n[two]: 2.md\n\n[^n]: [two]\n",
+    "# A\n[one]\n\n{forward("b.md#b", "B")}\n[one]: 1.md\n## C\n\n[two]: 2.md\n[three]: 3.md\n\n[^n]: [two]\n",
+  ]
+}
+
+test "an older stub stays at its address" {
+  older = forward("z.md#z", "Z")
+  expect cut_up("# A\n## B\n\n{older}\n### C\n", "split a.md#b -> b.md")
+    == ["# B\n\n## C\n", "# A\n\n{forward("b.md#b", "B")}\n{older}\n{forward("b.md#c", "C")}"]
+}
+
+test "splits that are refused" {
+  expect cut_up(each("# A", "> # B"), "split a.md#b -> b.md")
+    == ["a.md#b isn't a heading, or is inside a list or a quote"]
+  expect cut_up("<a id=x></a> a\n# B\n<a id=x></a>", "split a.md#b -> b.md")
+    == ["a.md has the anchor x on both sides of a split"]
+}
