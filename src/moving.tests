@@ -1,0 +1,65 @@
+import ./helpers { library_of, stub, text_of }
+
+fn moved(take library: Library, orders: Str) -> Library {
+  schedule(library, plan.parse("plan", orders)).run.library
+}
+
+fn complaint(take library: Library, orders: Str) -> Text {
+  _ = moved(library, orders) catch e { return e.message }
+  "accepted"
+}
+
+test "a move rewrites incoming and outgoing references, and counts them" {
+  library = library_of([
+    (
+      "r/a.md",
+      "# A\n[a](#a) [c](c.md) ![i](img/i.png) [gone](gone.md) [web](https://a.example/c.md)\n",
+    ),
+    ("r/c.md", "[a](a.md#a) [a](./a.md)\n\n    [a](a.md)\n"),
+  ])
+
+  done = schedule(library, plan.parse("plan", "move r/a.md -> s/a.md"))
+  expect done.run.stages.map(stage => stage.step) == [:create, :stub, :rewrite, :retire]
+  expect done.counts == Map.of_pairs([("s/a.md", 3), ("r/c.md", 2)])
+  expect text_of(done.run.library, "r/a.md") == "no file"
+  expect text_of(done.run.library, "s/a.md")
+    == "# A\n[a](#a) [c](../r/c.md) ![i](../r/img/i.png) [gone](../r/gone.md) [web](https://a.example/c.md)\n"
+  expect text_of(done.run.library, "r/c.md") == "[a](../s/a.md#a) [a](../s/a.md)\n\n    [a](a.md)\n"
+}
+
+test "topics that move together keep their references to each other" {
+  library = library_of([("r/a.md", "[b](./b.md)"), ("r/b.md", "[a](a.md)")])
+  done = schedule(library, plan.parse("plan", "move r/a.md -> s/a.md\nmove r/b.md -> s/b.md"))
+  expect text_of(done.run.library, "s/a.md") == "[b](./b.md)"
+  expect done.counts.values().sum() == 0
+}
+
+test "a split leaves a repeated heading's references on the right section" {
+  library = moved(
+    library_of([
+      ("a.md", "# A\n## B\n### Steps\n[next](#steps-1)\n## C\n### Steps\n[back](#steps)\n"),
+      ("c.md", "[1](a.md#steps) [2](a.md#steps-1)"),
+    ]),
+    "split a.md#b -> b.md",
+  )
+
+  expect text_of(library, "a.md") == "# A\n\n## C\n### Steps \{#steps-1}\n[back](b.md#steps)\n"
+  expect text_of(library, "b.md") == "# B\n## Steps\n[next](a.md#steps-1)\n"
+  expect text_of(library, "c.md") == "[1](b.md#steps) [2](a.md#steps-1)"
+}
+
+test "a published topic can move away, be split and move back, with no loop" {
+  away = moved(library_of([("a.md", "# A\n## B\n")], "a.md"), "move a.md -> m.md")
+  back = moved(moved(away, "split m.md#b -> b.md"), "move m.md -> a.md")
+  expect back.topics.keys().sorted() == ["a.md", "b.md"]
+  expect text_of(back, "a.md") == "# A\n\n" + stub("a.md", "b.md#b", "B")
+}
+
+test "moves that are refused" {
+  library = library_of([("a.md", "# A"), ("b.md", "# B"), ("old.md", stub("old.md", "b.md"))])
+  expect complaint(library, "move x.md -> y.md") == "x.md isn't a topic in the library"
+  expect complaint(library, "move a.md -> b.md").starts_with("b.md already exists")
+  expect complaint(library, "move a.md -> old.md") == "old.md is taken by the stub for b.md"
+  expect complaint(library, each("move old.md -> y.md", "split old.md#x -> y.md"))
+    == "old.md has already moved to b.md"
+}
