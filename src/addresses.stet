@@ -73,6 +73,13 @@ pub fn Root.respell(self, spelling: [u8], from: Str, path: Str) -> List<u8> {
   concat([encode(new_path), suffix])
 }
 
+// Whether the symbolic link `link`, which leads to `target`, gives the file `path` a second name.
+pub fn Root.is_alias(self, link: Str, target: Str, path: Str) -> Bool {
+  start = if target.starts_with("/") { "../".repeat(@names.size) } else { folder_of(link) }
+  end = @normalize("{start}/{target}")
+  end == path or path.starts_with("{end}/") or end.split('/').all(name => name is "" | "..")
+}
+
 // Spells a new reference from one topic to an address in another.
 pub fn spell(from: Str, to: Address) -> Text {
   path = encode(relative(from, to.path))

@@ -69,3 +69,12 @@ test "topics and manuals" {
   expect is_topic("a/B.MD") and not is_topic("a/b.txt") and not is_topic(".git/b.md")
   expect manual_of("radio/old/a.md") == "radio" and manual_of("index.md") == "."
 }
+
+test "a link to a topic, or to a folder above it, is another name for it" {
+  expect root().is_alias(
+    "core/link",
+    each("../radio/a.md", "../radio/", "..", "/srv", "/srv/docs/radio"),
+    "radio/a.md",
+  )
+  expect not root().is_alias("core/link", each("radio", "../rad", "/srv/images"), "radio/a.md")
+}

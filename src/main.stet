@@ -1,34 +1,25 @@
 // The command line.
 import cli
 import io
-import printf
-import system
-import ./audit
-import ./disk
+import ./commands
 import ./refusal { Refusal }
 
 // Moves and splits Markdown topics, and keeps the references between them working.
 data Options { command: Command }
 
 type Command =
-  | check(library: cli.File)  // list the references that don't work
+  | check(library: cli.File)                    // list the references that don't work
+  | preview(library: cli.File, plan: cli.File)  // show what a plan would do, and change nothing
 
 Options is cli.Cli { command as "COMMAND" }
 
-fn print(lines: [Text]) {
-  io.write_stdout(lines.map(line => "{printf.replace_control_chars(line)}\n").join(""))
-}
-
-fn check(library: Path) -> u8 {
-  found = audit.audit(disk.open_to_read(library).load())
-  print(found.lines())
-  if found.problems.is_empty() { 0 } else { 1 }
-}
-
 fn run(command: Command) -> u8 {
   match command {
-    :check(library) => check(library.path())
+    :check(library) => if not commands.check(library.path()) { return 1 }
+    :preview(library, plan) => commands.preview(library.path(), io.read_text(plan.path()))
   }
+
+  0
 }
 
 fn complain(exit_code: u8, message: Str) -> u8 {

@@ -1,5 +1,5 @@
 // These tests run the real main on a simulated machine, whose library is the folder docs.
-import server/scenarios { CommandResult, run_command, write_file }
+import server/scenarios { CommandResult, read_file, run_command, write_file }
 
 fn with_library(files: [(Str, Str)], scene: fn()) {
   scenarios.run(main, autostart: false, () => {
@@ -67,5 +67,78 @@ test "a library that can't be read" with scenarios {
     expect run_command("check other")
       == CommandResult { exit_code: 1, stderr: "topicmove: other: no such file or folder\n" }
     expect run_command("check").exit_code == 2
+  })
+}
+
+const manuals: List<(Str, Str)> = [
+  (
+    "radio/setup.md",
+    "# Setup\nSee [power](alarms.md#power).\n\n```\n[power](alarms.md#power)\n```\n",
+  ),
+  (
+    "radio/alarms.md",
+    "# Alarms\n## Power\nRedo the [setup](setup.md), or see [links](#links).\n## Links\n",
+  ),
+  ("core/index.md", "[setup](../radio/setup.md#setup) [power](../radio/alarms.md#power)\n"),
+  ("published.txt", "radio/setup.md\n"),
+]
+
+const orders =
+  "move radio/setup.md -> install/radio.md\nsplit radio/alarms.md#power -> power/alarms.md\n"
+
+const report = """
+  manual   references changed
+  core                      2
+  install                   1
+  power                     2
+  radio                     0
+  total                     5
+  1 topic moved, 1 section split off, 2 stubs kept
+
+  """
+
+fn with_manuals(scene: fn()) {
+  with_library(manuals, () => {
+    write_file("plan", orders)
+    scene()
+  })
+}
+
+fn is_untouched() -> Bool {
+  manuals.all(((path, text)) => read_file("docs/{path}") == Text(text))
+}
+
+test "a preview lists the writes and changes nothing" with scenarios {
+  with_manuals(() => {
+    expect run_command("preview docs plan") == CommandResult {
+      stdout: """
+        create install/radio.md
+        create power/alarms.md
+        link install/radio.md
+        link power/alarms.md
+        stub radio/alarms.md
+        stub radio/setup.md
+        rewrite core/index.md
+        retire radio/alarms.md
+        {report}
+        """,
+    }
+
+    expect is_untouched()
+  })
+}
+
+test "a plan is refused if a published address is mistyped, or a file is in the way"
+    with scenarios {
+  with_manuals(() => {
+    write_file("docs/power", "")
+    expect run_command("preview docs plan") == CommandResult {
+      exit_code: 1,
+      stderr: "topicmove: power isn't a folder, so power/alarms.md can't be created\n",
+    }
+
+    write_file("docs/published.txt", "radio/set-up.md")
+    expect run_command("preview docs plan").stderr
+      == "topicmove: published.txt: radio/set-up.md: no such topic\n"
   })
 }

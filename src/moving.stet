@@ -59,7 +59,7 @@ fn create(edit run: Rehearsal, pieces: [(Text, Piece)]) -> Map<Text, Int> {
     (final, count) = relocated(run, source, piece, is_draft: false)
     counts[piece.path] = count
 
-    existing = run.library.topics.get(piece.path)
+    existing: read Topic? = run.library.topics.get(piece.path)
     if existing?.text == final.topic?.text { continue }
     if existing?.text != draft.topic?.text {
       if existing is some(other) { check_replaceable(run, source, piece.path, other) }

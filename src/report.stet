@@ -1,0 +1,31 @@
+// What a run prints when it's done.
+import unicode
+import ./addresses
+import ./library { Library }
+import ./plan { Order }
+
+// `library` is as the move leaves it. `counts` has the references that changed in each topic.
+pub fn lines(library: Library, orders: [Order], counts: Map<Text, Int>) -> List<Text> {
+  var by_manual = Map<Text, Int>(), stub_count = 0
+  for path, topic in library.topics {
+    by_manual[addresses.manual_of(path)] = 0
+    stub_count += topic.stubs.size
+  }
+
+  for path, count in counts {
+    by_manual.get_or_insert(addresses.manual_of(path), 0) += count
+  }
+
+  var rows: List<List<Text>> = [["manual", "references changed"]]
+  for manual in by_manual.keys().sorted() { rows.push([manual, "{by_manual[manual]}"]) }
+  rows.push(["total", "{counts.values().sum()}"])
+
+  splits = orders.count(order => order.is_split())
+  summary = [
+    "{(orders.size - splits).with_noun("topic", "topics")} moved",
+    "{splits.with_noun("section", "sections")} split off",
+    "{stub_count.with_noun("stub", "stubs")} kept",
+  ]
+
+  unicode.format_table(rows, [:left, :right]).lines().map(line => Text(line)) + [summary.join(", ")]
+}
