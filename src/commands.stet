@@ -1,12 +1,14 @@
 // What each command does.
 import io
 import printf
+import ./addresses { Address }
 import ./audit
-import ./disk
+import ./disk { LibraryFolder }
+import ./journal { Journal }
 import ./library { Library }
 import ./moving
-import ./plan
-import ./refusal { refuse }
+import ./plan { Order }
+import ./refusal { Refusal, refuse }
 import ./report
 
 // Returns whether everything works.
@@ -20,6 +22,7 @@ pub fn check(path: Path) -> Bool {
 pub fn preview(path: Path, plan_text: Str) {
   orders = plan.parse("plan", plan_text)
   folder = disk.open_to_read(path)
+  if folder.journal() is not none { fail Unfinished { message: "an earlier run was stopped" } }
   library = folder.load()
   check_published(library)
   schedule = moving.schedule(library, orders)
@@ -30,6 +33,94 @@ pub fn preview(path: Path, plan_text: Str) {
   }
 
   print(report.lines(schedule.run.library, orders, schedule.counts))
+}
+
+// A failure that left a journal behind.
+pub data Unfinished { message: Text }
+
+// Applying the plan of an unfinished move resumes it.
+pub fn apply(path: Path, plan_text: Str) {
+  folder = disk.open_to_edit(path)
+  earlier = folder.journal()
+  if earlier is some(journal) and journal.plan != plan_text {
+    fail Unfinished { message: "an earlier run had another plan" }
+  }
+
+  finish(folder, earlier else Journal { plan: plan_text }, is_saved: earlier is not none)
+}
+
+pub fn resume(path: Path) {
+  folder = disk.open_to_edit(path)
+  finish(folder, folder.journal() else fail nothing_unfinished(), is_saved: true)
+}
+
+// The library reads correctly at every step, so giving up only takes forgetting the plan.
+pub fn abandon(path: Path) {
+  folder = disk.open_to_edit(path)
+  journal = folder.journal() else fail nothing_unfinished()
+  atlas = folder.load().atlas()
+  copies = orders_left(journal)
+    .filter(order => not atlas.is_stub(order.from) and atlas.is_section(Address { path: order.to }))
+  print(copies.map(order => "{order.to} is left as a copy of {order.from.label()}"))
+  folder.remove_journal()
+}
+
+fn nothing_unfinished() -> Refusal { refuse("no move is unfinished") }
+
+fn orders_left(journal: Journal) -> List<Order> {
+  if journal.is_placed { [] } else { plan.parse("plan", journal.plan) }
+}
+
+fn finish(folder: LibraryFolder, take journal: Journal, is_saved: Bool) {
+  var run = Run { journal, is_saved }
+  run.finish(folder) catch e {
+    message = match e {
+      Refusal(refused) => refused.message
+      io.Error(failure) => failure.unquoted()
+    }
+
+    if run.is_saved { fail Unfinished { message } }
+    fail refuse(message)
+  }
+}
+
+// `is_saved` says whether the library may have a journal.
+type Run { journal: Journal, is_saved: Bool }
+
+// A run takes two rounds, and one more each time that a writer adds a reference to an old address.
+const max_rounds = 5
+
+// Stubs are only retired by a round that found nothing else to do. So the library has been read
+// again since the references were rewritten, and any that were added meanwhile have been seen.
+fn Run.finish(edit self, folder: LibraryFolder) {
+  // **The journal comes first.** No topic is changed until the journal has been saved.
+  claim before LibraryFolder.commit(_, _) { LibraryFolder.save_journal returned _ }
+
+  orders = plan.parse("plan", @journal.plan)
+  for _ in 0..max_rounds {
+    library = folder.load()
+    if not @is_saved { check_published(library) }
+    schedule = moving.schedule(library, orders_left(@journal))
+    stages = schedule.run.stages
+    folder.check_paths(stages)
+
+    @journal.note(schedule.counts)
+    @journal.is_placed = not stages.any(stage => stage.step is :stub)
+    @is_saved = true
+    folder.save_journal(@journal)
+
+    is_last = stages.all(stage => stage.step is :retire)
+    for stage in stages {
+      if is_last or stage.step is not :retire { folder.commit(stage) }
+    }
+
+    if is_last {
+      print(report.lines(schedule.run.library, orders, @journal.counts))
+      return folder.remove_journal()
+    }
+  }
+
+  fail refuse("references to the old addresses keep being added")
 }
 
 fn check_published(library: Library) {

@@ -1,19 +1,29 @@
 // The library's folder. No symbolic link in it is followed.
 import file_details
 import io
+import json
 import system
 import ./addresses { Root }
+import ./journal { Journal }
 import ./library { Library }
 import ./published
 import ./refusal { refuse }
-import ./rehearsal { Stage }
+import ./rehearsal { Change, Stage }
 import ./topics { Topic }
+
+const work_folder = ".topicmove"
+const journal_file = ".topicmove/journal.json"
+const drafts_folder = ".topicmove/drafts"
 
 // While one is open, no other run can change the library.
 pub type LibraryFolder { folder: io.Folder, root: Root, lock: io.Lock }
 
 pub fn open_to_read(path: Path) -> LibraryFolder {
   locked(path, io.Folder.open_to_read(path), shared: true)
+}
+
+pub fn open_to_edit(path: Path) -> LibraryFolder {
+  locked(path, io.Folder.open_to_edit(path), shared: false)
 }
 
 fn locked(path: Path, take folder: io.Folder, shared: Bool) -> LibraryFolder {
@@ -81,4 +91,67 @@ fn LibraryFolder.check_free(self, path: Str) {
   }
 
   if @folder.exists(path) { fail refuse("{path} already exists, and isn't a plain file") }
+}
+
+pub fn LibraryFolder.journal(self) -> Journal? {
+  text = @folder.read(journal_file) catch io.Error { reason: :missing, .. } { return none }
+  json.decode_saved<Journal>(text) catch e {
+    fail refuse("{journal_file} can't be read, so remove it to give up the move: {e}")
+  }
+}
+
+// This also syncs the library. A killed run may have left changes that can be seen and aren't
+// durable, and the stages that follow build on them.
+pub fn LibraryFolder.save_journal(self, journal: Journal) {
+  @folder.make_folders(work_folder)
+  @folder.sync_tree()
+  @folder.save(journal_file, json.encode(journal))
+}
+
+pub fn LibraryFolder.remove_journal(self) { @folder.remove_tree(work_folder) }
+
+// Makes a stage's changes, each by one rename, and returns once they're all durable. The files are
+// written first and synced together, which is far quicker than a sync for each.
+pub fn LibraryFolder.commit(self, stage: Stage) {
+  @folder.remove_tree(drafts_folder, durable: false)
+  @folder.make_folders(drafts_folder)
+  folders = Set.of(stage.changes.map(change => Text(addresses.folder_of(change.path)))).keys()
+  if stage.step is :create {
+    for name in folders {
+      if not name.is_empty() { @folder.make_folders(name) }
+    }
+  }
+
+  var drafts = List<Text>()
+  for i, change in stage.changes {
+    text = change.after else continue
+    permissions_from = if change.before is none { change.origin } else { change.path }
+    @folder.stage(permissions_from, text, at: draft_name(i), durable: false)
+    drafts.push(draft_name(i))
+  }
+
+  @folder.sync_all(drafts)
+  for i, change in stage.changes { @put_in_place(change, draft_name(i)) }
+  @folder.sync_all(folders)
+}
+
+fn draft_name(index: Size) -> Text { "{drafts_folder}/{index}" }
+
+// Writers don't take the library's lock, so each file is looked at again at the last moment.
+fn LibraryFolder.put_in_place(self, change: Change, draft: Str) {
+  before = change.before else return @folder.rename_new(draft, change.path, durable: false)
+  for name in change.copies {
+    if not @folder.exists(name) { fail refuse("{name} was removed during the move") }
+  }
+
+  if @folder.is_open_for_writing(change.path) == true {
+    fail refuse("another program is writing to {change.path}")
+  }
+
+  if @folder.read(change.path) != before { fail refuse("{change.path} was edited during the move") }
+  if change.after is none {
+    @folder.remove(change.path, durable: false)
+  } else {
+    @folder.rename(draft, change.path, durable: false)
+  }
 }

@@ -1,15 +1,18 @@
 // The command line.
 import cli
 import io
-import ./commands
+import ./commands { Unfinished }
 import ./refusal { Refusal }
 
 // Moves and splits Markdown topics, and keeps the references between them working.
 data Options { command: Command }
 
 type Command =
-  | check(library: cli.File)                    // list the references that don't work
+  | check(library: cli.File)  // list the references that don't work
   | preview(library: cli.File, plan: cli.File)  // show what a plan would do, and change nothing
+  | apply(library: cli.File, plan: cli.File)  // carry out a plan
+  | resume(library: cli.File)  // finish a move that was stopped
+  | abandon(library: cli.File)  // give up a move that was stopped, and leave the topics as they are
 
 Options is cli.Cli { command as "COMMAND" }
 
@@ -17,6 +20,9 @@ fn run(command: Command) -> u8 {
   match command {
     :check(library) => if not commands.check(library.path()) { return 1 }
     :preview(library, plan) => commands.preview(library.path(), io.read_text(plan.path()))
+    :apply(library, plan) => commands.apply(library.path(), io.read_text(plan.path()))
+    :resume(library) => commands.resume(library.path())
+    :abandon(library) => commands.abandon(library.path())
   }
 
   0
@@ -32,6 +38,10 @@ fn main() -> u8 {
   run(options.command) catch e {
     match e {
       Refusal(refused) => complain(1, refused.message)
+      Unfinished(stopped) => complain(
+        3,
+        "{stopped.message}\nThe move is unfinished. Use `resume` to go on, or `abandon` to give it up.",
+      )
       io.Error(failure) => complain(1, failure.unquoted())
     }
   }

@@ -142,3 +142,48 @@ test "a plan is refused if a published address is mistyped, or a file is in the 
       == "topicmove: published.txt: radio/set-up.md: no such topic\n"
   })
 }
+
+fn expect_moved() {
+  expect read_file("docs/core/index.md")
+    == "[setup](../install/radio.md#setup) [power](../power/alarms.md#power)\n"
+  expect read_file("docs/install/radio.md")
+    == "# Setup\nSee [power](../power/alarms.md#power).\n\n```\n[power](alarms.md#power)\n```\n"
+  expect read_file("docs/power/alarms.md")
+    == "# Power\nRedo the [setup](../install/radio.md), or see [links](../radio/alarms.md#links).\n"
+  expect read_file("docs/radio/alarms.md") == "# Alarms\n\n## Links\n"
+  expect read_file("docs/radio/setup.md") == """
+    This topic has moved to [Setup](../install/radio.md). <!-- forwarding stub -->
+
+    <a id="setup"></a>This section has moved to [Setup](../install/radio.md#setup). <!-- forwarding stub -->
+
+    """
+  expect read_file("docs/.topicmove/journal.json") is none
+}
+
+test "a plan is carried out" with scenarios {
+  with_manuals(() => {
+    expect run_command("apply docs plan") == CommandResult { stdout: report }
+    expect_moved()
+    expect run_command("resume docs")
+      == CommandResult { exit_code: 1, stderr: "topicmove: no move is unfinished\n" }
+  })
+}
+
+test "a plan that's refused leaves no trace" with scenarios {
+  with_manuals(() => {
+    write_file("plan", "{orders}move core/index.md -> published.txt/index.md")
+    expect run_command("apply docs plan").exit_code == 1
+    expect is_untouched() and read_file("docs/.topicmove/journal.json") is none
+  })
+}
+
+test "an empty plan retires the stubs that are no longer published" with scenarios {
+  with_manuals(() => {
+    expect run_command("apply docs plan").exit_code == 0
+    write_file("plan", "")
+    expect run_command("apply docs plan").stdout.ends_with("2 stubs kept\n")
+    write_file("docs/published.txt", "")
+    expect run_command("apply docs plan").stdout.ends_with("0 stubs kept\n")
+    expect read_file("docs/radio/setup.md") is none
+  })
+}

@@ -12,7 +12,7 @@ import ./tidying
 import ./topics { Topic }
 
 // `counts` has the number of references that change in each topic, by its final path.
-pub data Schedule { run: Rehearsal, counts: Map<Text, Int> }
+pub data Schedule { run: Rehearsal, counts: Map<Text, Size> }
 
 pub fn schedule(take library: Library, orders: [Order]) -> Schedule {
   var pieces = List<(Text, Piece)>(), stubbed = List<Write>(), moved = Map<Address, Address>()
@@ -52,8 +52,8 @@ pub fn unfinished(library: Library, orders: [Order]) -> List<Order> {
 }
 
 // A new topic can't refer to another before that exists, so one that does is written twice.
-fn create(edit run: Rehearsal, pieces: [(Text, Piece)]) -> Map<Text, Int> {
-  var drafts = List<Write>(), finals = List<Write>(), counts = Map<Text, Int>()
+fn create(edit run: Rehearsal, pieces: [(Text, Piece)]) -> Map<Text, Size> {
+  var drafts = List<Write>(), finals = List<Write>(), counts = Map<Text, Size>()
   for (source, piece) in pieces {
     (draft, _) = relocated(run, source, piece, is_draft: true)
     (final, count) = relocated(run, source, piece, is_draft: false)
@@ -78,7 +78,7 @@ fn create(edit run: Rehearsal, pieces: [(Text, Piece)]) -> Map<Text, Int> {
 fn check_replaceable(run: Rehearsal, source: Str, path: Str, existing: Topic) {
   if not existing.is_only_stubs() {
     fail refuse(
-      "{path} already exists, and isn't a copy of the text in {source}. To keep the version in {source}, remove {path}"
+      "{path} already exists. If it's a copy of {source} from a stopped move, one of them has been edited since: put what you want to keep in {source}, and remove the copy"
     )
   }
 

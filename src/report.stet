@@ -5,7 +5,7 @@ import ./library { Library }
 import ./plan { Order }
 
 // `library` is as the move leaves it. `counts` has the references that changed in each topic.
-pub fn lines(library: Library, orders: [Order], counts: Map<Text, Int>) -> List<Text> {
+pub fn lines(library: Library, orders: [Order], counts: Map<Text, Size>) -> List<Text> {
   var by_manual = Map<Text, Int>(), stub_count = 0
   for path, topic in library.topics {
     by_manual[addresses.manual_of(path)] = 0

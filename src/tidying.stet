@@ -9,8 +9,8 @@ import ./stubs { Stub }
 import ./topics { Topic }
 
 // Returns how many references change in each topic. A stub's own link isn't counted.
-pub fn rewrite(edit run: Rehearsal) -> Map<Text, Int> {
-  var writes = List<Write>(), counts = Map<Text, Int>()
+pub fn rewrite(edit run: Rehearsal) -> Map<Text, Size> {
+  var writes = List<Write>(), counts = Map<Text, Size>()
   for path, topic in run.library.topics {
     var edits = topic.references.filter_map(spelling => shortcut(run, path, spelling))
     if not edits.is_empty() { counts[path] = edits.size }

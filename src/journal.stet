@@ -1,0 +1,18 @@
+// What a run leaves for the next one, in case it's killed. The topics themselves show how far it
+// got, so the journal only has what they can't.
+import json { Json }
+
+pub data Journal {
+  plan: Text,
+  // Every order's stub has been written. Once those are retired, nothing else shows that.
+  is_placed: Bool = false,
+  // The references that change in each topic, saved before they do.
+  counts: Map<Text, Size> = Map(),
+}
+
+pub Journal is Json { is_saved = true }
+
+// A resumed run finds some of the same references again, so they mustn't be added twice.
+pub fn Journal.note(edit self, counts: Map<Text, Size>) {
+  for path, count in counts { @counts[path] = max(count, @counts.get(path) else 0) }
+}
