@@ -1,0 +1,129 @@
+// Runs generated plans on generated libraries, and has the model reader try every state between.
+import random
+import ./addresses { Root }
+import ./journal { Journal }
+import ./library { Library }
+import ./moving
+import ./plan
+import ./published
+import ./reader { Shelf }
+import ./rehearsal { Change }
+import ./topics { Topic }
+
+const paths: List<Text> = [
+  "a.md", "m/b.md", "m/c.md", "n/d/e.md", "n/f.md", "g.md", "m/h.md", "o/i.md",
+]
+
+const anchors: List<Text> = ["", "#x", "#y", "#x-1", "#x-2", "#y-1"]
+
+fn pick(edit rng: random.Rng, choices: [Text]) -> Text { choices[rng.below(choices.size)] }
+
+// The first three paths have topics. Their headings have few titles, so that many are numbered.
+fn generated_shelf(edit rng: random.Rng) -> Shelf {
+  var files = Map<Text, Text>()
+  for path in paths[..3] {
+    var text = "@{path}\n\n"
+    for i in 0..rng.below(14) {
+      target = pick(edit rng, paths[..3])
+      way = if target == path and rng.below(2) == 0 {
+        ""
+      } else {
+        "../".repeat(path.count("/")) + target
+      }
+
+      link = "[{path} {i}]({way}{pick(edit rng, anchors[if way.is_empty() { 1 } else { 0 }..])})"
+      text += match rng.below(5) {
+        0 | 1 => "{"#".repeat(1 + rng.below(3))} {pick(edit rng, ["X", "X", "Y"])}\n@{path} {i}\n\n"
+        2 => "```\n# X\n{link}\n```\n"
+        else => "{link}\n\n"
+      }
+    }
+
+    files[path] = text
+  }
+
+  Shelf { files }
+}
+
+// Moves and splits at random. A topic may go to a free path, or back onto a stub of its own.
+fn generated_plan(edit rng: random.Rng, shelf: Shelf) -> Text {
+  var orders = "", taken = Set<Text>()
+  for path, text in shelf.files {
+    if text.starts_with("This topic has moved") { continue }
+    for from in [path] + shelf.anchors(path).map(anchor => "{path}#{anchor}") {
+      to = pick(edit rng, paths)
+      is_way_back = from == path
+        and to != path
+        and shelf.section(to) is some(top)
+        and shelf.section(path) == top
+      if taken.has(to) or not (is_way_back or (not shelf.files.has(to) and rng.below(2) == 0)) {
+        continue
+      }
+
+      taken.add(to)
+      orders += "{if from == path { "move" } else { "split" }} {from} -> {to}\n"
+    }
+  }
+
+  orders
+}
+
+fn Shelf.library(self, public: Str) -> Library {
+  topics = Map.of(@files.entry_list(), file => (file.key, Topic.parse(copy file.value.bytes)))
+  Library { root: Root {}, topics, published: published.parse(public) }
+}
+
+fn Shelf.apply(edit self, change: Change) {
+  match change.after {
+    some(text) => @files[change.path] = text.utf8_lossy()
+    none => _ = @files.swap_remove(change.path)
+  }
+}
+
+fn shelf_of(library: Library) -> Shelf {
+  Shelf {
+    files: Map.of(library.topics.keys(), path => (path, library.topics[path].text.utf8_lossy())),
+  }
+}
+
+test "the manuals read the same at every step, and a resumed move ends the same" (seed: u64) {
+  var rng = random.new(seed)
+  first = generated_shelf(edit rng)
+  public = "{pick(edit rng, paths[..3])}{pick(edit rng, anchors[..2])}"
+  (public_path, _) = public.cut('#')
+  public_addresses = if public == public_path {
+    [public] + first.anchors(public).map(anchor => "{public}#{anchor}")
+  } else {
+    [public]
+  }
+
+  var shelf = copy first
+  for _ in 0..3 {
+    orders = plan.parse("plan", generated_plan(edit rng, shelf))
+    whole = moving.schedule(shelf.library(public), orders)
+    for stage in whole.run.stages {
+      var changes = copy stage.changes
+      rng.shuffle(edit changes)
+      for change in changes {
+        shelf.apply(change)
+        expect shelf.reads_like(first)
+        for address in public_addresses {
+          expect first.section(address) is none or shelf.section(address) == first.section(address)
+        }
+
+        resumed =
+          moving.schedule(shelf.library(public), if stage.step is :retire { [] } else { orders })
+        expect shelf_of(resumed.run.library) == shelf_of(whole.run.library)
+        var journal = Journal { plan: "", counts: whole.counts }
+        journal.note(resumed.counts)
+        expect journal.counts == whole.counts
+      }
+    }
+
+    expect shelf.examples() == first.examples()
+    expect shelf.references().size == first.references().size
+    expect shelf.files.all(
+      (path, text) => path == public_path or not text.contains("forwarding stub")
+    )
+  }
+}

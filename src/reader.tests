@@ -1,0 +1,105 @@
+// A plain model of someone who reads the manuals and follows their references. It's written from
+// the spec, and calls nothing of the program's. It only knows the Markdown that the tests write:
+// a reference is a line `[name](path#anchor)`, and the line after a heading names its section.
+
+// Each topic's text, by its path.
+pub data Shelf { files: Map<Text, Text> }
+
+// Returns the name of the section that an address leads to. A topic's first line names its top.
+pub fn Shelf.section(self, address: Str, hops: Int = 0) -> Text? {
+  if hops > 50 { panic("the stubs at {address} form a loop") }
+  (path, anchor) = address.cut('#')
+  lines = prose(try @files.get(path))
+  stub_start = if anchor is some(id) {
+    "<a id=\"{id}\"></a>This section has moved"
+  } else {
+    "This topic has moved"
+  }
+
+  if lines.first_where(line => line.starts_with(stub_start)) is some(stub) {
+    return @section(followed(path, stub), hops + 1)
+  }
+
+  wanted = anchor else return Text(try lines.first_where(line => line.starts_with("@")))
+  Text(lines[(try headings(lines).get(wanted)) + 1])
+}
+
+// Returns each reference's name and the address that it names. A copy of one is listed again.
+pub fn Shelf.references(self) -> List<(Text, Text)> {
+  var found = List<(Text, Text)>()
+  for path, text in @files {
+    for line in prose(text) {
+      if line.starts_with("[") { found.push((line.cut(']').0, followed(path, line))) }
+    }
+  }
+
+  found
+}
+
+// Whether every reference that worked in `before` is still there, and reaches the same section
+// from every copy of it.
+pub fn Shelf.reads_like(self, before: Shelf) -> Bool {
+  now = @references()
+  before.references().all(((name, address)) => {
+    section = before.section(address) else return true
+    copies = now.filter(reference => reference.0 == name)
+    not copies.is_empty() and copies.all(reference => @section(reference.1) == section)
+  })
+}
+
+pub fn Shelf.anchors(self, path: Str) -> List<Text> { headings(prose(@files[path])).keys() }
+
+// The text between each pair of fences, sorted.
+pub fn Shelf.examples(self) -> List<Text> {
+  var found = List<Text>()
+  for _, text in @files {
+    for i, piece in text.split_text("```") {
+      if i % 2 == 1 { found.push(piece) }
+    }
+  }
+
+  found.sorted()
+}
+
+fn prose(text: Str) -> List<Text> {
+  var lines = List<Text>()
+  for i, piece in text.split_text("```") {
+    if i % 2 == 0 {
+      for line in piece.lines() { lines.push(line) }
+    }
+  }
+
+  lines
+}
+
+// Returns the line of each heading, by its anchor.
+fn headings(lines: [Text]) -> Map<Text, Int> {
+  var found = Map<Text, Int>()
+  for i, line in lines {
+    if not line.starts_with("#") { continue }
+    (title, pin) = line.trim_chars("#").trim().cut_text(" \{#")
+    var anchor = pin.map(name => Text(name.trim_suffix("}"))) else title.lower_ascii(), number = 0
+    while pin is none
+        and (found.has(anchor) or lines.any(other => other.ends_with("\{#{anchor}}"))) {
+      number += 1
+      anchor = "{title.lower_ascii()}-{number}"
+    }
+
+    found[anchor] = i
+  }
+
+  found
+}
+
+// Returns the address that the link in this line names.
+fn followed(from: Str, line: Str) -> Text {
+  spelling = (line.cut_text("](").1 else panic("no link")).cut(')').0
+  if spelling.starts_with("#") { return "{from}{spelling}" }
+  var names = from.split('/').list()
+  _ = names.pop()
+  for name in spelling.split('/') {
+    if name == ".." { _ = names.pop() } else { names.push(name) }
+  }
+
+  names.join("/")
+}
