@@ -1,5 +1,9 @@
 // These tests run the real main on a simulated machine, whose library is the folder docs.
-import server/scenarios { CommandResult, read_file, run_command, write_file }
+import sim
+import server/scenarios {
+  CommandResult, check_concurrent, power_loss, read_file, run_command, write_file,
+}
+import ./reader { Shelf }
 
 fn with_library(files: [(Str, Str)], scene: fn()) {
   scenarios.run(main, autostart: false, () => {
@@ -185,5 +189,110 @@ test "an empty plan retires the stubs that are no longer published" with scenari
     write_file("docs/published.txt", "")
     expect run_command("apply docs plan").stdout.ends_with("0 stubs kept\n")
     expect read_file("docs/radio/setup.md") is none
+  })
+}
+
+// A library that the model reader can read. Its plan needs every stage.
+const marked: List<(Str, Str)> = [
+  ("a.md", "@a\n\n# X\n@a x\n\n[1](b.md#x-1)\n"),
+  ("b.md", "@b\n\n# X\n@b x\n\n[2](a.md#x)\n\n[3](#x-1)\n\n# X\n@b x 1\n"),
+  ("m/c.md", "@c\n\n[4](../a.md)\n\n[5](../b.md#x)\n"),
+  ("published.txt", "b.md#x\n"),
+]
+
+fn with_marked(scene: fn()) {
+  with_library(marked, () => {
+    write_file("plan", "move a.md -> n/d.md\nsplit b.md#x -> m/e.md\n")
+    scene()
+  })
+}
+
+fn shelf() -> Shelf {
+  var files = Map<Text, Text>()
+  for path in ["a.md", "b.md", "m/c.md", "n/d.md", "m/e.md"] {
+    if read_file("docs/{path}") is some(text) { files[path] = text }
+  }
+
+  Shelf { files }
+}
+
+fn marked_when_moved() -> Shelf {
+  stub = `<a id="x"></a>This section has moved to [X](m/e.md#x). <!-- forwarding stub -->`
+  Shelf {
+    files: Map.of_pairs([
+      ("b.md", "@b\n\n{stub}\n\n# X \{#x-1}\n@b x 1\n"),
+      ("m/c.md", "@c\n\n[4](../n/d.md)\n\n[5](e.md#x)\n"),
+      ("n/d.md", "@a\n\n# X\n@a x\n\n[1](../b.md#x-1)\n"),
+      ("m/e.md", "# X\n@b x\n\n[2](../n/d.md#x)\n\n[3](../b.md#x-1)\n"),
+    ]),
+  }
+}
+
+const marked_report = """
+  manual  references changed
+  .                        0
+  m                        4
+  n                        1
+  total                    5
+  1 topic moved, 1 section split off, 1 stub kept
+
+  """
+
+fn is_unfinished() -> Bool { read_file("docs/.topicmove/journal.json") is not none }
+
+test "after a kill, a power loss or a disk error, the manuals read the same and the move resumes"
+    with scenarios {
+  with_marked(() => {
+    before = shelf()
+    var last = CommandResult {}
+    simulate(() => { last = run_command("apply docs plan") })
+    expect shelf().reads_like(before) and shelf().section("b.md#x") == "@b x"
+
+    if is_unfinished() {
+      last = run_command("resume docs")
+    } else if shelf() == before {
+      last = run_command("apply docs plan")
+    }
+
+    expect last.stdout == marked_report
+    power_loss()
+    expect shelf() == marked_when_moved()
+  })
+}
+
+// More file operations than a whole run makes.
+const operations = 400
+
+// Runs the plan, and calls `interfere` with its process just before one of its file operations.
+fn apply_with(operation: Int, interfere: concurrent fn(Int)) -> CommandResult {
+  (ended, interfered) = sim.pause_at_file_operation(
+    operation,
+    1m,
+    () => run_command("apply docs plan"),
+    caller => interfere(caller),
+  )
+  if operation == operations { expect interfered is none }
+  ended
+}
+
+test "a run that's killed while resuming can be resumed too" with scenarios {
+  set_time_limit(120s)
+  with_marked(() => {
+    before = shelf()
+    _ = apply_with(operations * each(1..4) / 4, caller => sim.kill(caller))
+    expect is_unfinished()
+
+    simulate(() => { _ = run_command("resume docs") })
+    expect shelf().reads_like(before)
+    if is_unfinished() { expect run_command("resume docs").stdout == marked_report }
+    expect shelf() == marked_when_moved()
+  })
+}
+
+test "two runs at once don't mix" with scenarios {
+  with_marked(() => {
+    check_concurrent("apply docs plan", each("apply docs plan", "check docs"), busy: [
+      "another run",
+    ])
   })
 }
