@@ -133,25 +133,40 @@ pub fn LibraryFolder.commit(self, stage: Stage) {
   @folder.sync_all(drafts)
   for i, change in stage.changes { @put_in_place(change, draft_name(i)) }
   @folder.sync_all(folders)
+
+  // A removal was a move into the drafts, which only lasts once its new folder is synced as well.
+  if stage.changes.any(change => change.after is none) {
+    @folder.sync(drafts_folder)
+    @folder.sync_all(folders)
+  }
 }
 
 fn draft_name(index: Size) -> Text { "{drafts_folder}/{index}" }
 
-// Writers don't take the library's lock, so each file is looked at again at the last moment.
+// Writers don't take the library's lock, and can save a topic at any moment. So the old version is
+// moved aside, looked at once more, and put back if it has been edited.
 fn LibraryFolder.put_in_place(self, change: Change, draft: Str) {
-  before = change.before else return @folder.rename_new(draft, change.path, durable: false)
+  path = change.path
+  before = change.before else return @folder.rename_new(draft, path, durable: false)
   for name in change.copies {
     if not @folder.exists(name) { fail refuse("{name} was removed during the move") }
   }
 
-  if @folder.is_open_for_writing(change.path) == true {
-    fail refuse("another program is writing to {change.path}")
+  edited = refuse("{path} was edited during the move, or is open for writing")
+  if not @still_has(path, before) { fail edited }
+  if change.after is none {
+    @folder.rename(path, draft, durable: false)
+  } else if not @folder.swap(draft, path, durable: false) {
+    return @folder.rename(draft, path, durable: false)  // This disk can't swap, as NFS can't.
   }
 
-  if @folder.read(change.path) != before { fail refuse("{change.path} was edited during the move") }
-  if change.after is none {
-    @folder.remove(change.path, durable: false)
-  } else {
-    @folder.rename(draft, change.path, durable: false)
+  if not @still_has(draft, before) {
+    @folder.rename(draft, path)
+    fail edited
   }
+}
+
+// A file that's open for writing counts as edited, since what's written next would be lost.
+fn LibraryFolder.still_has(self, path: Str, text: [u8]) -> Bool {
+  @folder.is_open_for_writing(path) != true and @folder.read(path) == text
 }

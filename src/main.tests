@@ -261,7 +261,7 @@ test "after a kill, a power loss or a disk error, the manuals read the same and 
 }
 
 // More file operations than a whole run makes.
-const operations = 400
+const operations = 520
 
 // Runs the plan, and calls `interfere` with its process just before one of its file operations.
 fn apply_with(operation: Int, interfere: concurrent fn(Int)) -> CommandResult {
@@ -294,5 +294,74 @@ test "two runs at once don't mix" with scenarios {
     check_concurrent("apply docs plan", each("apply docs plan", "check docs"), busy: [
       "another run",
     ])
+  })
+}
+
+fn append(path: Str, text: Str) -> Bool {
+  had = read_file("docs/{path}") else return false
+  write_file("docs/{path}", had + text)
+  true
+}
+
+test "an edit that's saved at any point in a run isn't lost" with scenarios {
+  set_time_limit(120s)
+  with_marked(() => {
+    path = Text(each("a.md", "b.md", "m/c.md", "n/d.md"))
+    _ = apply_with(each(1..=operations), _ => if append(path, "\nA note.\n") {
+      write_file("edited", "")
+    })
+
+    if is_unfinished() { _ = run_command("resume docs") }
+    expect shelf().files.any((_, text) => text.contains("A note."))
+      == (read_file("edited") is not none)
+  })
+}
+
+// Runs the plan until it has written `path`.
+fn kill_once_written(path: Str) {
+  before = read_file("docs/{path}")
+  for operation in 1..operations {
+    _ = apply_with(operation, caller => sim.kill(caller))
+    if read_file("docs/{path}") != before { return }
+  }
+
+  panic("{path} was never written")
+}
+
+test "a reference that's added during a move is rewritten before its stub is retired"
+    with scenarios {
+  with_marked(() => {
+    _ = apply_with(each(1..=operations), _ => if shelf().files.get("m/c.md") == Text(marked[2].1) {
+      write_file("docs/late.md", "[6](a.md#x)")
+    })
+
+    expect read_file("docs/late.md") is none | some("[6](n/d.md#x)")
+  })
+}
+
+test "a topic that's edited after it was copied stops the move, until the copy is removed"
+    with scenarios {
+  with_marked(() => {
+    kill_once_written("n/d.md")
+    expect append("a.md", "\nA note.\n")
+    stopped = run_command("resume docs")
+    expect stopped.exit_code == 3 and stopped.stderr.starts_with("topicmove: n/d.md already exists")
+
+    scenarios.remove_file("docs/n/d.md")
+    expect run_command("resume docs") == CommandResult { stdout: marked_report }
+    expect read_file("docs/n/d.md") == marked_when_moved().files["n/d.md"] + "\nA note.\n"
+  })
+}
+
+test "another plan has to wait until the move is finished or abandoned" with scenarios {
+  with_marked(() => {
+    before = shelf()
+    kill_once_written("n/d.md")
+    write_file("other", "move m/c.md -> c.md")
+    expect run_command(each("apply docs other", "preview docs other")).exit_code == 3
+    expect run_command("abandon docs")
+      == CommandResult { stdout: "n/d.md is left as a copy of a.md\n" }
+    expect shelf().reads_like(before)
+    expect run_command("apply docs other").exit_code == 0
   })
 }
