@@ -10,7 +10,8 @@ pub data Found {
   anchors: List<Named> = [],
   labels: List<Named> = [],  // where a definition or a footnote is used
   code: List<Span> = [],
-  markup: List<Span> = [],  // what a reader doesn't see as text
+  markup: List<Span> = [],      // what a reader doesn't see as text
+  unclosed: Set<Text> = Set(),  // closers that the rest of the block doesn't have
 }
 
 // A `[` that hasn't been closed. `links_before` counts the links that had been found by then.
@@ -83,7 +84,7 @@ fn autolink_end(text: [u8], at: Size) -> Size? {
 fn Found.scan_tag(edit self, text: [u8], start: Size, is_block: Bool = false) -> Size? {
   unclosed_end: Size? = if is_block { text.size } else { none }
   if text[start..].starts_with("<!--") {
-    end = try (text[start + 2..].find_bytes("-->").map(at => start + 2 + at + 3) else unclosed_end)
+    end = try (@closer_end(text, start + 2, "-->") else unclosed_end)
     @markup.push(Span { start, end })
     return end
   }
@@ -98,7 +99,7 @@ fn Found.scan_tag(edit self, text: [u8], start: Size, is_block: Bool = false) ->
   }
 
   if tag.is_closing or not syntax.holds_code(tag.name) { return tag.end }
-  closed = syntax.closing_tag_end(text, tag.end, tag.name)
+  closed = @closer_end(text, tag.end, "</{tag.name}>")
   if closed is some(end) {
     @markup.push(Span { start: end - "</{tag.name}>".size, end })
   }
@@ -106,6 +107,18 @@ fn Found.scan_tag(edit self, text: [u8], start: Size, is_block: Bool = false) ->
   end = closed else unclosed_end else return tag.end
   @code.push(Span { start: tag.end, end })
   end
+}
+
+// Returns the position after the next `closer`. A search that fails isn't repeated, or a long block
+// full of unclosed tags would take minutes.
+fn Found.closer_end(edit self, text: [u8], start: Size, closer: Str) -> Size? {
+  if @unclosed.has(closer) { return none }
+  for at in start..text.size {
+    if text[at..].starts_with_no_case_ascii(closer) { return at + closer.size }
+  }
+
+  @unclosed.add(closer)
+  none
 }
 
 // If the brackets from `opener` to `close` are a link or an image, returns the position after it.

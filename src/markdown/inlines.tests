@@ -1,3 +1,5 @@
+import tasks
+
 fn scanned(text: Str) -> Found {
   var found = Found {}
   found.scan_text(text, Span { start: 0, end: text.size }, Set.of(["guide", "^1"]))
@@ -51,4 +53,9 @@ test "only labels that are defined are used" {
 test "anchors" {
   anchors = scanned(`<a name="a"></a> <span id="b&amp;c"> <input name="d">`).anchors
   expect anchors.map(anchor => anchor.name) == ["a", "b&c"]
+}
+
+test "a long paragraph of unclosed tags is read quickly" {
+  text = "<!-- <code> ".repeat(50_000) + "[a](a.md)"
+  expect tasks.isolated(limits: tasks.Limits { cpu: :total(5s) }, () => references(text)) == "a.md"
 }

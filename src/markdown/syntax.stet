@@ -140,17 +140,6 @@ fn attribute_value(text: [u8], at: Size) -> (Span, Size)? {
   if end == at { none } else { (Span { start: at, end }, end) }
 }
 
-// Returns the position after the first closing tag with this name.
-pub fn closing_tag_end(text: [u8], at: Size, name: Str) -> Size? {
-  closer = "</{name}>"
-  var start = at
-  loop {
-    start += try text[start..].find('<')
-    if text[start..].starts_with_no_case_ascii(closer) { return start + closer.size }
-    start += 1
-  }
-}
-
 // Whether an HTML element holds code, whose text is shown or run as it's written.
 pub fn holds_code(name: Str) -> Bool { name is "pre" | "code" | "script" | "style" | "textarea" }
 
