@@ -5,7 +5,11 @@
   examples. They're taken to be Markdown (CommonMark, with GitHub's tables, footnotes and heading
   anchors), in files that end in `.md` or `.markdown`. References in other files aren't seen.
 - **Who says what's published?** The library's `published.txt` does. Without that file, nothing is.
-- **What's a manual?** A folder directly in the library's folder.
+- **What's a manual?** A folder directly in the library's folder. The report lists topics that are
+  in none under `.`.
+- **Does the manuals' renderer know `{#anchor}`?** A section keeps its anchor for good. If a split
+  would renumber a repeated heading, it's pinned, as in `## Steps {#steps-1}`. Pandoc, Hugo and
+  mdBook read that, but GitHub doesn't.
 
 ## Rules that must always hold
 1. A reference that worked before the move reaches the same section at every step, directly or
@@ -14,5 +18,49 @@
 3. A published address keeps working: its stub is never retired.
 4. Text inside a code example is never rewritten.
 5. Nobody's writing is lost. A move overwrites no other topic, and no edit that was saved during an
-   unfinished move.
+   unfinished move. The one gap is under "Writers who work during a move".
 6. A killed run, once resumed, ends with the same files and the same report as one that wasn't.
+
+## Other rules
+### References
+- References are links, images, link definitions, and HTML's `href` and `src`. URLs, and anything in
+  a comment or in front matter, are left alone. A path that begins with `/` starts at the library.
+- Code examples are fenced blocks, indented blocks, code spans, and HTML's `pre`, `code`, `script`,
+  `style` and `textarea`. So the indented body of a MkDocs `!!! note` counts as code.
+- A reference has to name the topic's file. One to `setup.html`, `setup` or the folder doesn't follow it.
+- A broken reference doesn't stop a move, and goes on naming the same file. One whose anchor isn't
+  there follows its topic's move, but not a split. `check` lists both kinds, so run it first.
+- A reference counts once, for the manual that it ends up in, if its spelling ends up different. A
+  stub's own link isn't counted.
+
+### Plans
+- Every line names the library as it is before the move. A topic can be both split and moved, and
+  splits can be nested, but a swap or a chain of moves takes more than one plan.
+- A destination has to be free, or be the stub that leads to the topic that's moving back there.
+- A split raises its heading to level 1, and the subheadings with it. Each side gets a copy of the
+  link definitions and footnotes that it uses. Anchors just above the heading go with it.
+- A split is refused at a heading inside a list or a quote, and if one anchor is on both sides.
+- A new topic gets its source's permissions. A read-only topic is rewritten, and stays read-only.
+- Only topics move. Images stay where they are, and so do folders that become empty.
+
+### Stubs
+- Every run tidies the whole library, so an empty plan retires stubs that are no longer published.
+- A stub that's kept is pointed straight at its section when that moves again.
+- A stub's line that someone has reworded is their text, and is never retired. A file in which
+  they've added a note keeps the note and the topic's stub.
+- A plan is refused if an address in published.txt doesn't work, or if stubs already form a loop.
+
+### Files
+- Hidden files and folders are skipped. A topic that can't be read, or has NUL bytes, stops the run.
+- Symbolic links aren't followed, and a topic that one leads to, or is above, can't be moved or split.
+- The library has to be on one file system. A changed topic's other hard links keep the old text.
+
+### Writers who work during a move
+- Only one run changes a library at a time, and another is refused. Writers aren't locked out.
+- If a topic is edited, or is open for writing, when its turn comes, the run stops and can be resumed.
+- If a topic or its new copy is edited while both exist, `resume` stops until the copy is removed.
+- A reference to an old address that's added during the move is rewritten too, unless it comes after
+  the library's last reading, just before stubs are retired. The report may not count it.
+- An edit can be lost if it's saved in the instant that its topic is replaced, and the run is killed
+  or the disk fails in that instant too. On a disk that can't swap two names, the first is enough.
+- `abandon` lists the copies that it leaves. Applying the same plan again takes them up.
