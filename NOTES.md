@@ -1,15 +1,7 @@
 # Notes
 
 ## Open questions about the spec
-- **What format are topics in?** The spec says "text topics" with headings, relative paths and code
-  examples. They're taken to be Markdown (CommonMark, with GitHub's tables, footnotes and heading
-  anchors), in files that end in `.md` or `.markdown`. References in other files aren't seen.
-- **Who says what's published?** The library's `published.txt` does. Without that file, nothing is.
-- **What's a manual?** A folder directly in the library's folder. The report lists topics that are
-  in none under `.`.
-- **Does the manuals' renderer know `{#anchor}`?** A section keeps its anchor for good. If a split
-  would renumber a repeated heading, it's pinned, as in `## Steps {#steps-1}`. Pandoc, Hugo and
-  mdBook read that, but GitHub doesn't.
+None.
 
 ## Rules that must always hold
 1. A reference that worked before the move reaches the same section at every step, directly or
@@ -22,6 +14,14 @@
 6. A killed run, once resumed, ends with the same files and the same report as one that wasn't.
 
 ## Other rules
+### The library
+- Topics are Markdown (CommonMark, with GitHub's tables, footnotes and heading anchors), in files that
+  end in `.md` or `.markdown`. References in other files aren't seen.
+- The library's `published.txt` says what's published. Without that file, nothing is.
+- A manual is a folder directly in the library. The report lists topics that are in none under `.`.
+- A section keeps its anchor for good. If a split would renumber a repeated heading, it's pinned, as
+  in `## Steps {#steps-1}`, which the manuals' renderer reads.
+
 ### References
 - References are links, images, link definitions, and HTML's `href` and `src`. URLs, and anything in
   a comment or in front matter, are left alone. A path that begins with `/` starts at the library.
