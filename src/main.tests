@@ -1,7 +1,7 @@
 // These tests run the real main on a simulated machine, whose library is the folder docs.
 import sim
 import server/scenarios {
-  CommandResult, check_concurrent, power_loss, read_file, run_command, write_file,
+  CommandResult, check_concurrent, main_host, power_loss, read_file, run_command, write_file,
 }
 import ./reader { Shelf }
 
@@ -189,6 +189,115 @@ test "an empty plan retires the stubs that are no longer published" with scenari
     write_file("docs/published.txt", "")
     expect run_command("apply docs plan").stdout.ends_with("0 stubs kept\n")
     expect read_file("docs/radio/setup.md") is none
+  })
+}
+
+const install_and_remove = "# Install\n\nMount the radio.\n\n# Remove\n\nCut the power.\n"
+const split_install = "split radio/setup.md#install -> radio/install.md\n"
+
+// Another manual links to the topic radio/setup.md, and names no section.
+fn with_setup(text: Str, plan_text: Str, scene: fn()) {
+  index = "[How to install](../radio/setup.md)\n"
+  with_library([("radio/setup.md", text), ("core/index.md", index)], () => {
+    write_file("plan", plan_text)
+    scene()
+  })
+}
+
+fn expect_opening_refused() {
+  before = main_host().edit_disk(fake => (copy fake.files, copy fake.folders))
+  expect run_command(each("apply docs plan", "preview docs plan")) == CommandResult {
+    exit_code: 1,
+    stderr: "topicmove: radio/setup.md#install opens its topic, so a link to radio/setup.md may mean either. `move` the topic and split off its other sections instead\n",
+  }
+
+  expect main_host().edit_disk(fake => (copy fake.files, copy fake.folders)) == before
+}
+
+test "a split at a topic's opening heading is refused, whatever else the plan does" with scenarios {
+  text = each(install_and_remove, "Install\n=======\n\nMount the radio.\n\n## Remove\n")
+  other_order = each(
+    "",
+    "split radio/setup.md#remove -> radio/remove.md\n",
+    "move radio/setup.md -> radio/rest.md\n",
+  )
+
+  with_setup(text, "{other_order}{split_install}", () => {
+    expect_opening_refused()
+    expect run_command("check docs")
+      == CommandResult { stdout: "2 topics, 1 reference, 0 stubs, 0 problems\n" }
+  })
+}
+
+test "it's refused below what a reader doesn't see, and when nothing refers to the topic"
+    with scenarios {
+  text = """
+    ---
+    product: 5G
+    ---
+
+    <!-- Owner: radio team -->
+
+    [home]: ../core/index.md
+
+    <a id="mount"></a>
+
+    ## Install
+
+    See [home].
+
+    ## Remove
+
+    Cut the power.
+
+    """
+  with_setup(text, split_install, () => {
+    write_file("docs/core/index.md", "# Index\n")
+    expect_opening_refused()
+  })
+}
+
+test "the topic can be moved instead, and its other sections split off" with scenarios {
+  instead =
+    "move radio/setup.md -> radio/install.md\nsplit radio/setup.md#remove -> radio/remove.md\n"
+  with_setup(install_and_remove, instead, () => {
+    expect append("core/index.md", "[How to remove](../radio/setup.md#remove)\n")
+    expect run_command("apply docs plan") == CommandResult {
+      stdout: """
+        manual  references changed
+        core                     2
+        radio                    0
+        total                    2
+        1 topic moved, 1 section split off, 0 stubs kept
+
+        """,
+    }
+
+    expect read_file("docs/core/index.md")
+      == "[How to install](../radio/install.md)\n[How to remove](../radio/remove.md#remove)\n"
+  })
+}
+
+test "a first heading can be split off from below a sentence or an image" with scenarios {
+  (above, link, count) = each(
+    ("Read this first.", "[Install](../radio/setup.md#install)\n", 1),
+    ("![The rack](rack.png)", "", 0),
+  )
+
+  with_setup("{above}\n\n{install_and_remove}", split_install, () => {
+    expect append("core/index.md", link)
+    expect run_command("apply docs plan") == CommandResult {
+      stdout: """
+        manual  references changed
+        core                     {count}
+        radio                    0
+        total                    {count}
+        0 topics moved, 1 section split off, 0 stubs kept
+
+        """,
+    }
+
+    expect read_file("docs/radio/setup.md") == "{above}\n\n# Remove\n\nCut the power.\n"
   })
 }
 
