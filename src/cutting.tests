@@ -56,3 +56,69 @@ test "splits that are refused" {
   expect cut_up("<a id=x></a> a\n# B\n<a id=x></a>", "split a.md#b -> b.md")
     == ["a.md has the anchor x on both sides of a split"]
 }
+
+// What can stand above a heading, by whether it counts as the topic's own text.
+const unseen: List<Text> = [
+  " \t",
+  "<!-- c -->",
+  "<!--\n\n# C\n\n-->",
+  "<!-- c --> <a id=p></a>",
+  "<a id=q></a><!-- c -->",
+  "<a name=r>\n</a>",
+  "<a id=s />",
+  "<span id=t></span>",
+  "<div id=u></div>",
+  "[r]: r.png",
+  "[d]:\n  d.md 'Title'",
+  "[^n]: A note.\n\n    # In the note\n\n        code",
+  "[^m]:",
+  `<a id="z"></a>This section has moved to [Z](z.md#z). <!-- forwarding stub -->`,
+]
+
+const seen: List<Text> = [
+  "Text.",
+  "![i](i.png)",
+  "![i][r]",
+  "[a](a.md)",
+  "```\n```",
+  "`c`",
+  "<pre>c</pre>",
+  "***",
+  "*",
+  ">",
+  "> # Q",
+  "> <!-- c -->",
+  "| a |\n|-|",
+  "<hr>",
+  "<img id=i src=i.png>",
+  "<input id=j>",
+  "<!-- c --> Text.",
+  "<a id=k>Text.</a>",
+  "<a id=l></a>![i][r]",
+  "[e]: e.md\nText.",
+  "This topic has moved to [Z](z.md).",
+]
+
+// Splits off the heading that's below these blocks.
+fn expect_opening_kept(start: Str, above: [Text], heading: Str) {
+  text = "{start}{above.join("\n\n")}\n\n{heading}\n\n# C\n\n[r]: r.png\n"
+  texts = cut_up(text, "split a.md#b -> b.md")
+  if above.find_where(block => seen.has(block)) is some(opening) {
+    kept = above[..opening + 1]
+    expect texts.size == 2 and texts[1].starts_with("{start}{kept.join("\n\n")}\n")
+  } else {
+    expect texts.size == 1 and texts[0].starts_with("a.md#b opens its topic")
+  }
+}
+
+test "a topic keeps the first thing that a reader sees, or else the split is refused" {
+  start = each("", "\u{feff}", "---\nid: 7\n---\n")
+  above = [each(unseen), each(seen + [""]), each("", "<a id=y></a>")]
+  expect_opening_kept(start, above, each("# B", "B\n-"))
+}
+
+test "that holds for any mix of blocks above the heading" (picks: List<u8>) {
+  blocks = unseen + seen
+  above = Set.of(picks.map(pick => blocks[pick % blocks.size])).keys()
+  expect_opening_kept("", above, "### B")
+}

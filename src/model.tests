@@ -4,7 +4,7 @@ import ./addresses { Root }
 import ./journal { Journal }
 import ./library { Library }
 import ./moving
-import ./plan
+import ./plan { Order }
 import ./published
 import ./reader { Shelf }
 import ./rehearsal { Change }
@@ -16,13 +16,25 @@ const paths: List<Text> = [
 
 const anchors: List<Text> = ["", "#x", "#y", "#x-1", "#x-2", "#y-1"]
 
+// What a topic may begin with, and a reader doesn't see.
+const unseen: List<Text> = [
+  "",
+  "\n",
+  "\u{feff}\n",
+  "---\nid: 7\n---\n",
+  "<!-- c -->\n",
+  "<a id=\"z\"></a>\n\n",
+  "[d]: https://d.example\n\n",
+  "[^n]: A note.\n\n",
+]
+
 fn pick(edit rng: random.Rng, choices: [Text]) -> Text { choices[rng.below(choices.size)] }
 
 // The first three paths have topics. Their headings have few titles, so that many are numbered.
 fn generated_shelf(edit rng: random.Rng) -> Shelf {
   var files = Map<Text, Text>()
   for path in paths[..3] {
-    var text = "@{path}\n\n"
+    var text = pick(edit rng, unseen) + pick(edit rng, ["@{path}\n\n", ""])
     for i in 0..rng.below(14) {
       target = pick(edit rng, paths[..3])
       way = if target == path and rng.below(2) == 0 {
@@ -68,6 +80,18 @@ fn generated_plan(edit rng: random.Rng, shelf: Shelf) -> Text {
   orders
 }
 
+// A plan may only be refused for splitting at an opening heading, and then it goes on without that.
+fn accepted_plan(edit rng: random.Rng, shelf: Shelf, public: Str) -> List<Order> {
+  orders = plan.parse("plan", generated_plan(edit rng, shelf))
+  _ = moving.schedule(shelf.library(public), orders) catch _ {
+    return orders.filter(
+      order => not (order.is_split() and shelf.opens_with(order.from.path, order.from.anchor))
+    )
+  }
+
+  orders
+}
+
 fn Shelf.library(self, public: Str) -> Library {
   topics = Map.of(@files.entry_list(), file => (file.key, Topic.parse(copy file.value.bytes)))
   Library { root: Root {}, topics, published: published.parse(public) }
@@ -99,7 +123,8 @@ test "the manuals read the same at every step, and a resumed move ends the same"
 
   var shelf = copy first
   for _ in 0..3 {
-    orders = plan.parse("plan", generated_plan(edit rng, shelf))
+    before = copy shelf
+    orders = accepted_plan(edit rng, shelf, public)
     whole = moving.schedule(shelf.library(public), orders)
     for stage in whole.run.stages {
       var changes = copy stage.changes
@@ -107,6 +132,12 @@ test "the manuals read the same at every step, and a resumed move ends the same"
       for change in changes {
         shelf.apply(change)
         expect shelf.reads_like(first)
+
+        // Every topic opens on the same text, even if nothing refers to it or a split made it.
+        for path, _ in before.files {
+          expect not shelf.files.has(path) or shelf.section(path) == before.section(path)
+        }
+
         for address in public_addresses {
           expect first.section(address) is none or shelf.section(address) == first.section(address)
         }

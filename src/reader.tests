@@ -5,7 +5,7 @@
 // Each topic's text, by its path.
 pub data Shelf { files: Map<Text, Text> }
 
-// Returns the name of the section that an address leads to. A topic's first line names its top.
+// Returns the name of the section that an address leads to, or of the text that it opens on.
 pub fn Shelf.section(self, address: Str, hops: Int = 0) -> Text? {
   if hops > 50 { panic("the stubs at {address} form a loop") }
   (path, anchor) = address.cut('#')
@@ -20,8 +20,13 @@ pub fn Shelf.section(self, address: Str, hops: Int = 0) -> Text? {
     return @section(followed(path, stub), hops + 1)
   }
 
-  wanted = anchor else return Text(try lines.first_where(line => line.starts_with("@")))
+  wanted = anchor else return opening(@files[path])
   Text(lines[(try headings(lines).get(wanted)) + 1])
+}
+
+// Whether nothing of the topic's own can be seen above this heading.
+pub fn Shelf.opens_with(self, path: Str, anchor: Str) -> Bool {
+  @section("{path}#{anchor}") == @section(path)
 }
 
 // Returns each reference's name and the address that it names. A copy of one is listed again.
@@ -29,7 +34,9 @@ pub fn Shelf.references(self) -> List<(Text, Text)> {
   var found = List<(Text, Text)>()
   for path, text in @files {
     for line in prose(text) {
-      if line.starts_with("[") { found.push((line.cut(']').0, followed(path, line))) }
+      if line.starts_with("[") and is_seen(line) {
+        found.push((line.cut(']').0, followed(path, line)))
+      }
     }
   }
 
@@ -59,6 +66,21 @@ pub fn Shelf.examples(self) -> List<Text> {
   }
 
   found.sorted()
+}
+
+// Names the first thing that can be seen in a topic: a section, an example, a link or other text.
+fn opening(text: Str) -> Text? {
+  seen = text.trim_prefix("\u{feff}").lines().filter(line => is_seen(line))
+  first = try seen.first()
+  if first.starts_with("#") { return Text(seen[1]) }
+  if first == "```" { return Text(try text.split_text("```").get(1)) }
+  Text(first.cut(']').0)
+}
+
+// A line that begins with `<` is a comment, a bare anchor or a section's stub.
+fn is_seen(line: Str) -> Bool {
+  is_front_matter = line == "---" or line.starts_with("id: ")
+  not (line.is_empty() or is_front_matter or line.starts_with("<") or line.contains("]: "))
 }
 
 fn prose(text: Str) -> List<Text> {
