@@ -1,7 +1,9 @@
 # Notes
 
 ## Open questions about the spec
-None.
+- **Should other HTML that shows no text count as a topic's opening?** Only comments and bare anchors
+  are said not to count, so a `<br>`, a `<style>` or a `<div>` with no anchor beside it does. The
+  heading below one can be split off, and a link to the topic then shows the next section first.
 
 ## Rules that must always hold
 1. A reference that worked before the move reaches the same section at every step, directly or
@@ -12,6 +14,9 @@ None.
 5. Nobody's writing is lost. A move overwrites no other topic, and no edit that was saved during an
    unfinished move. The one gap is under "Writers who work during a move".
 6. A killed run, once resumed, ends with the same files and the same report as one that wasn't.
+7. A link to a topic that names no section opens on the same text at every step of a move, and
+   afterwards.
+8. A plan that's refused changes nothing.
 
 ## Other rules
 ### The library
@@ -28,6 +33,7 @@ None.
 - Code examples are fenced blocks, indented blocks, code spans, and HTML's `pre`, `code`, `script`,
   `style` and `textarea`. So the indented body of a MkDocs `!!! note` counts as code.
 - A reference has to name the topic's file. One to `setup.html`, `setup` or the folder doesn't follow it.
+  A bare `#` names no file, and means the top of whichever topic it ends up in.
 - A broken reference doesn't stop a move, and goes on naming the same file. One whose anchor isn't
   there follows its topic's move, but not a split. `check` lists both kinds, so run it first.
 - A reference counts once, for the manual that it ends up in, if its spelling ends up different. A
@@ -40,6 +46,11 @@ None.
 - A split raises its heading to level 1, and the subheadings with it. Each side gets a copy of the
   link definitions and footnotes that it uses. Anchors just above the heading go with it.
 - A split is refused at a heading inside a list or a quote, and if one anchor is on both sides.
+- A split at an opening heading is refused even if nothing refers to the topic, or the plan moves it.
+  A resumed move that has yet to make one stops, and can be abandoned.
+- A bare anchor is HTML that has an `id` or an `<a name>`, no text, and nothing that's drawn, as an
+  `<img>` or an `<hr>` is. A rule, a list or a quote counts as a topic's opening, even if it's empty.
+- What a topic opens with stays in it after a split, and so does an anchor above that.
 - A new topic gets its source's permissions. A read-only topic is rewritten, and stays read-only.
 - Only topics move. Images stay where they are, and so do folders that become empty.
 

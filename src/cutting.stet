@@ -56,6 +56,12 @@ fn extent(topic: Topic, order: Order) -> Extent {
   sections = topic.sections.filter(section => not section.heading.is_nested)
   at = sections.find_where(section => section.anchor == order.from.anchor)
     else fail refuse("{order.from.label()} isn't a heading, or is inside a list or a quote")
+  if sections[at].start <= topic.opening {
+    fail refuse(
+      "{order.from.label()} opens its topic, so a link to {order.from.path} may mean either. `move` the topic and split off its other sections instead"
+    )
+  }
+
   level = sections[at].heading.level
   next = sections[at + 1..].first_where(section => section.heading.level <= level)
   Extent {

@@ -68,6 +68,8 @@ const unseen: List<Text> = [
   "<a id=s />",
   "<span id=t></span>",
   "<div id=u></div>",
+  "<p><a id=v></a></p>",
+  "<a id=w></a><br>",
   "[r]: r.png",
   "[d]:\n  d.md 'Title'",
   "[^n]: A note.\n\n    # In the note\n\n        code",
@@ -86,7 +88,7 @@ const seen: List<Text> = [
   "***",
   "*",
   ">",
-  "> # Q",
+  "> # Quoted",
   "> <!-- c -->",
   "| a |\n|-|",
   "<hr>",

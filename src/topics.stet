@@ -1,6 +1,6 @@
 // A topic's text, with everything in it that a move has to know about.
 import ./headings { Heading }
-import ./markdown/blocks { Block }
+import ./markdown/blocks { Block, Layout }
 import ./markdown/inlines { Found, Named }
 import ./markdown/syntax { Span }
 import ./stubs { Stub }
@@ -12,9 +12,11 @@ pub data Section { heading: Heading, anchor: Text, start: Size }
 pub data Definition { label: Text, lines: Span }
 
 // Each list is in the order of the text. A stub's anchor and link are only listed in `stubs`.
+// `opening` is where a reader first sees something of the topic's own, or else the end of the text.
 pub type Topic {
   pub readonly text: List<u8>,
   pub readonly body_start: Size,
+  pub readonly opening: Size,
   pub readonly sections: List<Section>,
   pub readonly html_anchors: List<Named>,
   pub readonly references: List<Span>,
@@ -32,6 +34,7 @@ pub fn Topic.parse(take text: List<u8>) -> Topic {
   })
 
   defined = Set.of(definitions.map(definition => definition.label))
+  opening = opening_of(text, layout)
   var all = Found {}, titled = List<Heading>(), starts = List<Size>(), anchors_start: Size? = none
   var found_stubs = List<Stub>()
   for block in layout.blocks {
@@ -41,6 +44,11 @@ pub fn Topic.parse(take text: List<u8>) -> Topic {
       found_stubs.push(stub)
       anchors_start = none
       continue
+    }
+
+    // Anchors don't take what the topic opens with, such as a rule, into the section below it.
+    if anchors_start is some(start) and start <= opening < block.lines.start {
+      anchors_start = none
     }
 
     inside = scan_block(layout.masked, block, defined)
@@ -75,6 +83,7 @@ pub fn Topic.parse(take text: List<u8>) -> Topic {
     labels: all.labels,
     stubs: found_stubs,
     definitions,
+    opening,
     text,
   }
 }
@@ -118,6 +127,49 @@ fn is_only_anchors(text: [u8], block: Block, inside: Found) -> Bool {
   if block.is_nested or block.kind is not :paragraph or inside.anchors.is_empty() { return false }
   inside.references.is_empty()
     and ink(block.content.of(text)) == inside.markup.sum(tag => ink(tag.of(text)))
+}
+
+// A rule, or the mark of a list or a quote, isn't a block, and shows as ink between two of them.
+fn opening_of(text: [u8], layout: Layout) -> Size {
+  var at = text.skip(layout.body_start, syntax.white_space)
+  for block in layout.blocks {
+    if block.is_nested { continue }
+    if at < block.lines.start or not is_unseen(text, block) { break }
+    at = text.skip(block.lines.end, syntax.white_space)
+  }
+
+  at
+}
+
+// Whether a block that isn't nested shows a reader nothing of the topic's own.
+fn is_unseen(text: [u8], block: Block) -> Bool {
+  match block.kind {
+    :definition(_) | :footnote(_) => true
+    :paragraph => stubs.read(text, block.lines) is not none or is_unseen_html(text, block)
+    :html => is_unseen_html(text, block)
+    :cell | :heading(_) | :code => false
+  }
+}
+
+// The elements that show something even when they have no text.
+const drawn_tags = Set.of(
+  """
+    audio button canvas details embed fieldset hr iframe img input li meter object progress select svg
+    textarea video
+    """.words()
+    .map(name => Text(name))
+)
+
+// Whether a block has only comments and bare anchors, which may have empty tags around them.
+fn is_unseen_html(text: [u8], block: Block) -> Bool {
+  inside = scan_block(text, block, Set())
+  has_anchor = not inside.anchors.is_empty()
+  unseen = inside.markup.filter(span => match syntax.tag(text, span.start) {
+    some(tag) => tag.is_closing or (has_anchor and not drawn_tags.has(tag.name))
+    none => span.of(text).starts_with("<!--")
+  })
+
+  ink(block.content.of(text)) == unseen.sum(span => ink(span.of(text)))
 }
 
 // Counts the bytes that aren't white space.
