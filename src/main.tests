@@ -1,4 +1,5 @@
 // These tests run the real main on a simulated machine, whose library is the folder docs.
+import file_details
 import sim
 import server/scenarios {
   CommandResult, check_concurrent, main_host, power_loss, read_file, run_command, write_file,
@@ -298,6 +299,39 @@ test "a first heading can be split off from below a sentence or an image" with s
     }
 
     expect read_file("docs/radio/setup.md") == "{above}\n\n# Remove\n\nCut the power.\n"
+  })
+}
+
+fn set_mode(path: Path, mode: Int) {
+  main_host().run_function(() => file_details.chmod(path, mode))
+}
+
+fn stopped_by(message: Str) -> CommandResult {
+  CommandResult {
+    exit_code: 3,
+    stderr: "topicmove: {message}\nThe move is unfinished. Use `resume` to go on, or `abandon` to give it up.\n",
+  }
+}
+
+test "a topic in a manual that can't be written is named, and the move resumes once it can"
+    with scenarios {
+  with_setup(install_and_remove, "move radio/setup.md -> radio/install.md", () => {
+    set_mode("docs/core", 0o555)
+    expect run_command("apply docs plan")
+      == stopped_by("can't replace core/index.md: access is denied")
+
+    set_mode("docs/core", 0o755)
+    expect run_command("resume docs").exit_code == 0
+    expect read_file("docs/core/index.md") == "[How to install](../radio/install.md)\n"
+    expect read_file("docs/radio/setup.md") is none
+  })
+}
+
+test "a destination whose name is too long is named" with scenarios {
+  path = "new/{"y".repeat(300)}.md"
+  with_setup(install_and_remove, "move radio/setup.md -> {path}", () => {
+    expect run_command("apply docs plan")
+      == stopped_by("can't create {path}: the path or the operation is invalid")
   })
 }
 
