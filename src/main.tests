@@ -4,6 +4,7 @@ import sim
 import server/scenarios {
   CommandResult, check_concurrent, main_host, power_loss, read_file, run_command, write_file,
 }
+import system { FsError }
 import ./reader { Shelf }
 
 fn with_library(files: [(Str, Str)], scene: fn()) {
@@ -332,6 +333,67 @@ test "a destination whose name is too long is named" with scenarios {
   with_setup(install_and_remove, "move radio/setup.md -> {path}", () => {
     expect run_command("apply docs plan")
       == stopped_by("can't create {path}: the path or the operation is invalid")
+  })
+}
+
+// In each stage, a topic that can be written comes before one in another manual.
+fn with_two_moves(destination: Str, scene: fn()) {
+  with_library(
+    [
+      ("a/a.md", "# A\n"),
+      ("a/index.md", "[b](../b/b.md)\n"),
+      ("b/b.md", "# B\n{"Text.\n".repeat(1000)}"),
+      ("core/index.md", "[a](../a/a.md)\n"),
+      ("new/other.md", ""),
+      ("old/old.md", stub_to("../new/other.md")),
+    ],
+    () => {
+      write_file("plan", "move a/a.md -> a/moved.md\nmove b/b.md -> {destination}\n")
+      scene()
+    },
+  )
+}
+
+fn expect_two_moves_resumed() {
+  expect run_command("resume docs").stdout
+    .ends_with("2 topics moved, 0 sections split off, 0 stubs kept\n")
+  expect run_command("check docs").stdout == "5 topics, 2 references, 0 stubs, 0 problems\n"
+}
+
+test "whichever stage is denied a manual, the topic there is named" with scenarios {
+  (destination, manual, failure) = each(
+    ("new/b.md", "new", "create new/b.md"),
+    ("new/c/d/b.md", "new", "create new/c/d/b.md: docs/new/c/d"),
+    ("new/b.md", "b", "replace b/b.md"),
+    ("new/b.md", "core", "replace core/index.md"),
+    ("new/b.md", "old", "remove old/old.md"),
+  )
+
+  with_two_moves(destination, () => {
+    set_mode("docs/{manual}", 0o555)
+    expect run_command("apply docs plan") == stopped_by("can't {failure}: access is denied")
+    set_mode("docs/{manual}", 0o755)
+    expect_two_moves_resumed()
+  })
+}
+
+test "a topic that doesn't fit on the disk is named" with scenarios {
+  with_two_moves("new/b.md", () => {
+    room = main_host().edit_disk(fake => replace(edit fake.free_bytes, 5000))
+    expect run_command("apply docs plan") == stopped_by("can't create new/b.md: {FsError.full}")
+    main_host().edit_disk(fake => { fake.free_bytes = room })
+    expect_two_moves_resumed()
+  })
+}
+
+test "a name that's found to be too long before the move starts is named too" with scenarios {
+  long = "y".repeat(300)
+  (path, detail) = each(("new/{long}.md", Text("")), ("{long}/b.md", ": docs/{long}"))
+  with_two_moves(path, () => {
+    expect run_command(each("apply docs plan", "preview docs plan")) == CommandResult {
+      exit_code: 1,
+      stderr: "topicmove: can't create {path}{detail}: the path or the operation is invalid\n",
+    }
   })
 }
 

@@ -45,4 +45,11 @@ printf '# Setup\r\n\r\nCaf\351 [index](../../core/index.md)\r\n' | cmp - 'docs/i
 [ "$(ls -A docs docs/radio outside | tr '\n' ' ')" = 'docs: core install linked radio  docs/radio:  outside: ' ]
 expect 0 '3 topics, 3 references, 0 stubs, 0 problems' check docs
 
+# A name that's too long only fails once its folder is there.
+long=new/$(printf '%0300d' 0).md
+echo "move core/index.md -> $long" > plan
+expect 3 "can't create $long: " apply docs plan
+expect 3 "can't create $long: " resume docs
+"$PROGRAM" abandon docs
+
 expect 0 usage --help

@@ -1,0 +1,44 @@
+import system { FakeDisk }
+import ./moving
+import ./plan
+import ./refusal { Refusal }
+
+with Fs, Disk, FileInfo, FileControl = FakeDisk.new()
+
+// Two topics are created, stubbed, rewritten and removed, each in a folder of its own.
+fn stages_of_move() -> List<Stage> {
+  for name in ["a", "b"] {
+    Fs.write_file("docs/{name}/old.md", "# Old\n")
+    Fs.write_file("docs/{name}-index/index.md", "[old](../{name}/old.md)\n")
+  }
+
+  orders = plan.parse("plan", "move a/old.md -> c/d/new.md\nmove b/old.md -> e/new.md")
+  moving.schedule(open_to_read("docs").load(), orders).run.stages
+}
+
+// More calls than a stage makes.
+const calls = 120
+
+test "whichever call fails, the message names the topic that it was for, and the reason" {
+  stages = stages_of_move()
+  folder = open_to_edit("docs")
+  at = each(0..4)
+  for earlier in stages[..at] { folder.commit(earlier) }
+  (verb, paths) =
+    (["create", "replace", "replace", "remove"][at], stages[at].changes.map(change => change.path))
+
+  call = each(0..=calls)
+  Fs.failing_calls = [call]
+  folder.commit(stages[at]) catch Refusal(refused) {
+    (subject, cause) = refused.message.cut_text(": ")
+    expect call < calls and (try cause).ends_with("{system.FsError.other}")
+    expect not refused.message.contains("drafts/")
+
+    // Only the drafts' folder is shared by both topics.
+    if subject == "can't {verb} {paths[0]} and 1 other topic" {
+      expect (try cause).starts_with("docs/.topicmove")
+    } else {
+      expect paths.any(path => subject == "can't {verb} {path}")
+    }
+  }
+}
