@@ -17,6 +17,7 @@
 7. A link to a topic that names no section opens on the same text at every step of a move, and
    afterwards.
 8. A plan that's refused changes nothing.
+9. A run that can't write a topic says which topic.
 
 ## Other rules
 ### The library
@@ -63,6 +64,8 @@
 
 ### Files
 - Hidden files and folders are skipped. A topic that can't be read, or has NUL bytes, stops the run.
+- A failed write gives the topic and the reason, and any folder or other topic that was at fault. If
+  several topics needed the step that failed, it names the first and counts the others.
 - Symbolic links aren't followed, and a topic that one leads to, or is above, can't be moved or split.
 - The library has to be on one file system. A changed topic's other hard links keep the old text.
 

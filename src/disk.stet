@@ -7,7 +7,7 @@ import ./addresses { Root }
 import ./journal { Journal }
 import ./library { Library }
 import ./published
-import ./refusal { refuse }
+import ./refusal { Refusal, refuse }
 import ./rehearsal { Change, Stage }
 import ./topics { Topic }
 
@@ -68,7 +68,9 @@ pub fn LibraryFolder.check_paths(self, stages: [Stage]) {
 
   for stage in stages {
     for change in stage.changes {
-      if stage.step is :create and change.before is none { @check_free(change.path) }
+      if stage.step is :create and change.before is none {
+        @check_free(change.path) catch io.Error(failure) { fail @unwritten([change], failure) }
+      }
 
       // A reference by way of a link isn't seen, so it would break when its stub is retired.
       if stage.step is not :stub | :retire { continue }
@@ -110,15 +112,55 @@ pub fn LibraryFolder.save_journal(self, journal: Journal) {
 
 pub fn LibraryFolder.remove_journal(self) { @folder.remove_tree(work_folder) }
 
-// Makes a stage's changes, each by one rename, and returns once they're all durable. The files are
-// written first and synced together, which is far quicker than a sync for each.
-pub fn LibraryFolder.commit(self, stage: Stage) {
+// Makes a stage's changes, each by one rename, and returns once they're all durable. It can't fail
+// with a bare io.Error, since that may name a draft or a folder and not the topic.
+pub fn LibraryFolder.commit(self, stage: Stage) fails Refusal {
+  @write(stage) catch io.Error(failure) {
+    // This was a step that topics share, such as a sync, so its path has to say which it was for.
+    var concerned = List<Change>()
+    for i, change in stage.changes {
+      needed = [draft_name(i), addresses.folder_of(change.path)]
+      if needed.any(path => @folder.name_of(path) == failure.path) { concerned.push(change) }
+    }
+
+    fail @unwritten(if concerned.is_empty() { stage.changes } else { concerned }, failure)
+  }
+}
+
+// Says which topics a failure kept from being written, and what other file was at fault, if any.
+fn LibraryFolder.unwritten(self, changes: [Change], failure: io.Error) -> Refusal {
+  first = changes[0]
+  verb = if first.before is none {
+    "create"
+  } else if first.after is none {
+    "remove"
+  } else {
+    "replace"
+  }
+
+  others = if changes.size > 1 {
+    " and {(changes.size - 1).with_noun("other topic", "other topics")}"
+  } else {
+    ""
+  }
+
+  is_own_file = failure.path == @folder.name_of(first.path)
+    or failure.path.starts_with("{@folder.name_of(drafts_folder)}/")
+  cause = if is_own_file { "{failure.reason}" } else { failure.unquoted() }
+  refuse("can't {verb} {first.path}{others}: {cause}")
+}
+
+// The files are written first and synced together, which is far quicker than a sync for each.
+fn LibraryFolder.write(self, stage: Stage) {
   @folder.remove_tree(drafts_folder, durable: false)
   @folder.make_folders(drafts_folder)
   folders = Set.of(stage.changes.map(change => Text(addresses.folder_of(change.path)))).keys()
   if stage.step is :create {
     for name in folders {
-      if not name.is_empty() { @folder.make_folders(name) }
+      if name.is_empty() { continue }
+      @folder.make_folders(name) catch e {
+        fail @unwritten(stage.changes.filter(change => addresses.folder_of(change.path) == name), e)
+      }
     }
   }
 
@@ -126,12 +168,20 @@ pub fn LibraryFolder.commit(self, stage: Stage) {
   for i, change in stage.changes {
     text = change.after else continue
     permissions_from = if change.before is none { change.origin } else { change.path }
-    @folder.stage(permissions_from, text, at: draft_name(i), durable: false)
+    @folder.stage(permissions_from, text, at: draft_name(i), durable: false) catch e {
+      fail @unwritten([change], e)
+    }
+
     drafts.push(draft_name(i))
   }
 
   @folder.sync_all(drafts)
-  for i, change in stage.changes { @put_in_place(change, draft_name(i)) }
+  for i, change in stage.changes {
+    @put_in_place(change, draft_name(i)) catch io.Error(failure) {
+      fail @unwritten([change], failure)
+    }
+  }
+
   @folder.sync_all(folders)
 
   // A removal was a move into the drafts, which only lasts once its new folder is synced as well.
