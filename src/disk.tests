@@ -20,6 +20,8 @@ fn stages_of_move() -> List<Stage> {
 const calls = 120
 
 test "whichever call fails, the message names the topic that it was for, and the reason" {
+  is_like_nfs = each(false, true)
+  (Fs.supports_swaps, Fs.supports_new_renames) = (not is_like_nfs, not is_like_nfs)
   stages = stages_of_move()
   folder = open_to_edit("docs")
   at = each(0..4)

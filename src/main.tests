@@ -445,23 +445,41 @@ const marked_report = """
 
 fn is_unfinished() -> Bool { read_file("docs/.topicmove/journal.json") is not none }
 
+fn expect_any_fault_survived() {
+  before = shelf()
+  var last = CommandResult {}
+  simulate(() => { last = run_command("apply docs plan") })
+  expect shelf().reads_like(before) and shelf().section("b.md#x") == "@b x"
+
+  if is_unfinished() {
+    last = run_command("resume docs")
+  } else if shelf() == before {
+    last = run_command("apply docs plan")
+  }
+
+  expect last.stdout == marked_report
+  power_loss()
+  expect shelf() == marked_when_moved()
+}
+
 test "after a kill, a power loss or a disk error, the manuals read the same and the move resumes"
     with scenarios {
+  with_marked(() => expect_any_fault_survived())
+}
+
+// Such a disk can't swap two names, or rename a file only if the new name is free.
+fn make_disk_like_nfs() {
+  main_host().edit_disk(fake => {
+    fake.supports_swaps = false
+    fake.supports_new_renames = false
+  })
+}
+
+test "that holds on a disk like NFS too" with scenarios {
+  set_time_limit(120s)
   with_marked(() => {
-    before = shelf()
-    var last = CommandResult {}
-    simulate(() => { last = run_command("apply docs plan") })
-    expect shelf().reads_like(before) and shelf().section("b.md#x") == "@b x"
-
-    if is_unfinished() {
-      last = run_command("resume docs")
-    } else if shelf() == before {
-      last = run_command("apply docs plan")
-    }
-
-    expect last.stdout == marked_report
-    power_loss()
-    expect shelf() == marked_when_moved()
+    make_disk_like_nfs()
+    expect_any_fault_survived()
   })
 }
 
@@ -519,6 +537,59 @@ test "an edit that's saved at any point in a run isn't lost" with scenarios {
     if is_unfinished() { _ = run_command("resume docs") }
     expect shelf().files.any((_, text) => text.contains("A note."))
       == (read_file("edited") is not none)
+  })
+}
+
+test "on a disk like NFS, an edit is only lost between the last look at its topic and the rename"
+    with scenarios {
+  set_time_limit(120s)
+  with_setup(install_and_remove, "move radio/setup.md -> radio/install.md", () => {
+    make_disk_like_nfs()
+    (old_link, new_link) = ("[a](../radio/setup.md)\n", "[a](../radio/install.md)\n")
+    var lost_at = List<Int>(), renamed_at = 0
+    for operation in 1..=operations {
+      write_file("docs/core/index.md", old_link)
+      write_file("docs/radio/setup.md", install_and_remove)
+      _ = apply_with(operation, _ => {
+        write_file("seen", read_file("docs/core/index.md") else "")
+        expect append("core/index.md", "A note.\n")
+      })
+
+      seen = read_file("seen") else break
+      if seen == old_link { renamed_at = operation }
+      if is_unfinished() { expect run_command("resume docs").exit_code == 0 }
+      index = read_file("docs/core/index.md")
+      if index == Text(new_link) {
+        lost_at.push(operation)
+      } else {
+        expect index == "{new_link}A note.\n"
+      }
+
+      for path in ["seen", "docs/radio/install.md"] { scenarios.remove_file(path) }
+    }
+
+    // Finishing that look and starting the rename take five file operations.
+    expect lost_at == List.filled_by(5, i => renamed_at - 4 + i)
+  })
+}
+
+test "a file that someone saves at a destination is never overwritten" with scenarios {
+  set_time_limit(120s)
+  with_setup(install_and_remove, "move radio/setup.md -> radio/install.md", () => {
+    if each(false, true) { make_disk_like_nfs() }
+    ended = apply_with(each(1..=operations), _ => if read_file("docs/radio/install.md") is none {
+      write_file("docs/radio/install.md", "Mine.\n")
+      write_file("saved", "")
+    })
+
+    if read_file("saved") is none {
+      expect ended.exit_code == 0
+    } else {
+      expect ended.exit_code == if is_unfinished() { 3 } else { 1 }
+      expect ended.stderr.contains("radio/install.md")
+      expect read_file("docs/radio/install.md") == "Mine.\n"
+      expect read_file("docs/radio/setup.md") == Text(install_and_remove)
+    }
   })
 }
 
