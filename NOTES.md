@@ -4,6 +4,11 @@
 - **Should other HTML that shows no text count as a topic's opening?** Only comments and bare anchors
   are said not to count, so a `<br>`, a `<style>` or a `<div>` with no anchor beside it does. The
   heading below one can be split off, and a link to the topic then shows the next section first.
+- **Should a move refuse topics that it can't see being open?** Linux only says whether a file is open
+  for writing to its owner or to root, and only on a local disk. So if a program holds a colleague's
+  topic open, or one on NFS, what it writes after the topic is replaced is lost, against rule 5.
+  Refusing would rule out shared libraries, so the move goes on. Editors that open a file only to save
+  it aren't affected.
 
 ## Rules that must always hold
 1. A reference that worked before the move reaches the same section at every step, directly or
@@ -12,7 +17,7 @@
 3. A published address keeps working: its stub is never retired.
 4. Text inside a code example is never rewritten.
 5. Nobody's writing is lost. A move overwrites no other topic, and no edit that was saved during an
-   unfinished move. The one gap is under "Writers who work during a move".
+   unfinished move. The gaps are under "Writers who work during a move".
 6. A killed run, once resumed, ends with the same files and the same report as one that wasn't.
 7. A link to a topic that names no section opens on the same text at every step of a move, and
    afterwards.
@@ -53,6 +58,8 @@
   `<img>` or an `<hr>` is. A rule, a list or a quote counts as a topic's opening, even if it's empty.
 - What a topic opens with stays in it after a split, and so does an anchor above that.
 - A new topic gets its source's permissions. A read-only topic is rewritten, and stays read-only.
+- Unless root makes the move, each topic that's written belongs to whoever does. If they aren't in its
+  group, it gets their group, which has no more rights than everyone else.
 - Only topics move. Images stay where they are, and so do folders that become empty.
 
 ### Stubs
@@ -72,6 +79,7 @@
 ### Writers who work during a move
 - Only one run changes a library at a time, and another is refused. Writers aren't locked out.
 - If a topic is edited, or is open for writing, when its turn comes, the run stops and can be resumed.
+  That it's open can only be seen on a local disk, by its owner or by root.
 - If a topic or its new copy is edited while both exist, `resume` stops until the copy is removed.
 - A reference to an old address that's added during the move is rewritten too, unless it comes after
   the library's last reading, just before stubs are retired. The report may not count it.
