@@ -79,12 +79,13 @@ fn finish(folder: LibraryFolder, take journal: Journal, is_saved: Bool) {
       io.Error(failure) => failure.unquoted()
     }
 
-    if run.is_saved { fail Unfinished { message } }
+    // A save that failed may still have left the journal.
+    if run.is_saved or folder.may_have_journal() { fail Unfinished { message } }
     fail refuse(message)
   }
 }
 
-// `is_saved` says whether the library may have a journal.
+// `is_saved` says whether the journal has been saved, by this run or an earlier one.
 type Run { journal: Journal, is_saved: Bool }
 
 // A run takes two rounds, and one more each time that a writer adds a reference to an old address.
@@ -106,8 +107,8 @@ fn Run.finish(edit self, folder: LibraryFolder) {
 
     @journal.note(schedule.counts)
     @journal.is_placed = not stages.any(stage => stage.step is :stub)
-    @is_saved = true
     folder.save_journal(@journal)
+    @is_saved = true
 
     is_last = stages.all(stage => stage.step is :retire)
     for stage in stages {

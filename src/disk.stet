@@ -102,6 +102,10 @@ pub fn LibraryFolder.journal(self) -> Journal? {
   }
 }
 
+pub fn LibraryFolder.may_have_journal(self) -> Bool {
+  @folder.exists(journal_file) catch _ { true }
+}
+
 // This also syncs the library. A killed run may have left changes that can be seen and aren't
 // durable, and the stages that follow build on them.
 pub fn LibraryFolder.save_journal(self, journal: Journal) {

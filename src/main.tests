@@ -328,6 +328,20 @@ test "a topic in a manual that can't be written is named, and the move resumes o
   })
 }
 
+test "a run that can't save its journal doesn't say that a move is unfinished" with scenarios {
+  with_manuals(() => {
+    if each(true, false) {
+      set_mode("docs", 0o555)
+    } else {
+      main_host().edit_disk(fake => { fake.free_bytes = 0 })
+    }
+
+    ended = run_command("apply docs plan")
+    expect ended.exit_code == 1 and not ended.stderr.contains("unfinished")
+    expect is_untouched() and not is_unfinished()
+  })
+}
+
 test "a destination whose name is too long is named" with scenarios {
   path = "new/{"y".repeat(300)}.md"
   with_setup(install_and_remove, "move radio/setup.md -> {path}", () => {
@@ -450,6 +464,7 @@ fn expect_any_fault_survived() {
   var last = CommandResult {}
   simulate(() => { last = run_command("apply docs plan") })
   expect shelf().reads_like(before) and shelf().section("b.md#x") == "@b x"
+  if last.exit_code == 1 { expect shelf() == before and not is_unfinished() }
 
   if is_unfinished() {
     last = run_command("resume docs")

@@ -77,7 +77,9 @@ begin read-only-library
 chmod -R a-w docs
 expect 0 'rewrite core/index.md' preview docs plan
 expect 0 '3 topics, 1 reference, 1 stub, 0 problems' check docs
+expect 1 'topicmove: docs/.topicmove: access is denied' apply docs plan
 chmod -R u+w docs
+diff -r before docs
 
 # A writer still has a topic open, and what they write later isn't lost.
 begin open-topic
