@@ -39,7 +39,7 @@ fn locked(path: Path, take folder: io.Folder, shared: Bool) -> LibraryFolder {
 pub fn LibraryFolder.load(self) -> Library {
   var topics = Map<Text, Topic>()
   for entry in @entries() {
-    if entry.stat.kind is not :file or not addresses.is_topic(entry.name) { continue }
+    if not is_topic_file(entry) { continue }
     text = @folder.read(entry.name)
     if text.has(0) {
       fail refuse("{entry.name} has NUL bytes. If it's UTF-16, save it as UTF-8")
@@ -54,6 +54,14 @@ pub fn LibraryFolder.load(self) -> Library {
 
 fn LibraryFolder.entries(self) -> List<io.Entry> {
   @folder.walk(enter: below => not addresses.is_hidden(below))
+}
+
+fn is_topic_file(entry: io.Entry) -> Bool {
+  entry.stat.kind is :file and addresses.is_topic(entry.name)
+}
+
+fn is_plain_folder(entry: io.Entry) -> Bool {
+  entry.stat.kind is :folder and not addresses.is_hidden(entry.name)
 }
 
 // Refuses stages that something other than a topic stands in the way of.
@@ -106,11 +114,13 @@ pub fn LibraryFolder.may_have_journal(self) -> Bool {
   @folder.exists(journal_file) catch _ { true }
 }
 
-// This also syncs the library. A killed run may have left changes that can be seen and aren't
-// durable, and the stages that follow build on them.
+// This also syncs the topics and their folders. A killed run may have left changes that can be seen
+// and aren't durable, and the stages that follow build on them. Other files may be private.
 pub fn LibraryFolder.save_journal(self, journal: Journal) {
   @folder.make_folders(work_folder)
-  @folder.sync_tree()
+  @folder.sync_tree(work_folder)
+  own = @entries().filter(entry => is_topic_file(entry) or is_plain_folder(entry))
+  @folder.sync_all([""] + own.map(entry => entry.name))
   @folder.save(journal_file, json.encode(journal))
 }
 

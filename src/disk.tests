@@ -44,3 +44,12 @@ test "whichever call fails, the message names the topic that it was for, and the
     }
   }
 }
+
+test "saving the journal makes the topics that were read durable" {
+  io.make_folders("docs")
+  io.make_folders("docs/a/b", durable: false)
+  io.save("docs/a/b/c.md", "# C\n", durable: false)
+  open_to_edit("docs").save_journal(Journal { plan: "" })
+  Disk.restart(each(0..10))
+  expect io.read_text("docs/a/b/c.md") == "# C\n"
+}

@@ -499,7 +499,7 @@ test "that holds on a disk like NFS too" with scenarios {
 }
 
 // More file operations than a whole run makes.
-const operations = 520
+const operations = 420
 
 // Runs the plan, and calls `interfere` with its process just before one of its file operations.
 fn apply_with(operation: Int, interfere: concurrent fn(Int)) -> CommandResult {
@@ -524,6 +524,18 @@ test "a run that's killed while resuming can be resumed too" with scenarios {
     expect shelf().reads_like(before)
     if is_unfinished() { expect run_command("resume docs").stdout == marked_report }
     expect shelf() == marked_when_moved()
+  })
+}
+
+test "what a killed run left unsynced is durable once the move has been resumed" with scenarios {
+  set_time_limit(120s)
+  with_marked(() => {
+    _ = apply_with(each(1..=operations), caller => sim.kill(caller))
+    if is_unfinished() {
+      expect run_command("resume docs").stdout == marked_report
+      power_loss()
+      expect shelf() == marked_when_moved()
+    }
   })
 }
 

@@ -106,6 +106,15 @@ chmod 664 docs/core/index.md
 expect_moved_by apply docs plan
 [ "$(stat -c %a docs/core/index.md)" = 644 ]
 
+# A colleague's private files that aren't topics, such as their editor's, don't stop a move.
+for path in .drafts radio/.setup.md.swp radio/rack.png; do
+  begin "private-$(basename $path)"
+  if [ $path = .drafts ]; then mkdir docs/$path; else touch docs/$path; fi
+  chown $colleague docs/$path
+  chmod go= docs/$path
+  expect_moved_by apply docs plan
+done
+
 begin sticky-manual
 chown -R $colleague docs/core
 chmod 1777 docs/core
