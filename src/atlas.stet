@@ -5,7 +5,9 @@
 import ./addresses { Address }
 import ./published { Published }
 
-pub type Entry = section | stub(Address)
+// A section has the text that a reader sees first there. That's its heading, or for the top of a
+// topic, whatever the topic opens with.
+pub type Entry = section(opening: Text) | stub(Address)
 
 pub data Atlas { entries: Map<Address, Entry> }
 
@@ -14,7 +16,9 @@ pub data Homes { moved: Map<Address, Address> }
 
 pub fn Homes.of(self, address: Address) -> Address { @moved.get(address) else address }
 
-pub fn Atlas.is_section(self, address: Address) -> Bool { @entries.get(address) is some(:section) }
+pub fn Atlas.is_section(self, address: Address) -> Bool {
+  @entries.get(address) is some(:section(_))
+}
 
 pub fn Atlas.is_stub(self, address: Address) -> Bool { @entries.get(address) is some(:stub(_)) }
 
@@ -54,6 +58,28 @@ pub fn Atlas.reached(self, target: Address) -> Address? {
   if @is_section(end) { end } else { none }
 }
 
+// What a reader finds at a section. That's the same for a section and its copy.
+pub data Arrival { home: Address, opening: Text }
+
+// Returns none unless a section is at this very address.
+pub fn Atlas.arrival_at(self, homes: Homes, address: Address) -> Arrival? {
+  :section(opening) = (try @entries.get(address)) else return none
+  Arrival { home: homes.of(address), opening }
+}
+
+pub fn Atlas.arrival(self, homes: Homes, target: Address) -> Arrival? {
+  @arrival_at(homes, @follow(target))
+}
+
+// Whether a reader who follows at most `hops` stubs is then at a section with this home, and sees
+// this text first.
+pub spec fn arrives(atlas: Atlas, homes: Homes, address: Address, hops: Int, at: Arrival) -> Bool {
+  end = walk(atlas, address, hops)
+  atlas.entries.get(end) is some(:section(opening))
+    and opening == at.opening
+    and homes.of(end) == at.home
+}
+
 // A stage, as the library before it and after it. `referenced` has the addresses that references
 // land on, at either time.
 pub data Transition {
@@ -73,7 +99,9 @@ pub fn Transition.harmed(self) -> Address? {
   claim if result is none { is_safe(self) }
 
   for address, entry in @before.entries {
-    if not @after.entries.has(address) and (entry is :section or @needs(address)) { return address }
+    if not @after.entries.has(address) and (entry is :section(_) or @needs(address)) {
+      return address
+    }
 
     if entry is :stub(next) and @before.entries.has(next) and not @after.entries.has(next) {
       return next
@@ -88,18 +116,19 @@ pub fn Transition.harmed(self) -> Address? {
 }
 
 // An entry that changes has to lead straight to a section that's there all through the stage, and
-// to the same one as before.
+// to the same one as before, which opens on the same text.
 fn Transition.may_have(self, address: Address, entry: Entry) -> Bool {
   if @before.entries.get(address) == entry { return true }
-  if entry is :stub(next) and not (@before.is_section(next) and @after.is_section(next)) {
+  if entry is :stub(next)
+      and not (@before.is_section(next) and @before.entries.get(next) == @after.entries.get(next)) {
     return false
   }
 
   if not @before.entries.has(address) { return true }
 
-  was = @before.follow(address)
+  was = @before.arrival(@homes, address)
   now = if entry is :stub(next) { next } else { address }
-  @before.is_section(was) and @homes.of(was) == @homes.of(now)
+  was is not none and was == @after.arrival_at(@homes, now)
 }
 
 spec fn is_safe(stage: Transition) -> Bool {
@@ -121,15 +150,20 @@ spec fn is_partway(stage: Transition, now: Atlas) -> Bool {
 
 // **References keep working.** If a referenced or published address led to a section before a stage
 // that passes the check, it leads to that section or its copy however much of the stage is done.
-pub proof fn references_keep_working(stage: Transition, now: Atlas, address: Address, hops: Int) {
+// The reader sees the same text first, even if the address names only a topic.
+pub proof fn references_keep_working(
+  stage: Transition,
+  now: Atlas,
+  address: Address,
+  hops: Int,
+  at: Arrival,
+) {
   require stage.harmed() is none, is_partway(stage, now), hops >= 0
   require stage.referenced.has(address) or stage.published.has(address)
-  require stage.before.is_section(walk(stage.before, address, hops))
-  claim now.is_section(walk(now, address, hops + 1))
-  claim stage.homes.of(walk(now, address, hops + 1))
-    == stage.homes.of(walk(stage.before, address, hops))
+  require arrives(stage.before, stage.homes, address, hops, at)
+  claim arrives(now, stage.homes, address, hops + 1, at)
 
-  kept_address_works(stage, now, address, hops)
+  kept_address_works(stage, now, address, hops, at)
 }
 
 // **No loops.** If the stubs from an address came to an end before a stage that passes the check,
@@ -144,17 +178,20 @@ pub proof fn stubs_never_loop(stage: Transition, now: Atlas, address: Address, h
   }
 }
 
-proof fn kept_address_works(stage: Transition, now: Atlas, address: Address, hops: Int) {
+proof fn kept_address_works(
+  stage: Transition,
+  now: Atlas,
+  address: Address,
+  hops: Int,
+  at: Arrival,
+) {
   require is_safe(stage), is_partway(stage, now), hops >= 0
-  require stage.after.entries.has(address),
-    stage.before.is_section(walk(stage.before, address, hops))
-  claim now.is_section(walk(now, address, hops + 1))
-  claim stage.homes.of(walk(now, address, hops + 1))
-    == stage.homes.of(walk(stage.before, address, hops))
+  require stage.after.entries.has(address), arrives(stage.before, stage.homes, address, hops, at)
+  claim arrives(now, stage.homes, address, hops + 1, at)
 
   one_end(stage.before, address, hops, stage.before.entries.size)
   if stage.before.entries.get(address) is some(:stub(next)) {
-    kept_address_works(stage, now, next, hops - 1)
+    kept_address_works(stage, now, next, hops - 1, at)
   }
 }
 

@@ -1,11 +1,15 @@
 fn at(path: Str) -> Address { Address { path } }
 
-// In "a>b b", a is a stub that leads to the section b.
+// In "a>b b", a is a stub that leads to the section b. In "b:x", b opens on the text x.
 fn atlas_of(text: Str) -> Atlas {
   Atlas {
     entries: Map.of(text.words().list(), word => {
       (from, to) = word.cut('>')
-      (at(from), if to is some(next) { Entry.stub(at(next)) } else { Entry.section })
+      (path, opening) = from.cut(':')
+      (
+        at(path),
+        if to is some(next) { Entry.stub(at(next)) } else { Entry.section(opening else "") },
+      )
     }),
   }
 }
@@ -49,4 +53,11 @@ test "stages that end badly are refused" {
   expect harmed("a>b b", "b", referenced: "a") == "a"
   expect harmed("a>b b", "b", public: "a") == "a"
   expect harmed("a b", "b") == "a"
+}
+
+test "a stage after which an address would open on other text is refused" {
+  expect harmed("a:x b:x", "a>b b:x") == "nothing"
+  expect harmed("a:x", "a:y") == "a"
+  expect harmed("a:x b:y", "a>b b:y") == "a"
+  expect harmed("a:x b>a", "a:x b:y") == "b"
 }

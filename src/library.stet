@@ -21,14 +21,23 @@ pub fn Library.targets(self, path: Str, topic: Topic) -> List<Address?> {
 pub fn Library.atlas(self) -> Atlas {
   var entries = Map<Address, Entry>()
   for path, topic in @topics {
-    entries[Address { path }] = :section
+    entries[Address { path }] = :section(topic.opening_text)
     for stub in topic.stubs {
       target = @target(path, stub.spelling) else panic("a stub names a file")
       entries[Address { path, anchor: stub.anchor }] = :stub(target)
     }
 
     // If a writer has reused a stub's anchor, it names their section.
-    for anchor in topic.anchors() { entries[Address { path, anchor: anchor.name }] = :section }
+    for anchor in topic.html_anchors {
+      if not anchor.name.is_empty() {
+        entries[Address { path, anchor: anchor.name }] = :section("")
+      }
+    }
+
+    for section in topic.sections {
+      if section.anchor.is_empty() { continue }
+      entries[Address { path, anchor: section.anchor }] = :section(section.heading.title)
+    }
   }
 
   Atlas { entries }

@@ -1,3 +1,4 @@
+import random
 import ./helpers { library_of, stub, text_of }
 
 fn moved(take library: Library, orders: Str) -> Library {
@@ -62,4 +63,52 @@ test "moves that are refused" {
   expect complaint(library, "move a.md -> old.md") == "old.md is taken by the stub for b.md"
   expect complaint(library, each("move old.md -> y.md", "split old.md#x -> y.md"))
     == "old.md has already moved to b.md"
+}
+
+// The pieces that odd topics are made of, between semicolons.
+const marks =
+  "\n;\n;\n\n;\n\n;\r\n; ;    ;> ;- ;\n# X\n;\n## X\n;\n## Y\n;\n# X \{#x}\n;# ;---;===;```;`;"
+    + "[a](b.md);[a](#x);![i](i.png);[r];\n[r]: b.md#b\n;[^n];\n[^n]: ;|;\n|-|\n;<pre>;</pre>;<div>;"
+    + "<a id=z></a>;<a id=z></a>\n\n***\n;<img src=i.png>;<!--;-->;\\;*;é"
+
+// A cut or a respelling may give up on odd text. But what they do make has to pass the rehearsal,
+// which compares what each address opens on.
+test "however odd a topic is, its pieces open as it did, and none of its words is lost" (
+  seed: u64,
+) {
+  var rng = random.new(seed)
+  pieces = marks.split(';').list()
+  var accepted = 0
+  for _ in 0..40 {
+    var text = "", words = List<Text>()
+    for i in 0..rng.below(20) {
+      if rng.below(4) == 0 {
+        words.push("word{i}.")
+        text += "word{i}."
+      }
+
+      text += try rng.choice(pieces)
+    }
+
+    library = library_of([("a.md", text), ("b.md", "# B\n[a](a.md) [x](a.md#x) [z](a.md#z)")])
+    var orders = if rng.below(2) == 0 { Text("move a.md -> m/a.md\n") } else { "" }
+    for i, section in library.topics["a.md"].sections {
+      if section.anchor.is_empty() or orders.contains("#{section.anchor} ") { continue }
+      if rng.below(2) == 0 { orders += "split a.md#{section.anchor} -> s/{i}.md\n" }
+    }
+
+    done = moved(library, orders) catch e {
+      expect not e.message.contains("would no longer lead")
+        and not e.message.contains("would break")
+      continue
+    }
+
+    for word in words {
+      expect done.topics.any((_, topic) => topic.text.contains(word))
+    }
+
+    accepted += 1
+  }
+
+  expect accepted >= 10
 }

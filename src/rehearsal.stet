@@ -1,7 +1,7 @@
 // A run is rehearsed in memory before anything is written. Only this module can make a Stage, and
 // it makes one only of writes that pass its checks.
 import ./addresses { Address }
-import ./atlas { Atlas, Homes, Transition }
+import ./atlas { Arrival, Atlas, Homes, Transition }
 import ./library { Library }
 import ./refusal { refuse }
 import ./topics { Topic }
@@ -85,9 +85,9 @@ pub fn Rehearsal.add(edit self, step: Step, take writes: List<Write>) {
   for link in links {
     // A reference inside one file changes along with it, but any other file may still be old.
     is_local = link.target.path == link.from
-    if @home_reached(after, link.target) != link.home
-        or (not is_local and @home_reached(@atlas, link.target) != link.home) {
-      fail refuse("the reference in {link.from} to {link.home.label()} would break")
+    if after.arrival(@homes, link.target) != link.arrival
+        or (not is_local and @atlas.arrival(@homes, link.target) != link.arrival) {
+      fail refuse("the reference in {link.from} to {link.arrival.home.label()} would break")
     }
 
     referenced.add(link.target)
@@ -121,26 +121,21 @@ pub fn Rehearsal.landings(self) -> Set<Address> {
   landings
 }
 
-// A reference that's about to be written, and the home of the section that it has to reach.
-data Link { from: Text, target: Address, home: Address }
+// A reference that's about to be written, and what it has to reach.
+data Link { from: Text, target: Address, arrival: Arrival }
 
 // Only references that work now have to go on working.
 fn Rehearsal.links_of(self, write: Write, topic: Topic) -> List<Link> {
   var links = List<Link>()
   for i, target in @library.targets(write.path, topic) {
     meant = write.meant[i] else continue
-    home = @home_reached(@atlas, meant) else continue
+    arrival = @atlas.arrival(@homes, meant) else continue
     links.push(Link {
       from: write.path,
       target: target else panic("a respelled reference names a file"),
-      home,
+      arrival,
     })
   }
 
   links
-}
-
-fn Rehearsal.home_reached(self, atlas: Atlas, target: Address) -> Address? {
-  end = atlas.follow(target)
-  if atlas.is_section(end) { @homes.of(end) } else { none }
 }

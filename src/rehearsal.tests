@@ -37,6 +37,19 @@ test "a topic's stub has to forward each of its sections" {
     == "a.md#x would no longer lead to the same section"
 }
 
+test "a topic has to go on opening on the same text, though all its anchors still work" {
+  var run = Rehearsal(library_of([("a.md", "# X\n# Y")]), Homes { moved: Map() })
+  expect verdict(edit run, [write("a.md", each("# Y\n# X", "Text.\n# X\n# Y"))])
+    == "a.md would no longer lead to the same section"
+}
+
+test "a section's copy has to have its heading" {
+  var run = rehearsal()
+  expect verdict(edit run, [write("b.md", "# Other \{#x}")]) == "safe"
+  expect verdict(edit run, [write("c.md", "# X\n[x](b.md#x)")])
+    == "the reference in c.md to b.md#x would break"
+}
+
 test "nothing is done in a library whose stubs form a loop" {
   library = library_of([("a.md", stub("a.md", "b.md")), ("b.md", stub("b.md", "a.md"))])
   expect Rehearsal(library, Homes { moved: Map() }) fails Refusal { .. }

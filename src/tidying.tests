@@ -1,6 +1,7 @@
 import ./atlas { Homes }
 import ./helpers { library_of, stub, text_of }
 import ./library { Library }
+import ./refusal { Refusal }
 
 fn tidied(files: [(Str, Str)], public: Str = "") -> Library {
   var run = Rehearsal(library_of(files, public), Homes { moved: Map() })
@@ -44,4 +45,9 @@ test "a section's stub is cut out of its topic" {
 test "a note that someone wrote in a stub isn't thrown away" {
   library = tidied([("a.md", topic_stub("a.md", "b.md") + "\nAsk Ann.\n"), ("b.md", "# X\n# Y")])
   expect text_of(library, "a.md") == stub("a.md", "b.md") + "\nAsk Ann.\n"
+}
+
+test "a stub isn't retired if the text below it would turn into front matter" {
+  text = "{stub("a.md", "b.md#x")}\n---\nRead this first.\n\n---\nMore.\n"
+  expect tidied([("a.md", text), ("b.md", "# X")]) fails Refusal { .. }
 }

@@ -13,10 +13,12 @@ pub data Definition { label: Text, lines: Span }
 
 // Each list is in the order of the text. A stub's anchor and link are only listed in `stubs`.
 // `opening` is where a reader first sees something of the topic's own, or else the end of the text.
+// `opening_text` is what they see there.
 pub type Topic {
   pub readonly text: List<u8>,
   pub readonly body_start: Size,
   pub readonly opening: Size,
+  pub readonly opening_text: Text,
   pub readonly sections: List<Section>,
   pub readonly html_anchors: List<Named>,
   pub readonly references: List<Span>,
@@ -70,13 +72,16 @@ pub fn Topic.parse(take text: List<u8>) -> Topic {
   }
 
   anchors = headings.anchors(titled)
+  sections = List.filled_by(titled.size, i => Section {
+    heading: titled[i],
+    anchor: anchors[i],
+    start: starts[i],
+  })
+
   Topic {
     body_start: layout.body_start,
-    sections: List.filled_by(titled.size, i => Section {
-      heading: titled[i],
-      anchor: anchors[i],
-      start: starts[i],
-    }),
+    opening_text: text_at(opening, text, layout, sections, all.references),
+    sections,
     html_anchors: all.anchors,
     references: all.references,
     code: all.code,
@@ -139,6 +144,26 @@ fn opening_of(text: [u8], layout: Layout) -> Size {
   }
 
   at
+}
+
+// Returns the block at this position, or the line if it's in none, in a form that a move doesn't
+// change: without its references' spellings, and with a heading's anchor always written out.
+fn text_at(at: Size, text: [u8], layout: Layout, sections: [Section], references: [Span]) -> Text {
+  if sections.first_where(section => section.heading.lines.has(at)) is some(section) {
+    return "{section.heading.title} \{#{section.anchor}}"
+  }
+
+  block = layout.blocks.first_where(each => each.lines.has(at) and each.kind is not :footnote(_))
+  shown = Span { start: at, end: block?.lines.end else syntax.next_line(text, at) }
+  var kept = List<u8>(), start = at
+  for spelling in references {
+    if not shown.has(spelling.start) { continue }
+    kept.extend(text[start..spelling.start])
+    start = spelling.end
+  }
+
+  kept.extend(text[start..shown.end])
+  kept.trim_end().utf8_lossy()
 }
 
 // Whether a block that isn't nested shows a reader nothing of the topic's own.
