@@ -10,35 +10,125 @@ pub data Library { root: Root, topics: Map<Text, Topic>, published: Published }
 
 // Returns the address that's spelled at this place in a topic.
 pub fn Library.target(self, path: Str, spelling: Span) -> Address? {
-  @root.target(path, spelling.of(@topics[path].text))
+  target_in(@root, path, @topics[path], spelling)
 }
 
 // Returns what each of a topic's references would name, if it were at `path`.
 pub fn Library.targets(self, path: Str, topic: Topic) -> List<Address?> {
-  topic.references.map(spelling => @root.target(path, spelling.of(topic.text)))
+  topic.references.map(spelling => target_in(@root, path, topic, spelling))
+}
+
+pub fn target_in(root: Root, path: Str, topic: Topic, spelling: Span) -> Address? {
+  root.target(path, spelling.of(topic.text))
+}
+
+// Whether this is the entry that a topic has for one of its addresses. It depends on no other file.
+pub spec fn is_entry_in(root: Root, topic: Topic, address: Address, entry: Entry?) -> Bool {
+  anchor = address.anchor
+  if anchor != "" and topic.sections.last_where(each => each.anchor == anchor) is some(section) {
+    entry is some(:section(opening)) and opening == section.heading.title
+  } else if anchor != "" and topic.html_anchors.any(each => each.name == anchor) {
+    entry is some(:section(opening)) and opening == ""
+  } else if topic.stubs.last_where(each => each.anchor == anchor) is some(stub) {
+    entry is some(:stub(next)) and target_in(root, address.path, topic, stub.spelling) == next
+  } else if anchor == "" {
+    entry is some(:section(opening)) and opening == topic.opening_text
+  } else {
+    entry is none
+  }
+}
+
+// Whether the atlas has the library's tops, anchors and stubs, and nothing else.
+pub spec fn Library.is_charted_by(self, atlas: Atlas) -> Bool {
+  every address: Address {
+    if @topics.get(address.path) is some(topic) {
+      is_entry_in(@root, topic, address, atlas.entries.get(address))
+    } else {
+      not atlas.entries.has(address)
+    }
+  }
 }
 
 pub fn Library.atlas(self) -> Atlas {
+  claim @is_charted_by(result)
+
   var entries = Map<Address, Entry>()
   for path, topic in @topics {
-    entries[Address { path }] = :section(topic.opening_text)
-    for stub in topic.stubs {
-      target = @target(path, stub.spelling) else panic("a stub names a file")
-      entries[Address { path, anchor: stub.anchor }] = :stub(target)
-    }
-
-    // If a writer has reused a stub's anchor, it names their section.
-    for anchor in topic.html_anchors {
-      if not anchor.name.is_empty() {
-        entries[Address { path, anchor: anchor.name }] = :section("")
+    invariant every address: Address {
+      if @topics.get(address.path) is some(done) and not _rest.has(address.path) {
+        is_entry_in(@root, done, address, entries.get(address))
+      } else {
+        not entries.has(address)
       }
     }
 
-    for section in topic.sections {
-      if section.anchor.is_empty() { continue }
-      entries[Address { path, anchor: section.anchor }] = :section(section.heading.title)
-    }
+    chart(edit entries, @root, path, topic)
   }
 
   Atlas { entries }
+}
+
+// Adds a topic's entries.
+pub fn chart(edit entries: Map<Address, Entry>, root: Root, path: Str, topic: Topic) {
+  proved require every address: Address { address.path != path or not entries.has(address) }
+  claim every address: Address {
+    if address.path == path {
+      is_entry_in(root, topic, address, entries.get(address))
+    } else {
+      entries.get(address) == (old entries).get(address)
+    }
+  }
+
+  entries[Address { path }] = :section(topic.opening_text)
+  for i, stub in topic.stubs {
+    invariant every address: Address {
+      if address.path != path {
+        entries.get(address) == (old entries).get(address)
+      } else if topic.stubs[..i].last_where(each => each.anchor == address.anchor) is some(last) {
+        entries.get(address) is some(:stub(next))
+          and target_in(root, path, topic, last.spelling) == next
+      } else if address.anchor == "" {
+        entries.get(address) is some(:section(opening)) and opening == topic.opening_text
+      } else {
+        not entries.has(address)
+      }
+    }
+
+    target = target_in(root, path, topic, stub.spelling) else panic("a stub names a file")
+    entries[Address { path, anchor: stub.anchor }] = :stub(target)
+  }
+
+  // If a writer has reused a stub's anchor, it names their section.
+  spec with_stubs = entries
+  for i, anchor in topic.html_anchors {
+    invariant every address: Address {
+      if address.path == path
+          and address.anchor != ""
+          and topic.html_anchors[..i].any(each => each.name == address.anchor) {
+        entries.get(address) is some(:section(opening)) and opening == ""
+      } else {
+        entries.get(address) == with_stubs.get(address)
+      }
+    }
+
+    if not anchor.name.is_empty() {
+      entries[Address { path, anchor: anchor.name }] = :section("")
+    }
+  }
+
+  spec with_anchors = entries
+  for i, section in topic.sections {
+    invariant every address: Address {
+      if address.path == path
+          and address.anchor != ""
+          and topic.sections[..i].last_where(each => each.anchor == address.anchor) is some(last) {
+        entries.get(address) is some(:section(opening)) and opening == last.heading.title
+      } else {
+        entries.get(address) == with_anchors.get(address)
+      }
+    }
+
+    if section.anchor.is_empty() { continue }
+    entries[Address { path, anchor: section.anchor }] = :section(section.heading.title)
+  }
 }
