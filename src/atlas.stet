@@ -81,7 +81,7 @@ pub spec fn arrives(atlas: Atlas, homes: Homes, address: Address, hops: Int, at:
 }
 
 // A stage, as the library before it and after it. `referenced` has the addresses that references
-// land on, at either time.
+// land on before it.
 pub data Transition {
   before: Atlas,
   after: Atlas,
@@ -96,7 +96,7 @@ fn Transition.needs(self, address: Address) -> Bool {
 
 // Returns an address that the stage would harm, or none if it's safe.
 pub fn Transition.harmed(self) -> Address? {
-  claim if result is none { is_safe(self) }
+  claim if result is none { @is_safe() }
 
   for address, entry in @before.entries {
     if not @after.entries.has(address) and (entry is :section(_) or @needs(address)) {
@@ -131,13 +131,18 @@ fn Transition.may_have(self, address: Address, entry: Entry) -> Bool {
   was is not none and was == @after.arrival_at(@homes, now)
 }
 
-spec fn is_safe(stage: Transition) -> Bool {
-  (every address, entry in stage.before.entries {
-    (stage.after.entries.has(address) or (entry is :stub(_) and not stage.needs(address)))
-      and if entry is :stub(next) and stage.before.entries.has(next) {
-        stage.after.entries.has(next)
-      }
-  }) and every address, entry in stage.after.entries { stage.may_have(address, entry) }
+// Whether a reference that the stage writes in the topic `from` is sure to arrive. A section in
+// that file is written along with it, but any other file may still be old.
+pub fn Transition.may_refer(self, from: Str, target: Address, at: Arrival) -> Bool {
+  (target.path == from and @after.arrival_at(@homes, target) == at)
+    or (@before.arrival(@homes, target) == at and @after.arrival(@homes, target) == at)
+}
+
+pub spec fn Transition.is_safe(self) -> Bool {
+  (every address, entry in @before.entries {
+    (@after.entries.has(address) or (entry is :stub(_) and not @needs(address)))
+      and if entry is :stub(next) and @before.entries.has(next) { @after.entries.has(next) }
+  }) and every address, entry in @after.entries { @may_have(address, entry) }
 }
 
 // Whether the library could be left like this partway through the stage, or at either end of it.
@@ -185,7 +190,7 @@ proof fn kept_address_works(
   hops: Int,
   at: Arrival,
 ) {
-  require is_safe(stage), is_partway(stage, now), hops >= 0
+  require stage.is_safe(), is_partway(stage, now), hops >= 0
   require stage.after.entries.has(address), arrives(stage.before, stage.homes, address, hops, at)
   claim arrives(now, stage.homes, address, hops + 1, at)
 

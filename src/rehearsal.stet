@@ -1,8 +1,8 @@
 // A run is rehearsed in memory before anything is written. Only this module can make a Stage, and
 // it makes one only of writes that pass its checks.
-import ./addresses { Address }
-import ./atlas { Arrival, Atlas, Homes, Transition }
-import ./library { Library }
+import ./addresses { Address, Root }
+import ./atlas { Atlas, Entry, Homes, Transition }
+import ./library { Library, chart, is_entry_in, target_in }
 import ./refusal { refuse }
 import ./topics { Topic }
 
@@ -39,7 +39,68 @@ pub data Change {
 }
 
 // Changes that may be made in any order, once the stage before is wholly on the disk.
-pub type Stage { pub readonly step: Step, pub readonly changes: List<Change> }
+pub type Stage {
+  pub readonly step: Step,
+  pub readonly changes: List<Change>,
+  pub readonly trial: ProofOnly<Trial>,
+}
+  // **Every stage has passed its check,** and its changes are just the writes that were checked.
+  claim @trial.has_passed() and @trial.is_made_by(@changes)
+
+// What a stage was checked on. `writes` is keyed by path.
+pub data Trial { before: Library, writes: Map<Text, Write>, after: Library, transition: Transition }
+
+spec fn Trial.has_passed(self) -> Bool {
+  is_written(@before, @writes, @after)
+    and @before.is_charted_by(@transition.before)
+    and @after.is_charted_by(@transition.after)
+    and identical(@transition.published, @before.published)
+    and has_landings(@transition.referenced, @before, @transition.before)
+    and @transition.is_safe()
+    and every path, write in @writes { keeps_meanings(@transition, @before.root, path, write) }
+}
+
+spec fn Trial.is_made_by(self, changes: [Change]) -> Bool {
+  changes.size == @writes.size and every i, entry in @writes.entry_list() {
+    changes[i].path == entry.key
+      and changes[i].before == @before.topics.get(entry.key)?.text
+      and changes[i].after == entry.value.topic?.text
+  }
+}
+
+spec fn topic_after(before: Library, writes: Map<Text, Write>, path: Text) -> Topic? {
+  if writes.get(path) is some(write) { write.topic } else { before.topics.get(path) }
+}
+
+spec fn is_written(before: Library, writes: Map<Text, Write>, after: Library) -> Bool {
+  after.root == before.root
+    and identical(after.published, before.published)
+    and every path: Text { after.topics.get(path) == topic_after(before, writes, path) }
+}
+
+// Whether the set has the landing of every reference in the library.
+spec fn has_landings(landings: Set<Address>, library: Library, atlas: Atlas) -> Bool {
+  every path, topic in library.topics {
+    every spelling in topic.references {
+      if target_in(library.root, path, topic, spelling) is some(target) {
+        landings.has(atlas.landing(target))
+      }
+    }
+  }
+}
+
+// Whether each reference in a write reaches what it was meant to, if that could be reached.
+spec fn keeps_meanings(stage: Transition, root: Root, path: Text, write: Write) -> Bool {
+  if write.topic is some(topic) {
+    write.meant.size >= topic.references.size and every i, spelling in topic.references {
+      if write.meant[i] is some(meant) and stage.before.arrival(stage.homes, meant) is some(at) {
+        target_in(root, path, topic, spelling) is some(target) and stage.may_refer(path, target, at)
+      }
+    }
+  } else {
+    true
+  }
+}
 
 // `library` and `atlas` are as the stages so far would leave them.
 pub type Rehearsal {
@@ -48,6 +109,7 @@ pub type Rehearsal {
   pub readonly homes: Homes,
   pub readonly stages: List<Stage> = [],
 }
+  claim @library.is_charted_by(@atlas)
 
 pub fn Rehearsal.new(take library: Library, take homes: Homes) -> Rehearsal {
   atlas = library.atlas()
@@ -61,81 +123,175 @@ pub fn Rehearsal.new(take library: Library, take homes: Homes) -> Rehearsal {
 }
 
 // Adds a stage, or refuses if any part of it could break a reference.
-pub fn Rehearsal.add(edit self, step: Step, take writes: List<Write>) {
-  if writes.is_empty() { return }
+pub fn Rehearsal.add(edit self, step: Step, take proposed: List<Write>) {
+  claim if fails { identical(self, old self) }
 
-  var referenced = @landings(), changes = List<Change>(), links = List<Link>()
-  for write in take writes {
-    if write.topic is some(topic) { links.append(@links_of(write, topic)) }
-    changes.push(Change {
-      path: write.path,
-      before: @library.topics.get(write.path)?.text,
-      after: write.topic?.text,
-      origin: write.origin,
-      copies: write.copies,
-    })
-
-    match take write.topic {
-      some(topic) => @library.topics[write.path] = topic
-      none => _ = @library.topics.swap_remove(write.path)
-    }
-  }
-
-  after = @library.atlas()
-  for link in links {
-    // A reference inside one file changes along with it, but any other file may still be old.
-    is_local = link.target.path == link.from
-    if after.arrival(@homes, link.target) != link.arrival
-        or (not is_local and @atlas.arrival(@homes, link.target) != link.arrival) {
-      fail refuse("the reference in {link.from} to {link.arrival.home.label()} would break")
-    }
-
-    referenced.add(link.target)
-  }
-
-  stage = Transition {
+  if proposed.is_empty() { return }
+  writes = by_path(proposed)
+  referenced = @landings()
+  transition = Transition {
     before: replace(edit @atlas, Atlas { entries: Map() }),
-    after,
+    after: atlas_after(@library, writes),
     homes: @homes,
     referenced,
     published: @library.published,
   }
 
-  if stage.harmed() is some(address) {
-    fail refuse("{address.label()} would no longer lead to the same section")
+  check_stage(transition, @library.root, writes) catch e {
+    @atlas = take transition.before
+    fail e
   }
 
-  @atlas = take stage.after
-  @stages.push(Stage { step, changes })
+  changes = changes_of(@library, writes)
+  spec (before, checked) = (@library, writes)
+  write_all(edit @library, writes)
+  spec trial = Trial { before, writes: checked, after: @library, transition }
+  @stages.push(Stage { step, changes, trial: proof_only(trial) })
+  @atlas = take transition.after
 }
 
 // Where the library's references land.
 pub fn Rehearsal.landings(self) -> Set<Address> {
+  claim has_landings(result, @library, @atlas)
+
   var landings = Set<Address>()
   for path, topic in @library.topics {
-    for target in @library.targets(path, topic) {
-      if target is some(address) { landings.add(@atlas.landing(address)) }
+    invariant every done_path, done in @library.topics {
+      _rest.has(done_path) or every spelling in done.references {
+        if target_in(@library.root, done_path, done, spelling) is some(target) {
+          landings.has(@atlas.landing(target))
+        }
+      }
+    }
+
+    spec earlier = landings
+    for i, spelling in topic.references {
+      invariant every address in earlier { landings.has(address) }
+      invariant every done in topic.references[..i] {
+        if target_in(@library.root, path, topic, done) is some(target) {
+          landings.has(@atlas.landing(target))
+        }
+      }
+
+      target = target_in(@library.root, path, topic, spelling) else continue
+      landings.add(@atlas.landing(target))
     }
   }
 
   landings
 }
 
-// A reference that's about to be written, and what it has to reach.
-data Link { from: Text, target: Address, arrival: Arrival }
-
-// Only references that work now have to go on working.
-fn Rehearsal.links_of(self, write: Write, topic: Topic) -> List<Link> {
-  var links = List<Link>()
-  for i, target in @library.targets(write.path, topic) {
-    meant = write.meant[i] else continue
-    arrival = @atlas.arrival(@homes, meant) else continue
-    links.push(Link {
-      from: write.path,
-      target: target else panic("a respelled reference names a file"),
-      arrival,
-    })
+fn by_path(take proposed: List<Write>) -> Map<Text, Write> {
+  var writes = Map<Text, Write>()
+  for write in take proposed {
+    if writes.has(write.path) { panic("a stage writes each topic once") }
+    writes[write.path] = write
   }
 
-  links
+  writes
+}
+
+fn atlas_after(library: Library, writes: Map<Text, Write>) -> Atlas {
+  claim every address: Address {
+    if topic_after(library, writes, address.path) is some(topic) {
+      is_entry_in(library.root, topic, address, result.entries.get(address))
+    } else {
+      not result.entries.has(address)
+    }
+  }
+
+  var entries = Map<Address, Entry>()
+  for path, topic in library.topics {
+    invariant every address: Address {
+      if library.topics.get(address.path) is some(done)
+          and not _rest.has(address.path)
+          and not writes.has(address.path) {
+        is_entry_in(library.root, done, address, entries.get(address))
+      } else {
+        not entries.has(address)
+      }
+    }
+
+    if not writes.has(path) { chart(edit entries, library.root, path, topic) }
+  }
+
+  for path, write in writes {
+    invariant every address: Address {
+      if topic_after(library, writes, address.path) is some(done) and not _rest.has(address.path) {
+        is_entry_in(library.root, done, address, entries.get(address))
+      } else {
+        not entries.has(address)
+      }
+    }
+
+    if write.topic is some(topic) { chart(edit entries, library.root, path, topic) }
+  }
+
+  Atlas { entries }
+}
+
+fn check_stage(stage: Transition, root: Root, writes: Map<Text, Write>) {
+  claim if succeeds {
+    stage.is_safe() and every path, write in writes { keeps_meanings(stage, root, path, write) }
+  }
+
+  for path, write in writes { check_references(stage, root, path, write) }
+  if stage.harmed() is some(address) {
+    fail refuse("{address.label()} would no longer lead to the same section")
+  }
+}
+
+// Only references that work now have to go on working.
+fn check_references(stage: Transition, root: Root, path: Text, write: Write) {
+  claim if succeeds { keeps_meanings(stage, root, path, write) }
+
+  topic = write.topic else return
+  for i, spelling in topic.references {
+    meant = write.meant[i] else continue
+    at = stage.before.arrival(stage.homes, meant) else continue
+    target = target_in(root, path, topic, spelling) else panic("a respelled reference names a file")
+
+    // Most references stay as they are, and needn't be followed twice in the same atlas.
+    if target == meant and stage.after.arrival(stage.homes, target) == at { continue }
+    if not stage.may_refer(path, target, at) {
+      fail refuse("the reference in {path} to {at.home.label()} would break")
+    }
+  }
+}
+
+fn changes_of(library: Library, writes: Map<Text, Write>) -> List<Change> {
+  writes.map((path, write) => Change {
+    path,
+    before: library.topics.get(path)?.text,
+    after: write.topic?.text,
+    origin: write.origin,
+    copies: write.copies,
+  })
+}
+
+// The topics are moved out of the writes, since copying them all is slow.
+fn write_all(edit library: Library, take writes: Map<Text, Write>) {
+  claim is_written(old library, old writes, library)
+
+  paths = writes.keys()
+  for i, path in paths {
+    invariant every other, write in writes {
+      paths[i..].has(other) and (old writes).get(other) == write
+    }
+
+    invariant every other: Text {
+      library.topics.get(other)
+        == if writes.has(other) {
+          (old library).topics.get(other)
+        } else {
+          topic_after(old library, old writes, other)
+        }
+    }
+
+    write = writes.swap_remove(path) else panic("each key is listed once")
+    match take write.topic {
+      some(topic) => library.topics[path] = topic
+      none => _ = library.topics.swap_remove(path)
+    }
+  }
 }

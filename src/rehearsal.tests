@@ -24,6 +24,23 @@ test "a reference can be pointed at a copy once that exists, and not in the same
   expect verdict(edit hasty, [new, rewritten]) == "the reference in c.md to b.md#x would break"
 }
 
+test "nor by way of a stub in its own file" {
+  var run =
+    Rehearsal(library_of([("a.md", "# X"), ("d.md", stub("d.md", "b.md#x"))]), rehearsal().homes)
+  by_stub = write("d.md", "[x](#x)\n\n{stub("d.md", "b.md#x")}")
+  expect verdict(edit run, [write("b.md", "# X"), by_stub])
+    == "the reference in d.md to b.md#x would break"
+}
+
+test "a stub isn't removed while a reference lands on it, even one whose anchor isn't there" {
+  link = "[a](a.md{each("", "#gone")})"
+  library = library_of([("a.md", stub("a.md", "b.md")), ("b.md", "# B"), ("c.md", link)])
+  var run = Rehearsal(library, Homes { moved: Map() })
+  expect verdict(edit run, [Write { path: "a.md", topic: none, origin: "a.md", meant: [] }])
+    == "a.md would no longer lead to the same section"
+  expect run.library.topics.has("a.md") and run.stages.is_empty()
+}
+
 test "a reference can't be pointed at another section" {
   var run = rehearsal()
   expect verdict(edit run, [write("c.md", "# X\n[x](#x)")])
