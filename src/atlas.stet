@@ -23,7 +23,7 @@ pub fn Atlas.is_section(self, address: Address) -> Bool {
 pub fn Atlas.is_stub(self, address: Address) -> Bool { @entries.get(address) is some(:stub(_)) }
 
 // Where a reader is after following at most `hops` stubs.
-spec fn walk(atlas: Atlas, address: Address, hops: Int) -> Address {
+pub spec fn walk(atlas: Atlas, address: Address, hops: Int) -> Address {
   if hops > 0 and atlas.entries.get(address) is some(:stub(next)) {
     walk(atlas, next, hops - 1)
   } else {
@@ -146,7 +146,7 @@ pub spec fn Transition.is_safe(self) -> Bool {
 }
 
 // Whether the library could be left like this partway through the stage, or at either end of it.
-spec fn is_partway(stage: Transition, now: Atlas) -> Bool {
+pub spec fn is_partway(stage: Transition, now: Atlas) -> Bool {
   every address: Address {
     now.entries.get(address) == stage.before.entries.get(address)
       or now.entries.get(address) == stage.after.entries.get(address)
@@ -163,7 +163,7 @@ pub proof fn references_keep_working(
   hops: Int,
   at: Arrival,
 ) {
-  require stage.harmed() is none, is_partway(stage, now), hops >= 0
+  require stage.is_safe(), is_partway(stage, now), hops >= 0
   require stage.referenced.has(address) or stage.published.has(address)
   require arrives(stage.before, stage.homes, address, hops, at)
   claim arrives(now, stage.homes, address, hops + 1, at)
@@ -174,7 +174,7 @@ pub proof fn references_keep_working(
 // **No loops.** If the stubs from an address came to an end before a stage that passes the check,
 // they do however much of the stage has been done. That covers addresses that the stage adds.
 pub proof fn stubs_never_loop(stage: Transition, now: Atlas, address: Address, hops: Int) {
-  require stage.harmed() is none, is_partway(stage, now), hops >= 0
+  require stage.is_safe(), is_partway(stage, now), hops >= 0
   require not stage.before.is_stub(walk(stage.before, address, hops))
   claim not now.is_stub(walk(now, address, hops + 1))
 
@@ -183,7 +183,8 @@ pub proof fn stubs_never_loop(stage: Transition, now: Atlas, address: Address, h
   }
 }
 
-proof fn kept_address_works(
+// The same holds for any address that the stage keeps.
+pub proof fn kept_address_works(
   stage: Transition,
   now: Atlas,
   address: Address,

@@ -1,8 +1,11 @@
 // A run is rehearsed in memory before anything is written. Only this module can make a Stage, and
 // it makes one only of writes that pass its checks.
+part guarantees
+
 import ./addresses { Address, Root }
-import ./atlas { Atlas, Entry, Homes, Transition }
+import ./atlas { Arrival, Atlas, Entry, Homes, Transition, arrives }
 import ./library { Library, chart, is_entry_in, target_in }
+import ./markdown/syntax { Span }
 import ./refusal { refuse }
 import ./topics { Topic }
 
