@@ -72,6 +72,67 @@ pub proof fn written_references_work(
   }
 }
 
+// **A published address works all through a move.** At any point in any stage, it reaches the
+// section that it did at the start or its copy, which opens on the same text.
+pub proof fn published_addresses_keep_working(
+  run: Rehearsal,
+  index: Size,
+  library: Library,
+  now: Atlas,
+  address: Address,
+  hops: Int,
+  at: Arrival,
+) {
+  require index < run.stages.size, run.stages[index].trial.may_leave(library, now), hops >= 0
+  require run.library_before(0).published.has(address)
+  require arrives(run.atlas_before(0), run.homes, address, hops, at)
+  claim arrives(now, run.homes, address, hops + index + 1, at)
+
+  spec trial = run.stages[index].trial
+  if index > 0 {
+    published_addresses_keep_working(
+      run,
+      index - 1,
+      trial.before,
+      trial.transition.before,
+      address,
+      hops,
+      at,
+    )
+  }
+
+  published_list_stays(run, index)
+  files_mix_entries(run.stages[index], library, now)
+  atlas.references_keep_working(trial.transition, now, address, hops + index, at)
+}
+
+// **Stubs never form a loop.** At any point in any stage, those from every address come to an end.
+pub proof fn no_move_makes_a_loop(
+  run: Rehearsal,
+  index: Size,
+  library: Library,
+  now: Atlas,
+  address: Address,
+) {
+  require index < run.stages.size, run.stages[index].trial.may_leave(library, now)
+  claim not now.is_stub(walk(now, address, run.atlas_before(0).entries.size + index + 1))
+
+  spec trial = run.stages[index].trial
+  if index > 0 {
+    no_move_makes_a_loop(run, index - 1, trial.before, trial.transition.before, address)
+  }
+
+  files_mix_entries(run.stages[index], library, now)
+  atlas.stubs_never_loop(trial.transition, now, address, run.atlas_before(0).entries.size + index)
+}
+
+proof fn published_list_stays(run: Rehearsal, index: Size) {
+  require index < run.stages.size
+  claim identical(run.library_before(index).published, run.library_before(0).published)
+
+  if index > 0 { published_list_stays(run, index - 1) }
+}
+
 // An entry depends on one file, so a mix of old and new files is a mix of old and new entries.
 proof fn files_mix_entries(stage: Stage, library: Library, now: Atlas) {
   require stage.trial.may_leave(library, now)

@@ -15,6 +15,8 @@ import ./topics { Topic }
 pub data Schedule { run: Rehearsal, counts: Map<Text, Size> }
 
 pub fn schedule(take library: Library, orders: [Order]) -> Schedule {
+  claim if succeeds { identical(result.run.library_before(0), old library) }
+
   var pieces = List<(Text, Piece)>(), stubbed = List<Write>(), moved = Map<Address, Address>()
   for source, group in unfinished(library, orders).group_by(order => order.from.path) {
     topic = library.topics.get(source) else fail refuse("{source} isn't a topic in the library")

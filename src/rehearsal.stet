@@ -3,7 +3,7 @@
 part guarantees
 
 import ./addresses { Address, Root }
-import ./atlas { Arrival, Atlas, Entry, Homes, Transition, arrives }
+import ./atlas { Arrival, Atlas, Entry, Homes, Transition, arrives, walk }
 import ./library { Library, chart, is_entry_in, target_in }
 import ./markdown/syntax { Span }
 import ./refusal { refuse }
@@ -114,7 +114,32 @@ pub type Rehearsal {
 }
   claim @library.is_charted_by(@atlas)
 
+  // Each stage was checked on just what the one before it leaves.
+  claim every i, stage in @stages {
+    identical(stage.trial.after, @library_before(i + 1))
+      and identical(stage.trial.transition.after, @atlas_before(i + 1))
+      and identical(stage.trial.transition.homes, @homes)
+  }
+
+  claim has_no_loop(@atlas_before(0))
+  claim every method { identical(@library_before(0), (old self).library_before(0)) }
+
+// The library before the stage with this index, or after them all.
+pub spec fn Rehearsal.library_before(self, index: Int) -> Library {
+  if 0 <= index < @stages.size { @stages[index].trial.before } else { @library }
+}
+
+spec fn Rehearsal.atlas_before(self, index: Int) -> Atlas {
+  if 0 <= index < @stages.size { @stages[index].trial.transition.before } else { @atlas }
+}
+
+spec fn has_no_loop(atlas: Atlas) -> Bool {
+  every address: Address { not atlas.is_stub(walk(atlas, address, atlas.entries.size)) }
+}
+
 pub fn Rehearsal.new(take library: Library, take homes: Homes) -> Rehearsal {
+  claim if succeeds { identical(result.library_before(0), old library) }
+
   atlas = library.atlas()
   for address, entry in atlas.entries {
     if entry is :stub(_) and atlas.is_stub(atlas.follow(address)) {
