@@ -9,6 +9,7 @@ import ./library { Library }
 import ./moving
 import ./plan { Order }
 import ./refusal { Refusal, refuse }
+import ./rehearsal { Rehearsal }
 import ./report
 
 // Returns whether everything works.
@@ -97,6 +98,13 @@ fn Run.finish(edit self, folder: LibraryFolder) {
   // **The journal comes first.** No topic is changed until the journal has been saved.
   claim before LibraryFolder.commit(_, _) { LibraryFolder.save_journal returned _ }
 
+  // The stages were rehearsed on the library as it was last read.
+  claim before carry_out(_, run, _) {
+    LibraryFolder.load.calls.size == carry_out.calls.size + 1
+      and last LibraryFolder.load returned library
+      and identical(run.library_before(0), library)
+  }
+
   orders = plan.parse("plan", @journal.plan)
   for _ in 0..max_rounds {
     library = folder.load()
@@ -111,10 +119,7 @@ fn Run.finish(edit self, folder: LibraryFolder) {
     @is_saved = true
 
     is_last = stages.all(stage => stage.step is :retire)
-    for stage in stages {
-      if is_last or stage.step is not :retire { folder.commit(stage) }
-    }
-
+    carry_out(folder, schedule.run, may_retire: is_last)
     if is_last {
       print(report.lines(schedule.run.library, orders, @journal.counts))
       return folder.remove_journal()
@@ -122,6 +127,22 @@ fn Run.finish(edit self, folder: LibraryFolder) {
   }
 
   fail refuse("references to the old addresses keep being added")
+}
+
+fn carry_out(folder: LibraryFolder, run: Rehearsal, may_retire: Bool) {
+  // **Stages are written in the order that they were checked in,** and none is skipped.
+  claim before LibraryFolder.commit(_, stage) {
+    LibraryFolder.commit.calls.size < run.stages.size
+      and identical(stage, run.stages[LibraryFolder.commit.calls.size])
+      and LibraryFolder.commit never failed
+  }
+
+  claim if succeeds and may_retire { LibraryFolder.commit.calls.size == run.stages.size }
+
+  for stage in run.stages {
+    if stage.step is :retire and not may_retire { return }
+    folder.commit(stage)
+  }
 }
 
 fn check_published(library: Library) {

@@ -117,6 +117,15 @@ pub fn LibraryFolder.may_have_journal(self) -> Bool {
 // This also syncs the topics and their folders. A killed run may have left changes that can be seen
 // and aren't durable, and the stages that follow build on them. Other files may be private.
 pub fn LibraryFolder.save_journal(self, journal: Journal) {
+  claim before io.Folder.save(_, path, _, _, _) { path == journal_file }
+  claim never uses files except [
+    files.read,
+    io.Folder.make_folders,
+    io.Folder.sync_tree,
+    io.Folder.sync_all,
+    io.Folder.save,
+  ]
+
   @folder.make_folders(work_folder)
   @folder.sync_tree(work_folder)
   own = @entries().filter(entry => is_topic_file(entry) or is_plain_folder(entry))
@@ -124,11 +133,20 @@ pub fn LibraryFolder.save_journal(self, journal: Journal) {
   @folder.save(journal_file, json.encode(journal))
 }
 
-pub fn LibraryFolder.remove_journal(self) { @folder.remove_tree(work_folder) }
+pub fn LibraryFolder.remove_journal(self) {
+  claim before io.Folder.remove_tree(_, path, _) { path == work_folder }
+  claim never uses files except [io.Folder.remove_tree]
+
+  @folder.remove_tree(work_folder)
+}
 
 // Makes a stage's changes, each by one rename, and returns once they're all durable. It can't fail
 // with a bare io.Error, since that may name a draft or a folder and not the topic.
 pub fn LibraryFolder.commit(self, stage: Stage) fails Refusal {
+  claim before LibraryFolder.write(_, written) { identical(written, stage) }
+  claim if succeeds { LibraryFolder.write returned _ }
+  claim never uses files except [LibraryFolder.write]
+
   @write(stage) catch io.Error(failure) {
     // This was a step that topics share, such as a sync, so its path has to say which it was for.
     var concerned = List<Change>()
@@ -166,6 +184,31 @@ fn LibraryFolder.unwritten(self, changes: [Change], failure: io.Error) -> Refusa
 
 // The files are written first and synced together, which is far quicker than a sync for each.
 fn LibraryFolder.write(self, stage: Stage) {
+  // **Only the stage's changes are made,** each from a draft that has its text and has been synced.
+  claim before LibraryFolder.put_in_place(_, change, draft) {
+    stage.changes.has(change)
+      and if change.after is some(text) {
+        (any io.Folder.stage(_, _, bytes, at, _, _, _) returned _ { at == draft and bytes == text })
+          and any io.Folder.sync_all(_, paths) returned _ { paths.has(draft) }
+      }
+  }
+
+  // None is left out.
+  claim if succeeds {
+    every change in stage.changes { LibraryFolder.put_in_place(change: change) returned _ }
+  }
+
+  claim before io.Folder.remove_tree(_, path, _) { path == drafts_folder }
+  claim never uses files except [
+    files.read,
+    io.Folder.remove_tree,
+    io.Folder.make_folders,
+    io.Folder.stage,
+    io.Folder.sync,
+    io.Folder.sync_all,
+    LibraryFolder.put_in_place,
+  ]
+
   @folder.remove_tree(drafts_folder, durable: false)
   @folder.make_folders(drafts_folder)
   folders = Set.of(stage.changes.map(change => Text(addresses.folder_of(change.path)))).keys()
@@ -180,6 +223,14 @@ fn LibraryFolder.write(self, stage: Stage) {
 
   var drafts = List<Text>()
   for i, change in stage.changes {
+    invariant every done in 0..i {
+      if stage.changes[done].after is some(wanted) {
+        drafts.has(draft_name(done)) and any io.Folder.stage(_, _, bytes, at, _, _, _) returned _ {
+          at == draft_name(done) and bytes == wanted
+        }
+      }
+    }
+
     text = change.after else continue
     permissions_from = if change.before is none { change.origin } else { change.path }
     @folder.stage(permissions_from, text, at: draft_name(i), durable: false) catch e {
@@ -210,6 +261,19 @@ fn draft_name(index: Size) -> Text { "{drafts_folder}/{index}" }
 // Writers don't take the library's lock, and can save a topic at any moment. So the old version is
 // moved aside, looked at once more, and put back if it has been edited.
 fn LibraryFolder.put_in_place(self, change: Change, draft: Str) {
+  // **No other topic is overwritten,** and this one only if it was just seen to be as it was read.
+  claim before io.Folder.rename_new(_, from, to, _, _) { from == draft and to == change.path }
+  claim before io.Folder.swap(_, from, to, _) {
+    from == draft and to == change.path and is_seen_unedited(change)
+  }
+
+  claim before io.Folder.rename(_, from, to, _, _) {
+    ((from == draft and to == change.path) or (from == change.path and to == draft))
+      and is_seen_unedited(change)
+  }
+
+  claim never uses files except [files.read, io.Folder.rename_new, io.Folder.swap, io.Folder.rename]
+
   path = change.path
   before = change.before else return @folder.rename_new(draft, path, durable: false)
   for name in change.copies {
@@ -230,7 +294,16 @@ fn LibraryFolder.put_in_place(self, change: Change, draft: Str) {
   }
 }
 
+spec fn is_seen_unedited(change: Change) -> Bool {
+  change.before is some(before)
+    and LibraryFolder.still_has(path: change.path, text: before) returned true
+}
+
 // A file that's open for writing counts as edited, since what's written next would be lost.
 fn LibraryFolder.still_has(self, path: Str, text: [u8]) -> Bool {
+  claim if succeeds and result {
+    last io.Folder.read(path: path) returned found and found == text
+  }
+
   @folder.is_open_for_writing(path) != true and @folder.read(path) == text
 }

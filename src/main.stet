@@ -2,7 +2,21 @@
 import cli
 import io
 import ./commands { Unfinished }
+import ./disk { LibraryFolder }
 import ./refusal { Refusal }
+
+// Apart from the journal, all that's ever written is a rehearsal's stages.
+claim never uses files except [
+  files.read,
+  disk.open_to_read,
+  disk.open_to_edit,
+  LibraryFolder.save_journal,
+  LibraryFolder.remove_journal,
+  LibraryFolder.commit,
+]
+
+claim never uses LibraryFolder.commit except [commands.carry_out]
+claim never uses commands.carry_out except [commands.Run.finish]
 
 // Moves and splits Markdown topics, and keeps the references between them working.
 data Options { command: Command }
