@@ -14,6 +14,8 @@ import ./report
 
 // Returns whether everything works.
 pub fn check(path: Path) -> Bool {
+  claim never uses files except [files.read, disk.open_to_read]
+
   found = audit.audit(disk.open_to_read(path).load())
   print(found.lines())
   found.problems.is_empty()
@@ -21,6 +23,8 @@ pub fn check(path: Path) -> Bool {
 
 // Prints every write that the plan calls for, and the report that it would end with.
 pub fn preview(path: Path, plan_text: Str) {
+  claim never uses files except [files.read, disk.open_to_read]
+
   orders = plan.parse("plan", plan_text)
   folder = disk.open_to_read(path)
   if folder.journal() is not none { fail Unfinished { message: "an earlier run was stopped" } }
@@ -98,6 +102,13 @@ fn Run.finish(edit self, folder: LibraryFolder) {
   // **The journal comes first.** No topic is changed until the journal has been saved.
   claim before LibraryFolder.commit(_, _) { LibraryFolder.save_journal returned _ }
 
+  // **A plan that's refused changes nothing,** since even the journal waits for all the checks.
+  claim before LibraryFolder.save_journal(_, _) {
+    moving.schedule returned _
+      and LibraryFolder.check_paths returned _
+      and (old @is_saved or check_published returned _)
+  }
+
   // The stages were rehearsed on the library as it was last read.
   claim before carry_out(_, run, _) {
     LibraryFolder.load.calls.size == carry_out.calls.size + 1
@@ -105,8 +116,12 @@ fn Run.finish(edit self, folder: LibraryFolder) {
       and identical(run.library_before(0), library)
   }
 
+  claim if LibraryFolder.commit called { @is_saved }
+
   orders = plan.parse("plan", @journal.plan)
   for _ in 0..max_rounds {
+    invariant if LibraryFolder.commit called { @is_saved }
+
     library = folder.load()
     if not @is_saved { check_published(library) }
     schedule = moving.schedule(library, orders_left(@journal))

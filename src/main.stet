@@ -48,6 +48,9 @@ fn complain(exit_code: u8, message: Str) -> u8 {
 }
 
 fn main() -> u8 {
+  // A run that has begun to write topics either finishes, or says that the move is unfinished.
+  claim if LibraryFolder.commit called { result is 0 | 3 }
+
   options = cli.read<Options>("topicmove") catch e { return cli.report(e) }
   run(options.command) catch e {
     match e {
