@@ -8,8 +8,11 @@ pub data Edit { span: Span, text: List<u8> }
 
 // Replaces the spellings of some references or stubs. The edits have to be in order.
 pub fn respell(topic: Topic, edits: [Edit]) -> Topic? {
-  // **Code is left alone.** The new text has the same code examples as the old.
-  claim if result is some(new) { examples(new, whole(new)) == examples(topic, whole(topic)) }
+  // **Code is left alone.** The new text has the same code examples as the old, byte for byte.
+  claim if result is some(new) {
+    new.code.size == topic.code.size
+      and every i, code in topic.code { bytes_at(new, new.code[i]) == bytes_at(topic, code) }
+  }
 
   if edits.is_empty() { return copy topic }
   new = Topic.parse(spliced(topic.text, whole(topic)[0], edits))
@@ -19,12 +22,30 @@ pub fn respell(topic: Topic, edits: [Edit]) -> Topic? {
     references: topic.references.map(span => changed.get(span) else copy span.of(topic.text)),
   }
 
-  if examples(new, whole(new)) != examples(topic, whole(topic)) { return none }
+  if not has_same_code(new, topic) { return none }
   if reading(new, whole(new)) == expected and new.stubs.size == topic.stubs.size {
     new
   } else {
     none
   }
+}
+
+spec fn bytes_at(topic: Topic, span: Span) -> [u8] {
+  if span.end <= topic.text.size { topic.text[span.start..span.end] } else { [] }
+}
+
+fn has_same_code(new: Topic, topic: Topic) -> Bool {
+  claim if result {
+    new.code.size == topic.code.size
+      and every i, code in topic.code { bytes_at(new, new.code[i]) == bytes_at(topic, code) }
+  }
+
+  if new.code.size != topic.code.size { return false }
+  for i, code in topic.code {
+    if new.code[i].of(new.text) != code.of(topic.text) { return false }
+  }
+
+  true
 }
 
 // Whole lines of the topic, or a line to add.
@@ -38,7 +59,17 @@ pub fn rearrange(topic: Topic, parts: [Part], raise: Int = 0) -> Topic? {
     examples(new, whole(new)) == examples(topic, kept_spans(parts))
   }
 
+  // So no example in a kept part is rewritten or dropped, apart from white space at its end.
+  claim if result is some(new) {
+    every code in topic.code {
+      if parts.any(piece => piece is :keep(span) and span.start <= code.start < span.end) {
+        has_example(new, bytes_at(topic, code).trim_end())
+      }
+    }
+  }
+
   kept = kept_spans(parts)
+  if not is_in_order(kept) { panic("the parts are in order") }
   sections = topic.sections.filter(section => covers(kept, section.heading.lines.start))
   edits =
     (raised(topic.text, sections, raise) + pins(sections)).sorted_by(change => change.span.start)
@@ -51,18 +82,53 @@ pub fn whole(topic: Topic) -> List<Span> { [Span { start: 0, end: topic.text.siz
 
 // Whether one of the spans, which are in order, has this position.
 pub fn covers(spans: [Span], at: Size) -> Bool {
+  claim if is_in_order(spans) { result == spans.any(span => span.start <= at < span.end) }
+
   spans.get(spans.partition_point(span => span.end <= at)) is some(span) and span.has(at)
 }
 
+fn is_in_order(spans: [Span]) -> Bool {
+  every i in 1..spans.size { spans[i - 1].end <= spans[i].start }
+}
+
 fn kept_spans(parts: [Part]) -> List<Span> {
+  claim every piece in parts {
+    if piece is :keep(span) { result.has(span) }
+  }
+
   parts.filter_map(piece => if piece is :keep(span) { some(span) } else { none })
+}
+
+spec fn has_example(topic: Topic, example: [u8]) -> Bool {
+  any code in topic.code { bytes_at(topic, code).trim_end() == example }
 }
 
 // An example that ends a file may gain a line ending, so that isn't compared.
 fn examples(topic: Topic, within: [Span]) -> List<List<u8>> {
-  topic.code
-    .filter(code => covers(within, code.start))
-    .map(code => copy code.of(topic.text).trim_end())
+  claim every example in result { has_example(topic, example) }
+  claim if is_in_order(within) {
+    every code in topic.code {
+      if within.any(span => span.start <= code.start < span.end) {
+        any example in result { example == bytes_at(topic, code).trim_end() }
+      }
+    }
+  }
+
+  var found = List<List<u8>>()
+  for i, code in topic.code {
+    invariant every example in found { has_example(topic, example) }
+    invariant if is_in_order(within) {
+      every done in topic.code[..i] {
+        if within.any(span => span.start <= done.start < span.end) {
+          any example in found { example == bytes_at(topic, done).trim_end() }
+        }
+      }
+    }
+
+    if covers(within, code.start) { found.push(copy code.of(topic.text).trim_end()) }
+  }
+
+  found
 }
 
 // What references depend on, besides the text itself.

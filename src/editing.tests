@@ -17,6 +17,12 @@ test "a spelling that would change how the text reads is refused" {
   expect with_first_reference("[a](a.md) `b`", "a.md)`") == "refused"
 }
 
+test "an edit inside an example is refused, even of white space at its end" {
+  start = each(4, 5)
+  change = Edit { span: Span { start, end: start + 1 }, text: [] }
+  expect shown(respell(parse("    a \n"), [change])) == "refused"
+}
+
 // Keeps every other piece between the bars, starting with the first. A piece that begins with + is
 // added in place of being dropped.
 fn rearranged(marked: Str, raise: Int = 0) -> Text {

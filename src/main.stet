@@ -3,7 +3,9 @@ import cli
 import io
 import ./commands { Unfinished }
 import ./disk { LibraryFolder }
+import ./editing
 import ./refusal { Refusal }
+import ./topics { Topic }
 
 // Apart from the journal, all that's ever written is a rehearsal's stages.
 claim never uses files except [
@@ -17,6 +19,9 @@ claim never uses files except [
 
 claim never uses LibraryFolder.commit except [commands.carry_out]
 claim never uses commands.carry_out except [commands.Run.finish]
+
+// A topic's text either is read from the disk, or comes from an edit that leaves its code alone.
+claim never uses Topic.parse except [LibraryFolder.load, editing.respell, editing.rearrange]
 
 // Moves and splits Markdown topics, and keeps the references between them working.
 data Options { command: Command }
