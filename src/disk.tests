@@ -53,3 +53,12 @@ test "saving the journal makes the topics that were read durable" {
   Disk.restart(each(0..10))
   expect io.read_text("docs/a/b/c.md") == "# C\n"
 }
+
+test "a topic doesn't give way to its stub if its copy has been removed" {
+  stages = stages_of_move()
+  folder = open_to_edit("docs")
+  folder.commit(stages[0])
+  io.remove("docs/e/new.md")
+  expect folder.commit(stages[1]) fails Refusal { message: "e/new.md was removed during the move" }
+  expect io.read_text("docs/b/old.md") == "# Old\n"
+}

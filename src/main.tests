@@ -656,6 +656,17 @@ test "a topic that's edited after it was copied stops the move, until the copy i
   })
 }
 
+test "a journal that's damaged stops the move, and nothing is written" with scenarios {
+  with_marked(() => {
+    kill_once_written("n/d.md")
+    before = shelf()
+    write_file("docs/.topicmove/journal.json", "\{")
+    stopped = run_command(each("resume docs", "apply docs plan"))
+    expect stopped.exit_code == 1 and stopped.stderr.contains("journal.json can't be read")
+    expect shelf() == before
+  })
+}
+
 test "another plan has to wait until the move is finished or abandoned" with scenarios {
   with_marked(() => {
     before = shelf()

@@ -56,6 +56,53 @@ test "a published topic can move away, be split and move back, with no loop" {
   expect text_of(back, "a.md") == "# A\n\n" + stub("a.md", "b.md#b", "B")
 }
 
+test "an anchor that a writer has reused follows their section, and not its older stub" {
+  text = "# A\n\n{stub("a.md", "b.md#x")}\n## X\n"
+  library =
+    moved(library_of([("a.md", text), ("b.md", "# X\n[x](a.md#x)")], "a.md"), "move a.md -> m.md")
+
+  expect text_of(library, "b.md") == "# X\n[x](m.md#x)"
+  expect text_of(library, "a.md").ends_with(stub("a.md", "m.md#x", "X"))
+  expect not text_of(library, "a.md").contains("b.md")
+}
+
+// An @ stands for a reference.
+const code_blocks: List<Text> = [
+  "```\n@\n```",
+  "~~~md\n```\n\n@\n~~~",
+  "````\n```\n@\n```\n````",
+  "Text.\n\n    @\n\n    @",
+  "`@`",
+  "`` ` @ ``",
+  "`a\n@`",
+  "<pre>\n\n@\n</pre>",
+  "A <code>@</code>",
+  "| a |\n|-|\n| `@` |",
+]
+
+const prose_blocks: List<Text> = [
+  "@", "Text.\n    @", "`a` @ `b`", "\\`@\\`", "# @", "| a |\n|-|\n| @ |",
+]
+
+// A container's mark on its first line, and on its later ones.
+const containers: List<(Text, Text)> = [("", ""), ("> ", "> "), ("- ", "  "), ("10. ", "    ")]
+
+fn inside(container: (Text, Text), block: Str) -> Text {
+  container.0 + block.replace("\n", "\n{container.1}")
+}
+
+test "in any list or quote, a move rewrites the references in prose and none in code" {
+  (outer, inner) = (each(containers), each(containers))
+  (code, prose) = (each(code_blocks), each(prose_blocks))
+  newline = each("\n", "\r\n")
+  blocks = [code.replace("@", "[c](a.md)"), prose.replace("@", "[p](a.md)")]
+  body = if each(true, false) { blocks.join("\n\n") } else { "{blocks[1]}\n\n{blocks[0]}" }
+  text = inside(outer, inside(inner, body)).replace("\n", newline)
+
+  library = moved(library_of([("a.md", "# A"), ("b.md", text)]), "move a.md -> m.md")
+  expect text_of(library, "b.md") == text.replace("[p](a.md)", "[p](m.md)")
+}
+
 test "moves that are refused" {
   library = library_of([("a.md", "# A"), ("b.md", "# B"), ("old.md", stub("old.md", "b.md"))])
   expect complaint(library, "move x.md -> y.md") == "x.md isn't a topic in the library"
