@@ -115,16 +115,7 @@ fn examples(topic: Topic, within: [Span]) -> List<List<u8>> {
   }
 
   var found = List<List<u8>>()
-  for i, code in topic.code {
-    invariant every example in found { has_example(topic, example) }
-    invariant if is_in_order(within) {
-      every done in topic.code[..i] {
-        if within.any(span => span.start <= done.start < span.end) {
-          any example in found { example == bytes_at(topic, done).trim_end() }
-        }
-      }
-    }
-
+  for code in topic.code {
     if covers(within, code.start) { found.push(copy code.of(topic.text).trim_end()) }
   }
 

@@ -102,7 +102,6 @@ pub proof fn published_addresses_keep_working(
   }
 
   published_list_stays(run, index)
-  files_mix_entries(run.stages[index], library, now)
   atlas.references_keep_working(trial.transition, now, address, hops + index, at)
 }
 
@@ -122,7 +121,6 @@ pub proof fn no_move_makes_a_loop(
     no_move_makes_a_loop(run, index - 1, trial.before, trial.transition.before, address)
   }
 
-  files_mix_entries(run.stages[index], library, now)
   atlas.stubs_never_loop(trial.transition, now, address, run.atlas_before(0).entries.size + index)
 }
 
