@@ -198,6 +198,14 @@ fn LibraryFolder.write(self, stage: Stage) {
     every change in stage.changes { LibraryFolder.put_in_place(change: change) returned _ }
   }
 
+  claim before io.Folder.stage(_, _, _, at, _, _, _) {
+    any i in 0..stage.changes.size { at == draft_name(i) }
+  }
+
+  claim before LibraryFolder.put_in_place(_, _, draft) {
+    any i in 0..stage.changes.size { draft == draft_name(i) }
+  }
+
   claim before io.Folder.remove_tree(_, path, _) { path == drafts_folder }
   claim never uses files except [
     files.read,
@@ -270,6 +278,17 @@ fn LibraryFolder.put_in_place(self, change: Change, draft: Str) {
   claim before io.Folder.rename(_, from, to, _, _) {
     ((from == draft and to == change.path) or (from == change.path and to == draft))
       and is_seen_unedited(change)
+  }
+
+  // It only returns once the change has been made, whether or not the disk can swap.
+  claim if succeeds {
+    if change.before is not none and change.after is none {
+      io.Folder.rename(from: change.path, to: draft) returned _
+    } else {
+      io.Folder.rename_new returned _
+        or io.Folder.swap returned true
+        or io.Folder.rename(from: draft, to: change.path) returned _
+    }
   }
 
   claim never uses files except [files.read, io.Folder.rename_new, io.Folder.swap, io.Folder.rename]
