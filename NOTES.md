@@ -67,10 +67,14 @@
 - A stub that's kept is pointed straight at its section when that moves again.
 - A stub's line that someone has reworded is their text, and is never retired. A file in which
   they've added a note keeps the note and the topic's stub.
+- A plan is refused if retiring a stub would change what its topic opens on, as when the text below
+  it would turn into front matter.
 - A plan is refused if an address in published.txt doesn't work, or if stubs already form a loop.
 
 ### Files
 - Hidden files and folders are skipped. A topic that can't be read, or has NUL bytes, stops the run.
+  Other files needn't be readable, apart from published.txt.
+- A run that can't save its first journal exits with 1, since no move has begun.
 - A failed write gives the topic and the reason, and any folder or other topic that was at fault. If
   several topics needed the step that failed, it names the first and counts the others.
 - Symbolic links aren't followed, and a topic that one leads to, or is above, can't be moved or split.
