@@ -49,6 +49,19 @@ test "a split leaves a repeated heading's references on the right section" {
   expect text_of(library, "c.md") == "[1](b.md#steps) [2](a.md#steps-1)"
 }
 
+test "a reference to an anchor above a heading follows that heading's section" {
+  library = moved(
+    library_of([
+      ("a.md", "# A\n\n<a id=\"on\"/>\n\n## Power\n\n## Wipe\n"),
+      ("c.md", "[power](a.md#on)"),
+    ]),
+    "split a.md#power -> b.md",
+  )
+
+  expect text_of(library, "c.md") == "[power](b.md#on)"
+  expect text_of(library, "a.md") == "# A\n\n## Wipe\n"
+}
+
 test "a published topic can move away, be split and move back, with no loop" {
   away = moved(library_of([("a.md", "# A\n## B\n")], "a.md"), "move a.md -> m.md")
   back = moved(moved(away, "split m.md#b -> b.md"), "move m.md -> a.md")
