@@ -124,3 +124,44 @@ test "that holds for any mix of blocks above the heading" (picks: List<u8>) {
   above = Set.of(picks.map(pick => blocks[pick % blocks.size])).keys()
   expect_opening_kept("", above, "### B")
 }
+
+// Ways to write the anchor "on" above a heading.
+const bare_anchors: List<Text> = [
+  "<a id=on></a>",
+  "<a name=\"on\"/>",
+  "<a name=on>\n</a>",
+  "<span id=on></span><!-- c -->",
+  "<div id=on></div>",
+  "<div id=on>",
+  "<p>\n<a id=on></a>\n</p>",
+  "<!-- c --> <a id=on></a>",
+  "<hr id=on>",
+]
+
+// Splits off B and then, in another try, the section before it. Only B may take what's `above` it,
+// and the section before has to keep its `ending`.
+fn expect_divided(ending: Str, above: Str) {
+  text = "# Top\n\n# A\n\n{ending}{above}\n\n# B\n\n[r]: r.png\n"
+  expect cut_up(text, "split a.md#b -> b.md")[0] == "{above}\n\n# B\n\n[r]: r.png\n"
+
+  definition = if ending.contains("[r]") { "\n[r]: r.png\n" } else { "" }
+  expect cut_up(text, "split a.md#a -> b.md")[0] == "# A\n\n{ending.trim_end()}\n{definition}"
+}
+
+test "an anchor goes with the heading below it, if nothing is shown between them" {
+  between = each(unseen.filter(block => not block.contains("stub") and not block.contains("[r]")))
+  expect_divided("Text.\n\n", "{each(bare_anchors)}\n\n{between}{each("", "\n\n<br>", "\n\n***")}")
+}
+
+test "it goes alone, whatever the section before it ends with" {
+  ending = each(seen + ["<svg id=m>\n<path/>\n</svg>", "<a id=n></a><input>", "</div>"])
+  expect_divided("Text.\n\n{ending}\n\n", each(bare_anchors))
+}
+
+test "it needs no blank line above it" {
+  ending = each("Text.", "- Text.", "> Text.", "| a |\n|-|\n| b |", "<div>Text.</div>", "</div>")
+  expect_divided(
+    "{ending}\n",
+    each("<a id=on></a>", "<a id=off></a>\n<span id=on></span><!-- c -->"),
+  )
+}
