@@ -50,7 +50,9 @@
   splits can be nested, but a swap or a chain of moves takes more than one plan.
 - A destination has to be free, or be the stub that leads to the topic that's moving back there.
 - A split raises its heading to level 1, and the subheadings with it. Each side gets a copy of the
-  link definitions and footnotes that it uses. Anchors just above the heading go with it.
+  link definitions and footnotes that it uses.
+- Bare anchors on lines of their own go with the heading below them, if all that's between is comments,
+  definitions, empty tags and rules. That holds even right below another heading.
 - A split is refused at a heading inside a list or a quote, and if one anchor is on both sides.
 - A split at an opening heading is refused even if nothing refers to the topic, or the plan moves it.
   A resumed move that has yet to make one stops, and can be abandoned.

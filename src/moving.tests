@@ -62,6 +62,16 @@ test "a reference to an anchor above a heading follows that heading's section" {
   expect text_of(library, "a.md") == "# A\n\n## Wipe\n"
 }
 
+test "an anchor at the end of a topic's opening text can go with the heading below it" {
+  library = moved(
+    library_of([("a.md", "Text.\n<a id=on></a>\n## Power\n"), ("c.md", "[a](a.md) [b](a.md#on)")]),
+    "split a.md#power -> b.md",
+  )
+
+  expect text_of(library, "c.md") == "[a](a.md) [b](b.md#on)"
+  expect text_of(library, "a.md") == "Text.\n"
+}
+
 test "a published topic can move away, be split and move back, with no loop" {
   away = moved(library_of([("a.md", "# A\n## B\n")], "a.md"), "move a.md -> m.md")
   back = moved(moved(away, "split m.md#b -> b.md"), "move m.md -> a.md")

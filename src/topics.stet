@@ -2,7 +2,7 @@
 import ./headings { Heading }
 import ./markdown/blocks { Block, Layout }
 import ./markdown/inlines { Found, Named }
-import ./markdown/syntax { Span }
+import ./markdown/syntax { Span, Tag }
 import ./stubs { Stub }
 
 // A heading and its anchor. `start` is before any anchors of its own that stand just above it.
@@ -37,32 +37,20 @@ pub fn Topic.parse(take text: List<u8>) -> Topic {
 
   defined = Set.of(definitions.map(definition => definition.label))
   opening = opening_of(text, layout)
-  var all = Found {}, titled = List<Heading>(), starts = List<Size>(), anchors_start: Size? = none
+  var all = Found {}, titled = List<Heading>(), starts = List<Size>()
   var found_stubs = List<Stub>()
-  for block in layout.blocks {
+  for i, block in layout.blocks {
     if block.kind is :paragraph
         and not block.is_nested
         and stubs.read(text, block.lines) is some(stub) {
       found_stubs.push(stub)
-      anchors_start = none
       continue
-    }
-
-    // Anchors don't take what the topic opens with, such as a rule, into the section below it.
-    if anchors_start is some(start) and start <= opening < block.lines.start {
-      anchors_start = none
     }
 
     inside = scan_block(layout.masked, block, defined)
     if block.kind is :heading(level) {
       titled.push(headings.read(layout.masked, block, level, inside))
-      starts.push(anchors_start else block.lines.start)
-    }
-
-    anchors_start = if is_only_anchors(text, block, inside) {
-      anchors_start else block.lines.start
-    } else {
-      none
+      starts.push(anchors_above(layout, i, definitions, opening) else block.lines.start)
     }
 
     all.references.extend(inside.references)
@@ -128,10 +116,44 @@ fn scan_block(masked: [u8], block: Block, defined: Set<Text>) -> Found {
   found
 }
 
-fn is_only_anchors(text: [u8], block: Block, inside: Found) -> Bool {
-  if block.is_nested or block.kind is not :paragraph or inside.anchors.is_empty() { return false }
-  inside.references.is_empty()
-    and ink(block.content.of(text)) == inside.markup.sum(tag => ink(tag.of(text)))
+// Returns where the anchors begin that lead a reader to the block with this index, because only
+// space or a rule is shown between. They don't take what the topic opens with, even if it's a rule.
+fn anchors_above(layout: Layout, index: Size, definitions: [Definition], opening: Size) -> Size? {
+  var start: Size? = none
+  for block in reverse layout.blocks[..index] {
+    if block.kind is :definition(_) | :footnote(_) { continue }
+    if block.is_nested and definitions.any(each => each.lines.has(block.lines.start)) { continue }
+    if last_anchor_lines(layout.masked, block) is some(at) and at > opening {
+      start = at
+      if at == block.lines.start { continue }
+    }
+
+    tags = bare_tags(layout.masked, block) else break
+    if block.lines.start <= opening or tags.any(tag => is_drawn(tag) and tag.name != "hr") { break }
+
+    // If the block begins by closing an element, that part belongs to the section before.
+    if tags.any(tag => not tag.anchors().is_empty()) and not tags[0].is_closing {
+      start = block.lines.start
+    }
+  }
+
+  start
+}
+
+// If a block ends with lines that have nothing but anchors, returns where those begin.
+fn last_anchor_lines(masked: [u8], block: Block) -> Size? {
+  var start: Size? = none, end = block.content.end
+  for span in reverse scan_block(masked, block, Set()).markup {
+    if span.end > end or ink(masked[span.end..end]) > 0 { break }
+    end = span.start
+    if is_comment(span.of(masked)) { continue }
+    tag = syntax.tag(masked, span.start) else break
+    if tag.name is not "a" | "span" { break }
+    begins_line = masked[..span.start].last() is some('\n' | '\r')
+    if begins_line and not tag.anchors().is_empty() { start = span.start }
+  }
+
+  start
 }
 
 // A rule, or the mark of a list or a quote, isn't a block, and shows as ink between two of them.
@@ -147,14 +169,19 @@ fn opening_of(text: [u8], layout: Layout) -> Size {
 }
 
 // Returns the block at this position, or the line if it's in none, in a form that a move doesn't
-// change: without its references' spellings, and with a heading's anchor always written out.
+// change: without its references' spellings or the anchors that end it, and with a heading's anchor
+// always written out.
 fn text_at(at: Size, text: [u8], layout: Layout, sections: [Section], references: [Span]) -> Text {
   if sections.first_where(section => section.heading.lines.has(at)) is some(section) {
     return "{section.heading.title} \{#{section.anchor}}"
   }
 
   block = layout.blocks.first_where(each => each.lines.has(at) and each.kind is not :footnote(_))
-  shown = Span { start: at, end: block?.lines.end else syntax.next_line(text, at) }
+  var shown = Span { start: at, end: block?.lines.end else syntax.next_line(text, at) }
+  if block is some(found) and last_anchor_lines(layout.masked, found) is some(end) and end > at {
+    shown = Span { start: at, end }
+  }
+
   var kept = List<u8>(), start = at
   for spelling in references {
     if not shown.has(spelling.start) { continue }
@@ -185,17 +212,30 @@ const drawn_tags = Set.of(
     .map(name => Text(name))
 )
 
+fn is_drawn(tag: Tag) -> Bool { not tag.is_closing and drawn_tags.has(tag.name) }
+
 // Whether a block has only comments and bare anchors, which may have empty tags around them.
 fn is_unseen_html(text: [u8], block: Block) -> Bool {
-  inside = scan_block(text, block, Set())
-  has_anchor = not inside.anchors.is_empty()
-  unseen = inside.markup.filter(span => match syntax.tag(text, span.start) {
-    some(tag) => tag.is_closing or (has_anchor and not drawn_tags.has(tag.name))
-    none => span.of(text).starts_with("<!--")
-  })
-
-  ink(block.content.of(text)) == unseen.sum(span => ink(span.of(text)))
+  tags = bare_tags(text, block) else return false
+  has_anchor = tags.any(tag => not tag.anchors().is_empty())
+  tags.all(tag => tag.is_closing or (has_anchor and not is_drawn(tag)))
 }
+
+// Returns a block's tags, if it isn't nested and has nothing else but comments.
+fn bare_tags(text: [u8], block: Block) -> List<Tag>? {
+  if block.is_nested or block.kind is not :paragraph | :html { return none }
+  markup = scan_block(text, block, Set()).markup
+  if ink(block.content.of(text)) != markup.sum(span => ink(span.of(text))) { return none }
+
+  var tags = List<Tag>()
+  for span in markup {
+    if not is_comment(span.of(text)) { tags.push(try syntax.tag(text, span.start)) }
+  }
+
+  tags
+}
+
+fn is_comment(markup: [u8]) -> Bool { markup.starts_with("<!--") }
 
 // Counts the bytes that aren't white space.
 fn ink(text: [u8]) -> Int { text.count(byte => not byte.is_space()) }

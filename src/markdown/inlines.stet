@@ -93,9 +93,10 @@ fn Found.scan_tag(edit self, text: [u8], start: Size, is_block: Bool = false) ->
   @markup.push(Span { start, end: tag.end })
   for (key, value) in tag.attributes {
     if key is "href" | "src" { @references.push(value) }
-    if key == "id" or (key == "name" and tag.name == "a") {
-      @anchors.push(Named { name: html.unescape_attribute(value.of(text).utf8_lossy()), at: start })
-    }
+  }
+
+  for value in tag.anchors() {
+    @anchors.push(Named { name: html.unescape_attribute(value.of(text).utf8_lossy()), at: start })
   }
 
   if tag.is_closing or not syntax.holds_code(tag.name) { return tag.end }

@@ -91,6 +91,13 @@ pub fn title_end(text: [u8], at: Size) -> Size? {
 // An HTML tag. Its names are in lower case.
 pub data Tag { name: Text, is_closing: Bool, attributes: List<(Text, Span)>, end: Size }
 
+// Returns the values that a reference can name this tag by.
+pub fn Tag.anchors(self) -> List<Span> {
+  @attributes
+    .filter(((key, _)) => key == "id" or (key == "name" and @name == "a"))
+    .map(((_, value)) => value)
+}
+
 const name_bytes = ascii_set_where(c => c is 'a'..='z' | 'A'..='Z' | '0'..='9' | '-')
 
 const attribute_bytes =
