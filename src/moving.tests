@@ -126,6 +126,18 @@ test "in any list or quote, a move rewrites the references in prose and none in 
   expect text_of(library, "b.md") == text.replace("[p](a.md)", "[p](m.md)")
 }
 
+test "a tag that only begins like <pre> doesn't hide the references below it" {
+  text = "<table><tr><td>Dial <prefix> first.</td></tr></table>\n\n[a](a.md)\n"
+  library = moved(library_of([("a.md", "# A"), ("b.md", text)]), "move a.md -> m.md")
+  expect text_of(library, "b.md") == text.replace("a.md", "m.md")
+}
+
+test "an example in a <textarea> isn't rewritten below a blank line" {
+  text = "<div>\n<textarea>\nFirst\n\n<a href=a.md>\n</textarea>\n</div>\n"
+  library = moved(library_of([("a.md", "# A"), ("b.md", text)]), "move a.md -> m.md")
+  expect text_of(library, "b.md") == text
+}
+
 test "moves that are refused" {
   library = library_of([("a.md", "# A"), ("b.md", "# B"), ("old.md", stub("old.md", "b.md"))])
   expect complaint(library, "move x.md -> y.md") == "x.md isn't a topic in the library"
