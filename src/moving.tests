@@ -138,6 +138,44 @@ test "an example in a <textarea> isn't rewritten below a blank line" {
   expect text_of(library, "b.md") == text
 }
 
+// Cells of an HTML table. A % stands for the name of an element that holds code, and an @ for a
+// reference in an example.
+const html_cells: List<Text> = [
+  "<%>@</%>",
+  "<%>\n@\n</%>",
+  "<% class=x>\n@\n\n@\n\n\n# @\n</%>",
+  "<%>\n\n@</%><%>\n\n@</%>",
+  "<%fix>",
+  "<%-key>",
+  "<!-- <%> -->",
+  "<b title='<%>'>",
+]
+
+test "in a block of HTML, a move rewrites the references around an example and none in it" {
+  name = each("pre", "PRE", "code", "script", "style", "textarea")
+  link = "<a href=a.md>"
+  cells = [each(html_cells), each(html_cells)].map(cell => "<td>{cell}</td>\n<td>{link}</td>")
+  table = "<table>\n{cells.join("\n")}\n</table>\n\n[p](a.md)".replace("%", name)
+  text = inside(each(containers), table)
+
+  library = library_of([("a.md", "# A"), ("b.md", text.replace("@", link))])
+  expect text_of(moved(library, "move a.md -> m.md"), "b.md")
+    == text.replace("a.md", "m.md").replace("@", link)
+}
+
+test "nor does an example hide the indented HTML after it, or one that's never closed the rest" {
+  name = each("pre", "code", "textarea")
+  text = each(
+    "<table>\n    <td><{name}>\nx\n</{name}></td>\n    <td><a href=a.md></td>\n</table>\n",
+    "<table>\n    <td><{name}>\nx\n\ny\n</{name}></td>\n    <td><a href=a.md></td>\n</table>\n",
+    "<table><td><{name}>x</td></table>\n\n[p](a.md)\n",
+    "<table><td><{name}>x</td></table>\n\n[p](a.md) <{name}>y</{name}>\n",
+  )
+
+  library = moved(library_of([("a.md", "# A"), ("b.md", text)]), "move a.md -> m.md")
+  expect text_of(library, "b.md") == text.replace("a.md", "m.md")
+}
+
 test "moves that are refused" {
   library = library_of([("a.md", "# A"), ("b.md", "# B"), ("old.md", stub("old.md", "b.md"))])
   expect complaint(library, "move x.md -> y.md") == "x.md isn't a topic in the library"
