@@ -38,6 +38,8 @@
   a comment or in front matter, are left alone. A path that begins with `/` starts at the library.
 - Code examples are fenced blocks, indented blocks, code spans, and HTML's `pre`, `code`, `script`,
   `style` and `textarea`. So the indented body of a MkDocs `!!! note` counts as code.
+- In a block of HTML, such an element goes on past blank lines to its closing tag, if it has one. One
+  that begins in a paragraph has to end in that paragraph.
 - A reference has to name the topic's file. One to `setup.html`, `setup` or the folder doesn't follow it.
   A bare `#` names no file, and means the top of whichever topic it ends up in.
 - A broken reference doesn't stop a move, and goes on naming the same file. One whose anchor isn't

@@ -2,6 +2,7 @@
 // they decide whether an indented line or a fence is a code example.
 part lines
 
+import ./inlines { Found }
 import ./syntax { Span, blanks, line_ends, next_line }
 
 pub type Kind =
@@ -29,7 +30,8 @@ type Leaf =
   | table
   | indented_code
   | fenced_code(mark: u8, size: Int)
-  | html(until: Text)  // Empty if a blank line ends it.
+  | html(until: Text)        // Empty if a blank line ends it.
+  | html_example(end: Size)  // A block of HTML that goes on until an example in it has ended.
 
 type OpenBlock { leaf: Leaf, line_start: Size, start: Size, last_line_start: Size, end: Size }
 
@@ -108,8 +110,14 @@ fn Scanner.continue_verbatim(edit self, line: Line) -> Bool {
       if line.indent() < code_indent and closes_fence(line.rest(@text), mark, size) { @close() }
     }
     :html(until) => {
-      if until.is_empty() and line.is_blank() { return false }
+      if until.is_empty() and line.is_blank() { return @follow_example(open.start) }
       @add_html(line, until)
+    }
+    :html_example(end) => {
+      // What's indented right after the example is more of the HTML, and not code.
+      is_more = line.start < end or (not line.is_blank() and line.indent() >= code_indent)
+      if not is_more and not @follow_example(end) { return false }
+      @extend(line)
     }
   }
 
@@ -118,12 +126,30 @@ fn Scanner.continue_verbatim(edit self, line: Line) -> Bool {
 
 fn Scanner.add_html(edit self, line: Line, until: Str) {
   @extend(line)
-  rest = line.rest(@text).lower_ascii()
-  if not until.is_empty() {
-    if rest.contains(until) { @close() }
-  } else if rest.find_last_bytes("<pre") is some(at) and not rest[at..].contains("</pre>") {
-    // CommonMark would end this block at a blank line, but the example goes on past it.
-    if edit @open is some(open) { open.leaf = :html("</pre>") }
+  if not until.is_empty() and line.rest(@text).lower_ascii().contains(until) { @close() }
+}
+
+// CommonMark would end the open block of HTML here. It's kept open if it has an example, from
+// `start` on, that ends further down. Returns whether it has.
+fn Scanner.follow_example(edit self, start: Size) -> Bool {
+  edit open = @open else panic("no block is open")
+  var found = Found {}
+  found.scan_html(@text, Span { start, end: open.end })
+  name = found.open_example else return false
+  open.leaf = :html_example(element_end(@text, open.end, name) else return false)
+  true
+}
+
+// Returns the position after an element's closing tag, unless another like it is opened first.
+fn element_end(text: [u8], start: Size, name: Str) -> Size? {
+  var at = start
+  loop {
+    at += try text[at..].find('<')
+    if syntax.tag_name(text, at) is some((found, end)) and found == name {
+      return if text[at + 1] == '/' and text.get(end) == '>' { end + 1 } else { none }
+    }
+
+    at += 1
   }
 }
 
@@ -198,7 +224,7 @@ fn Scanner.close(edit self) {
     :table => return
     :paragraph => :paragraph
     :indented_code | :fenced_code(_, _) => :code
-    :html(_) => :html
+    :html(_) | :html_example(_) => :html
   }
 
   @push(

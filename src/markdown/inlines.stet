@@ -12,6 +12,7 @@ pub data Found {
   code: List<Span> = [],
   markup: List<Span> = [],      // what a reader doesn't see as text
   unclosed: Set<Text> = Set(),  // closers that the rest of the block doesn't have
+  open_example: Text? = none,   // the element that holds code, if a block of HTML ends inside one
 }
 
 // A `[` that hasn't been closed. `links_before` counts the links that had been found by then.
@@ -106,6 +107,7 @@ fn Found.scan_tag(edit self, text: [u8], start: Size, is_block: Bool = false) ->
   }
 
   end = closed else unclosed_end else return tag.end
+  if closed is none { @open_example = tag.name }
   @code.push(Span { start: tag.end, end })
   end
 }
