@@ -176,6 +176,12 @@ test "nor does an example hide the indented HTML after it, or one that's never c
   expect text_of(library, "b.md") == text.replace("a.md", "m.md")
 }
 
+test "a link in a block of HTML is rewritten even if its tag has a slip that browsers forgive" {
+  text = "<p><a href=\"a.md\"target=\"_blank\">A</a></p>\n"
+  library = moved(library_of([("a.md", "# A"), ("b.md", text)]), "move a.md -> m.md")
+  expect text_of(library, "b.md") == text.replace("a.md", "m.md")
+}
+
 test "moves that are refused" {
   library = library_of([("a.md", "# A"), ("b.md", "# B"), ("old.md", stub("old.md", "b.md"))])
   expect complaint(library, "move x.md -> y.md") == "x.md isn't a topic in the library"
