@@ -45,6 +45,26 @@ test "a block of HTML has no Markdown in it" {
   expect found.references.map(span => span.of(text).utf8_lossy()) == ["b.md"]
 }
 
+// The pieces that tags are made of, between semicolons.
+const tag_marks =
+  "<a ;<a;<x:y;<img\n;href=;href;src = ;a.md;b.md?v=1;\"c.md\";'d.md';\";';=;,;/;@x; ;>;>"
+
+test "a block of HTML has the references that a browser finds in it" (picks: List<u8>) {
+  pieces = tag_marks.split(';').list()
+  text = picks.map(pick => pieces[pick % pieces.size]).join("") + "x'\"'\">"
+  var found = Found {}, expected = List<Text>()
+  found.scan_html(text, Span { start: 0, end: text.size })
+  for token in html.tokens(text) {
+    :start(tag) = token else continue
+    for (key, value) in tag.attributes {
+      if key is "href" | "src" and not value.is_blank() { expected.push(value.trim()) }
+    }
+  }
+
+  spellings = found.references.map(span => span.of(text).trim().utf8_lossy())
+  expect spellings.filter(spelling => not spelling.is_empty()) == expected
+}
+
 test "only labels that are defined are used" {
   labels = scanned("[a][Guide] [guide][] [GUIDE][^1] [other] [guide][other]").labels
   expect labels.map(label => label.name) == ["guide", "guide", "guide", "^1"]
