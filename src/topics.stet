@@ -147,7 +147,7 @@ fn last_anchor_lines(masked: [u8], block: Block) -> Size? {
     if span.end > end or ink(masked[span.end..end]) > 0 { break }
     end = span.start
     if is_comment(span.of(masked)) { continue }
-    tag = syntax.tag(masked, span.start) else break
+    tag = syntax.loose_tag(masked[..span.end], span.start) else break
     if tag.name is not "a" | "span" { break }
     begins_line = masked[..span.start].last() is some('\n' | '\r')
     if begins_line and not tag.anchors().is_empty() { start = span.start }
@@ -229,7 +229,9 @@ fn bare_tags(text: [u8], block: Block) -> List<Tag>? {
 
   var tags = List<Tag>()
   for span in markup {
-    if not is_comment(span.of(text)) { tags.push(try syntax.tag(text, span.start)) }
+    if not is_comment(span.of(text)) {
+      tags.push(try syntax.loose_tag(text[..span.end], span.start))
+    }
   }
 
   tags

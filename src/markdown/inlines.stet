@@ -90,7 +90,7 @@ fn Found.scan_tag(edit self, text: [u8], start: Size, is_block: Bool = false) ->
     return end
   }
 
-  tag = try syntax.tag(text, start)
+  tag = try (if is_block { syntax.loose_tag(text, start) } else { syntax.tag(text, start) })
   @markup.push(Span { start, end: tag.end })
   for (key, value) in tag.attributes {
     if key is "href" | "src" { @references.push(value) }

@@ -129,22 +129,62 @@ pub fn tag(text: [u8], at: Size) -> Tag? {
     end = key_end
     equals = text.skip(key_end, white_space)
     if text.get(equals) == '=' {
-      (value, value_end) = try attribute_value(text, text.skip(equals + 1, white_space))
+      (value, value_end) = try attribute_value(text, text.skip(equals + 1, white_space), value_ends)
+      if value_end == value.start { return none }
       attributes.push((text[start..key_end].lower_ascii().utf8_lossy(), value))
       end = value_end
     }
   }
 }
 
-fn attribute_value(text: [u8], at: Size) -> (Span, Size)? {
+// `ends` are the bytes that end a value without quotes.
+fn attribute_value(text: [u8], at: Size, ends: AsciiSet) -> (Span, Size)? {
   first = try text.get(at)
   if first is '"' | '\'' {
     close = at + 1 + (try text[at + 1..].find(first))
     return (Span { start: at + 1, end: close }, close + 1)
   }
 
-  end = at + text[at..].find_in_or_end(value_ends)
-  if end == at { none } else { (Span { start: at, end }, end) }
+  end = at + text[at..].find_in_or_end(ends)
+  (Span { start: at, end }, end)
+}
+
+const gaps = ascii_set(" \t\r\n/")
+const loose_name_ends = ascii_set(" \t\r\n/>")
+const loose_key_ends = ascii_set(" \t\r\n/>=")
+const loose_value_ends = ascii_set(" \t\r\n>")
+
+// Reads a tag as a browser does, which forgives much that `tag` doesn't. One that isn't closed
+// takes the rest of the text.
+pub fn loose_tag(text: [u8], at: Size) -> Tag? {
+  (name, name_end) = try tag_name(text, at)
+  var end = name_end + text[name_end..].find_in_or_end(loose_name_ends)
+  var found = Tag {
+    name: name + text[name_end..end].lower_ascii().utf8_lossy(),
+    is_closing: text[at + 1] == '/',
+    attributes: [],
+    end: text.size,
+  }
+
+  var keys = Set<Text>()
+  loop {
+    start = text.skip(end, gaps)
+    if (text.get(start) else return found) == '>' { return Tag { ..found, end: start + 1 } }
+    end = start + 1 + text[start + 1..].find_in_or_end(loose_key_ends)
+    key = text[start..end].lower_ascii().utf8_lossy()
+    equals = text.skip(end, white_space)
+    if text.get(equals) == '=' {
+      (value, value_end) = attribute_value(
+        text,
+        text.skip(equals + 1, white_space),
+        loose_value_ends,
+      ) else return found
+      if not keys.has(key) { found.attributes.push((key, value)) }
+      end = value_end
+    }
+
+    keys.add(key)
+  }
 }
 
 // Whether an HTML element holds code, whose text is shown or run as it's written.
