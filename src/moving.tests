@@ -182,6 +182,11 @@ test "a link in a block of HTML is rewritten even if its tag has a slip that bro
   expect text_of(library, "b.md") == text.replace("a.md", "m.md")
 }
 
+test "a URL isn't taken for a path if it has a space before it, or is escaped" {
+  text = "<a href=\" https://a.example/\">Web</a> [Mail](&#109;ailto:ann@a.example)\n"
+  expect text_of(moved(library_of([("r/a.md", text)]), "move r/a.md -> s/a.md"), "s/a.md") == text
+}
+
 test "moves that are refused" {
   library = library_of([("a.md", "# A"), ("b.md", "# B"), ("old.md", stub("old.md", "b.md"))])
   expect complaint(library, "move x.md -> y.md") == "x.md isn't a topic in the library"
