@@ -187,6 +187,32 @@ test "a URL isn't taken for a path if it has a space before it, or is escaped" {
   expect text_of(moved(library_of([("r/a.md", text)]), "move r/a.md -> s/a.md"), "s/a.md") == text
 }
 
+// Where a reference can stand, in place of the @.
+const reference_forms: List<Text> = [
+  "[a](@)",
+  "[a]: @",
+  "<a href='@'>a</a>",
+  "<a href=' @ '>a</a>",
+  "<p><img src='\n\t@\n'></p>",
+]
+
+test "however a reference is padded or escaped, a path is rewritten and a URL isn't" {
+  (plain, rewritten) = each(
+    ("https://a.example/a.md", ""),
+    ("//a.example/a.md", ""),
+    ("mailto:ann@a.example", ""),
+    ("a.md", "../r/a.md"),
+    ("b.md", "c.md"),
+  )
+
+  at = each(0..plain.size)
+  spelling = each(Text(plain), "{plain[..at]}&#{Int(plain[at])};{plain[at + 1..]}")
+  form = each(reference_forms)
+  library = library_of([("r/a.md", ""), ("r/b.md", form.replace("@", spelling))])
+  expect text_of(moved(library, "move r/b.md -> s/c.md"), "s/c.md")
+    == form.replace("@", if rewritten.is_empty() { spelling } else { Text(rewritten) })
+}
+
 test "moves that are refused" {
   library = library_of([("a.md", "# A"), ("b.md", "# B"), ("old.md", stub("old.md", "b.md"))])
   expect complaint(library, "move x.md -> y.md") == "x.md isn't a topic in the library"
