@@ -48,14 +48,15 @@ pub data Root { names: List<Text> = [] }
 // file, as a URL or a bare `#` doesn't.
 pub fn Root.target(self, from: Str, spelling: [u8]) -> Address? {
   (path, suffix) = split_spelling(spelling)
-  if is_url(path) { return none }
+  plain_path = unescape(path)
+  if is_url(plain_path) { return none }
   (_, fragment) = unescape(suffix).cut('#')
   anchor = (fragment else "").bytes.percent_decode_lenient().utf8_lossy()
   if path.is_empty() {
     return if anchor.is_empty() { none } else { Address { path: from, anchor } }
   }
 
-  decoded = system.decode_file_name(unescape(path).bytes.percent_decode_lenient())
+  decoded = system.decode_file_name(plain_path.bytes.percent_decode_lenient())
   start = if decoded.starts_with("/") { "" } else { folder_of(from) }
   Address { path: @normalize("{start}/{decoded}"), anchor }
 }

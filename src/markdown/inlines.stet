@@ -93,7 +93,7 @@ fn Found.scan_tag(edit self, text: [u8], start: Size, is_block: Bool = false) ->
   tag = try (if is_block { syntax.loose_tag(text, start) } else { syntax.tag(text, start) })
   @markup.push(Span { start, end: tag.end })
   for (key, value) in tag.attributes {
-    if key is "href" | "src" { @references.push(value) }
+    if key is "href" | "src" { @references.push(unpadded(text, value)) }
   }
 
   for value in tag.anchors() {
@@ -110,6 +110,12 @@ fn Found.scan_tag(edit self, text: [u8], start: Size, is_block: Bool = false) ->
   if closed is none { @open_example = tag.name }
   @code.push(Span { start: tag.end, end })
   end
+}
+
+// A browser ignores white space around an address.
+fn unpadded(text: [u8], value: Span) -> Span {
+  end = value.start + value.of(text).trim_end_chars(white_space).size
+  Span { start: text[..end].skip(value.start, white_space), end }
 }
 
 // Returns the position after the next `closer`. A search that fails isn't repeated, or a long block
