@@ -79,6 +79,12 @@ test "a published topic can move away, be split and move back, with no loop" {
   expect text_of(back, "a.md") == "# A\n\n" + stub("a.md", "b.md#b", "B")
 }
 
+test "a published folder keeps its stubs even if its name ends in #" {
+  library = library_of([("C#/a.md", "# A\n\n## B\n"), ("C/a.md", "# A\n")], "C#/")
+  expect text_of(moved(library, "split C#/a.md#b -> b.md"), "C#/a.md")
+    == "# A\n\n" + stub("C#/a.md", "b.md#b", "B")
+}
+
 test "an anchor that a writer has reused follows their section, and not its older stub" {
   text = "# A\n\n{stub("a.md", "b.md#x")}\n## X\n"
   library =
