@@ -1,3 +1,6 @@
+import ./plan
+import ./published
+
 fn root() -> Root { Root { names: ["srv", "docs"] } }
 
 fn read(spelling: Str) -> Text {
@@ -47,6 +50,7 @@ table Name | text: Str {
   scheme   | "c:d"
   marks    | `#?%41&amp;\()<>"'|`
   accented | "é"
+  sharp    | "C#"
 }
 
 fn path_of(folders: [Name], file: Name) -> Text {
@@ -58,6 +62,20 @@ test "a new spelling names the file that it's meant to" (from: [Name], to: [Name
   target = Address { path: path_of(to, file), anchor: "x" }
   expect root().target(topic, root().respell("old.md#x", topic, target.path)) == target
   expect root().target(topic, spell(topic, target)) == target
+}
+
+test "a plan and published.txt can name any topic, section or folder" (
+  folders: [Name],
+  file: Name,
+) {
+  top = Address { path: path_of(folders, file) }
+  section = Address { ..top, anchor: each("x", "x.md") }
+  expect plan.parse("plan", "move ./{top.path} -> new/{top.path}")
+    == [plan.Order { from: top, to: "new/{top.path}" }]
+  expect published.parse("./{top.path}\n./{section.label()}").addresses == Set.of([top, section])
+
+  folder = "new/{top.path}".trim_suffix("{file.text}.md")
+  expect published.parse(folder).folders == [Text(folder)]
 }
 
 test "an address in a plan stays inside the library" {
