@@ -16,15 +16,31 @@ pub fn Address.label(self) -> Text {
 // Returns none unless the path stays inside the library.
 pub fn parse(text: Str) -> Address? {
   (path, anchor) = text.cut_last('#')
-  names = path.trim_prefix("./").split('/').list()
-  if names.any(name => name is "" | "." | "..") or path.has(0) { return none }
-  Address { path: names.join("/"), anchor: anchor else "" }
+
+  // A name may have a # in it, as in C#/setup.md.
+  if has_topic_ending(text) and not has_topic_ending(path) {
+    return Address { path: try parse_path(text) }
+  }
+
+  Address { path: try parse_path(path), anchor: anchor else "" }
+}
+
+// Reads a plain path, and returns none unless it stays inside the library.
+pub fn parse_path(text: Str) -> Text? {
+  path = text.trim_prefix("./")
+  if path.split('/').any(name => name is "" | "." | "..") or path.has(0) {
+    none
+  } else {
+    Text(path)
+  }
 }
 
 // Whether a file with this path is read as a topic. Hidden files and folders are left alone.
-pub fn is_topic(path: Str) -> Bool {
+pub fn is_topic(path: Str) -> Bool { has_topic_ending(path) and not is_hidden(path) }
+
+fn has_topic_ending(path: Str) -> Bool {
   name = path.lower_ascii()
-  (name.ends_with(".md") or name.ends_with(".markdown")) and not is_hidden(path)
+  name.ends_with(".md") or name.ends_with(".markdown")
 }
 
 pub fn is_hidden(path: Str) -> Bool { path.split('/').any(name => name.starts_with(".")) }

@@ -19,8 +19,9 @@ pub fn parse(text: Str) -> Published {
   var published = Published {}
   plan.each_entry(file_name, text, entry => {
     if entry.strip_suffix("/") is some(name) {
-      folder = addresses.parse(name) else fail refuse("`{entry}` isn't a folder inside the library")
-      published.folders.push("{folder.label()}/")
+      folder =
+        addresses.parse_path(name) else fail refuse("`{entry}` isn't a folder inside the library")
+      published.folders.push("{folder}/")
     } else {
       published.addresses.add(plan.topic_address(entry))
     }
