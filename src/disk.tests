@@ -62,3 +62,9 @@ test "a topic doesn't give way to its stub if its copy has been removed" {
   expect folder.commit(stages[1]) fails Refusal { message: "e/new.md was removed during the move" }
   expect io.read_text("docs/b/old.md") == "# Old\n"
 }
+
+test "published.txt isn't trusted while someone is writing it" {
+  Fs.write_file("docs/a.md", "# A\n")
+  _unfinished = io.open_to_write("docs/published.txt")
+  expect open_to_edit("docs").load() fails Refusal { .. }
+}

@@ -656,6 +656,18 @@ test "a topic that's edited after it was copied stops the move, until the copy i
   })
 }
 
+test "an address that's published during a move stops it if it's mistyped" with scenarios {
+  with_marked(() => {
+    kill_once_written("n/d.md")
+    write_file("docs/published.txt", "aa.md\n")
+    expect run_command("resume docs") == stopped_by("published.txt: aa.md: no such topic")
+
+    write_file("docs/published.txt", "a.md\n")
+    expect run_command("resume docs").exit_code == 0
+    expect shelf().section("a.md#x") == "@a x"
+  })
+}
+
 test "a journal that's damaged stops the move, and nothing is written" with scenarios {
   with_marked(() => {
     kill_once_written("n/d.md")
