@@ -116,6 +116,9 @@ fn Run.finish(edit self, folder: LibraryFolder) {
       and identical(run.library_before(0), library)
   }
 
+  // **No stub is retired while a line of published.txt leads nowhere,** even in a resumed run.
+  claim before carry_out(_, run, _) { check_published(library: run.library) returned _ }
+
   claim if LibraryFolder.commit called { @is_saved }
 
   orders = plan.parse("plan", @journal.plan)

@@ -37,6 +37,11 @@ fn locked(path: Path, take folder: io.Folder, shared: Bool) -> LibraryFolder {
 
 // A topic that can't be read is a failure, since it may refer to one that's about to move.
 pub fn LibraryFolder.load(self) -> Library {
+  // **The list of what's published wasn't half written,** as far as Linux can tell.
+  claim before published.parse(list) {
+    LibraryFolder.still_has(path: published.file_name, text: list.bytes) returned true
+  }
+
   var topics = Map<Text, Topic>()
   for entry in @entries() {
     if not is_topic_file(entry) { continue }
