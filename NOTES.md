@@ -74,6 +74,9 @@
 - A plan is refused if retiring a stub would change what its topic opens on, as when the text below
   it would turn into front matter.
 - A plan is refused if an address in published.txt doesn't work, or if stubs already form a loop.
+  A move that has begun stops for the same reasons, and can be resumed.
+- No command goes on while published.txt is open for writing. A line that's added after the library's
+  last reading comes too late to keep a stub.
 
 ### Files
 - Hidden files and folders are skipped. A topic that can't be read, or has NUL bytes, stops the run.

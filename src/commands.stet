@@ -128,6 +128,10 @@ fn Run.finish(edit self, folder: LibraryFolder) {
     library = folder.load()
     if not @is_saved { check_published(library) }
     schedule = moving.schedule(library, orders_left(@journal))
+
+    // The list may have changed since the move began. An address may also lack its topic just now,
+    // if that was a copy which had to be removed, so this goes by what the round will leave.
+    check_published(schedule.run.library)
     stages = schedule.run.stages
     folder.check_paths(stages)
 

@@ -6,7 +6,7 @@ import system
 import ./addresses { Root }
 import ./journal { Journal }
 import ./library { Library }
-import ./published
+import ./published { Published }
 import ./refusal { Refusal, refuse }
 import ./rehearsal { Change, Stage }
 import ./topics { Topic }
@@ -37,11 +37,6 @@ fn locked(path: Path, take folder: io.Folder, shared: Bool) -> LibraryFolder {
 
 // A topic that can't be read is a failure, since it may refer to one that's about to move.
 pub fn LibraryFolder.load(self) -> Library {
-  // **The list of what's published wasn't half written,** as far as Linux can tell.
-  claim before published.parse(list) {
-    LibraryFolder.still_has(path: published.file_name, text: list.bytes) returned true
-  }
-
   var topics = Map<Text, Topic>()
   for entry in @entries() {
     if not is_topic_file(entry) { continue }
@@ -53,8 +48,23 @@ pub fn LibraryFolder.load(self) -> Library {
     topics[entry.name] = Topic.parse(text)
   }
 
-  list = @folder.read_text(published.file_name) catch io.Error { reason: :missing, .. } { "" }
-  Library { root: @root, topics, published: published.parse(list) }
+  Library { root: @root, topics, published: @read_published() }
+}
+
+// A stub that's retired because its line was missing can't be brought back.
+fn LibraryFolder.read_published(self) -> Published {
+  // **The list of what's published wasn't half written,** as far as Linux can tell.
+  claim before published.parse(list) {
+    LibraryFolder.still_has(path: published.file_name, text: list.bytes) returned true
+  }
+
+  name = published.file_name
+  text = @folder.read_text(name) catch io.Error { reason: :missing, .. } { return Published {} }
+  if not @still_has(name, text) {
+    fail refuse("{name} is being edited, or is open for writing")
+  }
+
+  published.parse(text)
 }
 
 fn LibraryFolder.entries(self) -> List<io.Entry> {

@@ -68,3 +68,8 @@ test "published.txt isn't trusted while someone is writing it" {
   _unfinished = io.open_to_write("docs/published.txt")
   expect open_to_edit("docs").load() fails Refusal { .. }
 }
+
+test "published.txt may begin with a byte order mark" {
+  Fs.write_file("docs/published.txt", "\u{feff}a/\r\n")
+  expect open_to_read("docs").load().published.folders == ["a/"]
+}
