@@ -307,6 +307,19 @@ fn set_mode(path: Path, mode: Int) {
   main_host().run_function(() => file_details.chmod(path, mode))
 }
 
+fn mode_of(path: Path) -> Int? {
+  main_host().run_function(() => file_details.metadata(path, follow: false))?.mode
+}
+
+test "a private topic stays private when it moves back onto its stub" with scenarios {
+  with_library([("a.md", stub_to("b.md")), ("b.md", "# A\n")], () => {
+    set_mode("docs/b.md", 0o600)
+    write_file("plan", "move b.md -> a.md")
+    expect run_command("apply docs plan").exit_code == 0
+    expect mode_of("docs/a.md") == 0o600
+  })
+}
+
 fn stopped_by(message: Str) -> CommandResult {
   CommandResult {
     exit_code: 3,
