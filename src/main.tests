@@ -320,6 +320,21 @@ test "a private topic stays private when it moves back onto its stub" with scena
   })
 }
 
+test "whichever stages write it, a topic has the permissions of the one that its text came from"
+    with scenarios {
+  with_library([("a.md", "# A\n\n[b](b.md)\n\n## X\n"), ("b.md", "# B\n\n[x](a.md#x)\n")], () => {
+    (a_mode, b_mode) = each((0o600, 0o664), (0o444, 0o640))
+    set_mode("docs/a.md", a_mode)
+    set_mode("docs/b.md", b_mode)
+    if each(false, true) { write_file("docs/n.md", stub_to("a.md")) }
+    write_file("plan", "move a.md -> n.md\nsplit a.md#x -> x.md\n{each("", "move b.md -> m.md")}")
+
+    expect run_command("apply docs plan").exit_code == 0
+    expect mode_of("docs/n.md") == a_mode and mode_of("docs/x.md") == a_mode
+    expect (mode_of("docs/m.md") else mode_of("docs/b.md")) == b_mode
+  })
+}
+
 fn stopped_by(message: Str) -> CommandResult {
   CommandResult {
     exit_code: 3,
