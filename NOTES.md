@@ -61,7 +61,8 @@
 - A bare anchor is HTML that has an `id` or an `<a name>`, no text, and nothing that's drawn, as an
   `<img>` or an `<hr>` is. A rule, a list or a quote counts as a topic's opening, even if it's empty.
 - What a topic opens with stays in it after a split, and so does an anchor above that.
-- A new topic gets its source's permissions. A read-only topic is rewritten, and stays read-only.
+- A new topic gets its source's permissions, even in place of a stub. A read-only topic is rewritten,
+  and stays read-only.
 - Unless root makes the move, each topic that's written belongs to whoever does. If they aren't in its
   group, it gets their group, which has no more rights than everyone else.
 - Only topics move. Images stay where they are, and so do folders that become empty.

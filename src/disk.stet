@@ -255,7 +255,7 @@ fn LibraryFolder.write(self, stage: Stage) {
     }
 
     text = change.after else continue
-    permissions_from = if change.before is none { change.origin } else { change.path }
+    permissions_from = if stage.step is :create { change.origin } else { change.path }
     @folder.stage(permissions_from, text, at: draft_name(i), durable: false) catch e {
       fail @unwritten([change], e)
     }
