@@ -59,3 +59,11 @@ test "front matter isn't text" {
   expect outline("\u{feff}---\ntitle: a\n---\n# b") == "h1(b)"
   expect outline("---\n\na\n\n---\n") == "p(a)"
 }
+
+test "a page break isn't a heading's underline" {
+  expect scan("a\n\u{c}\nb").blocks.map(block => block.kind) == [:paragraph]
+}
+
+test "a page break can stand above an underline" {
+  expect scan("a\n\n\u{c}\n---\n").blocks.map(block => block.kind) == [:paragraph, :heading(2)]
+}
