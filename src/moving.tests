@@ -232,7 +232,7 @@ test "moves that are refused" {
 const marks =
   "\n;\n;\n\n;\n\n;\r\n; ;    ;> ;- ;\n# X\n;\n## X\n;\n## Y\n;\n# X \{#x}\n;# ;---;===;```;`;"
     + "[a](b.md);[a](#x);![i](i.png);[r];\n[r]: b.md#b\n;[^n];\n[^n]: ;|;\n|-|\n;<pre>;</pre>;<div>;"
-    + "<a id=z></a>;<a id=z></a>\n\n***\n;<img src=i.png>;<!--;-->;\\;*;é"
+    + "<a id=z></a>;<a id=z></a>\n\n***\n;<img src=i.png>;<!--;-->;\\;*;é;\u{c}"
 
 // A cut or a respelling may give up on odd text. But what they do make has to pass the rehearsal,
 // which compares what each address opens on.

@@ -62,7 +62,7 @@ test "a stub is a paragraph of its own, and isn't in an example" {
 
 // The pieces that texts are made of, between semicolons.
 const marks = "\n;\n\n;\r; ;    ;\t;> ;- ;1. ;# ;---;===;```;`;[;];](;);![;[^1];[a];:;|;|-|;<;>;"
-  + "<pre>;</pre>;<a href=;<!--;\";\\;_;&;\{#;};a;é"
+  + "<pre>;</pre>;<a href=;<!--;\";\\;_;&;\{#;};a;é;\u{c}"
 
 test "whatever the text, references are in order and outside code" (picks: List<u8>) {
   pieces = marks.split(';').list()

@@ -67,3 +67,12 @@ test "a page break isn't a heading's underline" {
 test "a page break can stand above an underline" {
   expect scan("a\n\n\u{c}\n---\n").blocks.map(block => block.kind) == [:paragraph, :heading(2)]
 }
+
+// An @ stands for a line's only character.
+const lines: List<Text> = ["@", " @ ", "> @", "- @", "a", "", "---", "===", "# a", "```", "|-|"]
+
+test "a line with only a control character divides a topic as a line of text does" {
+  text = [each(lines), each(lines[..4]), each(lines)].join("\n")
+  control = each("\u{1}", "\u{b}", "\u{c}", "\u{1a}")
+  expect scan(text.replace("@", control)).blocks == scan(text.replace("@", "x")).blocks
+}
