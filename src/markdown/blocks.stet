@@ -3,7 +3,7 @@
 part lines
 
 import ./inlines { Found }
-import ./syntax { Span, blanks, line_ends, next_line }
+import ./syntax { Span, blanks, line_ends, next_line, white_space }
 
 pub type Kind =
   | paragraph
@@ -255,7 +255,7 @@ fn Scanner.take_definitions(edit self) {
 fn Scanner.close_as_heading(edit self, underline: Line, level: Int) -> Bool {
   @take_definitions()
   open = @open.take() else return false
-  content = Span { start: open.start, end: @text[..open.end].trim_end().size }
+  content = Span { start: open.start, end: @text[..open.end].trim_end_chars(white_space).size }
   @push(:heading(level), Span { start: open.line_start, end: underline.next }, content)
   true
 }

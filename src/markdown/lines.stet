@@ -85,7 +85,11 @@ fn list_mark_size(rest: [u8], interrupts: Bool) -> Size? {
   after = rest[digit_count + 1..]
   if not is_mark or (after.first() is some(next) and not blanks.has(next)) { return none }
   is_first = digit_count == 0 or rest[..digit_count].to_int() == 1
-  if interrupts and (after.trim().is_empty() or not is_first) { none } else { digit_count + 1 }
+  if interrupts and (after.trim_chars(blanks).is_empty() or not is_first) {
+    none
+  } else {
+    digit_count + 1
+  }
 }
 
 fn run_size(rest: [u8], mark: u8) -> Size { rest.find_where(byte => byte != mark) else rest.size }
@@ -98,13 +102,13 @@ fn is_rule(rest: [u8]) -> Bool {
 }
 
 fn underline_level(rest: [u8]) -> Int? {
-  marks = rest.trim_end()
+  marks = rest.trim_end_chars(blanks)
   if marks.all(byte => byte == '=') { 1 } else if marks.all(byte => byte == '-') { 2 } else { none }
 }
 
 // Reads a heading such as `## Power ##`, and returns its level and its text.
 fn marked_heading(text: [u8], line: Line) -> (Int, Span)? {
-  rest = line.rest(text).trim_end()
+  rest = line.rest(text).trim_end_chars(blanks)
   level = run_size(rest, '#')
   if not (1 <= level <= 6) or (rest.get(level) is some(next) and not blanks.has(next)) {
     return none
@@ -112,7 +116,7 @@ fn marked_heading(text: [u8], line: Line) -> (Int, Span)? {
 
   unclosed = rest.trim_end_chars("#")
   has_closing_marks = unclosed.last() is some(last) and blanks.has(last)
-  end = if has_closing_marks { unclosed.trim_end().size } else { rest.size }
+  end = if has_closing_marks { unclosed.trim_end_chars(blanks).size } else { rest.size }
   (level, Span { start: line.at + min(rest.skip(level, blanks), end), end: line.at + end })
 }
 
@@ -124,7 +128,7 @@ fn opening_fence(rest: [u8]) -> Leaf? {
 }
 
 fn closes_fence(rest: [u8], mark: u8, size: Int) -> Bool {
-  size <= run_size(rest, mark) == rest.trim_end().size
+  size <= run_size(rest, mark) == rest.trim_end_chars(blanks).size
 }
 
 const block_tags = Set.of(
@@ -147,7 +151,7 @@ fn html_ending(rest: [u8], is_in_paragraph: Bool) -> Text? {
   (name, end) = try syntax.tag_name(rest, 0)
   if rest.get(end) is some(next) and next is not ' ' | '\t' | '>' | '/' { return none }
   if syntax.holds_code(name) and name != "code" and rest[1] != '/' { return "</{name}>" }
-  is_alone = syntax.tag(rest, 0)?.end == rest.trim_end().size
+  is_alone = syntax.tag(rest, 0)?.end == rest.trim_end_chars(blanks).size
   if block_tags.has(name) or (is_alone and not is_in_paragraph) { "" } else { none }
 }
 
@@ -163,13 +167,13 @@ fn cells(text: [u8], at: Size) -> List<Span> {
     }
   }
 
-  if not row[start..].trim().is_empty() { found.push(Span { start, end: row.size }) }
+  if not row[start..].trim_chars(blanks).is_empty() { found.push(Span { start, end: row.size }) }
   found
 }
 
 fn is_delimiter_row(rest: [u8]) -> Bool {
   rest.has('-') and cells(rest, 0).all(cell => {
-    dashes = cell.of(rest).trim().trim_chars(":")
+    dashes = cell.of(rest).trim_chars(blanks).trim_chars(":")
     not dashes.is_empty() and dashes.all(byte => byte == '-')
   })
 }
@@ -183,7 +187,7 @@ fn front_matter_end(text: [u8]) -> Size {
   line = Line.starting_at(text, line.next)
   if line.is_blank() { return start }  // That was a rule.
   while line.start < text.size {
-    if text[line.start..line.end].trim_end() == "---".bytes { return line.next }
+    if text[line.start..line.end].trim_end_chars(blanks) == "---".bytes { return line.next }
     line = Line.starting_at(text, line.next)
   }
 
