@@ -12,6 +12,10 @@ test "a heading's anchor is made from the text that a reader sees" {
     == "größe-der-qa rx_gain_db"
 }
 
+test "emphasis inside emphasis isn't part of an anchor" {
+  expect anchors_of("# _Set **max** now_") == "set-max-now"
+}
+
 test "headings with the same title are numbered" {
   expect anchors_of("# A\n# A\n# A 1\n# A") == "a a-1 a-1-1 a-2"
   expect anchors_of("# A\n# B \{#a}\n# C \{: #d .wide }") == "a-1 a d"
