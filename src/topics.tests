@@ -16,6 +16,20 @@ test "emphasis inside emphasis isn't part of an anchor" {
   expect anchors_of("# _Set **max** now_") == "set-max-now"
 }
 
+const emphases: List<Text> = ["", "_", "__", "*", "**", "***"]
+
+test "emphasis never changes a heading's anchor" {
+  (outer, inner) = (each(emphases), each(emphases))
+  (left, right) = (each("", "Set ", "2 * "), each("", " rx_gain", " (dB)"))
+  word = each("max", "max_power", "`_id`")
+  expect anchors_of("# {outer}{left}{inner}{word}{inner}{right}{outer}")
+    == anchors_of("# {left}{word}{right}")
+}
+
+test "a mark that pairs with none stays in it" {
+  expect anchors_of("# _tmp*\n# _max * 2\n# _a _b_\n# __c_") == "_tmp _max--2 _a-b _c"
+}
+
 test "headings with the same title are numbered" {
   expect anchors_of("# A\n# A\n# A 1\n# A") == "a a-1 a-1-1 a-2"
   expect anchors_of("# A\n# B \{#a}\n# C \{: #d .wide }") == "a-1 a d"
