@@ -75,7 +75,7 @@ fn slug(title: Str) -> Text {
 
 // Returns the text that a reader sees.
 fn visible_text(text: [u8], content: Span, inside: Found) -> Text {
-  var visible = List<u8>(), emphasis: Span? = none, at = content.start
+  var visible = List<u8>(), openers = List<Span>(), at = content.start
   while at < content.end {
     rest = text[at..content.end]
     if inside.markup.first_where(span => span.has(at)) is some(markup) {
@@ -87,19 +87,8 @@ fn visible_text(text: [u8], content: Span, inside: Found) -> Text {
       visible.extend(character)
       at += 1 + size
     } else if rest[0] is '_' | '*' {
-      // Marks are kept unless they pair up around some words, as they don't in `max_power`.
-      size = rest.skip(0, ascii_set("_*"))
-      if emphasis is some(opener) and not is_in_word(rest.get(size)) {
-        visible.remove_range(opener.start, opener.end)
-        emphasis = none
-      } else {
-        if not is_in_word(visible.last()) and rest.get(size) != ' ' {
-          emphasis = Span { start: visible.size, end: visible.size + size }
-        }
-
-        visible.extend(rest[..size])
-      }
-
+      size = rest.find_where(byte => byte != rest[0]) else rest.size
+      add_marks(edit visible, edit openers, rest[..size], rest.get(size))
       at += size
     } else {
       size = syntax.step(rest, 0)
@@ -109,6 +98,29 @@ fn visible_text(text: [u8], content: Span, inside: Found) -> Text {
   }
 
   visible.trim().utf8_lossy()
+}
+
+// Adds a run of `_` or `*`, which comes before `next`. Marks are kept unless they pair up around
+// some words, as they don't in `max_power`. `openers` are those in `visible` that still may.
+fn add_marks(edit visible: List<u8>, edit openers: List<Span>, marks: [u8], next: u8?) {
+  may_close = visible.last() != ' ' and not is_in_word(next)
+  may_open = not is_in_word(visible.last()) and next != ' '
+  var left = marks.size
+  while may_close and left > 0 {
+    at = openers.find_last_where(each => visible[each.start] == marks[0]) else break
+    opener = openers[at]
+    end = max(opener.start, opener.end - left)
+    visible.remove_range(end, opener.end)
+    left -= opener.end - end
+    openers.truncate(at)
+    if opener.start < end { openers.push(Span { start: opener.start, end }) }
+  }
+
+  if may_open and left > 0 {
+    openers.push(Span { start: visible.size, end: visible.size + left })
+  }
+
+  visible.extend(marks[..left])
 }
 
 fn is_in_word(neighbor: u8?) -> Bool {
