@@ -707,6 +707,15 @@ test "a journal that's damaged stops the move, and nothing is written" with scen
   })
 }
 
+test "abandon doesn't call a topic a copy once someone has written in it" with scenarios {
+  with_marked(() => {
+    kill_once_written("n/d.md")
+    expect append("n/d.md", "\nA note.\n")
+    expect run_command("abandon docs")
+      == CommandResult { stdout: "n/d.md is left, and may have text that a.md doesn't\n" }
+  })
+}
+
 test "another plan has to wait until the move is finished or abandoned" with scenarios {
   with_marked(() => {
     before = shelf()
