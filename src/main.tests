@@ -716,6 +716,35 @@ test "abandon doesn't call a topic a copy once someone has written in it" with s
   })
 }
 
+test "removing whatever abandon calls a copy loses nobody's text" with scenarios {
+  with_marked(() => {
+    kill_once_written(each("n/d.md", "m/e.md", "a.md"))
+    path = each("a.md", "b.md", "n/d.md", "m/e.md")
+    match each("append", "replace", "remove") {
+      "append" => _ = append(path, "\nA note.\n")
+      "replace" => write_file("docs/{path}", "@mine\n")
+      else => if shelf().files.has(path) { scenarios.remove_file("docs/{path}") }
+    }
+
+    before = shelf().words()
+    abandoned = run_command("abandon docs")
+    expect abandoned.exit_code == 0
+    for line in abandoned.stdout.lines() {
+      if line.cut_text(" is left as a copy") is (name, some(_)) {
+        scenarios.remove_file("docs/{name}")
+      }
+    }
+
+    expect shelf().words() == before
+  })
+}
+
+// The lines that are neither headings, references nor stubs.
+fn Shelf.words(self) -> Set<Text> {
+  lines = @files.values().join("\n").lines().map(line => Text(line))
+  Set.of(lines.filter(line => line.starts_with("@") or line == "A note."))
+}
+
 test "another plan has to wait until the move is finished or abandoned" with scenarios {
   with_marked(() => {
     before = shelf()
