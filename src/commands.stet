@@ -63,11 +63,24 @@ pub fn resume(path: Path) {
 pub fn abandon(path: Path) {
   folder = disk.open_to_edit(path)
   journal = folder.journal() else fail nothing_unfinished()
-  atlas = folder.load().atlas()
+  library = folder.load()
+  atlas = library.atlas()
   copies = orders_left(journal)
     .filter(order => not atlas.is_stub(order.from) and atlas.is_section(Address { path: order.to }))
-  print(copies.map(order => "{order.to} is left as a copy of {order.from.label()}"))
+  are_unedited = can_go_on(library, orders_left(journal))
+  print(copies.map(order => if are_unedited {
+    "{order.to} is left as a copy of {order.from.label()}"
+  } else {
+    "{order.to} is left, and may have text that {order.from.label()} doesn't"
+  }))
+
   folder.remove_journal()
+}
+
+// A move can only go on while each topic that it has created is still just a copy.
+fn can_go_on(take library: Library, orders: [Order]) -> Bool {
+  _ = moving.schedule(library, orders) catch _ { return false }
+  true
 }
 
 fn nothing_unfinished() -> Refusal { refuse("no move is unfinished") }
