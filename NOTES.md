@@ -9,6 +9,22 @@
   topic open, or one on NFS, what it writes after the topic is replaced is lost, against rule 5.
   Refusing would rule out shared libraries, so the move goes on. Editors that open a file only to save
   it aren't affected.
+- **Should a link that the tool doesn't follow keep its stub?** Some work for a reader, and break
+  without warning when their topic moves, against rule 1: one inside `<code>` or `<pre>`, one in the
+  indented body of a MkDocs `!!! note`, and one to `setup.html` or `setup`. `check` lists none of
+  them. Today the only cure is to publish the address. A stub could be kept for each instead.
+- **Should a move refuse more symbolic links?** If a link gives a topic a second address, rewriting
+  that topic's references can break them for readers there. And a link that reaches a topic by way of
+  another name for the library, or of a hidden link, doesn't stop that topic's move, though `check`
+  lists the references through it. Refusing the first would rule out a link such as `latest`, and
+  seeing the second means letting the program look outside the library.
+- **Should a destination be refused if it already has just the text that would go there?** It's taken
+  for the copy from an abandoned move, so two topics with the same text silently become one.
+- **What anchor does the renderer give `## ![icon](i.png) Power`?** The tool says `power`. GitHub is
+  thought to keep the space beside an image or a tag, and say `-power`. `check` lists a reference
+  that's spelled that way, and it doesn't follow a split.
+- **Do paths have placeholders in them?** One that begins with `{` is left alone. Any other is taken as
+  a file's name, so `img/{{lang}}/a.png` has its braces percent-encoded when its topic moves.
 
 ## Rules that must always hold
 1. A reference that worked before the move reaches the same section at every step, directly or
@@ -28,7 +44,8 @@
 ### The library
 - Topics are Markdown (CommonMark, with GitHub's tables, footnotes and heading anchors), in files that
   end in `.md` or `.markdown`. References in other files aren't seen.
-- The library's `published.txt` says what's published. Without that file, nothing is.
+- The library's `published.txt` says what's published. Without that file, nothing is. A file of that
+  name in a manual isn't read.
 - A manual is a folder directly in the library. The report lists topics that are in none under `.`.
 - A section keeps its anchor for good. If a split would renumber a repeated heading, it's pinned, as
   in `## Steps {#steps-1}`, which the manuals' renderer reads.
@@ -44,13 +61,15 @@
   A bare `#` names no file, and means the top of whichever topic it ends up in.
 - A broken reference doesn't stop a move, and goes on naming the same file. One whose anchor isn't
   there follows its topic's move, but not a split. `check` lists both kinds, so run it first.
+  It only tries references to topics, and not those to images or other files.
 - A reference counts once, for the manual that it ends up in, if its spelling ends up different. A
   stub's own link isn't counted.
 
 ### Plans
 - Every line names the library as it is before the move. A topic can be both split and moved, and
   splits can be nested, but a swap or a chain of moves takes more than one plan.
-- A destination has to be free, or be the stub that leads to the topic that's moving back there.
+- A destination has to be free, have just the text that would go there, or be the stub that leads to
+  the topic that's moving back there.
 - A split raises its heading to level 1, and the subheadings with it. Each side gets a copy of the
   link definitions and footnotes that it uses.
 - Bare anchors on lines of their own go with the heading below them, if all that's between is comments,
@@ -85,7 +104,8 @@
 - A run that can't save its first journal exits with 1, since no move has begun.
 - A failed write gives the topic and the reason, and any folder or other topic that was at fault. If
   several topics needed the step that failed, it names the first and counts the others.
-- Symbolic links aren't followed, and a topic that one leads to, or is above, can't be moved or split.
+- Symbolic links aren't followed, and a topic that one leads straight to, or is above, can't be moved
+  or split.
 - The library has to be on one file system. A changed topic's other hard links keep the old text.
 
 ### Writers who work during a move
