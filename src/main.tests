@@ -717,6 +717,7 @@ test "abandon doesn't call a topic a copy once someone has written in it" with s
 }
 
 test "removing whatever abandon calls a copy loses nobody's text" with scenarios {
+  set_time_limit(120s)
   with_marked(() => {
     kill_once_written(each("n/d.md", "m/e.md", "a.md"))
     path = each("a.md", "b.md", "n/d.md", "m/e.md")
