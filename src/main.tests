@@ -758,3 +758,65 @@ test "another plan has to wait until the move is finished or abandoned" with sce
     expect run_command("apply docs other").exit_code == 0
   })
 }
+
+const setup = "# Setup\n\nMount the radio.\n\n## Power\n\nUse 48 V.\n"
+const move_setup = "move radio/setup.md -> install/radio.md\n"
+
+// The library has radio/setup.md, and this text in core/index.md.
+fn with_index(index: Str, plan_text: Str, scene: fn()) {
+  with_library([("radio/setup.md", setup), ("core/index.md", index)], () => {
+    write_file("plan", plan_text)
+    scene()
+  })
+}
+
+test "links in notes follow a move, and examples in notes don't" with scenarios {
+  index = """
+    # Index
+
+    !!! warning "Mains"
+
+        See [power](@#power), and not `[a](../radio/setup.md)`.
+
+        ```
+        [b](../radio/setup.md)
+        ```
+
+            [c](../radio/setup.md)
+
+        ??? tip
+
+            Read the [setup](@).
+
+    === "Linux"
+
+        Do the [setup](@#setup).
+
+    1. Mount it.
+
+        ???+ note
+
+            Check the [power](@#power).
+
+    An example:
+
+        [d](../radio/setup.md)
+
+    """
+  with_index(index.replace("@", "../radio/setup.md"), move_setup, () => {
+    expect run_command("apply docs plan") == CommandResult {
+      stdout: """
+        manual   references changed
+        core                      4
+        install                   0
+        total                     4
+        1 topic moved, 0 sections split off, 0 stubs kept
+
+        """,
+    }
+
+    expect read_file("docs/core/index.md") == index.replace("@", "../install/radio.md")
+    expect run_command("check docs")
+      == CommandResult { stdout: "2 topics, 4 references, 0 stubs, 0 problems\n" }
+  })
+}
