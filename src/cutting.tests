@@ -165,3 +165,13 @@ test "it needs no blank line above it" {
     each("<a id=on></a>", "<a id=off></a>\n<span id=on></span><!-- c -->"),
   )
 }
+
+test "a heading in a note has an anchor, goes with the section around it, and can't be split at" {
+  text = "# A\n\n## B\n\n!!! note\n\n    ## C\n\nMore.\n"
+  expect cut_up(text, "split a.md#b -> b.md") == [
+    "# B\n\n!!! note\n\n    ## C\n\nMore.\n",
+    "# A\n\n{forward("b.md#b", "B")}\n{forward("b.md#c", "C")}",
+  ]
+
+  expect cut_up(text, "split a.md#c -> b.md")[0].starts_with("a.md#c isn't a heading, or is inside")
+}

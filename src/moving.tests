@@ -120,8 +120,7 @@ fn inside(container: (Text, Text), block: Str) -> Text {
   container.0 + block.replace("\n", "\n{container.1}")
 }
 
-test "in any list or quote, a move rewrites the references in prose and none in code" {
-  (outer, inner) = (each(containers), each(containers))
+fn expect_only_prose_rewritten(outer: (Text, Text), inner: (Text, Text)) {
   (code, prose) = (each(code_blocks), each(prose_blocks))
   newline = each("\n", "\r\n")
   blocks = [code.replace("@", "[c](a.md)"), prose.replace("@", "[p](a.md)")]
@@ -130,6 +129,18 @@ test "in any list or quote, a move rewrites the references in prose and none in 
 
   library = moved(library_of([("a.md", "# A"), ("b.md", text)]), "move a.md -> m.md")
   expect text_of(library, "b.md") == text.replace("[p](a.md)", "[p](m.md)")
+}
+
+test "in any list or quote, a move rewrites the references in prose and none in code" {
+  expect_only_prose_rewritten(each(containers), each(containers))
+}
+
+const notes: List<(Text, Text)> = [("!!! note\n\n    ", "    "), (" === \"A\"\n     ", "     ")]
+
+test "so it does in a note, whatever that's in or has in it" {
+  (note, other) = (each(notes), each(containers + notes))
+  (outer, inner) = each((note, other), (other, note))
+  expect_only_prose_rewritten(outer, inner)
 }
 
 test "a tag that only begins like <pre> doesn't hide the references below it" {

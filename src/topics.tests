@@ -91,3 +91,20 @@ test "whatever the text, references are in order and outside code" (picks: List<
     expect topic.code.all(code => code.end <= reference.start or reference.end <= code.start)
   }
 }
+
+// The words of each reference, example and anchor.
+fn contents(text: Str) -> List<List<Text>> {
+  topic = parse(text)
+  spans = [topic.references, topic.code]
+  spans.map(list => list.map(span => span.of(text).utf8_lossy().words().list().join(" ")))
+    + [topic.anchors().map(anchor => anchor.name)]
+}
+
+test "a note's body reads as it would outside the note" (picks: List<u8>) {
+  pieces = "{marks};[a](a.md);\n!!! a\n".split(';')
+    .map(piece => Text(piece))
+    .filter(piece => piece != "\r")
+  body = "\n" + picks.map(pick => pieces[pick % pieces.size]).join("") + "\n\n[b](b.md)"
+  opener = each("!!! note", "??? tip \"Title\"", "???+ note", "=== \"Linux\"")
+  expect contents(opener + body.replace("\n", "\n    ")) == contents(body)
+}
