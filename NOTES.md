@@ -10,8 +10,8 @@
   Refusing would rule out shared libraries, so the move goes on. Editors that open a file only to save
   it aren't affected.
 - **Should a link that the tool doesn't follow keep its stub?** Some work for a reader, and break
-  without warning when their topic moves, against rule 1: one inside `<code>` or `<pre>`, one in the
-  indented body of a MkDocs `!!! note`, and one to `setup.html` or `setup`. `check` lists none of
+  without warning when their topic moves, against rule 1: one inside `<code>` or `<pre>`,
+  and one to `setup.html` or `setup`. `check` lists none of
   them. Today the only cure is to publish the address. A stub could be kept for each instead.
 - **Should a move refuse more symbolic links?** If a link gives a topic a second address, rewriting
   that topic's references can break them for readers there. And a link that reaches a topic by way of
@@ -54,7 +54,10 @@
 - References are links, images, link definitions, and HTML's `href` and `src`. URLs, and anything in
   a comment or in front matter, are left alone. A path that begins with `/` starts at the library.
 - Code examples are fenced blocks, indented blocks, code spans, and HTML's `pre`, `code`, `script`,
-  `style` and `textarea`. So the indented body of a MkDocs `!!! note` counts as code.
+  `style` and `textarea`.
+- A note's first line is prose, so links in its title are followed. Its body ends at the first line
+  that's indented too little, even in the middle of a paragraph. A heading in it has an anchor.
+  A code span can't reach into the body from above, any more than into a list.
 - In a block of HTML, such an element goes on past blank lines to its closing tag, if it has one. One
   that begins in a paragraph has to end in that paragraph.
 - A reference has to name the topic's file. One to `setup.html`, `setup` or the folder doesn't follow it.
@@ -74,7 +77,7 @@
   link definitions and footnotes that it uses.
 - Bare anchors on lines of their own go with the heading below them, if all that's between is comments,
   definitions, empty tags and rules. That holds even right below another heading.
-- A split is refused at a heading inside a list or a quote, and if one anchor is on both sides.
+- A split is refused at a heading inside a list, a quote or a note, and if one anchor is on both sides.
 - A split at an opening heading is refused even if nothing refers to the topic, or the plan moves it.
   A resumed move that has yet to make one stops, and can be abandoned.
 - A bare anchor is HTML that has an `id` or an `<a name>`, no text, and nothing that's drawn, as an

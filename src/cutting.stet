@@ -55,7 +55,7 @@ fn extent(topic: Topic, order: Order) -> Extent {
 
   sections = topic.sections.filter(section => not section.heading.is_nested)
   at = sections.find_where(section => section.anchor == order.from.anchor)
-    else fail refuse("{order.from.label()} isn't a heading, or is inside a list or a quote")
+    else fail refuse("{order.from.label()} isn't a heading, or is inside a list, a quote or a note")
   if sections[at].start <= topic.opening {
     fail refuse(
       "{order.from.label()} opens its topic, so a link to {order.from.path} may mean either. `move` the topic and split off its other sections instead"

@@ -52,7 +52,7 @@ test "an older stub stays at its address" {
 
 test "splits that are refused" {
   expect cut_up(each("# A", "> # B"), "split a.md#b -> b.md")
-    == ["a.md#b isn't a heading, or is inside a list or a quote"]
+    == ["a.md#b isn't a heading, or is inside a list, a quote or a note"]
   expect cut_up("<a id=x></a> a\n# B\n<a id=x></a>", "split a.md#b -> b.md")
     == ["a.md has the anchor x on both sides of a split"]
 }
@@ -173,5 +173,6 @@ test "a heading in a note has an anchor, goes with the section around it, and ca
     "# A\n\n{forward("b.md#b", "B")}\n{forward("b.md#c", "C")}",
   ]
 
-  expect cut_up(text, "split a.md#c -> b.md")[0].starts_with("a.md#c isn't a heading, or is inside")
+  expect cut_up(text, "split a.md#c -> b.md")
+    == ["a.md#c isn't a heading, or is inside a list, a quote or a note"]
 }

@@ -71,6 +71,10 @@ test "references are found in prose and not in examples" {
   expect topic.code.size == 3
 }
 
+test "a note's title can have a reference" {
+  expect contents("!!! note \"[a](a.md)\"\n    [b](b.md)")[0] == ["a.md", "b.md"]
+}
+
 test "a stub is a paragraph of its own, and isn't in an example" {
   stub = "This topic has moved to [A](a.md). <!-- forwarding stub -->"
   expect parse("{stub}\n").is_only_stubs() and parse("{stub}\n").references.is_empty()

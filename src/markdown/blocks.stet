@@ -1,5 +1,5 @@
-// Divides a topic into blocks, by CommonMark's rules. That takes following quotes and lists, since
-// they decide whether an indented line or a fence is a code example.
+// Divides a topic into blocks, by CommonMark's rules. That takes following quotes, lists and
+// MkDocs' notes, since they decide whether an indented line or a fence is a code example.
 part lines
 
 import ./inlines { Found }
@@ -15,14 +15,14 @@ pub type Kind =
   | footnote(label: Text)  // Its paragraphs are blocks too.
 
 // `lines` is the whole lines that the block is on. `content` leaves out a heading's marks, and is
-// the destination of a definition. A nested block is in a quote, a list or a footnote.
+// the destination of a definition. A nested block is in a quote, a list, a note or a footnote.
 pub data Block { kind: Kind, lines: Span, content: Span, is_nested: Bool }
 
 // `masked` is the topic with a space in place of each quote mark, so that a paragraph of several
 // lines can be read in one piece, at its own offsets. `body_start` is after any front matter.
 pub data Layout { masked: List<u8>, body_start: Size, blocks: List<Block> }
 
-type Container = quote | item(width: Int) | footnote(label: Text, start: Size)
+type Container = quote | item(width: Int) | note(width: Int) | footnote(label: Text, start: Size)
 
 // What the open block is, which decides the line that ends it.
 type Leaf =
@@ -41,7 +41,8 @@ type Scanner {
   containers: List<Container> = [],
   open: OpenBlock? = none,
   is_in_empty_item: Bool = false,
-  filled_end: Size = 0,  // the end of the last line that wasn't blank
+  note_width: Int? = none,  // the indent of the body, if a note was opened and has none yet
+  filled_end: Size = 0,     // the end of the last line that wasn't blank
 }
 
 pub fn scan(text: [u8]) -> Layout {
@@ -64,6 +65,7 @@ fn Scanner.add_line(edit self, edit line: Line) {
   var depth = @enter_containers(edit line)
   @is_in_empty_item = false
   if depth == @containers.size and @continue_verbatim(line) { return }
+  if @begin_note_body(edit line, depth) { depth += 1 }
 
   loop {
     interrupts = depth == @containers.size and @open?.leaf is some(:paragraph)
@@ -86,6 +88,7 @@ fn Scanner.enter_containers(edit self, edit line: Line) -> Size {
         ends_empty = @is_in_empty_item and depth == @containers.size - 1 and line.is_blank()
         not ends_empty and line.take_indent(width)
       }
+      :note(width) => line.take_indent(width)
       :footnote(_, _) => line.take_indent(code_indent)
     }
 
@@ -93,6 +96,17 @@ fn Scanner.enter_containers(edit self, edit line: Line) -> Size {
   }
 
   @containers.size
+}
+
+// Moves into the body of a note that was just opened, if the line is its first.
+fn Scanner.begin_note_body(edit self, edit line: Line, depth: Size) -> Bool {
+  is_direct = depth == @containers.size
+  if is_direct and line.is_blank() { return false }
+  width = @note_width.take() else return false
+  if not is_direct or not line.take_indent(width) { return false }
+  @close()
+  @containers.push(:note(width))
+  true
 }
 
 // Adds the line to an open block of code or HTML, if it belongs there.
@@ -156,10 +170,24 @@ fn element_end(text: [u8], start: Size, name: Str) -> Size? {
 // Adds what's left of a line that isn't blank, and that's inside `depth` containers.
 fn Scanner.add_text(edit self, line: Line, depth: Size) {
   rest = copy line.rest(@text)
+
+  // A paragraph that has left out its containers' marks can't run into a note, or out of one.
+  if line.indent() < code_indent
+      and depth < @containers.size
+      and (opens_note(rest) or @containers[depth..].any(container => container is :note(_))) {
+    @close_down_to(depth)
+  }
+
   is_in_paragraph = @open?.leaf is some(:paragraph)
   is_direct = depth == @containers.size
   if line.indent() >= code_indent {
     if is_in_paragraph { @extend(line) } else { @begin(:indented_code, line, depth) }
+    return
+  }
+
+  if opens_note(rest) {
+    if is_in_paragraph { @extend(line) } else { @begin(:paragraph, line, depth) }
+    @note_width = line.indent() + code_indent
     return
   }
 

@@ -43,6 +43,39 @@ test "indentation is counted from the list item's text" {
   expect outline(">\t\ta\n>\n>    b\nc") == "code(a) p(b c)"
 }
 
+test "a note's body is the lines that are indented four more columns than its first" {
+  expect outline("a\n!!! b\n\tc\n\n\n    d\n\n        e") == "p(a !!! b) p(c) p(d) code(e)"
+  expect outline("  ??? a\n\n      b\n\n     c") == "p(??? a) p(b) code(c)"
+  expect outline("!!! a\n    b\nc\n\n    d") == "p(!!! a) p(b) p(c) code(d)"
+  expect outline("!!! a\nb\n\n    c") == "p(!!! a b) code(c)"
+  expect outline("!!! a\n    ```\n    b\nc") == "p(!!! a) code(``` b) p(c)"
+  expect outline("> !!! a\n\n    b") == "p(!!! a) code(b)"
+}
+
+test "a note ends the quote, the list or the table above it" {
+  expect outline("{each(">", "-")} a\n!!! b\n\n    c\n\n       d") == "p(a) p(!!! b) p(c) p(d)"
+  expect outline("| a |\n|-|\n!!! b\n    c") == "cell(a) p(!!! b) p(c)"
+}
+
+test "only a line of prose opens a note, and only with one of the four marks" {
+  above = each(
+    "!!!a",
+    "!! a",
+    "=== a",
+    "a !!! b",
+    "# !!! a",
+    "```\n!!! a\n```",
+    "<div>\n!!! a",
+    "    !!! a",
+  )
+  expect scan("{above}\n\n    b").blocks.last()?.kind is some(:code)
+}
+
+test "a line that opens a note with no body reads as any other does" {
+  expect outline("!!! a !!!\n===") == "h1(!!! a !!!)"
+  expect outline("  !!! a\n    b") == "p(!!! a b)"
+}
+
 test "an example in HTML goes on past a blank line" {
   expect outline("<pre>\n\n# a\n</pre>\nb") == "html(<pre> # a </pre>) p(b)"
   expect outline("<div><pre>\n\n# a\n</pre>\nb") == "html(<div><pre> # a </pre>) p(b)"

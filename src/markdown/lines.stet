@@ -92,6 +92,10 @@ fn list_mark_size(rest: [u8], interrupts: Bool) -> Size? {
   }
 }
 
+const note_marks: List<Text> = ["!!! ", "??? ", "???+ ", "=== \""]
+
+fn opens_note(rest: [u8]) -> Bool { note_marks.any(mark => rest.starts_with(mark)) }
+
 fn run_size(rest: [u8], mark: u8) -> Size { rest.find_where(byte => byte != mark) else rest.size }
 
 fn is_rule(rest: [u8]) -> Bool {
