@@ -30,6 +30,10 @@ test "a mark that pairs with none stays in it" {
   expect anchors_of("# _tmp*\n# _max * 2\n# _a _b_\n# __c_") == "_tmp _max--2 _a-b _c"
 }
 
+test "a heading on two lines has the same anchor in a list" {
+  expect anchors_of("- Power\n  supply\n  ---") == "power-supply"
+}
+
 test "headings with the same title are numbered" {
   expect anchors_of("# A\n# A\n# A 1\n# A") == "a a-1 a-1-1 a-2"
   expect anchors_of("# A\n# B \{#a}\n# C \{: #d .wide }") == "a-1 a d"
