@@ -34,6 +34,13 @@ test "a heading on two lines has the same anchor in a list" {
   expect anchors_of("- Power\n  supply\n  ---") == "power-supply"
 }
 
+test "however a heading's line is broken, its anchor is that of one line" {
+  (first, later) = each(("", ""), ("> ", "> "), ("10. ", "    "), ("!!! a\n\t", "\t"))
+  line_break = "{each("", " ", "\t")}{each("\n", "\r\n")}{later}{each("", "  ")}"
+  expect anchors_of("{first}Power  and{line_break}fans\n{later}===")
+    == anchors_of("# Power  and fans")
+}
+
 test "headings with the same title are numbered" {
   expect anchors_of("# A\n# A\n# A 1\n# A") == "a a-1 a-1-1 a-2"
   expect anchors_of("# A\n# B \{#a}\n# C \{: #d .wide }") == "a-1 a d"
