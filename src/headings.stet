@@ -81,7 +81,7 @@ fn visible_text(text: [u8], content: Span, inside: Found) -> Text {
     if inside.markup.first_where(span => span.has(at)) is some(markup) {
       at = markup.end
     } else if inside.code.first_where(span => span.has(at)) is some(code) {
-      visible.extend(code.of(text).trim_chars("`").trim())
+      visible.extend(on_one_line(code.of(text).trim_chars("`").trim()))
       at = code.end
     } else if rest[0] == '&' and html.parse_reference(rest[1..], true) is some((character, size)) {
       visible.extend(character)
@@ -90,14 +90,31 @@ fn visible_text(text: [u8], content: Span, inside: Found) -> Text {
       size = rest.find_where(byte => byte != rest[0]) else rest.size
       add_marks(edit visible, edit openers, rest[..size], rest.get(size))
       at += size
+    } else if syntax.white_space.has(rest[0]) {
+      gap = rest[..rest.skip(0, syntax.white_space)]
+      visible.extend(on_one_line(gap).replace("\t", " "))
+      at += gap.size
     } else {
       size = syntax.step(rest, 0)
-      visible.push(if rest[0] is '\t' | '\r' | '\n' { ' ' } else { rest[size - 1] })
+      visible.push(rest[size - 1])
       at += size
     }
   }
 
   visible.trim().utf8_lossy()
+}
+
+// Each line break becomes one space, along with the white space around it.
+fn on_one_line(text: [u8]) -> List<u8> {
+  var line = List<u8>(), at = 0
+  while text[at..].find_in(syntax.line_ends) is some(size) {
+    line.extend(text[at..at + size].trim_end_chars(syntax.blanks))
+    line.push(' ')
+    at = text.skip(at + size, syntax.white_space)
+  }
+
+  line.extend(text[at..])
+  line
 }
 
 // Adds a run of `_` or `*`, which comes before `next`. Marks are kept unless they pair up around

@@ -37,7 +37,8 @@ test "a heading on two lines has the same anchor in a list" {
 test "however a heading's line is broken, its anchor is that of one line" {
   (first, later) = each(("", ""), ("> ", "> "), ("10. ", "    "), ("!!! a\n\t", "\t"))
   line_break = "{each("", " ", "\t")}{each("\n", "\r\n")}{later}{each("", "  ")}"
-  expect anchors_of("{first}Power  and{line_break}fans\n{later}===")
+  tick = each("", "`")
+  expect anchors_of("{first}Power  {tick}and{line_break}fans{tick}\n{later}===")
     == anchors_of("# Power  and fans")
 }
 
