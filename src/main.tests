@@ -820,3 +820,29 @@ test "links in notes follow a move, and examples in notes don't" with scenarios 
       == CommandResult { stdout: "2 topics, 4 references, 0 stubs, 0 problems\n" }
   })
 }
+
+test "links to a page's address follow a move and a split, unless a file has that name"
+    with scenarios {
+  index = "# Index\n\n[Power](../radio/setup.html#power), [setup](../radio/setup), [alarms](../radio/alarms.html).\n"
+  others =
+    "split radio/setup.md#power -> install/power.md\nmove radio/alarms.md -> install/alarms.md\n"
+  with_index(index, move_setup + others, () => {
+    write_file("docs/radio/alarms.md", "# Alarms\n")
+    write_file("docs/radio/alarms.html", "<p>Written by hand.</p>\n")
+    expect run_command("apply docs plan") == CommandResult {
+      stdout: """
+        manual   references changed
+        core                      2
+        install                   0
+        total                     2
+        2 topics moved, 1 section split off, 0 stubs kept
+
+        """,
+    }
+
+    expect read_file("docs/core/index.md")
+      == "# Index\n\n[Power](../install/power.html#power), [setup](../install/radio), [alarms](../radio/alarms.html).\n"
+    expect run_command("check docs")
+      == CommandResult { stdout: "4 topics, 2 references, 0 stubs, 0 problems\n" }
+  })
+}
