@@ -846,3 +846,23 @@ test "links to a page's address follow a move and a split, unless a file has tha
       == CommandResult { stdout: "4 topics, 2 references, 0 stubs, 0 problems\n" }
   })
 }
+
+test "a link to a page keeps its form, unless that would name something else" with scenarios {
+  (ending, kept) = (each(".html", ""), each(".md", ".markdown"))
+  (beside, is_in_the_way) = each(
+    (Text("radio{ending}"), true),
+    (Text("radio.md"), true),
+    (Text("radio.markdown"), false),
+    (Text("radio{ending}/rack.png"), false),
+  )
+
+  if beside == "radio{kept}" { return }
+  plan_text = "move radio/setup.md -> install/radio{kept}"
+  with_index("[a](../radio/setup{ending}?v=2#power) [b](../radio/setup/)", plan_text, () => {
+    write_file("docs/install/{beside}", "# Power\n")
+    write_file("docs/radio/setup/rack.png", "")
+    expect run_command("apply docs plan").exit_code == 0
+    expect read_file("docs/core/index.md")
+      == "[a](../install/radio{if is_in_the_way { kept } else { ending }}?v=2#power) [b](../radio/setup/)"
+  })
+}

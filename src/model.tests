@@ -10,9 +10,21 @@ import ./reader { Shelf }
 import ./rehearsal { Change }
 import ./topics { Topic }
 
-const paths: List<Text> = [
-  "a.md", "m/b.md", "m/c.md", "n/d/e.md", "n/f.md", "g.md", "m/h.md", "o/i.md",
-]
+// What libraries are drawn from. A reference may have one of the `endings` in place of its topic's.
+data Mix { paths: List<Text>, endings: List<Text> = [] }
+
+const by_file_name = Mix {
+  paths: ["a.md", "m/b.md", "m/c.md", "n/d/e.md", "n/f.md", "g.md", "m/h.md", "o/i.md"],
+}
+
+// Many of these paths have the same page, and some pages have a folder's name.
+const by_page = Mix {
+  paths: [
+    "a.markdown", "m/b.md", "m/c.markdown", "a.md", "m/b.markdown", "m/c.md", "m.md", "n.md",
+    "n/f.markdown",
+  ],
+  endings: [".html", ""],
+}
 
 const anchors: List<Text> = ["", "#x", "#y", "#x-1", "#x-2", "#y-1"]
 
@@ -31,16 +43,17 @@ const unseen: List<Text> = [
 fn pick(edit rng: random.Rng, choices: [Text]) -> Text { choices[rng.below(choices.size)] }
 
 // The first three paths have topics. Their headings have few titles, so that many are numbered.
-fn generated_shelf(edit rng: random.Rng) -> Shelf {
+fn generated_shelf(edit rng: random.Rng, mix: Mix) -> Shelf {
   var files = Map<Text, Text>()
-  for path in paths[..3] {
+  for path in mix.paths[..3] {
     var text = pick(edit rng, unseen) + pick(edit rng, ["@{path}\n\n", ""])
     for i in 0..rng.below(14) {
-      target = pick(edit rng, paths[..3])
+      target = pick(edit rng, mix.paths[..3])
       way = if target == path and rng.below(2) == 0 {
         ""
       } else {
-        "../".repeat(path.count("/")) + target
+        names = [target] + mix.endings.map(ending => target.cut('.').0 + ending)
+        "../".repeat(path.count("/")) + pick(edit rng, names)
       }
 
       link = "[{path} {i}]({way}{pick(edit rng, anchors[if way.is_empty() { 1 } else { 0 }..])})"
@@ -58,12 +71,12 @@ fn generated_shelf(edit rng: random.Rng) -> Shelf {
 }
 
 // Moves and splits at random. A topic may go to a free path, or back onto a stub of its own.
-fn generated_plan(edit rng: random.Rng, shelf: Shelf) -> Text {
+fn generated_plan(edit rng: random.Rng, mix: Mix, shelf: Shelf) -> Text {
   var orders = "", taken = Set<Text>()
   for path, text in shelf.files {
     if text.starts_with("This topic has moved") { continue }
     for from in [path] + shelf.anchors(path).map(anchor => "{path}#{anchor}") {
-      to = pick(edit rng, paths)
+      to = pick(edit rng, mix.paths)
       is_way_back = from == path
         and to != path
         and shelf.section(to) is some(top)
@@ -81,8 +94,8 @@ fn generated_plan(edit rng: random.Rng, shelf: Shelf) -> Text {
 }
 
 // A plan may only be refused for splitting at an opening heading, and then it goes on without that.
-fn accepted_plan(edit rng: random.Rng, shelf: Shelf, public: Str) -> List<Order> {
-  orders = plan.parse("plan", generated_plan(edit rng, shelf))
+fn accepted_plan(edit rng: random.Rng, mix: Mix, shelf: Shelf, public: Str) -> List<Order> {
+  orders = plan.parse("plan", generated_plan(edit rng, mix, shelf))
   _ = moving.schedule(shelf.library(public), orders) catch _ {
     return orders.filter(
       order => not (order.is_split() and shelf.opens_with(order.from.path, order.from.anchor))
@@ -111,9 +124,17 @@ fn shelf_of(library: Library) -> Shelf {
 }
 
 test "the manuals read the same at every step, and a resumed move ends the same" (seed: u64) {
+  expect_same_reading(seed, by_file_name)
+}
+
+test "that holds for links to pages, even where two topics have the same page" (seed: u64) {
+  expect_same_reading(seed, by_page)
+}
+
+fn expect_same_reading(seed: u64, mix: Mix) {
   var rng = random.new(seed)
-  first = generated_shelf(edit rng)
-  public = "{pick(edit rng, paths[..3])}{pick(edit rng, anchors[..2])}"
+  first = generated_shelf(edit rng, mix)
+  public = "{pick(edit rng, mix.paths[..3])}{pick(edit rng, anchors[..2])}"
   (public_path, _) = public.cut('#')
   public_addresses = if public == public_path {
     [public] + first.anchors(public).map(anchor => "{public}#{anchor}")
@@ -124,7 +145,7 @@ test "the manuals read the same at every step, and a resumed move ends the same"
   var shelf = copy first
   for _ in 0..3 {
     before = copy shelf
-    orders = accepted_plan(edit rng, shelf, public)
+    orders = accepted_plan(edit rng, mix, shelf, public)
     whole = moving.schedule(shelf.library(public), orders)
     for stage in whole.run.stages {
       var changes = copy stage.changes

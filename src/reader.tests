@@ -8,8 +8,10 @@ pub data Shelf { files: Map<Text, Text> }
 // Returns the name of the section that an address leads to, or of the text that it opens on.
 pub fn Shelf.section(self, address: Str, hops: Int = 0) -> Text? {
   if hops > 50 { panic("the stubs at {address} form a loop") }
-  (path, anchor) = address.cut('#')
-  lines = prose(try @files.get(path))
+  (name, anchor) = address.cut('#')
+  page = name.trim_suffix(".html")
+  path = try [Text(name), "{page}.md", "{page}.markdown"].first_where(each => @files.has(each))
+  lines = prose(@files[path])
   stub_start = if anchor is some(id) {
     "<a id=\"{id}\"></a>This section has moved"
   } else {
