@@ -17,24 +17,61 @@ pub data Schedule { run: Rehearsal, counts: Map<Text, Size> }
 pub fn schedule(take library: Library, orders: [Order]) -> Schedule {
   claim if succeeds { identical(result.run.library_before(0), old library) }
 
-  var pieces = List<(Text, Piece)>(), stubbed = List<Write>(), moved = Map<Address, Address>()
-  for source, group in unfinished(library, orders).group_by(order => order.from.path) {
+  cuts = cut_all(library, unfinished(library, orders))
+  spellings = spellings_by_home(library, cuts)
+  var run = Rehearsal(library, Homes { moved: cuts.moved })
+  create(edit run, cuts.pieces)
+  run.add(:stub, cuts.stubbed)
+  tidying.rewrite(edit run)
+  tidying.retire(edit run)
+  Schedule { counts: changed_counts(spellings, run.library), run }
+}
+
+// Each piece comes with its source's path. `stubbed` is what's left of the sources.
+data Cuts {
+  pieces: List<(Text, Piece)> = [],
+  stubbed: List<Write> = [],
+  moved: Map<Address, Address> = Map(),
+}
+
+fn cut_all(library: Library, orders: [Order]) -> Cuts {
+  var cuts = Cuts {}
+  for source, group in orders.group_by(order => order.from.path) {
     topic = library.topics.get(source) else fail refuse("{source} isn't a topic in the library")
     cut = cutting.cut(source, topic, group)
-    for from, to in cut.moved { moved[from] = to }
-    for piece in cut.pieces { pieces.push((source, piece)) }
-    stubbed.push(Write {
+    for from, to in cut.moved { cuts.moved[from] = to }
+    for piece in cut.pieces { cuts.pieces.push((source, piece)) }
+    cuts.stubbed.push(Write {
       ..Write.in_place(library, source, cut.left),
       copies: group.map(order => order.to),
     })
   }
 
-  var run = Rehearsal(library, Homes { moved })
-  var counts = create(edit run, pieces)
-  run.add(:stub, stubbed)
-  for path, count in tidying.rewrite(edit run) { counts.get_or_insert(path, 0) += count }
-  tidying.retire(edit run)
-  Schedule { run, counts }
+  cuts
+}
+
+// How the references are spelled now, by the topic that they'll end up in.
+fn spellings_by_home(library: Library, cuts: Cuts) -> Map<Text, List<List<u8>>> {
+  var spellings = Map<Text, List<List<u8>>>()
+  for path, topic in library.topics { spellings[path] = topic.spellings() }
+  for write in cuts.stubbed {
+    if write.topic is some(left) { spellings[write.path] = left.spellings() }
+  }
+
+  for (_, piece) in cuts.pieces { spellings[piece.path] = piece.topic.spellings() }
+  spellings
+}
+
+// A reference counts once, however many stages respell it.
+fn changed_counts(spellings: Map<Text, List<List<u8>>>, done: Library) -> Map<Text, Size> {
+  var counts = Map<Text, Size>()
+  for path, topic in done.topics {
+    for i, span in topic.references {
+      if span.of(topic.text) != spellings[path][i] { counts.get_or_insert(path, 0) += 1 }
+    }
+  }
+
+  counts
 }
 
 // An order is finished once its stub is in place. What follows is the same for any stub.
@@ -54,12 +91,11 @@ pub fn unfinished(library: Library, orders: [Order]) -> List<Order> {
 }
 
 // A new topic can't refer to another before that exists, so one that does is written twice.
-fn create(edit run: Rehearsal, pieces: [(Text, Piece)]) -> Map<Text, Size> {
-  var drafts = List<Write>(), finals = List<Write>(), counts = Map<Text, Size>()
+fn create(edit run: Rehearsal, pieces: [(Text, Piece)]) {
+  var drafts = List<Write>(), finals = List<Write>()
   for (source, piece) in pieces {
-    (draft, _) = relocated(run, source, piece, is_draft: true)
-    (final, count) = relocated(run, source, piece, is_draft: false)
-    counts[piece.path] = count
+    draft = relocated(run, source, piece, is_draft: true)
+    final = relocated(run, source, piece, is_draft: false)
 
     existing: read Topic? = run.library.topics.get(piece.path)
     if existing?.text == final.topic?.text { continue }
@@ -73,7 +109,6 @@ fn create(edit run: Rehearsal, pieces: [(Text, Piece)]) -> Map<Text, Size> {
 
   run.add(:create, drafts)
   run.add(:link, finals)
-  counts
 }
 
 // Only a stub may be replaced, by the topic that it leads to.
@@ -90,9 +125,9 @@ fn check_replaceable(run: Rehearsal, source: Str, path: Str, existing: Topic) {
   }
 }
 
-// Spells a piece's references from its new path, and counts those that change. In a draft, a
-// reference to another topic keeps its old address.
-fn relocated(run: Rehearsal, source: Str, piece: Piece, is_draft: Bool) -> (Write, Int) {
+// Spells a piece's references from its new path. In a draft, a reference to another topic keeps its
+// old address.
+fn relocated(run: Rehearsal, source: Str, piece: Piece, is_draft: Bool) -> Write {
   meant = run.library.targets(source, piece.topic)
   var edits = List<Edit>()
   for i, span in piece.topic.references {
@@ -107,7 +142,7 @@ fn relocated(run: Rehearsal, source: Str, piece: Piece, is_draft: Bool) -> (Writ
   unreadable = refuse("rewriting the references for {piece.path} would change how it reads")
   respelled = editing.respell(piece.topic, edits) else fail unreadable
   topic = with_stubs_of(respelled, run.library.topics.get(piece.path)) else fail unreadable
-  (Write { path: piece.path, topic, origin: source, meant }, edits.size)
+  Write { path: piece.path, topic, origin: source, meant }
 }
 
 // When a topic moves back onto its stub, sections that were split off meanwhile keep their stubs.

@@ -8,12 +8,10 @@ import ./rehearsal { Rehearsal, Write }
 import ./stubs { Stub }
 import ./topics { Topic }
 
-// Returns how many references change in each topic. A stub's own link isn't counted.
-pub fn rewrite(edit run: Rehearsal) -> Map<Text, Size> {
-  var writes = List<Write>(), counts = Map<Text, Size>()
+pub fn rewrite(edit run: Rehearsal) {
+  var writes = List<Write>()
   for path, topic in run.library.topics {
     var edits = topic.references.filter_map(spelling => shortcut(run, path, spelling))
-    if not edits.is_empty() { counts[path] = edits.size }
     edits.append(topic.stubs.filter_map(stub => shortcut(run, path, stub.spelling, is_stub: true)))
     if edits.is_empty() { continue }
 
@@ -24,7 +22,6 @@ pub fn rewrite(edit run: Rehearsal) -> Map<Text, Size> {
   }
 
   run.add(:rewrite, writes)
-  counts
 }
 
 // A reference to an anchor that isn't there still follows its topic, but a broken stub stays put.

@@ -5,7 +5,7 @@ import ./refusal { Refusal }
 
 fn tidied(files: [(Str, Str)], public: Str = "") -> Library {
   var run = Rehearsal(library_of(files, public), Homes { moved: Map() })
-  _ = rewrite(edit run)
+  rewrite(edit run)
   retire(edit run)
   run.library
 }

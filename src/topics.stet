@@ -90,6 +90,8 @@ pub fn Topic.anchors(self) -> List<Named> {
     .sorted_by(anchor => anchor.at)
 }
 
+pub fn Topic.spellings(self) -> List<List<u8>> { @references.map(span => copy span.of(@text)) }
+
 // Whether this is the stub for a whole topic, and nobody has written anything else in it.
 pub fn Topic.is_only_stubs(self) -> Bool {
   @stubs.any(stub => stub.anchor.is_empty())
