@@ -10,8 +10,8 @@
   Refusing would rule out shared libraries, so the move goes on. Editors that open a file only to save
   it aren't affected.
 - **Should a link that the tool doesn't follow keep its stub?** Some work for a reader, and break
-  without warning when their topic moves, against rule 1: one inside `<code>` or `<pre>`,
-  and one to `setup.html` or `setup`. `check` lists none of
+  without warning when their topic moves, against rule 1: one inside `<code>` or `<pre>`.
+  `check` lists none of
   them. Today the only cure is to publish the address. A stub could be kept for each instead.
 - **Should a move refuse more symbolic links?** If a link gives a topic a second address, rewriting
   that topic's references can break them for readers there. And a link that reaches a topic by way of
@@ -60,8 +60,12 @@
   A code span can't reach into the body from above, any more than into a list.
 - In a block of HTML, such an element goes on past blank lines to its closing tag, if it has one. One
   that begins in a paragraph has to end in that paragraph.
-- A reference has to name the topic's file. One to `setup.html`, `setup` or the folder doesn't follow it.
-  A bare `#` names no file, and means the top of whichever topic it ends up in.
+- A path that ends in `.` or `..` names a folder, and never a page. One that ends in `.md`,
+  `.markdown` or `.html` isn't tried with a second ending. A symbolic link counts as a file.
+- A link to a page gets its topic's file name if its form would name another file at any step, even
+  a stub. So it does when `setup.md` becomes `setup.markdown`, and when a new `setup.md` that lacks its
+  section is made beside `setup.markdown`. From then on it follows its topic by file name.
+- A bare `#` names no file, and means the top of whichever topic it ends up in.
 - A broken reference doesn't stop a move, and goes on naming the same file. One whose anchor isn't
   there follows its topic's move, but not a split. `check` lists both kinds, so run it first.
   It only tries references to topics, and not those to images or other files.
@@ -92,8 +96,8 @@
 ### Stubs
 - Every run tidies the whole library, so an empty plan retires stubs that are no longer published.
 - A stub that's kept is pointed straight at its section when that moves again.
-- A stub's line that someone has reworded is their text, and is never retired. A file in which
-  they've added a note keeps the note and the topic's stub.
+- A stub's line that someone has reworded, or pointed at a page, is their text, and is never retired.
+  A file in which they've added a note keeps the note and the topic's stub.
 - A plan is refused if retiring a stub would change what its topic opens on, as when the text below
   it would turn into front matter.
 - A plan is refused if an address in published.txt doesn't work, or if stubs already form a loop.

@@ -38,7 +38,7 @@ pub fn parse_path(text: Str) -> Text? {
 // Whether a file with this path is read as a topic. Hidden files and folders are left alone.
 pub fn is_topic(path: Str) -> Bool { has_topic_ending(path) and not is_hidden(path) }
 
-fn has_topic_ending(path: Str) -> Bool {
+pub fn has_topic_ending(path: Str) -> Bool {
   name = path.lower_ascii()
   name.ends_with(".md") or name.ends_with(".markdown")
 }
@@ -56,12 +56,33 @@ pub fn manual_of(path: Str) -> Str {
   if rest is none { "." } else { manual }
 }
 
-// The names in the library's absolute path. They tell when a reference leaves the library by `..`
-// and comes back in.
-pub data Root { names: List<Text> = [] }
+// What a reference says. If that may be a page's address, as `setup.html` and `setup` may, `pages`
+// has the topics that it could name, in the order that they're tried.
+pub data Link { file: Address, pages: List<Address> = [] }
 
-// Returns the address that a reference in the topic `from` names. Returns none if it names no
-// file, as a URL or a bare `#` doesn't.
+// Returns the address that the link names, given which topics there are.
+pub fn Link.target(self, has_topic: fn(Text) -> Bool) -> Address {
+  @pages.first_where(page => has_topic(page.path)) else @file
+}
+
+// What a move doesn't change. `names` are those in the library's absolute path, which tell when a
+// reference leaves the library by `..` and comes back in. `other_files` aren't topics or folders.
+pub data Root { names: List<Text> = [], other_files: Set<Text> = Set() }
+
+// Reads a reference in the topic `from`. Returns none if it names no file.
+pub fn Root.link(self, from: Str, spelling: [u8]) -> Link? {
+  file = try @target(from, spelling)
+  if has_topic_ending(file.path) or @other_files.has(file.path) or is_folder(spelling) {
+    return Link { file }
+  }
+
+  stem = file.path.trim_suffix(".html")
+  pages = [".md", ".markdown"].map(ending => Address { ..file, path: stem + ending })
+  Link { file, pages }
+}
+
+// Returns the address of the very file that a reference in the topic `from` spells. Returns none if
+// it names no file, as a URL or a bare `#` doesn't.
 pub fn Root.target(self, from: Str, spelling: [u8]) -> Address? {
   (path, suffix) = split_spelling(spelling)
   plain_path = unescape(path)
@@ -72,22 +93,42 @@ pub fn Root.target(self, from: Str, spelling: [u8]) -> Address? {
     return if anchor.is_empty() { none } else { Address { path: from, anchor } }
   }
 
-  decoded = system.decode_file_name(plain_path.bytes.percent_decode_lenient())
+  decoded = decode(plain_path)
   start = if decoded.starts_with("/") { "" } else { folder_of(from) }
   Address { path: @normalize("{start}/{decoded}"), anchor }
 }
 
-// Returns a spelling that names the file `path` from the topic `from`. It has the query and the
-// fragment of `spelling`, and is `spelling` itself if that will do.
-pub fn Root.respell(self, spelling: [u8], from: Str, path: Str) -> List<u8> {
-  if @target(from, spelling) is some(target) and target.path == path { return copy spelling }
+// Returns a spelling that names the file `path` from the topic `from`, in a library with these
+// `topics`. It has the query and the fragment of `spelling`, and is `spelling` itself if that will
+// do.
+pub fn Root.respell(
+  self,
+  spelling: [u8],
+  from: Str,
+  path: Str,
+  topics: Set<Text> = Set(),
+) -> List<u8> {
+  if @is_spelling_of(spelling, from, path, topics) { return copy spelling }
   (old_path, suffix) = split_spelling(spelling)
   if from == path and suffix.size > 1 and suffix[0] == '#' { return copy suffix }
 
   var new_path = if old_path.starts_with("/") { "/{path}" } else { relative(from, path) }
   if old_path.starts_with("./") and not new_path.starts_with(".") { new_path = "./{new_path}" }
   if old_path.ends_with("/") and not new_path.ends_with("/") { new_path += "/" }
+
+  // A page's address keeps its form if it can, and a folder's mustn't turn into a page's.
+  if topics.has(path) and page_ending(old_path) is some(ending) {
+    page = new_path.cut_last('.').0 + ending
+    if @is_spelling_of(encode(page), from, path, topics) { new_path = page }
+  } else if is_folder(old_path) and not @is_spelling_of(encode(new_path), from, path, topics) {
+    new_path += "/"
+  }
+
   concat([encode(new_path), suffix])
+}
+
+fn Root.is_spelling_of(self, spelling: [u8], from: Str, path: Str, topics: Set<Text>) -> Bool {
+  @link(from, spelling) is some(link) and link.target(name => topics.has(name)).path == path
 }
 
 // Whether the symbolic link `link`, which leads to `target`, gives the file `path` a second name.
@@ -141,6 +182,20 @@ fn split_spelling(spelling: [u8]) -> ([u8], [u8]) {
   (spelling, spelling[spelling.size..])
 }
 
+fn last_name(spelling: [u8]) -> Text {
+  path = decode(unescape(split_spelling(spelling).0))
+  path.cut_last('/').1 else path
+}
+
+fn is_folder(spelling: [u8]) -> Bool { last_name(spelling) is "" | "." | ".." }
+
+// Returns what a reference to a topic has in place of the topic's ending, if it names the page.
+pub fn page_ending(spelling: [u8]) -> Text? {
+  name = last_name(spelling)
+  if is_folder(spelling) or has_topic_ending(name) { return none }
+  if name.ends_with(".html") { ".html" } else { "" }
+}
+
 const scheme_bytes = ascii_set_where(c => c is 'a'..='z' | 'A'..='Z' | '0'..='9' | '+' | '-' | '.')
 
 // A path that begins with a template's placeholder counts too, since it could name anything.
@@ -167,6 +222,8 @@ fn unescape(spelling: [u8]) -> Text {
 
   html.unescape_attribute(plain.utf8_lossy())
 }
+
+fn decode(path: Str) -> Text { system.decode_file_name(path.bytes.percent_decode_lenient()) }
 
 const plain_bytes = ascii_set_where(
   c => c is 'a'..='z' | 'A'..='Z' | '0'..='9' | '-' | '.' | '_' | '~' | '/' | '+' | ',' | '@'

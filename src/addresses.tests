@@ -28,6 +28,34 @@ test "a URL names no file" {
   expect read(spelling) == "nothing"
 }
 
+test "a page's address names a topic, unless a file has just that name or it ends as a folder does" {
+  library = Root { other_files: Set.of(["c.html"]) }
+  topics = Set.of(["a.md", "a.markdown", "b.markdown", "c.md", "v1.2.md"])
+  (spelling, path) = each(
+    ("../a.html", "a.md"),
+    ("/a?v=1#x", "a.md"),
+    ("../b", "b.markdown"),
+    ("../v1.2", "v1.2.md"),
+    ("../c", "c.md"),
+    ("../c.html", "c.html"),
+    ("../d.html", "d.html"),
+    ("../b.md", "b.md"),
+    ("../a/", "a"),
+    (".", "a"),
+    ("b/..", "a"),
+  )
+
+  expect (try library.link("a/index.md", spelling)).target(name => topics.has(name)).path
+    == Text(path)
+}
+
+test "a page and a folder of the same name aren't spelled as each other" {
+  topics: Set<Text> = Set.of(["radio.md"])
+  expect root().respell("old#x", "radio/a.md", "radio.md", topics) == "../radio#x".bytes
+  expect root().respell(".", "core/a.md", "radio", topics) == "../radio/".bytes
+  expect root().respell(".", "core/a.md", "radio") == "../radio".bytes
+}
+
 fn respelled(spelling: Str, path: Str) -> Text {
   root().respell(spelling, "radio/setup.md", path).utf8_lossy()
 }

@@ -2,7 +2,7 @@
 //
 // A move is made in stages, each of which writes many files. A kill or a power failure can leave
 // any of a stage's files old and the rest new, so a stage is only safe if every such mix is.
-import ./addresses { Address }
+import ./addresses { Address, Link }
 import ./published { Published }
 
 // A section has the text that a reader sees first there. That's its heading, or for the top of a
@@ -21,6 +21,10 @@ pub fn Atlas.is_section(self, address: Address) -> Bool {
 }
 
 pub fn Atlas.is_stub(self, address: Address) -> Bool { @entries.get(address) is some(:stub(_)) }
+
+pub fn Atlas.has_topic(self, path: Str) -> Bool { @entries.has(Address { path }) }
+
+pub fn Atlas.target(self, link: Link) -> Address { link.target(path => @has_topic(path)) }
 
 // Where a reader is after following at most `hops` stubs.
 pub spec fn walk(atlas: Atlas, address: Address, hops: Int) -> Address {
@@ -81,12 +85,13 @@ pub spec fn arrives(atlas: Atlas, homes: Homes, address: Address, hops: Int, at:
 }
 
 // A stage, as the library before it and after it. `referenced` has the addresses that references
-// land on before it.
+// land on before it, and `page_links` those references that may be a page's address.
 pub data Transition {
   before: Atlas,
   after: Atlas,
   homes: Homes,
   referenced: Set<Address>,
+  page_links: Set<Link> = Set(),
   published: Published,
 }
 
@@ -112,7 +117,17 @@ pub fn Transition.harmed(self) -> Address? {
     if not @may_have(address, entry) { return address }
   }
 
+  for link in @page_links {
+    if not @keeps_page(link) { return link.file }
+  }
+
   none
+}
+
+// A link to a page can be harmed by a topic that it didn't name, if that takes the page over.
+pub fn Transition.keeps_page(self, link: Link) -> Bool {
+  at = @before.arrival(@homes, @before.target(link)) else return true
+  @may_link(none, link, at)
 }
 
 // An entry that changes has to lead straight to a section that's there all through the stage, and
@@ -133,16 +148,32 @@ fn Transition.may_have(self, address: Address, entry: Entry) -> Bool {
 
 // Whether a reference that the stage writes in the topic `from` is sure to arrive. A section in
 // that file is written along with it, but any other file may still be old.
-pub fn Transition.may_refer(self, from: Str, target: Address, at: Arrival) -> Bool {
+pub fn Transition.may_refer(self, from: Str?, target: Address, at: Arrival) -> Bool {
   (target.path == from and @after.arrival_at(@homes, target) == at)
     or (@before.arrival(@homes, target) == at and @after.arrival(@homes, target) == at)
+}
+
+// The same for a link, whichever of its pages are there. Any that's tried before the first that's
+// sure to be there has to be new, and to have the section.
+pub fn Transition.may_link(self, from: Str?, link: Link, at: Arrival) -> Bool {
+  sure = link.pages.find_where(page => @is_sure_of(from, page.path)) else link.pages.size
+  @may_refer(from, link.pages.get(sure) else link.file, at) and link.pages[..sure].all(page => {
+    not @before.has_topic(page.path)
+      and (not @after.has_topic(page.path) or @after.arrival_at(@homes, page) == at)
+  })
+}
+
+fn Transition.is_sure_of(self, from: Str?, path: Str) -> Bool {
+  @after.has_topic(path) and (path == from or @before.has_topic(path))
 }
 
 pub spec fn Transition.is_safe(self) -> Bool {
   (every address, entry in @before.entries {
     (@after.entries.has(address) or (entry is :stub(_) and not @needs(address)))
       and if entry is :stub(next) and @before.entries.has(next) { @after.entries.has(next) }
-  }) and every address, entry in @after.entries { @may_have(address, entry) }
+  })
+    and (every address, entry in @after.entries { @may_have(address, entry) })
+    and every link in @page_links { @keeps_page(link) }
 }
 
 // Whether the library could be left like this partway through the stage, or at either end of it.

@@ -37,9 +37,13 @@ fn locked(path: Path, take folder: io.Folder, shared: Bool) -> LibraryFolder {
 
 // A topic that can't be read is a failure, since it may refer to one that's about to move.
 pub fn LibraryFolder.load(self) -> Library {
-  var topics = Map<Text, Topic>()
+  var topics = Map<Text, Topic>(), root = @root
   for entry in @entries() {
-    if not is_topic_file(entry) { continue }
+    if not is_topic_file(entry) {
+      if entry.stat.kind is not :folder { root.other_files.add(entry.name) }
+      continue
+    }
+
     text = @folder.read(entry.name)
     if text.has(0) {
       fail refuse("{entry.name} has NUL bytes. If it's UTF-16, save it as UTF-8")
@@ -48,7 +52,7 @@ pub fn LibraryFolder.load(self) -> Library {
     topics[entry.name] = Topic.parse(text)
   }
 
-  Library { root: @root, topics, published: @read_published() }
+  Library { root, topics, published: @read_published() }
 }
 
 // A stub that's retired because its line was missing can't be brought back.

@@ -25,18 +25,25 @@ pub proof fn old_references_keep_working(
   now: Atlas,
   path: Text,
   spelling: Span,
-  target: Address,
+  link: Link,
   at: Arrival,
 ) {
-  require stage.trial.may_leave(library, now), stage.trial.led_to(target, at)
+  require stage.trial.may_leave(library, now)
+  require stage.trial.led_to(stage.trial.transition.before.target(link), at)
   require stage.trial.before.topics.get(path) is some(topic)
     and topic.references.has(spelling)
-    and target_in(library.root, path, topic, spelling) == target
-  claim stage.trial.leads_to(now, target, at)
+    and link_in(library.root, path, topic, spelling) == link
+  claim stage.trial.leads_to(now, now.target(link), at)
 
   spec transition = stage.trial.transition
   files_mix_entries(stage, library, now)
-  atlas.references_keep_working(transition, now, target, transition.before.entries.size, at)
+  if link.pages.is_empty() {
+    atlas.references_keep_working(transition, now, link.file, transition.before.entries.size, at)
+  } else {
+    prove transition.page_links.has(link)
+    prove transition.keeps_page(link)
+    checked_link_works(stage, library, now, none, link, at)
+  }
 }
 
 // **A reference works as soon as its topic is written,** and reaches what it was meant to.
@@ -56,19 +63,41 @@ pub proof fn written_references_work(
     and write.topic == topic
     and write.meant.get(i) is some(some(meant))
     and stage.trial.led_to(meant, at)
-  claim target_in(library.root, path, topic, topic.references[i]) is some(target)
-    and stage.trial.leads_to(now, target, at)
+  claim link_in(library.root, path, topic, topic.references[i]) is some(link)
+    and stage.trial.leads_to(now, now.target(link), at)
+
+  prove keeps_meanings(stage.trial.transition, library.root, path, stage.trial.writes[path])
+
+  if link_in(library.root, path, topic, topic.references[i]) is some(link) {
+    checked_link_works(stage, library, now, path, link, at)
+  }
+}
+
+// `from` is a topic that has been written.
+proof fn checked_link_works(
+  stage: Stage,
+  library: Library,
+  now: Atlas,
+  from: Text?,
+  link: Link,
+  at: Arrival,
+) {
+  require stage.trial.may_leave(library, now), stage.trial.transition.may_link(from, link, at)
+  require if from is some(path) {
+    library.topics.get(path) == stage.trial.after.topics.get(path)
+  }
+
+  claim stage.trial.leads_to(now, now.target(link), at)
 
   spec transition = stage.trial.transition
+  spec target = now.target(link)
   files_mix_entries(stage, library, now)
-  prove keeps_meanings(transition, library.root, path, stage.trial.writes[path])
-  if target_in(library.root, path, topic, topic.references[i]) is some(target) {
-    prove transition.may_refer(path, target, at)
-    if target.path == path and transition.after.arrival_at(transition.homes, target) == at {
-      prove now.entries.get(target) == transition.after.entries.get(target)
-    } else {
-      atlas.kept_address_works(transition, now, target, transition.before.entries.size, at)
-    }
+  if transition.after.arrival_at(transition.homes, target) == at
+      and (target.path == from or not transition.before.has_topic(target.path)) {
+    prove now.entries.get(target) == transition.after.entries.get(target)
+  } else {
+    prove transition.may_refer(from, target, at)
+    atlas.kept_address_works(transition, now, target, transition.before.entries.size, at)
   }
 }
 

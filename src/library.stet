@@ -1,5 +1,5 @@
 // All the topics, as they are in memory.
-import ./addresses { Address, Root }
+import ./addresses { Address, Link, Root }
 import ./atlas { Atlas, Entry }
 import ./markdown/syntax { Span }
 import ./published { Published }
@@ -10,14 +10,23 @@ pub data Library { root: Root, topics: Map<Text, Topic>, published: Published }
 
 // Returns the address that's spelled at this place in a topic.
 pub fn Library.target(self, path: Str, spelling: Span) -> Address? {
-  target_in(@root, path, @topics[path], spelling)
+  link_in(@root, path, @topics[path], spelling).map(link => @resolve(link))
 }
 
 // Returns what each of a topic's references would name, if it were at `path`.
 pub fn Library.targets(self, path: Str, topic: Topic) -> List<Address?> {
-  topic.references.map(spelling => target_in(@root, path, topic, spelling))
+  topic.references.map(
+    spelling => link_in(@root, path, topic, spelling).map(link => @resolve(link))
+  )
 }
 
+fn Library.resolve(self, link: Link) -> Address { link.target(path => @topics.has(path)) }
+
+pub fn link_in(root: Root, path: Str, topic: Topic, spelling: Span) -> Link? {
+  root.link(path, spelling.of(topic.text))
+}
+
+// A stub always gives its topic's file name.
 pub fn target_in(root: Root, path: Str, topic: Topic, spelling: Span) -> Address? {
   root.target(path, spelling.of(topic.text))
 }

@@ -4,7 +4,7 @@ import ./addresses { Address }
 import ./atlas { Atlas, Homes }
 import ./cutting { Piece }
 import ./editing { Edit, Part }
-import ./library { Library }
+import ./library { Library, link_in }
 import ./plan { Order }
 import ./refusal { refuse }
 import ./rehearsal { Rehearsal, Write }
@@ -17,10 +17,15 @@ pub data Schedule { run: Rehearsal, counts: Map<Text, Size> }
 pub fn schedule(take library: Library, orders: [Order]) -> Schedule {
   claim if succeeds { identical(result.run.library_before(0), old library) }
 
-  cuts = cut_all(library, unfinished(library, orders))
+  left = unfinished(library, orders)
+  var cuts = cut_all(library, left)
   spellings = spellings_by_home(library, cuts)
+
+  // Spellings are chosen as if every new topic were there already, so that a resumed run agrees.
+  topics = Set.of(library.topics.keys() + left.map(order => order.to))
   var run = Rehearsal(library, Homes { moved: cuts.moved })
-  create(edit run, cuts.pieces)
+  if clarify(edit run, topics) { cuts = cut_all(run.library, left) }
+  create(edit run, topics, cuts.pieces)
   run.add(:stub, cuts.stubbed)
   tidying.rewrite(edit run)
   tidying.retire(edit run)
@@ -90,12 +95,42 @@ pub fn unfinished(library: Library, orders: [Order]) -> List<Order> {
   })
 }
 
+// Where a reference's section will be, or else what it names.
+fn home_of(run: Rehearsal, target: Address) -> Address {
+  run.atlas.reached(target).map(end => run.homes.of(end)) else target
+}
+
+// A new a.md takes the page a.html over from a.markdown. So first, links to that page are given
+// their topic's file name, unless a.md is where their section is going. Returns whether any were.
+fn clarify(edit run: Rehearsal, topics: Set<Text>) -> Bool {
+  if not run.library.topics.any((path, _) => path.ends_with(".markdown")) { return false }
+  var writes = List<Write>()
+  for path, topic in run.library.topics {
+    var edits = List<Edit>()
+    for span in topic.references {
+      link = link_in(run.library.root, path, topic, span) else continue
+      (now, later) = (run.atlas.target(link), link.target(name => topics.has(name)))
+      if now == later or now == link.file or home_of(run, now).path == later.path { continue }
+      edits.push(Edit {
+        span,
+        text: run.library.root.respell(span.of(topic.text), path, now.path, topics),
+      })
+    }
+
+    if not edits.is_empty() { writes.push(tidying.respelled(run.library, path, edits)) }
+  }
+
+  is_needed = not writes.is_empty()
+  run.add(:clarify, writes)
+  is_needed
+}
+
 // A new topic can't refer to another before that exists, so one that does is written twice.
-fn create(edit run: Rehearsal, pieces: [(Text, Piece)]) {
+fn create(edit run: Rehearsal, topics: Set<Text>, pieces: [(Text, Piece)]) {
   var drafts = List<Write>(), finals = List<Write>()
   for (source, piece) in pieces {
-    draft = relocated(run, source, piece, is_draft: true)
-    final = relocated(run, source, piece, is_draft: false)
+    draft = relocated(run, topics, source, piece, is_draft: true)
+    final = relocated(run, topics, source, piece, is_draft: false)
 
     existing: read Topic? = run.library.topics.get(piece.path)
     if existing?.text == final.topic?.text { continue }
@@ -127,15 +162,22 @@ fn check_replaceable(run: Rehearsal, source: Str, path: Str, existing: Topic) {
 
 // Spells a piece's references from its new path. In a draft, a reference to another topic keeps its
 // old address.
-fn relocated(run: Rehearsal, source: Str, piece: Piece, is_draft: Bool) -> Write {
+fn relocated(
+  run: Rehearsal,
+  topics: Set<Text>,
+  source: Str,
+  piece: Piece,
+  is_draft: Bool,
+) -> Write {
   meant = run.library.targets(source, piece.topic)
   var edits = List<Edit>()
-  for i, span in piece.topic.references {
-    target = meant[i] else continue
-    home = run.atlas.reached(target).map(end => run.homes.of(end)) else target
+  for span in piece.topic.references {
+    link = link_in(run.library.root, source, piece.topic, span) else continue
+    target = link.target(name => topics.has(name))
+    home = home_of(run, target)
     path = if is_draft and home.path != piece.path { target.path } else { home.path }
     spelling = span.of(piece.topic.text)
-    text = run.library.root.respell(spelling, piece.path, path)
+    text = run.library.root.respell(spelling, piece.path, path, topics)
     if text != spelling { edits.push(Edit { span, text }) }
   }
 

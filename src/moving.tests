@@ -95,6 +95,21 @@ test "an anchor that a writer has reused follows their section, and not its olde
   expect not text_of(library, "a.md").contains("b.md")
 }
 
+test "links to a page that a new topic takes over are given their file's name, and count once" {
+  library = library_of([("a.markdown", "# A"), ("b.md", "# B\n[a](a)"), ("c.md", "[a](a.html#a)")])
+  (other_order, path) = each(("", "a.markdown"), ("move a.markdown -> d.md", "d.md"))
+  done = schedule(library, plan.parse("plan", "move b.md -> a.md\n{other_order}"))
+  expect done.run.stages[0].step is :clarify
+  expect text_of(done.run.library, "a.md") == "# B\n[a]({path})"
+  expect text_of(done.run.library, "c.md") == "[a]({path}#a)"
+  expect done.counts == Map.of_pairs([("a.md", 1), ("c.md", 1)])
+}
+
+test "they stay as they are if their own topic takes the page over" {
+  library = library_of([("a.markdown", "# A"), ("c.md", "[a](a.html#a) [a](a)")])
+  expect text_of(moved(library, "move a.markdown -> a.md"), "c.md") == "[a](a.html#a) [a](a)"
+}
+
 // An @ stands for a reference.
 const code_blocks: List<Text> = [
   "```\n@\n```",

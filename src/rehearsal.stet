@@ -2,14 +2,15 @@
 // it makes one only of writes that pass its checks.
 part guarantees
 
-import ./addresses { Address, Root }
+import ./addresses { Address, Link, Root }
 import ./atlas { Arrival, Atlas, Entry, Homes, Transition, arrives, walk }
-import ./library { Library, chart, is_entry_in, target_in }
+import ./library { Library, chart, is_entry_in, link_in }
 import ./markdown/syntax { Span }
 import ./refusal { refuse }
 import ./topics { Topic }
 
 pub type Step =
+  | clarify  // Links to a page that a new topic will take over are given their topic's file name.
   | create   // The new topics are written, with references to the old addresses.
   | link     // Now that they all exist, they're pointed at one another.
   | stub     // Stubs take the place of what was copied.
@@ -58,7 +59,7 @@ spec fn Trial.has_passed(self) -> Bool {
     and @before.is_charted_by(@transition.before)
     and @after.is_charted_by(@transition.after)
     and identical(@transition.published, @before.published)
-    and has_landings(@transition.referenced, @before, @transition.before)
+    and has_landings(@transition.referenced, @transition.page_links, @before, @transition.before)
     and @transition.is_safe()
     and every path, write in @writes { keeps_meanings(@transition, @before.root, path, write) }
 }
@@ -81,15 +82,25 @@ spec fn is_written(before: Library, writes: Map<Text, Write>, after: Library) ->
     and every path: Text { after.topics.get(path) == topic_after(before, writes, path) }
 }
 
-// Whether the set has the landing of every reference in the library.
-spec fn has_landings(landings: Set<Address>, library: Library, atlas: Atlas) -> Bool {
+// Whether the sets have the landing of every reference in the library, and every link to a page.
+spec fn has_landings(
+  landings: Set<Address>,
+  page_links: Set<Link>,
+  library: Library,
+  atlas: Atlas,
+) -> Bool {
   every path, topic in library.topics {
     every spelling in topic.references {
-      if target_in(library.root, path, topic, spelling) is some(target) {
-        landings.has(atlas.landing(target))
+      if link_in(library.root, path, topic, spelling) is some(link) {
+        is_listed(link, landings, page_links, atlas)
       }
     }
   }
+}
+
+spec fn is_listed(link: Link, landings: Set<Address>, page_links: Set<Link>, atlas: Atlas) -> Bool {
+  landings.has(atlas.landing(atlas.target(link)))
+    and (link.pages.is_empty() or page_links.has(link))
 }
 
 // Whether each reference in a write reaches what it was meant to, if that could be reached.
@@ -97,7 +108,7 @@ spec fn keeps_meanings(stage: Transition, root: Root, path: Text, write: Write) 
   if write.topic is some(topic) {
     write.meant.size >= topic.references.size and every i, spelling in topic.references {
       if write.meant[i] is some(meant) and stage.before.arrival(stage.homes, meant) is some(at) {
-        target_in(root, path, topic, spelling) is some(target) and stage.may_refer(path, target, at)
+        link_in(root, path, topic, spelling) is some(link) and stage.may_link(path, link, at)
       }
     }
   } else {
@@ -156,12 +167,13 @@ pub fn Rehearsal.add(edit self, step: Step, take proposed: List<Write>) {
 
   if proposed.is_empty() { return }
   writes = by_path(proposed)
-  referenced = @landings()
+  (referenced, page_links) = @landings()
   transition = Transition {
     before: replace(edit @atlas, Atlas { entries: Map() }),
     after: atlas_after(@library, writes),
     homes: @homes,
     referenced,
+    page_links,
     published: @library.published,
   }
 
@@ -178,35 +190,37 @@ pub fn Rehearsal.add(edit self, step: Step, take proposed: List<Write>) {
   @atlas = take transition.after
 }
 
-// Where the library's references land.
-pub fn Rehearsal.landings(self) -> Set<Address> {
-  claim has_landings(result, @library, @atlas)
+// Where the library's references land, and those that may be a page's address.
+pub fn Rehearsal.landings(self) -> (Set<Address>, Set<Link>) {
+  claim has_landings(result.0, result.1, @library, @atlas)
 
-  var landings = Set<Address>()
+  var landings = Set<Address>(), page_links = Set<Link>()
   for path, topic in @library.topics {
     invariant every done_path, done in @library.topics {
       _rest.has(done_path) or every spelling in done.references {
-        if target_in(@library.root, done_path, done, spelling) is some(target) {
-          landings.has(@atlas.landing(target))
+        if link_in(@library.root, done_path, done, spelling) is some(link) {
+          is_listed(link, landings, page_links, @atlas)
         }
       }
     }
 
-    spec earlier = landings
+    spec (earlier, earlier_links) = (landings, page_links)
     for i, spelling in topic.references {
       invariant every address in earlier { landings.has(address) }
+      invariant every link in earlier_links { page_links.has(link) }
       invariant every done in topic.references[..i] {
-        if target_in(@library.root, path, topic, done) is some(target) {
-          landings.has(@atlas.landing(target))
+        if link_in(@library.root, path, topic, done) is some(link) {
+          is_listed(link, landings, page_links, @atlas)
         }
       }
 
-      target = target_in(@library.root, path, topic, spelling) else continue
-      landings.add(@atlas.landing(target))
+      link = link_in(@library.root, path, topic, spelling) else continue
+      landings.add(@atlas.landing(@atlas.target(link)))
+      if not link.pages.is_empty() { page_links.add(link) }
     }
   }
 
-  landings
+  (landings, page_links)
 }
 
 fn by_path(take proposed: List<Write>) -> Map<Text, Write> {
@@ -277,11 +291,16 @@ fn check_references(stage: Transition, root: Root, path: Text, write: Write) {
   for i, spelling in topic.references {
     meant = write.meant[i] else continue
     at = stage.before.arrival(stage.homes, meant) else continue
-    target = target_in(root, path, topic, spelling) else panic("a respelled reference names a file")
+    link = link_in(root, path, topic, spelling) else panic("a respelled reference names a file")
 
     // Most references stay as they are, and needn't be followed twice in the same atlas.
-    if target == meant and stage.after.arrival(stage.homes, target) == at { continue }
-    if not stage.may_refer(path, target, at) {
+    if link.pages.is_empty()
+        and link.file == meant
+        and stage.after.arrival(stage.homes, meant) == at {
+      continue
+    }
+
+    if not stage.may_link(path, link, at) {
       fail refuse("the reference in {path} to {at.home.label()} would break")
     }
   }

@@ -47,6 +47,16 @@ test "a reference can't be pointed at another section" {
     == "the reference in c.md to b.md#x would break"
 }
 
+test "a new topic can only take over a page that's linked to if it has the same section" {
+  library = library_of([("b.markdown", "# X"), ("c.md", "[x](b.html#x)")])
+  homes = Homes { moved: Map.of_pairs([(address("b.markdown#x"), address("b.md#x"))]) }
+  var planned = Rehearsal(library, homes), unplanned = Rehearsal(library, Homes { moved: Map() })
+  harm = "b.html#x would no longer lead to the same section"
+  expect verdict(edit unplanned, [write("b.md", "# X")]) == harm
+  expect verdict(edit planned, [write("b.md", "# Y")]) == harm
+  expect verdict(edit planned, [write("b.md", "# X")]) == "safe"
+}
+
 test "a topic's stub has to forward each of its sections" {
   var run = rehearsal()
   expect verdict(edit run, [write("b.md", "# X")]) == "safe"

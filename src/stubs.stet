@@ -39,6 +39,9 @@ pub fn read(text: [u8], paragraph: Span) -> Stub? {
   (spelling, end) = try syntax.destination(text, paragraph.start + title_end + 1)
   target = try addresses.Root {}.target("", spelling.of(text))
   if end != paragraph.start + link.size or target.anchor != anchor { return none }
+
+  // A link that someone has pointed at a page is followed as any other of theirs is.
+  if addresses.page_ending(spelling.of(text)) is not none { return none }
   Stub { anchor, line: paragraph, spelling }
 }
 
@@ -64,6 +67,7 @@ test "a line that someone has added to isn't a stub" {
       "This topic has moved to [A](a.md).",
       "This topic has moved to [A](a.md) and [B](b.md). <!-- forwarding stub -->",
       "Note: This topic has moved to [A](a.md). <!-- forwarding stub -->",
+      "This topic has moved to [A](a.html). <!-- forwarding stub -->",
       "This topic has moved to [A](a.md#x). <!-- forwarding stub -->",
     )
   ) is none

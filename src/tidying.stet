@@ -2,6 +2,7 @@
 // They go by what's in the library and not by the plan, so they can be repeated at any time.
 import ./addresses { Address }
 import ./editing { Edit, Part }
+import ./library { Library }
 import ./markdown/syntax { Span }
 import ./refusal { refuse }
 import ./rehearsal { Rehearsal, Write }
@@ -9,34 +10,54 @@ import ./stubs { Stub }
 import ./topics { Topic }
 
 pub fn rewrite(edit run: Rehearsal) {
+  topics = Set.of(run.library.topics.keys())
   var writes = List<Write>()
   for path, topic in run.library.topics {
-    var edits = topic.references.filter_map(spelling => shortcut(run, path, spelling))
-    edits.append(topic.stubs.filter_map(stub => shortcut(run, path, stub.spelling, is_stub: true)))
+    var edits = topic.references.filter_map(spelling => shortcut(run, topics, path, spelling))
+    edits.append(
+      topic.stubs.filter_map(stub => shortcut(run, topics, path, stub.spelling, is_stub: true))
+    )
     if edits.is_empty() { continue }
 
     edits.sort_by(change => change.span.start)
-    new = editing.respell(topic, edits)
-      else fail refuse("rewriting the references in {path} would change how it reads")
-    writes.push(Write { path, topic: new, origin: path, meant: run.library.targets(path, topic) })
+    writes.push(respelled(run.library, path, edits))
   }
 
   run.add(:rewrite, writes)
 }
 
+// The edits have to be in order.
+pub fn respelled(library: Library, path: Str, edits: [Edit]) -> Write {
+  topic = library.topics[path]
+  new = editing.respell(topic, edits)
+    else fail refuse("rewriting the references in {path} would change how it reads")
+  Write { path, topic: new, origin: path, meant: library.targets(path, topic) }
+}
+
 // A reference to an anchor that isn't there still follows its topic, but a broken stub stays put.
-fn shortcut(run: Rehearsal, path: Str, spelling: Span, is_stub: Bool = false) -> Edit? {
+fn shortcut(
+  run: Rehearsal,
+  topics: Set<Text>,
+  path: Str,
+  spelling: Span,
+  is_stub: Bool = false,
+) -> Edit? {
   target = try run.library.target(path, spelling)
   end = try run.atlas.reached(target)
   if end.path == target.path or (is_stub and end.anchor != target.anchor) { return none }
   Edit {
     span: spelling,
-    text: run.library.root.respell(spelling.of(run.library.topics[path].text), path, end.path),
+    text: run.library.root.respell(
+      spelling.of(run.library.topics[path].text),
+      path,
+      end.path,
+      topics,
+    ),
   }
 }
 
 pub fn retire(edit run: Rehearsal) {
-  var in_use = run.landings()
+  var in_use = run.landings().0
   for _, entry in run.atlas.entries {
     if entry is :stub(next) { in_use.add(next) }
   }

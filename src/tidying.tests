@@ -1,6 +1,5 @@
 import ./atlas { Homes }
 import ./helpers { library_of, stub, text_of }
-import ./library { Library }
 import ./refusal { Refusal }
 
 fn tidied(files: [(Str, Str)], public: Str = "") -> Library {
