@@ -866,3 +866,80 @@ test "a link to a page keeps its form, unless that would name something else" wi
       == "[a](../install/radio{if is_in_the_way { kept } else { ending }}?v=2#power) [b](../radio/setup/)"
   })
 }
+
+test "a link in an HTML example keeps its stubs, until the first run after it's gone"
+    with scenarios {
+  index = """
+    # Index
+
+    <pre>run <a href="../radio/setup.md#power">power</a></pre>
+
+    See the [setup](@).
+
+    ```
+    <a href="../radio/setup.md#setup">setup</a>
+    ```
+
+    """
+  with_index(index.replace("@", "../radio/setup.md"), move_setup, () => {
+    expect run_command("apply docs plan") == CommandResult {
+      stdout: """
+        manual   references changed
+        core                      1
+        install                   0
+        radio                     0
+        total                     1
+        1 topic moved, 0 sections split off, 2 stubs kept
+
+        """,
+    }
+
+    expect read_file("docs/core/index.md") == index.replace("@", "../install/radio.md")
+    expect run_command("check docs").stdout == "3 topics, 2 references, 2 stubs, 0 problems\n"
+
+    write_file("plan", "")
+    expect run_command("apply docs plan").stdout.ends_with("2 stubs kept\n")
+    write_file("docs/core/index.md", "# Index\n")
+    expect run_command("apply docs plan").stdout.ends_with("0 stubs kept\n")
+    expect read_file("docs/radio/setup.md") is none
+  })
+}
+
+test "a plan that would take such a link out of reach of its section is refused" with scenarios {
+  index = "# Index\n\nType <code><a href=\"../radio/setup.md#power\">power</a></code>.\n"
+  with_index(index, "move core/index.md -> core/start/index.md\n", () => {
+    before = main_host().edit_disk(fake => (copy fake.files, copy fake.folders))
+    expect run_command(each("apply docs plan", "preview docs plan")) == CommandResult {
+      exit_code: 1,
+      stderr: "topicmove: core/index.md:3: a link in an example can't be rewritten, and this one wouldn't reach radio/setup.md#power from core/start/index.md\n",
+    }
+
+    expect main_host().edit_disk(fake => (copy fake.files, copy fake.folders)) == before
+  })
+}
+
+test "check tries links in notes, in HTML examples and to pages" with scenarios {
+  index = """
+    # Index
+
+    !!! note
+
+        See the [fans](../radio/setup.md#fans).
+
+    <pre>run <a href="../radio/reset.md">reset</a></pre>
+
+    [Power](../radio/setup.html#power)
+
+    """
+  with_index(index, "", () => {
+    expect run_command("check docs") == CommandResult {
+      exit_code: 1,
+      stdout: """
+        core/index.md:5: radio/setup.md#fans: no such anchor
+        core/index.md:7: radio/reset.md: no such topic
+        2 topics, 3 references, 0 stubs, 2 problems
+
+        """,
+    }
+  })
+}
