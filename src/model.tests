@@ -11,7 +11,7 @@ import ./rehearsal { Change }
 import ./topics { Topic }
 
 // What libraries are drawn from. A reference may have one of the `endings` in place of its topic's.
-data Mix { paths: List<Text>, endings: List<Text> = [] }
+data Mix { paths: List<Text>, endings: List<Text> = [], has_example_links: Bool = false }
 
 const by_file_name = Mix {
   paths: ["a.md", "m/b.md", "m/c.md", "n/d/e.md", "n/f.md", "g.md", "m/h.md", "o/i.md"],
@@ -24,6 +24,13 @@ const by_page = Mix {
     "n/f.markdown",
   ],
   endings: [".html", ""],
+}
+
+// The folders have the same names in them, so that topics can move together.
+const with_example_links = Mix {
+  paths: ["m/a.md", "m/b.md", "n/c.md", "n/a.md", "n/b.md", "m/c.md", "m/d/e.md"],
+  endings: [".html"],
+  has_example_links: true,
 }
 
 const anchors: List<Text> = ["", "#x", "#y", "#x-1", "#x-2", "#y-1"]
@@ -56,7 +63,13 @@ fn generated_shelf(edit rng: random.Rng, mix: Mix) -> Shelf {
         "../".repeat(path.count("/")) + pick(edit rng, names)
       }
 
-      link = "[{path} {i}]({way}{pick(edit rng, anchors[if way.is_empty() { 1 } else { 0 }..])})"
+      anchor = pick(edit rng, anchors[if way.is_empty() { 1 } else { 0 }..])
+      link = if mix.has_example_links and rng.below(2) == 0 {
+        "[{path} {i}]<code>[run]({way.trim_prefix("../{path.cut('/').0}/")}{anchor})</code>"
+      } else {
+        "[{path} {i}]({way}{anchor})"
+      }
+
       text += match rng.below(5) {
         0 | 1 => "{"#".repeat(1 + rng.below(3))} {pick(edit rng, ["X", "X", "Y"])}\n@{path} {i}\n\n"
         2 => "```\n# X\n{link}\n```\n"
@@ -93,16 +106,39 @@ fn generated_plan(edit rng: random.Rng, mix: Mix, shelf: Shelf) -> Text {
   orders
 }
 
-// A plan may only be refused for splitting at an opening heading, and then it goes on without that.
+// A plan may only be refused for splitting at an opening heading, or for a link in an example that
+// it can't keep working. Then it goes on without the orders at fault.
 fn accepted_plan(edit rng: random.Rng, mix: Mix, shelf: Shelf, public: Str) -> List<Order> {
-  orders = plan.parse("plan", generated_plan(edit rng, mix, shelf))
-  _ = moving.schedule(shelf.library(public), orders) catch _ {
-    return orders.filter(
-      order => not (order.is_split() and shelf.opens_with(order.from.path, order.from.anchor))
-    )
-  }
+  var orders = plan.parse("plan", generated_plan(edit rng, mix, shelf))
+  loop {
+    _ = moving.schedule(shelf.library(public), orders) catch e {
+      count = orders.size
+      orders.retain(
+        order => not (order.is_split() and shelf.opens_with(order.from.path, order.from.anchor))
+      )
+      if orders.size < count { continue }
 
-  orders
+      (path, some(rest)) = e.message.cut(':') else panic("{e.message}")
+      line = shelf.files[path].lines()[(rest.cut(':').0.to_int() else panic("{e.message}")) - 1]
+      expect line.contains("<code>")
+      if orders.count(order => order.is_split()) < 2 { expect breaks_a_link(shelf, orders) }
+      orders.retain(order => order.from.path != path)
+      expect orders.size < count
+      continue
+    }
+
+    return orders
+  }
+}
+
+// Whether a link would be broken in the end, even if every stub were kept and its example ignored.
+fn breaks_a_link(shelf: Shelf, orders: [Order]) -> Bool {
+  blind = moving.schedule(shelf.replacing("code>", "textarea>").library("m/\nn/"), orders)
+  not shelf_of(blind.run.library).replacing("textarea>", "code>").reads_like(shelf)
+}
+
+fn Shelf.replacing(self, before: Str, after: Str) -> Shelf {
+  Shelf { files: Map.of(@files.keys(), path => (path, @files[path].replace(before, after))) }
 }
 
 fn Shelf.library(self, public: Str) -> Library {
@@ -129,6 +165,10 @@ test "the manuals read the same at every step, and a resumed move ends the same"
 
 test "that holds for links to pages, even where two topics have the same page" (seed: u64) {
   expect_same_reading(seed, by_page)
+}
+
+test "and for links in examples, unless the plan is refused with the line of one" (seed: u64) {
+  expect_same_reading(seed, with_example_links)
 }
 
 fn expect_same_reading(seed: u64, mix: Mix) {
@@ -174,8 +214,8 @@ fn expect_same_reading(seed: u64, mix: Mix) {
 
     expect shelf.examples() == first.examples()
     expect shelf.references().size == first.references().size
-    expect shelf.files.all(
-      (path, text) => path == public_path or not text.contains("forwarding stub")
-    )
+    needed =
+      [Text(public_path)] + shelf.example_links().filter_map(address => shelf.topic_at(address))
+    expect shelf.files.all((path, text) => needed.has(path) or not text.contains("forwarding stub"))
   }
 }

@@ -158,6 +158,39 @@ test "so it does in a note, whatever that's in or has in it" {
   expect_only_prose_rewritten(outer, inner)
 }
 
+// Examples in which a reader can click a link to a.md, and ones in which they can't.
+const clickable: List<Text> = [
+  "<pre>run <a href=a.md>a</a></pre>",
+  "<PRE><code>\n\n<A class=x HREF=' a.html '>a</A>\n</code></PRE>",
+  "<div><code>\n\n`<a href=\"a.md\"target=x>`\n</code></div>",
+  "<pre><textarea></textarea><a href=a.md>",
+  "Type <code><a href=a.md>a</a></code>.",
+  "Type <code>run\n[a](a.md)</code>.",
+  "# <code>[a](a.md)</code>",
+  "| a |\n|-|\n| <code>[a](a.md)</code> |",
+]
+
+const unclickable: List<Text> = [
+  "```\n<code><a href=a.md>a</a></code>\n```",
+  "Text.\n\n    <pre><a href=a.md>a</a></pre>",
+  "`<code>[a](a.md)</code>`",
+  "Type <code>`[a](a.md)` \\[a](a.md) ![a](a.md) &lt;a href=a.md></code>.",
+  "Type <textarea><code>[a](a.md)</code> <a href=a.md></textarea>.",
+  "<pre>[a](a.md) <img src=a.md> <link href=a.md> </a href=a.md> <!-- <a href=a.md> --></pre>",
+  "<pre><textarea><a href=a.md></textarea></pre>",
+  "<script><a href=a.md></script>",
+  "<style><a href=a.md></style>",
+]
+
+test "an example is never rewritten, and keeps a stub just if it has a link that can be clicked" {
+  example = each(clickable + unclickable)
+  text = inside(each(containers + notes), example)
+  library = moved(library_of([("a.md", "# A"), ("b.md", text)]), "move a.md -> m.md")
+  expect text_of(library, "b.md") == text
+  expect text_of(library, "a.md")
+    == if clickable.has(example) { stub("a.md", "m.md", "A") } else { "no file" }
+}
+
 test "a tag that only begins like <pre> doesn't hide the references below it" {
   text = "<table><tr><td>Dial <prefix> first.</td></tr></table>\n\n[a](a.md)\n"
   library = moved(library_of([("a.md", "# A"), ("b.md", text)]), "move a.md -> m.md")

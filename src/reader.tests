@@ -1,6 +1,7 @@
 // A plain model of someone who reads the manuals and follows their references. It's written from
 // the spec, and calls nothing of the program's. It only knows the Markdown that the tests write:
 // a reference is a line `[name](path#anchor)`, and the line after a heading names its section.
+// A line `[name]<code>[run](path#anchor)</code>` is a link in an example.
 
 // Each topic's text, by its path.
 pub data Shelf { files: Map<Text, Text> }
@@ -8,9 +9,7 @@ pub data Shelf { files: Map<Text, Text> }
 // Returns the name of the section that an address leads to, or of the text that it opens on.
 pub fn Shelf.section(self, address: Str, hops: Int = 0) -> Text? {
   if hops > 50 { panic("the stubs at {address} form a loop") }
-  (name, anchor) = address.cut('#')
-  page = name.trim_suffix(".html")
-  path = try [Text(name), "{page}.md", "{page}.markdown"].first_where(each => @files.has(each))
+  (path, anchor) = (try @topic_at(address), address.cut('#').1)
   lines = prose(@files[path])
   stub_start = if anchor is some(id) {
     "<a id=\"{id}\"></a>This section has moved"
@@ -24,6 +23,12 @@ pub fn Shelf.section(self, address: Str, hops: Int = 0) -> Text? {
 
   wanted = anchor else return opening(@files[path])
   Text(lines[(try headings(lines).get(wanted)) + 1])
+}
+
+pub fn Shelf.topic_at(self, address: Str) -> Text? {
+  (name, _) = address.cut('#')
+  page = name.trim_suffix(".html")
+  [Text(name), "{page}.md", "{page}.markdown"].first_where(path => @files.has(path))
 }
 
 // Whether nothing of the topic's own can be seen above this heading.
@@ -45,6 +50,15 @@ pub fn Shelf.references(self) -> List<(Text, Text)> {
   found
 }
 
+// Returns the address that each link in an example names.
+pub fn Shelf.example_links(self) -> List<Text> {
+  @files.keys().flat_map(
+    path => prose(@files[path])
+      .filter(line => line.contains("<code>"))
+      .map(line => followed(path, line))
+  )
+}
+
 // Whether every reference that worked in `before` is still there, and reaches the same section
 // from every copy of it.
 pub fn Shelf.reads_like(self, before: Shelf) -> Bool {
@@ -58,13 +72,15 @@ pub fn Shelf.reads_like(self, before: Shelf) -> Bool {
 
 pub fn Shelf.anchors(self, path: Str) -> List<Text> { headings(prose(@files[path])).keys() }
 
-// The text between each pair of fences, sorted.
+// The text between each pair of fences, and each line with a `<code>`, sorted.
 pub fn Shelf.examples(self) -> List<Text> {
   var found = List<Text>()
   for _, text in @files {
     for i, piece in text.split_text("```") {
       if i % 2 == 1 { found.push(piece) }
     }
+
+    found.extend(prose(text).filter(line => line.contains("<code>")))
   }
 
   found.sorted()
