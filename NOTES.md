@@ -9,10 +9,6 @@
   topic open, or one on NFS, what it writes after the topic is replaced is lost, against rule 5.
   Refusing would rule out shared libraries, so the move goes on. Editors that open a file only to save
   it aren't affected.
-- **Should a link that the tool doesn't follow keep its stub?** Some work for a reader, and break
-  without warning when their topic moves, against rule 1: one inside `<code>` or `<pre>`.
-  `check` lists none of
-  them. Today the only cure is to publish the address. A stub could be kept for each instead.
 - **Should a move refuse more symbolic links?** If a link gives a topic a second address, rewriting
   that topic's references can break them for readers there. And a link that reaches a topic by way of
   another name for the library, or of a hidden link, doesn't stop that topic's move, though `check`
@@ -60,6 +56,9 @@
   A code span can't reach into the body from above, any more than into a list.
 - In a block of HTML, such an element goes on past blank lines to its closing tag, if it has one. One
   that begins in a paragraph has to end in that paragraph.
+- A Markdown link in a `pre` or a `code` can be clicked if that element begins in a paragraph, a
+  heading or a cell, and not if it's in a block of HTML. If it uses a label, the definition is
+  rewritten and copied as any other is.
 - A path that ends in `.` or `..` names a folder, and never a page. One that ends in `.md`,
   `.markdown` or `.html` isn't tried with a second ending. A symbolic link counts as a file.
 - A link to a page gets its topic's file name if its form would name another file at any step, even
@@ -82,6 +81,9 @@
 - Bare anchors on lines of their own go with the heading below them, if all that's between is comments,
   definitions, empty tags and rules. That holds even right below another heading.
 - A split is refused at a heading inside a list, a quote or a note, and if one anchor is on both sides.
+- A link in an example also gets a plan refused if a new topic would take over the page that it
+  names, or if it's in one of two split-off sections that would each need the other to be there
+  first. One that's broken counts as working if it names an address that the plan creates.
 - A split at an opening heading is refused even if nothing refers to the topic, or the plan moves it.
   A resumed move that has yet to make one stops, and can be abandoned.
 - A bare anchor is HTML that has an `id` or an `<a name>`, no text, and nothing that's drawn, as an
@@ -95,6 +97,9 @@
 
 ### Stubs
 - Every run tidies the whole library, so an empty plan retires stubs that are no longer published.
+- A link in an example whose anchor isn't there keeps its topic's stub.
+- If a new topic's example links to another that's moving too, that one's new path has stubs that
+  lead back to the old one until it's written. `preview` lists it as created twice.
 - A stub that's kept is pointed straight at its section when that moves again.
 - A stub's line that someone has reworded, or pointed at a page, is their text, and is never retired.
   A file in which they've added a note keeps the note and the topic's stub.

@@ -65,6 +65,8 @@ pub fn Link.target(self, has_topic: fn(Text) -> Bool) -> Address {
   @pages.first_where(page => has_topic(page.path)) else @file
 }
 
+pub fn Link.among(self, topics: Set<Text>) -> Address { @target(path => topics.has(path)) }
+
 // What a move doesn't change. `names` are those in the library's absolute path, which tell when a
 // reference leaves the library by `..` and comes back in. `other_files` aren't topics or folders.
 pub data Root { names: List<Text> = [], other_files: Set<Text> = Set() }
@@ -128,7 +130,7 @@ pub fn Root.respell(
 }
 
 fn Root.is_spelling_of(self, spelling: [u8], from: Str, path: Str, topics: Set<Text>) -> Bool {
-  @link(from, spelling) is some(link) and link.target(name => topics.has(name)).path == path
+  @link(from, spelling) is some(link) and link.among(topics).path == path
 }
 
 // Whether the symbolic link `link`, which leads to `target`, gives the file `path` a second name.

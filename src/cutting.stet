@@ -7,8 +7,9 @@ import ./refusal { refuse }
 import ./stubs
 import ./topics { Topic }
 
-// A new topic. Its references are still spelled as they were in the old one.
-pub data Piece { path: Text, topic: Topic }
+// A new topic. Its references are still spelled as they were in the old one, and `positions` says
+// where each of them was there.
+pub data Piece { path: Text, topic: Topic, positions: List<Size> }
 
 // `left` is what stays at the old path. `moved` has each section's old address and its new one.
 pub data Cut { pieces: List<Piece>, left: Topic, moved: Map<Address, Address> }
@@ -31,7 +32,9 @@ pub fn cut(path: Str, topic: Topic, orders: [Order]) -> Cut {
     parts = in_order(kept_parts(topic, segments, taken.to))
     piece = editing.rearrange(topic, parts, taken.raise)
       else fail refuse("the text for {taken.to} would read differently outside {path}")
-    pieces.push(Piece { path: taken.to, topic: piece })
+    kept = editing.kept_spans(parts)
+    positions = topic.references.map(span => span.start).filter(at => editing.covers(kept, at))
+    pieces.push(Piece { path: taken.to, topic: piece, positions })
   }
 
   var moved = Map<Address, Address>(), parts = kept_parts(topic, segments, path)
@@ -153,7 +156,7 @@ fn in_order(parts: [(Size, Part)]) -> List<Part> {
 }
 
 // The words for a stub's link. A whole topic goes by its first heading.
-fn title(topic: Topic, anchor: Str) -> Text {
+pub fn title(topic: Topic, anchor: Str) -> Text {
   section = topic.sections.first_where(each => anchor.is_empty() or each.anchor == anchor)
   if section is some(found) and not found.heading.title.is_empty() {
     found.heading.title

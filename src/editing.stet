@@ -91,7 +91,7 @@ fn is_in_order(spans: [Span]) -> Bool {
   every i in 1..spans.size { spans[i - 1].end <= spans[i].start }
 }
 
-fn kept_spans(parts: [Part]) -> List<Span> {
+pub fn kept_spans(parts: [Part]) -> List<Span> {
   claim every piece in parts {
     if piece is :keep(span) { result.has(span) }
   }

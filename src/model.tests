@@ -121,7 +121,12 @@ fn accepted_plan(edit rng: random.Rng, mix: Mix, shelf: Shelf, public: Str) -> L
       (path, some(rest)) = e.message.cut(':') else panic("{e.message}")
       line = shelf.files[path].lines()[(rest.cut(':').0.to_int() else panic("{e.message}")) - 1]
       expect line.contains("<code>")
-      if orders.count(order => order.is_split()) < 2 { expect breaks_a_link(shelf, orders) }
+
+      // Sections may need each other, and a link to a destination counts as working.
+      stem = reader.followed(path, line).cut('.').0
+      is_excused =
+        orders.count(order => order.is_split()) > 1 or orders.any(order => order.to == "{stem}.md")
+      expect is_excused or breaks_a_link(shelf, orders)
       orders.retain(order => order.from.path != path)
       expect orders.size < count
       continue
@@ -132,7 +137,14 @@ fn accepted_plan(edit rng: random.Rng, mix: Mix, shelf: Shelf, public: Str) -> L
 }
 
 // Whether a link would be broken in the end, even if every stub were kept and its example ignored.
-fn breaks_a_link(shelf: Shelf, orders: [Order]) -> Bool {
+fn breaks_a_link(take shelf: Shelf, orders: [Order]) -> Bool {
+  // The reader can only tell which topic they're in if it has some text.
+  for path in shelf.files.keys() {
+    if shelf.section(path) is none and not shelf.files[path].starts_with("This topic") {
+      shelf.files[path] += "\n@{path}\n"
+    }
+  }
+
   blind = moving.schedule(shelf.replacing("code>", "textarea>").library("m/\nn/"), orders)
   not shelf_of(blind.run.library).replacing("textarea>", "code>").reads_like(shelf)
 }

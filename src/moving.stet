@@ -4,6 +4,7 @@ import ./addresses { Address }
 import ./atlas { Atlas, Homes }
 import ./cutting { Piece }
 import ./editing { Edit, Part }
+import ./examples { Need }
 import ./library { Library, link_in }
 import ./plan { Order }
 import ./refusal { refuse }
@@ -109,8 +110,13 @@ fn clarify(edit run: Rehearsal, topics: Set<Text>) -> Bool {
     var edits = List<Edit>()
     for span in topic.references {
       link = link_in(run.library.root, path, topic, span) else continue
-      (now, later) = (run.atlas.target(link), link.target(name => topics.has(name)))
+      (now, later) = (run.atlas.target(link), link.among(topics))
       if now == later or now == link.file or home_of(run, now).path == later.path { continue }
+      if topic.example_links.has(span) {
+        if run.atlas.arrival(run.homes, now) is none { continue }
+        fail Need { source: path, at: span.start, path, address: now }.refusal(run)
+      }
+
       edits.push(Edit {
         span,
         text: run.library.root.respell(span.of(topic.text), path, now.path, topics),
@@ -142,7 +148,19 @@ fn create(edit run: Rehearsal, topics: Set<Text>, pieces: [(Text, Piece)]) {
     if final.topic?.text != draft.topic?.text { finals.push(final) }
   }
 
-  run.add(:create, drafts)
+  var needs = examples.needs(run, topics, pieces)
+  run.add(:create, examples.stand_ins(run, pieces, needs))
+
+  // A topic waits until the links in its examples would work.
+  while not drafts.is_empty() {
+    needs.retain(need => not run.atlas.entries.has(need.address))
+    waiting = Set.of(needs.map(need => need.path))
+    drafts.sort_by(draft => not waiting.has(draft.path))
+    ready = drafts.split_off(drafts.count(draft => waiting.has(draft.path)))
+    if ready.is_empty() { fail needs[0].refusal(run) }
+    run.add(:create, ready)
+  }
+
   run.add(:link, finals)
 }
 
@@ -172,8 +190,9 @@ fn relocated(
   meant = run.library.targets(source, piece.topic)
   var edits = List<Edit>()
   for span in piece.topic.references {
+    if piece.topic.example_links.has(span) { continue }
     link = link_in(run.library.root, source, piece.topic, span) else continue
-    target = link.target(name => topics.has(name))
+    target = link.among(topics)
     home = home_of(run, target)
     path = if is_draft and home.path != piece.path { target.path } else { home.path }
     spelling = span.of(piece.topic.text)

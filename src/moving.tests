@@ -191,6 +191,52 @@ test "an example is never rewritten, and keeps a stub just if it has a link that
     == if clickable.has(example) { stub("a.md", "m.md", "A") } else { "no file" }
 }
 
+test "topics whose examples link to each other can move together" {
+  (a, b) = ("# A\n<pre><a href=b.md#b></pre>\n", "# B\n<code>[a](a) [b](#b)</code>\n")
+  library = library_of([("r/a.md", a), ("r/b.md", b)])
+  done = moved(library, "move r/a.md -> s/a.md\nmove r/b.md -> s/b.md")
+  expect done.topics.size == 2
+  expect text_of(done, "s/a.md") == Text(a) and text_of(done, "s/b.md") == Text(b)
+}
+
+test "a section that an example links to is split off first, unless it needs that example's too" {
+  orders = "split r/a.md#x -> s/a.md\nsplit r/b.md#x -> s/b.md"
+  (a, b) = ("# A\n# X\n<code>[b](b.md#x)</code>\n", "# B\n# X\n<code>[a](a.md#x)</code>\n")
+  done = schedule(library_of([("r/a.md", a), ("r/b.md", "# B\n# X\n")]), plan.parse("plan", orders))
+  expect done.run.stages[..2].map(stage => stage.changes[0].path) == ["s/b.md", "s/a.md"]
+  expect complaint(library_of([("r/a.md", a), ("r/b.md", b)]), orders).starts_with("r/a.md:3: ")
+}
+
+test "a link in an example keeps a section's stub in its own topic, but can't leave that topic" {
+  library = library_of([("a.md", "# A\n\n## B\n\n[c](#c)\n<code>[c](#c)</code>\n\n## C\n")])
+  expect text_of(moved(library, "split a.md#c -> c.md"), "a.md")
+    == "# A\n\n## B\n\n[c](c.md#c)\n<code>[c](#c)</code>\n\n{stub("a.md", "c.md#c", "C")}"
+  expect complaint(library, "split a.md#b -> b.md").starts_with("a.md:6: ")
+}
+
+test "nor can it come to reach another topic's section of the same name" {
+  library =
+    library_of([("r/a.md", "<code>[b](b#b)</code>"), ("r/b.markdown", "# B"), ("s/b.md", "# B")])
+
+  expect complaint(library, each("move r/a.md -> s/a.md", "move s/b.md -> r/b.md"))
+    .starts_with("r/a.md:1: ")
+}
+
+test "one that's broken, or isn't to a topic, doesn't stop a move, unless the move would mend it" {
+  text = "<code>[a](gone.md) [b](b.md#gone) [c](c.pdf) [d](https://a.example/)</code>"
+  library = library_of([("r/a.md", text), ("r/b.md", "# B")])
+  expect text_of(moved(library, "move r/a.md -> s/a.md"), "s/a.md") == Text(text)
+  expect complaint(library, "move r/a.md -> s/a.md\nmove r/b.md -> r/gone.md")
+    .starts_with("r/a.md:1: ")
+}
+
+test "a link in an example that uses a label takes its definition along, which is rewritten" {
+  library =
+    library_of([("a.md", "# A\n\n[r]: b.md\n\n## X\n<code>[b][r]</code>\n"), ("b.md", "# B")])
+  expect text_of(moved(library, "split a.md#x -> s/x.md"), "s/x.md")
+    == "[r]: ../b.md\n\n# X\n<code>[b][r]</code>\n"
+}
+
 test "a tag that only begins like <pre> doesn't hide the references below it" {
   text = "<table><tr><td>Dial <prefix> first.</td></tr></table>\n\n[a](a.md)\n"
   library = moved(library_of([("a.md", "# A"), ("b.md", text)]), "move a.md -> m.md")

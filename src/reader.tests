@@ -132,7 +132,7 @@ fn headings(lines: [Text]) -> Map<Text, Int> {
 }
 
 // Returns the address that the link in this line names.
-fn followed(from: Str, line: Str) -> Text {
+pub fn followed(from: Str, line: Str) -> Text {
   spelling = (line.cut_text("](").1 else panic("no link")).cut(')').0
   if spelling.starts_with("#") { return "{from}{spelling}" }
   var names = from.split('/').list()

@@ -42,6 +42,7 @@ fn shortcut(
   spelling: Span,
   is_stub: Bool = false,
 ) -> Edit? {
+  if run.library.topics[path].example_links.has(spelling) { return none }
   target = try run.library.target(path, spelling)
   end = try run.atlas.reached(target)
   if end.path == target.path or (is_stub and end.anchor != target.anchor) { return none }

@@ -12,6 +12,7 @@ pub data Section { heading: Heading, anchor: Text, start: Size }
 pub data Definition { label: Text, lines: Span }
 
 // Each list is in the order of the text. A stub's anchor and link are only listed in `stubs`.
+// `example_links` are the references that are inside `code`, and so can't be rewritten.
 // `opening` is where a reader first sees something of the topic's own, or else the end of the text.
 // `opening_text` is what they see there.
 pub type Topic {
@@ -22,6 +23,7 @@ pub type Topic {
   pub readonly sections: List<Section>,
   pub readonly html_anchors: List<Named>,
   pub readonly references: List<Span>,
+  pub readonly example_links: Set<Span>,
   pub readonly code: List<Span>,
   pub readonly definitions: List<Definition>,
   pub readonly labels: List<Named>,
@@ -54,6 +56,7 @@ pub fn Topic.parse(take text: List<u8>) -> Topic {
     }
 
     all.references.extend(inside.references)
+    all.example_links.extend(inside.example_links)
     all.anchors.extend(inside.anchors)
     all.labels.extend(inside.labels)
     all.code.extend(inside.code)
@@ -71,7 +74,8 @@ pub fn Topic.parse(take text: List<u8>) -> Topic {
     opening_text: text_at(opening, text, layout, sections, all.references),
     sections,
     html_anchors: all.anchors,
-    references: all.references,
+    references: (all.references + all.example_links).sorted_by(span => span.start),
+    example_links: Set.of(all.example_links),
     code: all.code,
     labels: all.labels,
     stubs: found_stubs,

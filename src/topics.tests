@@ -96,15 +96,21 @@ test "a stub is a paragraph of its own, and isn't in an example" {
 
 // The pieces that texts are made of, between semicolons.
 const marks = "\n;\n\n;\r; ;    ;\t;> ;- ;1. ;# ;---;===;```;`;[;];](;);![;[^1];[a];:;|;|-|;<;>;"
-  + "<pre>;</pre>;<a href=;<!--;\";\\;_;&;\{#;};a;é;\u{c}"
+  + "<pre>;</pre>;<code>;</code>;<a href=;<!--;\";\\;_;&;\{#;};a;é;\u{c}"
 
-test "whatever the text, references are in order and outside code" (picks: List<u8>) {
+test "whatever the text, references are in order, and outside code unless they're marked" (
+  picks: List<u8>,
+) {
   pieces = marks.split(';').list()
   text = picks.map(pick => pieces[pick % pieces.size]).join("")
   topic = tasks.isolated(limits: tasks.Limits { cpu: :total(1s) }, () => parse(text))
   for i, reference in topic.references {
     expect i == 0 or topic.references[i - 1].end <= reference.start
-    expect topic.code.all(code => code.end <= reference.start or reference.end <= code.start)
+    if topic.example_links.has(reference) {
+      expect topic.code.any(code => code.start <= reference.start and reference.end <= code.end)
+    } else {
+      expect topic.code.all(code => code.end <= reference.start or reference.end <= code.start)
+    }
   }
 }
 

@@ -6,13 +6,15 @@ import ./syntax { Span, white_space }
 pub data Named { name: Text, at: Size }
 
 pub data Found {
-  references: List<Span> = [],  // each one's spelling
+  references: List<Span> = [],     // each one's spelling
+  example_links: List<Span> = [],  // the spellings of links that can be clicked in code
   anchors: List<Named> = [],
   labels: List<Named> = [],  // where a definition or a footnote is used
   code: List<Span> = [],
   markup: List<Span> = [],      // what a reader doesn't see as text
   unclosed: Set<Text> = Set(),  // closers that the rest of the block doesn't have
   open_example: Text? = none,   // the element that holds code, if a block of HTML ends inside one
+  is_in_example: Bool = false,  // then only the references that can be clicked are listed
 }
 
 // A `[` that hasn't been closed. `links_before` counts the links that had been found by then.
@@ -30,7 +32,7 @@ pub fn Found.scan_text(edit self, topic: [u8], content: Span, defined: Set<Text>
     if text[at] == '`' {
       at = @scan_backticks(text, at)
     } else if text[at] == '<' {
-      at = autolink_end(text, at) else @scan_tag(text, at) else at + 1
+      at = autolink_end(text, at) else @scan_tag(text, at, defined) else at + 1
     } else if text[at] == '[' or is_image {
       if is_image { at += 1 }
       openers.push(Opener { at, is_image, links_before: link_count })
@@ -53,7 +55,7 @@ pub fn Found.scan_html(edit self, topic: [u8], content: Span) {
   var at = content.start
   loop {
     at += text[at..].find('<') else return
-    at = @scan_tag(text, at, is_block: true) else at + 1
+    at = @scan_tag(text, at, Set(), is_block: true) else at + 1
   }
 }
 
@@ -82,7 +84,13 @@ fn autolink_end(text: [u8], at: Size) -> Size? {
 
 // Returns the position after a comment or a tag, or after the whole element if it holds code. In a
 // block of HTML, one that isn't closed takes the rest of the block.
-fn Found.scan_tag(edit self, text: [u8], start: Size, is_block: Bool = false) -> Size? {
+fn Found.scan_tag(
+  edit self,
+  text: [u8],
+  start: Size,
+  defined: Set<Text>,
+  is_block: Bool = false,
+) -> Size? {
   unclosed_end: Size? = if is_block { text.size } else { none }
   if text[start..].starts_with("<!--") {
     end = try (@closer_end(text, start + 2, "-->") else unclosed_end)
@@ -93,7 +101,10 @@ fn Found.scan_tag(edit self, text: [u8], start: Size, is_block: Bool = false) ->
   tag = try (if is_block { syntax.loose_tag(text, start) } else { syntax.tag(text, start) })
   @markup.push(Span { start, end: tag.end })
   for (key, value) in tag.attributes {
-    if key is "href" | "src" { @references.push(unpadded(text, value)) }
+    is_link = key == "href" and tag.name == "a" and not tag.is_closing
+    if is_link or (key is "href" | "src" and not @is_in_example) {
+      @references.push(unpadded(text, value))
+    }
   }
 
   for value in tag.anchors() {
@@ -101,6 +112,9 @@ fn Found.scan_tag(edit self, text: [u8], start: Size, is_block: Bool = false) ->
   }
 
   if tag.is_closing or not syntax.holds_code(tag.name) { return tag.end }
+  shows_links = tag.name is "pre" | "code"
+  if shows_links and @is_in_example { return tag.end }
+
   closed = @closer_end(text, tag.end, "</{tag.name}>")
   if closed is some(end) {
     @markup.push(Span { start: end - "</{tag.name}>".size, end })
@@ -108,8 +122,18 @@ fn Found.scan_tag(edit self, text: [u8], start: Size, is_block: Bool = false) ->
 
   end = closed else unclosed_end else return tag.end
   if closed is none { @open_example = tag.name }
-  @code.push(Span { start: tag.end, end })
+  example = Span { start: tag.end, end }
+  @code.push(example)
+  if shows_links { @scan_example(text, example, defined, is_block) }
   end
+}
+
+// What's in a `pre` or a `code` is still HTML, and in a paragraph it's still Markdown.
+fn Found.scan_example(edit self, text: [u8], example: Span, defined: Set<Text>, is_block: Bool) {
+  var inside = Found { is_in_example: true }
+  if is_block { inside.scan_html(text, example) } else { inside.scan_text(text, example, defined) }
+  @example_links.extend(inside.references)
+  @labels.extend(inside.labels)
 }
 
 // A browser ignores white space around an address.
@@ -140,7 +164,7 @@ fn Found.scan_link(
 ) -> Size? {
   var end = close + 1
   if inline_destination(text, end) is some((spelling, after)) {
-    @references.push(spelling)
+    if not (opener.is_image and @is_in_example) { @references.push(spelling) }
     end = after
   } else {
     (label, after) = try used_label(text, opener.at, close)

@@ -75,6 +75,17 @@ test "anchors" {
   expect anchors.map(anchor => anchor.name) == ["a", "b&c"]
 }
 
+test "examples inside examples are read quickly" {
+  text = "<pre><code>".repeat(50_000) + "<a href=a.md>"
+  links = tasks.isolated(limits: tasks.Limits { cpu: :total(5s) }, () => {
+    var found = Found {}
+    found.scan_html(text, Span { start: 0, end: text.size })
+    found.example_links
+  })
+
+  expect links.map(span => span.of(text).utf8_lossy()) == ["a.md"]
+}
+
 test "a long paragraph of unclosed tags is read quickly" {
   text = "<!-- <code> ".repeat(50_000) + "[a](a.md)"
   expect tasks.isolated(limits: tasks.Limits { cpu: :total(5s) }, () => references(text)) == "a.md"

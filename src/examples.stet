@@ -1,0 +1,77 @@
+// A link in an example can't be rewritten, so a new topic that has one has to fit around it.
+import ./addresses { Address }
+import ./cutting { Piece }
+import ./editing { Part }
+import ./library { link_in }
+import ./refusal { Refusal, refuse }
+import ./rehearsal { Rehearsal, Write }
+import ./stubs
+
+// A link that's at the position `at` in `source`, and has to reach `address` from the topic `path`.
+pub data Need { source: Text, at: Size, path: Text, address: Address }
+
+pub fn Need.refusal(self, run: Rehearsal) -> Refusal {
+  line = run.library.topics[@source].line_number(@at)
+  refuse(
+    "{@source}:{line}: a link in an example can't be rewritten, and this one wouldn't reach {@address.label()} from {@path}"
+  )
+}
+
+// Refuses a link that wouldn't reach its section from its piece's path. Returns those that only
+// will once another piece is there. `topics` has every path, old or new.
+pub fn needs(run: Rehearsal, topics: Set<Text>, pieces: [(Text, Piece)]) -> List<Need> {
+  var new_addresses = Set.of(run.homes.moved.values()), found = List<Need>()
+  new_addresses.extend(pieces.map(((_, piece)) => Address { path: piece.path }))
+  for (source, piece) in pieces {
+    for i, span in piece.topic.references {
+      if not piece.topic.example_links.has(span) { continue }
+      meant = link_in(run.library.root, source, piece.topic, span) else continue
+      link = link_in(run.library.root, piece.path, piece.topic, span) else panic("it names a file")
+      (now, later) = (run.atlas.target(link), link.among(topics))
+      need = Need { source, at: piece.positions[i], path: piece.path, address: meant.among(topics) }
+
+      // A broken link may come to work as topics are created, and a resumed run can't tell.
+      at = run.atlas.arrival(run.homes, run.atlas.target(meant)) else {
+        if new_addresses.has(need.address) and later != need.address { fail need.refusal(run) }
+        continue
+      }
+
+      works_now = run.atlas.arrival(run.homes, now) == at
+      if later != at.home and not (works_now and now == later) {
+        fail Need { ..need, address: at.home }.refusal(run)
+      }
+
+      if not works_now and later.path != piece.path { found.push(Need { ..need, address: later }) }
+    }
+  }
+
+  found
+}
+
+// Topics that move together may need each other. So until it's written, each that's needed has
+// stubs at its new path, which lead back to the old one. A split-off section can't, since no stub
+// can stand for the top of its new topic.
+pub fn stand_ins(run: Rehearsal, pieces: [(Text, Piece)], needed: [Need]) -> List<Write> {
+  by_path = needed.group_by(need => need.address.path)
+  var writes = List<Write>()
+  for (source, piece) in pieces {
+    group = by_path.get(piece.path) else continue
+    if run.homes.of(Address { path: source }).path != piece.path { continue }
+
+    var lines = List<Part>()
+    if run.library.topics.get(piece.path) is some(older) {
+      lines = older.stubs.map(stub => Part.add(copy stub.line.of(older.text)))
+    }
+
+    for anchor in Set.of([Text("")] + group.map(need => need.address.anchor)) {
+      if run.atlas.entries.has(Address { path: piece.path, anchor }) { continue }
+      title = cutting.title(piece.topic, anchor)
+      lines.push(:add(stubs.line(piece.path, Address { path: source, anchor }, title).into_bytes()))
+    }
+
+    topic = editing.rearrange(piece.topic, lines) else panic("stubs read the same anywhere")
+    writes.push(Write { path: piece.path, topic, origin: source, meant: [] })
+  }
+
+  writes
+}
