@@ -82,8 +82,8 @@
   definitions, empty tags and rules. That holds even right below another heading.
 - A split is refused at a heading inside a list, a quote or a note, and if one anchor is on both sides.
 - A link in an example also gets a plan refused if a new topic would take over the page that it
-  names, or if it's in one of two split-off sections that would each need the other to be there
-  first. One that's broken counts as working if it names an address that the plan creates.
+  names, or if two split-off sections, or two new topics with one page, would each need the other to
+  be there first. One that's broken counts as working if it would work partway through the move.
 - A split at an opening heading is refused even if nothing refers to the topic, or the plan moves it.
   A resumed move that has yet to make one stops, and can be abandoned.
 - A bare anchor is HTML that has an `id` or an `<a name>`, no text, and nothing that's drawn, as an

@@ -67,6 +67,9 @@ pub fn Link.target(self, has_topic: fn(Text) -> Bool) -> Address {
 
 pub fn Link.among(self, topics: Set<Text>) -> Address { @target(path => topics.has(path)) }
 
+// Returns the topic that would have this one's page if this one weren't there.
+pub fn rival_of(path: Str) -> Text? { (try path.strip_suffix(".md")) + ".markdown" }
+
 // What a move doesn't change. `names` are those in the library's absolute path, which tell when a
 // reference leaves the library by `..` and comes back in. `other_files` aren't topics or folders.
 pub data Root { names: List<Text> = [], other_files: Set<Text> = Set() }

@@ -32,7 +32,9 @@ pub fn needs(run: Rehearsal, topics: Set<Text>, pieces: [(Text, Piece)]) -> List
 
       // A broken link may come to work as topics are created, and a resumed run can't tell.
       at = run.atlas.arrival(run.homes, run.atlas.target(meant)) else {
-        if new_addresses.has(need.address) and later != need.address { fail need.refusal(run) }
+        is_mended = new_addresses.has(need.address) and later != need.address
+        is_taken_over = now != later and run.atlas.arrival(run.homes, now) is not none
+        if is_mended or is_taken_over { fail need.refusal(run) }
         continue
       }
 
@@ -50,13 +52,16 @@ pub fn needs(run: Rehearsal, topics: Set<Text>, pieces: [(Text, Piece)]) -> List
 
 // Topics that move together may need each other. So until it's written, each that's needed has
 // stubs at its new path, which lead back to the old one. A split-off section can't, since no stub
-// can stand for the top of its new topic.
+// can stand for the top of its new topic, and nor can a topic whose page another new one takes.
 pub fn stand_ins(run: Rehearsal, pieces: [(Text, Piece)], needed: [Need]) -> List<Write> {
   by_path = needed.group_by(need => need.address.path)
+  rivals = Set.of(pieces.filter_map(((_, piece)) => addresses.rival_of(piece.path)))
   var writes = List<Write>()
   for (source, piece) in pieces {
     group = by_path.get(piece.path) else continue
-    if run.homes.of(Address { path: source }).path != piece.path { continue }
+    if run.homes.of(Address { path: source }).path != piece.path or rivals.has(piece.path) {
+      continue
+    }
 
     var lines = List<Part>()
     if run.library.topics.get(piece.path) is some(older) {

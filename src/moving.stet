@@ -104,7 +104,10 @@ fn home_of(run: Rehearsal, target: Address) -> Address {
 // A new a.md takes the page a.html over from a.markdown. So first, links to that page are given
 // their topic's file name, unless a.md is where their section is going. Returns whether any were.
 fn clarify(edit run: Rehearsal, topics: Set<Text>) -> Bool {
-  if not run.library.topics.any((path, _) => path.ends_with(".markdown")) { return false }
+  if not topics.any(path => addresses.rival_of(path) is some(rival) and topics.has(rival)) {
+    return false
+  }
+
   var writes = List<Write>()
   for path, topic in run.library.topics {
     var edits = List<Edit>()
@@ -151,10 +154,11 @@ fn create(edit run: Rehearsal, topics: Set<Text>, pieces: [(Text, Piece)]) {
   var needs = examples.needs(run, topics, pieces)
   run.add(:create, examples.stand_ins(run, pieces, needs))
 
-  // A topic waits until the links in its examples would work.
+  // A topic waits until the links in its examples would work, and until it can't lose its page.
   while not drafts.is_empty() {
     needs.retain(need => not run.atlas.entries.has(need.address))
-    waiting = Set.of(needs.map(need => need.path))
+    rivals = drafts.filter_map(draft => addresses.rival_of(draft.path))
+    waiting = Set.of(needs.map(need => need.path) + rivals)
     drafts.sort_by(draft => not waiting.has(draft.path))
     ready = drafts.split_off(drafts.count(draft => waiting.has(draft.path)))
     if ready.is_empty() { fail needs[0].refusal(run) }

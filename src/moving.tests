@@ -105,6 +105,12 @@ test "links to a page that a new topic takes over are given their file's name, a
   expect done.counts == Map.of_pairs([("a.md", 1), ("c.md", 1)])
 }
 
+test "of two new topics with the same page, the one that keeps it is created first" {
+  library = library_of([("a.md", "# A"), ("b.md", "# B")])
+  done = schedule(library, plan.parse("plan", "move a.md -> c.markdown\nmove b.md -> c.md"))
+  expect done.run.stages[0].changes.map(change => change.path) == ["c.md"]
+}
+
 test "they stay as they are if their own topic takes the page over" {
   library = library_of([("a.markdown", "# A"), ("c.md", "[a](a.html#a) [a](a)")])
   expect text_of(moved(library, "move a.markdown -> a.md"), "c.md") == "[a](a.html#a) [a](a)"
@@ -228,6 +234,20 @@ test "one that's broken, or isn't to a topic, doesn't stop a move, unless the mo
   expect text_of(moved(library, "move r/a.md -> s/a.md"), "s/a.md") == Text(text)
   expect complaint(library, "move r/a.md -> s/a.md\nmove r/b.md -> r/gone.md")
     .starts_with("r/a.md:1: ")
+}
+
+test "a plan is refused if a resumed run would find a link working that's about to lose its page" {
+  library = library_of([
+    ("r/a.md", "<code>[b](b.html)</code>"),
+    ("r/c.md", "<code>[d](d.markdown)</code>"),
+    ("r/d.markdown", "# D"),
+    ("s/b.markdown", "# B"),
+  ])
+
+  expect complaint(library, "move r/a.md -> s/a.md\nmove r/d.markdown -> s/b.md")
+    .starts_with("r/a.md:1: ")
+  expect complaint(library, "move r/c.md -> s/d.md\nmove r/d.markdown -> s/d.markdown")
+    .starts_with("r/c.md:1: ")
 }
 
 test "a link in an example that uses a label takes its definition along, which is rewritten" {
