@@ -943,3 +943,21 @@ test "check tries links in notes, in HTML examples and to pages" with scenarios 
     }
   })
 }
+
+test "a placeholder in a path stays as it's written when its topic moves" with scenarios {
+  text = "# Setup\n\n![Rack](@img/\{\{lang}}/a.png) [Home](\{\{base}}/index.html)\n\n!!! note\n\n    ![Fan](@img/$\{LANG}/fan.png)\n"
+  with_library([("radio/setup.md", text.replace("@", ""))], () => {
+    write_file("plan", move_setup)
+    expect run_command("apply docs plan") == CommandResult {
+      stdout: """
+        manual   references changed
+        install                   2
+        total                     2
+        1 topic moved, 0 sections split off, 0 stubs kept
+
+        """,
+    }
+
+    expect read_file("docs/install/radio.md") == text.replace("@", "../radio/")
+  })
+}
