@@ -344,6 +344,32 @@ test "however a reference is padded or escaped, a path is rewritten and a URL is
     == form.replace("@", if rewritten.is_empty() { spelling } else { Text(rewritten) })
 }
 
+const placeholders: List<Text> = [
+  `{{lang}}`,
+  `${LANG}`,
+  `{{ lang | default: "en" }}`,
+  `a%20{b}&amp;c`,
+  `{%if x%}a{%endif%}`,
+  `{{#if x}}a{{/if}}`,
+  `{{ a / b }}`,
+  `{x}:y`,
+  `c:{x}`,
+]
+
+test "filling in a placeholder after a move names the file that filling it in before did" {
+  placeholder = each(placeholders)
+  spelling = each("./", "i/", "../s/", "/i/", "i j/") + each("@", "@/a.png", "@/../@/a b.png?v=@")
+  to = each("a.md", "s/a.md", "r/b.md", "r/i/a.md")
+  text = "<img src='{spelling.replace("@", placeholder)}'>"
+  done = moved(library_of([("r/a.md", text)]), "move r/a.md -> {to}")
+  new = done.topics[to].spellings()[0].utf8_lossy()
+
+  expect not new.starts_with("\{") and done.root.target(to, new) is not none
+  expect new.count(placeholder) == spelling.count("@")
+  expect done.root.target(to, new.replace(placeholder, "en"))
+    == done.root.target("r/a.md", spelling.replace("@", "en"))
+}
+
 test "moves that are refused" {
   library = library_of([("a.md", "# A"), ("b.md", "# B"), ("old.md", stub("old.md", "b.md"))])
   expect complaint(library, "move x.md -> y.md") == "x.md isn't a topic in the library"
