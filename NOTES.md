@@ -19,8 +19,6 @@
 - **What anchor does the renderer give `## ![icon](i.png) Power`?** The tool says `power`. GitHub is
   thought to keep the space beside an image or a tag, and say `-power`. `check` lists a reference
   that's spelled that way, and it doesn't follow a split.
-- **Do paths have placeholders in them?** One that begins with `{` is left alone. Any other is taken as
-  a file's name, so `img/{{lang}}/a.png` has its braces percent-encoded when its topic moves.
 
 ## Rules that must always hold
 1. A reference that worked before the move reaches the same section at every step, directly or
@@ -64,6 +62,7 @@
 - A link to a page gets its topic's file name if its form would name another file at any step, even
   a stub. So it does when `setup.md` becomes `setup.markdown`, and when a new `setup.md` that lacks its
   section is made beside `setup.markdown`. From then on it follows its topic by file name.
+- A placeholder that has a `/` between its braces stays whole, and so does a `..` after one.
 - A bare `#` names no file, and means the top of whichever topic it ends up in.
 - A broken reference doesn't stop a move, and goes on naming the same file. One whose anchor isn't
   there follows its topic's move, but not a split. `check` lists both kinds, so run it first.

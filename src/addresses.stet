@@ -132,6 +132,29 @@ pub fn Root.respell(
   concat([encode(new_path), suffix])
 }
 
+// If a reference in the topic `source` has a placeholder in its path, returns a spelling that names
+// the same file from the topic `from`. Only the folders before the placeholder are worked out anew.
+pub fn Root.respell_template(self, spelling: [u8], source: Str, from: Str) -> List<u8>? {
+  (path, suffix) = split_spelling(spelling)
+  start = path[..try path.find('{')].find_last('/').map(at => at + 1) else 0
+  if @target(from, spelling) == @target(source, spelling) { return copy spelling }
+
+  folder = try @target(source, concat(["./", path[..start]]))
+  var names = List<List<u8>>(), open_braces = 0
+  way = relative(from, folder.path)
+  if way != "." { names.push(encode(way).into_bytes()) }
+  for name in path[start..].split('/') {
+    is_kept = open_braces > 0 or name.has('{') or name.ends_with(`\`)
+    names.push(if is_kept { copy name } else { encode(decode(unescape(name))).into_bytes() })
+    open_braces += name.count(byte => byte == '{') - name.count(byte => byte == '}')
+  }
+
+  new_path = names.join("/")
+  needs_dot =
+    is_url(unescape(new_path)) or (path.starts_with("./") and not new_path.starts_with("."))
+  concat([if needs_dot { "./" } else { "" }, new_path, suffix])
+}
+
 fn Root.is_spelling_of(self, spelling: [u8], from: Str, path: Str, topics: Set<Text>) -> Bool {
   @link(from, spelling) is some(link) and link.among(topics).path == path
 }

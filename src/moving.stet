@@ -191,16 +191,23 @@ fn relocated(
   piece: Piece,
   is_draft: Bool,
 ) -> Write {
+  root = run.library.root
   meant = run.library.targets(source, piece.topic)
   var edits = List<Edit>()
   for span in piece.topic.references {
     if piece.topic.example_links.has(span) { continue }
-    link = link_in(run.library.root, source, piece.topic, span) else continue
+    link = link_in(root, source, piece.topic, span) else continue
     target = link.among(topics)
     home = home_of(run, target)
     path = if is_draft and home.path != piece.path { target.path } else { home.path }
     spelling = span.of(piece.topic.text)
-    text = run.library.root.respell(spelling, piece.path, path, topics)
+    template: List<u8>? = if path == target.path {
+      root.respell_template(spelling, source, piece.path)
+    } else {
+      none
+    }
+
+    text = template else root.respell(spelling, piece.path, path, topics)
     if text != spelling { edits.push(Edit { span, text }) }
   }
 

@@ -370,6 +370,21 @@ test "filling in a placeholder after a move names the file that filling it in be
     == done.root.target("r/a.md", spelling.replace("@", "en"))
 }
 
+test "only names that are written with a brace stay as written, and only for the same file" {
+  (before, after) = each(
+    (`../s/t/{{lang}}/a.png`, `./{{lang}}/a.png`),
+    (`../s/t/${LANG}/a.png`, `${LANG}/a.png`),
+    (`a b/%7Bc%7D/{d} e/f g.png`, `../../r/a%20b/%7Bc%7D/{d} e/f%20g.png`),
+    (`./{v}/b.md`, `../../r/{v}/b.md`),
+    (`./{v}/c.md`, `../../r/%7Bv%7D/d.md`),
+  )
+
+  library =
+    library_of([("r/a.md", "[a](<{before}>)"), (`r/{v}/b.md`, "# B"), (`r/{v}/c.md`, "# C")])
+  done = moved(library, "move r/a.md -> s/t/a.md\n" + `move r/{v}/c.md -> r/{v}/d.md`)
+  expect text_of(done, "s/t/a.md") == "[a](<{after}>)"
+}
+
 test "moves that are refused" {
   library = library_of([("a.md", "# A"), ("b.md", "# B"), ("old.md", stub("old.md", "b.md"))])
   expect complaint(library, "move x.md -> y.md") == "x.md isn't a topic in the library"
