@@ -454,9 +454,11 @@ fn with_marked(scene: fn()) {
   })
 }
 
-fn shelf() -> Shelf {
+fn shelf() -> Shelf { shelf_with(["a.md", "b.md", "m/c.md", "n/d.md", "m/e.md"]) }
+
+fn shelf_with(paths: [Str]) -> Shelf {
   var files = Map<Text, Text>()
-  for path in ["a.md", "b.md", "m/c.md", "n/d.md", "m/e.md"] {
+  for path in paths {
     if read_file("docs/{path}") is some(text) { files[path] = text }
   }
 
@@ -960,4 +962,30 @@ test "a placeholder in a path stays as it's written when its topic moves" with s
 
     expect read_file("docs/install/radio.md") == text.replace("@", "../radio/")
   })
+}
+
+test "links in examples and to pages survive a kill, a power loss or a disk error" with scenarios {
+  set_time_limit(120s)
+  (a, b) = ("@a\n\n[1]<code>[run](b.md#x)</code>\n", "# X\n@b x\n\n[2]<code>[run](a)</code>\n")
+  paths = ["m/a.md", "m/b.md", "n/a.md", "n/b.md", "n/a.markdown"]
+  with_library(
+    [("m/a.md", a), ("m/b.md", b), ("n/a.markdown", "@old\n\n[3](a.html)\n\n[4](../m/b#x)\n")],
+    () => {
+      write_file("plan", "move m/a.md -> n/a.md\nmove m/b.md -> n/b.md\n")
+      before = shelf_with(paths)
+      var last = CommandResult {}
+      simulate(() => { last = run_command("apply docs plan") })
+      expect shelf_with(paths).reads_like(before)
+
+      if is_unfinished() or shelf_with(paths) == before { last = run_command("apply docs plan") }
+      expect last.stdout.ends_with(
+        "total                    2\n2 topics moved, 0 sections split off, 0 stubs kept\n"
+      )
+      expect shelf_with(paths).files == Map.of_pairs([
+        ("n/a.md", a),
+        ("n/b.md", b),
+        ("n/a.markdown", "@old\n\n[3](a.markdown)\n\n[4](b#x)\n"),
+      ])
+    },
+  )
 }
