@@ -1,33 +1,21 @@
 # Notes
 
 ## Open questions about the spec
-- **Should other HTML that shows no text count as a topic's opening?** Only comments and bare anchors
-  are said not to count, so a `<br>`, a `<style>` or a `<div>` with no anchor beside it does. The
-  heading below one can be split off, and a link to the topic then shows the next section first.
-- **Should a move refuse topics that it can't see being open?** Linux only says whether a file is open
-  for writing to its owner or to root, and only on a local disk. So if a program holds a colleague's
-  topic open, or one on NFS, what it writes after the topic is replaced is lost, against rule 5.
-  Refusing would rule out shared libraries, so the move goes on. Editors that open a file only to save
-  it aren't affected.
-- **Should a move refuse more symbolic links?** If a link gives a topic a second address, rewriting
-  that topic's references can break them for readers there. And a link that reaches a topic by way of
-  another name for the library, or of a hidden link, doesn't stop that topic's move, though `check`
-  lists the references through it. Refusing the first would rule out a link such as `latest`, and
-  seeing the second means letting the program look outside the library.
-- **Should a destination be refused if it already has just the text that would go there?** It's taken
-  for the copy from an abandoned move, so two topics with the same text silently become one.
-- **What anchor does the renderer give `## ![icon](i.png) Power`?** The tool says `power`. GitHub is
-  thought to keep the space beside an image or a tag, and say `-power`. `check` lists a reference
-  that's spelled that way, and it doesn't follow a split.
+- **Should a link to a page keep its form when `setup.md` becomes `setup.markdown`?** When it's
+  rewritten, `setup.html` still names the stub at `setup.md`, so it gets the topic's file name. Had it
+  been left, it would have worked once the stub was retired. The other way round, it's left as it is.
 
 ## Rules that must always hold
 1. A reference that worked before the move reaches the same section at every step, directly or
-   through a stub, even if the run is killed or the power fails.
+   through a stub, even if the run is killed or the power fails, or else the plan is refused. That
+   includes links in notes, to pages and in HTML examples. It holds for readers at a topic's real
+   path, and not for those who reach it through a symbolic link.
 2. Stubs never form a loop.
 3. A published address keeps working: its stub is never retired.
-4. Text inside a code example is never rewritten.
+4. Text inside a code example is never rewritten, in a note or out of one.
 5. Nobody's writing is lost. A move overwrites no other topic, and no edit that was saved during an
-   unfinished move. The gaps are under "Writers who work during a move".
+   unfinished move. But a move goes on when it can't see whether a topic is open, and what's then
+   written to the open file is lost. The other gaps are under "Writers who work during a move".
 6. A killed run, once resumed, ends with the same files and the same report as one that wasn't.
 7. A link to a topic that names no section opens on the same text at every step of a move, and
    afterwards.
@@ -43,25 +31,26 @@
 - A manual is a folder directly in the library. The report lists topics that are in none under `.`.
 - A section keeps its anchor for good. If a split would renumber a repeated heading, it's pinned, as
   in `## Steps {#steps-1}`, which the manuals' renderer reads.
+- A line break in a heading counts as one space in its anchor.
 
 ### References
 - References are links, images, link definitions, and HTML's `href` and `src`. URLs, and anything in
   a comment or in front matter, are left alone. A path that begins with `/` starts at the library.
 - Code examples are fenced blocks, indented blocks, code spans, and HTML's `pre`, `code`, `script`,
   `style` and `textarea`.
-- A note's first line is prose, so links in its title are followed. Its body ends at the first line
-  that's indented too little, even in the middle of a paragraph. A heading in it has an anchor.
-  A code span can't reach into the body from above, any more than into a list.
 - In a block of HTML, such an element goes on past blank lines to its closing tag, if it has one. One
   that begins in a paragraph has to end in that paragraph.
 - A Markdown link in a `pre` or a `code` can be clicked if that element begins in a paragraph, a
   heading or a cell, and not if it's in a block of HTML. If it uses a label, the definition is
   rewritten and copied as any other is.
+- A note's first line is prose, so links in its title are followed. Its body ends at the first line
+  that's indented too little, even in the middle of a paragraph. A heading in it has an anchor.
+  A code span can't reach into the body from above, any more than into a list.
 - A path that ends in `.` or `..` names a folder, and never a page. One that ends in `.md`,
   `.markdown` or `.html` isn't tried with a second ending. A symbolic link counts as a file.
 - A link to a page gets its topic's file name if its form would name another file at any step, even
-  a stub. So it does when `setup.md` becomes `setup.markdown`, and when a new `setup.md` that lacks its
-  section is made beside `setup.markdown`. From then on it follows its topic by file name.
+  a stub, or a new `setup.md` beside `setup.markdown` that isn't where its section is going. From then
+  on it follows its topic by file name.
 - A placeholder that has a `/` between its braces stays whole, and so does a `..` after one.
 - A bare `#` names no file, and means the top of whichever topic it ends up in.
 - A broken reference doesn't stop a move, and goes on naming the same file. One whose anchor isn't
@@ -95,7 +84,7 @@
 - Only topics move. Images stay where they are, and so do folders that become empty.
 
 ### Stubs
-- Every run tidies the whole library, so an empty plan retires stubs that are no longer published.
+- Every run tidies the whole library, so an empty plan retires stubs that are no longer needed.
 - A link in an example whose anchor isn't there keeps its topic's stub.
 - If a new topic's example links to another that's moving too, that one's new path has stubs that
   lead back to the old one until it's written. `preview` lists it as created twice.

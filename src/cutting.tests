@@ -125,6 +125,12 @@ test "that holds for any mix of blocks above the heading" (picks: List<u8>) {
   expect_opening_kept("", above, "### B")
 }
 
+test "HTML that shows no text and has no anchor counts as a topic's opening" {
+  opening = each("<br>", "<style></style>", "<div>")
+  expect cut_up("{opening}\n\n# B\n", "split a.md#b -> b.md")
+    == ["# B\n", "{opening}\n\n{forward("b.md#b", "B")}"]
+}
+
 // Ways to write the anchor "on" above a heading.
 const bare_anchors: List<Text> = [
   "<a id=on></a>",

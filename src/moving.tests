@@ -385,6 +385,12 @@ test "only names that are written with a brace stay as written, and only for the
   expect text_of(done, "s/t/a.md") == "[a](<{after}>)"
 }
 
+test "a destination with just the text that would go there is taken as the copy" {
+  library = library_of([("a.md", "# A"), ("b.md", "# A"), ("c.md", "[a](a.md) [b](b.md)")])
+  done = moved(library, "move a.md -> b.md")
+  expect text_of(done, "a.md") == "no file" and text_of(done, "c.md") == "[a](b.md) [b](b.md)"
+}
+
 test "moves that are refused" {
   library = library_of([("a.md", "# A"), ("b.md", "# B"), ("old.md", stub("old.md", "b.md"))])
   expect complaint(library, "move x.md -> y.md") == "x.md isn't a topic in the library"

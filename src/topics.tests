@@ -12,6 +12,10 @@ test "a heading's anchor is made from the text that a reader sees" {
     == "größe-der-qa rx_gain_db"
 }
 
+test "an image that begins a heading adds nothing to its anchor, though another can be pinned" {
+  expect anchors_of("## ![icon](i.png) Power\n## ![icon](i.png) Power \{#-power}") == "power -power"
+}
+
 test "emphasis inside emphasis isn't part of an anchor" {
   expect anchors_of("# _Set **max** now_") == "set-max-now"
 }
