@@ -38,7 +38,7 @@ pub fn parse_path(text: Str) -> Text? {
 // Whether a file with this path is read as a topic. Hidden files and folders are left alone.
 pub fn is_topic(path: Str) -> Bool { has_topic_ending(path) and not is_hidden(path) }
 
-pub fn has_topic_ending(path: Str) -> Bool {
+fn has_topic_ending(path: Str) -> Bool {
   name = path.lower_ascii()
   name.ends_with(".md") or name.ends_with(".markdown")
 }
@@ -106,13 +106,7 @@ pub fn Root.target(self, from: Str, spelling: [u8]) -> Address? {
 // Returns a spelling that names the file `path` from the topic `from`, in a library with these
 // `topics`. It has the query and the fragment of `spelling`, and is `spelling` itself if that will
 // do.
-pub fn Root.respell(
-  self,
-  spelling: [u8],
-  from: Str,
-  path: Str,
-  topics: Set<Text> = Set(),
-) -> List<u8> {
+pub fn Root.respell(self, spelling: [u8], from: Str, path: Str, topics: Set<Text>) -> List<u8> {
   if @is_spelling_of(spelling, from, path, topics) { return copy spelling }
   (old_path, suffix) = split_spelling(spelling)
   if from == path and suffix.size > 1 and suffix[0] == '#' { return copy suffix }

@@ -30,7 +30,7 @@ test "a URL names no file" {
 
 test "a page's address names a topic, unless a file has just that name or it ends as a folder does" {
   library = Root { other_files: Set.of(["c.html"]) }
-  topics = Set.of(["a.md", "a.markdown", "b.markdown", "c.md", "v1.2.md"])
+  topics: Set<Text> = Set.of(["a.md", "a.markdown", "b.markdown", "c.md", "v1.2.md"])
   (spelling, path) = each(
     ("../a.html", "a.md"),
     ("/a?v=1#x", "a.md"),
@@ -45,19 +45,18 @@ test "a page's address names a topic, unless a file has just that name or it end
     ("b/..", "a"),
   )
 
-  expect (try library.link("a/index.md", spelling)).target(name => topics.has(name)).path
-    == Text(path)
+  expect (try library.link("a/index.md", spelling)).among(topics).path == Text(path)
 }
 
 test "a page and a folder of the same name aren't spelled as each other" {
   topics: Set<Text> = Set.of(["radio.md"])
   expect root().respell("old#x", "radio/a.md", "radio.md", topics) == "../radio#x".bytes
   expect root().respell(".", "core/a.md", "radio", topics) == "../radio/".bytes
-  expect root().respell(".", "core/a.md", "radio") == "../radio".bytes
+  expect root().respell(".", "core/a.md", "radio", Set()) == "../radio".bytes
 }
 
 fn respelled(spelling: Str, path: Str) -> Text {
-  root().respell(spelling, "radio/setup.md", path).utf8_lossy()
+  root().respell(spelling, "radio/setup.md", path, Set()).utf8_lossy()
 }
 
 test "a new spelling keeps the writer's style" {
@@ -88,7 +87,7 @@ fn path_of(folders: [Name], file: Name) -> Text {
 test "a new spelling names the file that it's meant to" (from: [Name], to: [Name], file: Name) {
   topic = path_of(from, :plain)
   target = Address { path: path_of(to, file), anchor: "x" }
-  expect root().target(topic, root().respell("old.md#x", topic, target.path)) == target
+  expect root().target(topic, root().respell("old.md#x", topic, target.path, Set())) == target
   expect root().target(topic, spell(topic, target)) == target
 }
 
