@@ -1,9 +1,12 @@
 # Notes
 
 ## Open questions about the spec
-- **Should a link to a page keep its form when `setup.md` becomes `setup.markdown`?** When it's
-  rewritten, `setup.html` still names the stub at `setup.md`, so it gets the topic's file name. Had it
-  been left, it would have worked once the stub was retired. The other way round, it's left as it is.
+- **Should `check` skip a placeholder in a path to a topic, as in `v/{{n}}/setup.md`?** It only skips
+  those to other files, and still says `no such topic` for this one.
+- **Should a folder's move leave behind a topic's stub that has a note in it?** It holds more than
+  stubs, and can't move, so the plan is refused with its path.
+- **May an example's link that leads out of the library come to name another path?** Nothing out there
+  is looked at, so the link is taken to work, and the plan is refused.
 
 ## Rules that must always hold
 1. A reference that worked before the move reaches the same section at every step, directly or
@@ -16,11 +19,15 @@
 5. Nobody's writing is lost. A move overwrites no other topic, and no edit that was saved during an
    unfinished move. But a move goes on when it can't see whether a topic is open, and what's then
    written to the open file is lost. The other gaps are under "Writers who work during a move".
-6. A killed run, once resumed, ends with the same files and the same report as one that wasn't.
+6. A killed run, once resumed, ends with the same files, folders and report as one that wasn't.
 7. A link to a topic that names no section opens on the same text at every step of a move, and
    afterwards.
 8. A plan that's refused changes nothing.
-9. A run that can't write a topic says which topic.
+9. A run that can't write a topic, or another file, says which.
+10. A reference or published address that reached a file reaches the same bytes at every step, even if
+    the run is killed, and symbolic links never come to form a loop.
+11. A move loses no file, nor an edit saved to one while the move is unfinished. The gaps are those
+    of rule 5.
 
 ## Other rules
 ### The library
@@ -34,8 +41,11 @@
 - A line break in a heading counts as one space in its anchor.
 
 ### References
-- References are links, images, link definitions, and HTML's `href` and `src`. URLs, and anything in
-  a comment or in front matter, are left alone. A path that begins with `/` starts at the library.
+- References are links, images, link definitions, and HTML's `href`, `src`, `poster`, `<object data>`
+  and each path in a `srcset`. URLs, and anything in a comment or in front matter, are left alone. A
+  path that begins with `/` starts at the library.
+- An HTML example's images are its Markdown images, and all those attributes but `href` and a
+  script's `src`.
 - Code examples are fenced blocks, indented blocks, code spans, and HTML's `pre`, `code`, `script`,
   `style` and `textarea`.
 - In a block of HTML, such an element goes on past blank lines to its closing tag, if it has one. One
@@ -50,12 +60,17 @@
   `.markdown` or `.html` isn't tried with a second ending. A symbolic link counts as a file.
 - A link to a page gets its topic's file name if its form would name another file at any step, even
   a stub, or a new `setup.md` beside `setup.markdown` that isn't where its section is going. From then
-  on it follows its topic by file name.
+  on it follows its topic by file name. So it does when `setup.md` becomes `setup.markdown`, or when
+  another file moves to `setup.html`.
 - A placeholder that has a `/` between its braces stays whole, and so does a `..` after one.
 - A bare `#` names no file, and means the top of whichever topic it ends up in.
-- A broken reference doesn't stop a move, and goes on naming the same file. One whose anchor isn't
-  there follows its topic's move, but not a split. `check` lists both kinds, so run it first.
-  It only tries references to topics, and not those to images or other files.
+- A broken reference doesn't stop a move, and goes on naming the same file, unless a folder's line
+  covers it. One whose anchor isn't there follows its topic's move, but not a split. `check` lists
+  both kinds, so run it first.
+- A path doesn't follow a folder's line if it's hidden, goes through a symbolic link, or would end up
+  in another folder that moves.
+- `check` skips a path that a symbolic link takes out of the library, and tries one that a link takes
+  to a hidden file. A link that leads nowhere, or round in a loop, is `no such file`.
 - A reference counts once, for the manual that it ends up in, if its spelling ends up different. A
   stub's own link isn't counted.
 
@@ -63,7 +78,12 @@
 - Every line names the library as it is before the move. A topic can be both split and moved, and
   splits can be nested, but a swap or a chain of moves takes more than one plan.
 - A destination has to be free, have just the text that would go there, or be the stub that leads to
-  the topic that's moving back there.
+  the topic that's moving back there. For another file, that's the same bytes, or a symbolic link
+  straight to it.
+- Two folders may move into one. The library's own folder can't be a source or a destination.
+- A folder holds something that can move even if other lines take all of it.
+- A line can't move a symbolic link. If the link leads straight to the line's destination, the line
+  counts as done, as it does for a topic's stub.
 - A split raises its heading to level 1, and the subheadings with it. Each side gets a copy of the
   link definitions and footnotes that it uses.
 - Bare anchors on lines of their own go with the heading below them, if all that's between is comments,
@@ -81,7 +101,10 @@
   and stays read-only.
 - Unless root makes the move, each topic that's written belongs to whoever does. If they aren't in its
   group, it gets their group, which has no more rights than everyone else.
-- Only topics move. Images stay where they are, and so do folders that become empty.
+- A topic's line doesn't move its images. Only a folder's line removes folders that end up empty, and
+  not those above its own. An empty subfolder isn't made again. Pipes, sockets and devices stay behind.
+- Another file gets its new path as a hard link, so it keeps its owner and times too. Where Linux
+  refuses that, as for a colleague's read-only file, it's copied, and belongs to whoever a topic would.
 
 ### Stubs
 - Every run tidies the whole library, so an empty plan retires stubs that are no longer needed.
@@ -100,12 +123,14 @@
 
 ### Files
 - Hidden files and folders are skipped. A topic that can't be read, or has NUL bytes, stops the run.
-  Other files needn't be readable, apart from published.txt.
+  Other files needn't be readable, apart from published.txt and any that has to be copied or compared.
 - A run that can't save its first journal exits with 1, since no move has begun.
 - A failed write gives the topic and the reason, and any folder or other topic that was at fault. If
   several topics needed the step that failed, it names the first and counts the others.
-- Symbolic links aren't followed, and a topic that one leads straight to, or is above, can't be moved
-  or split.
+- Symbolic links aren't followed to topics, and a topic that one leads straight to, or is above, can't
+  be moved or split.
+- When another file moves, hidden symbolic links count too. One in a hidden folder is only seen if a
+  reference or another link goes through it. A link that's repointed becomes relative.
 - The library has to be on one file system. A changed topic's other hard links keep the old text.
 
 ### Writers who work during a move
@@ -113,9 +138,13 @@
 - If a topic is edited, or is open for writing, when its turn comes, the run stops and can be resumed.
   That it's open can only be seen on a local disk, by its owner or by root.
 - If a topic or its new copy is edited while both exist, `resume` stops until the copy is removed.
+- Another file has both its paths until the references have been rewritten. If their bytes come to
+  differ, the move stops in the same way.
 - A reference to an old address that's added during the move is rewritten too, unless it comes after
   the library's last reading, just before stubs are retired. The report may not count it.
 - An edit can be lost if it's saved in the instant that its topic is replaced, and the run is killed
   or the disk fails in that instant too. On a disk that can't swap two names, the first is enough.
 - `abandon` lists the copies that it leaves. Applying the same plan again takes them up. If any of
   them, or a source, has been edited, it says that they may have text of their own.
+- References may already name a file's copy that `abandon` leaves. If it's a hard link, writing into
+  either changes both.
