@@ -123,7 +123,14 @@ pub fn Root.respell(self, spelling: [u8], from: Str, path: Str, topics: Set<Text
     new_path += "/"
   }
 
-  concat([encode(new_path), suffix])
+  encoded = encode(new_path)
+  concat([if is_topic(path) { encoded } else { without_outer_commas(encoded) }, suffix])
+}
+
+// In a srcset, a comma at either end would be taken for the one between two paths.
+fn without_outer_commas(path: Str) -> Text {
+  begun = path.strip_prefix(",").map(rest => "%2C{rest}") else Text(path)
+  begun.strip_suffix(",").map(rest => "{rest}%2C") else begun
 }
 
 // If a reference in the topic `source` has a placeholder in its path, returns a spelling that names

@@ -68,6 +68,7 @@ test "a new spelling keeps the writer's style" {
   expect respelled("a.md", "radio/setup.md") == "setup.md"
   expect respelled("../images/", "radio") == "./"
   expect respelled("a.md", "radio/süd (2).md") == "süd%20%282%29.md"
+  expect respelled("a.png", "radio/,a,b,") == "%2Ca,b%2C"
 }
 
 table Name | text: Str {

@@ -325,6 +325,9 @@ const reference_forms: List<Text> = [
   "<a href='@'>a</a>",
   "<a href=' @ '>a</a>",
   "<p><img src='\n\t@\n'></p>",
+  "<video poster='@'></video>",
+  "<object data='@'></object>",
+  "<img srcset='@ 1x,@ 2x, @'>",
 ]
 
 test "however a reference is padded or escaped, a path is rewritten and a URL isn't" {

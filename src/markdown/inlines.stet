@@ -102,7 +102,10 @@ fn Found.scan_tag(
   @markup.push(Span { start, end: tag.end })
   for (key, value) in tag.attributes {
     is_link = key == "href" and tag.name == "a" and not tag.is_closing
-    if is_link or (key is "href" | "src" and not @is_in_example) {
+    if @is_in_example and not is_link { continue }
+    if key == "srcset" {
+      @references.extend(srcset_paths(text, value))
+    } else if key is "href" | "src" | "poster" or (key == "data" and tag.name == "object") {
       @references.push(unpadded(text, value))
     }
   }
@@ -140,6 +143,33 @@ fn Found.scan_example(edit self, text: [u8], example: Span, defined: Set<Text>, 
 fn unpadded(text: [u8], value: Span) -> Span {
   end = value.start + value.of(text).trim_end_chars(white_space).size
   Span { start: text[..end].skip(value.start, white_space), end }
+}
+
+const srcset_gaps = ascii_set(" \t\r\n,")
+
+// Reads `a.png 1x, b.png 2x`. As in a browser, a comma inside a path is part of it.
+fn srcset_paths(topic: [u8], value: Span) -> List<Span> {
+  text = topic[..value.end]
+  var paths = List<Span>(), at = value.start
+  loop {
+    start = text.skip(at, srcset_gaps)
+    if start == text.size { return paths }
+    end = text[..find_unbraced(text, start, white_space)].trim_end_chars(",").size
+    paths.push(Span { start, end })
+    at = find_unbraced(text, end, ",")
+  }
+}
+
+// Returns where the next of these bytes is that's not in a placeholder, or else the text's end.
+fn find_unbraced(text: [u8], start: Size, wanted: AsciiSet) -> Size {
+  var depth = 0
+  for at in start..text.size {
+    if depth == 0 and wanted.has(text[at]) { return at }
+    if text[at] == '{' { depth += 1 }
+    if text[at] == '}' and depth > 0 { depth -= 1 }
+  }
+
+  text.size
 }
 
 // Returns the position after the next `closer`. A search that fails isn't repeated, or a long block

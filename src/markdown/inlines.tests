@@ -17,6 +17,19 @@ test "links, images and HTML" {
   expect references(`<a class=x href="a.md">a</a> <img src='b.png'/>`) == "a.md b.png"
 }
 
+test "a poster, an object's data and each path in a srcset" {
+  expect references("<video poster=a.png> <object data=' b.svg '> <p data=c.png>") == "a.png b.svg"
+  (srcset, paths) = each(
+    ("a.png", "a.png"),
+    (" a.png 1x,b.png\n 2x , c.png, d.png,,", "a.png b.png c.png d.png"),
+    ("a,b.png 480w, data:image/png;base64,AA 2x", "a,b.png data:image/png;base64,AA"),
+    (`i/{{ a, b }}/a.png {{ c, d }}x, b.png`, `i/{{ a, b }}/a.png b.png`),
+    (" , ", ""),
+  )
+
+  expect references("<img srcset='{srcset}'>") == Text(paths)
+}
+
 test "what only looks like a link" {
   text = each(
     `\[a](a.md)`,
