@@ -57,33 +57,40 @@ pub fn manual_of(path: Str) -> Str {
 }
 
 // What a reference says. If that may be a page's address, as `setup.html` and `setup` may, `pages`
-// has the topics that it could name, in the order that they're tried.
+// has the files that it could name, in the order that they're tried.
 pub data Link { file: Address, pages: List<Address> = [] }
 
-// Returns the address that the link names, given which topics there are.
-pub fn Link.target(self, has_topic: fn(Text) -> Bool) -> Address {
-  @pages.first_where(page => has_topic(page.path)) else @file
+// A file with just this name comes before the topics. Its fragment, as in `#page=3`, is no anchor.
+pub fn Link.to(take file: Address) -> Link {
+  if has_topic_ending(file.path) { return Link { file } }
+  stem = file.path.trim_suffix(".html")
+  pages: List<Address> = [
+    file.top(),
+    Address { path: "{stem}.md", anchor: file.anchor },
+    Address { path: "{stem}.markdown", anchor: file.anchor },
+  ]
+
+  Link { file, pages }
 }
 
-pub fn Link.among(self, topics: Set<Text>) -> Address { @target(path => topics.has(path)) }
+// Returns the address that the link names, given which files there are.
+pub fn Link.target(self, has_file: fn(Text) -> Bool) -> Address {
+  @pages.first_where(page => has_file(page.path)) else @file
+}
+
+pub fn Link.among(self, paths: Set<Text>) -> Address { @target(path => paths.has(path)) }
 
 // Returns the topic that would have this one's page if this one weren't there.
 pub fn rival_of(path: Str) -> Text? { (try path.strip_suffix(".md")) + ".markdown" }
 
 // What a move doesn't change. `names` are those in the library's absolute path, which tell when a
-// reference leaves the library by `..` and comes back in. `other_files` aren't topics or folders.
-pub data Root { names: List<Text> = [], other_files: Set<Text> = Set() }
+// reference leaves the library by `..` and comes back in.
+pub data Root { names: List<Text> = [] }
 
 // Reads a reference in the topic `from`. Returns none if it names no file.
 pub fn Root.link(self, from: Str, spelling: [u8]) -> Link? {
   file = try @target(from, spelling)
-  if has_topic_ending(file.path) or @other_files.has(file.path) or is_folder(spelling) {
-    return Link { file }
-  }
-
-  stem = file.path.trim_suffix(".html")
-  pages = [".md", ".markdown"].map(ending => Address { ..file, path: stem + ending })
-  Link { file, pages }
+  if has_topic_ending(file.path) or is_folder(spelling) { Link { file } } else { Link.to(file) }
 }
 
 // Returns the address of the very file that a reference in the topic `from` spells. Returns none if
@@ -104,10 +111,10 @@ pub fn Root.target(self, from: Str, spelling: [u8]) -> Address? {
 }
 
 // Returns a spelling that names the file `path` from the topic `from`, in a library with these
-// `topics`. It has the query and the fragment of `spelling`, and is `spelling` itself if that will
+// `paths`. It has the query and the fragment of `spelling`, and is `spelling` itself if that will
 // do.
-pub fn Root.respell(self, spelling: [u8], from: Str, path: Str, topics: Set<Text>) -> List<u8> {
-  if @is_spelling_of(spelling, from, path, topics) { return copy spelling }
+pub fn Root.respell(self, spelling: [u8], from: Str, path: Str, paths: Set<Text>) -> List<u8> {
+  if @is_spelling_of(spelling, from, path, paths) { return copy spelling }
   (old_path, suffix) = split_spelling(spelling)
   if from == path and suffix.size > 1 and suffix[0] == '#' { return copy suffix }
 
@@ -116,10 +123,10 @@ pub fn Root.respell(self, spelling: [u8], from: Str, path: Str, topics: Set<Text
   if old_path.ends_with("/") and not new_path.ends_with("/") { new_path += "/" }
 
   // A page's address keeps its form if it can, and a folder's mustn't turn into a page's.
-  if topics.has(path) and page_ending(old_path) is some(ending) {
+  if is_topic(path) and page_ending(old_path) is some(ending) {
     page = new_path.cut_last('.').0 + ending
-    if @is_spelling_of(encode(page), from, path, topics) { new_path = page }
-  } else if is_folder(old_path) and not @is_spelling_of(encode(new_path), from, path, topics) {
+    if @is_spelling_of(encode(page), from, path, paths) { new_path = page }
+  } else if is_folder(old_path) and not @is_spelling_of(encode(new_path), from, path, paths) {
     new_path += "/"
   }
 
@@ -156,15 +163,24 @@ pub fn Root.respell_template(self, spelling: [u8], source: Str, from: Str) -> Li
   concat([if needs_dot { "./" } else { "" }, new_path, suffix])
 }
 
-fn Root.is_spelling_of(self, spelling: [u8], from: Str, path: Str, topics: Set<Text>) -> Bool {
-  @link(from, spelling) is some(link) and link.among(topics).path == path
+fn Root.is_spelling_of(self, spelling: [u8], from: Str, path: Str, paths: Set<Text>) -> Bool {
+  @link(from, spelling) is some(link) and link.among(paths).path == path
 }
 
 // Whether the symbolic link `link`, which leads to `target`, gives the file `path` a second name.
 pub fn Root.is_alias(self, link: Str, target: Str, path: Str) -> Bool {
-  start = if target.starts_with("/") { "../".repeat(@names.size) } else { folder_of(link) }
-  end = @normalize("{start}/{target}")
+  end = @link_end(link, target)
   end == path or path.starts_with("{end}/") or end.split('/').all(name => name is "" | "..")
+}
+
+// Returns the path that the symbolic link `link` leads straight to.
+pub fn Root.link_end(self, link: Str, target: Str) -> Text {
+  @normalize("{@link_start(link, target)}/{target}")
+}
+
+// Returns the folder that its target is read from.
+pub fn Root.link_start(self, link: Str, target: Str) -> Text {
+  if target.starts_with("/") { "../".repeat(@names.size) } else { folder_of(link) }
 }
 
 // Spells a new reference from one topic to an address in another.
@@ -173,7 +189,7 @@ pub fn spell(from: Str, to: Address) -> Text {
   if to.anchor.is_empty() { path } else { "{path}#{encode(to.anchor)}" }
 }
 
-fn Root.normalize(self, path: Str) -> Text {
+pub fn Root.normalize(self, path: Str) -> Text {
   var ups = 0, names = List<Str>()
   for name in path.split('/') {
     if name is "" | "." { continue }

@@ -29,8 +29,7 @@ test "a URL names no file" {
 }
 
 test "a page's address names a topic, unless a file has just that name or it ends as a folder does" {
-  library = Root { other_files: Set.of(["c.html"]) }
-  topics: Set<Text> = Set.of(["a.md", "a.markdown", "b.markdown", "c.md", "v1.2.md"])
+  paths: Set<Text> = Set.of(["a.md", "a.markdown", "b.markdown", "c.md", "c.html", "v1.2.md"])
   (spelling, path) = each(
     ("../a.html", "a.md"),
     ("/a?v=1#x", "a.md"),
@@ -45,7 +44,7 @@ test "a page's address names a topic, unless a file has just that name or it end
     ("b/..", "a"),
   )
 
-  expect (try library.link("a/index.md", spelling)).among(topics).path == Text(path)
+  expect (try Root {}.link("a/index.md", spelling)).among(paths).path == Text(path)
 }
 
 test "a page and a folder of the same name aren't spelled as each other" {

@@ -22,9 +22,9 @@ pub fn Atlas.is_section(self, address: Address) -> Bool {
 
 pub fn Atlas.is_stub(self, address: Address) -> Bool { @entries.get(address) is some(:stub(_)) }
 
-pub fn Atlas.has_topic(self, path: Str) -> Bool { @entries.has(Address { path }) }
+pub fn Atlas.has_file(self, path: Str) -> Bool { @entries.has(Address { path }) }
 
-pub fn Atlas.target(self, link: Link) -> Address { link.target(path => @has_topic(path)) }
+pub fn Atlas.target(self, link: Link) -> Address { link.target(path => @has_file(path)) }
 
 // Where a reader is after following at most `hops` stubs.
 pub spec fn walk(atlas: Atlas, address: Address, hops: Int) -> Address {
@@ -158,13 +158,13 @@ pub fn Transition.may_refer(self, from: Str?, target: Address, at: Arrival) -> B
 pub fn Transition.may_link(self, from: Str?, link: Link, at: Arrival) -> Bool {
   sure = link.pages.find_where(page => @is_sure_of(from, page.path)) else link.pages.size
   @may_refer(from, link.pages.get(sure) else link.file, at) and link.pages[..sure].all(page => {
-    not @before.has_topic(page.path)
-      and (not @after.has_topic(page.path) or @after.arrival_at(@homes, page) == at)
+    not @before.has_file(page.path)
+      and (not @after.has_file(page.path) or @after.arrival_at(@homes, page) == at)
   })
 }
 
 fn Transition.is_sure_of(self, from: Str?, path: Str) -> Bool {
-  @after.has_topic(path) and (path == from or @before.has_topic(path))
+  @after.has_file(path) and (path == from or @before.has_file(path))
 }
 
 pub spec fn Transition.is_safe(self) -> Bool {

@@ -6,6 +6,7 @@ import system
 import ./addresses { Root }
 import ./journal { Journal }
 import ./library { Library }
+import ./other_files { File }
 import ./published { Published }
 import ./refusal { Refusal, refuse }
 import ./rehearsal { Change, Stage }
@@ -37,10 +38,10 @@ fn locked(path: Path, take folder: io.Folder, shared: Bool) -> LibraryFolder {
 
 // A topic that can't be read is a failure, since it may refer to one that's about to move.
 pub fn LibraryFolder.load(self) -> Library {
-  var topics = Map<Text, Topic>(), root = @root
+  var topics = Map<Text, Topic>(), others = Map<Text, File>()
   for entry in @entries() {
     if not is_topic_file(entry) {
-      if entry.stat.kind is not :folder { root.other_files.add(entry.name) }
+      if @other_file(entry.name, entry.stat) is some(file) { others[entry.name] = file }
       continue
     }
 
@@ -52,7 +53,28 @@ pub fn LibraryFolder.load(self) -> Library {
     topics[entry.name] = Topic.parse(text)
   }
 
-  Library { root, topics, published: @read_published() }
+  var library = Library { root: @root, topics, files: others, published: @read_published() }
+  for path in library.files.keys().filter(path => library.real_path(path) is none) {
+    library.files[path] = :looping
+  }
+
+  library
+}
+
+// Returns none for a folder, or for a link that has just gone, as an editor's lock may have.
+fn LibraryFolder.other_file(self, path: Str, stat: system.Stat) -> File? {
+  match stat.kind {
+    :folder => none
+    :file => :plain
+    :link => {
+      target = file_details.link_target_in(@folder, path) catch io.Error { reason: :missing, .. } {
+        return none
+      }
+
+      :link(system.decode_file_name(target))
+    }
+    else => :special
+  }
 }
 
 // A stub that's retired because its line was missing can't be brought back.

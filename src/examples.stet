@@ -18,8 +18,8 @@ pub fn Need.refusal(self, run: Rehearsal) -> Refusal {
 }
 
 // Refuses a link that wouldn't reach its section from its piece's path. Returns those that only
-// will once another piece is there. `topics` has every path, old or new.
-pub fn needs(run: Rehearsal, topics: Set<Text>, pieces: [(Text, Piece)]) -> List<Need> {
+// will once another piece is there. `paths` has every file, old or new.
+pub fn needs(run: Rehearsal, paths: Set<Text>, pieces: [(Text, Piece)]) -> List<Need> {
   var new_addresses = Set.of(run.homes.moved.values()), found = List<Need>()
   new_addresses.extend(pieces.map(((_, piece)) => Address { path: piece.path }))
   for (source, piece) in pieces {
@@ -27,8 +27,8 @@ pub fn needs(run: Rehearsal, topics: Set<Text>, pieces: [(Text, Piece)]) -> List
       if not piece.topic.example_links.has(span) { continue }
       meant = link_in(run.library.root, source, piece.topic, span) else continue
       link = link_in(run.library.root, piece.path, piece.topic, span) else panic("it names a file")
-      (now, later) = (run.atlas.target(link), link.among(topics))
-      need = Need { source, at: piece.positions[i], path: piece.path, address: meant.among(topics) }
+      (now, later) = (run.atlas.target(link), link.among(paths))
+      need = Need { source, at: piece.positions[i], path: piece.path, address: meant.among(paths) }
 
       // A broken link may come to work as topics are created, and a resumed run can't tell.
       at = run.atlas.arrival(run.homes, run.atlas.target(meant)) else {

@@ -93,7 +93,7 @@ proof fn checked_link_works(
   spec target = now.target(link)
   files_mix_entries(stage, library, now)
   if transition.after.arrival_at(transition.homes, target) == at
-      and (target.path == from or not transition.before.has_topic(target.path)) {
+      and (target.path == from or not transition.before.has_file(target.path)) {
     prove now.entries.get(target) == transition.after.entries.get(target)
   } else {
     prove transition.may_refer(from, target, at)

@@ -1,12 +1,28 @@
-// All the topics, as they are in memory.
+// All the topics, as they are in memory, and the names of the other files.
 import ./addresses { Address, Link, Root }
 import ./atlas { Atlas, Entry }
 import ./markdown/syntax { Span }
+import ./other_files { File }
 import ./published { Published }
 import ./topics { Topic }
 
-// `topics` is keyed by path.
-pub data Library { root: Root, topics: Map<Text, Topic>, published: Published }
+// `topics` and `files` are keyed by path.
+pub data Library {
+  root: Root,
+  topics: Map<Text, Topic>,
+  files: Map<Text, File> = Map(),
+  published: Published,
+}
+
+pub fn Library.paths(self) -> List<Text> { @topics.keys() + @files.keys() }
+
+// Follows the symbolic links in a path, as far as one that's known to loop.
+pub fn Library.real_path(self, path: Str) -> Text? {
+  if @files.get(path) is some(:plain) { return Text(path) }
+  other_files.real_path(@root, path, at => @file(at))
+}
+
+pub fn Library.file(self, path: Str) -> File? { copy (try @files.get(path)) }
 
 // Returns the address that's spelled at this place in a topic.
 pub fn Library.target(self, path: Str, spelling: Span) -> Address? {
@@ -20,7 +36,9 @@ pub fn Library.targets(self, path: Str, topic: Topic) -> List<Address?> {
   )
 }
 
-fn Library.resolve(self, link: Link) -> Address { link.target(path => @topics.has(path)) }
+fn Library.resolve(self, link: Link) -> Address {
+  link.target(path => @topics.has(path) or @files.has(path))
+}
 
 pub fn link_in(root: Root, path: Str, topic: Topic, spelling: Span) -> Link? {
   root.link(path, spelling.of(topic.text))
@@ -47,14 +65,33 @@ pub spec fn is_entry_in(root: Root, topic: Topic, address: Address, entry: Entry
   }
 }
 
-// Whether the atlas has the library's tops, anchors and stubs, and nothing else.
+// The same for whatever is at the address's path, if anything.
+pub spec fn is_entry_at(
+  root: Root,
+  topic: Topic?,
+  file: File?,
+  address: Address,
+  entry: Entry?,
+) -> Bool {
+  if topic is some(found) {
+    is_entry_in(root, found, address, entry)
+  } else if file is some(other) and address.anchor == "" {
+    entry == other.entry(root, address.path)
+  } else {
+    entry is none
+  }
+}
+
+// Whether the atlas has the library's tops, anchors, stubs and other files, and nothing else.
 pub spec fn Library.is_charted_by(self, atlas: Atlas) -> Bool {
   every address: Address {
-    if @topics.get(address.path) is some(topic) {
-      is_entry_in(@root, topic, address, atlas.entries.get(address))
-    } else {
-      not atlas.entries.has(address)
-    }
+    is_entry_at(
+      @root,
+      @topics.get(address.path),
+      @files.get(address.path),
+      address,
+      atlas.entries.get(address),
+    )
   }
 }
 
@@ -72,6 +109,12 @@ pub fn Library.atlas(self) -> Atlas {
     }
 
     chart(edit entries, @root, path, topic)
+  }
+
+  for path, file in @files {
+    if not @topics.has(path) and file.entry(@root, path) is some(entry) {
+      entries[Address { path }] = entry
+    }
   }
 
   Atlas { entries }

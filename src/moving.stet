@@ -23,10 +23,10 @@ pub fn schedule(take library: Library, orders: [Order]) -> Schedule {
   spellings = spellings_by_home(library, cuts)
 
   // Spellings are chosen as if every new topic were there already, so that a resumed run agrees.
-  topics = Set.of(library.topics.keys() + left.map(order => order.to))
+  paths = Set.of(library.paths() + left.map(order => order.to))
   var run = Rehearsal(library, Homes { moved: cuts.moved })
-  if clarify(edit run, topics) { cuts = cut_all(run.library, left) }
-  create(edit run, topics, cuts.pieces)
+  if clarify(edit run, paths) { cuts = cut_all(run.library, left) }
+  create(edit run, paths, cuts.pieces)
   run.add(:stub, cuts.stubbed)
   tidying.rewrite(edit run)
   tidying.retire(edit run)
@@ -103,8 +103,8 @@ fn home_of(run: Rehearsal, target: Address) -> Address {
 
 // A new a.md takes the page a.html over from a.markdown. So first, links to that page are given
 // their topic's file name, unless a.md is where their section is going. Returns whether any were.
-fn clarify(edit run: Rehearsal, topics: Set<Text>) -> Bool {
-  if not topics.any(path => addresses.rival_of(path) is some(rival) and topics.has(rival)) {
+fn clarify(edit run: Rehearsal, paths: Set<Text>) -> Bool {
+  if not paths.any(path => addresses.rival_of(path) is some(rival) and paths.has(rival)) {
     return false
   }
 
@@ -113,7 +113,7 @@ fn clarify(edit run: Rehearsal, topics: Set<Text>) -> Bool {
     var edits = List<Edit>()
     for span in topic.references {
       link = link_in(run.library.root, path, topic, span) else continue
-      (now, later) = (run.atlas.target(link), link.among(topics))
+      (now, later) = (run.atlas.target(link), link.among(paths))
       if now == later or now == link.file or home_of(run, now).path == later.path { continue }
       if topic.example_links.has(span) {
         if run.atlas.arrival(run.homes, now) is none { continue }
@@ -122,7 +122,7 @@ fn clarify(edit run: Rehearsal, topics: Set<Text>) -> Bool {
 
       edits.push(Edit {
         span,
-        text: run.library.root.respell(span.of(topic.text), path, now.path, topics),
+        text: run.library.root.respell(span.of(topic.text), path, now.path, paths),
       })
     }
 
@@ -135,11 +135,11 @@ fn clarify(edit run: Rehearsal, topics: Set<Text>) -> Bool {
 }
 
 // A new topic can't refer to another before that exists, so one that does is written twice.
-fn create(edit run: Rehearsal, topics: Set<Text>, pieces: [(Text, Piece)]) {
+fn create(edit run: Rehearsal, paths: Set<Text>, pieces: [(Text, Piece)]) {
   var drafts = List<Write>(), finals = List<Write>()
   for (source, piece) in pieces {
-    draft = relocated(run, topics, source, piece, is_draft: true)
-    final = relocated(run, topics, source, piece, is_draft: false)
+    draft = relocated(run, paths, source, piece, is_draft: true)
+    final = relocated(run, paths, source, piece, is_draft: false)
 
     existing: read Topic? = run.library.topics.get(piece.path)
     if existing?.text == final.topic?.text { continue }
@@ -151,7 +151,7 @@ fn create(edit run: Rehearsal, topics: Set<Text>, pieces: [(Text, Piece)]) {
     if final.topic?.text != draft.topic?.text { finals.push(final) }
   }
 
-  var needs = examples.needs(run, topics, pieces)
+  var needs = examples.needs(run, paths, pieces)
   run.add(:create, examples.stand_ins(run, pieces, needs))
 
   // A topic waits until the links in its examples would work, and until it can't lose its page.
@@ -184,20 +184,14 @@ fn check_replaceable(run: Rehearsal, source: Str, path: Str, existing: Topic) {
 
 // Spells a piece's references from its new path. In a draft, a reference to another topic keeps its
 // old address.
-fn relocated(
-  run: Rehearsal,
-  topics: Set<Text>,
-  source: Str,
-  piece: Piece,
-  is_draft: Bool,
-) -> Write {
+fn relocated(run: Rehearsal, paths: Set<Text>, source: Str, piece: Piece, is_draft: Bool) -> Write {
   root = run.library.root
   meant = run.library.targets(source, piece.topic)
   var edits = List<Edit>()
   for span in piece.topic.references {
     if piece.topic.example_links.has(span) { continue }
     link = link_in(root, source, piece.topic, span) else continue
-    target = link.among(topics)
+    target = link.among(paths)
     home = home_of(run, target)
     path = if is_draft and home.path != piece.path { target.path } else { home.path }
     spelling = span.of(piece.topic.text)
@@ -207,7 +201,7 @@ fn relocated(
       none
     }
 
-    text = template else root.respell(spelling, piece.path, path, topics)
+    text = template else root.respell(spelling, piece.path, path, paths)
     if text != spelling { edits.push(Edit { span, text }) }
   }
 

@@ -269,6 +269,11 @@ fn atlas_after(library: Library, writes: Map<Text, Write>) -> Atlas {
     if write.topic is some(topic) { chart(edit entries, library.root, path, topic) }
   }
 
+  for path, file in library.files {
+    if library.topics.has(path) or writes.has(path) { continue }
+    if file.entry(library.root, path) is some(entry) { entries[Address { path }] = entry }
+  }
+
   Atlas { entries }
 }
 

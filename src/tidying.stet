@@ -10,12 +10,12 @@ import ./stubs { Stub }
 import ./topics { Topic }
 
 pub fn rewrite(edit run: Rehearsal) {
-  topics = Set.of(run.library.topics.keys())
+  paths = Set.of(run.library.paths())
   var writes = List<Write>()
   for path, topic in run.library.topics {
-    var edits = topic.references.filter_map(spelling => shortcut(run, topics, path, spelling))
+    var edits = topic.references.filter_map(spelling => shortcut(run, paths, path, spelling))
     edits.append(
-      topic.stubs.filter_map(stub => shortcut(run, topics, path, stub.spelling, is_stub: true))
+      topic.stubs.filter_map(stub => shortcut(run, paths, path, stub.spelling, is_stub: true))
     )
     if edits.is_empty() { continue }
 
@@ -37,13 +37,14 @@ pub fn respelled(library: Library, path: Str, edits: [Edit]) -> Write {
 // A reference to an anchor that isn't there still follows its topic, but a broken stub stays put.
 fn shortcut(
   run: Rehearsal,
-  topics: Set<Text>,
+  paths: Set<Text>,
   path: Str,
   spelling: Span,
   is_stub: Bool = false,
 ) -> Edit? {
   if run.library.topics[path].example_links.has(spelling) { return none }
   target = try run.library.target(path, spelling)
+  if run.library.files.has(target.path) { return none }
   end = try run.atlas.reached(target)
   if end.path == target.path or (is_stub and end.anchor != target.anchor) { return none }
   Edit {
@@ -52,7 +53,7 @@ fn shortcut(
       spelling.of(run.library.topics[path].text),
       path,
       end.path,
-      topics,
+      paths,
     ),
   }
 }
