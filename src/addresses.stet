@@ -45,6 +45,8 @@ fn has_topic_ending(path: Str) -> Bool {
 
 pub fn is_hidden(path: Str) -> Bool { path.split('/').any(name => name.starts_with(".")) }
 
+pub fn is_outside(path: Str) -> Bool { path == ".." or path.starts_with("../") }
+
 pub fn folder_of(path: Str) -> Str {
   (folder, name) = path.cut_last('/')
   if name is none { "" } else { folder }
@@ -233,6 +235,11 @@ fn last_name(spelling: [u8]) -> Text {
 }
 
 fn is_folder(spelling: [u8]) -> Bool { last_name(spelling) is "" | "." | ".." }
+
+// Whether a spelling stands for one file, and not for a folder or whatever fills a placeholder.
+pub fn names_one_file(spelling: [u8]) -> Bool {
+  not is_folder(spelling) and not split_spelling(spelling).0.has('{')
+}
 
 // Returns what a reference to a topic has in place of the topic's ending, if it names the page.
 pub fn page_ending(spelling: [u8]) -> Text? {

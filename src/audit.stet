@@ -6,12 +6,13 @@ import ./published
 
 table Fault | message: Str {
   no_topic  | "no such topic"
+  no_file   | "no such file"
   no_anchor | "no such anchor"
   dead_end  | "its stub leads nowhere"
   circle    | "its stubs form a loop"
 }
 
-// Only references to topics are counted. Each problem is a line for the user.
+// Only the references that are tried are counted. Each problem is a line for the user.
 pub data Audit {
   topic_count: Int,
   reference_count: Int = 0,
@@ -26,9 +27,9 @@ pub fn audit(library: Library) -> Audit {
     found.stub_count += topic.stubs.size
     for i, spelling in topic.references + topic.stubs.map(stub => stub.spelling) {
       target = library.target(path, spelling) else continue
-      if not addresses.is_topic(target.path) { continue }
+      if not is_tried(library, target.path, spelling.of(topic.text)) { continue }
       if i < topic.references.size { found.reference_count += 1 }
-      if fault(atlas, target) is some(reason) {
+      if fault(library, atlas, target) is some(reason) {
         found.problems.push(
           "{path}:{topic.line_number(spelling.start)}: {target.label()}: {reason.message}"
         )
@@ -40,17 +41,27 @@ pub fn audit(library: Library) -> Audit {
   found
 }
 
+fn is_tried(library: Library, path: Str, spelling: [u8]) -> Bool {
+  if addresses.is_topic(path) { return true }
+  if addresses.is_hidden(path) or not addresses.names_one_file(spelling) { return false }
+  end = library.real_path(path) else return true
+  not library.folders.has(end) and not addresses.is_outside(end)
+}
+
 // A mistyped line would leave the address that was meant without its stub.
 pub fn published_problems(library: Library, atlas: Atlas) -> List<Text> {
   var problems = List<Text>()
   for address in library.published.addresses {
-    if fault(atlas, address) is some(reason) {
+    if fault(library, atlas, address) is some(reason) {
       problems.push("{published.file_name}: {address.label()}: {reason.message}")
     }
   }
 
   for folder in library.published.folders {
-    if not library.topics.any((path, _) => path.starts_with(folder)) {
+    if not library.topics.any((path, _) => path.starts_with(folder))
+        and not library.files.any(
+          (path, _) => path.starts_with(folder) and not addresses.is_hidden(path)
+        ) {
       problems.push("{published.file_name}: {folder}: no topics there")
     }
   }
@@ -69,7 +80,16 @@ pub fn Audit.lines(self) -> List<Text> {
   @problems + [totals.join(", ")]
 }
 
-fn fault(atlas: Atlas, target: Address) -> Fault? {
+fn fault(library: Library, atlas: Atlas, target: Address) -> Fault? {
+  if not addresses.is_topic(target.path) {
+    end = library.real_path(target.path) else return :no_file
+    return if library.has(end) and library.files.get(end) is not some(:looping) {
+      none
+    } else {
+      :no_file
+    }
+  }
+
   if not atlas.entries.has(target.top()) { return :no_topic }
   if not atlas.entries.has(target) { return :no_anchor }
   end = atlas.follow(target)

@@ -6,13 +6,16 @@ import ./other_files { File }
 import ./published { Published }
 import ./topics { Topic }
 
-// `topics` and `files` are keyed by path.
+// `topics` and `files` are keyed by path. `folders` are those that were there when it was read.
 pub data Library {
   root: Root,
   topics: Map<Text, Topic>,
   files: Map<Text, File> = Map(),
+  folders: Set<Text> = Set(),
   published: Published,
 }
+
+pub fn Library.has(self, path: Str) -> Bool { @topics.has(path) or @files.has(path) }
 
 pub fn Library.paths(self) -> List<Text> { @topics.keys() + @files.keys() }
 
@@ -36,9 +39,7 @@ pub fn Library.targets(self, path: Str, topic: Topic) -> List<Address?> {
   )
 }
 
-fn Library.resolve(self, link: Link) -> Address {
-  link.target(path => @topics.has(path) or @files.has(path))
-}
+fn Library.resolve(self, link: Link) -> Address { link.target(path => @has(path)) }
 
 pub fn link_in(root: Root, path: Str, topic: Topic, spelling: Span) -> Link? {
   root.link(path, spelling.of(topic.text))

@@ -27,7 +27,7 @@ claim never uses Topic.parse except [LibraryFolder.load, editing.respell, editin
 data Options { command: Command }
 
 type Command =
-  | check(library: cli.File)  // list the references to topics that don't work
+  | check(library: cli.File)  // list the references that don't work
   | preview(library: cli.File, plan: cli.File)  // show what a plan would do, and change nothing
   | apply(library: cli.File, plan: cli.File)  // carry out a plan
   | resume(library: cli.File)  // finish a move that was stopped

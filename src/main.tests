@@ -22,12 +22,13 @@ test "check counts what works" with scenarios {
   with_library(
     [
       ("a/a.md", "# A\n[b](../old.md) [a](#a) ![c](c.png)"),
+      ("a/c.png", ""),
       ("old.md", stub_to("a/a.md")),
       (".git/x.md", "[x](y.md)"),
     ],
     () => {
       expect run_command("check docs")
-        == CommandResult { stdout: "2 topics, 2 references, 1 stub, 0 problems\n" }
+        == CommandResult { stdout: "2 topics, 3 references, 1 stub, 0 problems\n" }
     },
   )
 }
@@ -845,7 +846,7 @@ test "links to a page's address follow a move and a split, unless a file has tha
     expect read_file("docs/core/index.md")
       == "# Index\n\n[Power](../install/power.html#power), [setup](../install/radio), [alarms](../radio/alarms.html).\n"
     expect run_command("check docs")
-      == CommandResult { stdout: "4 topics, 2 references, 0 stubs, 0 problems\n" }
+      == CommandResult { stdout: "4 topics, 3 references, 0 stubs, 0 problems\n" }
   })
 }
 

@@ -62,11 +62,23 @@ fn parse_order(entry: Str) -> Order {
   Order { from, to: to.path }
 }
 
-pub fn topic_address(text: Str) -> Address {
-  address = addresses.parse(text) else fail refuse("`{text}` isn't a plain path inside the library")
-  if not addresses.is_topic(address.path) {
-    fail refuse("{address.path} isn't a topic's name, which ends in .md and isn't hidden")
+// Reads the address of a topic, a section or another file, in whose name a # means nothing.
+pub fn address(text: Str) -> Address {
+  if addresses.parse(text) is some(found) and addresses.is_topic(found.path) { return found }
+  path =
+    addresses.parse_path(text) else fail refuse("`{text}` isn't a plain path inside the library")
+  if addresses.is_hidden(path) {
+    fail refuse("{path} is hidden, so it isn't a topic's name or another file's")
   }
 
-  address
+  Address { path }
+}
+
+fn topic_address(text: Str) -> Address {
+  found = addresses.parse(text) else fail refuse("`{text}` isn't a plain path inside the library")
+  if not addresses.is_topic(found.path) {
+    fail refuse("{found.path} isn't a topic's name, which ends in .md and isn't hidden")
+  }
+
+  found
 }

@@ -23,16 +23,17 @@ pub fn parse(text: Str) -> Published {
         addresses.parse_path(name) else fail refuse("`{entry}` isn't a folder inside the library")
       published.folders.push("{folder}/")
     } else {
-      published.addresses.add(plan.topic_address(entry))
+      published.addresses.add(plan.address(entry))
     }
   })
 
   published
 }
 
-test "a line publishes a section, a topic or a folder" {
-  published = parse("# On the labels of the cabinets\na.md#x\nb.md\nc/\n")
+test "a line publishes a section, a topic, another file or a folder" {
+  published = parse("# On the labels of the cabinets\na.md#x\nb.md\nc/\nC#/a.pdf")
   expect published.has(try addresses.parse(each("a.md#x", "b.md", "b.md#y", "c/d/e.md#z")))
+  expect published.has(Address { path: each("C#/a.pdf", "c/a.png") })
   expect not published.has(try addresses.parse(each("a.md", "a.md#y", "cc/d.md")))
-  expect parse("https://docs.example/a.md") fails Refusal { .. }
+  expect parse(each("https://docs.example/a.md", ".a.pdf")) fails Refusal { .. }
 }
