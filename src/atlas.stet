@@ -12,7 +12,8 @@ pub type Entry = section(opening: Text) | stub(Address)
 pub data Atlas { entries: Map<Address, Entry> }
 
 // Where the plan takes each section that it moves. A section and its copy have the same home.
-pub data Homes { moved: Map<Address, Address> }
+// `files` are the old paths of the files among them that aren't topics.
+pub data Homes { moved: Map<Address, Address>, files: Set<Text> = Set() }
 
 pub fn Homes.of(self, address: Address) -> Address { @moved.get(address) else address }
 
@@ -99,14 +100,20 @@ fn Transition.needs(self, address: Address) -> Bool {
   @referenced.has(address) or @published.has(address)
 }
 
+// A topic's section has to give way to a stub first, but another file only needs its copy to stay.
+fn Transition.may_drop(self, address: Address, entry: Entry) -> Bool {
+  if @needs(address) { return false }
+  home = @homes.of(address)
+  entry is :stub(_)
+    or (@homes.files.has(address.path) and @before.is_section(home) and @after.is_section(home))
+}
+
 // Returns an address that the stage would harm, or none if it's safe.
 pub fn Transition.harmed(self) -> Address? {
   claim if result is none { @is_safe() }
 
   for address, entry in @before.entries {
-    if not @after.entries.has(address) and (entry is :section(_) or @needs(address)) {
-      return address
-    }
+    if not @after.entries.has(address) and not @may_drop(address, entry) { return address }
 
     if entry is :stub(next) and @before.entries.has(next) and not @after.entries.has(next) {
       return next
@@ -169,7 +176,7 @@ fn Transition.is_sure_of(self, from: Str?, path: Str) -> Bool {
 
 pub spec fn Transition.is_safe(self) -> Bool {
   (every address, entry in @before.entries {
-    (@after.entries.has(address) or (entry is :stub(_) and not @needs(address)))
+    (@after.entries.has(address) or @may_drop(address, entry))
       and if entry is :stub(next) and @before.entries.has(next) { @after.entries.has(next) }
   })
     and (every address, entry in @after.entries { @may_have(address, entry) })

@@ -14,12 +14,15 @@ fn atlas_of(text: Str) -> Atlas {
   }
 }
 
-// The plan moves a to b.
+// The plan moves the topic a to b, and the file a.png to b.png.
 fn harmed(before: Str, after: Str, referenced: Str = "", public: Str = "") -> Text {
   stage = Transition {
     before: atlas_of(before),
     after: atlas_of(after),
-    homes: Homes { moved: Map.of_pairs([(at("a"), at("b"))]) },
+    homes: Homes {
+      moved: Map.of_pairs([(at("a"), at("b")), (at("a.png"), at("b.png"))]),
+      files: Set.of(["a.png"]),
+    },
     referenced: Set.of(referenced.words().map(path => at(path))),
     published: Published { addresses: Set.of(public.words().map(path => at(path))) },
   }
@@ -60,4 +63,12 @@ test "a stage after which an address would open on other text is refused" {
   expect harmed("a:x", "a:y") == "a"
   expect harmed("a:x b:y", "a>b b:y") == "a"
   expect harmed("a:x b>a", "a:x b:y") == "b"
+}
+
+test "a file can only go if nothing needs it, and its copy is there all through the stage" {
+  expect harmed("a.png b.png", "b.png") == "nothing"
+  expect harmed("a.png", "b.png") == "a.png" and harmed("a.png b.png", "") == "a.png"
+  expect harmed("a.png b.png", "b.png", referenced: "a.png") == "a.png"
+  expect harmed("a.png b.png", "b.png", public: "a.png") == "a.png"
+  expect harmed("a.png b.png c>a.png", "b.png c>a.png") == "a.png"
 }

@@ -65,9 +65,9 @@ pub fn abandon(path: Path) {
   journal = folder.journal() else fail nothing_unfinished()
   library = folder.load()
   atlas = library.atlas()
-  copies = orders_left(journal)
+  copies = orders_left(journal, library)
     .filter(order => not atlas.is_stub(order.from) and atlas.is_section(Address { path: order.to }))
-  are_unedited = can_go_on(library, orders_left(journal))
+  are_unedited = can_go_on(library, orders_left(journal, library))
   print(copies.map(order => if are_unedited {
     "{order.to} is left as a copy of {order.from.label()}"
   } else {
@@ -85,8 +85,10 @@ fn can_go_on(take library: Library, orders: [Order]) -> Bool {
 
 fn nothing_unfinished() -> Refusal { refuse("no move is unfinished") }
 
-fn orders_left(journal: Journal) -> List<Order> {
-  if journal.is_placed { [] } else { plan.parse("plan", journal.plan) }
+// Once the topics are placed, a file that's no longer at its old path has been moved too.
+fn orders_left(journal: Journal, library: Library) -> List<Order> {
+  plan.parse("plan", journal.plan)
+    .filter(order => not journal.is_placed or library.files.get(order.from.path) is some(:plain))
 }
 
 fn finish(folder: LibraryFolder, take journal: Journal, is_saved: Bool) {
@@ -140,7 +142,7 @@ fn Run.finish(edit self, folder: LibraryFolder) {
 
     library = folder.load()
     if not @is_saved { check_published(library) }
-    schedule = moving.schedule(library, orders_left(@journal))
+    schedule = moving.schedule(library, orders_left(@journal, library))
 
     // The list may have changed since the move began. An address may also lack its topic just now,
     // if that was a copy which had to be removed, so this goes by what the round will leave.

@@ -9,7 +9,7 @@ import ./library { Library, target_in }
 import ./other_files { File }
 import ./published { Published }
 import ./refusal { Refusal, refuse }
-import ./rehearsal { Change, Stage }
+import ./rehearsal { Change, Contents, Stage }
 import ./topics { Topic }
 
 const work_folder = ".topicmove"
@@ -151,7 +151,7 @@ fn is_plain_folder(entry: io.Entry) -> Bool {
   entry.stat.kind is :folder and not addresses.is_hidden(entry.name)
 }
 
-// Refuses stages that something other than a topic stands in the way of.
+// Refuses stages that something on the disk stands in the way of.
 pub fn LibraryFolder.check_paths(self, stages: [Stage]) {
   var links = List<(Text, Text)>()
   for entry in @entries() {
@@ -165,6 +165,14 @@ pub fn LibraryFolder.check_paths(self, stages: [Stage]) {
     for change in stage.changes {
       if stage.step is :create and change.before is none {
         @check_free(change.path) catch io.Error(failure) { fail @unwritten([change], failure) }
+      }
+
+      if change.before is some(:other(:plain)) {
+        for name in change.copies {
+          if @folder.stat(name)?.kind is some(:file) and not @has_same_bytes(change.path, name) {
+            fail refusal.taken(name, change.path)
+          }
+        }
       }
 
       // A reference by way of a link isn't seen, so it would break when its stub is retired.
@@ -187,7 +195,7 @@ fn LibraryFolder.check_free(self, path: Str) {
     }
   }
 
-  if @folder.exists(path) { fail refuse("{path} already exists, and isn't a plain file") }
+  if @folder.exists(path) { fail refusal.not_plain(path) }
 }
 
 pub fn LibraryFolder.journal(self) -> Journal? {
@@ -257,8 +265,9 @@ fn LibraryFolder.unwritten(self, changes: [Change], failure: io.Error) -> Refusa
     "replace"
   }
 
+  noun = if changes.all(change => addresses.is_topic(change.path)) { "topic" } else { "file" }
   others = if changes.size > 1 {
-    " and {(changes.size - 1).with_noun("other topic", "other topics")}"
+    " and {(changes.size - 1).with_noun("other {noun}", "other {noun}s")}"
   } else {
     ""
   }
@@ -274,7 +283,7 @@ fn LibraryFolder.write(self, stage: Stage) {
   // **Only the stage's changes are made,** each from a draft that has its text and has been synced.
   claim before LibraryFolder.put_in_place(_, change, draft) {
     stage.changes.has(change)
-      and if change.after is some(text) {
+      and if change.after is some(:text(text)) {
         (any io.Folder.stage(_, _, bytes, at, _, _, _) returned _ { at == draft and bytes == text })
           and any io.Folder.sync_all(_, paths) returned _ { paths.has(draft) }
       }
@@ -293,6 +302,10 @@ fn LibraryFolder.write(self, stage: Stage) {
     any i in 0..stage.changes.size { draft == draft_name(i) }
   }
 
+  claim before LibraryFolder.prepare_file(_, _, draft) {
+    any i in 0..stage.changes.size { draft == draft_name(i) }
+  }
+
   claim before io.Folder.remove_tree(_, path, _) { path == drafts_folder }
   claim never uses files except [
     files.read,
@@ -301,6 +314,7 @@ fn LibraryFolder.write(self, stage: Stage) {
     io.Folder.stage,
     io.Folder.sync,
     io.Folder.sync_all,
+    LibraryFolder.prepare_file,
     LibraryFolder.put_in_place,
   ]
 
@@ -319,14 +333,15 @@ fn LibraryFolder.write(self, stage: Stage) {
   var drafts = List<Text>()
   for i, change in stage.changes {
     invariant every done in 0..i {
-      if stage.changes[done].after is some(wanted) {
+      if stage.changes[done].after is some(:text(wanted)) {
         drafts.has(draft_name(done)) and any io.Folder.stage(_, _, bytes, at, _, _, _) returned _ {
           at == draft_name(done) and bytes == wanted
         }
       }
     }
 
-    text = change.after else continue
+    drafts.append(@prepare_file(change, draft_name(i)) catch e { fail @unwritten([change], e) })
+    some(:text(text)) = change.after else continue
     permissions_from = if stage.step is :create { change.origin } else { change.path }
     @folder.stage(permissions_from, text, at: draft_name(i), durable: false) catch e {
       fail @unwritten([change], e)
@@ -349,6 +364,37 @@ fn LibraryFolder.write(self, stage: Stage) {
     @folder.sync(drafts_folder)
     @folder.sync_all(folders)
   }
+}
+
+// Makes the draft of a file that isn't a topic. Returns what has to be synced before the change.
+fn LibraryFolder.prepare_file(self, change: Change, draft: Str) -> List<Text> {
+  claim before file_details.make_hard_link_in(_, from, at) { from == change.origin and at == draft }
+  claim before io.Folder.stage_with(_, from, at, _, _, _, _) {
+    from == change.origin and at == draft
+  }
+
+  claim never uses files except [files.read, file_details.make_hard_link_in, io.Folder.stage_with]
+
+  if change.after is some(:other(:plain)) {
+    // Linux won't link a colleague's file that this user can't write, and some disks link none.
+    file_details.make_hard_link_in(@folder, change.origin, draft) catch io.Error {
+      reason: :denied | :unsupported | :invalid,
+      ..,
+    } {
+      source = @folder.open(change.origin)
+      @folder.stage_with(
+        change.origin,
+        at: draft,
+        durable: false,
+        fill: add => source.read_with(f: add),
+      )
+      return [Text(draft)]
+    }
+  }
+
+  // A copy that was already there may not be durable.
+  if change.before is not some(:other(:plain)) { return [] }
+  change.copies.filter(name => not @is_same_file(change.path, name))
 }
 
 fn draft_name(index: Size) -> Text { "{drafts_folder}/{index}" }
@@ -387,22 +433,69 @@ fn LibraryFolder.put_in_place(self, change: Change, draft: Str) {
   }
 
   edited = refuse("{path} was edited during the move, or is open for writing")
-  if not @still_has(path, before) { fail edited }
+  if not @is_unedited(path, before, change.copies) { fail edited }
   if change.after is none {
     @folder.rename(path, draft, durable: false)
   } else if not @folder.swap(draft, path, durable: false) {
     return @folder.rename(draft, path, durable: false)  // This disk can't swap, as NFS can't.
   }
 
-  if not @still_has(draft, before) {
+  if not @is_unedited(draft, before, change.copies) {
     @folder.rename(draft, path)
     fail edited
   }
 }
 
 spec fn is_seen_unedited(change: Change) -> Bool {
-  change.before is some(before)
-    and LibraryFolder.still_has(path: change.path, text: before) returned true
+  match change.before {
+    some(:text(before)) => LibraryFolder.still_has(path: change.path, text: before) returned true
+    some(:other(:plain)) => change.copies.first() is some(name)
+      and LibraryFolder.has_copy(path: change.path, other: name) returned true
+    some(:other(file)) => LibraryFolder.is_still(path: change.path, file: file) returned true
+    none => false
+  }
+}
+
+// Whether nothing is lost if what's at `path` is replaced.
+fn LibraryFolder.is_unedited(self, path: Str, before: Contents, copies: [Text]) -> Bool {
+  match before {
+    :text(text) => @still_has(path, text)
+    :other(:plain) => @has_copy(path, copies[0])
+    :other(file) => @is_still(path, file)
+  }
+}
+
+fn LibraryFolder.is_still(self, path: Str, file: File) -> Bool {
+  @folder.stat(path) is some(stat) and @other_file(path, stat) == file
+}
+
+// What's written to an open file only reaches its copy if that's a hard link.
+fn LibraryFolder.has_copy(self, path: Str, other: Str) -> Bool {
+  @is_same_file(path, other)
+    or (@folder.is_open_for_writing(path) != true and @has_same_bytes(path, other))
+}
+
+const chunk_bytes = 1 << 18
+
+// Whether both are plain files with the same bytes. Two names of one file needn't be readable.
+pub fn LibraryFolder.has_same_bytes(self, path: Str, other: Str) -> Bool {
+  if @is_same_file(path, other) { return true }
+  (file, twin) = (@folder.open(path), @folder.open(other))
+  stat = file.stat()
+  if stat.size != twin.size() { return false }
+  for at in 0..stat.size by chunk_bytes {
+    size = min(chunk_bytes, stat.size - at)
+    if file.read_exact(at, size) != twin.read_exact(at, size) { return false }
+  }
+
+  file.stat() == stat
+}
+
+fn LibraryFolder.is_same_file(self, path: Str, other: Str) -> Bool {
+  @folder.stat(path) is some(one)
+    and one.kind is :file
+    and @folder.stat(other) is some(two)
+    and one.is_same_file(two)
 }
 
 // A file that's open for writing counts as edited, since what's written next would be lost.

@@ -2,7 +2,7 @@
 import file_details
 import io
 import system
-import server/scenarios { main_host, write_file }
+import server/scenarios { main_host, run_command, write_file }
 import ./addresses
 import ./main as program
 
@@ -23,4 +23,39 @@ pub fn put(path: Str, text: Str) {
     file_details.make_symlink(system.any_path(target), system.any_path(at))
     io.sync_tree("docs")
   })
+}
+
+// Each file's text by its path, with a link as `put` takes it. An empty folder's path ends in `/`.
+pub fn snapshot() -> Map<Text, Text> {
+  main_host().run_function(() => {
+    docs = io.Folder.open_to_read("docs")
+    var found = Map<Text, Text>()
+    for entry in docs.walk(enter: below => below != ".topicmove") {
+      name = entry.name
+      match entry.stat.kind {
+        :folder => if name != ".topicmove" and docs.list_names(name).is_empty() {
+          found["{name}/"] = ""
+        }
+        :link => found[name] = "-> {file_details.link_target_in(docs, name).utf8_lossy()}"
+        else => found[name] = docs.read_text(name)
+      }
+    }
+
+    found
+  })
+}
+
+pub fn expect_files(files: [(Str, Str)]) {
+  expect snapshot() == Map.of(files, ((path, text)) => (Text(path), Text(text)))
+}
+
+// The plan has to be refused with these words, and change nothing.
+pub fn expect_refused(words: Str) {
+  before = snapshot()
+  for command in ["preview docs plan", "apply docs plan"] {
+    ended = run_command(command)
+    expect ended.stderr.contains(words) and ended.exit_code == 1 and ended.stdout == ""
+  }
+
+  expect snapshot() == before
 }

@@ -160,7 +160,8 @@ fn Shelf.library(self, public: Str) -> Library {
 
 fn Shelf.apply(edit self, change: Change) {
   match change.after {
-    some(text) => @files[change.path] = text.utf8_lossy()
+    some(:text(text)) => @files[change.path] = text.utf8_lossy()
+    some(:other(_)) => panic("these libraries only have topics")
     none => _ = @files.swap_remove(change.path)
   }
 }

@@ -1,10 +1,12 @@
 // Works out the stages that take the library from where it is now to where the plan wants it. That
 // holds partway through a move too, so a resumed run is worked out just as a new one is.
-import ./addresses { Address }
+import ./addresses { Address, Link }
 import ./atlas { Atlas, Homes }
+import ./carrying
 import ./cutting { Piece }
 import ./editing { Edit, Part }
 import ./examples { Need }
+import ./following
 import ./library { Library, link_in }
 import ./plan { Order }
 import ./refusal { refuse }
@@ -18,14 +20,16 @@ pub data Schedule { run: Rehearsal, counts: Map<Text, Size> }
 pub fn schedule(take library: Library, orders: [Order]) -> Schedule {
   claim if succeeds { identical(result.run.library_before(0), old library) }
 
-  left = unfinished(library, orders)
+  left = unfinished(library, orders.filter(order => order.kind() is :topic | :section))
+  carried = carrying.unfinished(library, orders.filter(order => order.kind() is :file))
   var cuts = cut_all(library, left)
   spellings = spellings_by_home(library, cuts)
 
-  // Spellings are chosen as if every new topic were there already, so that a resumed run agrees.
-  paths = Set.of(library.paths() + left.map(order => order.to))
-  var run = Rehearsal(library, Homes { moved: cuts.moved })
+  // Spellings are chosen as if every new file were there already, so that a resumed run agrees.
+  paths = Set.of(library.paths() + (left + carried).map(order => order.to))
+  var run = Rehearsal(library, homes_of(cuts, carried))
   if clarify(edit run, paths) { cuts = cut_all(run.library, left) }
+  carrying.create(edit run)
   create(edit run, paths, cuts.pieces)
   run.add(:stub, cuts.stubbed)
   tidying.rewrite(edit run)
@@ -56,6 +60,16 @@ fn cut_all(library: Library, orders: [Order]) -> Cuts {
   cuts
 }
 
+fn homes_of(cuts: Cuts, carried: [Order]) -> Homes {
+  var homes = Homes { moved: cuts.moved }
+  for order in carried {
+    homes.moved[order.from] = Address { path: order.to }
+    homes.files.add(order.from.path)
+  }
+
+  homes
+}
+
 // How the references are spelled now, by the topic that they'll end up in.
 fn spellings_by_home(library: Library, cuts: Cuts) -> Map<Text, List<List<u8>>> {
   var spellings = Map<Text, List<List<u8>>>()
@@ -82,6 +96,7 @@ fn changed_counts(spellings: Map<Text, List<List<u8>>>, done: Library) -> Map<Te
 
 // An order is finished once its stub is in place. What follows is the same for any stub.
 pub fn unfinished(library: Library, orders: [Order]) -> List<Order> {
+  if orders.is_empty() { return [] }
   atlas = library.atlas()
   orders.filter(order => {
     top = order.from.top()
@@ -92,19 +107,21 @@ pub fn unfinished(library: Library, orders: [Order]) -> List<Order> {
       }
     }
 
+    if library.files.has(order.to) { fail refusal.not_plain(order.to) }
     true
   })
 }
 
-// Where a reference's section will be, or else what it names.
-fn home_of(run: Rehearsal, target: Address) -> Address {
-  run.atlas.reached(target).map(end => run.homes.of(end)) else target
-}
-
-// A new a.md takes the page a.html over from a.markdown. So first, links to that page are given
-// their topic's file name, unless a.md is where their section is going. Returns whether any were.
+// A new a.md takes the page a.html over from a.markdown, and a new a.html from both. So first,
+// links to that page are given their topic's file name, unless a.md is where their section is
+// going. Returns whether any were.
 fn clarify(edit run: Rehearsal, paths: Set<Text>) -> Bool {
-  if not paths.any(path => addresses.rival_of(path) is some(rival) and paths.has(rival)) {
+  takes_page = run.homes.files.any(source => {
+    Link.to(run.homes.of(Address { path: source })).pages[1..].any(page => paths.has(page.path))
+  })
+
+  if not takes_page
+      and not paths.any(path => addresses.rival_of(path) is some(rival) and paths.has(rival)) {
     return false
   }
 
@@ -114,7 +131,10 @@ fn clarify(edit run: Rehearsal, paths: Set<Text>) -> Bool {
     for span in topic.references {
       link = link_in(run.library.root, path, topic, span) else continue
       (now, later) = (run.atlas.target(link), link.among(paths))
-      if now == later or now == link.file or home_of(run, now).path == later.path { continue }
+      if now == later or now == link.file or following.home_of(run, now).path == later.path {
+        continue
+      }
+
       if topic.example_links.has(span) {
         if run.atlas.arrival(run.homes, now) is none { continue }
         fail Need { source: path, at: span.start, path, address: now }.refusal(run)
@@ -170,11 +190,7 @@ fn create(edit run: Rehearsal, paths: Set<Text>, pieces: [(Text, Piece)]) {
 
 // Only a stub may be replaced, by the topic that it leads to.
 fn check_replaceable(run: Rehearsal, source: Str, path: Str, existing: Topic) {
-  if not existing.is_only_stubs() {
-    fail refuse(
-      "{path} already exists. If it's a copy of {source} from a stopped move, one of them has been edited since: put what you want to keep in {source}, and remove the copy"
-    )
-  }
+  if not existing.is_only_stubs() { fail refusal.taken(path, source) }
 
   end = run.atlas.follow(Address { path })
   if run.homes.of(end) != Address { path } {
@@ -192,8 +208,9 @@ fn relocated(run: Rehearsal, paths: Set<Text>, source: Str, piece: Piece, is_dra
     if piece.topic.example_links.has(span) { continue }
     link = link_in(root, source, piece.topic, span) else continue
     target = link.among(paths)
-    home = home_of(run, target)
-    path = if is_draft and home.path != piece.path { target.path } else { home.path }
+    home = following.home_of(run, target)
+    waits = is_draft and home.path != piece.path and run.library.topics.has(target.path)
+    path = if waits { target.path } else { home.path }
     spelling = span.of(piece.topic.text)
     template: List<u8>? = if path == target.path {
       root.respell_template(spelling, source, piece.path)

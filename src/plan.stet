@@ -1,9 +1,16 @@
-// The plan that a writer gives: which topics to move, and where to split them.
+// The plan that a writer gives: what to move, and where to split topics.
 import ./addresses { Address }
+import ./published
 import ./refusal { Refusal, refuse }
 
-// Moves the topic or the section at `from` into the new topic `to`.
+// Moves what's at `from` to the new path `to`. A section becomes a topic.
 pub data Order { from: Address, to: Text }
+
+pub type Kind = topic | section | file
+
+pub fn Order.kind(self) -> Kind {
+  if @is_split() { :section } else if addresses.is_topic(@to) { :topic } else { :file }
+}
 
 pub fn Order.is_split(self) -> Bool { not @from.anchor.is_empty() }
 
@@ -38,7 +45,8 @@ pub fn parse(name: Str, text: Str) -> List<Order> {
     var folder = addresses.folder_of(order.to)
     while not folder.is_empty() {
       if destinations.has(folder) {
-        fail refuse("{name}: {folder} can't be both a topic and a folder")
+        noun = if addresses.is_topic(folder) { "topic" } else { "file" }
+        fail refuse("{name}: {folder} can't be both a {noun} and a folder")
       }
 
       folder = addresses.folder_of(folder)
@@ -53,10 +61,21 @@ const usage = "expected `move OLD.md -> NEW.md` or `split OLD.md#heading -> NEW.
 fn parse_order(entry: Str) -> Order {
   (verb, some(operands)) = entry.cut_in(ascii_set(" \t")) else fail refuse(usage)
   (source, some(destination)) = operands.cut_text("->") else fail refuse(usage)
-  (from, to) = (topic_address(source.trim()), topic_address(destination.trim()))
+  (from, to) = (address(source.trim()), address(destination.trim()))
   expected_verb = if from.anchor.is_empty() { "move" } else { "split" }
   if verb != expected_verb or not to.anchor.is_empty() or destination.contains("->") {
     fail refuse(usage)
+  }
+
+  for path in [from.path, to.path] {
+    if not addresses.is_topic(path)
+        and (addresses.is_topic(from.path) or addresses.is_topic(to.path)) {
+      fail refuse(
+        "{path} isn't a topic's name, which ends in .md and isn't hidden, so {from.label()} can't become {to.path}"
+      )
+    }
+
+    if path == published.file_name { fail refuse("{path} can't be moved or replaced") }
   }
 
   Order { from, to: to.path }
@@ -72,13 +91,4 @@ pub fn address(text: Str) -> Address {
   }
 
   Address { path }
-}
-
-fn topic_address(text: Str) -> Address {
-  found = addresses.parse(text) else fail refuse("`{text}` isn't a plain path inside the library")
-  if not addresses.is_topic(found.path) {
-    fail refuse("{found.path} isn't a topic's name, which ends in .md and isn't hidden")
-  }
-
-  found
 }

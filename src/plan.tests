@@ -24,11 +24,26 @@ test "a line that can't be read" {
   expect complaint("\n{line}") == "plan:2: {usage}"
 }
 
-test "a plan can't reach outside the topics" {
+test "a plan can't reach outside the library or into what's hidden, and a topic stays a topic" {
   expect complaint("move a.md -> ../b.md")
     == "plan:1: `../b.md` isn't a plain path inside the library"
-  expect complaint(each("move a.md -> .git/b.md", "move a.png -> b.png"))
-    .contains("isn't a topic's name")
+  expect complaint(
+    each(
+      "move a.md -> .git/b.md",
+      "move a.png -> b.md",
+      "move a.md -> b.png",
+      "move .a.png -> b.png",
+      "move a.png -> .b/a.png",
+    )
+  ).contains("isn't a topic's name")
+  expect complaint(each("move published.txt -> a.txt", "move a.txt -> ./published.txt"))
+    == "plan:1: published.txt can't be moved or replaced"
+}
+
+test "a line can move another file, whatever its name" {
+  path = Text(each("a.png", "C#/a#1.png", "a/published.txt"))
+  expect parse("plan", "move {path} -> b/{path}")
+    == [Order { from: Address { path }, to: "b/{path}" }]
 }
 
 test "orders that clash" {

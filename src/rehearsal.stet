@@ -6,25 +6,27 @@ import ./addresses { Address, Link, Root }
 import ./atlas { Arrival, Atlas, Entry, Homes, Transition, arrives, walk }
 import ./library { Library, chart, is_entry_in, link_in }
 import ./markdown/syntax { Span }
+import ./other_files { File }
 import ./refusal { refuse }
 import ./topics { Topic }
 
 pub type Step =
   | clarify  // Links to a page that a new topic will take over are given their topic's file name.
-  | create   // The new topics are written, with references to the old addresses.
+  | create   // The new files are written. Topics refer to one another's old addresses.
   | link     // Now that they all exist, they're pointed at one another.
   | stub     // Stubs take the place of what was copied.
   | rewrite  // References that go through a stub are pointed past it.
-  | retire   // Stubs that nothing needs are removed.
+  | retire   // Stubs that nothing needs are removed, and so are other files' old paths.
 
-// A proposed new version of a topic, or none to remove it. Its text comes from the topic `origin`.
-// `meant` is what each of its references named there. `copies` are the topics that now have the
-// text that this version drops.
+// A proposed new version of a topic or another file, or neither to remove it. It comes from the
+// file `origin`. `meant` is what each of its references named there. `copies` are the files that
+// now have what this version drops.
 pub data Write {
   path: Text,
-  topic: Topic?,
+  topic: Topic? = none,
+  file: File? = none,
   origin: Text,
-  meant: List<Address?>,
+  meant: List<Address?> = [],
   copies: List<Text> = [],
 }
 
@@ -33,11 +35,18 @@ pub fn Write.in_place(library: Library, path: Str, take topic: Topic) -> Write {
   Write { path, origin: path, meant: library.targets(path, topic), topic }
 }
 
+// A topic's text, or another file, whose bytes stay on the disk.
+pub type Contents = text(List<u8>) | other(File)
+
+fn contents(topic: read Topic?, file: read File?) -> Contents? {
+  if topic is some(found) { :text(found.text) } else { :other(try file) }
+}
+
 // A file's contents before and after a Write, which are none where there's no file.
 pub data Change {
   path: Text,
-  before: List<u8>?,
-  after: List<u8>?,
+  before: Contents?,
+  after: Contents?,
   origin: Text,
   copies: List<Text>,
 }
@@ -67,8 +76,8 @@ spec fn Trial.has_passed(self) -> Bool {
 spec fn Trial.is_made_by(self, changes: [Change]) -> Bool {
   changes.size == @writes.size and every i, entry in @writes.entry_list() {
     changes[i].path == entry.key
-      and changes[i].before == @before.topics.get(entry.key)?.text
-      and changes[i].after == entry.value.topic?.text
+      and changes[i].before == contents(@before.topics.get(entry.key), @before.files.get(entry.key))
+      and changes[i].after == contents(entry.value.topic, entry.value.file)
   }
 }
 
@@ -76,10 +85,15 @@ spec fn topic_after(before: Library, writes: Map<Text, Write>, path: Text) -> To
   if writes.get(path) is some(write) { write.topic } else { before.topics.get(path) }
 }
 
+spec fn file_after(before: Library, writes: Map<Text, Write>, path: Text) -> File? {
+  if writes.get(path) is some(write) { write.file } else { before.files.get(path) }
+}
+
 spec fn is_written(before: Library, writes: Map<Text, Write>, after: Library) -> Bool {
   after.root == before.root
     and identical(after.published, before.published)
-    and every path: Text { after.topics.get(path) == topic_after(before, writes, path) }
+    and (every path: Text { after.topics.get(path) == topic_after(before, writes, path) })
+    and every path: Text { after.files.get(path) == file_after(before, writes, path) }
 }
 
 // Whether the sets have the landing of every reference in the library, and every link to a page.
@@ -266,7 +280,11 @@ fn atlas_after(library: Library, writes: Map<Text, Write>) -> Atlas {
       }
     }
 
-    if write.topic is some(topic) { chart(edit entries, library.root, path, topic) }
+    if write.topic is some(topic) {
+      chart(edit entries, library.root, path, topic)
+    } else if write.file is some(file) and file.entry(library.root, path) is some(entry) {
+      entries[Address { path }] = entry
+    }
   }
 
   for path, file in library.files {
@@ -314,8 +332,8 @@ fn check_references(stage: Transition, root: Root, path: Text, write: Write) {
 fn changes_of(library: Library, writes: Map<Text, Write>) -> List<Change> {
   writes.map((path, write) => Change {
     path,
-    before: library.topics.get(path)?.text,
-    after: write.topic?.text,
+    before: contents(library.topics.get(path), library.files.get(path)),
+    after: contents(write.topic, write.file),
     origin: write.origin,
     copies: write.copies,
   })
@@ -341,6 +359,11 @@ fn write_all(edit library: Library, take writes: Map<Text, Write>) {
     }
 
     write = writes.swap_remove(path) else panic("each key is listed once")
+    match take write.file {
+      some(file) => library.files[path] = file
+      none => _ = library.files.swap_remove(path)
+    }
+
     match take write.topic {
       some(topic) => library.topics[path] = topic
       none => _ = library.topics.swap_remove(path)

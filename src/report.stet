@@ -20,12 +20,26 @@ pub fn lines(library: Library, orders: [Order], counts: Map<Text, Size>) -> List
   for manual in by_manual.keys().sorted() { rows.push([manual, "{by_manual[manual]}"]) }
   rows.push(["total", "{counts.values().sum()}"])
 
-  splits = orders.count(order => order.is_split())
+  kinds = orders.map(order => order.kind())
   summary = [
-    "{(orders.size - splits).with_noun("topic", "topics")} moved",
-    "{splits.with_noun("section", "sections")} split off",
+    "{kinds.count(kind => kind is :topic).with_noun("topic", "topics")} moved",
+    "{kinds.count(kind => kind is :section).with_noun("section", "sections")} split off",
     "{stub_count.with_noun("stub", "stubs")} kept",
   ]
 
-  unicode.format_table(rows, [:left, :right]).lines().map(line => Text(line)) + [summary.join(", ")]
+  unicode.format_table(rows, [:left, :right]).lines().map(line => Text(line))
+    + [summary.join(", ")]
+    + other_file_lines(library, orders)
+}
+
+fn other_file_lines(library: Library, orders: [Order]) -> List<Text> {
+  moved = orders.filter(order => order.kind() is :file)
+  if moved.is_empty() { return [] }
+  links = moved.count(order => library.files.get(order.from.path) is some(:link(_)))
+  summary = [
+    "{moved.size.with_noun("other file", "other files")} moved",
+    "{links.with_noun("symbolic link", "symbolic links")} left",
+  ]
+
+  [summary.join(", ")]
 }

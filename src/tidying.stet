@@ -1,7 +1,9 @@
 // The last two stages: point references past the stubs, and retire the stubs that nothing needs.
 // They go by what's in the library and not by the plan, so they can be repeated at any time.
 import ./addresses { Address }
+import ./carrying
 import ./editing { Edit, Part }
+import ./following
 import ./library { Library }
 import ./markdown/syntax { Span }
 import ./refusal { refuse }
@@ -44,8 +46,7 @@ fn shortcut(
 ) -> Edit? {
   if run.library.topics[path].example_links.has(spelling) { return none }
   target = try run.library.target(path, spelling)
-  if run.library.files.has(target.path) { return none }
-  end = try run.atlas.reached(target)
+  end = if is_stub { try run.atlas.reached(target) } else { following.home_of(run, target) }
   if end.path == target.path or (is_stub and end.anchor != target.anchor) { return none }
   Edit {
     span: spelling,
@@ -64,7 +65,7 @@ pub fn retire(edit run: Rehearsal) {
     if entry is :stub(next) { in_use.add(next) }
   }
 
-  var writes = List<Write>()
+  var writes = carrying.departures(run)
   for path, topic in run.library.topics {
     unneeded = topic.stubs.filter(stub => {
       address = Address { path, anchor: stub.anchor }

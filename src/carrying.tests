@@ -1,0 +1,92 @@
+import file_details
+import server/scenarios { CommandResult, main_host, run_command }
+import ./machine { expect_files, expect_refused, put, snapshot, with_files }
+
+const sheet: List<(Str, Str)> = [
+  ("radio/sheet.pdf", "sheet"),
+  ("radio/setup.md", "[a](sheet.pdf#page=3) [b](/radio/sheet.pdf?v=2) `[c](sheet.pdf)`"),
+]
+
+const move_sheet = "move radio/sheet.pdf -> media/a b.pdf\n"
+
+test "a file moves with its bytes and permissions, and its references follow" with scenarios {
+  with_files(sheet, move_sheet, () => {
+    mode = each(0o664, 0o400)
+    main_host().run_function(() => file_details.chmod("docs/radio/sheet.pdf", mode))
+    if each(false, true) {
+      main_host().edit_disk(fake => { fake.supports_links = false })
+    }
+
+    report = """
+      manual  references changed
+      radio                    2
+      total                    2
+      0 topics moved, 0 sections split off, 0 stubs kept
+      1 other file moved, 0 symbolic links left
+
+      """
+    expect run_command("preview docs plan").stdout
+      == "create media/a b.pdf\nrewrite radio/setup.md\nretire radio/sheet.pdf\n{report}"
+    expect_files(sheet)
+
+    expect run_command("apply docs plan") == CommandResult { stdout: report }
+    expect_files([
+      ("media/a b.pdf", "sheet"),
+      (
+        "radio/setup.md",
+        "[a](../media/a%20b.pdf#page=3) [b](/media/a%20b.pdf?v=2) `[c](sheet.pdf)`",
+      ),
+    ])
+
+    moved =
+      main_host().run_function(() => file_details.metadata("docs/media/a b.pdf", follow: false))
+    expect moved?.mode == mode
+  })
+}
+
+test "a destination with the same bytes is taken as the copy" with scenarios {
+  with_files(sheet, move_sheet, () => {
+    put("media/a b.pdf", "sheet")
+    expect run_command("apply docs plan").exit_code == 0
+    expect snapshot().keys() == ["media/a b.pdf", "radio/setup.md"]
+  })
+}
+
+test "anything else in the way gets the plan refused" with scenarios {
+  (path, text, words) = each(
+    ("media/a b.pdf", "sheep", "media/a b.pdf already exists."),
+    ("media/a b.pdf", "sheets", "media/a b.pdf already exists."),
+    ("media/a b.pdf", "-> c.pdf", "media/a b.pdf already exists, and isn't a plain file"),
+    ("media/a b.pdf/c", "", "media/a b.pdf already exists, and isn't a plain file"),
+    ("media", "", "media isn't a folder"),
+    (
+      "latest",
+      "-> radio",
+      "radio/sheet.pdf has a second address, through the symbolic link latest",
+    ),
+  )
+
+  with_files(sheet + [(path, text)], move_sheet, () => expect_refused(words))
+}
+
+test "only a plain file can move" with scenarios {
+  source = each("gone.pdf", "link.pdf", "radio")
+  with_files(sheet + [("link.pdf", "-> radio/sheet.pdf")], "move {source} -> new.pdf", () => {
+    expect_refused("{source} isn't a ")
+  })
+}
+
+test "links to a page that a file takes over are given their topic's name" with scenarios {
+  library = [("a.md", "# A"), ("b.html", "b"), ("b.md", "[a](a.html#a) [b](b.html#x)")]
+  with_files(library, "move b.html -> a.html", () => {
+    expect run_command("apply docs plan").exit_code == 0
+    expect_files([("a.md", "# A"), ("a.html", "b"), ("b.md", "[a](a.md#a) [b](a.html#x)")])
+  })
+}
+
+test "a topic never replaces a symbolic link, even with a stand-in" with scenarios {
+  library = [("r/a.md", "<code>[b](b.md)</code>"), ("r/b.md", "# B"), ("s/b.md", "-> gone.md")]
+  with_files(library, "move r/b.md -> s/b.md\n{each("", "move r/a.md -> s/a.md")}", () => {
+    expect_refused("s/b.md already exists, and isn't a plain file")
+  })
+}
