@@ -52,6 +52,11 @@ pub fn folder_of(path: Str) -> Str {
   if name is none { "" } else { folder }
 }
 
+// Returns the folders that a path is in, from the deepest to the library's own, which is "".
+pub fn folders_above(path: Str) -> List<Str> {
+  path.bytes.find_all_bytes("/").map(at => path[..at]).reversed() + [path[..0]]
+}
+
 // Returns "." for a topic that's in no manual.
 pub fn manual_of(path: Str) -> Str {
   (manual, rest) = path.cut('/')
@@ -207,7 +212,7 @@ pub fn Root.normalize(self, path: Str) -> Text {
   (List.filled(ups, ".."[..]) + names).join("/")
 }
 
-fn relative(from: Str, path: Str) -> Text {
+pub fn relative(from: Str, path: Str) -> Text {
   here = folder_of(from).split('/').filter(name => not name.is_empty())
   there = path.split('/').filter(name => not name.is_empty())
   var shared = 0

@@ -1,15 +1,24 @@
 // The stages for files that aren't topics. Each is given its new path first, and keeps the old one
-// until nothing leads there any more.
+// until nothing leads there any more. If something has to, a symbolic link is left as its stub.
 import ./addresses { Address }
 import ./library { Library }
 import ./plan { Order }
 import ./refusal { refuse }
 import ./rehearsal { Rehearsal, Write }
 
-// Refuses an order whose source isn't a file that can move.
+// An order is finished if its stub is in place. Otherwise its source has to be a file that can
+// move.
 pub fn unfinished(library: Library, orders: [Order]) -> List<Order> {
+  linked = linked_folders(library)
   orders.filter(order => {
     source = order.from.path
+    if linked_file(library, source) == order.to { return false }
+
+    // A reference by way of a link to a folder isn't rewritten, so it would break.
+    for folder in addresses.folders_above(source) {
+      if linked.get(folder) is some(alias) { fail refusal.has_alias(source, alias) }
+    }
+
     match library.files.get(source) {
       some(:plain) => true
       some(_) => fail refuse("{source} isn't a plain file, so it can't move")
@@ -18,24 +27,68 @@ pub fn unfinished(library: Library, orders: [Order]) -> List<Order> {
   })
 }
 
+// Returns a symbolic link for each folder that one leads to. One above the library counts for it.
+fn linked_folders(library: Library) -> Map<Text, Text> {
+  var linked = Map<Text, Text>()
+  for path, file in library.files {
+    if file is not :link(_) { continue }
+    end = library.real_path(path) else continue
+    if library.folders.has(end) { linked[end] = path }
+    if end.split('/').all(name => name == "..") { linked[""] = path }
+  }
+
+  linked
+}
+
+// If there's a symbolic link at `path` that leads straight to a plain file, returns that file.
+fn linked_file(library: Library, path: Str) -> Text? {
+  :link(target) = (try library.files.get(path)) else return none
+  if library.files.get(library.root.link_end(path, target)) is some(:link(_)) { return none }
+  end = try library.real_path(path)
+  if library.files.get(end) is some(:plain) { end } else { none }
+}
+
 // A file that's there already is taken as the copy. Only the disk can say whether it is one.
 pub fn create(edit run: Rehearsal) {
   var writes = List<Write>()
   for source in run.homes.files {
     path = home(run, source)
-    match run.library.files.get(path) {
-      some(:plain) => continue
-      some(_) => fail refusal.not_plain(path)
-      none => writes.push(Write { path, file: :plain, origin: source })
+    if run.library.files.get(path) is some(existing) {
+      if existing is :plain { continue }
+      if linked_file(run.library, path) != source { fail refusal.not_plain(path) }
     }
+
+    writes.push(Write { path, file: :plain, origin: source })
   }
 
   run.add(:create, writes)
 }
 
-// Returns the writes that take the files from their old paths.
-pub fn departures(run: Rehearsal) -> List<Write> {
-  run.homes.files.map(path => Write { path, origin: path, copies: [home(run, path)] })
+// Returns the writes that point symbolic links at their files' new paths.
+pub fn repointed(run: Rehearsal) -> List<Write> {
+  run.library.files.filter_map((path, _) => {
+    end = try linked_file(run.library, path)
+    if run.homes.files.has(end) { some(link(path, home(run, end))) } else { none }
+  })
+}
+
+// Leaves a stub at each old path that's published or `in_use`. Returns the removals of the others.
+pub fn leave_stubs(edit run: Rehearsal, in_use: Set<Address>) -> List<Write> {
+  var stubs = List<Write>(), removals = List<Write>()
+  for path in run.homes.files {
+    if in_use.has(Address { path }) or run.library.published.has(Address { path }) {
+      stubs.push(link(path, home(run, path)))
+    } else {
+      removals.push(Write { path, origin: path, copies: [home(run, path)] })
+    }
+  }
+
+  run.add(:stub, stubs)
+  removals
+}
+
+fn link(path: Str, to: Text) -> Write {
+  Write { path, file: :link(addresses.relative(path, to)), origin: path, copies: [to] }
 }
 
 fn home(run: Rehearsal, path: Str) -> Text { run.homes.of(Address { path }).path }

@@ -1,5 +1,5 @@
 import file_details
-import server/scenarios { CommandResult, main_host, run_command }
+import server/scenarios { CommandResult, main_host, run_command, write_file }
 import ./machine { expect_files, expect_refused, put, snapshot, with_files }
 
 const sheet: List<(Str, Str)> = [
@@ -88,5 +88,58 @@ test "a topic never replaces a symbolic link, even with a stand-in" with scenari
   library = [("r/a.md", "<code>[b](b.md)</code>"), ("r/b.md", "# B"), ("s/b.md", "-> gone.md")]
   with_files(library, "move r/b.md -> s/b.md\n{each("", "move r/a.md -> s/a.md")}", () => {
     expect_refused("s/b.md already exists, and isn't a plain file")
+  })
+}
+
+test "a published file leaves a link, which follows it, is never retired, and takes it back"
+    with scenarios {
+  public = ("published.txt"[..], each("a/b/c/d/e.pdf", "a/b/")[..])
+  with_files([("a/b/c/d/e.pdf", "e"), public], "move a/b/c/d/e.pdf -> f.pdf", () => {
+    expect run_command("preview docs plan").stdout
+      .starts_with("create f.pdf\nstub a/b/c/d/e.pdf\nmanual")
+    for _ in 0..2 {
+      expect run_command("apply docs plan").stdout
+        .ends_with("1 other file moved, 1 symbolic link left\n")
+      expect_files([("a/b/c/d/e.pdf", "-> ../../../../f.pdf"), ("f.pdf", "e"), public])
+    }
+
+    put("published.txt", "")
+    write_file("plan", "move f.pdf -> g.pdf")
+    expect run_command("apply docs plan").stdout
+      .ends_with("0 stubs kept\n1 other file moved, 0 symbolic links left\n")
+    expect_files([("a/b/c/d/e.pdf", "-> ../../../../g.pdf"), ("g.pdf", "e"), ("published.txt", "")])
+
+    write_file("plan", "move g.pdf -> a/b/c/d/e.pdf")
+    expect run_command("apply docs plan").exit_code == 0
+    expect_files([("a/b/c/d/e.pdf", "e"), ("published.txt", "")])
+  })
+}
+
+test "any link straight to a file is repointed, and references go on naming the link"
+    with scenarios {
+  unchanged: List<(Str, Str)> = [
+    ("a.md", "[b](b.pdf) [c](chain.pdf) [d](.d/d.pdf)"),
+    ("chain.pdf", "-> b.pdf"),
+    ("dangling.pdf", "-> gone.pdf"),
+    ("loop.pdf", "-> loop.pdf"),
+  ]
+
+  links: List<(Str, Str)> = [
+    ("b.pdf", "-> /here/docs/a.pdf"),
+    ("c.md", "-> a.pdf"),
+    (".c", "-> a.pdf"),
+    (".d/d.pdf", "-> ../a.pdf"),
+  ]
+  with_files(unchanged + links + [("a.pdf", "a")], "move a.pdf -> m/a.pdf", () => {
+    expect run_command("apply docs plan").stdout.ends_with("0 symbolic links left\n")
+    expect_files(
+      unchanged + [
+        ("m/a.pdf", "a"),
+        ("b.pdf", "-> m/a.pdf"),
+        ("c.md", "-> m/a.pdf"),
+        (".c", "-> m/a.pdf"),
+        (".d/d.pdf", "-> ../m/a.pdf"),
+      ]
+    )
   })
 }

@@ -31,7 +31,7 @@ pub fn preview(path: Path, plan_text: Str) {
   library = folder.load()
   check_published(library)
   schedule = moving.schedule(library, orders)
-  folder.check_paths(schedule.run.stages)
+  folder.check_paths(schedule.run.stages, schedule.run.library)
 
   for stage in schedule.run.stages {
     print(stage.changes.map(change => "{stage.step.name} {change.path}").sorted())
@@ -148,10 +148,10 @@ fn Run.finish(edit self, folder: LibraryFolder) {
     // if that was a copy which had to be removed, so this goes by what the round will leave.
     check_published(schedule.run.library)
     stages = schedule.run.stages
-    folder.check_paths(stages)
+    folder.check_paths(stages, schedule.run.library)
 
     @journal.note(schedule.counts)
-    @journal.is_placed = not stages.any(stage => stage.step is :stub)
+    if not stages.any(stage => stage.step is :stub) { @journal.is_placed = true }
     folder.save_journal(@journal)
     @is_saved = true
 

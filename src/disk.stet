@@ -151,14 +151,14 @@ fn is_plain_folder(entry: io.Entry) -> Bool {
   entry.stat.kind is :folder and not addresses.is_hidden(entry.name)
 }
 
-// Refuses stages that something on the disk stands in the way of.
-pub fn LibraryFolder.check_paths(self, stages: [Stage]) {
+// Refuses stages that something on the disk stands in the way of. `library` is as they leave it.
+pub fn LibraryFolder.check_paths(self, stages: [Stage], library: Library) {
+  // There may be thousands of links to other files, and those lead to no topic.
   var links = List<(Text, Text)>()
-  for entry in @entries() {
-    if entry.stat.kind is not :link or addresses.is_hidden(entry.name) { continue }
-    links.push(
-      (entry.name, system.decode_file_name(file_details.link_target_in(@folder, entry.name)))
-    )
+  for path, file in library.files {
+    :link(target) = file else continue
+    if addresses.is_hidden(path) or library.files.has(@root.link_end(path, target)) { continue }
+    links.push((path, target))
   }
 
   for stage in stages {
@@ -176,12 +176,10 @@ pub fn LibraryFolder.check_paths(self, stages: [Stage]) {
       }
 
       // A reference by way of a link isn't seen, so it would break when its stub is retired.
-      if stage.step is not :stub | :retire { continue }
+      if stage.step is not :stub | :retire or change.before is not some(:text(_)) { continue }
       if links.first_where(((name, target)) => @root.is_alias(name, target, change.path))
           is some((link, _)) {
-        fail refuse(
-          "{change.path} has a second address, through the symbolic link {link}. Remove the link first"
-        )
+        fail refusal.has_alias(change.path, link)
       }
     }
   }
@@ -238,15 +236,16 @@ pub fn LibraryFolder.remove_journal(self) {
 // Makes a stage's changes, each by one rename, and returns once they're all durable. It can't fail
 // with a bare io.Error, since that may name a draft or a folder and not the topic.
 pub fn LibraryFolder.commit(self, stage: Stage) fails Refusal {
-  claim before LibraryFolder.write(_, written) { identical(written, stage) }
+  claim before LibraryFolder.write(_, written, _) { identical(written, stage) }
   claim if succeeds { LibraryFolder.write returned _ }
   claim never uses files except [LibraryFolder.write]
 
-  @write(stage) catch io.Error(failure) {
+  depth = drafts_depth(stage)
+  @write(stage, depth) catch io.Error(failure) {
     // This was a step that topics share, such as a sync, so its path has to say which it was for.
     var concerned = List<Change>()
     for i, change in stage.changes {
-      needed = [draft_name(i), addresses.folder_of(change.path)]
+      needed = [draft_name(depth, i), addresses.folder_of(change.path)]
       if needed.any(path => @folder.name_of(path) == failure.path) { concerned.push(change) }
     }
 
@@ -279,7 +278,7 @@ fn LibraryFolder.unwritten(self, changes: [Change], failure: io.Error) -> Refusa
 }
 
 // The files are written first and synced together, which is far quicker than a sync for each.
-fn LibraryFolder.write(self, stage: Stage) {
+fn LibraryFolder.write(self, stage: Stage, depth: Size) {
   // **Only the stage's changes are made,** each from a draft that has its text and has been synced.
   claim before LibraryFolder.put_in_place(_, change, draft) {
     stage.changes.has(change)
@@ -295,15 +294,15 @@ fn LibraryFolder.write(self, stage: Stage) {
   }
 
   claim before io.Folder.stage(_, _, _, at, _, _, _) {
-    any i in 0..stage.changes.size { at == draft_name(i) }
+    any i in 0..stage.changes.size { at == draft_name(depth, i) }
   }
 
   claim before LibraryFolder.put_in_place(_, _, draft) {
-    any i in 0..stage.changes.size { draft == draft_name(i) }
+    any i in 0..stage.changes.size { draft == draft_name(depth, i) }
   }
 
   claim before LibraryFolder.prepare_file(_, _, draft) {
-    any i in 0..stage.changes.size { draft == draft_name(i) }
+    any i in 0..stage.changes.size { draft == draft_name(depth, i) }
   }
 
   claim before io.Folder.remove_tree(_, path, _) { path == drafts_folder }
@@ -319,7 +318,7 @@ fn LibraryFolder.write(self, stage: Stage) {
   ]
 
   @folder.remove_tree(drafts_folder, durable: false)
-  @folder.make_folders(drafts_folder)
+  @folder.make_folders(drafts_place(depth))
   folders = Set.of(stage.changes.map(change => Text(addresses.folder_of(change.path)))).keys()
   if stage.step is :create {
     for name in folders {
@@ -334,25 +333,29 @@ fn LibraryFolder.write(self, stage: Stage) {
   for i, change in stage.changes {
     invariant every done in 0..i {
       if stage.changes[done].after is some(:text(wanted)) {
-        drafts.has(draft_name(done)) and any io.Folder.stage(_, _, bytes, at, _, _, _) returned _ {
-          at == draft_name(done) and bytes == wanted
-        }
+        drafts.has(draft_name(depth, done))
+          and any io.Folder.stage(_, _, bytes, at, _, _, _) returned _ {
+            at == draft_name(depth, done) and bytes == wanted
+          }
       }
     }
 
-    drafts.append(@prepare_file(change, draft_name(i)) catch e { fail @unwritten([change], e) })
+    drafts.append(@prepare_file(change, draft_name(depth, i)) catch e {
+      fail @unwritten([change], e)
+    })
+
     some(:text(text)) = change.after else continue
     permissions_from = if stage.step is :create { change.origin } else { change.path }
-    @folder.stage(permissions_from, text, at: draft_name(i), durable: false) catch e {
+    @folder.stage(permissions_from, text, at: draft_name(depth, i), durable: false) catch e {
       fail @unwritten([change], e)
     }
 
-    drafts.push(draft_name(i))
+    drafts.push(draft_name(depth, i))
   }
 
   @folder.sync_all(drafts)
   for i, change in stage.changes {
-    @put_in_place(change, draft_name(i)) catch io.Error(failure) {
+    @put_in_place(change, draft_name(depth, i)) catch io.Error(failure) {
       fail @unwritten([change], failure)
     }
   }
@@ -361,7 +364,7 @@ fn LibraryFolder.write(self, stage: Stage) {
 
   // A removal was a move into the drafts, which only lasts once its new folder is synced as well.
   if stage.changes.any(change => change.after is none) {
-    @folder.sync(drafts_folder)
+    @folder.sync(drafts_place(depth))
     @folder.sync_all(folders)
   }
 }
@@ -373,7 +376,17 @@ fn LibraryFolder.prepare_file(self, change: Change, draft: Str) -> List<Text> {
     from == change.origin and at == draft
   }
 
-  claim never uses files except [files.read, file_details.make_hard_link_in, io.Folder.stage_with]
+  claim before file_details.make_symlink_below(_, at, _) { at == draft }
+  claim never uses files except [
+    files.read,
+    file_details.make_hard_link_in,
+    file_details.make_symlink_below,
+    io.Folder.stage_with,
+  ]
+
+  if change.after is some(:other(:link(target))) {
+    file_details.make_symlink_below(@folder, draft, target)
+  }
 
   if change.after is some(:other(:plain)) {
     // Linux won't link a colleague's file that this user can't write, and some disks link none.
@@ -397,7 +410,21 @@ fn LibraryFolder.prepare_file(self, change: Change, draft: Str) -> List<Text> {
   change.copies.filter(name => not @is_same_file(change.path, name))
 }
 
-fn draft_name(index: Size) -> Text { "{drafts_folder}/{index}" }
+// A symbolic link can't be made where it would lead out of the library, even as a draft. So drafts
+// go as deep below their folder as the stage's deepest link is in the library.
+fn drafts_depth(stage: Stage) -> Size {
+  links = stage.changes.filter_map(change => if change.after is some(:other(:link(_))) {
+    some(change.path.count("/"))
+  } else {
+    none
+  })
+
+  links.max() else 0
+}
+
+fn drafts_place(depth: Size) -> Text { drafts_folder + "/d".repeat(depth) }
+
+fn draft_name(depth: Size, index: Size) -> Text { "{drafts_place(depth)}/{index}" }
 
 // Writers don't take the library's lock, and can save a topic at any moment. So the old version is
 // moved aside, looked at once more, and put back if it has been edited.

@@ -11,3 +11,7 @@ pub fn taken(path: Str, source: Str) -> Refusal {
 }
 
 pub fn not_plain(path: Str) -> Refusal { refuse("{path} already exists, and isn't a plain file") }
+
+pub fn has_alias(path: Str, link: Str) -> Refusal {
+  refuse("{path} has a second address, through the symbolic link {link}. Remove the link first")
+}

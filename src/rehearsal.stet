@@ -15,7 +15,7 @@ pub type Step =
   | create   // The new files are written. Topics refer to one another's old addresses.
   | link     // Now that they all exist, they're pointed at one another.
   | stub     // Stubs take the place of what was copied.
-  | rewrite  // References that go through a stub are pointed past it.
+  | rewrite  // References and symbolic links are pointed at the new addresses.
   | retire   // Stubs that nothing needs are removed, and so are other files' old paths.
 
 // A proposed new version of a topic or another file, or neither to remove it. It comes from the

@@ -13,7 +13,7 @@ import ./topics { Topic }
 
 pub fn rewrite(edit run: Rehearsal) {
   paths = Set.of(run.library.paths())
-  var writes = List<Write>()
+  var writes = carrying.repointed(run)
   for path, topic in run.library.topics {
     var edits = topic.references.filter_map(spelling => shortcut(run, paths, path, spelling))
     edits.append(
@@ -65,7 +65,7 @@ pub fn retire(edit run: Rehearsal) {
     if entry is :stub(next) { in_use.add(next) }
   }
 
-  var writes = carrying.departures(run)
+  var writes = carrying.leave_stubs(edit run, in_use)
   for path, topic in run.library.topics {
     unneeded = topic.stubs.filter(stub => {
       address = Address { path, anchor: stub.anchor }
