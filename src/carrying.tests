@@ -143,3 +143,51 @@ test "any link straight to a file is repointed, and references go on naming the 
     )
   })
 }
+
+// An @ stands for a path.
+const examples: List<Text> = [
+  "# A\n\n<pre>load <a href='@#page=3'>it</a></pre>",
+  "# A\n\n<pre><img src='@'></pre>",
+  "# A\n\n<pre><img srcset='@ 2x'><video poster='@'></pre>",
+  "# A\n\nSee <code>![a](@)</code>.",
+]
+
+test "an example's image, or its link to a file, keeps a stub for that file" with scenarios {
+  text = each(examples).replace("@", "../r/a.png")
+  (order, topic) = each(("", "c/a.md"), ("move c/a.md -> d/a.md", "d/a.md"))
+  with_files(
+    [("c/a.md", text), ("c/b", ""), ("r/a.png", "a")],
+    "move r/a.png -> a.png\n{order}",
+    () => {
+      expect run_command("apply docs plan").stdout.ends_with("1 symbolic link left\n")
+      expect_files([(topic, text), ("c/b", ""), ("a.png", "a"), ("r/a.png", "-> ../a.png")])
+    },
+  )
+}
+
+test "it needs none if it moves along with the file, and can't move without it" with scenarios {
+  text = each(examples).replace("@", "a.png")
+  with_files([("r/a.md", text), ("r/a.png", "a")], "move r/a.md -> a.md", () => {
+    expect_refused("r/a.md:3: ")
+    write_file("plan", "move r/a.md -> a.md\nmove r/a.png -> a.png")
+    expect run_command("apply docs plan").exit_code == 0
+    expect_files([("a.md", text), ("a.png", "a"), ("r/", "")])
+  })
+}
+
+test "nor can it lose a file that's hidden, behind a link or outside, or gain another"
+    with scenarios {
+  path = each("a.png", "link.png", "linked/a.png", ".hidden/a.png", "../../a.png", "out/a.png")
+  text = examples[1].replace("@", path)
+  library: List<(Str, Str)> = [
+    ("r/a.md", text),
+    ("r/a.png", "a"),
+    ("r/.hidden/a.png", "a"),
+    ("r/link.png", "-> a.png"),
+    ("r/linked", "-> ../s/t"),
+    ("r/out", "-> /srv"),
+    ("s/t/a.png", "other"),
+  ]
+
+  with_files(library, "move r/a.md -> s/t/a.md", () => expect_refused("r/a.md:3: "))
+}

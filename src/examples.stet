@@ -1,8 +1,9 @@
-// A link in an example can't be rewritten, so a new topic that has one has to fit around it.
+// A link in an example can't be rewritten, so a new topic that has one has to fit around it. An
+// image there counts as a link.
 import ./addresses { Address }
 import ./cutting { Piece }
 import ./editing { Part }
-import ./library { link_in }
+import ./library { Library, link_in }
 import ./refusal { Refusal, refuse }
 import ./rehearsal { Rehearsal, Write }
 import ./stubs
@@ -27,11 +28,20 @@ pub fn needs(run: Rehearsal, paths: Set<Text>, pieces: [(Text, Piece)]) -> List<
       if not piece.topic.example_links.has(span) { continue }
       meant = link_in(run.library.root, source, piece.topic, span) else continue
       link = link_in(run.library.root, piece.path, piece.topic, span) else panic("it names a file")
-      (now, later) = (run.atlas.target(link), link.among(paths))
-      need = Need { source, at: piece.positions[i], path: piece.path, address: meant.among(paths) }
+      now = past_links(run.library, run.atlas.target(link))
+      later = past_links(run.library, link.among(paths))
+      address = past_links(run.library, meant.among(paths))
+      need = Need { source, at: piece.positions[i], path: piece.path, address }
+
+      // Nothing outside the library is looked at, so a file there is taken to exist.
+      if addresses.is_outside(address.path)
+          and addresses.names_one_file(span.of(piece.topic.text))
+          and later != address {
+        fail need.refusal(run)
+      }
 
       // A broken link may come to work as topics are created, and a resumed run can't tell.
-      at = run.atlas.arrival(run.homes, run.atlas.target(meant)) else {
+      at = run.atlas.arrival(run.homes, past_links(run.library, run.atlas.target(meant))) else {
         is_mended = new_addresses.has(need.address) and later != need.address
         is_taken_over = now != later and run.atlas.arrival(run.homes, now) is not none
         if is_mended or is_taken_over { fail need.refusal(run) }
@@ -48,6 +58,13 @@ pub fn needs(run: Rehearsal, paths: Set<Text>, pieces: [(Text, Piece)]) -> List<
   }
 
   found
+}
+
+// Symbolic links are followed to other files, but not to topics.
+fn past_links(library: Library, take address: Address) -> Address {
+  if addresses.is_topic(address.path) { return address }
+  path = library.real_path(address.path) else return address
+  if addresses.is_topic(path) { address } else { Address { path } }
 }
 
 // Topics that move together may need each other. So until it's written, each that's needed has

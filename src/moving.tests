@@ -164,7 +164,7 @@ test "so it does in a note, whatever that's in or has in it" {
   expect_only_prose_rewritten(outer, inner)
 }
 
-// Examples in which a reader can click a link to a.md, and ones in which they can't.
+// Examples in which a reader can click a link to a.md, or is shown it, and ones with neither.
 const clickable: List<Text> = [
   "<pre>run <a href=a.md>a</a></pre>",
   "<PRE><code>\n\n<A class=x HREF=' a.html '>a</A>\n</code></PRE>",
@@ -173,6 +173,8 @@ const clickable: List<Text> = [
   "Type <code><a href=a.md>a</a></code>.",
   "Type <code>run\n[a](a.md)</code>.",
   "# <code>[a](a.md)</code>",
+  "Type <code>![a](a.md)</code>.",
+  "<pre><img src=a.md></pre>",
   "| a |\n|-|\n| <code>[a](a.md)</code> |",
 ]
 
@@ -180,9 +182,10 @@ const unclickable: List<Text> = [
   "```\n<code><a href=a.md>a</a></code>\n```",
   "Text.\n\n    <pre><a href=a.md>a</a></pre>",
   "`<code>[a](a.md)</code>`",
-  "Type <code>`[a](a.md)` \\[a](a.md) ![a](a.md) &lt;a href=a.md></code>.",
+  "Type <code>`[a](a.md)` \\[a](a.md) &lt;a href=a.md></code>.",
   "Type <textarea><code>[a](a.md)</code> <a href=a.md></textarea>.",
-  "<pre>[a](a.md) <img src=a.md> <link href=a.md> </a href=a.md> <!-- <a href=a.md> --></pre>",
+  "<pre>[a](a.md) <link href=a.md> </a href=a.md> <!-- <a href=a.md> --></pre>",
+  "<pre><script src=a.md></script></pre>",
   "<pre><textarea><a href=a.md></textarea></pre>",
   "<script><a href=a.md></script>",
   "<style><a href=a.md></style>",
@@ -228,7 +231,7 @@ test "nor can it come to reach another topic's section of the same name" {
     .starts_with("r/a.md:1: ")
 }
 
-test "one that's broken, or isn't to a topic, doesn't stop a move, unless the move would mend it" {
+test "one that's broken, or is a URL, doesn't stop a move, unless the move would mend it" {
   text = "<code>[a](gone.md) [b](b.md#gone) [c](c.pdf) [d](https://a.example/)</code>"
   library = library_of([("r/a.md", text), ("r/b.md", "# B")])
   expect text_of(moved(library, "move r/a.md -> s/a.md"), "s/a.md") == Text(text)

@@ -7,14 +7,14 @@ pub data Named { name: Text, at: Size }
 
 pub data Found {
   references: List<Span> = [],     // each one's spelling
-  example_links: List<Span> = [],  // the spellings of links that can be clicked in code
+  example_links: List<Span> = [],  // those of images and clickable links in code
   anchors: List<Named> = [],
   labels: List<Named> = [],  // where a definition or a footnote is used
   code: List<Span> = [],
   markup: List<Span> = [],      // what a reader doesn't see as text
   unclosed: Set<Text> = Set(),  // closers that the rest of the block doesn't have
   open_example: Text? = none,   // the element that holds code, if a block of HTML ends inside one
-  is_in_example: Bool = false,  // then only the references that can be clicked are listed
+  is_in_example: Bool = false,  // then only images and clickable links are listed
 }
 
 // A `[` that hasn't been closed. `links_before` counts the links that had been found by then.
@@ -101,8 +101,9 @@ fn Found.scan_tag(
   tag = try (if is_block { syntax.loose_tag(text, start) } else { syntax.tag(text, start) })
   @markup.push(Span { start, end: tag.end })
   for (key, value) in tag.attributes {
-    is_link = key == "href" and tag.name == "a" and not tag.is_closing
-    if @is_in_example and not is_link { continue }
+    is_shown = not tag.is_closing
+      and if key == "href" { tag.name == "a" } else { tag.name != "script" }
+    if @is_in_example and not is_shown { continue }
     if key == "srcset" {
       @references.extend(srcset_paths(text, value))
     } else if key is "href" | "src" | "poster" or (key == "data" and tag.name == "object") {
@@ -194,7 +195,7 @@ fn Found.scan_link(
 ) -> Size? {
   var end = close + 1
   if inline_destination(text, end) is some((spelling, after)) {
-    if not (opener.is_image and @is_in_example) { @references.push(spelling) }
+    @references.push(spelling)
     end = after
   } else {
     (label, after) = try used_label(text, opener.at, close)
