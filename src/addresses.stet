@@ -57,6 +57,21 @@ pub fn folders_above(path: Str) -> List<Str> {
   path.bytes.find_all_bytes("/").map(at => path[..at]).reversed() + [path[..0]]
 }
 
+// Each moving folder's new path, by its old one. Neither ends in a slash.
+pub data FolderMoves { places: Map<Text, Text> = Map() }
+
+// Returns where the deepest move that covers a path takes it. A move covers its own folder too.
+pub fn FolderMoves.place_of(self, path: Str) -> Text? {
+  if @places.is_empty() { return none }
+  for folder in [path] + folders_above(path) {
+    if @places.get(folder) is some(place) { return place + path[folder.size..] }
+  }
+
+  none
+}
+
+pub fn FolderMoves.covers(self, path: Str) -> Bool { @place_of(path) is not none }
+
 // Returns "." for a topic that's in no manual.
 pub fn manual_of(path: Str) -> Str {
   (manual, rest) = path.cut('/')

@@ -22,6 +22,8 @@ pub fn unfinished(library: Library, orders: [Order]) -> List<Order> {
     match library.files.get(source) {
       some(:plain) => true
       some(_) => fail refuse("{source} isn't a plain file, so it can't move")
+      none if library.folders.has(source) =>
+        fail refuse("{source} isn't a file. To move a folder, end both paths with /")
       none => fail refuse("{source} isn't a file in the library")
     }
   })

@@ -4,6 +4,7 @@ import printf
 import ./addresses { Address }
 import ./audit
 import ./disk { LibraryFolder }
+import ./folders
 import ./journal { Journal }
 import ./library { Library }
 import ./moving
@@ -25,11 +26,12 @@ pub fn check(path: Path) -> Bool {
 pub fn preview(path: Path, plan_text: Str) {
   claim never uses files except [files.read, disk.open_to_read]
 
-  orders = plan.parse("plan", plan_text)
+  lines = plan.parse("plan", plan_text)
   folder = disk.open_to_read(path)
   if folder.journal() is not none { fail Unfinished { message: "an earlier run was stopped" } }
   library = folder.load()
   check_published(library)
+  orders = folders.expand(lines, folders.contents(library, lines))
   schedule = moving.schedule(library, orders)
   folder.check_paths(schedule.run.stages, schedule.run.library)
 
@@ -37,6 +39,7 @@ pub fn preview(path: Path, plan_text: Str) {
     print(stage.changes.map(change => "{stage.step.name} {change.path}").sorted())
   }
 
+  print(folders.emptied(schedule.run.library, orders).map(name => "remove {name}/"))
   print(report.lines(schedule.run.library, orders, schedule.counts))
 }
 
@@ -85,10 +88,17 @@ fn can_go_on(take library: Library, orders: [Order]) -> Bool {
 
 fn nothing_unfinished() -> Refusal { refuse("no move is unfinished") }
 
+fn all_orders(journal: Journal) -> List<Order> {
+  folders.expand(plan.parse("plan", journal.plan), journal.folder_contents)
+}
+
 // Once the topics are placed, a file that's no longer at its old path has been moved too.
 fn orders_left(journal: Journal, library: Library) -> List<Order> {
-  plan.parse("plan", journal.plan)
-    .filter(order => not journal.is_placed or library.files.get(order.from.path) is some(:plain))
+  all_orders(journal).filter(order => {
+    not journal.is_placed
+      or order.kind() is :folder
+      or library.files.get(order.from.path) is some(:plain)
+  })
 }
 
 fn finish(folder: LibraryFolder, take journal: Journal, is_saved: Bool) {
@@ -136,12 +146,16 @@ fn Run.finish(edit self, folder: LibraryFolder) {
 
   claim if LibraryFolder.commit called { @is_saved }
 
-  orders = plan.parse("plan", @journal.plan)
+  lines = plan.parse("plan", @journal.plan)
   for _ in 0..max_rounds {
     invariant if LibraryFolder.commit called { @is_saved }
 
     library = folder.load()
-    if not @is_saved { check_published(library) }
+    if not @is_saved {
+      check_published(library)
+      @journal.folder_contents = folders.contents(library, lines)
+    }
+
     schedule = moving.schedule(library, orders_left(@journal, library))
 
     // The list may have changed since the move began. An address may also lack its topic just now,
@@ -158,7 +172,8 @@ fn Run.finish(edit self, folder: LibraryFolder) {
     is_last = stages.all(stage => stage.step is :retire)
     carry_out(folder, schedule.run, may_retire: is_last)
     if is_last {
-      print(report.lines(schedule.run.library, orders, @journal.counts))
+      folder.remove_empty(folders.emptied(schedule.run.library, lines))
+      print(report.lines(schedule.run.library, all_orders(@journal), @journal.counts))
       return folder.remove_journal()
     }
   }

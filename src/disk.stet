@@ -233,6 +233,22 @@ pub fn LibraryFolder.remove_journal(self) {
   @folder.remove_tree(work_folder)
 }
 
+// Each folder has to come before its parent. One stays if someone has just saved a file in it.
+pub fn LibraryFolder.remove_empty(self, folders: [Text]) {
+  claim before io.Folder.remove_folder_if_empty(_, path, _) { folders.has(path) }
+  claim never uses files except [io.Folder.remove_folder_if_empty, io.Folder.sync_all]
+
+  var parents = Set<Text>()
+  for name in folders {
+    if @folder.remove_folder_if_empty(name, durable: false) {
+      _ = parents.swap_remove(name)
+      parents.add(addresses.folder_of(name))
+    }
+  }
+
+  @folder.sync_all(parents.keys())
+}
+
 // Makes a stage's changes, each by one rename, and returns once they're all durable. It can't fail
 // with a bare io.Error, since that may name a draft or a folder and not the topic.
 pub fn LibraryFolder.commit(self, stage: Stage) fails Refusal {

@@ -4,10 +4,12 @@ import json { Json }
 
 pub data Journal {
   plan: Text,
-  // Every order's stub has been written. Once those are retired, nothing else shows that.
+  // Every topic's and section's stub is written. Once those are retired, nothing else shows that.
   is_placed: Bool = false,
   // The references that change in each topic, saved before they do.
   counts: Map<Text, Size> = Map(),
+  // The topics and files that were below the plan's folders when the move began.
+  folder_contents: List<Text> = [],
 }
 
 pub Journal is Json { is_saved = true }

@@ -6,7 +6,8 @@ import server/scenarios { main_host, run_command, write_file }
 import ./addresses
 import ./main as program
 
-// A file whose text is `-> TARGET` is a symbolic link.
+// A file whose text is `-> TARGET` is a symbolic link, and a path that ends in `/` is an empty
+// folder.
 pub fn with_files(files: [(Str, Str)], plan: Str, scene: fn()) {
   scenarios.run(program.main, autostart: false, () => {
     for (path, text) in files { put(path, text) }
@@ -15,17 +16,22 @@ pub fn with_files(files: [(Str, Str)], plan: Str, scene: fn()) {
   })
 }
 
+// As most editors do, this saves a new file in place of the old one.
 pub fn put(path: Str, text: Str) {
-  target = Text(text.strip_prefix("-> ") else return write_file("docs/{path}", text))
-  at = "docs/{path}"
+  (at, contents) = ("docs/{path}", Text(text))
   main_host().run_function(() => {
     io.make_folders(system.any_path(addresses.folder_of(at)))
-    file_details.make_symlink(system.any_path(target), system.any_path(at))
+    if contents.strip_prefix("-> ") is some(target) {
+      file_details.make_symlink(system.any_path(target), system.any_path(at))
+    } else if not at.ends_with("/") {
+      io.save(system.any_path(at), contents)
+    }
+
     io.sync_tree("docs")
   })
 }
 
-// Each file's text by its path, with a link as `put` takes it. An empty folder's path ends in `/`.
+// Each file's text by its path, with links and empty folders as `with_files` takes them.
 pub fn snapshot() -> Map<Text, Text> {
   main_host().run_function(() => {
     docs = io.Folder.open_to_read("docs")

@@ -7,13 +7,14 @@ import ./editing
 import ./refusal { Refusal }
 import ./topics { Topic }
 
-// Apart from the journal, all that's ever written is a rehearsal's stages.
+// Apart from the journal, and removing empty folders, all that's written is a rehearsal's stages.
 claim never uses files except [
   files.read,
   disk.open_to_read,
   disk.open_to_edit,
   LibraryFolder.save_journal,
   LibraryFolder.remove_journal,
+  LibraryFolder.remove_empty,
   LibraryFolder.commit,
 ]
 
@@ -23,7 +24,7 @@ claim never uses commands.carry_out except [commands.Run.finish]
 // A topic's text either is read from the disk, or comes from an edit that leaves its code alone.
 claim never uses Topic.parse except [LibraryFolder.load, editing.respell, editing.rearrange]
 
-// Moves and splits Markdown topics, and keeps the references between them working.
+// Moves Markdown topics, their files and folders, splits topics, and keeps references working.
 data Options { command: Command }
 
 type Command =

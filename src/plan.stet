@@ -1,18 +1,30 @@
 // The plan that a writer gives: what to move, and where to split topics.
-import ./addresses { Address }
+import ./addresses { Address, FolderMoves }
 import ./published
 import ./refusal { Refusal, refuse }
 
-// Moves what's at `from` to the new path `to`. A section becomes a topic.
+// Moves what's at `from` to the new path `to`. A section becomes a topic. A folder's two paths end
+// in a slash.
 pub data Order { from: Address, to: Text }
 
-pub type Kind = topic | section | file
+pub type Kind = topic | section | file | folder
 
 pub fn Order.kind(self) -> Kind {
+  if @to.ends_with("/") { return :folder }
   if @is_split() { :section } else if addresses.is_topic(@to) { :topic } else { :file }
 }
 
 pub fn Order.is_split(self) -> Bool { not @from.anchor.is_empty() }
+
+pub fn folder_moves(orders: [Order]) -> FolderMoves {
+  lines = orders.filter(order => order.kind() is :folder)
+  FolderMoves {
+    places: Map.of(
+      lines,
+      line => (Text(line.from.path.trim_suffix("/")), Text(line.to.trim_suffix("/"))),
+    ),
+  }
+}
 
 // Calls `f` with each line that isn't blank or a comment, and says where a refusal came from.
 pub fn each_entry(name: Str, text: Str, f: fn(Str) fails Refusal) {
@@ -31,9 +43,26 @@ pub fn parse(name: Str, text: Str) -> List<Order> {
     if sources.has(order.from) { fail refuse("{order.from.label()} is moved twice") }
     if destinations.has(order.to) { fail refuse("two lines create {order.to}") }
     sources.add(order.from)
-    destinations.add(order.to)
+    if order.kind() is not :folder { destinations.add(order.to) }
     orders.push(order)
   })
+
+  check_destinations(name, orders)
+  orders
+}
+
+// Two folders may move into one, but no two files to one path.
+pub fn check_destinations(name: Str, orders: [Order]) {
+  moves = folder_moves(orders)
+  var destinations = Set<Text>()
+  for order in orders {
+    if moves.covers(order.to) {
+      fail refuse("{name}: {order.to} is inside a folder that moves")
+    }
+
+    if destinations.has(order.to) { fail refuse("{name}: two lines create {order.to}") }
+    if order.kind() is not :folder { destinations.add(order.to) }
+  }
 
   for order in orders {
     if destinations.has(order.from.path) {
@@ -52,19 +81,22 @@ pub fn parse(name: Str, text: Str) -> List<Order> {
       folder = addresses.folder_of(folder)
     }
   }
-
-  orders
 }
 
-const usage = "expected `move OLD.md -> NEW.md` or `split OLD.md#heading -> NEW.md`"
+const usage =
+  "expected `move OLD.md -> NEW.md`, `move OLD/ -> NEW/` or `split OLD.md#heading -> NEW.md`"
 
 fn parse_order(entry: Str) -> Order {
   (verb, some(operands)) = entry.cut_in(ascii_set(" \t")) else fail refuse(usage)
   (source, some(destination)) = operands.cut_text("->") else fail refuse(usage)
-  (from, to) = (address(source.trim()), address(destination.trim()))
+  (from, to) = (operand(source.trim()), operand(destination.trim()))
   expected_verb = if from.anchor.is_empty() { "move" } else { "split" }
   if verb != expected_verb or not to.anchor.is_empty() or destination.contains("->") {
     fail refuse(usage)
+  }
+
+  if from.path.ends_with("/") != to.path.ends_with("/") {
+    fail refuse("{from.label()} can't become {to.path}, since only one of them is a folder's path")
   }
 
   for path in [from.path, to.path] {
@@ -75,10 +107,19 @@ fn parse_order(entry: Str) -> Order {
       )
     }
 
-    if path == published.file_name { fail refuse("{path} can't be moved or replaced") }
+    if path.cut('/').0 == published.file_name {
+      fail refuse("{published.file_name} can't be moved or replaced")
+    }
   }
 
   Order { from, to: to.path }
+}
+
+fn operand(text: Str) -> Address {
+  name = text.strip_suffix("/") else return address(text)
+  folder = addresses.parse_path(name) else fail refuse("`{text}` isn't a folder inside the library")
+  if addresses.is_hidden(folder) { fail refuse("{folder}/ is hidden") }
+  Address { path: "{folder}/" }
 }
 
 // Reads the address of a topic, a section or another file, in whose name a # means nothing.

@@ -36,8 +36,13 @@ test "a plan can't reach outside the library or into what's hidden, and a topic 
       "move a.png -> .b/a.png",
     )
   ).contains("isn't a topic's name")
-  expect complaint(each("move published.txt -> a.txt", "move a.txt -> ./published.txt"))
-    == "plan:1: published.txt can't be moved or replaced"
+  expect complaint(
+    each(
+      "move published.txt -> a.txt",
+      "move a.txt -> ./published.txt",
+      "move a/ -> published.txt/",
+    )
+  ) == "plan:1: published.txt can't be moved or replaced"
 }
 
 test "a line can move another file, whatever its name" {
@@ -53,4 +58,26 @@ test "orders that clash" {
     == "plan: a.md is both a source and a destination. That takes two plans"
   expect complaint("move a.md -> c.md\nmove b.md -> c.md/d.md")
     == "plan: c.md can't be both a topic and a folder"
+}
+
+test "a folder's line has two folders, which aren't hidden" {
+  expect complaint("move ./C#/ -> b.md/\nmove a/ -> b.md/\nmove b.md/c/ -> d/") == "accepted"
+  expect complaint(each("move a/ -> b", "move a.png -> b/", "split a.md#x -> b/"))
+    .ends_with("is a folder's path")
+  expect complaint(each("move a/.b/ -> c/", "move c/ -> a/.b/")) == "plan:1: a/.b/ is hidden"
+  expect complaint("move a/ -> {each("/", "./", "../b/")}")
+    .ends_with("isn't a folder inside the library")
+  expect complaint("move a/ -> b/\nmove a/ -> c/") == "plan:2: a/ is moved twice"
+}
+
+test "no destination is inside a folder that moves" {
+  (line, path) = each(
+    ("move a/c/", "a/d/"),
+    ("move c/", "a/"),
+    ("move c.png", "a/c.png"),
+    ("split c.md#x", "a/d/c.md"),
+  )
+
+  expect complaint("{line} -> {path}\nmove a/ -> b/")
+    == "plan: {path} is inside a folder that moves"
 }

@@ -98,8 +98,12 @@ pub fn Topic.spellings(self) -> List<List<u8>> { @references.map(span => copy sp
 
 // Whether this is the stub for a whole topic, and nobody has written anything else in it.
 pub fn Topic.is_only_stubs(self) -> Bool {
-  @stubs.any(stub => stub.anchor.is_empty())
-    and ink(@text) == @stubs.sum(stub => ink(stub.line.of(@text)))
+  @stubs.any(stub => stub.anchor.is_empty()) and @holds_only_stubs()
+}
+
+// The same, but the stubs may all be for sections.
+pub fn Topic.holds_only_stubs(self) -> Bool {
+  not @stubs.is_empty() and ink(@text) == @stubs.sum(stub => ink(stub.line.of(@text)))
 }
 
 pub fn Topic.line_number(self, at: Size) -> Int { 1 + @text[..at].count(byte => byte == '\n') }

@@ -1,0 +1,55 @@
+// What a folder's line in the plan stands for.
+import ./addresses { Address }
+import ./library { Library }
+import ./plan { Order }
+import ./refusal { refuse }
+
+// Returns the topics and files that can move with the plan's folders. A move asks once, when it
+// begins, and keeps the answer in its journal.
+pub fn contents(library: Library, orders: [Order]) -> List<Text> {
+  moves = plan.folder_moves(orders)
+  var found = library.topics.filter_map((path, topic) => {
+    if moves.covers(path) and not topic.holds_only_stubs() { some(copy path) } else { none }
+  })
+
+  for path, file in library.files {
+    if moves.covers(path) and file is :plain and not addresses.is_hidden(path) { found.push(path) }
+  }
+
+  for folder, _ in moves.places {
+    prefix = "{folder}/"
+    if not found.any(path => path.starts_with(prefix)) {
+      fail refuse("{prefix} holds nothing that can move")
+    }
+  }
+
+  found
+}
+
+// Adds an order for each of the folders' contents that has no line of its own.
+pub fn expand(take orders: List<Order>, paths: [Text]) -> List<Order> {
+  moves = plan.folder_moves(orders)
+  named = Set.of(orders.map(order => order.from))
+  for path in paths {
+    from = Address { path }
+    to = moves.place_of(path)
+      else fail refuse("the journal has {path}, which its plan doesn't move")
+    if not named.has(from) { orders.push(Order { from, to }) }
+  }
+
+  plan.check_destinations("plan", orders)
+  orders
+}
+
+// Returns the old folders and subfolders that have nothing left in them, each before its parent.
+// `library` is as the move leaves it.
+pub fn emptied(library: Library, orders: [Order]) -> List<Text> {
+  moves = plan.folder_moves(orders)
+  old_folders = library.folders.keys().filter(folder => moves.covers(folder))
+  var kept = Set.of(old_folders.filter(folder => addresses.is_hidden(folder)))
+  for path in library.paths().filter(path => moves.covers(path)) + kept.keys() {
+    for folder in addresses.folders_above(path) { kept.add(folder) }
+  }
+
+  old_folders.filter(folder => not kept.has(folder)).sorted().reversed()
+}
