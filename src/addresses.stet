@@ -135,7 +135,14 @@ pub fn Root.target(self, from: Str, spelling: [u8]) -> Address? {
 // Returns a spelling that names the file `path` from the topic `from`, in a library with these
 // `paths`. It has the query and the fragment of `spelling`, and is `spelling` itself if that will
 // do.
-pub fn Root.respell(self, spelling: [u8], from: Str, path: Str, paths: Set<Text>) -> List<u8> {
+pub fn Root.respell(
+  self,
+  spelling: [u8],
+  from: Str,
+  path: Str,
+  paths: Set<Text>,
+  names_folder: Bool = false,
+) -> List<u8> {
   if @is_spelling_of(spelling, from, path, paths) { return copy spelling }
   (old_path, suffix) = split_spelling(spelling)
   if from == path and suffix.size > 1 and suffix[0] == '#' { return copy suffix }
@@ -148,7 +155,8 @@ pub fn Root.respell(self, spelling: [u8], from: Str, path: Str, paths: Set<Text>
   if is_topic(path) and page_ending(old_path) is some(ending) {
     page = new_path.cut_last('.').0 + ending
     if @is_spelling_of(encode(page), from, path, paths) { new_path = page }
-  } else if is_folder(old_path) and not @is_spelling_of(encode(new_path), from, path, paths) {
+  } else if (names_folder or is_folder(old_path))
+      and not @is_spelling_of(encode(new_path), from, path, paths) {
     new_path += "/"
   }
 
@@ -163,15 +171,27 @@ fn without_outer_commas(path: Str) -> Text {
 }
 
 // If a reference in the topic `source` has a placeholder in its path, returns a spelling that names
-// the same file from the topic `from`. Only the folders before the placeholder are worked out anew.
-pub fn Root.respell_template(self, spelling: [u8], source: Str, from: Str) -> List<u8>? {
+// the same file from the topic `from`. Only the folders before the placeholder are worked out anew,
+// and they follow the `moves`.
+pub fn Root.respell_template(
+  self,
+  spelling: [u8],
+  source: Str,
+  from: Str,
+  moves: FolderMoves = FolderMoves {},
+) -> List<u8>? {
   (path, suffix) = split_spelling(spelling)
   start = path[..try path.find('{')].find_last('/').map(at => at + 1) else 0
-  if @target(from, spelling) == @target(source, spelling) { return copy spelling }
+  before = concat([path[..start], "./"])
+  folder = (try @target(source, before)).path
+  place = moves.place_of(folder) else folder
+  if @target(from, before)?.path == place
+      or (place == folder and @target(from, spelling) == @target(source, spelling)) {
+    return copy spelling
+  }
 
-  folder = try @target(source, concat(["./", path[..start]]))
   var names = List<List<u8>>(), open_braces = 0
-  way = relative(from, folder.path)
+  way = if path.starts_with("/") { "/{place}" } else { relative(from, place) }
   if way != "." { names.push(encode(way).into_bytes()) }
   for name in path[start..].split('/') {
     is_kept = open_braces > 0 or name.has('{') or name.ends_with(`\`)

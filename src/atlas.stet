@@ -2,7 +2,7 @@
 //
 // A move is made in stages, each of which writes many files. A kill or a power failure can leave
 // any of a stage's files old and the rest new, so a stage is only safe if every such mix is.
-import ./addresses { Address, Link }
+import ./addresses { Address, FolderMoves, Link }
 import ./published { Published }
 
 // A section has the text that a reader sees first there. That's its heading, or for the top of a
@@ -13,7 +13,11 @@ pub data Atlas { entries: Map<Address, Entry> }
 
 // Where the plan takes each section that it moves. A section and its copy have the same home.
 // `files` are the old paths of the files among them that aren't topics.
-pub data Homes { moved: Map<Address, Address>, files: Set<Text> = Set() }
+pub data Homes {
+  moved: Map<Address, Address>,
+  files: Set<Text> = Set(),
+  folders: FolderMoves = FolderMoves {},
+}
 
 pub fn Homes.of(self, address: Address) -> Address { @moved.get(address) else address }
 

@@ -1,6 +1,6 @@
 // Works out the stages that take the library from where it is now to where the plan wants it. That
 // holds partway through a move too, so a resumed run is worked out just as a new one is.
-import ./addresses { Address, Link }
+import ./addresses { Address, FolderMoves, Link }
 import ./atlas { Atlas, Homes }
 import ./carrying
 import ./cutting { Piece }
@@ -27,7 +27,7 @@ pub fn schedule(take library: Library, orders: [Order]) -> Schedule {
 
   // Spellings are chosen as if every new file were there already, so that a resumed run agrees.
   paths = Set.of(library.paths() + (left + carried).map(order => order.to))
-  var run = Rehearsal(library, homes_of(cuts, carried))
+  var run = Rehearsal(library, homes_of(cuts, carried, plan.folder_moves(orders)))
   if clarify(edit run, paths) { cuts = cut_all(run.library, left) }
   carrying.create(edit run)
   create(edit run, paths, cuts.pieces)
@@ -60,8 +60,8 @@ fn cut_all(library: Library, orders: [Order]) -> Cuts {
   cuts
 }
 
-fn homes_of(cuts: Cuts, carried: [Order]) -> Homes {
-  var homes = Homes { moved: cuts.moved }
+fn homes_of(cuts: Cuts, carried: [Order], take folders: FolderMoves) -> Homes {
+  var homes = Homes { moved: cuts.moved, folders }
   for order in carried {
     homes.moved[order.from] = Address { path: order.to }
     homes.files.add(order.from.path)
@@ -208,17 +208,17 @@ fn relocated(run: Rehearsal, paths: Set<Text>, source: Str, piece: Piece, is_dra
     if piece.topic.example_links.has(span) { continue }
     link = link_in(root, source, piece.topic, span) else continue
     target = link.among(paths)
-    home = following.home_of(run, target)
-    waits = is_draft and home.path != piece.path and run.library.topics.has(target.path)
-    path = if waits { target.path } else { home.path }
+    home = following.destination(run, paths, link)
+    waits = is_draft and home != piece.path and run.library.topics.has(target.path)
     spelling = span.of(piece.topic.text)
-    template: List<u8>? = if path == target.path {
-      root.respell_template(spelling, source, piece.path)
-    } else {
-      none
-    }
-
-    text = template else root.respell(spelling, piece.path, path, paths)
+    text = following.respell(
+      run,
+      paths,
+      spelling,
+      source,
+      piece.path,
+      if waits { target.path } else { home },
+    )
     if text != spelling { edits.push(Edit { span, text }) }
   }
 

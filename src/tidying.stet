@@ -4,7 +4,7 @@ import ./addresses { Address }
 import ./carrying
 import ./editing { Edit, Part }
 import ./following
-import ./library { Library }
+import ./library { Library, link_in }
 import ./markdown/syntax { Span }
 import ./refusal { refuse }
 import ./rehearsal { Rehearsal, Write }
@@ -15,10 +15,8 @@ pub fn rewrite(edit run: Rehearsal) {
   paths = Set.of(run.library.paths())
   var writes = carrying.repointed(run)
   for path, topic in run.library.topics {
-    var edits = topic.references.filter_map(spelling => shortcut(run, paths, path, spelling))
-    edits.append(
-      topic.stubs.filter_map(stub => shortcut(run, paths, path, stub.spelling, is_stub: true))
-    )
+    var edits = topic.references.filter_map(spelling => followed(run, paths, path, spelling))
+    edits.append(topic.stubs.filter_map(stub => shortcut(run, paths, path, stub)))
     if edits.is_empty() { continue }
 
     edits.sort_by(change => change.span.start)
@@ -36,27 +34,23 @@ pub fn respelled(library: Library, path: Str, edits: [Edit]) -> Write {
   Write { path, topic: new, origin: path, meant: library.targets(path, topic) }
 }
 
-// A reference to an anchor that isn't there still follows its topic, but a broken stub stays put.
-fn shortcut(
-  run: Rehearsal,
-  paths: Set<Text>,
-  path: Str,
-  spelling: Span,
-  is_stub: Bool = false,
-) -> Edit? {
-  if run.library.topics[path].example_links.has(spelling) { return none }
-  target = try run.library.target(path, spelling)
-  end = if is_stub { try run.atlas.reached(target) } else { following.home_of(run, target) }
-  if end.path == target.path or (is_stub and end.anchor != target.anchor) { return none }
-  Edit {
-    span: spelling,
-    text: run.library.root.respell(
-      spelling.of(run.library.topics[path].text),
-      path,
-      end.path,
-      paths,
-    ),
-  }
+// A reference to an anchor that isn't there still follows its topic.
+fn followed(run: Rehearsal, paths: Set<Text>, path: Str, span: Span) -> Edit? {
+  topic = run.library.topics[path]
+  if topic.example_links.has(span) { return none }
+  link = try link_in(run.library.root, path, topic, span)
+  end = following.destination(run, paths, link)
+  if end == link.among(paths).path { return none }
+  Edit { span, text: following.respell(run, paths, span.of(topic.text), path, path, end) }
+}
+
+// A broken stub stays put.
+fn shortcut(run: Rehearsal, paths: Set<Text>, path: Str, stub: Stub) -> Edit? {
+  target = try run.library.target(path, stub.spelling)
+  end = try run.atlas.reached(target)
+  if end.path == target.path or end.anchor != target.anchor { return none }
+  spelling = stub.spelling.of(run.library.topics[path].text)
+  Edit { span: stub.spelling, text: run.library.root.respell(spelling, path, end.path, paths) }
 }
 
 pub fn retire(edit run: Rehearsal) {
