@@ -1,4 +1,3 @@
-import file_details
 import server/scenarios { CommandResult, main_host, run_command, write_file }
 import ./machine { expect_files, expect_refused, put, snapshot, with_files }
 
@@ -12,7 +11,7 @@ const move_sheet = "move radio/sheet.pdf -> media/a b.pdf\n"
 test "a file moves with its bytes and permissions, and its references follow" with scenarios {
   with_files(sheet, move_sheet, () => {
     mode = each(0o664, 0o400)
-    main_host().run_function(() => file_details.chmod("docs/radio/sheet.pdf", mode))
+    machine.set_mode("docs/radio/sheet.pdf", mode)
     if each(false, true) {
       main_host().edit_disk(fake => { fake.supports_links = false })
     }
@@ -38,9 +37,7 @@ test "a file moves with its bytes and permissions, and its references follow" wi
       ),
     ])
 
-    moved =
-      main_host().run_function(() => file_details.metadata("docs/media/a b.pdf", follow: false))
-    expect moved?.mode == mode
+    expect machine.mode_of("docs/media/a b.pdf") == mode
   })
 }
 

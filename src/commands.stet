@@ -68,16 +68,24 @@ pub fn abandon(path: Path) {
   journal = folder.journal() else fail nothing_unfinished()
   library = folder.load()
   atlas = library.atlas()
-  copies = orders_left(journal, library)
-    .filter(order => not atlas.is_stub(order.from) and atlas.is_section(Address { path: order.to }))
-  are_unedited = can_go_on(library, orders_left(journal, library))
-  print(copies.map(order => if are_unedited {
+  orders = orders_left(journal, library)
+  copies = orders.filter(
+    order => not atlas.is_stub(order.from) and atlas.is_section(Address { path: order.to })
+  )
+  are_unedited = can_go_on(library, orders)
+  print(copies.map(order => if is_copy(folder, order, are_unedited) {
     "{order.to} is left as a copy of {order.from.label()}"
   } else {
     "{order.to} is left, and may have text that {order.from.label()} doesn't"
   }))
 
   folder.remove_journal()
+}
+
+// A file that can't be compared with its source isn't called a copy.
+fn is_copy(folder: LibraryFolder, order: Order, are_topics_unedited: Bool) -> Bool {
+  if order.kind() is not :file { return are_topics_unedited }
+  folder.has_same_bytes(order.from.path, order.to) catch _ { false }
 }
 
 // A move can only go on while each topic that it has created is still just a copy.

@@ -65,3 +65,38 @@ pub fn expect_refused(words: Str) {
 
   expect snapshot() == before
 }
+
+pub fn read_through_links(path: Str) -> Text {
+  at = "docs/{path}"
+  main_host().run_function(() => io.read_text(system.any_path(at)))
+}
+
+// Saves a file as a writer does, by writing into it or by putting a new one in its place.
+pub fn save_meanwhile(path: Str, text: Str, is_in_place: Bool) {
+  (at, contents) = ("docs/{path}", Text(text))
+  main_host().run_function(() => {
+    io.make_folders(system.any_path(addresses.folder_of(at)))
+    if is_in_place {
+      io.open_to_write(system.any_path(at)).write_at(0, contents)
+    } else {
+      io.save("saved", contents)
+      io.rename("saved", system.any_path(at))
+    }
+  })
+}
+
+pub fn set_mode(path: Path, mode: Int) {
+  main_host().run_function(() => file_details.chmod(path, mode))
+}
+
+pub fn mode_of(path: Path) -> Int? {
+  main_host().run_function(() => file_details.metadata(path, follow: false))?.mode
+}
+
+// Such a disk can't swap two names, or rename a file only if the new name is free.
+pub fn make_disk_like_nfs() {
+  main_host().edit_disk(fake => {
+    fake.supports_swaps = false
+    fake.supports_new_renames = false
+  })
+}

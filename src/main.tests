@@ -1,10 +1,10 @@
 // These tests run the real main on a simulated machine, whose library is the folder docs.
-import file_details
 import sim
 import server/scenarios {
   CommandResult, check_concurrent, main_host, power_loss, read_file, run_command, write_file,
 }
 import system { FsError }
+import ./machine { make_disk_like_nfs, mode_of, set_mode }
 import ./reader { Shelf }
 
 fn with_library(files: [(Str, Str)], scene: fn()) {
@@ -304,14 +304,6 @@ test "a first heading can be split off from below a sentence or an image" with s
   })
 }
 
-fn set_mode(path: Path, mode: Int) {
-  main_host().run_function(() => file_details.chmod(path, mode))
-}
-
-fn mode_of(path: Path) -> Int? {
-  main_host().run_function(() => file_details.metadata(path, follow: false))?.mode
-}
-
 test "a private topic stays private when it moves back onto its stub" with scenarios {
   with_library([("a.md", stub_to("b.md")), ("b.md", "# A\n")], () => {
     set_mode("docs/b.md", 0o600)
@@ -511,14 +503,6 @@ fn expect_any_fault_survived() {
 test "after a kill, a power loss or a disk error, the manuals read the same and the move resumes"
     with scenarios {
   with_marked(() => expect_any_fault_survived())
-}
-
-// Such a disk can't swap two names, or rename a file only if the new name is free.
-fn make_disk_like_nfs() {
-  main_host().edit_disk(fake => {
-    fake.supports_swaps = false
-    fake.supports_new_renames = false
-  })
 }
 
 test "that holds on a disk like NFS too" with scenarios {

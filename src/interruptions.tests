@@ -1,0 +1,187 @@
+// A folder's move that's killed, fails, or meets a writer.
+import sim
+import server/scenarios { CommandResult, main_host, power_loss, read_file, run_command, write_file }
+import ./machine { expect_files, put, snapshot, with_files }
+import ./reader
+
+// One file has a link to repoint. The other moves back onto its link, and leaves one.
+const before: List<(Str, Str)> = [
+  ("r/a.md", "[a](i/a.png)\n"),
+  ("r/i/a.png", "a"),
+  ("r/b.pdf", "b"),
+  ("s/b.pdf", "-> ../r/b.pdf"),
+  ("link.png", "-> r/i/a.png"),
+  ("index.md", "[a](r/i/a.png)\n[a](link.png)\n[b](s/b.pdf)\n![](r/)\n"),
+  ("published.txt", "r/b.pdf"),
+]
+
+const after: List<(Str, Str)> = [
+  ("s/a.md", "[a](i/a.png)\n"),
+  ("s/i/a.png", "a"),
+  ("r/b.pdf", "-> ../s/b.pdf"),
+  ("s/b.pdf", "b"),
+  ("link.png", "-> s/i/a.png"),
+  ("index.md", "[a](s/i/a.png)\n[a](link.png)\n[b](s/b.pdf)\n![](s/)\n"),
+  ("published.txt", "r/b.pdf"),
+]
+
+const report = """
+  manual  references changed
+  .                        2
+  s                        0
+  total                    2
+  1 topic moved, 0 sections split off, 0 stubs kept
+  2 other files moved, 1 symbolic link left
+
+  """
+
+const move_folder = "move r/ -> s/"
+
+fn is_unfinished() -> Bool { read_file("docs/.topicmove/journal.json") is not none }
+
+// A link's words are the bytes that it has to reach.
+fn expect_same_bytes() {
+  found = snapshot()
+  expect machine.read_through_links("r/b.pdf") == "b"
+  for path, text in found {
+    for line in text.lines().filter(each => each.starts_with("[")) {
+      expect machine.read_through_links(reader.followed(path, line)) == Text(line[1..2])
+    }
+  }
+}
+
+fn expect_any_fault_survived() {
+  var last = CommandResult {}
+  simulate(() => { last = run_command("apply docs plan") })
+  expect_same_bytes()
+  if last.exit_code == 1 { expect_files(before) }
+
+  if is_unfinished() or snapshot().has("r/a.md") { last = run_command("apply docs plan") }
+  expect last.stdout == report
+  power_loss()
+  expect_files(after)
+}
+
+test "after a kill, a power loss or a disk error, files are still reached and the move resumes"
+    with scenarios {
+  set_time_limit(120s)
+  with_files(before, move_folder, () => expect_any_fault_survived())
+}
+
+test "that holds on a disk like NFS too" with scenarios {
+  set_time_limit(120s)
+  with_files(before, move_folder, () => {
+    machine.make_disk_like_nfs()
+    expect_any_fault_survived()
+  })
+}
+
+const one_file: List<(Str, Str)> = [("r/a.png", "a"), ("index.md", "[a](r/a.png)")]
+
+test "and where a file has to be copied" with scenarios {
+  set_time_limit(120s)
+  with_files(one_file, move_folder, () => {
+    main_host().edit_disk(fake => { fake.supports_links = false })
+    simulate(() => { _ = run_command("apply docs plan") })
+    found = snapshot()
+    expect found[reader.followed("index.md", found["index.md"])] == "a"
+
+    _ = run_command("apply docs plan")
+    power_loss()
+    expect_files([("s/a.png", "a"), ("index.md", "[a](s/a.png)")])
+  })
+}
+
+// More file operations than moving one file takes.
+const operations = 300
+
+// Runs the plan, and calls `interfere` with its process just before one of its file operations.
+fn apply_with(operation: Int, interfere: concurrent fn(Int)) -> Bool {
+  (_, interfered) = sim.pause_at_file_operation(
+    operation,
+    1m,
+    () => run_command("apply docs plan"),
+    caller => interfere(caller),
+  )
+  if operation == operations { expect interfered is none }
+  interfered is not none
+}
+
+test "an edit that's saved to either of a file's paths, at any point, isn't lost" with scenarios {
+  set_time_limit(120s)
+  with_files(one_file, move_folder, () => {
+    match each("linked", "copied", "published") {
+      "copied" => main_host().edit_disk(fake => { fake.supports_links = false })
+      "published" => put("published.txt", "r/")
+      else => {}
+    }
+
+    (path, is_in_place) = (Text(each("r/a.png", "s/a.png")), each(false, true))
+    if not apply_with(
+      each(1..=operations),
+      _ => machine.save_meanwhile(path, "edited", is_in_place),
+    ) {
+      return
+    }
+
+    if is_unfinished() { _ = run_command("resume docs") }
+    expect snapshot().values().has("edited")
+  })
+}
+
+// Stops the move once every file has its new path, before the references have been rewritten.
+fn with_stopped_move(scene: fn()) {
+  with_files(
+    [("r/a.png", "a"), ("r/b.png", "b"), ("c/index.md", "[a](../r/a.png)")],
+    move_folder,
+    () => {
+      machine.set_mode("docs/c", 0o555)
+      expect run_command("apply docs plan").exit_code == 3
+      machine.set_mode("docs/c", 0o755)
+      scene()
+    },
+  )
+}
+
+const stopped_when_moved: List<(Str, Str)> = [
+  ("s/a.png", "a"),
+  ("s/b.png", "b"),
+  ("c/index.md", "[a](../s/a.png)"),
+]
+
+test "what's added to a folder after its move began stays behind" with scenarios {
+  with_stopped_move(() => {
+    late: List<(Str, Str)> = [("r/late.png", ""), ("r/late.md", "[a](late.png)")]
+    for (path, text) in late { put(path, text) }
+    expect run_command("resume docs").stdout
+      .ends_with("2 other files moved, 0 symbolic links left\n")
+    expect_files(stopped_when_moved + late)
+  })
+}
+
+test "a file that differs from its copy stops the move, until the copy is removed" with scenarios {
+  with_stopped_move(() => {
+    put("r/a.png", "new")
+    stopped = run_command("resume docs")
+    expect stopped.exit_code == 3
+      and stopped.stderr.starts_with("topicmove: s/a.png already exists")
+
+    scenarios.remove_file("docs/s/a.png")
+    expect run_command("resume docs").exit_code == 0
+    expect_files(stopped_when_moved + [("s/a.png", "new")])
+  })
+}
+
+test "abandon lists the files' copies, and the same plan takes them up" with scenarios {
+  with_stopped_move(() => {
+    put("s/b.png", "c")
+    expect run_command("abandon docs").stdout == """
+      s/a.png is left as a copy of r/a.png
+      s/b.png is left, and may have text that r/b.png doesn't
+
+      """
+    put("s/b.png", "b")
+    expect run_command("apply docs plan").exit_code == 0
+    expect_files(stopped_when_moved)
+  })
+}
