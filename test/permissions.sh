@@ -90,6 +90,26 @@ exec 3>&-
 expect 0 '1 topic moved, 0 sections split off, 0 stubs kept' resume docs
 printf '[setup](../install/radio.md#setup)\nA note.\n' | cmp - docs/core/index.md
 
+# A file that moves needn't be readable, and what's written to it later follows it.
+for published in '' radio/; do
+  begin "open-file-${published%/}"
+  echo "$published" > docs/published.txt
+  echo rack > docs/radio/rack.png
+  chmod 000 docs/radio/rack.png
+  echo 'move radio/ -> ran/' > plan
+  exec 3> docs/radio/log.txt
+  if [ -n "$published" ]; then
+    cause="docs/radio/log.txt (a program has it open for writing): it's busy"
+    expect 3 "topicmove: can't replace radio/log.txt: $cause" apply docs plan
+  else
+    expect 0 '2 other files moved, 0 symbolic links left' apply docs plan
+  fi
+  echo 'A note.' >&3
+  exec 3>&-
+  if [ -n "$published" ]; then expect 0 '2 other files moved, 2 symbolic links left' resume docs; fi
+  [ "$(cat docs/ran/log.txt) $(stat -c %a docs/ran/rack.png)" = 'A note. 0' ]
+done
+
 # The rest needs files that belong to a colleague, which only root can set up.
 if [ -z "$unprivileged" ]; then exit 0; fi
 colleague=12345
@@ -121,3 +141,13 @@ chmod 1777 docs/core
 expect 3 "topicmove: can't replace core/index.md: access is denied" apply docs plan
 chmod -t docs/core
 expect_moved_by resume docs
+
+# Linux usually won't link a colleague's read-only file, so it's copied.
+begin colleagues-file
+echo rack > docs/radio/rack.png
+chown $colleague docs/radio/rack.png
+chmod 750 docs/radio/rack.png
+echo 'move radio/ -> ran/' > plan
+expect 0 '1 other file moved, 0 symbolic links left' apply docs plan
+[ "$(cat docs/ran/rack.png) $(stat -c %a docs/ran/rack.png)" = 'rack 750' ]
+[ ! -e docs/radio ]

@@ -52,4 +52,21 @@ expect 3 "can't create $long: " apply docs plan
 expect 3 "can't create $long: " resume docs
 "$PROGRAM" abandon docs
 
+# A folder's files keep their inodes and odd names, and a pipe stays behind.
+odd=$(printf 'caf\351 #1.png')
+mkdir -p docs/old/a/b/c
+echo rack > "docs/old/a/b/c/$odd"
+mkfifo docs/old/pipe
+ln -s "$PWD/docs/old/a/b/c/$odd" docs/latest.png
+echo '![rack](old/a/b/c/caf%E9%20%231.png) ![](latest.png) ![](linked/a.png)' > docs/rack.md
+echo old/a/ > docs/published.txt
+inode=$(stat -c %i "docs/old/a/b/c/$odd")
+echo 'move old/ -> media/' > plan
+expect 0 '1 other file moved, 1 symbolic link left' apply docs plan
+[ "$(stat -c %i "docs/media/a/b/c/$odd")" = "$inode" ]
+[ "$(readlink "docs/old/a/b/c/$odd")" = "../../../../media/a/b/c/$odd" ]
+[ "$(readlink docs/latest.png)" = "media/a/b/c/$odd" ]
+[ -p docs/old/pipe ]
+expect 0 '4 topics, 5 references, 0 stubs, 0 problems' check docs
+
 expect 0 usage --help
