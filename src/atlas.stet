@@ -129,6 +129,14 @@ pub fn Transition.harmed(self) -> Address? {
   }
 
   for link in @page_links {
+    // Most of these name an image that's there all through the stage, which was checked above.
+    if link.pages.first() is some(file)
+        and file.anchor == ""
+        and @before.is_section(file)
+        and @after.is_section(file) {
+      continue
+    }
+
     if not @keeps_page(link) { return link.file }
   }
 

@@ -2,6 +2,7 @@
 import io
 import printf
 import ./addresses { Address }
+import ./atlas { Atlas }
 import ./audit
 import ./disk { LibraryFolder }
 import ./folders
@@ -30,7 +31,7 @@ pub fn preview(path: Path, plan_text: Str) {
   folder = disk.open_to_read(path)
   if folder.journal() is not none { fail Unfinished { message: "an earlier run was stopped" } }
   library = folder.load()
-  check_published(library)
+  check_published(library, library.atlas())
   orders = folders.expand(lines, folders.contents(library, lines))
   schedule = moving.schedule(library, orders)
   folder.check_paths(schedule.run.stages, schedule.run.library)
@@ -150,7 +151,9 @@ fn Run.finish(edit self, folder: LibraryFolder) {
   }
 
   // **No stub is retired while a line of published.txt leads nowhere,** even in a resumed run.
-  claim before carry_out(_, run, _) { check_published(library: run.library) returned _ }
+  claim before carry_out(_, run, _) {
+    check_published(library: run.library, atlas: run.atlas) returned _
+  }
 
   claim if LibraryFolder.commit called { @is_saved }
 
@@ -160,7 +163,7 @@ fn Run.finish(edit self, folder: LibraryFolder) {
 
     library = folder.load()
     if not @is_saved {
-      check_published(library)
+      check_published(library, library.atlas())
       @journal.folder_contents = folders.contents(library, lines)
     }
 
@@ -168,7 +171,7 @@ fn Run.finish(edit self, folder: LibraryFolder) {
 
     // The list may have changed since the move began. An address may also lack its topic just now,
     // if that was a copy which had to be removed, so this goes by what the round will leave.
-    check_published(schedule.run.library)
+    check_published(schedule.run.library, schedule.run.atlas)
     stages = schedule.run.stages
     folder.check_paths(stages, schedule.run.library)
 
@@ -205,8 +208,8 @@ fn carry_out(folder: LibraryFolder, run: Rehearsal, may_retire: Bool) {
   }
 }
 
-fn check_published(library: Library) {
-  problems = audit.published_problems(library, library.atlas())
+fn check_published(library: Library, atlas: Atlas) {
+  problems = audit.published_problems(library, atlas)
   if problems.first() is some(problem) { fail refuse(problem) }
 }
 
