@@ -52,6 +52,8 @@ fn linked_file(library: Library, path: Str) -> Text? {
 
 // A file that's there already is taken as the copy. Only the disk can say whether it is one.
 pub fn create(edit run: Rehearsal) {
+  claim identical(run.library_before(0), (old run).library_before(0))
+
   var writes = List<Write>()
   for source in run.homes.files {
     path = home(run, source)

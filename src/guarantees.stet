@@ -1,12 +1,17 @@
-// What the checks mean for a reader, whichever of a stage's files have been written.
+// What the checks mean for a reader, whichever of a stage's files have been written. A file that
+// isn't a topic counts as a section here, and a symbolic link to one as a stub.
 part of rehearsal
 
-// Whether each topic is as it was before the stage or as it is after it, and `now` is their atlas.
+// Whether each file is as it was before the stage or as it is after it, and `now` is their atlas.
 spec fn Trial.may_leave(self, library: Library, now: Atlas) -> Bool {
   library.root == @before.root and library.is_charted_by(now) and every path: Text {
-    library.topics.get(path) == @before.topics.get(path)
-      or library.topics.get(path) == @after.topics.get(path)
+    is_same_at(path, library, @before) or is_same_at(path, library, @after)
   }
+}
+
+spec fn is_same_at(path: Text, library: Library, other: Library) -> Bool {
+  library.topics.get(path) == other.topics.get(path)
+    and library.files.get(path) == other.files.get(path)
 }
 
 spec fn Trial.led_to(self, address: Address, at: Arrival) -> Bool {
@@ -84,7 +89,7 @@ proof fn checked_link_works(
 ) {
   require stage.trial.may_leave(library, now), stage.trial.transition.may_link(from, link, at)
   require if from is some(path) {
-    library.topics.get(path) == stage.trial.after.topics.get(path)
+    library.topics.has(path) and library.topics.get(path) == stage.trial.after.topics.get(path)
   }
 
   claim stage.trial.leads_to(now, now.target(link), at)
@@ -151,6 +156,26 @@ pub proof fn no_move_makes_a_loop(
   }
 
   atlas.stubs_never_loop(trial.transition, now, address, run.atlas_before(0).entries.size + index)
+}
+
+// **No file is lost,** even if nothing refers to it. At any point in a stage, a file or a section
+// that was there can still be reached at its old address, or else is at its new one.
+pub proof fn nothing_is_lost(
+  stage: Stage,
+  library: Library,
+  now: Atlas,
+  address: Address,
+  at: Arrival,
+) {
+  require stage.trial.may_leave(library, now)
+  require stage.trial.transition.before.arrival_at(stage.trial.transition.homes, address) == at
+  claim stage.trial.leads_to(now, address, at) or now.is_section(at.home)
+
+  spec transition = stage.trial.transition
+  files_mix_entries(stage, library, now)
+  if transition.after.entries.has(address) {
+    atlas.kept_address_works(transition, now, address, transition.before.entries.size, at)
+  }
 }
 
 proof fn published_list_stays(run: Rehearsal, index: Size) {

@@ -112,13 +112,34 @@ pub fn Library.atlas(self) -> Atlas {
     chart(edit entries, @root, path, topic)
   }
 
+  spec of_topics = entries
   for path, file in @files {
-    if not @topics.has(path) and file.entry(@root, path) is some(entry) {
-      entries[Address { path }] = entry
+    invariant every address: Address {
+      if @topics.has(address.path) or _rest.has(address.path) {
+        entries.get(address) == of_topics.get(address)
+      } else {
+        is_entry_at(@root, none, @files.get(address.path), address, entries.get(address))
+      }
     }
+
+    if not @topics.has(path) { chart_file(edit entries, @root, path, file) }
   }
 
   Atlas { entries }
+}
+
+// Adds another file's entry, if it has one.
+pub fn chart_file(edit entries: Map<Address, Entry>, root: Root, path: Str, file: File) {
+  proved require every address: Address { address.path != path or not entries.has(address) }
+  claim every address: Address {
+    if address.path == path {
+      is_entry_at(root, none, file, address, entries.get(address))
+    } else {
+      entries.get(address) == (old entries).get(address)
+    }
+  }
+
+  if file.entry(root, path) is some(entry) { entries[Address { path }] = entry }
 }
 
 // Adds a topic's entries.

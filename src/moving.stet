@@ -156,6 +156,8 @@ fn clarify(edit run: Rehearsal, paths: Set<Text>) -> Bool {
 
 // A new topic can't refer to another before that exists, so one that does is written twice.
 fn create(edit run: Rehearsal, paths: Set<Text>, pieces: [(Text, Piece)]) {
+  claim identical(run.library_before(0), (old run).library_before(0))
+
   var drafts = List<Write>(), finals = List<Write>()
   for (source, piece) in pieces {
     draft = relocated(run, paths, source, piece, is_draft: true)

@@ -4,7 +4,7 @@ part guarantees
 
 import ./addresses { Address, Link, Root }
 import ./atlas { Arrival, Atlas, Entry, Homes, Transition, arrives, walk }
-import ./library { Library, chart, is_entry_in, link_in }
+import ./library { Library, chart, chart_file, is_entry_at, is_entry_in, link_in }
 import ./markdown/syntax { Span }
 import ./other_files { File }
 import ./refusal { refuse }
@@ -247,13 +247,25 @@ fn by_path(take proposed: List<Write>) -> Map<Text, Write> {
   writes
 }
 
+spec fn is_entry_after(
+  library: Library,
+  writes: Map<Text, Write>,
+  address: Address,
+  entry: Entry?,
+) -> Bool {
+  path = address.path
+  is_entry_at(
+    library.root,
+    topic_after(library, writes, path),
+    file_after(library, writes, path),
+    address,
+    entry,
+  )
+}
+
 fn atlas_after(library: Library, writes: Map<Text, Write>) -> Atlas {
   claim every address: Address {
-    if topic_after(library, writes, address.path) is some(topic) {
-      is_entry_in(library.root, topic, address, result.entries.get(address))
-    } else {
-      not result.entries.has(address)
-    }
+    is_entry_after(library, writes, address, result.entries.get(address))
   }
 
   var entries = Map<Address, Entry>()
@@ -271,25 +283,40 @@ fn atlas_after(library: Library, writes: Map<Text, Write>) -> Atlas {
     if not writes.has(path) { chart(edit entries, library.root, path, topic) }
   }
 
+  spec of_topics = entries
+  for path, file in library.files {
+    invariant every address: Address {
+      if library.topics.has(address.path) or writes.has(address.path) or _rest.has(address.path) {
+        entries.get(address) == of_topics.get(address)
+      } else {
+        is_entry_at(
+          library.root,
+          none,
+          library.files.get(address.path),
+          address,
+          entries.get(address),
+        )
+      }
+    }
+
+    if library.topics.has(path) or writes.has(path) { continue }
+    chart_file(edit entries, library.root, path, file)
+  }
+
   for path, write in writes {
     invariant every address: Address {
-      if topic_after(library, writes, address.path) is some(done) and not _rest.has(address.path) {
-        is_entry_in(library.root, done, address, entries.get(address))
-      } else {
+      if _rest.has(address.path) {
         not entries.has(address)
+      } else {
+        is_entry_after(library, writes, address, entries.get(address))
       }
     }
 
     if write.topic is some(topic) {
       chart(edit entries, library.root, path, topic)
-    } else if write.file is some(file) and file.entry(library.root, path) is some(entry) {
-      entries[Address { path }] = entry
+    } else if write.file is some(file) {
+      chart_file(edit entries, library.root, path, file)
     }
-  }
-
-  for path, file in library.files {
-    if library.topics.has(path) or writes.has(path) { continue }
-    if file.entry(library.root, path) is some(entry) { entries[Address { path }] = entry }
   }
 
   Atlas { entries }
@@ -355,6 +382,15 @@ fn write_all(edit library: Library, take writes: Map<Text, Write>) {
           (old library).topics.get(other)
         } else {
           topic_after(old library, old writes, other)
+        }
+    }
+
+    invariant every other: Text {
+      library.files.get(other)
+        == if writes.has(other) {
+          (old library).files.get(other)
+        } else {
+          file_after(old library, old writes, other)
         }
     }
 

@@ -12,6 +12,8 @@ import ./stubs { Stub }
 import ./topics { Topic }
 
 pub fn rewrite(edit run: Rehearsal) {
+  claim identical(run.library_before(0), (old run).library_before(0))
+
   paths = Set.of(run.library.paths())
   var writes = carrying.repointed(run)
   for path, topic in run.library.topics {
@@ -54,6 +56,8 @@ fn shortcut(run: Rehearsal, paths: Set<Text>, path: Str, stub: Stub) -> Edit? {
 }
 
 pub fn retire(edit run: Rehearsal) {
+  claim identical(run.library_before(0), (old run).library_before(0))
+
   var in_use = run.landings().0
   for _, entry in run.atlas.entries {
     if entry is :stub(next) { in_use.add(next) }
