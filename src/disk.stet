@@ -443,7 +443,7 @@ fn drafts_place(depth: Size) -> Text { drafts_folder + "/d".repeat(depth) }
 fn draft_name(depth: Size, index: Size) -> Text { "{drafts_place(depth)}/{index}" }
 
 // Writers don't take the library's lock, and can save a topic at any moment. So the old version is
-// moved aside, looked at once more, and put back if it has been edited.
+// moved aside, looked at once more, and put back unless it's seen to be unedited.
 fn LibraryFolder.put_in_place(self, change: Change, draft: Str) {
   // **No other topic is overwritten,** and this one only if it was just seen to be as it was read.
   claim before io.Folder.rename_new(_, from, to, _, _) { from == draft and to == change.path }
@@ -483,9 +483,11 @@ fn LibraryFolder.put_in_place(self, change: Change, draft: Str) {
     return @folder.rename(draft, path, durable: false)  // This disk can't swap, as NFS can't.
   }
 
-  if not @is_unedited(draft, before, change.copies) {
+  {
+    if not @is_unedited(draft, before, change.copies) { fail edited }
+  } catch e {
     @folder.rename(draft, path)
-    fail edited
+    fail e
   }
 }
 

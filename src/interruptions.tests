@@ -1,4 +1,5 @@
 // A folder's move that's killed, fails, or meets a writer.
+import io
 import sim
 import server/scenarios { CommandResult, main_host, power_loss, read_file, run_command, write_file }
 import ./machine { expect_files, put, snapshot, with_files }
@@ -126,6 +127,21 @@ test "an edit that's saved to either of a file's paths, at any point, isn't lost
 
     if is_unfinished() { _ = run_command("resume docs") }
     expect snapshot().values().has("edited")
+  })
+}
+
+test "a file isn't lost if its copy is removed while both are there" with scenarios {
+  set_time_limit(120s)
+  with_files(one_file, move_folder, () => {
+    _ = apply_with(
+      each(1..=operations),
+      _ => if snapshot().values().count(text => text == "a") == 2 {
+        main_host().run_function(() => io.remove("docs/s/a.png"))
+      },
+    )
+
+    if is_unfinished() { expect run_command("resume docs").exit_code == 0 }
+    expect_files([("s/a.png", "a"), ("index.md", "[a](s/a.png)")])
   })
 }
 
