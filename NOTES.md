@@ -142,7 +142,7 @@
   differ, the move stops in the same way.
 - A reference to an old address that's added during the move is rewritten too, unless it comes after
   the library's last reading, just before stubs are retired. The report may not count it.
-- An edit can be lost if it's saved in the instant that its topic is replaced, and the run is killed
+- An edit can be lost if it's saved in the instant that its file is replaced, and the run is killed
   or the disk fails in that instant too. On a disk that can't swap two names, the first is enough.
 - `abandon` lists the copies that it leaves. Applying the same plan again takes them up. If any of
   them, or a source, has been edited, it says that they may have text of their own.

@@ -6,8 +6,7 @@ import ./plan { Order }
 import ./refusal { refuse }
 import ./rehearsal { Rehearsal, Write }
 
-// An order is finished if its stub is in place. Otherwise its source has to be a file that can
-// move.
+// An order is finished if its stub is in place. Otherwise its file has to be able to move.
 pub fn unfinished(library: Library, orders: [Order]) -> List<Order> {
   linked = linked_folders(library)
   orders.filter(order => {

@@ -32,7 +32,7 @@ type Command =
   | preview(library: cli.File, plan: cli.File)  // show what a plan would do, and change nothing
   | apply(library: cli.File, plan: cli.File)  // carry out a plan
   | resume(library: cli.File)  // finish a move that was stopped
-  | abandon(library: cli.File)  // give up a move that was stopped, and leave the topics as they are
+  | abandon(library: cli.File)  // give up a move that was stopped, and leave the files as they are
 
 Options is cli.Cli { command as "COMMAND" }
 
