@@ -1,12 +1,12 @@
 # Notes
 
 ## Open questions about the spec
-- **Should `check` skip a placeholder in a path to a topic, as in `v/{{n}}/setup.md`?** It only skips
-  those to other files, and still says `no such topic` for this one.
-- **Should a folder's move leave behind a topic's stub that has a note in it?** It holds more than
-  stubs, and can't move, so the plan is refused with its path.
-- **May an example's link that leads out of the library come to name another path?** Nothing out there
-  is looked at, so the link is taken to work, and the plan is refused.
+- **Does a topic still open on "the same text" (rule 7) if a link's text there is updated?** It's taken
+  to, since it's the same passage, so such a link is updated like any other.
+- **Should a link's text be updated in a heading?** It is, and the heading is pinned to its old anchor,
+  as in `## See [radio.md](radio.md) {#see-setupmd}`, so that references to it keep working.
+- **Do other escapes count as `%20` does?** They're taken to, in a path. So `a (1).pdf` matches
+  `a%20%281%29.pdf`, and new text shows the brackets.
 
 ## Rules that must always hold
 1. A reference that worked before the move reaches the same section at every step, directly or
@@ -28,6 +28,8 @@
     the run is killed, and symbolic links never come to form a loop.
 11. A move loses no file, nor an edit saved to one while the move is unfinished. The gaps are those
     of rule 5.
+12. Only text that showed its link's old address or file name changes. A writer's own words never do.
+13. An updated text shows the address or file name that its link now has.
 
 ## Other rules
 ### The library
@@ -74,6 +76,17 @@
 - A reference counts once, for the manual that it ends up in, if its spelling ends up different. A
   stub's own link isn't counted.
 
+### Links' texts
+- Text in backticks or `<code>` is a code example, so it stays even if it's the address (rule 4).
+- Bold and italics are `*`, `_`, `<b>`, `<strong>`, `<i>` and `<em>`. In a block of HTML, only the tags
+  are. An `<a>` has to be closed in the block that it begins in.
+- Text is matched as it's shown: past escapes, entities and the white space around it, and with a line
+  break as a space. New text is escaped where it would be read as markup, up to any placeholder.
+- Text may leave off the query, the anchor or both. A path that ends in `/`, `.` or `..` has no file
+  name, so a name whose link gets such a path becomes that path.
+- A stub's link keeps its title. So does a link in a heading that has no anchor to pin, like `# [../](../)`.
+- A text counts once if it ends up different, as a reference does.
+
 ### Plans
 - Every line names the library as it is before the move. A topic can be both split and moved, and
   splits can be nested, but a swap or a chain of moves takes more than one plan.
@@ -81,6 +94,7 @@
   the topic that's moving back there. For another file, that's the same bytes, or a symbolic link
   straight to it.
 - Two folders may move into one. The library's own folder can't be a source or a destination.
+- A folder can't move if it holds a topic's stub with someone's note in it.
 - A folder holds something that can move even if other lines take all of it.
 - A line can't move a symbolic link. If the link leads straight to the line's destination, the line
   counts as done, as it does for a topic's stub.
@@ -92,6 +106,7 @@
 - A link in an example also gets a plan refused if a new topic would take over the page that it
   names, or if two split-off sections, or two new topics with one page, would each need the other to
   be there first. One that's broken counts as working if it would work partway through the move.
+- So does one that leads out of the library, if it would come to name another path.
 - A split at an opening heading is refused even if nothing refers to the topic, or the plan moves it.
   A resumed move that has yet to make one stops, and can be abandoned.
 - A bare anchor is HTML that has an `id` or an `<a name>`, no text, and nothing that's drawn, as an
