@@ -278,8 +278,10 @@ fn is_folder(spelling: [u8]) -> Bool { last_name(spelling) is "" | "." | ".." }
 
 // Whether a spelling stands for one file, and not for a folder or whatever fills a placeholder.
 pub fn names_one_file(spelling: [u8]) -> Bool {
-  not is_folder(spelling) and not split_spelling(spelling).0.has('{')
+  not is_folder(spelling) and not has_placeholder(spelling)
 }
+
+pub fn has_placeholder(spelling: [u8]) -> Bool { split_spelling(spelling).0.has('{') }
 
 // Returns what a reference to a topic has in place of the topic's ending, if it names the page.
 pub fn page_ending(spelling: [u8]) -> Text? {

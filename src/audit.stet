@@ -42,7 +42,7 @@ pub fn audit(library: Library) -> Audit {
 }
 
 fn is_tried(library: Library, path: Str, spelling: [u8]) -> Bool {
-  if addresses.is_topic(path) { return true }
+  if addresses.is_topic(path) { return not addresses.has_placeholder(spelling) }
   if addresses.is_hidden(path) or not addresses.names_one_file(spelling) { return false }
   end = library.real_path(path) else return true
   not library.folders.has(end) and not addresses.is_outside(end)

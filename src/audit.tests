@@ -59,6 +59,16 @@ test "it skips folders, placeholders, hidden paths and those outside the library
   )
 }
 
+test "it skips a topic's path that has a placeholder, but not one whose query has" with scenarios {
+  (reference, stdout) = each(
+    (`v/{{n}}/setup.md`, "1 topic, 0 references, 0 stubs, 0 problems\n"),
+    (`setup-${N}.md#power`, "1 topic, 0 references, 0 stubs, 0 problems\n"),
+    (`b.md?v={{n}}`, "a.md:1: b.md: no such topic\n1 topic, 1 reference, 0 stubs, 1 problem\n"),
+  )
+
+  expect_checked(reference, stdout)
+}
+
 test "published.txt may name another file, or a folder that has no topics" with scenarios {
   with_files(library_files, "", () => {
     put("published.txt", "img/\nimg/a.png\na.png\nb.png\ndangling.png\n")
