@@ -1,7 +1,7 @@
 // A topic's text, with everything in it that a move has to know about.
 import ./headings { Heading }
 import ./markdown/blocks { Block, Layout }
-import ./markdown/inlines { Found, Named }
+import ./markdown/inlines { Found, LinkText, Named }
 import ./markdown/syntax { Span, Tag }
 import ./stubs { Stub }
 
@@ -24,6 +24,7 @@ pub type Topic {
   pub readonly html_anchors: List<Named>,
   pub readonly references: List<Span>,
   pub readonly example_links: Set<Span>,
+  pub readonly link_texts: List<LinkText>,
   pub readonly code: List<Span>,
   pub readonly definitions: List<Definition>,
   pub readonly labels: List<Named>,
@@ -57,6 +58,7 @@ pub fn Topic.parse(take text: List<u8>) -> Topic {
 
     all.references.extend(inside.references)
     all.example_links.extend(inside.example_links)
+    all.link_texts.extend(inside.link_texts)
     all.anchors.extend(inside.anchors)
     all.labels.extend(inside.labels)
     all.code.extend(inside.code)
@@ -76,6 +78,7 @@ pub fn Topic.parse(take text: List<u8>) -> Topic {
     html_anchors: all.anchors,
     references: (all.references + all.example_links).sorted_by(span => span.start),
     example_links: Set.of(all.example_links),
+    link_texts: all.link_texts,
     code: all.code,
     labels: all.labels,
     stubs: found_stubs,

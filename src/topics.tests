@@ -98,6 +98,41 @@ test "a stub is a paragraph of its own, and isn't in an example" {
   expect parse(each("```\n{stub}\n```", "> {stub}", "{stub}\nA note")).stubs.is_empty()
 }
 
+fn link_texts_of(text: Str) -> List<Text> {
+  parse(text).link_texts
+    .map(link => concat([link.words.of(text), " -> ", link.spelling.of(text)]).utf8_lossy())
+}
+
+test "a link's text is found inside any bold, italics and white space" {
+  link = each("[@](b 'c')", "See <A class=c href=' b '>@</a>.")
+  text = each("a", " a\n", "*a*", "__a__", "**_a_**", "<B>a</B>", "<em class=c> **a** </em>")
+  expect link_texts_of(link.replace("@", text)) == ["a -> b"]
+}
+
+test "marks that don't make the whole text bold are part of it" {
+  expect link_texts_of("[* a *](b) [*a_](b) [**_a**](b)") == ["* a * -> b", "*a_ -> b", "_a -> b"]
+  expect link_texts_of("<p><a href=b>\n  <strong>*a*</strong>\n</a></p>") == ["*a* -> b"]
+}
+
+test "images, labels, examples, unclosed links and text with markup in it have none" {
+  text = each(
+    "![a](b)",
+    "[a][b] [b]\n\n[b]: b",
+    "[![a](a)](b)",
+    "[`a`](b)",
+    "[**<code>a</code>**](b)",
+    "[<b>a</b><b>a</b>](b)",
+    "[<u>a</u>](b)",
+    "Type <code>[a](b)</code>",
+    "<pre><a href=b>a</a></pre>",
+    "<a href=b><img src=a></a>",
+    "<a href=b>a<a name=c>a</a>",
+    "<link href=b>a</a>",
+    "<a href=b>a\n\n</a>",
+  )
+  expect link_texts_of(text).is_empty()
+}
+
 // The pieces that texts are made of, between semicolons.
 const marks = "\n;\n\n;\r; ;    ;\t;> ;- ;1. ;# ;---;===;```;`;[;];](;);![;[^1];[a];:;|;|-|;<;>;"
   + "<pre>;</pre>;<code>;</code>;<a href=;<!--;\";\\;_;&;\{#;};a;é;\u{c}"
@@ -114,6 +149,20 @@ test "whatever the text, references are in order, and outside code unless they'r
       expect topic.code.any(code => code.start <= reference.start and reference.end <= code.end)
     } else {
       expect topic.code.all(code => code.end <= reference.start or reference.end <= code.start)
+    }
+  }
+}
+
+test "whatever the text, links' texts are in order, and apart from code and references" (
+  picks: List<u8>,
+) {
+  pieces = "{marks};<a href=b>;</a>;](b);*;<b>;</b>".split(';').map(piece => Text(piece))
+  topic = parse(picks.map(pick => pieces[pick % pieces.size]).join(""))
+  for i, link in topic.link_texts {
+    expect i == 0 or topic.link_texts[i - 1].words.end <= link.words.start
+    expect topic.references.has(link.spelling)
+    for span in topic.code + topic.references {
+      expect span.end <= link.words.start or link.words.end <= span.start
     }
   }
 }

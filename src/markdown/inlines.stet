@@ -1,13 +1,22 @@
 // Finds the references, anchors and code inside a block.
 import html
-import ./syntax { Span, white_space }
+import ./syntax { Span, Tag, white_space }
 
 // Something with a name, and where it is in the topic.
 pub data Named { name: Text, at: Size }
 
+// The text of a `[text](address)` or an `<a href>`, if it has no code, image or tag in it. `words`
+// leaves out any bold, italics and white space around the whole of it.
+pub data LinkText { words: Span, spelling: Span, is_markdown: Bool }
+
+// An `<a href>` that hasn't been closed. Its text begins at `start`.
+pub data OpenLink { spelling: Span, start: Size }
+
 pub data Found {
   references: List<Span> = [],     // each one's spelling
   example_links: List<Span> = [],  // those of images and clickable links in code
+  link_texts: List<LinkText> = [],
+  open_link: OpenLink? = none,
   anchors: List<Named> = [],
   labels: List<Named> = [],  // where a definition or a footnote is used
   code: List<Span> = [],
@@ -99,6 +108,7 @@ fn Found.scan_tag(
   }
 
   tag = try (if is_block { syntax.loose_tag(text, start) } else { syntax.tag(text, start) })
+  if tag.name == "a" { @scan_link_tag(text, start, tag, is_block) }
   @markup.push(Span { start, end: tag.end })
   for (key, value) in tag.attributes {
     is_shown = not tag.is_closing
@@ -130,6 +140,46 @@ fn Found.scan_tag(
   @code.push(example)
   if shows_links { @scan_example(text, example, defined, is_block) }
   end
+}
+
+// As in a browser, any `<a>` or `</a>` ends the link before it.
+fn Found.scan_link_tag(edit self, text: [u8], start: Size, tag: Tag, is_block: Bool) {
+  before = @open_link.take()
+  if tag.is_closing {
+    link = before else return
+    @add_link_text(text, Span { start: link.start, end: start }, link.spelling, not is_block)
+  } else if tag.attributes.first_where(((key, _)) => key == "href") is some((_, value)) {
+    @open_link = OpenLink { spelling: unpadded(text, value), start: tag.end }
+  }
+}
+
+fn Found.add_link_text(edit self, text: [u8], content: Span, spelling: Span, is_markdown: Bool) {
+  var words = unpadded(text, content)
+  while inside_emphasis(text, words, is_markdown) is some(inner) { words = inner }
+  if reaches_into(@markup, words) or reaches_into(@code, words) { return }
+  @link_texts.push(LinkText { words, spelling, is_markdown })
+}
+
+fn reaches_into(found: [Span], words: Span) -> Bool {
+  found.last_where(span => span.start < words.end) is some(last) and last.end > words.start
+}
+
+// Takes one pair of marks or tags for bold or italics from around some text.
+fn inside_emphasis(text: [u8], outer: Span, is_markdown: Bool) -> Span? {
+  written = outer.of(text)
+  if is_markdown and written.size > 2 and written[0] is '*' | '_' and written.last() == written[0] {
+    inner = Span { start: outer.start + 1, end: outer.end - 1 }
+    return if unpadded(text, inner) == inner { inner } else { none }
+  }
+
+  tag = try syntax.tag(text[..outer.end], outer.start)
+  closer = "</{tag.name}>"
+  if tag.name is not "b" | "strong" | "i" | "em"
+      or not text[tag.end..outer.end].lower_ascii().ends_with(closer) {
+    return none
+  }
+
+  unpadded(text, Span { start: tag.end, end: outer.end - closer.size })
 }
 
 // What's in a `pre` or a `code` is still HTML, and in a paragraph it's still Markdown.
@@ -196,6 +246,10 @@ fn Found.scan_link(
   var end = close + 1
   if inline_destination(text, end) is some((spelling, after)) {
     @references.push(spelling)
+    if not opener.is_image {
+      @add_link_text(text, Span { start: opener.at + 1, end: close }, spelling, is_markdown: true)
+    }
+
     end = after
   } else {
     (label, after) = try used_label(text, opener.at, close)
