@@ -256,11 +256,13 @@ pub fn relative(from: Str, path: Str) -> Text {
   if names.is_empty() { "." } else { names.join("/") }
 }
 
+const suffix_marks = ascii_set("?#")
+
 // Splits a spelling before its query or fragment. The # of an entity such as &#32; begins neither.
-fn split_spelling(spelling: [u8]) -> ([u8], [u8]) {
+pub fn split_spelling(spelling: [u8], marks: AsciiSet = suffix_marks) -> ([u8], [u8]) {
   for at, byte in spelling {
     before = spelling[..at]
-    if byte == '?' or (byte == '#' and not before.ends_with("&")) {
+    if marks.has(byte) and not (byte == '#' and before.ends_with("&")) {
       end = if before.ends_with(`\`) { at - 1 } else { at }
       return (spelling[..end], spelling[end..])
     }
@@ -274,7 +276,7 @@ fn last_name(spelling: [u8]) -> Text {
   path.cut_last('/').1 else path
 }
 
-fn is_folder(spelling: [u8]) -> Bool { last_name(spelling) is "" | "." | ".." }
+pub fn is_folder(spelling: [u8]) -> Bool { last_name(spelling) is "" | "." | ".." }
 
 // Whether a spelling stands for one file, and not for a folder or whatever fills a placeholder.
 pub fn names_one_file(spelling: [u8]) -> Bool {
@@ -303,7 +305,7 @@ fn is_url(path: [u8]) -> Bool {
 pub const punctuation = ascii_set_where(c => c is '!'..='/' | ':'..='@' | '['..='`' | '{'..='~')
 
 // Undoes Markdown's backslashes and HTML's entities.
-fn unescape(spelling: [u8]) -> Text {
+pub fn unescape(spelling: [u8]) -> Text {
   var plain = List<u8>(), at = 0
   while at < spelling.size {
     if spelling[at] == '\\' and spelling.get(at + 1) is some(next) and punctuation.has(next) {
@@ -317,7 +319,7 @@ fn unescape(spelling: [u8]) -> Text {
   html.unescape_attribute(plain.utf8_lossy())
 }
 
-fn decode(path: Str) -> Text { system.decode_file_name(path.bytes.percent_decode_lenient()) }
+pub fn decode(path: Str) -> Text { system.decode_file_name(path.bytes.percent_decode_lenient()) }
 
 const plain_bytes = ascii_set_where(
   c => c is 'a'..='z' | 'A'..='Z' | '0'..='9' | '-' | '.' | '_' | '~' | '/' | '+' | ',' | '@'

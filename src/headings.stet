@@ -3,7 +3,7 @@ import html
 import unicode
 import ./markdown/blocks { Block }
 import ./markdown/inlines { Found }
-import ./markdown/syntax { Span }
+import ./markdown/syntax { Span, is_in_word }
 
 // `name` is the anchor that the heading asks for. It's pinned if it was written out, as in
 // `## Power {#supply}`, and is otherwise made from the title.
@@ -138,8 +138,4 @@ fn add_marks(edit visible: List<u8>, edit openers: List<Span>, marks: [u8], next
   }
 
   visible.extend(marks[..left])
-}
-
-fn is_in_word(neighbor: u8?) -> Bool {
-  neighbor is some(byte) and (byte.is_letter() or byte.is_digit() or byte >= 0x80)
 }

@@ -29,6 +29,11 @@ pub fn step(text: [u8], at: Size) -> Size {
   }
 }
 
+// An underscore between two such bytes is no mark.
+pub fn is_in_word(neighbor: u8?) -> Bool {
+  neighbor is some(byte) and (byte.is_letter() or byte.is_digit() or byte >= 0x80)
+}
+
 // Reads `[label]`, and returns the position after it.
 pub fn label_end(text: [u8], at: Size) -> Size? {
   if text.get(at) != '[' { return none }

@@ -1,0 +1,111 @@
+// Whether a link's text shows its address, and what it has to show once that's rewritten.
+import html
+import ./addresses { Address, split_spelling }
+import ./markdown/inlines { LinkText }
+import ./markdown/syntax { is_in_word }
+
+// How much of an address a text may show. The first that fits wins.
+table Form       | has_query: Bool | has_anchor: Bool {
+  file_name      | false           | false
+  path           | false           | false
+  without_anchor | true            | false
+  without_query  | false           | true
+  whole          | true            | true
+}
+
+// A folder's path stands in for the file name that it doesn't have.
+fn Form.of(self, spelling: [u8]) -> List<u8> {
+  (path, suffix) = split_spelling(spelling)
+  (query, anchor) = split_spelling(suffix, "#")
+  is_name = self is :file_name and not addresses.is_folder(spelling)
+  concat([
+    if is_name { path.cut_last('/').1 else path } else { path },
+    if @has_query { query } else { "" },
+    if @has_anchor { anchor } else { "" },
+  ])
+}
+
+// Returns none for a writer's own words.
+fn form_of(text: [u8], link: LinkText) -> Form? {
+  words = link.words.of(text)
+  if not words.has('.') and not words.has('/') { return none }
+  (seen, spelling) = (as_seen(words, link.is_markdown), link.spelling.of(text))
+  for form in Form.all {
+    if form is :file_name and addresses.is_folder(spelling) { continue }
+    if shows(seen, form.of(spelling)) { return form }
+  }
+
+  none
+}
+
+// Returns the new words for a link that gets this `spelling` in the topic `path`, or none if it
+// keeps those that it has in `text`.
+pub fn updated(text: [u8], link: LinkText, spelling: [u8], path: Str) -> Text? {
+  if spelling == link.spelling.of(text) { return none }
+  var wanted = (try form_of(text, link)).of(spelling)
+
+  // The address is only an anchor, which the text leaves off.
+  if wanted.is_empty() { wanted = own_name(path).into_bytes() }
+  words = written(wanted, link.is_markdown)
+  is_same = as_seen(words, link.is_markdown) == as_seen(link.words.of(text), link.is_markdown)
+  if is_same { none } else { words }
+}
+
+fn own_name(path: Str) -> Text { addresses.spell(path, Address { path }) }
+
+fn shows(seen: Str, spelling: [u8]) -> Bool {
+  plain = addresses.unescape(spelling).bytes.percent_decode_lenient()
+  seen.bytes == plain or seen.bytes.percent_decode_lenient() == plain
+}
+
+const margin = ascii_set(" \t>")
+
+// A line break is seen as a space, along with any indent and quote marks after it.
+fn as_seen(words: [u8], is_markdown: Bool) -> Text {
+  lines = words.split('\n').list()
+  later = lines[1..].map(line => line.trim_start_chars(margin).trim_end())
+  joined = ([lines[0].trim_end()] + later).join(" ")
+  if is_markdown {
+    addresses.unescape(joined)
+  } else {
+    html.unescape_attribute(joined.utf8_lossy())
+  }
+}
+
+// Writes a spelling as text. From a placeholder on, it stays as it's written.
+fn written(spelling: [u8], is_markdown: Bool) -> Text {
+  end = min(spelling.find_or_end('{'), spelling.find_bytes(`\{`) else spelling.size)
+  (path, suffix) = split_spelling(spelling[..end])
+  escaped(decoded(path) + with_spaces(addresses.unescape(suffix)), is_markdown)
+    + with_spaces(spelling[end..].utf8_lossy())
+}
+
+// A path keeps its other escapes if it couldn't be shown without them, or would have a placeholder.
+fn decoded(path: [u8]) -> Text {
+  spelled = addresses.unescape(path)
+  plain = addresses.decode(spelled)
+  if plain.chars.any(char => char == '{' or char.is_unsafe_to_print()) {
+    with_spaces(spelled)
+  } else {
+    plain
+  }
+}
+
+fn with_spaces(spelled: Str) -> Text { spelled.replace("%20", " ") }
+
+fn escaped(plain: Str, is_markdown: Bool) -> Text {
+  var out = List<u8>()
+  for at, byte in plain.bytes {
+    is_mark = byte is '\\' | '`' | '*' | '[' | ']' | '|' | '~' | '^'
+      or (byte == '_' and not (is_in_word(plain.get(at - 1)) and is_in_word(plain.get(at + 1))))
+    match byte {
+      '<' => out.extend("&lt;")
+      '&' if not is_markdown or plain.has(';') => out.extend("&amp;")
+      ' ' if at == 0 or at == plain.size - 1 => out.extend("&#32;")
+      _ if is_markdown and is_mark => out.extend(['\\', byte])
+      else => out.push(byte)
+    }
+  }
+
+  out.utf8_lossy()
+}

@@ -1,0 +1,83 @@
+import ./helpers { topic }
+
+// What a link's text becomes if it gets this address in the topic `r/my power.md`.
+fn text_for(link: Str, spelling: Str) -> Text {
+  updated(link, topic(link).link_texts[0], spelling, "r/my power.md") else "kept"
+}
+
+fn expect_texts(cases: [(Str, Str, Str)]) {
+  for (link, spelling, text) in cases { expect text_for(link, spelling) == Text(text) }
+}
+
+test "a file name becomes the new file name, even if it was the whole address" {
+  expect_texts([
+    ("[a.md](../r/a.md#x)", "../s/b.md#x", "b.md"),
+    ("[a.md](a.md)", "../s/b.md", "b.md"),
+    ("[a.html](/r/a.html?v=a/b)", "/s/b.html?v=a/b", "b.html"),
+    ("[a.md](a.md)", "../r/a.md", "kept"),
+  ])
+}
+
+test "an address becomes the new address, and still leaves off what it did" {
+  suffix = each("", "?v=2", "#x", "?v=2#x")
+  expect text_for("[r/a.md{suffix}](r/a.md?v=2#x)", "s/b.md?v=2#x") == "s/b.md{suffix}"
+  expect text_for("[a.md#x](a.md#x)", "../r/a.md#x") == "../r/a.md#x"
+}
+
+test "if the new address is only an anchor, text that had none becomes the topic's file name" {
+  expect_texts([
+    ("[a.html](a.html#x)", "#x", "my power.md"),
+    ("[../s/a.md](../s/a.md#x)", "#x", "my power.md"),
+    ("[a.md#x](a.md#x)", "#x", "#x"),
+    ("[#v1.2](#v1.2)", "b.md#v1.2", "b.md#v1.2"),
+  ])
+}
+
+test "a folder's path has no file name" {
+  expect_texts([
+    ("[../r/](../r/)", "../s/t/", "../s/t/"),
+    ("[..](..)", "../r", "../r"),
+    ("[v1.2](../v1.2)", "../v2/", "../v2/"),
+    ("[r/](../r/)", "../s/", "kept"),
+    ("[..](../..)", "../r", "kept"),
+  ])
+}
+
+test "a writer's own words are kept, and so is the text of a link whose address stays" {
+  words = each("see a.md", "A.md", "a.md.", "a.html", "r/a.md", "a.md#x", "../r/a.md#y", "#x", "")
+  expect text_for("[{words}](../r/a.md#x)", "b.md#x") == "kept"
+  expect_texts([
+    ("[a](a)", "b", "kept"),
+    ("[#x](#x)", "b.md#x", "kept"),
+    ("[a%20b.md](a%20b.md)", "a%20b.md", "kept"),
+    ("<p><a href=a.md>*a.md*</a>", "b.md", "kept"),
+    (`<p><a href=a.md>a\.md</a>`, "b.md", "kept"),
+  ])
+}
+
+test "text is matched as it's shown" {
+  link = each(
+    "[a b.md](a%20b.md)",
+    "[a%20b.md](a%20b.md)",
+    "[a b.md](<a b.md>)",
+    "> [a \r\n>  b.md](a%20b.md)",
+    `[rx\_gain.md](rx_gain.md)`,
+    "[größe (1).md](gr%C3%B6%C3%9Fe%20%281%29.md)",
+    "[a%20b.md](a%2520b.md)",
+    "<p><a href='Q%26A.md'>Q&amp;A.md</a>",
+  )
+  expect text_for(link, "c%20d.md") == "c d.md"
+  expect text_for(`[rx\_gain (1).md](<rx_gain (1).md>)`, "r/rx_gain%20%281%29.md") == "kept"
+}
+
+test "new text is only escaped where it would be read as markup, or can't be shown" {
+  expect_texts([
+    ("[a.md](a.md)", "Q%26A_rx%20%281%29.md", "Q&A_rx (1).md"),
+    ("[a.md](a.md)", "__a__%5B%2A%5D%7C.md", `\_\_a\_\_\[\*\]\|.md`),
+    ("<p><a href=a.md>a.md</a>", "_a_%3Cb%3E%26.md", "_a_&lt;b>&amp;.md"),
+    ("[a.md](a.md)", "caf%E9%20%0A.md", "caf%E9 %0A.md"),
+    ("[a.md](a.md)", "%7Bb%7D.md", "%7Bb%7D.md"),
+    ("[a.md?q=a%26b c](a.md?q=a%26b%20c)", "b.md?q=a%26b%20c", "b.md?q=a%26b c"),
+    (`[v/{{ _n | f }}.md](<v/{{ _n | f }}.md>)`, `../v/{{ _n | f }}.md`, `../v/{{ _n | f }}.md`),
+  ])
+}
