@@ -6,7 +6,7 @@ import ./addresses { Address, FolderMoves, Link }
 import ./published { Published }
 
 // A section has the text that a reader sees first there. That's its heading, or for the top of a
-// topic, whatever the topic opens with.
+// topic, whatever the topic opens with. Both leave out links' texts, which editing looks after.
 pub type Entry = section(opening: Text) | stub(Address)
 
 pub data Atlas { entries: Map<Address, Entry> }

@@ -1,13 +1,15 @@
 // The only two ways in which a topic's text is changed: its references are respelled, or its parts
 // are rearranged. Each parses its result again, and returns none unless that reads as it should.
 import ./headings
+import ./link_texts
 import ./markdown/syntax { Span }
 import ./topics { Section, Topic }
 
 pub data Edit { span: Span, text: List<u8> }
 
-// Replaces the spellings of some references or stubs. The edits have to be in order.
-pub fn respell(topic: Topic, edits: [Edit]) -> Topic? {
+// Replaces the spellings of some references or stubs, and updates the links' texts that show them.
+// The new topic is for this `path`.
+pub fn respell(topic: Topic, path: Str, edits: [Edit]) -> Topic? {
   // **Code is left alone.** The new text has the same code examples as the old, byte for byte.
   claim if result is some(new) {
     new.code.size == topic.code.size
@@ -15,11 +17,18 @@ pub fn respell(topic: Topic, edits: [Edit]) -> Topic? {
   }
 
   if edits.is_empty() { return copy topic }
-  new = Topic.parse(spliced(topic.text, whole(topic)[0], edits))
-  changed = Map.of(edits, change => (change.span, change.text))
+  all = (edits + text_edits(topic, path, edits)).sorted_by(change => change.span.start)
+  var new = Topic.parse(spliced(topic.text, whole(topic)[0], all))
+  pinning = pins_as_before(new, topic)
+  if not pinning.is_empty() { new = Topic.parse(spliced(new.text, whole(new)[0], pinning)) }
+
+  changed = Map.of(all, change => (change.span, change.text))
   expected = Reading {
     ..reading(topic, whole(topic)),
     references: topic.references.map(span => changed.get(span) else copy span.of(topic.text)),
+    link_texts: topic.link_texts.map(
+      link => changed.get(link.words) else copy link.words.of(topic.text)
+    ),
   }
 
   if not has_same_code(new, topic) { return none }
@@ -28,6 +37,29 @@ pub fn respell(topic: Topic, edits: [Edit]) -> Topic? {
   } else {
     none
   }
+}
+
+// A heading that has no anchor is left out. It can't be pinned, and could come to take another's.
+fn text_edits(topic: Topic, path: Str, edits: [Edit]) -> List<Edit> {
+  spellings = Map.of(edits, change => (change.span, change.text))
+  left_out = topic.sections.filter(each => each.anchor.is_empty()).map(each => each.heading.content)
+  topic.link_texts.filter_map(link => {
+    if covers(left_out, link.words.start) { return none }
+    words = try link_texts.updated(topic.text, link, try spellings.get(link.spelling), path)
+    some(Edit { span: link.words, text: words.into_bytes() })
+  })
+}
+
+// A heading whose link has a new text is pinned to the anchor that it had in `topic`.
+fn pins_as_before(new: Topic, topic: Topic) -> List<Edit> {
+  if new.sections.size != topic.sections.size { return [] }
+  if every i, section in topic.sections { new.sections[i].anchor == section.anchor } { return [] }
+  sections = List.filled_by(new.sections.size, i => Section {
+    ..new.sections[i],
+    anchor: topic.sections[i].anchor,
+  })
+
+  pins(sections).sorted_by(change => change.span.start)
 }
 
 spec fn bytes_at(topic: Topic, span: Span) -> [u8] {
@@ -123,13 +155,21 @@ fn examples(topic: Topic, within: [Span]) -> List<List<u8>> {
 }
 
 // What references depend on, besides the text itself.
-data Reading { references: List<List<u8>>, anchors: List<Text>, labels: List<Text> }
+data Reading {
+  references: List<List<u8>>,
+  link_texts: List<List<u8>>,
+  anchors: List<Text>,
+  labels: List<Text>,
+}
 
 fn reading(topic: Topic, within: [Span]) -> Reading {
   Reading {
     references: topic.references
       .filter(span => covers(within, span.start))
       .map(span => copy span.of(topic.text)),
+    link_texts: topic.link_texts
+      .filter(link => covers(within, link.words.start))
+      .map(link => copy link.words.of(topic.text)),
     anchors: topic.anchors().filter(anchor => covers(within, anchor.at)).map(anchor => anchor.name),
     labels: topic.labels.filter(label => covers(within, label.at)).map(label => label.name),
   }

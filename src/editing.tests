@@ -4,12 +4,35 @@ fn shown(topic: Topic?) -> Text { topic.map(made => made.text.utf8_lossy()) else
 
 fn with_first_reference(text: Str, spelling: Str) -> Text {
   topic = parse(text)
-  shown(respell(topic, [Edit { span: topic.references[0], text: copy spelling.bytes }]))
+  shown(respell(topic, "t.md", [Edit { span: topic.references[0], text: copy spelling.bytes }]))
 }
 
 test "respelling changes nothing but the spelling" {
   expect with_first_reference("`[a](a.md)` [a]( a.md 'a.md' )\r\n\n", "b/c.md")
     == "`[a](a.md)` [a]( b/c.md 'a.md' )\r\n\n"
+}
+
+test "but for a text that shows it, whose bold and italics are kept" {
+  link = each("[**_@_**](@ 'a.md')", "<a href=@>*@*</a>", "<p><a href=@>\n  <b>@</b>\n</a>")
+  expect with_first_reference(link.replace("@", "a.md"), "b.md") == link.replace("@", "b.md")
+}
+
+test "a text that's code is never updated" {
+  words = each("`a.md`", "**`a.md`**", "<code>a.md</code>")
+  expect with_first_reference("[{words}](a.md)", "b.md") == "[{words}](b.md)"
+}
+
+test "a heading keeps its anchor when its link's text is updated" {
+  (before, after) = each(
+    ("## See [a.md](a.md) ##\n", "## See [b.md](b.md) \{#see-amd} ##\n"),
+    ("> [a.md](a.md)\n> ---", "> [b.md](b.md) \{#amd}\n> ---"),
+    ("# [a.md](a.md) \{#x}", "# [b.md](b.md) \{#x}"),
+    ("# [a.md](a.md)\n# b.md", "# [b.md](b.md) \{#amd}\n# b.md \{#bmd}"),
+    ("# [../b.md](../b.md)", "# [b.md](b.md)"),
+    ("# [../](../)", "# [../](b.md)"),
+  )
+
+  expect with_first_reference(before, "b.md") == Text(after)
 }
 
 test "a spelling that would change how the text reads is refused" {
@@ -20,7 +43,7 @@ test "a spelling that would change how the text reads is refused" {
 test "an edit inside an example is refused, even of white space at its end" {
   start = each(4, 5)
   change = Edit { span: Span { start, end: start + 1 }, text: [] }
-  expect shown(respell(parse("    a \n"), [change])) == "refused"
+  expect shown(respell(parse("    a \n"), "t.md", [change])) == "refused"
 }
 
 // Keeps every other piece between the bars, starting with the first. A piece that begins with + is

@@ -6,13 +6,15 @@ import ./markdown/inlines { Found }
 import ./markdown/syntax { Span, is_in_word }
 
 // `name` is the anchor that the heading asks for. It's pinned if it was written out, as in
-// `## Power {#supply}`, and is otherwise made from the title.
+// `## Power {#supply}`, and is otherwise made from the title. `wording` is the title without its
+// links' texts, which a move may update.
 pub data Heading {
   level: Int,
   lines: Span,
   content: Span,
   is_nested: Bool,
   title: Text,
+  wording: Text,
   name: Text,
   is_pinned: Bool,
 }
@@ -21,7 +23,15 @@ pub data Heading {
 pub fn read(text: [u8], block: Block, level: Int, inside: Found) -> Heading {
   pin = read_pin(block.content.of(text))
   end = block.content.start + (pin?.0 else block.content.end - block.content.start)
-  title = visible_text(text, Span { start: block.content.start, end }, inside)
+  content = Span { start: block.content.start, end }
+  title = visible_text(text, content, inside)
+  wording = if inside.link_texts.is_empty() {
+    title
+  } else {
+    markup = inside.markup + inside.link_texts.map(link => link.words)
+    visible_text(text, content, Found { markup, code: inside.code })
+  }
+
   Heading {
     level,
     lines: block.lines,
@@ -30,6 +40,7 @@ pub fn read(text: [u8], block: Block, level: Int, inside: Found) -> Heading {
     name: pin?.1 else slug(title),
     is_pinned: pin is not none,
     title,
+    wording,
   }
 }
 

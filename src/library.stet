@@ -54,7 +54,7 @@ pub fn target_in(root: Root, path: Str, topic: Topic, spelling: Span) -> Address
 pub spec fn is_entry_in(root: Root, topic: Topic, address: Address, entry: Entry?) -> Bool {
   anchor = address.anchor
   if anchor != "" and topic.sections.last_where(each => each.anchor == anchor) is some(section) {
-    entry is some(:section(opening)) and opening == section.heading.title
+    entry is some(:section(opening)) and opening == section.heading.wording
   } else if anchor != "" and topic.html_anchors.any(each => each.name == anchor) {
     entry is some(:section(opening)) and opening == ""
   } else if topic.stubs.last_where(each => each.anchor == anchor) is some(stub) {
@@ -196,13 +196,13 @@ pub fn chart(edit entries: Map<Address, Entry>, root: Root, path: Str, topic: To
       if address.path == path
           and address.anchor != ""
           and topic.sections[..i].last_where(each => each.anchor == address.anchor) is some(last) {
-        entries.get(address) is some(:section(opening)) and opening == last.heading.title
+        entries.get(address) is some(:section(opening)) and opening == last.heading.wording
       } else {
         entries.get(address) == with_anchors.get(address)
       }
     }
 
     if section.anchor.is_empty() { continue }
-    entries[Address { path, anchor: section.anchor }] = :section(section.heading.title)
+    entries[Address { path, anchor: section.anchor }] = :section(section.heading.wording)
   }
 }

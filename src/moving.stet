@@ -225,7 +225,7 @@ fn relocated(run: Rehearsal, paths: Set<Text>, source: Str, piece: Piece, is_dra
   }
 
   unreadable = refuse("rewriting the references for {piece.path} would change how it reads")
-  respelled = editing.respell(piece.topic, edits) else fail unreadable
+  respelled = editing.respell(piece.topic, piece.path, edits) else fail unreadable
   topic = with_stubs_of(respelled, run.library.topics.get(piece.path)) else fail unreadable
   Write { path: piece.path, topic, origin: source, meant }
 }

@@ -116,6 +116,27 @@ test "they stay as they are if their own topic takes the page over" {
   expect text_of(moved(library, "move a.markdown -> a.md"), "c.md") == "[a](a.html#a) [a](a)"
 }
 
+test "a text is updated in a topic's opening and in a heading, whose references keep working" {
+  library = library_of(
+    [
+      ("r/a.md", "# A"),
+      ("r/b.md", "See [./a.md](./a.md).\n\n## In [a.md](a.md)\n"),
+      ("c.md", "# [r/b.md](r/b.md#in-amd)\n[top](#rbmd) [b](r/b.md)"),
+    ],
+    "r/b.md",
+  )
+
+  done = moved(library, "move r/a.md -> r/d.md\nmove r/b.md -> s/b.md")
+  expect text_of(done, "s/b.md")
+    == "See [../r/d.md](../r/d.md).\n\n## In [d.md](../r/d.md) \{#in-amd}\n"
+  expect text_of(done, "c.md") == "# [s/b.md](s/b.md#in-amd) \{#rbmd}\n[top](#rbmd) [b](s/b.md)"
+}
+
+test "a stub's link keeps its title, even if that's a file's name" {
+  library = library_of([("a.md", stub("a.md", "b.md", "b.md")), ("b.md", "# b.md")], "a.md")
+  expect text_of(moved(library, "move b.md -> c.md"), "a.md") == stub("a.md", "c.md", "b.md")
+}
+
 // An @ stands for a reference.
 const code_blocks: List<Text> = [
   "```\n@\n```",

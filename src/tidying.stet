@@ -19,19 +19,15 @@ pub fn rewrite(edit run: Rehearsal) {
   for path, topic in run.library.topics {
     var edits = topic.references.filter_map(spelling => followed(run, paths, path, spelling))
     edits.append(topic.stubs.filter_map(stub => shortcut(run, paths, path, stub)))
-    if edits.is_empty() { continue }
-
-    edits.sort_by(change => change.span.start)
-    writes.push(respelled(run.library, path, edits))
+    if not edits.is_empty() { writes.push(respelled(run.library, path, edits)) }
   }
 
   run.add(:rewrite, writes)
 }
 
-// The edits have to be in order.
 pub fn respelled(library: Library, path: Str, edits: [Edit]) -> Write {
   topic = library.topics[path]
-  new = editing.respell(topic, edits)
+  new = editing.respell(topic, path, edits)
     else fail refuse("rewriting the references in {path} would change how it reads")
   Write { path, topic: new, origin: path, meant: library.targets(path, topic) }
 }

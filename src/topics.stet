@@ -73,7 +73,7 @@ pub fn Topic.parse(take text: List<u8>) -> Topic {
 
   Topic {
     body_start: layout.body_start,
-    opening_text: text_at(opening, text, layout, sections, all.references),
+    opening_text: text_at(opening, text, layout, sections, all),
     sections,
     html_anchors: all.anchors,
     references: (all.references + all.example_links).sorted_by(span => span.start),
@@ -182,11 +182,11 @@ fn opening_of(text: [u8], layout: Layout) -> Size {
 }
 
 // Returns the block at this position, or the line if it's in none, in a form that a move doesn't
-// change: without its references' spellings or the anchors that end it, and with a heading's anchor
-// always written out.
-fn text_at(at: Size, text: [u8], layout: Layout, sections: [Section], references: [Span]) -> Text {
+// change: without its references' spellings, its links' texts or the anchors that end it, and with
+// a heading's anchor always written out.
+fn text_at(at: Size, text: [u8], layout: Layout, sections: [Section], all: Found) -> Text {
   if sections.first_where(section => section.heading.lines.has(at)) is some(section) {
-    return "{section.heading.title} \{#{section.anchor}}"
+    return "{section.heading.wording} \{#{section.anchor}}"
   }
 
   block = layout.blocks.first_where(each => each.lines.has(at) and each.kind is not :footnote(_))
@@ -196,10 +196,10 @@ fn text_at(at: Size, text: [u8], layout: Layout, sections: [Section], references
   }
 
   var kept = List<u8>(), start = at
-  for spelling in references {
-    if not shown.has(spelling.start) { continue }
-    kept.extend(text[start..spelling.start])
-    start = spelling.end
+  changeable = all.references + all.link_texts.map(link => link.words)
+  for gap in changeable.filter(span => shown.has(span.start)).sorted_by(span => span.start) {
+    kept.extend(text[start..gap.start])
+    start = gap.end
   }
 
   kept.extend(text[start..shown.end])

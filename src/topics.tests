@@ -58,8 +58,10 @@ test "an anchor that stands above a heading belongs to its section" {
 
 test "what a topic opens on is its first block that's seen, without what a move may respell" {
   expect parse("<!-- c -->\n\nSee [a](a.md)\nand ![b](b.png).\n\nMore.").opening_text
-    == "See [a]()\nand ![b]()."
-  expect parse(each("# A\nText", "A\n=", "## [A](a.md) \{#a}")).opening_text == "A \{#a}"
+    == "See []()\nand ![b]()."
+  expect parse(each("# A\nText", "A\n=", "## A \{#a}")).opening_text == "A \{#a}"
+  expect parse("## [A](a.md) \{#a}").opening_text == " \{#a}"
+  expect parse("## See [a.md](a.md) too").opening_text == "See  too \{#see-amd-too}"
   expect parse("```\n[a](a.md)\n```\n# A").opening_text == "```\n[a](a.md)\n```"
   expect parse("<a id=x></a>\n\n***\n# A").opening_text == "***"
   expect parse(each("", "[a]: a.md\n")).opening_text == ""
