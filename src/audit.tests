@@ -69,6 +69,20 @@ test "it skips a topic's path that has a placeholder, but not one whose query ha
   expect_checked(reference, stdout)
 }
 
+test "the references beside one are still tried and counted" with scenarios {
+  index = `See [your version](../v/{{n}}/setup.md), [the setup](../radio/setup.md) and [the notes](notes.md).`
+  with_files(
+    [("radio/setup.md", "# Setup\n"), ("core/index.md", "# Index\n\n{index}\n")],
+    "",
+    () => {
+      expect run_command("check docs") == CommandResult {
+        exit_code: 1,
+        stdout: "core/index.md:3: core/notes.md: no such topic\n2 topics, 2 references, 0 stubs, 1 problem\n",
+      }
+    },
+  )
+}
+
 test "published.txt may name another file, or a folder that has no topics" with scenarios {
   with_files(library_files, "", () => {
     put("published.txt", "img/\nimg/a.png\na.png\nb.png\ndangling.png\n")

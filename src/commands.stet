@@ -41,7 +41,7 @@ pub fn preview(path: Path, plan_text: Str) {
   }
 
   print(folders.emptied(schedule.run.library, orders).map(name => "remove {name}/"))
-  print(report.lines(schedule.run.library, orders, schedule.counts))
+  print(report.lines(schedule.run.library, orders, schedule.counts, schedule.text_counts))
 }
 
 // A failure that left a journal behind.
@@ -175,7 +175,7 @@ fn Run.finish(edit self, folder: LibraryFolder) {
     stages = schedule.run.stages
     folder.check_paths(stages, schedule.run.library)
 
-    @journal.note(schedule.counts)
+    @journal.note(schedule.counts, schedule.text_counts)
     if not stages.any(stage => stage.step is :stub) { @journal.is_placed = true }
     folder.save_journal(@journal)
     @is_saved = true
@@ -184,7 +184,14 @@ fn Run.finish(edit self, folder: LibraryFolder) {
     carry_out(folder, schedule.run, may_retire: is_last)
     if is_last {
       folder.remove_empty(folders.emptied(schedule.run.library, lines))
-      print(report.lines(schedule.run.library, all_orders(@journal), @journal.counts))
+      print(
+        report.lines(
+          schedule.run.library,
+          all_orders(@journal),
+          @journal.counts,
+          @journal.text_counts,
+        )
+      )
       return folder.remove_journal()
     }
   }

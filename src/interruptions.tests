@@ -77,6 +77,24 @@ test "that holds on a disk like NFS too" with scenarios {
   })
 }
 
+test "a resumed move updates and counts the same links' texts" with scenarios {
+  set_time_limit(120s)
+  files: List<(Str, Str)> = [("r/a.md", "# [../b.md](../b.md)"), ("b.md", "[r/a.md](r/a.md#bmd)")]
+  with_files(files, "move r/a.md -> s/t/c.md", () => {
+    var last = CommandResult {}
+    simulate(() => { last = run_command("apply docs plan") })
+    if is_unfinished() {
+      last = run_command("resume docs")
+    } else if snapshot().has("r/a.md") {
+      last = run_command("apply docs plan")
+    }
+
+    expect last.stdout.ends_with("0 stubs kept\n2 link texts updated\n")
+    expect read_file("docs/s/t/c.md") == "# [../../b.md](../../b.md)"
+    expect read_file("docs/b.md") == "[s/t/c.md](s/t/c.md#bmd)"
+  })
+}
+
 const one_file: List<(Str, Str)> = [("r/a.png", "a"), ("index.md", "[a](r/a.png)")]
 
 test "and where a file has to be copied" with scenarios {

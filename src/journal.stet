@@ -8,6 +8,8 @@ pub data Journal {
   is_placed: Bool = false,
   // The references that change in each topic, saved before they do.
   counts: Map<Text, Size> = Map(),
+  // The same for links' texts.
+  text_counts: Map<Text, Size> = Map(),
   // The topics and files that were below the plan's folders when the move began.
   folder_contents: List<Text> = [],
 }
@@ -15,6 +17,11 @@ pub data Journal {
 pub Journal is Json { is_saved = true }
 
 // A resumed run finds some of the same references again, so they mustn't be added twice.
-pub fn Journal.note(edit self, counts: Map<Text, Size>) {
-  for path, count in counts { @counts[path] = max(count, @counts.get(path) else 0) }
+pub fn Journal.note(edit self, counts: Map<Text, Size>, text_counts: Map<Text, Size>) {
+  keep_highest(edit @counts, counts)
+  keep_highest(edit @text_counts, text_counts)
+}
+
+fn keep_highest(edit noted: Map<Text, Size>, found: Map<Text, Size>) {
+  for path, count in found { noted[path] = max(count, noted.get(path) else 0) }
 }

@@ -219,9 +219,9 @@ fn expect_same_reading(seed: u64, mix: Mix) {
         resumed =
           moving.schedule(shelf.library(public), if stage.step is :retire { [] } else { orders })
         expect shelf_of(resumed.run.library) == shelf_of(whole.run.library)
-        var journal = Journal { plan: "", counts: whole.counts }
-        journal.note(resumed.counts)
-        expect journal.counts == whole.counts
+        var journal = Journal { plan: "", counts: whole.counts, text_counts: whole.text_counts }
+        journal.note(resumed.counts, resumed.text_counts)
+        expect journal.counts == whole.counts and journal.text_counts == whole.text_counts
       }
     }
 

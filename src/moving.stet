@@ -15,7 +15,8 @@ import ./tidying
 import ./topics { Topic }
 
 // `counts` has the number of references that change in each topic, by its final path.
-pub data Schedule { run: Rehearsal, counts: Map<Text, Size> }
+// `text_counts` has the same for links' texts.
+pub data Schedule { run: Rehearsal, counts: Map<Text, Size>, text_counts: Map<Text, Size> }
 
 pub fn schedule(take library: Library, orders: [Order]) -> Schedule {
   claim if succeeds { identical(result.run.library_before(0), old library) }
@@ -23,7 +24,8 @@ pub fn schedule(take library: Library, orders: [Order]) -> Schedule {
   left = unfinished(library, orders.filter(order => order.kind() is :topic | :section))
   carried = carrying.unfinished(library, orders.filter(order => order.kind() is :file))
   var cuts = cut_all(library, left)
-  spellings = spellings_by_home(library, cuts)
+  spellings = by_home(library, cuts, topic => topic.spellings())
+  words = by_home(library, cuts, topic => topic.link_words())
 
   // Spellings are chosen as if every new file were there already, so that a resumed run agrees.
   paths = Set.of(library.paths() + (left + carried).map(order => order.to))
@@ -34,7 +36,11 @@ pub fn schedule(take library: Library, orders: [Order]) -> Schedule {
   run.add(:stub, cuts.stubbed)
   tidying.rewrite(edit run)
   tidying.retire(edit run)
-  Schedule { counts: changed_counts(spellings, run.library), run }
+  Schedule {
+    counts: changed_counts(spellings, run.library, topic => topic.spellings()),
+    text_counts: changed_counts(words, run.library, topic => topic.link_words()),
+    run,
+  }
 }
 
 // Each piece comes with its source's path. `stubbed` is what's left of the sources.
@@ -70,24 +76,31 @@ fn homes_of(cuts: Cuts, carried: [Order], take folders: FolderMoves) -> Homes {
   homes
 }
 
-// How the references are spelled now, by the topic that they'll end up in.
-fn spellings_by_home(library: Library, cuts: Cuts) -> Map<Text, List<List<u8>>> {
-  var spellings = Map<Text, List<List<u8>>>()
-  for path, topic in library.topics { spellings[path] = topic.spellings() }
+// A topic's spellings, or its links' texts.
+type Excerpts = List<List<u8>>
+
+// How they're written now, by the topic that they'll end up in.
+fn by_home(library: Library, cuts: Cuts, of: fn(Topic) -> Excerpts) -> Map<Text, Excerpts> {
+  var found = Map<Text, Excerpts>()
+  for path, topic in library.topics { found[path] = of(topic) }
   for write in cuts.stubbed {
-    if write.topic is some(left) { spellings[write.path] = left.spellings() }
+    if write.topic is some(left) { found[write.path] = of(left) }
   }
 
-  for (_, piece) in cuts.pieces { spellings[piece.path] = piece.topic.spellings() }
-  spellings
+  for (_, piece) in cuts.pieces { found[piece.path] = of(piece.topic) }
+  found
 }
 
-// A reference counts once, however many stages respell it.
-fn changed_counts(spellings: Map<Text, List<List<u8>>>, done: Library) -> Map<Text, Size> {
+// Each counts once, however many stages change it.
+fn changed_counts(
+  before: Map<Text, Excerpts>,
+  done: Library,
+  of: fn(Topic) -> Excerpts,
+) -> Map<Text, Size> {
   var counts = Map<Text, Size>()
   for path, topic in done.topics {
-    for i, span in topic.references {
-      if span.of(topic.text) != spellings[path][i] { counts.get_or_insert(path, 0) += 1 }
+    for i, excerpt in of(topic) {
+      if excerpt != before[path][i] { counts.get_or_insert(path, 0) += 1 }
     }
   }
 

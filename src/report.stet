@@ -4,8 +4,14 @@ import ./addresses
 import ./library { Library }
 import ./plan { Order }
 
-// `library` is as the move leaves it. `counts` has the references that changed in each topic.
-pub fn lines(library: Library, orders: [Order], counts: Map<Text, Size>) -> List<Text> {
+// `library` is as the move leaves it. `counts` has the references that changed in each topic, and
+// `text_counts` the links' texts.
+pub fn lines(
+  library: Library,
+  orders: [Order],
+  counts: Map<Text, Size>,
+  text_counts: Map<Text, Size>,
+) -> List<Text> {
   var by_manual = Map<Text, Int>(), stub_count = 0
   for path, topic in library.topics {
     by_manual[addresses.manual_of(path)] = 0
@@ -30,6 +36,7 @@ pub fn lines(library: Library, orders: [Order], counts: Map<Text, Size>) -> List
   unicode.format_table(rows, [:left, :right]).lines().map(line => Text(line))
     + [summary.join(", ")]
     + other_file_lines(library, orders)
+    + link_text_lines(text_counts.values().sum())
 }
 
 fn other_file_lines(library: Library, orders: [Order]) -> List<Text> {
@@ -42,4 +49,8 @@ fn other_file_lines(library: Library, orders: [Order]) -> List<Text> {
   ]
 
   [summary.join(", ")]
+}
+
+fn link_text_lines(count: Int) -> List<Text> {
+  if count == 0 { [] } else { ["{count.with_noun("link text", "link texts")} updated"] }
 }

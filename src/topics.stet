@@ -99,6 +99,10 @@ pub fn Topic.anchors(self) -> List<Named> {
 
 pub fn Topic.spellings(self) -> List<List<u8>> { @references.map(span => copy span.of(@text)) }
 
+pub fn Topic.link_words(self) -> List<List<u8>> {
+  @link_texts.map(link => copy link.words.of(@text))
+}
+
 // Whether this is the stub for a whole topic, and nobody has written anything else in it.
 pub fn Topic.is_only_stubs(self) -> Bool {
   @stubs.any(stub => stub.anchor.is_empty()) and @holds_only_stubs()
