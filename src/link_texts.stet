@@ -26,10 +26,10 @@ fn Form.of(self, spelling: [u8]) -> List<u8> {
 }
 
 // Returns none for a writer's own words.
-fn form_of(text: [u8], link: LinkText) -> Form? {
+fn form_of(text: [u8], link: LinkText, spelling: [u8]) -> Form? {
   words = link.words.of(text)
   if not words.has('.') and not words.has('/') { return none }
-  (seen, spelling) = (as_seen(words, link.is_markdown), link.spelling.of(text))
+  seen = as_seen(words, link.is_markdown)
   for form in Form.all {
     if form is :file_name and addresses.is_folder(spelling) { continue }
     if shows(seen, form.of(spelling)) { return form }
@@ -38,11 +38,16 @@ fn form_of(text: [u8], link: LinkText) -> Form? {
   none
 }
 
+// Whether a link's text is its address or the file name in it.
+pub fn shows_address(text: [u8], link: LinkText) -> Bool {
+  form_of(text, link, link.spelling.of(text)) is not none
+}
+
 // Returns the new words for a link that gets this `spelling` in the topic `path`, or none if it
 // keeps those that it has in `text`.
 pub fn updated(text: [u8], link: LinkText, spelling: [u8], path: Str) -> Text? {
   if spelling == link.spelling.of(text) { return none }
-  var wanted = (try form_of(text, link)).of(spelling)
+  var wanted = (try form_of(text, link, link.spelling.of(text))).of(spelling)
 
   // The address is only an anchor, which the text leaves off.
   if wanted.is_empty() { wanted = own_name(path).into_bytes() }
@@ -53,9 +58,28 @@ pub fn updated(text: [u8], link: LinkText, spelling: [u8], path: Str) -> Text? {
 
 fn own_name(path: Str) -> Text { addresses.spell(path, Address { path }) }
 
+// Spells a link to a page with the file name of its `topic`, until a later stage respells it. That
+// stage, perhaps in another run, has to find that the text shows as much as it does now. With the
+// `usual` spelling, an address might shrink to a file name, or a writer's words come to match.
+pub fn interim(text: [u8], link: LinkText, usual: [u8], topic: Str) -> List<u8> {
+  (path, suffix) = split_spelling(link.spelling.of(text))
+  stem = path.strip_suffix(".html") else path
+  ending = topic.cut_last('.').1 else panic("a topic's name has an ending")
+  unshortened = concat([stem, ".{ending}", suffix])
+  if shows_address(text, link) { return unshortened }
+  if form_of(text, link, usual) is none { return copy usual }
+  if form_of(text, link, unshortened) is none { return unshortened }
+  concat([stem, "%2E{ending}", suffix])
+}
+
 fn shows(seen: Str, spelling: [u8]) -> Bool {
-  plain = addresses.unescape(spelling).bytes.percent_decode_lenient()
-  seen.bytes == plain or seen.bytes.percent_decode_lenient() == plain
+  plain = for_matching(addresses.unescape(spelling))
+  seen.bytes == plain or for_matching(seen) == plain
+}
+
+// A dot doesn't match its escape, which `interim` relies on.
+fn for_matching(spelled: Str) -> List<u8> {
+  spelled.replace("%2E", "%252E").bytes.percent_decode_lenient()
 }
 
 const margin = ascii_set(" \t>")

@@ -11,7 +11,12 @@ import ./rehearsal { Change }
 import ./topics { Topic }
 
 // What libraries are drawn from. A reference may have one of the `endings` in place of its topic's.
-data Mix { paths: List<Text>, endings: List<Text> = [], has_example_links: Bool = false }
+data Mix {
+  paths: List<Text>,
+  endings: List<Text> = [],
+  has_example_links: Bool = false,
+  has_shown_addresses: Bool = false,
+}
 
 const by_file_name = Mix {
   paths: ["a.md", "m/b.md", "m/c.md", "n/d/e.md", "n/f.md", "g.md", "m/h.md", "o/i.md"],
@@ -66,6 +71,18 @@ fn generated_shelf(edit rng: random.Rng, mix: Mix) -> Shelf {
       anchor = pick(edit rng, anchors[if way.is_empty() { 1 } else { 0 }..])
       link = if mix.has_example_links and rng.below(2) == 0 {
         "[{path} {i}]<code>[run]({way.trim_prefix("../{path.cut('/').0}/")}{anchor})</code>"
+      } else if mix.has_shown_addresses {
+        name = way.cut_last('/').1 else way
+        [
+          "{path} {i}",
+          "{name}",
+          "{way}",
+          "{way}{anchor}",
+          "{name}{anchor}",
+          pick(edit rng, mix.paths),
+        ]
+          .map(words => "[{words}]({way}{anchor})")
+          .join(" ")
       } else {
         "[{path} {i}]({way}{anchor})"
       }
@@ -184,6 +201,11 @@ test "and for links in examples, unless the plan is refused with the line of one
   expect_same_reading(seed, with_example_links)
 }
 
+test "and links' texts are as the model has them, however often they're respelled" (seed: u64) {
+  set_time_limit(120s)
+  expect_same_reading(seed, Mix { ..by_page, has_shown_addresses: true })
+}
+
 fn expect_same_reading(seed: u64, mix: Mix) {
   var rng = random.new(seed)
   first = generated_shelf(edit rng, mix)
@@ -206,6 +228,7 @@ fn expect_same_reading(seed: u64, mix: Mix) {
       for change in changes {
         shelf.apply(change)
         expect shelf.reads_like(first)
+        if mix.has_shown_addresses { expect shelf.wrong_texts(before) == [] }
 
         // Every topic opens on the same text, even if nothing refers to it or a split made it.
         for path, _ in before.files {

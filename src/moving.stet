@@ -8,11 +8,13 @@ import ./editing { Edit, Part }
 import ./examples { Need }
 import ./following
 import ./library { Library, link_in }
+import ./link_texts
 import ./plan { Order }
 import ./refusal { refuse }
 import ./rehearsal { Rehearsal, Write }
 import ./tidying
 import ./topics { Topic }
+import ./markdown/syntax { Span }
 
 // `counts` has the number of references that change in each topic, by its final path.
 // `text_counts` has the same for links' texts.
@@ -30,7 +32,7 @@ pub fn schedule(take library: Library, orders: [Order]) -> Schedule {
   // Spellings are chosen as if every new file were there already, so that a resumed run agrees.
   paths = Set.of(library.paths() + (left + carried).map(order => order.to))
   var run = Rehearsal(library, homes_of(cuts, carried, plan.folder_moves(orders)))
-  if clarify(edit run, paths) { cuts = cut_all(run.library, left) }
+  if clarify(edit run, paths, cuts.pieces) { cuts = cut_all(run.library, left) }
   carrying.create(edit run)
   create(edit run, paths, cuts.pieces)
   run.add(:stub, cuts.stubbed)
@@ -128,7 +130,7 @@ pub fn unfinished(library: Library, orders: [Order]) -> List<Order> {
 // A new a.md takes the page a.html over from a.markdown, and a new a.html from both. So first,
 // links to that page are given their topic's file name, unless a.md is where their section is
 // going. Returns whether any were.
-fn clarify(edit run: Rehearsal, paths: Set<Text>) -> Bool {
+fn clarify(edit run: Rehearsal, paths: Set<Text>, pieces: [(Text, Piece)]) -> Bool {
   takes_page = run.homes.files.any(source => {
     Link.to(run.homes.of(Address { path: source })).pages[1..].any(page => paths.has(page.path))
   })
@@ -153,10 +155,7 @@ fn clarify(edit run: Rehearsal, paths: Set<Text>) -> Bool {
         fail Need { source: path, at: span.start, path, address: now }.refusal(run)
       }
 
-      edits.push(Edit {
-        span,
-        text: run.library.root.respell(span.of(topic.text), path, now.path, paths),
-      })
+      edits.push(Edit { span, text: clarified(run, paths, pieces, path, span, now) })
     }
 
     if not edits.is_empty() { writes.push(tidying.respelled(run.library, path, edits)) }
@@ -165,6 +164,33 @@ fn clarify(edit run: Rehearsal, paths: Set<Text>) -> Bool {
   is_needed = not writes.is_empty()
   run.add(:clarify, writes)
   is_needed
+}
+
+// Spells a link in the topic `path` with the file name of its `target`.
+fn clarified(
+  run: Rehearsal,
+  paths: Set<Text>,
+  pieces: [(Text, Piece)],
+  path: Str,
+  span: Span,
+  target: Address,
+) -> List<u8> {
+  root = run.library.root
+  topic = run.library.topics[path]
+  spelling = root.respell(span.of(topic.text), path, target.path, paths)
+  link = topic.link_texts.first_where(each => each.spelling == span) else return spelling
+  is_respelled_again = following.home_of(run, target).path != target.path
+    or pieces.any(((source, piece)) => {
+      source == path
+        and piece.positions.has(span.start)
+        and root.respell(spelling, piece.path, target.path, paths) != spelling
+    })
+
+  if is_respelled_again {
+    link_texts.interim(topic.text, link, spelling, target.path)
+  } else {
+    spelling
+  }
 }
 
 // A new topic can't refer to another before that exists, so one that does is written twice.

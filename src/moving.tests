@@ -105,6 +105,19 @@ test "links to a page that a new topic takes over are given their file's name, a
   expect done.counts == Map.of_pairs([("a.md", 1), ("c.md", 1)])
 }
 
+test "their texts end up as if they'd been respelled only once" {
+  library = library_of([
+    ("r/a.markdown", "# A\n[a.html](a.html#a) [a.html#a](a.html#a)"),
+    ("r/b.md", "# B"),
+    ("r/c.md", "[../r/a](../r/a) [a.markdown](a.html)"),
+  ])
+
+  done = schedule(library, plan.parse("plan", "move r/b.md -> r/a.md\nmove r/a.markdown -> s/d.md"))
+  expect text_of(done.run.library, "s/d.md") == "# A\n[d.md](#a) [#a](#a)"
+  expect text_of(done.run.library, "r/c.md") == "[../s/d.md](../s/d.md) [a.markdown](../s/d.md)"
+  expect done.text_counts == Map.of_pairs([("s/d.md", 2), ("r/c.md", 1)])
+}
+
 test "of two new topics with the same page, the one that keeps it is created first" {
   library = library_of([("a.md", "# A"), ("b.md", "# B")])
   done = schedule(library, plan.parse("plan", "move a.md -> c.markdown\nmove b.md -> c.md"))

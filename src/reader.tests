@@ -70,6 +70,47 @@ pub fn Shelf.reads_like(self, before: Shelf) -> Bool {
   })
 }
 
+// Returns the lines with a link whose text isn't what a move from `before` should have made it.
+pub fn Shelf.wrong_texts(self, before: Shelf) -> List<Text> {
+  earlier = Map.of(
+    before.files.values().flat_map(text => prose(text)),
+    line => (Text(line.cut(']').0), links(line)),
+  )
+  var wrong = List<Text>()
+  for path, text in @files {
+    for line in prose(text).filter(each => each.starts_with("[")) {
+      for i, link in links(line) {
+        if link.text != earlier[line.cut(']').0][i].text_for(link.address, path) {
+          wrong.push(line)
+        }
+      }
+    }
+  }
+
+  wrong
+}
+
+data Link { text: Text, address: Text }
+
+fn links(line: Str) -> List<Link> {
+  line.split('[').filter_map(piece => {
+    (text, rest) = piece.cut_text("](")
+    some(Link { text, address: (try rest).cut(')').0 })
+  })
+}
+
+// The text that a link should have once it has this address, in the topic `path`.
+fn Link.text_for(self, address: Text, path: Str) -> Text {
+  if address == @address or not (@text.has('.') or @text.has('/')) { return @text }
+  old_path = Text(@address.cut('#').0)
+  new_path = if address.starts_with("#") { file_name(path) } else { Text(address.cut('#').0) }
+  if @text == file_name(old_path) { return file_name(new_path) }
+  if @text == old_path { return new_path }
+  if @text == @address { address } else { @text }
+}
+
+fn file_name(path: Str) -> Text { path.cut_last('/').1 else path }
+
 pub fn Shelf.anchors(self, path: Str) -> List<Text> { headings(prose(@files[path])).keys() }
 
 // The text between each pair of fences, and each line with a `<code>`, sorted.
