@@ -86,6 +86,8 @@
   name, so a name whose link gets such a path becomes that path.
 - A stub's link keeps its title. So does a link in a heading that has no anchor to pin, like `# [../](../)`.
 - A text counts once if it ends up different, as a reference does.
+- A destination that only lacks the new texts is taken as the copy, and keeps its texts. So a move that
+  an older build began can be resumed.
 
 ### Plans
 - Every line names the library as it is before the move. A topic can be both split and moved, and

@@ -9,7 +9,7 @@ pub data Edit { span: Span, text: List<u8> }
 
 // Replaces the spellings of some references or stubs, and updates the links' texts that show them.
 // The new topic is for this `path`.
-pub fn respell(topic: Topic, path: Str, edits: [Edit]) -> Topic? {
+pub fn respell(topic: Topic, path: Str, edits: [Edit], keeps_texts: Bool = false) -> Topic? {
   // **Code is left alone.** The new text has the same code examples as the old, byte for byte.
   claim if result is some(new) {
     new.code.size == topic.code.size
@@ -17,7 +17,8 @@ pub fn respell(topic: Topic, path: Str, edits: [Edit]) -> Topic? {
   }
 
   if edits.is_empty() { return copy topic }
-  all = (edits + text_edits(topic, path, edits)).sorted_by(change => change.span.start)
+  updates: List<Edit> = if keeps_texts { [] } else { text_edits(topic, path, edits) }
+  all = (edits + updates).sorted_by(change => change.span.start)
   var new = Topic.parse(spliced(topic.text, whole(topic)[0], all))
   pinning = pins_as_before(new, topic)
   if not pinning.is_empty() { new = Topic.parse(spliced(new.text, whole(new)[0], pinning)) }

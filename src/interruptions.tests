@@ -95,6 +95,24 @@ test "a resumed move updates and counts the same links' texts" with scenarios {
   })
 }
 
+test "a move that was begun by a build that kept links' texts is resumed" with scenarios {
+  files: List<(Str, Str)> = [
+    ("r/a.md", "[./b.md](./b.md)"),
+    ("r/b.md", "[./a.md](./a.md)"),
+    ("s/a.md", each("[./b.md](../r/b.md)", "[./b.md](../t/b.md)")),
+    (".topicmove/journal.json", `{"plan": "move r/a.md -> s/a.md\nmove r/b.md -> t/b.md"}`),
+  ]
+
+  with_files(files, "", () => {
+    expect run_command("resume docs").stdout.ends_with("\n1 link text updated\n")
+    expect_files([
+      ("r/", ""),
+      ("s/a.md", "[./b.md](../t/b.md)"),
+      ("t/b.md", "[../s/a.md](../s/a.md)"),
+    ])
+  })
+}
+
 const one_file: List<(Str, Str)> = [("r/a.png", "a"), ("index.md", "[a](r/a.png)")]
 
 test "and where a file has to be copied" with scenarios {

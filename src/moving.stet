@@ -199,9 +199,7 @@ fn create(edit run: Rehearsal, paths: Set<Text>, pieces: [(Text, Piece)]) {
 
   var drafts = List<Write>(), finals = List<Write>()
   for (source, piece) in pieces {
-    draft = relocated(run, paths, source, piece, is_draft: true)
-    final = relocated(run, paths, source, piece, is_draft: false)
-
+    (draft, final) = versions(run, paths, source, piece)
     existing: read Topic? = run.library.topics.get(piece.path)
     if existing?.text == final.topic?.text { continue }
     if existing?.text != draft.topic?.text {
@@ -229,6 +227,22 @@ fn create(edit run: Rehearsal, paths: Set<Text>, pieces: [(Text, Piece)]) {
   run.add(:link, finals)
 }
 
+// Returns a piece's draft and its final text. An older build didn't update links' texts, so a copy
+// that it left is finished as it was begun.
+fn versions(run: Rehearsal, paths: Set<Text>, source: Str, piece: Piece) -> (Write, Write) {
+  draft = relocated(run, paths, source, piece, is_draft: true)
+  final = relocated(run, paths, source, piece, is_draft: false)
+  existing = run.library.topics.get(piece.path) else return (draft, final)
+  if draft.topic?.text == existing.text or final.topic?.text == existing.text {
+    return (draft, final)
+  }
+
+  old_draft = relocated(run, paths, source, piece, is_draft: true, keeps_texts: true)
+  old_final = relocated(run, paths, source, piece, is_draft: false, keeps_texts: true)
+  is_older = old_draft.topic?.text == existing.text or old_final.topic?.text == existing.text
+  if is_older { (old_draft, old_final) } else { (draft, final) }
+}
+
 // Only a stub may be replaced, by the topic that it leads to.
 fn check_replaceable(run: Rehearsal, source: Str, path: Str, existing: Topic) {
   if not existing.is_only_stubs() { fail refusal.taken(path, source) }
@@ -241,7 +255,14 @@ fn check_replaceable(run: Rehearsal, source: Str, path: Str, existing: Topic) {
 
 // Spells a piece's references from its new path. In a draft, a reference to another topic keeps its
 // old address.
-fn relocated(run: Rehearsal, paths: Set<Text>, source: Str, piece: Piece, is_draft: Bool) -> Write {
+fn relocated(
+  run: Rehearsal,
+  paths: Set<Text>,
+  source: Str,
+  piece: Piece,
+  is_draft: Bool,
+  keeps_texts: Bool = false,
+) -> Write {
   root = run.library.root
   meant = run.library.targets(source, piece.topic)
   var edits = List<Edit>()
@@ -264,7 +285,7 @@ fn relocated(run: Rehearsal, paths: Set<Text>, source: Str, piece: Piece, is_dra
   }
 
   unreadable = refuse("rewriting the references for {piece.path} would change how it reads")
-  respelled = editing.respell(piece.topic, piece.path, edits) else fail unreadable
+  respelled = editing.respell(piece.topic, piece.path, edits, keeps_texts) else fail unreadable
   topic = with_stubs_of(respelled, run.library.topics.get(piece.path)) else fail unreadable
   Write { path: piece.path, topic, origin: source, meant }
 }
