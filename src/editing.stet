@@ -16,6 +16,9 @@ pub fn respell(topic: Topic, path: Str, edits: [Edit], keeps_texts: Bool = false
       and every i, code in topic.code { bytes_at(new, new.code[i]) == bytes_at(topic, code) }
   }
 
+  // **A writer's own words never change,** and an updated text shows what its link now has.
+  claim if result is some(new) { only_updates_addresses(new, topic, path) }
+
   if edits.is_empty() { return copy topic }
   updates: List<Edit> = if keeps_texts { [] } else { text_edits(topic, path, edits) }
   all = (edits + updates).sorted_by(change => change.span.start)
@@ -32,7 +35,7 @@ pub fn respell(topic: Topic, path: Str, edits: [Edit], keeps_texts: Bool = false
     ),
   }
 
-  if not has_same_code(new, topic) { return none }
+  if not has_same_code(new, topic) or not has_sound_texts(new, topic, path) { return none }
   if reading(new, whole(new)) == expected and new.stubs.size == topic.stubs.size {
     new
   } else {
@@ -76,6 +79,35 @@ fn has_same_code(new: Topic, topic: Topic) -> Bool {
   if new.code.size != topic.code.size { return false }
   for i, code in topic.code {
     if new.code[i].of(new.text) != code.of(topic.text) { return false }
+  }
+
+  true
+}
+
+// Whether each link has the text that it had, or else showed an address that it no longer has, and
+// now shows its new one.
+spec fn only_updates_addresses(new: Topic, topic: Topic, path: Str) -> Bool {
+  new.link_texts.size == topic.link_texts.size and every i, was in topic.link_texts {
+    now = new.link_texts[i]
+    bytes_at(new, now.words) == bytes_at(topic, was.words)
+      or (bytes_at(new, now.spelling) != bytes_at(topic, was.spelling)
+        and link_texts.shows_address(topic.text, was)
+        and link_texts.is_current(new.text, now, path))
+  }
+}
+
+fn has_sound_texts(new: Topic, topic: Topic, path: Str) -> Bool {
+  claim if result { only_updates_addresses(new, topic, path) }
+
+  if new.link_texts.size != topic.link_texts.size { return false }
+  for i, was in topic.link_texts {
+    now = new.link_texts[i]
+    if now.words.of(new.text) == was.words.of(topic.text) { continue }
+    if now.spelling.of(new.text) == was.spelling.of(topic.text)
+        or not link_texts.shows_address(topic.text, was)
+        or not link_texts.is_current(new.text, now, path) {
+      return false
+    }
   }
 
   true

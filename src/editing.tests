@@ -40,6 +40,22 @@ test "a spelling that would change how the text reads is refused" {
   expect with_first_reference("[a](a.md) `b`", "a.md)`") == "refused"
 }
 
+test "an edit of a link's text is refused unless it's from the old address to the new one" {
+  (text, words, spelling) = each(
+    ("[see](a.md)", "b.md", "b.md"),
+    ("[a.md](a.md)", "c.md", "b.md"),
+    ("[a.md](./a.md)", "./a.md", "./a.md"),
+  )
+
+  topic = parse(text)
+  edits = [
+    Edit { span: topic.link_texts[0].words, text: copy words.bytes },
+    Edit { span: topic.references[0], text: copy spelling.bytes },
+  ]
+
+  expect shown(respell(topic, "t.md", edits, keeps_texts: true)) == "refused"
+}
+
 test "an edit inside an example is refused, even of white space at its end" {
   start = each(4, 5)
   change = Edit { span: Span { start, end: start + 1 }, text: [] }

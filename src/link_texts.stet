@@ -25,6 +25,12 @@ fn Form.of(self, spelling: [u8]) -> List<u8> {
   ])
 }
 
+// If the address is only an anchor, which the text leaves off, it shows the topic's file name.
+fn Form.in_topic(self, spelling: [u8], path: Str) -> List<u8> {
+  shown = @of(spelling)
+  if shown.is_empty() { addresses.spell(path, Address { path }).into_bytes() } else { shown }
+}
+
 // Returns none for a writer's own words.
 fn form_of(text: [u8], link: LinkText, spelling: [u8]) -> Form? {
   words = link.words.of(text)
@@ -47,16 +53,17 @@ pub fn shows_address(text: [u8], link: LinkText) -> Bool {
 // keeps those that it has in `text`.
 pub fn updated(text: [u8], link: LinkText, spelling: [u8], path: Str) -> Text? {
   if spelling == link.spelling.of(text) { return none }
-  var wanted = (try form_of(text, link, link.spelling.of(text))).of(spelling)
-
-  // The address is only an anchor, which the text leaves off.
-  if wanted.is_empty() { wanted = own_name(path).into_bytes() }
-  words = written(wanted, link.is_markdown)
+  form = try form_of(text, link, link.spelling.of(text))
+  words = written(form.in_topic(spelling, path), link.is_markdown)
   is_same = as_seen(words, link.is_markdown) == as_seen(link.words.of(text), link.is_markdown)
   if is_same { none } else { words }
 }
 
-fn own_name(path: Str) -> Text { addresses.spell(path, Address { path }) }
+// Whether a link in the topic `path` shows the address or the file name that it has.
+pub fn is_current(text: [u8], link: LinkText, path: Str) -> Bool {
+  seen = as_seen(link.words.of(text), link.is_markdown)
+  Form.all.any(form => shows(seen, form.in_topic(link.spelling.of(text), path)))
+}
 
 // Spells a link to a page with the file name of its `topic`, until a later stage respells it. That
 // stage, perhaps in another run, has to find that the text shows as much as it does now. With the
@@ -124,7 +131,7 @@ fn escaped(plain: Str, is_markdown: Bool) -> Text {
       or (byte == '_' and not (is_in_word(plain.get(at - 1)) and is_in_word(plain.get(at + 1))))
     match byte {
       '<' => out.extend("&lt;")
-      '&' if not is_markdown or plain.has(';') => out.extend("&amp;")
+      '&' if not is_markdown or html.unescape(plain) != plain => out.extend("&amp;")
       ' ' if at == 0 or at == plain.size - 1 => out.extend("&#32;")
       _ if is_markdown and is_mark => out.extend(['\\', byte])
       else => out.push(byte)

@@ -73,6 +73,7 @@ test "text is matched as it's shown" {
 test "new text is only escaped where it would be read as markup, or can't be shown" {
   expect_texts([
     ("[a.md](a.md)", "Q%26A_rx%20%281%29.md", "Q&A_rx (1).md"),
+    ("[a.md](a.md)", "R%26reg.md", "R&amp;reg.md"),
     ("[a.md](a.md)", "__a__%5B%2A%5D%7C.md", `\_\_a\_\_\[\*\]\|.md`),
     ("<p><a href=a.md>a.md</a>", "_a_%3Cb%3E%26.md", "_a_&lt;b>&amp;.md"),
     ("[a.md](a.md)", "caf%E9%20%0A.md", "caf%E9 %0A.md"),

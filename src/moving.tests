@@ -145,6 +145,35 @@ test "a text is updated in a topic's opening and in a heading, whose references 
   expect text_of(done, "c.md") == "# [s/b.md](s/b.md#in-amd) \{#rbmd}\n[top](#rbmd) [b](s/b.md)"
 }
 
+// The pieces that odd names are made of, between commas.
+const name_marks = "a,b, ,_,*,[,],(,),<,b>,`,\\,|,~,^,!,&,amp,;,%,20,2E,#,?,\{,},',\",é,.,\u{7}"
+
+// An @ stands for a link's text, and a % for its address.
+const link_forms: List<Text> = [
+  "[@](%)",
+  "[_@_](%)",
+  "# [**@**](%) \{#x}",
+  "| a |\n|-|\n| [@](%) |",
+  "A <a href='%'>@</a>",
+  "<p><a href=%><i>@</i></a>",
+]
+
+test "however odd a name is, a link's text shows it, and follows it again" (picks: List<u8>) {
+  pieces = name_marks.split(',').list()
+  name = picks.first_items(6).map(pick => pieces[pick % pieces.size]).join("") + ".md"
+  if name.starts_with(".") { return }  // It would be hidden.
+  form = link_forms.join("\n\n")
+  library = library_of([("r/c.md", ""), ("i.md", form.replace("@", "c.md").replace("%", "r/c.md"))])
+  away = schedule(library, [Order { from: Address { path: "r/c.md" }, to: "r/{name}" }]).run.library
+
+  words = away.topics["i.md"].link_words()
+  expect words.size == link_forms.size
+  if not name.has('{') and not name.has(7) { expect addresses.unescape(words[0]) == name }
+
+  on = schedule(away, [Order { from: Address { path: "r/{name}" }, to: "r/d.md" }]).run.library
+  expect text_of(on, "i.md") == form.replace("@", "d.md").replace("%", "r/d.md")
+}
+
 test "a stub's link keeps its title, even if that's a file's name" {
   library = library_of([("a.md", stub("a.md", "b.md", "b.md")), ("b.md", "# b.md")], "a.md")
   expect text_of(moved(library, "move b.md -> c.md"), "a.md") == stub("a.md", "c.md", "b.md")
@@ -444,6 +473,7 @@ test "moves that are refused" {
 const marks =
   "\n;\n;\n\n;\n\n;\r\n; ;    ;> ;- ;\n# X\n;\n## X\n;\n## Y\n;\n# X \{#x}\n;# ;---;===;```;`;"
     + "[a](b.md);[a](#x);![i](i.png);[r];\n[r]: b.md#b\n;[^n];\n[^n]: ;|;\n|-|\n;<pre>;</pre>;<div>;"
+    + "[./b.md](./b.md);\n## [a.md](a.md#x)\n;<a href=./b.md>./b.md</a>;"
     + "<a id=z></a>;<a id=z></a>\n\n***\n;<img src=i.png>;<!--;-->;\\;*;é;\u{c}"
 
 // A cut or a respelling may give up on odd text. But what they do make has to pass the rehearsal,
