@@ -22,7 +22,7 @@ def path_of(topic):
 
 
 def write_library(root):
-    """Each reference's text is the title of the section that it should reach."""
+    """Each reference's text is the title of the section that it should reach, or its address."""
     rng = random.Random(1)
     for topic in range(TOPICS):
         text = f"# Topic {topic}\n"
@@ -32,6 +32,8 @@ def write_library(root):
                 other = rng.randrange(TOPICS)
                 title = f"s{other}x{rng.randrange(SECTIONS)}"
                 text += f"See [{title}](../../{path_of(other)}#{title}).\n"
+            address = f"../../{path_of(other)}#{title}"
+            text += f"It's at [{address}]({address}).\n"
             text += f"\n```\n[example](../../{path_of(0)})\n```\n"
         file = root / path_of(topic)
         file.parent.mkdir(parents=True, exist_ok=True)
@@ -50,6 +52,8 @@ def check_references(files):
 
     count = 0
     for path, text in files.items():
+        shown = re.findall(r"^It's at \[(.*)\]\((.*)\)", text, re.M)
+        assert all(words == address for words, address in shown), path
         for title, spelling in re.findall(r"^See \[(\w+)\]\((.*)#\1\)", text, re.M):
             at = beside(path, spelling)
             if f"# S{title[1:]}\n" not in files[at]:
@@ -97,6 +101,7 @@ Path("plan").write_text("".join(moves + splits))
 started = time.monotonic()
 report = run("apply", "calm", "plan")
 print(f"{TOPICS} topics in {time.monotonic() - started:.1f} s\n{report}")
+assert report.endswith(" link texts updated\n")
 moved = read_library(Path("calm"))
 assert check_references(moved) == TOPICS * SECTIONS * 3
 assert sum(text.count(f"[example](../../{path_of(0)})") for text in moved.values()) == TOPICS * SECTIONS
