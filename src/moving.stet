@@ -9,12 +9,12 @@ import ./examples { Need }
 import ./following
 import ./library { Library, link_in }
 import ./link_texts
+import ./markdown/syntax { Span }
 import ./plan { Order }
 import ./refusal { refuse }
 import ./rehearsal { Rehearsal, Write }
 import ./tidying
 import ./topics { Topic }
-import ./markdown/syntax { Span }
 
 // `counts` has the number of references that change in each topic, by its final path.
 // `text_counts` has the same for links' texts.

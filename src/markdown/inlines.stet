@@ -175,7 +175,7 @@ fn inside_emphasis(text: [u8], outer: Span, is_markdown: Bool) -> Span? {
   tag = try syntax.tag(text[..outer.end], outer.start)
   closer = "</{tag.name}>"
   if tag.name is not "b" | "strong" | "i" | "em"
-      or not text[tag.end..outer.end].lower_ascii().ends_with(closer) {
+      or not text[tag.end..outer.end].last_items(closer.size).equals_no_case_ascii(closer) {
     return none
   }
 
