@@ -85,6 +85,8 @@
 - Text may leave off the query, the anchor or both. A path that ends in `/`, `.` or `..` has no file
   name, so a name whose link gets such a path becomes that path.
 - A stub's link keeps its title. So does a link in a heading that has no anchor to pin, like `# [../](../)`.
+- A link to a page that's taken over may be spelled oddly while the move is unfinished, as in
+  `setup%2Emd`, so that a writer's words don't come to match it. A `.` doesn't match `%2E`.
 - A text counts once if it ends up different, as a reference does.
 - A destination that only lacks the new texts is taken as the copy, and keeps its texts. So a move that
   an older build began can be resumed.
