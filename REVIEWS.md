@@ -85,3 +85,103 @@ Each of these was seen, and could hurt a user. Most are named in README.md or NO
   names the last two.
 - **A pin is put after a heading's attributes,** and is made from them too, as in
   `## [radio.md](../install/radio.md) {: .wide } {#setupmd--wide-}`.
+
+## 2027-01-07, second review, at b7fdaab
+
+The code is as it was for the review above, so its six bugs are still open.
+
+**Tried.** 1,200 libraries with published addresses, each given 14 random plans in a row, and read by
+a separate reader after each. Some runs were killed, and then resumed or abandoned. In the 7,321 plans
+that went through, no reference or published address broke, and `preview` agreed with `apply`. 5,000
+random topics were rendered by rustdoc before and after a move. They differed only on odd markup, such
+as a link that runs over two lines into a table's head. By hand: what a stopped run leaves behind,
+edits between plans and during one, a colleague's journal, ACLs, front matter, anchors in examples,
+Latin-1 file names, and a library that's reached through a link or is inside another. Fifteen large
+inputs, such as 5,000 folder lines or an index of 60,000 links, took 15 seconds at most. One more was
+slow, and is listed last.
+
+### Bugs, worst first
+Unless another is given, the plan is `move radio/setup.md -> install/radio.md`, and radio/setup.md is
+`# Setup\n\nMount.\n\n## Power\n\nOn.\n`.
+
+1. **A stopped move leaves private topics where anyone can read them.**
+   - Input: `secret/` has mode 700, and `secret/keys.md` has mode 644 and the text
+     `PIN 1234. [a](../radio/setup.md)`. `core/i.md` links there too, and is open for writing, so
+     `apply` stops with 3. The umask is 022. A kill while references are rewritten does the same.
+   - Right: only those who could read keys.md can read its text. The plan doesn't even name it.
+   - Got: `.topicmove/drafts/1` has its whole text, with mode 644, in folders of mode 755. It stays
+     there while the move is unfinished. The journal, also 644, gives the topic's name.
+
+2. **Front matter that ends in `...` hides links, and gets a code example rewritten.**
+   - Input: `core/i.md` is `---\ntitle: I\n...\n\n# I\n\n[s](../radio/setup.md)\n\n---\n\nend\n`.
+   - Right: the link is rewritten (NOTES.md, rule 1). YAML lets `...` end the front matter, and to a
+     reader that knows no front matter it's a link as well.
+   - Got: the link is unchanged, and its topic is gone with no stub. `apply` exits with 0, and `check`
+     finds no problem, before or after.
+   - Also with ````---\ntitle: I\n...\n\n```yaml\n---\nhelp: "[s](../radio/setup.md)"\n```\n\n[s](../radio/setup.md)\n````.
+     The example in the fence is rewritten (rule 4), and the real link below it is left broken.
+   - Also with a space after the first `---`. If setup.md begins with `--- \ntitle: S\n---\n\n`, then
+     `split radio/setup.md#setup -> radio/x.md` should be refused, as it is at any opening heading. It
+     goes through, and links to setup.md then show a topic that has only its front matter (rule 7).
+
+3. **A symbolic link breaks if its target spells the library's path through another link.**
+   - Input: `manuals` is a symbolic link to the library's folder, `docs`. In it, a writer ran
+     `ln -s "$PWD/radio/a.pdf" core/a.pdf`, so the target is `/…/manuals/radio/a.pdf`. `core/i.md` has
+     `[a](a.pdf)`, and the plan is `move radio/a.pdf -> ran/a.pdf`.
+   - Right: the link is repointed, or the plan is refused (rule 10).
+   - Got: core/a.pdf leads nowhere. `apply` exits with 0, and `check` finds no problem afterwards.
+   - Also for a link to a folder, `latest -> /…/manuals/radio`. Moving radio/setup.md should then be
+     refused, but goes through, and `../latest/setup.md` breaks.
+
+4. **An anchor inside `<pre>` or `<code>` isn't followed.**
+   - Input: setup.md is `# Setup\n\n## Power\n\n<pre><a id="reset"></a>reset psu</pre>\n`, and
+     `core/i.md` has `[r](../radio/setup.md#reset)`. The plan is
+     `split radio/setup.md#power -> radio/power.md`. `<pre><code id="cfg">` does the same.
+   - Right: the link becomes `../radio/power.md#reset` (rule 1). Tags in those elements are still
+     HTML, as the program allows for links, and the example itself needn't change.
+   - Got: the link is unchanged, its anchor has gone to power.md, and `apply` exits with 0. `check`
+     says `no such anchor`, even beforehand, when it's there.
+   - Also, if the topic is published and moves, `#reset` gets no stub (rule 3), and `check` says
+     nothing. If published.txt names `radio/setup.md#reset`, the plan is refused.
+
+5. **A published stub is left pointing at a topic that's gone.**
+   - Input: published.txt has `radio/setup.md`. Apply the plan. A writer then renames `## Power` to
+     `## Power supply`, so the stub for `#power` leads to the top of install/radio.md. Now apply
+     `move install/radio.md -> ops/radio.md`.
+   - Right: that stub leads to ops/radio.md, or a stub stays at install/radio.md. NOTES.md has a
+     reference or an example's link follow its topic even if its anchor isn't there.
+   - Got: it still says `../install/radio.md#power`, and that file is removed. `apply` exits with 0.
+     `check` goes from `no such anchor` to `no such topic`.
+
+6. **`resume` reports a reference as changed, and leaves it broken.**
+   - Input: the plan is `move radio/a.png -> ran/a.png`. `core/i.md` has `![](../radio/a.png)` and is
+     open for writing, so `apply` stops. A writer sees the image at both paths and removes the old
+     one. Then core/i.md is closed, and the move is resumed.
+   - Right: the reference is pointed at ran/a.png, or the move stops. The report counts what changed.
+   - Got: exit 0, with one reference changed and `1 other file moved`. core/i.md still names
+     radio/a.png. `check` does list it.
+
+### For the owner to decide
+Each of these was seen, and could hurt a user.
+- **One manual given as the library.** `apply docs/radio plan` doesn't see docs/published.txt, so it
+  retires that manual's published stubs, whatever the plan. The report only says `0 stubs kept`.
+- **A split drops what restricts a section.** The new topic has neither its source's `draft: true` nor
+  the `{% if internal %}` that the section was in.
+- **MkDocs' other markup.** An image in `<figure markdown>`, or a link in a definition list's second
+  paragraph, breaks when its topic moves. `check` lists neither.
+- **A colleague's stopped move blocks every plan.** With a umask of 022, nobody else can `resume` or
+  `abandon` it, even in a library that the whole group may write in.
+- **An abandoned folder move may not be taken up again.** Once its topics are stubs, the plan is
+  refused with `radio/ holds nothing that can move`. An empty plan then tidies up, but leaves links
+  to `../radio/` at an empty folder.
+- **A new topic takes over a link to a folder.** Once a plan creates radio/5g.md, `../radio/5g` is
+  taken for that topic and not for the folder `radio/5g/`, and follows the topic's next move.
+- **A hidden symbolic link,** such as `.cur -> radio`, doesn't stop a topic's move. Links through it
+  break, and `check` doesn't list them.
+- **A comment after a file's line** becomes part of its name: `move radio/a.png -> ran/a.png  # new logo`
+  creates `ran/a.png  # new logo`.
+- **`<a name="pwr">&nbsp;</a>` above a heading** stays behind in a split, so its links show nothing.
+- **`## I²C bus`** gets the anchor `i²c-bus`, so links to `#ic-bus` don't follow a split. The latter is
+  GitHub's anchor as I remember its rule, which I couldn't check here.
+- **A long list of links right above `---`** is one heading, and is slow: 10,000 lines take 18 seconds,
+  and 0.1 with a blank line between. 30,000 lines of other markup took 81.
