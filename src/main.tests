@@ -974,3 +974,50 @@ test "links in examples and to pages survive a kill, a power loss or a disk erro
     },
   )
 }
+
+test "links below front matter that ends in dots follow a move, and examples there don't"
+    with scenarios {
+  index = "---\ntitle: Index\n...\n\n# Index\n\nSee [the setup](@).\n\n---\n\nThe end.\n"
+  help = """
+    ---
+    title: Help
+    ...{" "}
+
+    ```yaml
+    ---
+    help: "[the setup](../radio/setup.md)"
+    top: "[the top](../radio/setup.md#setup)"
+    more: "[power](../radio/setup.md#power)"
+    ```
+
+    See [the setup](@).
+
+    """
+  with_index(index.replace("@", "../radio/setup.md"), move_setup, () => {
+    write_file("docs/ops/help.md", help.replace("@", "../radio/setup.md"))
+    expect run_command("apply docs plan") == CommandResult {
+      stdout: """
+        manual   references changed
+        core                      1
+        install                   0
+        ops                       1
+        total                     2
+        1 topic moved, 0 sections split off, 0 stubs kept
+
+        """,
+    }
+
+    expect read_file("docs/core/index.md") == index.replace("@", "../install/radio.md")
+    expect read_file("docs/ops/help.md") == help.replace("@", "../install/radio.md")
+    expect run_command("check docs").stdout == "3 topics, 2 references, 0 stubs, 0 problems\n"
+  })
+}
+
+test "a space after front matter's first line doesn't let the opening heading be split off"
+    with scenarios {
+  machine.with_files(
+    [("radio/setup.md", "--- \ntitle: Setup\n---\n\n{setup}")],
+    "split radio/setup.md#setup -> radio/fitting.md\n",
+    () => machine.expect_refused("opens"),
+  )
+}
