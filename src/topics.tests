@@ -185,3 +185,13 @@ test "a note's body reads as it would outside the note" (picks: List<u8>) {
   opener = each("!!! note", "??? tip \"Title\"", "???+ note", "=== \"Linux\"")
   expect contents(opener + body.replace("\n", "\n    ")) == contents(body)
 }
+
+test "a topic reads below any front matter as it does without it" (picks: List<u8>) {
+  pieces = "{marks};[a](a.md);\n---\n;\n...\n".split(';').map(piece => Text(piece))
+  body = "# A\n" + picks.map(pick => pieces[pick % pieces.size]).join("")
+  (first, last) = (each("---", "\u{feff}--- \t"), each("---", "...") + each("", "\t "))
+  fields = "a: '[b](b.md)'\nc: |\n  ...\n  ---\n....\n... d\n--- e"
+  matter = "{first}\n{fields}\n{last}\n".replace("\n", each("\n", "\r\n"))
+  expect contents(matter + body) == contents(body)
+  expect parse(matter + body).opening == matter.size
+}
