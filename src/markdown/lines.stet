@@ -182,16 +182,21 @@ fn is_delimiter_row(rest: [u8]) -> Bool {
   })
 }
 
+// Blanks may follow the mark, but not come before it.
+fn Line.is_only(self, text: [u8], mark: Str) -> Bool {
+  text[@start..@end].trim_end_chars(blanks) == mark.bytes
+}
+
 // Returns the position after a byte-order mark and front matter, either of which may be missing.
 fn front_matter_end(text: [u8]) -> Size {
   start = if text.starts_with("\u{feff}") { 3 } else { 0 }
   var line = Line.starting_at(text, start)
-  if text[start..line.end] != "---".bytes { return start }
+  if not line.is_only(text, "---") { return start }
 
   line = Line.starting_at(text, line.next)
   if line.is_blank() { return start }  // That was a rule.
   while line.start < text.size {
-    if text[line.start..line.end].trim_end_chars(blanks) == "---".bytes { return line.next }
+    if line.is_only(text, "---") or line.is_only(text, "...") { return line.next }
     line = Line.starting_at(text, line.next)
   }
 
