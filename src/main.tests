@@ -1021,3 +1021,71 @@ test "a space after front matter's first line doesn't let the opening heading be
     () => machine.expect_refused("opens"),
   )
 }
+
+test "Markdown links in marked HTML follow a move, and examples there don't" with scenarios {
+  topic = """
+    # Setup
+
+    <figure markdown="span">
+        ![Rack](@)\{ width="300" }
+        <figcaption>The rack</figcaption>
+    </figure>
+
+    <div>
+    ![Rack](rack.png)
+    </div>
+
+    <div markdown="0">
+    ![Rack](rack.png)
+    </div>
+
+    ## Power
+
+    Switch it on.
+
+    """
+  index = """
+    # Index
+
+    <div class="grid" markdown>
+    See [power](@#power), written `[power](../radio/setup.md#power)`.
+    ~~~
+    [power](../radio/setup.md#power)
+    ~~~
+    </div>
+    [not a link](../radio/setup.md)
+
+    """
+  with_index(index.replace("@", "../radio/setup.md"), move_setup, () => {
+    write_file("docs/radio/setup.md", topic.replace("@", "rack.png"))
+    write_file("docs/radio/rack.png", "rack\n")
+    expect run_command("apply docs plan") == CommandResult {
+      stdout: """
+        manual   references changed
+        core                      1
+        install                   1
+        total                     2
+        1 topic moved, 0 sections split off, 0 stubs kept
+
+        """,
+    }
+
+    expect read_file("docs/core/index.md") == index.replace("@", "../install/radio.md")
+    expect read_file("docs/install/radio.md") == topic.replace("@", "../radio/rack.png")
+    expect run_command("check docs").stdout == "2 topics, 2 references, 0 stubs, 0 problems\n"
+  })
+}
+
+test "check tries an image in marked HTML" with scenarios {
+  topic = "# Setup\n\n<figure markdown=\"1\">\n  ![Rack](rack.png)\n</figure>\n"
+  with_library([("radio/setup.md", topic)], () => {
+    expect run_command("check docs") == CommandResult {
+      exit_code: 1,
+      stdout: """
+        radio/setup.md:4: radio/rack.png: no such file
+        1 topic, 1 reference, 0 stubs, 1 problem
+
+        """,
+    }
+  })
+}
