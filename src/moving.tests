@@ -373,6 +373,66 @@ test "nor does an example hide the indented HTML after it, or one that's never c
   expect text_of(library, "b.md") == text.replace("a.md", "m.md")
 }
 
+// What may stand in an element. An @ is an address that has to follow a move, and a % one that has
+// to if the element is marked as Markdown, or is inside one that is.
+const in_any_element: List<Text> = [
+  "[p](%)",
+  "![p](<%> 'title')",
+  "[![p](%)\nq](%)",
+  "- [p](%) `q` [p](%)",
+  "\n[label]: %\n",
+  "<a href=\"@\"title=x>p</a>",
+  "<!-- [c](a.md) </div> <div markdown> -->",
+  "<code>[c](a.md)</code>",
+  "<pre markdown>\n~~~\n[c](a.md)</pre>",
+]
+
+const in_marked_element: List<Text> = [
+  "`[c](a.md) <a href=a.md>`",
+  "`` ` </div></span> <pre> ``",
+  "`<div>\n[c](a.md)</div>`",
+  "\\[c](a.md)",
+  "x<y [p](@)",
+  "\n~~~\n[c](a.md) </div></span>\n```\n<a href=a.md>\n~~~~\n",
+  "\n````md\n```\n[c](a.md)\n```\n[c](a.md)\n`````\n",
+  "\n~~~\n    ~~~\n[c](a.md)\n~~~\n",
+  "\n1. - ~~~\n     [c](a.md)\n     ~~~\n",
+  "\nq\n > ~~~\n > [c](a.md)\n > ~~~\n",
+  "q ``` [p](@)\n```\n[c](a.md)\n```\n",
+]
+
+const marking: List<Text> = [" markdown", " markdown=1", " id=x MARKDOWN='span'", " markdown=\"\""]
+const not_marking: List<Text> = ["", " markdown=\"0\"", " data-markdown", " class=markdown"]
+
+fn element(edit rng: random.Rng, name: Str, is_inside_marked: Bool, depth: Int) -> Text {
+  attribute = rng.choice(marking + not_marking) else panic("there are choices")
+  is_marked = is_inside_marked or marking.has(attribute)
+  choices = if is_marked { in_any_element + in_marked_element } else { copy in_any_element }
+  var text = "<{name}{attribute}>"
+  for _ in 0..rng.below(5) {
+    child = if depth > 0 and rng.below(3) == 0 {
+      inner = ["div", "span"][rng.below(2)]
+      element(edit rng, inner, is_marked, depth - 1)
+    } else {
+      choices[rng.below(choices.size)].replace("%", if is_marked { "@" } else { "a.md" })
+    }
+
+    gap = [" ", "\n"][rng.below(2)]
+    text += "{gap}{child}".replace("\n", "\n" + " ".repeat(rng.below(9)))
+  }
+
+  "{text}</{name}>".lines().filter(line => not line.is_blank()).join("\n")
+}
+
+test "in marked HTML, a move rewrites Markdown's references too, and none in code" (seed: u64) {
+  var rng = random.new(seed)
+  block = element(edit rng, "div", is_inside_marked: false, depth: 3)
+  text = inside(each(containers + notes), "{block}\n[c](a.md)\n\n    [c](a.md)\n\n[p](@)")
+    .replace("\n", each("\n", "\r\n"))
+  library = library_of([("a.md", "# A"), ("b.md", text.replace("@", "a.md"))])
+  expect text_of(moved(library, "move a.md -> m.md"), "b.md") == text.replace("@", "m.md")
+}
+
 test "a link in a block of HTML is rewritten even if its tag has a slip that browsers forgive" {
   text = "<p><a href=\"a.md\"target=\"_blank\">A</a></p>\n"
   library = moved(library_of([("a.md", "# A"), ("b.md", text)]), "move a.md -> m.md")
