@@ -58,6 +58,10 @@
 - A note's first line is prose, so links in its title are followed. Its body ends at the first line
   that's indented too little, even in the middle of a paragraph. A heading in it has an anchor.
   A code span can't reach into the body from above, any more than into a list.
+- Inside marked HTML, `markdown="0"` changes nothing. A `pre` or a `code` is an example even if it has
+  the attribute. A line there that's a whole link definition counts as one.
+- A fence in marked HTML may have any indent. A code span there can't reach into one, and can't leave
+  its marked element unless it's all on one line.
 - A path that ends in `.` or `..` names a folder, and never a page. One that ends in `.md`,
   `.markdown` or `.html` isn't tried with a second ending. A symbolic link counts as a file.
 - A link to a page gets its topic's file name if its form would name another file at any step, even
@@ -79,7 +83,7 @@
 ### Links' texts
 - Text in backticks or `<code>` is a code example, so it stays even if it's the address (rule 4).
 - Bold and italics are `*`, `_`, `<b>`, `<strong>`, `<i>` and `<em>`. In a block of HTML, only the tags
-  are. An `<a>` has to be closed in the block that it begins in.
+  are, unless it's marked. An `<a>` has to be closed in the block that it begins in.
 - Text is matched as it's shown: past escapes, entities and the white space around it, and with a line
   break as a space. New text is escaped where it would be read as markup, up to any placeholder.
 - Text may leave off the query, the anchor or both. A path that ends in `/`, `.` or `..` has no file

@@ -433,6 +433,14 @@ test "in marked HTML, a move rewrites Markdown's references too, and none in cod
   expect text_of(moved(library, "move a.md -> m.md"), "b.md") == text.replace("@", "m.md")
 }
 
+test "a link in marked HTML has its text updated, and takes its label's definition along" {
+  block = "<p markdown>[**a.md**](a.md) <a href=a.md>*a.md*</a> [b] [c]</p>\n"
+  definitions = "[b]: a.md\n\n<div markdown>\n[c]: a.md\n</div>\n"
+  library = library_of([("a.md", "# A"), ("b.md", "# B\n\n{definitions}\n# X\n\n{block}")])
+  expect text_of(moved(library, "move a.md -> m.md\nsplit b.md#x -> x.md"), "x.md")
+    == "[b]: a.md\n\n[c]: a.md\n\n# X\n\n{block}".replace("a.md", "m.md")
+}
+
 test "a link in a block of HTML is rewritten even if its tag has a slip that browsers forgive" {
   text = "<p><a href=\"a.md\"target=\"_blank\">A</a></p>\n"
   library = moved(library_of([("a.md", "# A"), ("b.md", text)]), "move a.md -> m.md")

@@ -1,15 +1,12 @@
 // A topic's text, with everything in it that a move has to know about.
 import ./headings { Heading }
 import ./markdown/blocks { Block, Layout }
-import ./markdown/inlines { Found, LinkText, Named }
+import ./markdown/inlines { Definition, Found, LinkText, Named }
 import ./markdown/syntax { Span, Tag }
 import ./stubs { Stub }
 
 // A heading and its anchor. `start` is before any anchors of its own that stand just above it.
 pub data Section { heading: Heading, anchor: Text, start: Size }
-
-// The lines that define a link's label or a footnote.
-pub data Definition { label: Text, lines: Span }
 
 // Each list is in the order of the text. A stub's anchor and link are only listed in `stubs`.
 // `example_links` are the references that are inside `code`, and so can't be rewritten.
@@ -33,11 +30,7 @@ pub type Topic {
 
 pub fn Topic.parse(take text: List<u8>) -> Topic {
   layout = blocks.scan(text)
-  definitions = layout.blocks.filter_map(block => match block.kind {
-    :definition(label) | :footnote(label) => some(Definition { label, lines: block.lines })
-    else => none
-  })
-
+  definitions = layout.blocks.flat_map(block => definitions_in(layout.masked, block))
   defined = Set.of(definitions.map(definition => definition.label))
   opening = opening_of(text, layout)
   var all = Found {}, titled = List<Heading>(), starts = List<Size>()
@@ -120,11 +113,19 @@ pub fn Topic.newline(self) -> Text {
   if @text[..@text.find_or_end('\n')].ends_with("\r") { "\r\n" } else { "\n" }
 }
 
+fn definitions_in(masked: [u8], block: Block) -> List<Definition> {
+  match block.kind {
+    :definition(label) | :footnote(label) => [Definition { label, lines: block.lines }]
+    :html if block.content.of(masked).contains("]:") => scan_block(masked, block, Set()).definitions
+    else => []
+  }
+}
+
 fn scan_block(masked: [u8], block: Block, defined: Set<Text>) -> Found {
   var found = Found {}
   match block.kind {
     :paragraph | :cell | :heading(_) => found.scan_text(masked, block.content, defined)
-    :html => found.scan_html(masked, block.content)
+    :html => found.scan_html(masked, block.content, defined)
     :code => found.code.push(block.lines)
     :definition(_) => found.references.push(block.content)
     :footnote(_) => {}

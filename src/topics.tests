@@ -137,7 +137,7 @@ test "images, labels, examples, unclosed links and text with markup in it have n
 
 // The pieces that texts are made of, between semicolons.
 const marks = "\n;\n\n;\r; ;    ;\t;> ;- ;1. ;# ;---;===;```;`;[;];](;);![;[^1];[a];:;|;|-|;<;>;"
-  + "<pre>;</pre>;<code>;</code>;<a href=;<!--;\";\\;_;&;\{#;};a;é;\u{c}"
+  + "<pre>;</pre>;<code>;</code>;<a href=;<p markdown>;</p>;<!--;\";\\;_;&;\{#;};a;é;\u{c}"
 
 test "whatever the text, references are in order, and outside code unless they're marked" (
   picks: List<u8>,
@@ -194,4 +194,33 @@ test "a topic reads below any front matter as it does without it" (picks: List<u
   matter = "{first}\n{fields}\n{last}\n".replace("\n", each("\n", "\r\n"))
   expect contents(matter + body) == contents(body)
   expect parse(matter + body).opening == matter.size
+}
+
+test "marked HTML that isn't closed ends with its block, and so does a fence in it" {
+  expect contents("<div markdown>\n\t\t[a](a.md)\n\n    [b](b.md)\n<p>[c](c.md)</div>")[0]
+    == ["a.md"]
+  expect contents("<div markdown>\n~~~\n[a](a.md)\n\n[b](b.md)")[..2]
+    == [["b.md"], ["~~~ [a](a.md)"]]
+}
+
+test "a fence may open right after the marked tag, unless another tag follows it" {
+  fence = each("```", "~~~")
+  expect contents("<div markdown>{fence}\n[b](b.md)\n{fence}\n[a](a.md)")[0] == ["a.md"]
+  expect contents("<td markdown>{fence}</td>\n<a href=a.md>")[0] == ["a.md"]
+}
+
+test "an HTML example there goes on past a blank line, even from a fence, but not from backticks" {
+  below = "\n\n[a](a.md) </pre>"
+  expect contents("<div markdown>\n{each("", "~~~\n")}<pre>{below}")[0].is_empty()
+  expect contents("<div markdown>\n`<pre>`{below}")[0] == ["a.md"]
+}
+
+test "a stray backtick or bracket in marked HTML pairs with none in a fence or a later element" {
+  text = each(
+    "<td markdown>` [a](a.md)</td>\n<td markdown>`</td>",
+    "<td markdown>`</td>\n<td><a href=a.md>`</a></td>",
+    "<div markdown>` [a](a.md)\n~~~\n` [b](b.md)\n~~~",
+    "<td markdown>[a](a.md) [</td><td markdown>](b.md)</td>",
+  )
+  expect contents(text)[0] == ["a.md"]
 }

@@ -1,5 +1,8 @@
 // Finds the references, anchors and code inside a block.
+part marked
+
 import html
+import ./blocks
 import ./syntax { Span, Tag, white_space }
 
 // Something with a name, and where it is in the topic.
@@ -8,6 +11,9 @@ pub data Named { name: Text, at: Size }
 // The text of a `[text](address)` or an `<a href>`, if it has no code, image or tag in it. `words`
 // leaves out any bold, italics and white space around the whole of it.
 pub data LinkText { words: Span, spelling: Span, is_markdown: Bool }
+
+// The lines that define a link's label or a footnote.
+pub data Definition { label: Text, lines: Span }
 
 // An `<a href>` that hasn't been closed. Its text begins at `start`.
 pub data OpenLink { spelling: Span, start: Size }
@@ -18,68 +24,81 @@ pub data Found {
   link_texts: List<LinkText> = [],
   open_link: OpenLink? = none,
   anchors: List<Named> = [],
-  labels: List<Named> = [],  // where a definition or a footnote is used
+  labels: List<Named> = [],            // where a definition or a footnote is used
+  definitions: List<Definition> = [],  // those in marked HTML
   code: List<Span> = [],
-  markup: List<Span> = [],      // what a reader doesn't see as text
+  markup: List<Span> = [],  // what a reader doesn't see as text
   unclosed: Set<Text> = Set(),  // closers that the rest of the block doesn't have
-  open_example: Text? = none,   // the element that holds code, if a block of HTML ends inside one
+  open_example: Text? = none,  // the element that holds code, if a block of HTML ends inside one
   is_in_example: Bool = false,  // then only images and clickable links are listed
+  marked: Map<Text, Int> = Map(),  // the closing tags that each open marked element waits for
 }
 
 // A `[` that hasn't been closed. `links_before` counts the links that had been found by then.
 type Opener { at: Size, is_image: Bool, links_before: Int }
+type Brackets { openers: List<Opener> = [], link_count: Int = 0 }
 
 const special = ascii_set("\\`<[]!")
 
 // Reads a paragraph, a heading or a cell. `defined` has the labels that the topic defines.
 pub fn Found.scan_text(edit self, topic: [u8], content: Span, defined: Set<Text>) {
   text = topic[..content.end]
-  var at = content.start, openers = List<Opener>(), link_count = 0
+  var at = content.start, brackets = Brackets {}
   loop {
     at += text[at..].find_in(special) else return
-    is_image = text[at..].starts_with("![")
-    if text[at] == '`' {
-      at = @scan_backticks(text, at)
-    } else if text[at] == '<' {
-      at = autolink_end(text, at) else @scan_tag(text, at, defined) else at + 1
-    } else if text[at] == '[' or is_image {
-      if is_image { at += 1 }
-      openers.push(Opener { at, is_image, links_before: link_count })
-      at += 1
-    } else if text[at] == ']'
-        and openers.pop() is some(opener)
-        and (opener.is_image or opener.links_before == link_count)  // Links can't be nested.
-        and @scan_link(text, opener, at, defined) is some(end) {
-      if not opener.is_image and text[opener.at + 1] != '^' { link_count += 1 }
-      at = end
-    } else {
-      at = syntax.step(text, at)
-    }
+    at = @scan_mark(text, at, edit brackets, defined)
   }
 }
 
-// Reads a block of HTML, in which Markdown's marks mean nothing.
-pub fn Found.scan_html(edit self, topic: [u8], content: Span) {
+// Reads what begins with a special byte, and returns the position after it.
+fn Found.scan_mark(
+  edit self,
+  text: [u8],
+  at: Size,
+  edit brackets: Brackets,
+  defined: Set<Text>,
+) -> Size {
+  is_image = text[at..].starts_with("![")
+  if text[at] == '`' {
+    end = code_span_end(text, at) else return text.skip(at, "`")
+    @code.push(Span { start: at, end })
+    end
+  } else if text[at] == '<' {
+    autolink_end(text, at) else @scan_tag(text, at, defined) else at + 1
+  } else if text[at] == '[' or is_image {
+    bracket = if is_image { at + 1 } else { at }
+    brackets.openers.push(Opener { at: bracket, is_image, links_before: brackets.link_count })
+    bracket + 1
+  } else if text[at] == ']'
+      and brackets.openers.pop() is some(opener)
+      and (opener.is_image or opener.links_before == brackets.link_count)  // Links can't be nested.
+      and @scan_link(text, opener, at, defined) is some(end) {
+    if not opener.is_image and text[opener.at + 1] != '^' { brackets.link_count += 1 }
+    end
+  } else {
+    syntax.step(text, at)
+  }
+}
+
+// Reads a block of HTML, in which Markdown's marks mean nothing outside a marked element.
+pub fn Found.scan_html(edit self, topic: [u8], content: Span, defined: Set<Text> = Set()) {
   text = topic[..content.end]
   var at = content.start
   loop {
     at += text[at..].find('<') else return
-    at = @scan_tag(text, at, Set(), is_block: true) else at + 1
+    at = @scan_tag(text, at, defined, is_block: true) else at + 1
+    if not @marked.is_empty() { at = @scan_marked(text, at, defined) }
   }
 }
 
-// Returns the position after a code span, or after the backticks if nothing closes them.
-fn Found.scan_backticks(edit self, text: [u8], start: Size) -> Size {
+// Returns the position after a code span, or none if nothing closes its backticks.
+fn code_span_end(text: [u8], start: Size) -> Size? {
   opened = text.skip(start, "`")
   var at = opened
   loop {
-    at += text[at..].find('`') else return opened
+    at += try text[at..].find('`')
     end = text.skip(at, "`")
-    if end - at == opened - start {
-      @code.push(Span { start, end })
-      return end
-    }
-
+    if end - at == opened - start { return end }
     at = end
   }
 }
@@ -108,7 +127,11 @@ fn Found.scan_tag(
   }
 
   tag = try (if is_block { syntax.loose_tag(text, start) } else { syntax.tag(text, start) })
-  if tag.name == "a" { @scan_link_tag(text, start, tag, is_block) }
+  if tag.name == "a" {
+    @scan_link_tag(text, start, tag, not is_block or not @marked.is_empty())
+  }
+
+  if is_block { @track_marking(text, tag) }
   @markup.push(Span { start, end: tag.end })
   for (key, value) in tag.attributes {
     is_shown = not tag.is_closing
@@ -143,11 +166,11 @@ fn Found.scan_tag(
 }
 
 // As in a browser, any `<a>` or `</a>` ends the link before it.
-fn Found.scan_link_tag(edit self, text: [u8], start: Size, tag: Tag, is_block: Bool) {
+fn Found.scan_link_tag(edit self, text: [u8], start: Size, tag: Tag, is_markdown: Bool) {
   before = @open_link.take()
   if tag.is_closing {
     link = before else return
-    @add_link_text(text, Span { start: link.start, end: start }, link.spelling, not is_block)
+    @add_link_text(text, Span { start: link.start, end: start }, link.spelling, is_markdown)
   } else if tag.attributes.first_where(((key, _)) => key == "href") is some((_, value)) {
     @open_link = OpenLink { spelling: unpadded(text, value), start: tag.end }
   }

@@ -103,3 +103,16 @@ test "a long paragraph of unclosed tags is read quickly" {
   text = "<!-- <code> ".repeat(50_000) + "[a](a.md)"
   expect tasks.isolated(limits: tasks.Limits { cpu: :total(5s) }, () => references(text)) == "a.md"
 }
+
+test "a long block of marked HTML is read quickly" {
+  piece =
+    each("x<y ", "<td markdown>`a`</td>", "<b markdown>\n", "[a\n", "~~~\n", "`</i><i markdown>\n")
+  text = "<div markdown>\n{piece.repeat(20_000)}[a](a.md)"
+  links = tasks.isolated(limits: tasks.Limits { cpu: :total(5s) }, () => {
+    var found = Found {}
+    found.scan_html(text, Span { start: 0, end: text.size })
+    found.references
+  })
+
+  expect links.map(span => span.of(text).utf8_lossy()) == ["a.md"]
+}

@@ -135,6 +135,35 @@ fn closes_fence(rest: [u8], mark: u8, size: Int) -> Bool {
   size <= run_size(rest, mark) == rest.trim_end_chars(blanks).size
 }
 
+// If the line at `start` opens a fence in marked HTML, returns the position after the line that
+// closes it, or else the text's end. The fence may have any indent, and be in a list or a quote.
+pub fn fence_end(text: [u8], start: Size) -> Size? {
+  var first = Line.starting_at(text, start), quotes = 0
+  loop {
+    is_quote = first.rest(text).starts_with(">")
+    if is_quote { quotes += 1 }
+    first.skip_mark(
+      text,
+      if is_quote { 1 } else { list_mark_size(first.rest(text), false) else break },
+    )
+  }
+
+  :fenced_code(mark, size) = (try opening_fence(first.rest(text))) else return none
+  var line = copy first
+  while line.next < text.size {
+    line = Line.starting_at(text, line.next)
+    for _ in 0..quotes {
+      if line.rest(text).starts_with(">") { line.skip_mark(text, 1) }
+    }
+
+    if line.column < first.column + code_indent and closes_fence(line.rest(text), mark, size) {
+      break
+    }
+  }
+
+  line.next
+}
+
 const block_tags = Set.of(
   """
     address article aside base basefont blockquote body caption center col colgroup dd details dialog

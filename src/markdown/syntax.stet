@@ -143,7 +143,7 @@ pub fn tag(text: [u8], at: Size) -> Tag? {
 }
 
 // `ends` are the bytes that end a value without quotes.
-fn attribute_value(text: [u8], at: Size, ends: AsciiSet) -> (Span, Size)? {
+pub fn attribute_value(text: [u8], at: Size, ends: AsciiSet) -> (Span, Size)? {
   first = try text.get(at)
   if first is '"' | '\'' {
     close = at + 1 + (try text[at + 1..].find(first))
@@ -186,6 +186,9 @@ pub fn loose_tag(text: [u8], at: Size) -> Tag? {
       ) else return found
       if not keys.has(key) { found.attributes.push((key, value)) }
       end = value_end
+    } else if key == "markdown" and not keys.has(key) {
+      // No other attribute matters when it has no value.
+      found.attributes.push((key, Span { start: end, end }))
     }
 
     keys.add(key)
