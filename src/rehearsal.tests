@@ -70,6 +70,12 @@ test "a topic has to go on opening on the same text, though all its anchors stil
     == "a.md would no longer lead to the same section"
 }
 
+test "a topic that opens on a link has to go on opening on that link's words" {
+  var run = Rehearsal(library_of([("c.md", "[Power](a.md)")]), Homes { moved: Map() })
+  expect verdict(edit run, [write("c.md", "[Steps](b.md)")])
+    == "c.md would no longer lead to the same section"
+}
+
 test "a section's copy has to have its heading" {
   var run = rehearsal()
   expect verdict(edit run, [write("b.md", "# Other \{#x}")]) == "safe"
