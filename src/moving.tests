@@ -145,6 +145,39 @@ test "a text is updated in a topic's opening and in a heading, whose references 
   expect text_of(done, "c.md") == "# [s/b.md](s/b.md#in-amd) \{#rbmd}\n[top](#rbmd) [b](s/b.md)"
 }
 
+// Topics that show a link, for the @, in their opening or in a heading.
+const link_places: List<Text> = [
+  "@",
+  "See @ and [./a.md](./a.md).",
+  "# @ \{#x}",
+  "Text\n\n## [./a.md](./a.md) @ \{#x}",
+]
+
+test "no stage may change a link's words in an opening or a heading, unless they show its address" {
+  form = each(link_places).replace("@", each("[%](a.md)", "[**%**](a.md)", "<a href=a.md>%</a>"))
+  words = each("Power", "Fig. 1", "on/off", "m.md")
+  library = library_of([("a.md", "# A"), ("b.md", form.replace("%", words))])
+  (orders, path) = each(("", "b.md"), ("move b.md -> c.md", "c.md"))
+  var run = schedule(library, plan.parse("plan", orders)).run
+
+  reworded = helpers.topic(form.replace("%", each("Steps", "a.md")))
+  expect run.add(:rewrite, [Write.in_place(run.library, path, reworded)]) fails refusal.Refusal {
+    ..,
+  }
+}
+
+test "a link there may come to show its address, or stop showing it" {
+  (before, after) =
+    each(("[m.md](r/s.md)", "[m.md](m.md)"), ("[r/s](r/s)", "[m](m)"), ("[s](r/s)", "[s](m)"))
+  form = each(link_places)
+  library = library_of(
+    [("r/s.md", "# S"), ("b.md", form.replace("@", before)), ("o.md", stub("o.md", "b.md"))],
+    "o.md",
+  )
+  (line, path) = each(("", "b.md"), ("move b.md -> c.md", "c.md"))
+  expect text_of(moved(library, "move r/s.md -> m.md\n{line}"), path) == form.replace("@", after)
+}
+
 // The pieces that odd names are made of, between commas.
 const name_marks = "a,b, ,_,*,[,],(,),<,b>,`,\\,|,~,^,!,&,amp,;,%,20,2E,#,?,\{,},',\",é,.,\u{7}"
 
