@@ -4,19 +4,23 @@
 // any of a stage's files old and the rest new, so a stage is only safe if every such mix is.
 import ./addresses { Address, FolderMoves, Link }
 import ./published { Published }
+import ./wordings { Wording }
 
 // A section has the text that a reader sees first there. That's its heading, or for the top of a
-// topic, whatever the topic opens with. Both leave out links' texts, which editing looks after.
-pub type Entry = section(opening: Text) | stub(Address)
+// topic, whatever the topic opens with.
+pub type Entry = section(opening: Wording) | stub(Address)
 
 pub data Atlas { entries: Map<Address, Entry> }
 
 // Where the plan takes each section that it moves. A section and its copy have the same home.
-// `files` are the old paths of the files among them that aren't topics.
+// `files` are the old paths of the files among them that aren't topics. `updatable` says which of
+// the links in a section's opening may have their texts updated, by its home. That's settled before
+// the first stage, since a writer's words may come to match an address, and a new text may not.
 pub data Homes {
   moved: Map<Address, Address>,
   files: Set<Text> = Set(),
   folders: FolderMoves = FolderMoves {},
+  updatable: Map<Address, Set<Size>> = Map(),
 }
 
 pub fn Homes.of(self, address: Address) -> Address { @moved.get(address) else address }
@@ -68,12 +72,19 @@ pub fn Atlas.reached(self, target: Address) -> Address? {
 }
 
 // What a reader finds at a section. That's the same for a section and its copy.
-pub data Arrival { home: Address, opening: Text }
+pub data Arrival { home: Address, opening: Wording }
+
+// A reader has to find all the same words, apart from the links' texts that may be updated.
+fn Homes.arrival(self, address: Address, opening: Wording) -> Arrival {
+  home = @of(address)
+  if opening.links.is_empty() { return Arrival { home, opening } }
+  Arrival { home, opening: opening.without(@updatable.get(home) else Set()) }
+}
 
 // Returns none unless a section is at this very address.
 pub fn Atlas.arrival_at(self, homes: Homes, address: Address) -> Arrival? {
   :section(opening) = (try @entries.get(address)) else return none
-  Arrival { home: homes.of(address), opening }
+  homes.arrival(address, opening)
 }
 
 pub fn Atlas.arrival(self, homes: Homes, target: Address) -> Arrival? {
@@ -83,10 +94,7 @@ pub fn Atlas.arrival(self, homes: Homes, target: Address) -> Arrival? {
 // Whether a reader who follows at most `hops` stubs is then at a section with this home, and sees
 // this text first.
 pub spec fn arrives(atlas: Atlas, homes: Homes, address: Address, hops: Int, at: Arrival) -> Bool {
-  end = walk(atlas, address, hops)
-  atlas.entries.get(end) is some(:section(opening))
-    and opening == at.opening
-    and homes.of(end) == at.home
+  atlas.arrival_at(homes, walk(atlas, address, hops)) == at
 }
 
 // A stage, as the library before it and after it. `referenced` has the addresses that references
@@ -154,7 +162,8 @@ pub fn Transition.keeps_page(self, link: Link) -> Bool {
 fn Transition.may_have(self, address: Address, entry: Entry) -> Bool {
   if @before.entries.get(address) == entry { return true }
   if entry is :stub(next)
-      and not (@before.is_section(next) and @before.entries.get(next) == @after.entries.get(next)) {
+      and not (@before.is_section(next)
+        and @before.arrival_at(@homes, next) == @after.arrival_at(@homes, next)) {
     return false
   }
 

@@ -8,7 +8,11 @@ fn atlas_of(text: Str) -> Atlas {
       (path, opening) = from.cut(':')
       (
         at(path),
-        if to is some(next) { Entry.stub(at(next)) } else { Entry.section(opening else "") },
+        if to is some(next) {
+          Entry.stub(at(next))
+        } else {
+          Entry.section(Wording { start: opening else "" })
+        },
       )
     }),
   }

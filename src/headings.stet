@@ -4,17 +4,17 @@ import unicode
 import ./markdown/blocks { Block }
 import ./markdown/inlines { Found }
 import ./markdown/syntax { Span, is_in_word }
+import ./wordings { Wording }
 
 // `name` is the anchor that the heading asks for. It's pinned if it was written out, as in
-// `## Power {#supply}`, and is otherwise made from the title. `wording` is the title without its
-// links' texts, which a move may update.
+// `## Power {#supply}`, and is otherwise made from the title.
 pub data Heading {
   level: Int,
   lines: Span,
   content: Span,
   is_nested: Bool,
   title: Text,
-  wording: Text,
+  wording: Wording,
   name: Text,
   is_pinned: Bool,
 }
@@ -24,12 +24,11 @@ pub fn read(text: [u8], block: Block, level: Int, inside: Found) -> Heading {
   pin = read_pin(block.content.of(text))
   end = block.content.start + (pin?.0 else block.content.end - block.content.start)
   content = Span { start: block.content.start, end }
-  title = visible_text(text, content, inside)
+  title = Text(visible_text(text, content, inside).trim())
   wording = if inside.link_texts.is_empty() {
-    title
+    Wording { start: title }
   } else {
-    markup = inside.markup + inside.link_texts.map(link => link.words)
-    visible_text(text, content, Found { markup, code: inside.code })
+    wording_of(text, content, inside)
   }
 
   Heading {
@@ -42,6 +41,19 @@ pub fn read(text: [u8], block: Block, level: Int, inside: Found) -> Heading {
     title,
     wording,
   }
+}
+
+fn wording_of(text: [u8], content: Span, inside: Found) -> Wording {
+  var wording = Wording {}, start = content.start
+  for link in inside.link_texts {
+    if link.words.end > content.end { break }
+    wording.add(visible_text(text, Span { start, end: link.words.start }, inside))
+    wording.add_link(text, link)
+    start = link.words.end
+  }
+
+  wording.add(visible_text(text, Span { start, end: content.end }, inside).trim_end())
+  wording
 }
 
 // Returns each heading's anchor. When a name is taken, a number is added, as in `example-1`.
@@ -112,7 +124,7 @@ fn visible_text(text: [u8], content: Span, inside: Found) -> Text {
     }
   }
 
-  visible.trim().utf8_lossy()
+  visible.utf8_lossy()
 }
 
 // Each line break becomes one space, along with the white space around it.

@@ -5,6 +5,7 @@ import ./markdown/syntax { Span }
 import ./other_files { File }
 import ./published { Published }
 import ./topics { Topic }
+import ./wordings { Wording }
 
 // `topics` and `files` are keyed by path. `folders` are those that were there when it was read.
 pub data Library {
@@ -56,7 +57,7 @@ pub spec fn is_entry_in(root: Root, topic: Topic, address: Address, entry: Entry
   if anchor != "" and topic.sections.last_where(each => each.anchor == anchor) is some(section) {
     entry is some(:section(opening)) and opening == section.heading.wording
   } else if anchor != "" and topic.html_anchors.any(each => each.name == anchor) {
-    entry is some(:section(opening)) and opening == ""
+    entry is some(:section(opening)) and opening == Wording {}
   } else if topic.stubs.last_where(each => each.anchor == anchor) is some(stub) {
     entry is some(:stub(next)) and target_in(root, address.path, topic, stub.spelling) == next
   } else if anchor == "" {
@@ -179,14 +180,14 @@ pub fn chart(edit entries: Map<Address, Entry>, root: Root, path: Str, topic: To
       if address.path == path
           and address.anchor != ""
           and topic.html_anchors[..i].any(each => each.name == address.anchor) {
-        entries.get(address) is some(:section(opening)) and opening == ""
+        entries.get(address) is some(:section(opening)) and opening == Wording {}
       } else {
         entries.get(address) == with_stubs.get(address)
       }
     }
 
     if not anchor.name.is_empty() {
-      entries[Address { path, anchor: anchor.name }] = :section("")
+      entries[Address { path, anchor: anchor.name }] = :section(Wording {})
     }
   }
 

@@ -31,7 +31,8 @@ pub fn schedule(take library: Library, orders: [Order]) -> Schedule {
 
   // Spellings are chosen as if every new file were there already, so that a resumed run agrees.
   paths = Set.of(library.paths() + (left + carried).map(order => order.to))
-  var run = Rehearsal(library, homes_of(cuts, carried, plan.folder_moves(orders)))
+  homes = homes_of(library, cuts, carried, plan.folder_moves(orders))
+  var run = Rehearsal(library, homes)
   if clarify(edit run, paths, cuts.pieces) { cuts = cut_all(run.library, left) }
   carrying.create(edit run)
   create(edit run, paths, cuts.pieces)
@@ -68,14 +69,29 @@ fn cut_all(library: Library, orders: [Order]) -> Cuts {
   cuts
 }
 
-fn homes_of(cuts: Cuts, carried: [Order], take folders: FolderMoves) -> Homes {
+fn homes_of(library: Library, cuts: Cuts, carried: [Order], take folders: FolderMoves) -> Homes {
   var homes = Homes { moved: cuts.moved, folders }
   for order in carried {
     homes.moved[order.from] = Address { path: order.to }
     homes.files.add(order.from.path)
   }
 
+  for path, topic in library.topics { note_updatable(edit homes, path, topic) }
+  for (_, piece) in cuts.pieces { note_updatable(edit homes, piece.path, piece.topic) }
   homes
+}
+
+// `topic` is to end up at `path`, and none of its references has been respelled yet.
+fn note_updatable(edit homes: Homes, path: Str, topic: Topic) {
+  for section in topic.sections {
+    wording = section.heading.wording
+    if wording.links.is_empty() or section.anchor.is_empty() { continue }
+    homes.updatable[Address { path, anchor: section.anchor }] = wording.updatable()
+  }
+
+  if not topic.opening_text.links.is_empty() {
+    homes.updatable[Address { path }] = topic.opening_text.updatable()
+  }
 }
 
 // A topic's spellings, or its links' texts.

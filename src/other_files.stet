@@ -1,6 +1,7 @@
 // What the library has besides topics and folders: images, downloads and symbolic links.
 import ./addresses { Address, Root }
 import ./atlas { Entry }
+import ./wordings { Wording }
 
 pub type File =
   | plain
@@ -13,11 +14,11 @@ pub type File =
 pub fn File.entry(self, root: Root, path: Str) -> Entry? {
   if addresses.is_topic(path) { return none }
   match self {
-    :plain | :special => :section("")
+    :plain | :special => :section(Wording {})
     :looping => :stub(Address { path: "" })  // Nothing is ever there.
     :link(target) => {
       end = root.link_end(path, target)
-      if addresses.is_topic(end) { :section("") } else { :stub(Address { path: end }) }
+      if addresses.is_topic(end) { :section(Wording {}) } else { :stub(Address { path: end }) }
     }
   }
 }

@@ -4,6 +4,7 @@ import ./markdown/blocks { Block, Layout }
 import ./markdown/inlines { Definition, Found, LinkText, Named }
 import ./markdown/syntax { Span, Tag }
 import ./stubs { Stub }
+import ./wordings { Wording }
 
 // A heading and its anchor. `start` is before any anchors of its own that stand just above it.
 pub data Section { heading: Heading, anchor: Text, start: Size }
@@ -16,7 +17,7 @@ pub type Topic {
   pub readonly text: List<u8>,
   pub readonly body_start: Size,
   pub readonly opening: Size,
-  pub readonly opening_text: Text,
+  pub readonly opening_text: Wording,
   pub readonly sections: List<Section>,
   pub readonly html_anchors: List<Named>,
   pub readonly references: List<Span>,
@@ -186,12 +187,14 @@ fn opening_of(text: [u8], layout: Layout) -> Size {
   at
 }
 
-// Returns the block at this position, or the line if it's in none, in a form that a move doesn't
-// change: without its references' spellings, its links' texts or the anchors that end it, and with
-// a heading's anchor always written out.
-fn text_at(at: Size, text: [u8], layout: Layout, sections: [Section], all: Found) -> Text {
+// Returns the block at this position, or the line if it's in none, in a form in which a move only
+// changes links' texts: without its references' spellings or the anchors that end it, and with a
+// heading's anchor always written out.
+fn text_at(at: Size, text: [u8], layout: Layout, sections: [Section], all: Found) -> Wording {
   if sections.first_where(section => section.heading.lines.has(at)) is some(section) {
-    return "{section.heading.wording} \{#{section.anchor}}"
+    var title = section.heading.wording
+    title.add(" \{#{section.anchor}}")
+    return title
   }
 
   block = layout.blocks.first_where(each => each.lines.has(at) and each.kind is not :footnote(_))
@@ -200,15 +203,18 @@ fn text_at(at: Size, text: [u8], layout: Layout, sections: [Section], all: Found
     shown = Span { start: at, end }
   }
 
-  var kept = List<u8>(), start = at
-  changeable = all.references + all.link_texts.map(link => link.words)
-  for gap in changeable.filter(span => shown.has(span.start)).sorted_by(span => span.start) {
-    kept.extend(text[start..gap.start])
-    start = gap.end
+  links =
+    Map.of(all.link_texts.filter(link => shown.has(link.words.start)), link => (link.words, link))
+  spellings = all.references.filter(span => shown.has(span.start))
+  var wording = Wording {}, start = at
+  for span in (spellings + links.keys()).sorted_by(each => each.start) {
+    wording.add(text[start..span.start].utf8_lossy())
+    if links.get(span) is some(link) { wording.add_link(text, link) }
+    start = span.end
   }
 
-  kept.extend(text[start..shown.end])
-  kept.trim_end().utf8_lossy()
+  wording.add(text[start..shown.end].trim_end().utf8_lossy())
+  wording
 }
 
 // Whether a block that isn't nested shows a reader nothing of the topic's own.

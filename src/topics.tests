@@ -56,15 +56,21 @@ test "an anchor that stands above a heading belongs to its section" {
   expect topic.sections.map(section => topic.line_number(section.start)) == [3, 6]
 }
 
+fn opens_on(text: Str) -> Text {
+  wording = parse(text).opening_text
+  wording.start
+    + wording.without(wording.updatable()).links.map(link => link.words + link.after).join("")
+}
+
 test "what a topic opens on is its first block that's seen, without what a move may respell" {
-  expect parse("<!-- c -->\n\nSee [a](a.md)\nand ![b](b.png).\n\nMore.").opening_text
-    == "See []()\nand ![b]()."
-  expect parse(each("# A\nText", "A\n=", "## A \{#a}")).opening_text == "A \{#a}"
-  expect parse("## [A](a.md) \{#a}").opening_text == " \{#a}"
-  expect parse("## See [a.md](a.md) too").opening_text == "See  too \{#see-amd-too}"
-  expect parse("```\n[a](a.md)\n```\n# A").opening_text == "```\n[a](a.md)\n```"
-  expect parse("<a id=x></a>\n\n***\n# A").opening_text == "***"
-  expect parse(each("", "[a]: a.md\n")).opening_text == ""
+  expect opens_on("<!-- c -->\n\nSee [a](a.md)\nand ![b](b.png).\n\nMore.")
+    == "See [a]()\nand ![b]()."
+  expect opens_on("[a.md](a.md) or [b.md](a.md)") == "[]() or [b.md]()"
+  expect opens_on(each("# A\nText", "A\n=", "## A \{#a}", "## [A](a.md) \{#a}")) == "A \{#a}"
+  expect opens_on("## See [a.md](a.md) too") == "See  too \{#see-amd-too}"
+  expect opens_on("```\n[a](a.md)\n```\n# A") == "```\n[a](a.md)\n```"
+  expect opens_on("<a id=x></a>\n\n***\n# A") == "***"
+  expect opens_on(each("", "[a]: a.md\n")) == ""
 }
 
 test "references are found in prose and not in examples" {
