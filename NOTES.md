@@ -35,8 +35,10 @@
 ### The library
 - Topics are Markdown (CommonMark, with GitHub's tables, footnotes and heading anchors), in files that
   end in `.md` or `.markdown`. References in other files aren't seen.
-- The library's `published.txt` says what's published. Without that file, nothing is. A file of that
-  name in a manual isn't read.
+- The library's `published.txt` says what's published. Without that file, no stub is kept as
+  published. With it, a file of that name in a manual isn't read.
+- Above the library, anything of that name counts but a folder, even if it's empty or leads nowhere.
+  `apply` then exits with 1 even if a move is unfinished, and so does `resume` if none is.
 - A manual is a folder directly in the library. The report lists topics that are in none under `.`.
 - A section keeps its anchor for good. If a split would renumber a repeated heading, it's pinned, as
   in `## Steps {#steps-1}`, which the manuals' renderer reads.

@@ -29,11 +29,14 @@ pub fn preview(path: Path, plan_text: Str) {
 
   lines = plan.parse("plan", plan_text)
   folder = disk.open_to_read(path)
+  folder.check_whole(path)
   if folder.journal() is not none { fail Unfinished { message: "an earlier run was stopped" } }
   library = folder.load()
   check_published(library, library.atlas())
   orders = folders.expand(lines, folders.contents(library, lines))
+  below = folder.published_below(library)
   schedule = moving.schedule(library, orders)
+  check_kept(below, schedule.run)
   folder.check_paths(schedule.run.stages, schedule.run.library)
 
   for stage in schedule.run.stages {
@@ -50,17 +53,18 @@ pub data Unfinished { message: Text }
 // Applying the plan of an unfinished move resumes it.
 pub fn apply(path: Path, plan_text: Str) {
   folder = disk.open_to_edit(path)
+  folder.check_whole(path)
   earlier = folder.journal()
   if earlier is some(journal) and journal.plan != plan_text {
     fail Unfinished { message: "an earlier run had another plan" }
   }
 
-  finish(folder, earlier else Journal { plan: plan_text }, is_saved: earlier is not none)
+  finish(path, folder, earlier else Journal { plan: plan_text }, is_saved: earlier is not none)
 }
 
 pub fn resume(path: Path) {
   folder = disk.open_to_edit(path)
-  finish(folder, folder.journal() else fail nothing_unfinished(), is_saved: true)
+  finish(path, folder, folder.journal() else fail nothing_unfinished(), is_saved: true)
 }
 
 // The library reads correctly at every step, so giving up only takes forgetting the plan.
@@ -110,9 +114,9 @@ fn orders_left(journal: Journal, library: Library) -> List<Order> {
   })
 }
 
-fn finish(folder: LibraryFolder, take journal: Journal, is_saved: Bool) {
+fn finish(path: Path, folder: LibraryFolder, take journal: Journal, is_saved: Bool) {
   var run = Run { journal, is_saved }
-  run.finish(folder) catch e {
+  run.finish(path, folder) catch e {
     message = match e {
       Refusal(refused) => refused.message
       io.Error(failure) => failure.unquoted()
@@ -132,7 +136,7 @@ const max_rounds = 5
 
 // Stubs are only retired by a round that found nothing else to do. So the library has been read
 // again since the references were rewritten, and any that were added meanwhile have been seen.
-fn Run.finish(edit self, folder: LibraryFolder) {
+fn Run.finish(edit self, path: Path, folder: LibraryFolder) {
   // **The journal comes first.** No topic is changed until the journal has been saved.
   claim before LibraryFolder.commit(_, _) { LibraryFolder.save_journal returned _ }
 
@@ -141,6 +145,12 @@ fn Run.finish(edit self, folder: LibraryFolder) {
     moving.schedule returned _
       and LibraryFolder.check_paths returned _
       and (old @is_saved or check_published returned _)
+  }
+
+  // **Nothing is written in a part of a library.** Each round looks for a list above it again.
+  claim before LibraryFolder.save_journal(_, _) {
+    LibraryFolder.check_whole.calls.size == LibraryFolder.save_journal.calls.size + 1
+      and LibraryFolder.check_whole never failed
   }
 
   // The stages were rehearsed on the library as it was last read.
@@ -161,13 +171,16 @@ fn Run.finish(edit self, folder: LibraryFolder) {
   for _ in 0..max_rounds {
     invariant if LibraryFolder.commit called { @is_saved }
 
+    folder.check_whole(path)
     library = folder.load()
     if not @is_saved {
       check_published(library, library.atlas())
       @journal.folder_contents = folders.contents(library, lines)
     }
 
+    below = folder.published_below(library)
     schedule = moving.schedule(library, orders_left(@journal, library))
+    check_kept(below, schedule.run)
 
     // The list may have changed since the move began. An address may also lack its topic just now,
     // if that was a copy which had to be removed, so this goes by what the round will leave.
@@ -218,6 +231,17 @@ fn carry_out(folder: LibraryFolder, run: Rehearsal, may_retire: Bool) {
 fn check_published(library: Library, atlas: Atlas) {
   problems = audit.published_problems(library, atlas)
   if problems.first() is some(problem) { fail refuse(problem) }
+}
+
+// A list that the plan moves is just another file.
+fn check_kept(published_below: Map<Address, Text>, run: Rehearsal) {
+  for address, list in published_below {
+    if run.library.has(list) and not run.atlas.entries.has(address) {
+      fail refuse(
+        "{list} publishes {address.label()}. Give the folder that holds it as the library"
+      )
+    }
+  }
 }
 
 fn print(lines: [Text]) {

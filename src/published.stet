@@ -17,17 +17,26 @@ pub fn Published.has(self, address: Address) -> Bool {
 
 pub fn parse(text: Str) -> Published {
   var published = Published {}
+  plan.each_entry(file_name, text, entry => published.add(entry))
+  published
+}
+
+// Reads a list that's in one of the library's folders. It may not be meant as one, so a line that
+// isn't an address is skipped.
+pub fn parse_below(folder: Str, text: Str) -> Published {
+  var published = Published {}
   plan.each_entry(file_name, text, entry => {
-    if entry.strip_suffix("/") is some(name) {
-      folder =
-        addresses.parse_path(name) else fail refuse("`{entry}` isn't a folder inside the library")
-      published.folders.push("{folder}/")
-    } else {
-      published.addresses.add(plan.address(entry))
-    }
+    published.add("{folder}/{entry.trim_prefix("./")}") catch _ {}
   })
 
   published
+}
+
+fn Published.add(edit self, entry: Str) {
+  name = entry.strip_suffix("/") else return @addresses.add(plan.address(entry))
+  folder =
+    addresses.parse_path(name) else fail refuse("`{entry}` isn't a folder inside the library")
+  @folders.push("{folder}/")
 }
 
 test "a line publishes a section, a topic, another file or a folder" {

@@ -46,3 +46,43 @@ test "wherever the list is, and whichever folder is given, a published topic kee
     }
   })
 }
+
+test "a list that appears above a stopped move stops resume, but not check or abandon"
+    with scenarios {
+  with_files([("r/a.md", "# A\n"), ("r/c/i.md", "[a](../a.md)\n")], "move a.md -> b.md", () => {
+    machine.set_mode("docs/r/c", 0o555)
+    expect run_command("apply docs/r plan").exit_code == 3
+    machine.set_mode("docs/r/c", 0o755)
+    machine.put("published.txt", each("", "-> gone"))
+
+    before = snapshot()
+    for (command, exit_code) in [
+      ("resume docs/r", 3),
+      ("apply docs/r plan", 1),
+      ("preview docs/r plan", 1),
+    ] {
+      ended = run_command(command)
+      expect ended.exit_code == exit_code and ended.stderr.contains("docs/published.txt")
+    }
+
+    expect snapshot() == before
+    expect run_command("check docs/r").exit_code == 0
+    expect run_command("abandon docs/r").exit_code == 0
+  })
+}
+
+test "a plan goes on if what's called published.txt is a folder, or loses no address"
+    with scenarios {
+  (line, other) = each(
+    ("move m/a.md -> m/c.md", "published.txt/"),
+    ("move m/ -> n/", "s/published.txt"),
+    ("move m/b.md -> m/c.md", "r/published.txt"),
+  )
+  files: List<(Str, Str)> = [
+    ("r/m/a.md", ""),
+    ("r/m/b.md", ""),
+    ("r/m/published.txt", "../x\nb.md"),
+    (other, ""),
+  ]
+  with_files(files, line, () => { expect run_command("apply docs/r plan").exit_code == 0 })
+}

@@ -114,6 +114,19 @@ done
 if [ -z "$unprivileged" ]; then exit 0; fi
 colleague=12345
 
+# A folder that can't be entered doesn't stop a move below it, or hide a list above or below it.
+mkdir -p "$top/outer/shut"
+chown $colleague "$top/outer/shut"
+chmod 700 "$top/outer/shut"
+begin outer/shut/inner
+for list in "$(realpath ../..)/published.txt" "$(pwd -P)/published.txt"; do
+  touch "$list"
+  chown $colleague "$list"
+  expect 1 "topicmove: $list is above docs. Give the folder that holds it as the library" apply docs plan
+  rm "$list"
+done
+expect_moved_by apply docs plan
+
 begin shared-topics
 chown $colleague docs/radio/setup.md docs/core/index.md
 chmod 660 docs/radio/setup.md docs/core/index.md
