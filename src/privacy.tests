@@ -1,16 +1,17 @@
 // Who can read what, while a move is unfinished and afterwards.
 import file_details
 import io
-import server/scenarios { main_host, run_command }
+import sim
+import server/scenarios { main_host, power_loss, read_file, run_command }
 import ./addresses
-import ./machine { set_mode, with_files }
+import ./machine { set_mode, snapshot, with_files }
 
 // The bits of a mode that apply to a stranger.
 const stranger = 0o007
 
 // Whether such a reader can get at a file with these words, by any name and wherever it is.
-fn can_read(reader: Int, words: Str) -> Bool {
-  wanted = Text(words)
+fn can_read(reader: Int, words: Str, except: Str = "") -> Bool {
+  (wanted, excepted) = (Text(words), Text(except))
   main_host().run_function(() => {
     docs = io.Folder.open_to_read("docs")
     for entry in docs.walk(enter: _ => true) {
@@ -18,7 +19,7 @@ fn can_read(reader: Int, words: Str) -> Bool {
         continue
       }
 
-      var is_allowed = allows(docs, entry.name, reader & 0o444)
+      var is_allowed = entry.name != excepted and allows(docs, entry.name, reader & 0o444)
       for folder in addresses.folders_above(entry.name) {
         if not allows(docs, folder, reader & 0o111) { is_allowed = false }
       }
@@ -47,4 +48,62 @@ test "a stopped move doesn't expose a topic that's in a private folder" with sce
     expect run_command("apply docs plan").exit_code == 3
     expect can_read(stranger, link) and not can_read(stranger, "PIN")
   })
+}
+
+const group_member = 0o070
+
+// More file operations than any of these moves takes.
+const operations = 450
+
+// Kills the move at each file operation in turn. Resuming or abandoning it has to leave no drafts.
+fn at_every_step(files: [(Str, Str)], plan: Str, prepare: fn(), check: fn()) {
+  with_files(files, plan, () => {
+    prepare()
+    main_host().run_function(() => io.sync_tree("docs"))
+    operation = each(1..=operations)
+    (_, killed) = sim.pause_at_file_operation(
+      operation,
+      1m,
+      () => run_command("apply docs plan"),
+      caller => sim.kill(caller),
+    )
+    if operation == operations { expect killed is none }
+    check()
+    if read_file("docs/.topicmove/journal.json") is not none {
+      expect run_command("{each("resume", "abandon")} docs").exit_code == 0
+    }
+
+    power_loss()
+    check()
+    expect not snapshot().keys().any(path => addresses.is_hidden(path))
+  })
+}
+
+test "at no step of any kind of move do its working files show what a folder keeps private"
+    with scenarios {
+  set_time_limit(120s)
+  files: List<(Str, Str)> = [
+    ("a.md", ""),
+    ("s/t/k.md", "PIN [a](../../a.md)\n\n# X\n\nPIN\n"),
+    ("s/k.png", "PIN"),
+    ("s/p.png", "PIN"),
+    ("published.txt", "s/p.png"),
+  ]
+
+  // The last two make one file public on purpose.
+  (plan, public) = each(
+    ("move a.md -> b.md", ""),
+    ("move s/t/k.md -> s/k.md", ""),
+    ("move s/p.png -> s/t/p.png", ""),
+    ("move s/k.png -> k.png", "k.png"),
+    ("split s/t/k.md#x -> x.md", "x.md"),
+  )
+
+  (mode, reader) = if plan.contains("png") { (0o705, group_member) } else { (0o750, stranger) }
+  at_every_step(
+    files,
+    plan,
+    () => set_mode("docs/s", mode),
+    () => { expect not can_read(reader, "PIN", except: public) },
+  )
 }
