@@ -149,6 +149,8 @@
 ### Files
 - Hidden files and folders are skipped. A topic that can't be read, or has NUL bytes, stops the run.
   Other files needn't be readable, apart from published.txt and any that has to be copied or compared.
+- Names that begin with `.topicmove-draft-` are the program's own, and any run may remove such a file.
+  Nothing is copied out of a private folder that the user can't write in: the move stops, and names it.
 - A run that can't save its first journal exits with 1, since no move has begun.
 - A failed write gives the topic and the reason, and any folder or other topic that was at fault. If
   several topics needed the step that failed, it names the first and counts the others.

@@ -5,4 +5,4 @@ limits src/main.stet
   // Beyond its arguments, it only asks whether each folder above the library has a published.txt.
   may read anything
   may edit $1
-  only src/disk, src/main may use files
+  only src/disk, src/main, src/permissions may use files

@@ -84,6 +84,7 @@ pub fn abandon(path: Path) {
     "{order.to} is left, and may have text that {order.from.label()} doesn't"
   }))
 
+  folder.remove_drafts()
   folder.remove_journal()
 }
 
@@ -120,6 +121,11 @@ fn finish(path: Path, folder: LibraryFolder, take journal: Journal, is_saved: Bo
     message = match e {
       Refusal(refused) => refused.message
       io.Error(failure) => failure.unquoted()
+    }
+
+    // If this fails too, the next run removes them, and it's the first failure that matters.
+    if run.is_saved {
+      folder.remove_drafts() catch _ {}
     }
 
     // A save that failed may still have left the journal.
@@ -168,7 +174,7 @@ fn Run.finish(edit self, path: Path, folder: LibraryFolder) {
   claim if LibraryFolder.commit called { @is_saved }
 
   lines = plan.parse("plan", @journal.plan)
-  for _ in 0..max_rounds {
+  for round in 0..max_rounds {
     invariant if LibraryFolder.commit called { @is_saved }
 
     folder.check_whole(path)
@@ -192,6 +198,7 @@ fn Run.finish(edit self, path: Path, folder: LibraryFolder) {
     if not stages.any(stage => stage.step is :stub) { @journal.is_placed = true }
     folder.save_journal(@journal)
     @is_saved = true
+    if round == 0 { folder.remove_drafts() }
 
     is_last = stages.all(stage => stage.step is :retire)
     carry_out(folder, schedule.run, may_retire: is_last)

@@ -1,12 +1,16 @@
 // The library's folder. No symbolic link in it is followed.
+part drafts
+
 import file_details
 import io
 import json
 import system
+import unix
 import ./addresses { Address, Root }
 import ./journal { Journal }
 import ./library { Library, target_in }
 import ./other_files { File }
+import ./permissions { Permissions }
 import ./published { Published }
 import ./refusal { Refusal, refuse }
 import ./rehearsal { Change, Contents, Stage }
@@ -14,7 +18,6 @@ import ./topics { Topic }
 
 const work_folder = ".topicmove"
 const journal_file = ".topicmove/journal.json"
-const drafts_folder = ".topicmove/drafts"
 
 // While one is open, no other run can change the library.
 pub type LibraryFolder { folder: io.Folder, root: Root, lock: io.Lock }
@@ -187,6 +190,12 @@ fn LibraryFolder.read_published(self) -> Published {
 }
 
 fn LibraryFolder.entries(self) -> List<io.Entry> {
+  var found = @all_entries()
+  found.retain(entry => not is_draft(entry.name))
+  found
+}
+
+fn LibraryFolder.all_entries(self) -> List<io.Entry> {
   @folder.walk(enter: below => not addresses.is_hidden(below))
 }
 
@@ -301,14 +310,15 @@ pub fn LibraryFolder.remove_empty(self, folders: [Text]) {
 pub fn LibraryFolder.commit(self, stage: Stage) fails Refusal {
   claim before LibraryFolder.write(_, written, _) { identical(written, stage) }
   claim if succeeds { LibraryFolder.write returned _ }
-  claim never uses files except [LibraryFolder.write]
+  claim never uses files except [files.read, LibraryFolder.write]
 
-  depth = drafts_depth(stage)
-  @write(stage, depth) catch io.Error(failure) {
+  drafts = @drafts_for(stage)
+  @write(stage, drafts) catch io.Error(failure) {
     // This was a step that topics share, such as a sync, so its path has to say which it was for.
     var concerned = List<Change>()
     for i, change in stage.changes {
-      needed = [draft_name(depth, i), addresses.folder_of(change.path)]
+      folder = addresses.folder_of(change.path)
+      needed = [drafts.name(i), folder, drafts.kept_in.get(i) else folder]
       if needed.any(path => @folder.name_of(path) == failure.path) { concerned.push(change) }
     }
 
@@ -336,12 +346,21 @@ fn LibraryFolder.unwritten(self, changes: [Change], failure: io.Error) -> Refusa
 
   is_own_file = failure.path == @folder.name_of(first.path)
     or failure.path.starts_with("{@folder.name_of(drafts_folder)}/")
-  cause = if is_own_file { "{failure.reason}" } else { failure.unquoted() }
+  (folder, draft) = failure.path.cut_text("/{draft_prefix}")
+  cause = if is_own_file
+      or (draft is not none and folder == @folder.name_of(addresses.folder_of(first.path))) {
+    "{failure.reason}"
+  } else if draft is not none {
+    "{folder}: {failure.reason}"
+  } else {
+    failure.unquoted()
+  }
+
   refuse("can't {verb} {first.path}{others}: {cause}")
 }
 
 // The files are written first and synced together, which is far quicker than a sync for each.
-fn LibraryFolder.write(self, stage: Stage, depth: Size) {
+fn LibraryFolder.write(self, stage: Stage, drafts: Drafts) {
   // **Only the stage's changes are made,** each from a draft that has its text and has been synced.
   claim before LibraryFolder.put_in_place(_, change, draft) {
     stage.changes.has(change)
@@ -357,15 +376,15 @@ fn LibraryFolder.write(self, stage: Stage, depth: Size) {
   }
 
   claim before io.Folder.stage(_, _, _, at, _, _, _) {
-    any i in 0..stage.changes.size { at == draft_name(depth, i) }
+    any i in 0..stage.changes.size { at == drafts.name(i) }
   }
 
   claim before LibraryFolder.put_in_place(_, _, draft) {
-    any i in 0..stage.changes.size { draft == draft_name(depth, i) }
+    any i in 0..stage.changes.size { draft == drafts.name(i) }
   }
 
   claim before LibraryFolder.prepare_file(_, _, draft) {
-    any i in 0..stage.changes.size { draft == draft_name(depth, i) }
+    any i in 0..stage.changes.size { draft == drafts.name(i) }
   }
 
   claim before io.Folder.remove_tree(_, path, _) { path == drafts_folder }
@@ -376,12 +395,14 @@ fn LibraryFolder.write(self, stage: Stage, depth: Size) {
     io.Folder.stage,
     io.Folder.sync,
     io.Folder.sync_all,
+    LibraryFolder.make_places,
+    LibraryFolder.clear_places,
     LibraryFolder.prepare_file,
     LibraryFolder.put_in_place,
   ]
 
   @folder.remove_tree(drafts_folder, durable: false)
-  @folder.make_folders(drafts_place(depth))
+  @folder.make_folders(drafts.place())
   folders = Set.of(stage.changes.map(change => Text(addresses.folder_of(change.path)))).keys()
   if stage.step is :create {
     for name in folders {
@@ -392,33 +413,32 @@ fn LibraryFolder.write(self, stage: Stage, depth: Size) {
     }
   }
 
-  var drafts = List<Text>()
+  @make_places(stage, drafts)
+  var unsynced = List<Text>()
   for i, change in stage.changes {
     invariant every done in 0..i {
       if stage.changes[done].after is some(:text(wanted)) {
-        drafts.has(draft_name(depth, done))
+        unsynced.has(drafts.name(done))
           and any io.Folder.stage(_, _, bytes, at, _, _, _) returned _ {
-            at == draft_name(depth, done) and bytes == wanted
+            at == drafts.name(done) and bytes == wanted
           }
       }
     }
 
-    drafts.append(@prepare_file(change, draft_name(depth, i)) catch e {
-      fail @unwritten([change], e)
-    })
+    unsynced.append(@prepare_file(change, drafts.name(i)) catch e { fail @unwritten([change], e) })
 
     some(:text(text)) = change.after else continue
     permissions_from = if stage.step is :create { change.origin } else { change.path }
-    @folder.stage(permissions_from, text, at: draft_name(depth, i), durable: false) catch e {
+    @folder.stage(permissions_from, text, at: drafts.name(i), durable: false) catch e {
       fail @unwritten([change], e)
     }
 
-    drafts.push(draft_name(depth, i))
+    unsynced.push(drafts.name(i))
   }
 
-  @folder.sync_all(drafts)
+  @folder.sync_all(unsynced)
   for i, change in stage.changes {
-    @put_in_place(change, draft_name(depth, i)) catch io.Error(failure) {
+    @put_in_place(change, drafts.name(i)) catch io.Error(failure) {
       fail @unwritten([change], failure)
     }
   }
@@ -427,9 +447,11 @@ fn LibraryFolder.write(self, stage: Stage, depth: Size) {
 
   // A removal was a move into the drafts, which only lasts once its new folder is synced as well.
   if stage.changes.any(change => change.after is none) {
-    @folder.sync(drafts_place(depth))
+    @folder.sync(drafts.place())
     @folder.sync_all(folders)
   }
+
+  @clear_places(stage, drafts)
 }
 
 // Makes the draft of a file that isn't a topic. Returns what has to be synced before the change.
@@ -473,22 +495,6 @@ fn LibraryFolder.prepare_file(self, change: Change, draft: Str) -> List<Text> {
   change.copies.filter(name => not @is_same_file(change.path, name))
 }
 
-// A symbolic link can't be made where it would lead out of the library, even as a draft. So drafts
-// go as deep below their folder as the stage's deepest link is in the library.
-fn drafts_depth(stage: Stage) -> Size {
-  links = stage.changes.filter_map(change => if change.after is some(:other(:link(_))) {
-    some(change.path.count("/"))
-  } else {
-    none
-  })
-
-  links.max() else 0
-}
-
-fn drafts_place(depth: Size) -> Text { drafts_folder + "/d".repeat(depth) }
-
-fn draft_name(depth: Size, index: Size) -> Text { "{drafts_place(depth)}/{index}" }
-
 // Writers don't take the library's lock, and can save a topic at any moment. So the old version is
 // moved aside, looked at once more, and put back unless it's seen to be unedited.
 fn LibraryFolder.put_in_place(self, change: Change, draft: Str) {
@@ -517,7 +523,13 @@ fn LibraryFolder.put_in_place(self, change: Change, draft: Str) {
   claim never uses files except [files.read, io.Folder.rename_new, io.Folder.swap, io.Folder.rename]
 
   path = change.path
-  before = change.before else return @folder.rename_new(draft, path, durable: false)
+  before = change.before else {
+    // The draft's folder has just been written in, so it's the other that's at fault.
+    return @folder.rename_new(draft, path, durable: false) catch e {
+      fail @folder.error(path, e.reason)
+    }
+  }
+
   for name in change.copies {
     if not @folder.exists(name) { fail refuse("{name} was removed during the move") }
   }

@@ -1,9 +1,10 @@
 import system { FakeDisk }
+import unix { FakeProcess }
 import ./moving
 import ./plan
 import ./refusal { Refusal }
 
-with Fs, Disk, FileInfo, FileControl = FakeDisk.new()
+with Fs, Disk, FileInfo, FileControl = FakeDisk.new(), Process = FakeProcess {}
 
 // Two topics are created, stubbed, rewritten and removed, each in a folder of its own.
 fn stages_of_move() -> List<Stage> {
@@ -23,6 +24,7 @@ test "whichever call fails, the message names the topic that it was for, and the
   is_like_nfs = each(false, true)
   (Fs.supports_swaps, Fs.supports_new_renames) = (not is_like_nfs, not is_like_nfs)
   stages = stages_of_move()
+  if each(false, true) { file_details.chmod("docs/a", 0o700) }
   folder = open_to_edit("docs")
   at = each(0..4)
   for earlier in stages[..at] { folder.commit(earlier) }
@@ -34,7 +36,7 @@ test "whichever call fails, the message names the topic that it was for, and the
   folder.commit(stages[at]) catch Refusal(refused) {
     (subject, cause) = refused.message.cut_text(": ")
     expect call < calls and (try cause).ends_with("{system.FsError.other}")
-    expect not refused.message.contains("drafts/")
+    expect not refused.message.contains("drafts/") and not refused.message.contains(draft_prefix)
 
     // Only the drafts' folder is shared by both topics.
     if subject == "can't {verb} {paths[0]} and 1 other topic" {

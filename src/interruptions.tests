@@ -77,6 +77,15 @@ test "that holds on a disk like NFS too" with scenarios {
   })
 }
 
+test "and where drafts stay in a private folder" with scenarios {
+  set_time_limit(120s)
+  with_files(before, move_folder, () => {
+    machine.set_mode("docs/r", 0o700)
+    main_host().run_function(() => io.sync("docs/r"))
+    expect_any_fault_survived()
+  })
+}
+
 test "a resumed move updates and counts the same links' texts" with scenarios {
   set_time_limit(120s)
   files: List<(Str, Str)> = [("r/a.md", "# [../b.md](../b.md)"), ("b.md", "[r/a.md](r/a.md#bmd)")]
@@ -130,7 +139,7 @@ test "and where a file has to be copied" with scenarios {
 }
 
 // More file operations than moving one file takes.
-const operations = 300
+const operations = 360
 
 // Runs the plan, and calls `interfere` with its process just before one of its file operations.
 fn apply_with(operation: Int, interfere: concurrent fn(Int)) -> Bool {

@@ -7,13 +7,15 @@ import ./editing
 import ./refusal { Refusal }
 import ./topics { Topic }
 
-// Apart from the journal, and removing empty folders, all that's written is a rehearsal's stages.
+// Apart from the journal, and removing drafts and empty folders, all that's written is a
+// rehearsal's stages.
 claim never uses files except [
   files.read,
   disk.open_to_read,
   disk.open_to_edit,
   LibraryFolder.save_journal,
   LibraryFolder.remove_journal,
+  LibraryFolder.remove_drafts,
   LibraryFolder.remove_empty,
   LibraryFolder.commit,
 ]

@@ -148,6 +148,22 @@ for path in .drafts radio/.setup.md.swp radio/rack.png; do
   expect_moved_by apply docs plan
 done
 
+# A colleague's killed move is resumed, and their drafts in a shared private folder are cleared away.
+(
+  umask 002
+  begin colleagues-move
+  chmod 2770 docs/core
+  exec 3>> docs/core/index.md
+  expect 3 'topicmove: core/index.md was edited during the move, or is open for writing' apply docs plan
+  exec 3>&-
+  [ "$(grep -rl 'setup]' docs)" = docs/core/index.md ]
+  touch docs/core/.topicmove-draft-$colleague-0
+  chown -R $colleague docs
+  expect 0 '4 topics, 1 reference, 3 stubs, 0 problems' check docs
+  expect_moved_by resume docs
+  [ "$(ls -A docs/core)" = index.md ]
+)
+
 begin sticky-manual
 chown -R $colleague docs/core
 chmod 1777 docs/core
