@@ -4,7 +4,7 @@ import io
 import sim
 import server/scenarios { main_host, power_loss, read_file, run_command }
 import ./addresses
-import ./machine { set_mode, snapshot, with_files }
+import ./machine { mode_of, set_mode, snapshot, with_files }
 
 // The bits of a mode that apply to a stranger.
 const stranger = 0o007
@@ -106,4 +106,16 @@ test "at no step of any kind of move do its working files show what a folder kee
     () => set_mode("docs/s", mode),
     () => { expect not can_read(reader, "PIN", except: public) },
   )
+}
+
+test "a private folder stays private when it's renamed" with scenarios {
+  with_files([("radio/a.md", ""), ("radio/drafts/b.md", "PIN")], "move radio/ -> ran/", () => {
+    main_host().run_function(() => file_details.chown("docs/radio", none, 50))
+    set_mode("docs/radio", 0o2770)
+    set_mode("docs/radio/drafts", 0o700)
+    expect run_command("apply docs plan").exit_code == 0
+    expect mode_of("docs/ran") == 0o2770 and mode_of("docs/ran/drafts") == 0o700
+    expect main_host().run_function(() => file_details.metadata("docs/ran", follow: false))?.group
+      == 50
+  })
 }
