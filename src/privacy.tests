@@ -2,6 +2,7 @@
 import file_details
 import io
 import sim
+import system
 import server/scenarios { main_host, power_loss, read_file, run_command }
 import ./addresses
 import ./machine { mode_of, set_mode, snapshot, with_files }
@@ -117,5 +118,48 @@ test "a private folder stays private when it's renamed" with scenarios {
     expect mode_of("docs/ran") == 0o2770 and mode_of("docs/ran/drafts") == 0o700
     expect main_host().run_function(() => file_details.metadata("docs/ran", follow: false))?.group
       == 50
+  })
+}
+
+// Each folder's old path, its new one and its mode.
+const renamed: List<(Text, Text, Int)> = [
+  ("r", "m/n", 0o2750),
+  ("r/d", "m/n/d", 0o1711),
+  ("r/i", "i", 0o700),
+]
+
+const renamed_files: List<(Str, Str)> = [("r/d/a.md", "PIN"), ("r/i/a.png", "PIN")]
+const renaming = "move r/ -> m/n/\nmove r/i/ -> i/"
+
+fn set_old_modes() {
+  for (from, _, mode) in renamed { set_mode(system.any_path("docs/{from}"), mode) }
+  main_host().run_function(() => io.sync_tree("docs"))
+}
+
+fn expect_modes_kept() {
+  expect not can_read(stranger, "PIN")
+  for (from, to, mode) in renamed {
+    expect (mode_of(system.any_path("docs/{to}")) else mode_of(system.any_path("docs/{from}")))
+      == mode
+  }
+}
+
+test "a new folder has the old one's mode for as long as it's there" with scenarios {
+  set_time_limit(120s)
+  at_every_step(renamed_files, renaming, () => set_old_modes(), () => expect_modes_kept())
+}
+
+test "that holds through power losses and disk errors, on any disk" with scenarios {
+  set_time_limit(120s)
+  with_files(renamed_files, renaming, () => {
+    set_old_modes()
+    if each(false, true) { machine.make_disk_like_nfs() }
+    simulate(() => { _ = run_command("apply docs plan") })
+    expect_modes_kept()
+
+    _ = run_command("apply docs plan")
+    power_loss()
+    expect_modes_kept()
+    machine.expect_files([("m/n/d/a.md", "PIN"), ("i/a.png", "PIN")])
   })
 }
