@@ -126,6 +126,10 @@
   and stays read-only.
 - Unless root makes the move, each topic that's written belongs to whoever does. If they aren't in its
   group, it gets their group, which has no more rights than everyone else.
+- A new folder that can't keep its group gives its new group, and everyone else, only the rights that
+  both had. In a set-group-ID folder, the new group is that folder's.
+- When root merges folders into a new one, their owners have to match too. A subfolder that holds
+  nothing to move isn't compared, and only gives the new one its settings if no other does.
 - A topic's line doesn't move its images. Only a folder's line removes folders that end up empty, and
   not those above its own. An empty subfolder isn't made again. Pipes, sockets and devices stay behind.
 - Another file gets its new path as a hard link, so it keeps its owner and times too. Where Linux

@@ -38,6 +38,7 @@ pub fn preview(path: Path, plan_text: Str) {
   schedule = moving.schedule(library, orders)
   check_kept(below, schedule.run)
   folder.check_paths(schedule.run.stages, schedule.run.library)
+  _ = folder.models_for(folders.origins(schedule.run.library, orders))
 
   for stage in schedule.run.stages {
     print(stage.changes.map(change => "{stage.step.name} {change.path}").sorted())
@@ -144,12 +145,13 @@ const max_rounds = 5
 // again since the references were rewritten, and any that were added meanwhile have been seen.
 fn Run.finish(edit self, path: Path, folder: LibraryFolder) {
   // **The journal comes first.** No topic is changed until the journal has been saved.
-  claim before LibraryFolder.commit(_, _) { LibraryFolder.save_journal returned _ }
+  claim before LibraryFolder.commit(_, _, _) { LibraryFolder.save_journal returned _ }
 
   // **A plan that's refused changes nothing,** since even the journal waits for all the checks.
   claim before LibraryFolder.save_journal(_, _) {
     moving.schedule returned _
       and LibraryFolder.check_paths returned _
+      and LibraryFolder.models_for returned _
       and (old @is_saved or check_published returned _)
   }
 
@@ -160,14 +162,14 @@ fn Run.finish(edit self, path: Path, folder: LibraryFolder) {
   }
 
   // The stages were rehearsed on the library as it was last read.
-  claim before carry_out(_, run, _) {
+  claim before carry_out(_, run, _, _) {
     LibraryFolder.load.calls.size == carry_out.calls.size + 1
       and last LibraryFolder.load returned library
       and identical(run.library_before(0), library)
   }
 
   // **No stub is retired while a line of published.txt leads nowhere,** even in a resumed run.
-  claim before carry_out(_, run, _) {
+  claim before carry_out(_, run, _, _) {
     check_published(library: run.library, atlas: run.atlas) returned _
   }
 
@@ -193,7 +195,9 @@ fn Run.finish(edit self, path: Path, folder: LibraryFolder) {
     check_published(schedule.run.library, schedule.run.atlas)
     stages = schedule.run.stages
     folder.check_paths(stages, schedule.run.library)
+    models = folder.models_for(folders.origins(schedule.run.library, all_orders(@journal)))
 
+    for place, model in models { @journal.folder_models[place] = model }
     @journal.note(schedule.counts, schedule.text_counts)
     if not stages.any(stage => stage.step is :stub) { @journal.is_placed = true }
     folder.save_journal(@journal)
@@ -201,8 +205,9 @@ fn Run.finish(edit self, path: Path, folder: LibraryFolder) {
     if round == 0 { folder.remove_drafts() }
 
     is_last = stages.all(stage => stage.step is :retire)
-    carry_out(folder, schedule.run, may_retire: is_last)
+    carry_out(folder, schedule.run, models, may_retire: is_last)
     if is_last {
+      folder.limit_owners(@journal.folder_models)
       folder.remove_empty(folders.emptied(schedule.run.library, lines))
       print(
         report.lines(
@@ -219,9 +224,9 @@ fn Run.finish(edit self, path: Path, folder: LibraryFolder) {
   fail refuse("references to the old addresses keep being added")
 }
 
-fn carry_out(folder: LibraryFolder, run: Rehearsal, may_retire: Bool) {
+fn carry_out(folder: LibraryFolder, run: Rehearsal, models: Map<Text, Text>, may_retire: Bool) {
   // **Stages are written in the order that they were checked in,** and none is skipped.
-  claim before LibraryFolder.commit(_, stage) {
+  claim before LibraryFolder.commit(_, stage, _) {
     LibraryFolder.commit.calls.size < run.stages.size
       and identical(stage, run.stages[LibraryFolder.commit.calls.size])
       and LibraryFolder.commit never failed
@@ -231,7 +236,7 @@ fn carry_out(folder: LibraryFolder, run: Rehearsal, may_retire: Bool) {
 
   for stage in run.stages {
     if stage.step is :retire and not may_retire { return }
-    folder.commit(stage)
+    folder.commit(stage, models)
   }
 }
 

@@ -1,5 +1,5 @@
 // The library's folder. No symbolic link in it is followed.
-part drafts
+part drafts, new_folders
 
 import file_details
 import io
@@ -307,13 +307,13 @@ pub fn LibraryFolder.remove_empty(self, folders: [Text]) {
 
 // Makes a stage's changes, each by one rename, and returns once they're all durable. It can't fail
 // with a bare io.Error, since that may name a draft or a folder and not the topic.
-pub fn LibraryFolder.commit(self, stage: Stage) fails Refusal {
-  claim before LibraryFolder.write(_, written, _) { identical(written, stage) }
+pub fn LibraryFolder.commit(self, stage: Stage, models: Map<Text, Text> = Map()) fails Refusal {
+  claim before LibraryFolder.write(_, written, _, _) { identical(written, stage) }
   claim if succeeds { LibraryFolder.write returned _ }
   claim never uses files except [files.read, LibraryFolder.write]
 
   drafts = @drafts_for(stage)
-  @write(stage, drafts) catch io.Error(failure) {
+  @write(stage, drafts, models) catch io.Error(failure) {
     // This was a step that topics share, such as a sync, so its path has to say which it was for.
     var concerned = List<Change>()
     for i, change in stage.changes {
@@ -360,7 +360,7 @@ fn LibraryFolder.unwritten(self, changes: [Change], failure: io.Error) -> Refusa
 }
 
 // The files are written first and synced together, which is far quicker than a sync for each.
-fn LibraryFolder.write(self, stage: Stage, drafts: Drafts) {
+fn LibraryFolder.write(self, stage: Stage, drafts: Drafts, models: Map<Text, Text>) {
   // **Only the stage's changes are made,** each from a draft that has its text and has been synced.
   claim before LibraryFolder.put_in_place(_, change, draft) {
     stage.changes.has(change)
@@ -395,6 +395,7 @@ fn LibraryFolder.write(self, stage: Stage, drafts: Drafts) {
     io.Folder.stage,
     io.Folder.sync,
     io.Folder.sync_all,
+    LibraryFolder.make_folders,
     LibraryFolder.make_places,
     LibraryFolder.clear_places,
     LibraryFolder.prepare_file,
@@ -407,7 +408,7 @@ fn LibraryFolder.write(self, stage: Stage, drafts: Drafts) {
   if stage.step is :create {
     for name in folders {
       if name.is_empty() { continue }
-      @folder.make_folders(name) catch e {
+      @make_folders(name, models) catch e {
         fail @unwritten(stage.changes.filter(change => addresses.folder_of(change.path) == name), e)
       }
     }

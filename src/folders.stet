@@ -41,6 +41,32 @@ pub fn expand(take orders: List<Order>, paths: [Text]) -> List<Order> {
   orders
 }
 
+// Returns the new folders that the orders need, each with the old ones that it stands for, if any.
+// An old one that holds nothing to move only counts if there's no other.
+pub fn origins(library: Library, orders: [Order]) -> Map<Text, List<Text>> {
+  moves = plan.folder_moves(orders)
+  var sources = Set<Text>(), needed = Set<Text>()
+  for order in orders {
+    if order.kind() is :folder { continue }
+    for folder in addresses.folders_above(order.from.path) { sources.add(folder) }
+    for folder in addresses.folders_above(order.to) { needed.add(folder) }
+  }
+
+  var found = Map<Text, List<Text>>()
+  for folder in library.folders {
+    place = moves.place_of(folder) else continue
+    if needed.has(place) and not library.folders.has(place) {
+      found.get_or_insert(place, []).push(folder)
+    }
+  }
+
+  for _, edit olds in found {
+    if olds.any(folder => sources.has(folder)) { olds.retain(folder => sources.has(folder)) }
+  }
+
+  found
+}
+
 // Returns the old folders and subfolders that have nothing left in them, each before its parent.
 // `library` is as the move leaves it.
 pub fn emptied(library: Library, orders: [Order]) -> List<Text> {

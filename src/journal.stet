@@ -12,6 +12,8 @@ pub data Journal {
   text_counts: Map<Text, Size> = Map(),
   // The topics and files that were below the plan's folders when the move began.
   folder_contents: List<Text> = [],
+  // For each folder that the move makes in place of another, the one whose permissions it takes.
+  folder_models: Map<Text, Text> = Map(),
 }
 
 pub Journal is Json { is_saved = true }

@@ -7,8 +7,8 @@ import ./editing
 import ./refusal { Refusal }
 import ./topics { Topic }
 
-// Apart from the journal, and removing drafts and empty folders, all that's written is a
-// rehearsal's stages.
+// Apart from the journal, new folders' modes, and removing drafts and empty folders, all that's
+// written is a rehearsal's stages.
 claim never uses files except [
   files.read,
   disk.open_to_read,
@@ -17,6 +17,7 @@ claim never uses files except [
   LibraryFolder.remove_journal,
   LibraryFolder.remove_drafts,
   LibraryFolder.remove_empty,
+  LibraryFolder.limit_owners,
   LibraryFolder.commit,
 ]
 

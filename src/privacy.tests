@@ -54,7 +54,7 @@ test "a stopped move doesn't expose a topic that's in a private folder" with sce
 const group_member = 0o070
 
 // More file operations than any of these moves takes.
-const operations = 450
+const operations = 560
 
 // Kills the move at each file operation in turn. Resuming or abandoning it has to leave no drafts.
 fn at_every_step(files: [(Str, Str)], plan: Str, prepare: fn(), check: fn()) {
@@ -161,5 +161,55 @@ test "that holds through power losses and disk errors, on any disk" with scenari
     power_loss()
     expect_modes_kept()
     machine.expect_files([("m/n/d/a.md", "PIN"), ("i/a.png", "PIN")])
+  })
+}
+
+const two_manuals: List<(Str, Str)> = [
+  ("a/i/a.png", ""),
+  ("a/e/", ""),
+  ("b/i/b.png", ""),
+  ("b/e/b.md", ""),
+]
+
+const merging = "move a/ -> n/\nmove b/ -> n/"
+
+test "folders that differ can't be merged into a new one, but can into one that exists"
+    with scenarios {
+  with_files(two_manuals, merging, () => {
+    below = each("", "/i")
+    odd = "docs/{each("a", "b")}{below}"
+    if each(true, false) {
+      set_mode(system.any_path(odd), 0o2755)
+    } else {
+      main_host().run_function(() => file_details.chown(system.any_path(odd), none, 50))
+    }
+
+    machine.expect_refused("a{below}/ and b{below}/ have different permissions")
+    machine.put("n{below}/", "")
+    set_mode(system.any_path("docs/n{below}"), 0o711)
+    expect run_command("apply docs plan").exit_code == 0
+    expect mode_of(system.any_path("docs/n{below}")) == 0o711
+  })
+}
+
+test "an empty folder's mode only counts if no other folder goes to the same place" with scenarios {
+  (plan, mode) = each((merging, 0o755), ("move a/ -> n/\nmove b/e/b.md -> n/e/b.md", 0o700))
+  with_files(two_manuals, plan, () => {
+    set_mode("docs/a/e", 0o700)
+    expect run_command("apply docs plan").exit_code == 0
+    expect mode_of("docs/n/e") == mode
+  })
+}
+
+test "a read-only folder's new one is filled, and then made read-only, even by a resumed run"
+    with scenarios {
+  with_files([("r/d/a.md", ""), ("published.txt", "r/")], "move r/ -> n/", () => {
+    set_mode("docs/r", 0o550)
+    set_mode("docs/r/d", 0o555)
+    expect run_command("apply docs plan").stderr
+      .starts_with("topicmove: can't create n/d/a.md: docs/r/d: access is denied")
+    set_mode("docs/r/d", 0o755)
+    expect run_command("resume docs").exit_code == 0
+    expect mode_of("docs/n") == 0o550 and mode_of("docs/n/d") == 0o755
   })
 }

@@ -69,3 +69,43 @@ os.chmod("docs/radio/a.md", 0o664)
 Path("docs/radio/.topicmove-draft-1/left-by-a-killed-run").mkdir(parents=True)
 apply(ORDINARY)
 assert settings("docs/radio/a.md") == (0o644, 0, 0, {})
+
+# New folders have the old ones' settings, and inherit none. Only root keeps their owners.
+for name, prefix, owner, group in [("root", [], COLLEAGUE, STAFF), ("member", ORDINARY, 0, 0)]:
+    begin(f"renamed-by-{name}", "move radio/ -> ran/")
+    os.chown("docs", 0, STAFF + 1)
+    os.chmod("docs", 0o2755)
+    os.setxattr("docs", DEFAULT, acl(1, 7, 5, 5))
+    os.chown("docs/radio", COLLEAGUE, group)
+    os.chmod("docs/radio", 0o2770)
+    os.setxattr("docs/radio", ACCESS, acl(2, 5, 7, 0))
+    os.setxattr("docs/radio", DEFAULT, acl(3, 5, 7, 0))
+    os.chmod("docs/radio/drafts", 0o750)
+    acls = settings("docs/radio")[3]
+    apply(prefix)
+    assert settings("docs/ran") == (0o2770, owner, group, acls)
+    assert settings("docs/ran/drafts") == (0o750, 0, 0, {})
+
+# A group that the user isn't in gives way to theirs, and nobody gains a right by that.
+for before, after in [(0o2770, 0o2700), (0o775, 0o755), (0o705, 0o700)]:
+    begin(f"other-group-{before:o}", "move radio/ -> ran/")
+    for folder in ("docs/radio", "docs/radio/drafts"):
+        os.chown(folder, 0, STAFF)
+    os.chmod("docs/radio", before)
+    for name in (ACCESS, DEFAULT):
+        os.setxattr("docs/radio/drafts", name, acl(COLLEAGUE, 7, before >> 3 & 7, before & 7))
+    apply(ORDINARY)
+    assert settings("docs/ran") == (after, 0, 0, {})
+    kept = acl(COLLEAGUE, 7, after & 7, after & 7)
+    assert settings("docs/ran/drafts") == (0o770 | after & 7, 0, 0, {ACCESS: kept, DEFAULT: kept})
+
+for name in (ACCESS, DEFAULT, "owner"):
+    begin(f"merged-{name}", "move radio/ -> ran/\nmove radio/drafts/ -> ran/")
+    for folder in ("docs/radio", "docs/radio/drafts"):
+        os.chmod(folder, 0o775)
+    if name == "owner":
+        os.chown("docs/radio", COLLEAGUE, 0)
+    else:
+        os.setxattr("docs/radio", name, acl(COLLEAGUE, 0, 7, 5))
+    assert "radio/ and radio/drafts/ have different permissions" in apply([], 1)
+    assert os.listdir("docs") == ["radio"]

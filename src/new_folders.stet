@@ -1,0 +1,68 @@
+// A new folder that stands for a moved one takes its permissions from that one, which is its model.
+part of disk
+
+// Returns each new folder's model, or refuses if the folders that it stands for differ.
+pub fn LibraryFolder.models_for(self, origins: Map<Text, List<Text>>) -> Map<Text, Text> {
+  var models = Map<Text, Text>()
+  for place, olds in origins {
+    model = olds[0]
+    for other in olds[1..] {
+      if not @permissions_of(other).matches(@permissions_of(model)) {
+        fail refuse(
+          "{model}/ and {other}/ have different permissions, so they can't be merged into the new folder {place}/"
+        )
+      }
+    }
+
+    models[place] = model
+  }
+
+  models
+}
+
+// Makes a folder and any missing ones above it.
+fn LibraryFolder.make_folders(self, path: Str, models: Map<Text, Text>) {
+  claim never uses files except [files.read, io.Folder.make_folders, LibraryFolder.make_like]
+
+  for name in reverse addresses.folders_above("{path}/") {
+    if models.get(name) is some(model) and not @folder.exists(name) {
+      wanted = @permissions_of(model)
+      @make_like(name, wanted) catch e { fail @folder.error(name, e.reason) }
+    }
+  }
+
+  @folder.make_folders(path)
+}
+
+// The folder is set up as a draft, since a resumed run leaves one that exists as it is.
+fn LibraryFolder.make_like(self, path: Str, wanted: Permissions) {
+  // **It only gets its name once it has its permissions.**
+  claim before io.Folder.rename_new(_, _, to, _, _) {
+    to == path and Permissions.give_to(wanted, _) returned _
+  }
+
+  claim never uses files except [
+    files.read,
+    io.Folder.make_folders,
+    Permissions.give_to,
+    io.Folder.rename_new,
+  ]
+
+  parent = addresses.folder_of(path)
+  if not parent.is_empty() and not @folder.exists(parent) { @folder.make_folders(parent) }
+  draft = Text("{parent}/{draft_prefix}{Process.user()}-folder".trim_prefix("/"))
+  @folder.make_folders(draft, mode: 0o700, durable: false)
+  wanted.give_to(@folder.subfolder(draft))
+  @folder.rename_new(draft, path)
+}
+
+// Makes each new folder read-only if its model is, now that everything has been moved into it.
+pub fn LibraryFolder.limit_owners(self, models: Map<Text, Text>) {
+  claim never uses files except [files.read, Permissions.limit_owner_of]
+
+  for place, model in models {
+    if @folder.exists(model) and @folder.exists(place) {
+      @permissions_of(model).limit_owner_of(@folder.subfolder(place))
+    }
+  }
+}
