@@ -48,6 +48,8 @@ def write_library(root):
         write(root / part / f"{topic}.md", "".join(f"![{name}](img/{name}.png)\n" for name in names))
         write(root / f"core/{topic}.md", f"![{names[0]}](../{part}/img/{names[0]}.png)\n")
     write(root / "published.txt", "".join(f"radio/part{part}/img/\n" for part in range(0, 50, 2)))
+    for part in range(25):
+        (root / f"radio/part{part}").chmod(0o2770)
 
 
 def read_library(root):
@@ -55,12 +57,13 @@ def read_library(root):
     found = {}
     for path in root.glob("[!.]*/**/*"):
         text = None if path.is_dir() else path.read_text()
-        found[path.relative_to(root)] = (text, path.is_symlink() and os.readlink(path))
+        found[path.relative_to(root)] = (text, path.is_symlink() and os.readlink(path), path.stat().st_mode)
         if path.suffix == ".md" and text.startswith("!["):
             for line in text.splitlines():
                 words, spelling = line[2:-1].split("](")
                 assert (path.parent / spelling).read_text() == words, (path, line)
     assert (root / "radio/part0/img/0x0.png").read_text() == "0x0"
+    assert (root / "ran/part0").stat().st_mode & 0o7777 == 0o2770
     return found
 
 
