@@ -1,27 +1,30 @@
 # Notes
 
 ## Open questions about the spec
-- **Does a topic still open on "the same text" (rule 7) if a link's text there is updated?** It's taken
-  to, since it's the same passage, so such a link is updated like any other.
-- **Should a link's text be updated in a heading?** It is, and the heading is pinned to its old anchor,
-  as in `## See [radio.md](radio.md) {#see-setupmd}`, so that references to it keep working.
-- **Do other escapes count as `%20` does?** They're taken to, in a path. So `a (1).pdf` matches
-  `a%20%281%29.pdf`, and new text shows the brackets.
+- **Should a plan be refused if it takes a folder out of a private one,** as `move secret/img/ -> img/`
+  does, or into a more open one that exists? It isn't. The folders have the settings that were asked
+  for, but more people may then read the files, as after `mv`. Rule 14 is taken not to cover that.
+- **Should a fence in marked HTML go on past a blank line?** It doesn't, since what's below one is to be
+  read as ordinary Markdown. So links in the rest of such an example are rewritten.
+- **What if the folder that's given is above the real library?** For rule 3, a plan is refused if it
+  would break an address in a published.txt further down, unless the given folder has its own.
 
 ## Rules that must always hold
 1. A reference that worked before the move reaches the same section at every step, directly or
    through a stub, even if the run is killed or the power fails, or else the plan is refused. That
-   includes links in notes, to pages and in HTML examples. It holds for readers at a topic's real
-   path, and not for those who reach it through a symbolic link.
+   includes links in notes, in marked HTML, below front matter, to pages and in HTML examples. It holds
+   for readers at a topic's real path, and not for those who reach it through a symbolic link.
 2. Stubs never form a loop.
-3. A published address keeps working: its stub is never retired.
-4. Text inside a code example is never rewritten, in a note or out of one.
+3. A published address keeps working, whichever folder is given as the library: its stub is never
+   retired.
+4. Text inside a code example is never rewritten, even in a note, in marked HTML or below front
+   matter.
 5. Nobody's writing is lost. A move overwrites no other topic, and no edit that was saved during an
    unfinished move. But a move goes on when it can't see whether a topic is open, and what's then
    written to the open file is lost. The other gaps are under "Writers who work during a move".
 6. A killed run, once resumed, ends with the same files, folders and report as one that wasn't.
 7. A link to a topic that names no section opens on the same text at every step of a move, and
-   afterwards.
+   afterwards. Only addresses there may differ, and links' texts that may be updated (rule 12).
 8. A plan that's refused changes nothing.
 9. A run that can't write a topic, or another file, says which.
 10. A reference or published address that reached a file reaches the same bytes at every step, even if
@@ -30,6 +33,8 @@
     of rule 5.
 12. Only text that showed its link's old address or file name changes. A writer's own words never do.
 13. An updated text shows the address or file name that its link now has.
+14. At no step does a folder's rename, or a run's working files, let anyone read contents that they
+    couldn't before.
 
 ## Other rules
 ### The library
@@ -88,6 +93,8 @@
   are, unless it's marked. An `<a>` has to be closed in the block that it begins in.
 - Text is matched as it's shown: past escapes, entities and the white space around it, and with a line
   break as a space. New text is escaped where it would be read as markup, up to any placeholder.
+- In a path, other escapes count as `%20` does. So `a (1).pdf` matches `a%20%281%29.pdf`, and new text
+  shows the brackets.
 - Text may leave off the query, the anchor or both. A path that ends in `/`, `.` or `..` has no file
   name, so a name whose link gets such a path becomes that path.
 - A stub's link keeps its title. So does a link in a heading that has no anchor to pin, like `# [../](../)`.
@@ -125,7 +132,8 @@
 - A new topic gets its source's permissions, even in place of a stub. A read-only topic is rewritten,
   and stays read-only.
 - Unless root makes the move, each topic that's written belongs to whoever does. If they aren't in its
-  group, it gets their group, which has no more rights than everyone else.
+  group, it gets their group, which has no more rights than everyone else. If it also has an ACL, or
+  gives its group less than everyone else, only they can read it afterwards.
 - A new folder that can't keep its group gives its new group, and everyone else, only the rights that
   both had. In a set-group-ID folder, the new group is that folder's.
 - When root merges folders into a new one, their owners have to match too. A subfolder that holds
