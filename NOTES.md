@@ -1,14 +1,5 @@
 # Notes
 
-## Open questions about the spec
-- **Should a plan be refused if it takes a folder out of a private one,** as `move secret/img/ -> img/`
-  does, or into a more open one that exists? It isn't. The folders have the settings that were asked
-  for, but more people may then read the files, as after `mv`. Rule 14 is taken not to cover that.
-- **Should a fence in marked HTML go on past a blank line?** It doesn't, since what's below one is to be
-  read as ordinary Markdown. So links in the rest of such an example are rewritten.
-- **What if the folder that's given is above the real library?** For rule 3, a plan is refused if it
-  would break an address in a published.txt further down, unless the given folder has its own.
-
 ## Rules that must always hold
 1. A reference that worked before the move reaches the same section at every step, directly or
    through a stub, even if the run is killed or the power fails, or else the plan is refused. That
