@@ -1,8 +1,8 @@
 // Runs generated plans for folders, with kills, against a plain model that's written from the spec.
 import random
-import sim
-import server/scenarios { CommandResult, read_file, run_command }
-import ./machine { put, snapshot, with_files }
+import server/scenarios { CommandResult, run_command }
+import ./faults
+import ./machine { is_unfinished, put, snapshot, with_files }
 import ./reader
 
 // The library as `snapshot` gives it. Each file's first line is the path that it began at.
@@ -154,16 +154,11 @@ fn is_carried_out(edit rng: random.Rng) -> Bool {
     var operation = 0
     loop {
       operation += 1 + rng.below(150)
-      (ended, _) = sim.pause_at_file_operation(
-        operation,
-        1m,
-        () => run_command("apply docs plan"),
-        caller => sim.kill(caller),
-      )
+      ended = faults.kill_at(operation)
       expect_same_reading(first, snapshot())
       if ended.stdout != "" or ended.stderr != "" {
         expect ended.stderr == "" and ended.stdout == calm.stdout and snapshot() == last
-        if read_file("docs/.topicmove/journal.json") is none { break }
+        if not is_unfinished() { break }
       }
     }
   })

@@ -1,8 +1,8 @@
 // A folder's move that's killed, fails, or meets a writer.
 import io
-import sim
 import server/scenarios { CommandResult, main_host, power_loss, read_file, run_command, write_file }
-import ./machine { expect_files, put, snapshot, with_files }
+import ./faults { disturb_at_each, expect_any_fault_survived }
+import ./machine { expect_files, is_unfinished, put, snapshot, with_files }
 import ./reader
 
 // One file has a link to repoint. The other moves back onto its link, and leaves one.
@@ -38,8 +38,6 @@ const report = """
 
 const move_folder = "move r/ -> s/"
 
-fn is_unfinished() -> Bool { read_file("docs/.topicmove/journal.json") is not none }
-
 // A link's words are the bytes that it has to reach.
 fn expect_same_bytes() {
   found = snapshot()
@@ -51,29 +49,21 @@ fn expect_same_bytes() {
   }
 }
 
-fn expect_any_fault_survived() {
-  var last = CommandResult {}
-  simulate(() => { last = run_command("apply docs plan") })
-  expect_same_bytes()
-  if last.exit_code == 1 { expect_files(before) }
-
-  if is_unfinished() or snapshot().has("r/a.md") { last = run_command("apply docs plan") }
-  expect last.stdout == report
-  power_loss()
-  expect_files(after)
+fn expect_folder_survives() {
+  expect_any_fault_survived("apply docs plan", report, after, () => expect_same_bytes())
 }
 
 test "after a kill, a power loss or a disk error, files are still reached and the move resumes"
     with scenarios {
   set_time_limit(120s)
-  with_files(before, move_folder, () => expect_any_fault_survived())
+  with_files(before, move_folder, () => expect_folder_survives())
 }
 
 test "that holds on a disk like NFS too" with scenarios {
   set_time_limit(120s)
   with_files(before, move_folder, () => {
     machine.make_disk_like_nfs()
-    expect_any_fault_survived()
+    expect_folder_survives()
   })
 }
 
@@ -82,7 +72,7 @@ test "and where drafts stay in a private folder" with scenarios {
   with_files(before, move_folder, () => {
     machine.set_mode("docs/r", 0o700)
     main_host().run_function(() => io.sync("docs/r"))
-    expect_any_fault_survived()
+    expect_folder_survives()
   })
 }
 
@@ -141,18 +131,6 @@ test "and where a file has to be copied" with scenarios {
 // More file operations than moving one file takes.
 const operations = 360
 
-// Runs the plan, and calls `interfere` with its process just before one of its file operations.
-fn apply_with(operation: Int, interfere: concurrent fn(Int)) -> Bool {
-  (_, interfered) = sim.pause_at_file_operation(
-    operation,
-    1m,
-    () => run_command("apply docs plan"),
-    caller => interfere(caller),
-  )
-  if operation == operations { expect interfered is none }
-  interfered is not none
-}
-
 test "an edit that's saved to either of a file's paths, at any point, isn't lost" with scenarios {
   set_time_limit(120s)
   with_files(one_file, move_folder, () => {
@@ -163,12 +141,8 @@ test "an edit that's saved to either of a file's paths, at any point, isn't lost
     }
 
     (path, is_in_place) = (Text(each("r/a.png", "s/a.png")), each(false, true))
-    if not apply_with(
-      each(1..=operations),
-      _ => machine.save_meanwhile(path, "edited", is_in_place),
-    ) {
-      return
-    }
+    outcome = disturb_at_each(operations, _ => machine.save_meanwhile(path, "edited", is_in_place))
+    if not outcome.was_disturbed { return }
 
     if is_unfinished() { _ = run_command("resume docs") }
     expect snapshot().values().has("edited")
@@ -178,12 +152,9 @@ test "an edit that's saved to either of a file's paths, at any point, isn't lost
 test "a file isn't lost if its copy is removed while both are there" with scenarios {
   set_time_limit(120s)
   with_files(one_file, move_folder, () => {
-    _ = apply_with(
-      each(1..=operations),
-      _ => if snapshot().values().count(text => text == "a") == 2 {
-        main_host().run_function(() => io.remove("docs/s/a.png"))
-      },
-    )
+    _ = disturb_at_each(operations, _ => if snapshot().values().count(text => text == "a") == 2 {
+      main_host().run_function(() => io.remove("docs/s/a.png"))
+    })
 
     if is_unfinished() { expect run_command("resume docs").exit_code == 0 }
     expect_files([("s/a.png", "a"), ("index.md", "[a](s/a.png)")])

@@ -2,7 +2,7 @@
 import file_details
 import io
 import system
-import server/scenarios { main_host, run_command, write_file }
+import server/scenarios { main_host, read_file, run_command, write_file }
 import ./addresses
 import ./main as program
 
@@ -54,6 +54,8 @@ pub fn snapshot() -> Map<Text, Text> {
 pub fn expect_files(files: [(Str, Str)]) {
   expect snapshot() == Map.of(files, ((path, text)) => (Text(path), Text(text)))
 }
+
+pub fn is_unfinished() -> Bool { read_file("docs/.topicmove/journal.json") is not none }
 
 // The plan has to be refused with these words, and change nothing.
 pub fn expect_refused(words: Str) {

@@ -1,31 +1,25 @@
 // These tests run the real main on a simulated machine, whose library is the folder docs.
-import sim
 import server/scenarios {
   CommandResult, check_concurrent, main_host, power_loss, read_file, run_command, write_file,
 }
 import system { FsError }
-import ./machine { make_disk_like_nfs, mode_of, set_mode }
+import ./faults { disturb_at, disturb_at_each, expect_any_fault_survived, kill_at, kill_at_each }
+import ./machine { expect_files, is_unfinished, make_disk_like_nfs, mode_of, set_mode, with_files }
 import ./reader { Shelf }
-
-fn with_library(files: [(Str, Str)], scene: fn()) {
-  scenarios.run(main, autostart: false, () => {
-    for (path, text) in files { write_file("docs/{path}", text) }
-    scene()
-  })
-}
 
 fn stub_to(spelling: Str) -> Text {
   "This topic has moved to [A]({spelling}). <!-- forwarding stub -->\n"
 }
 
 test "check counts what works" with scenarios {
-  with_library(
+  with_files(
     [
       ("a/a.md", "# A\n[b](../old.md) [a](#a) ![c](c.png)"),
       ("a/c.png", ""),
       ("old.md", stub_to("a/a.md")),
       (".git/x.md", "[x](y.md)"),
     ],
+    "",
     () => {
       expect run_command("check docs")
         == CommandResult { stdout: "2 topics, 3 references, 1 stub, 0 problems\n" }
@@ -34,12 +28,13 @@ test "check counts what works" with scenarios {
 }
 
 test "check lists what doesn't" with scenarios {
-  with_library(
+  with_files(
     [
       ("a.md", "[a](#x)\n[b](b.md) `[c](c.md)`"),
       ("b.md", stub_to("c.md")),
       ("d.md", stub_to("d.md")),
     ],
+    "",
     () => {
       expect run_command("check docs") == CommandResult {
         exit_code: 1,
@@ -57,7 +52,7 @@ test "check lists what doesn't" with scenarios {
 }
 
 test "check tries the published addresses" with scenarios {
-  with_library([("a/a.md", "# A"), ("published.txt", "a/\nb/\na/a.md#a\na/a.md#b\n")], () => {
+  with_files([("a/a.md", "# A"), ("published.txt", "a/\nb/\na/a.md#a\na/a.md#b\n")], "", () => {
     expect run_command("check docs").stdout == """
       published.txt: a/a.md#b: no such anchor
       published.txt: b/: no topics there
@@ -68,7 +63,7 @@ test "check tries the published addresses" with scenarios {
 }
 
 test "a library that can't be read" with scenarios {
-  with_library([("a.md", "#\u{0} \u{0}A\u{0}")], () => {
+  with_files([("a.md", "#\u{0} \u{0}A\u{0}")], "", () => {
     expect run_command("check docs").stderr
       == "topicmove: a.md has NUL bytes. If it's UTF-16, save it as UTF-8\n"
     expect run_command("check other")
@@ -104,12 +99,7 @@ const report = """
 
   """
 
-fn with_manuals(scene: fn()) {
-  with_library(manuals, () => {
-    write_file("plan", orders)
-    scene()
-  })
-}
+fn with_manuals(scene: fn()) { with_files(manuals, orders, scene) }
 
 fn is_untouched() -> Bool {
   manuals.all(((path, text)) => read_file("docs/{path}") == Text(text))
@@ -164,7 +154,7 @@ fn expect_moved() {
     <a id="setup"></a>This section has moved to [Setup](../install/radio.md#setup). <!-- forwarding stub -->
 
     """
-  expect read_file("docs/.topicmove/journal.json") is none
+  expect not is_unfinished()
 }
 
 test "a plan is carried out" with scenarios {
@@ -180,7 +170,7 @@ test "a plan that's refused leaves no trace" with scenarios {
   with_manuals(() => {
     write_file("plan", "{orders}move core/index.md -> published.txt/index.md")
     expect run_command("apply docs plan").exit_code == 1
-    expect is_untouched() and read_file("docs/.topicmove/journal.json") is none
+    expect is_untouched() and not is_unfinished()
   })
 }
 
@@ -201,10 +191,7 @@ const split_install = "split radio/setup.md#install -> radio/install.md\n"
 // Another manual links to the topic radio/setup.md, and names no section.
 fn with_setup(text: Str, plan_text: Str, scene: fn()) {
   index = "[How to install](../radio/setup.md)\n"
-  with_library([("radio/setup.md", text), ("core/index.md", index)], () => {
-    write_file("plan", plan_text)
-    scene()
-  })
+  with_files([("radio/setup.md", text), ("core/index.md", index)], plan_text, scene)
 }
 
 fn expect_opening_refused() {
@@ -305,9 +292,8 @@ test "a first heading can be split off from below a sentence or an image" with s
 }
 
 test "a private topic stays private when it moves back onto its stub" with scenarios {
-  with_library([("a.md", stub_to("b.md")), ("b.md", "# A\n")], () => {
+  with_files([("a.md", stub_to("b.md")), ("b.md", "# A\n")], "move b.md -> a.md", () => {
     set_mode("docs/b.md", 0o600)
-    write_file("plan", "move b.md -> a.md")
     expect run_command("apply docs plan").exit_code == 0
     expect mode_of("docs/a.md") == 0o600
   })
@@ -315,7 +301,7 @@ test "a private topic stays private when it moves back onto its stub" with scena
 
 test "whichever stages write it, a topic has the permissions of the one that its text came from"
     with scenarios {
-  with_library([("a.md", "# A\n\n[b](b.md)\n\n## X\n"), ("b.md", "# B\n\n[x](a.md#x)\n")], () => {
+  with_files([("a.md", "# A\n\n[b](b.md)\n\n## X\n"), ("b.md", "# B\n\n[x](a.md#x)\n")], "", () => {
     (a_mode, b_mode) = each((0o600, 0o664), (0o444, 0o640))
     set_mode("docs/a.md", a_mode)
     set_mode("docs/b.md", b_mode)
@@ -373,7 +359,7 @@ test "a destination whose name is too long is named" with scenarios {
 
 // In each stage, a topic that can be written comes before one in another manual.
 fn with_two_moves(destination: Str, scene: fn()) {
-  with_library(
+  with_files(
     [
       ("a/a.md", "# A\n"),
       ("a/index.md", "[b](../b/b.md)\n"),
@@ -382,10 +368,8 @@ fn with_two_moves(destination: Str, scene: fn()) {
       ("new/other.md", ""),
       ("old/old.md", stub_to("../new/other.md")),
     ],
-    () => {
-      write_file("plan", "move a/a.md -> a/moved.md\nmove b/b.md -> {destination}\n")
-      scene()
-    },
+    "move a/a.md -> a/moved.md\nmove b/b.md -> {destination}\n",
+    scene,
   )
 }
 
@@ -432,19 +416,17 @@ test "a name that's found to be too long before the move starts is named too" wi
   })
 }
 
-// A library that the model reader can read. Its plan needs every stage.
-const marked: List<(Str, Str)> = [
+// Each section has a label, such as `@a x`, by which the model reader knows it. The plan needs
+// every stage.
+const labeled: List<(Str, Str)> = [
   ("a.md", "@a\n\n# X\n@a x\n\n[1](b.md#x-1)\n"),
   ("b.md", "@b\n\n# X\n@b x\n\n[2](a.md#x)\n\n[3](#x-1)\n\n# X\n@b x 1\n"),
   ("m/c.md", "@c\n\n[4](../a.md)\n\n[5](../b.md#x)\n"),
   ("published.txt", "b.md#x\n"),
 ]
 
-fn with_marked(scene: fn()) {
-  with_library(marked, () => {
-    write_file("plan", "move a.md -> n/d.md\nsplit b.md#x -> m/e.md\n")
-    scene()
-  })
+fn with_labeled(scene: fn()) {
+  with_files(labeled, "move a.md -> n/d.md\nsplit b.md#x -> m/e.md\n", scene)
 }
 
 fn shelf() -> Shelf { shelf_with(["a.md", "b.md", "m/c.md", "n/d.md", "m/e.md"]) }
@@ -458,19 +440,18 @@ fn shelf_with(paths: [Str]) -> Shelf {
   Shelf { files }
 }
 
-fn marked_when_moved() -> Shelf {
-  stub = `<a id="x"></a>This section has moved to [X](m/e.md#x). <!-- forwarding stub -->`
-  Shelf {
-    files: Map.of_pairs([
-      ("b.md", "@b\n\n{stub}\n\n# X \{#x-1}\n@b x 1\n"),
-      ("m/c.md", "@c\n\n[4](../n/d.md)\n\n[5](e.md#x)\n"),
-      ("n/d.md", "@a\n\n# X\n@a x\n\n[1](../b.md#x-1)\n"),
-      ("m/e.md", "# X\n@b x\n\n[2](../n/d.md#x)\n\n[3](../b.md#x-1)\n"),
-    ]),
-  }
-}
+const labeled_when_moved: List<(Str, Str)> = [
+  (
+    "b.md",
+    "@b\n\n<a id=\"x\"></a>This section has moved to [X](m/e.md#x). <!-- forwarding stub -->\n\n# X \{#x-1}\n@b x 1\n",
+  ),
+  ("m/c.md", "@c\n\n[4](../n/d.md)\n\n[5](e.md#x)\n"),
+  ("n/d.md", "@a\n\n# X\n@a x\n\n[1](../b.md#x-1)\n"),
+  ("m/e.md", "# X\n@b x\n\n[2](../n/d.md#x)\n\n[3](../b.md#x-1)\n"),
+  ("published.txt", "b.md#x\n"),
+]
 
-const marked_report = """
+const labeled_report = """
   manual  references changed
   .                        0
   m                        4
@@ -480,82 +461,57 @@ const marked_report = """
 
   """
 
-fn is_unfinished() -> Bool { read_file("docs/.topicmove/journal.json") is not none }
-
-fn expect_any_fault_survived() {
-  before = shelf()
-  var last = CommandResult {}
-  simulate(() => { last = run_command("apply docs plan") })
-  expect shelf().reads_like(before) and shelf().section("b.md#x") == "@b x"
-  if last.exit_code == 1 { expect shelf() == before and not is_unfinished() }
-
-  if is_unfinished() {
-    last = run_command("resume docs")
-  } else if shelf() == before {
-    last = run_command("apply docs plan")
-  }
-
-  expect last.stdout == marked_report
-  power_loss()
-  expect shelf() == marked_when_moved()
+fn expect_topics_survive() {
+  first = shelf()
+  expect_any_fault_survived("resume docs", labeled_report, labeled_when_moved, () => {
+    expect shelf().reads_like(first) and shelf().section("b.md#x") == "@b x"
+  })
 }
 
 test "after a kill, a power loss or a disk error, the manuals read the same and the move resumes"
     with scenarios {
-  with_marked(() => expect_any_fault_survived())
+  with_labeled(() => expect_topics_survive())
 }
 
 test "that holds on a disk like NFS too" with scenarios {
   set_time_limit(120s)
-  with_marked(() => {
+  with_labeled(() => {
     make_disk_like_nfs()
-    expect_any_fault_survived()
+    expect_topics_survive()
   })
 }
 
 // More file operations than a whole run makes.
 const operations = 420
 
-// Runs the plan, and calls `interfere` with its process just before one of its file operations.
-fn apply_with(operation: Int, interfere: concurrent fn(Int)) -> CommandResult {
-  (ended, interfered) = sim.pause_at_file_operation(
-    operation,
-    1m,
-    () => run_command("apply docs plan"),
-    caller => interfere(caller),
-  )
-  if operation == operations { expect interfered is none }
-  ended
-}
-
 test "a run that's killed while resuming can be resumed too" with scenarios {
   set_time_limit(120s)
-  with_marked(() => {
+  with_labeled(() => {
     before = shelf()
-    _ = apply_with(operations * each(1..4) / 4, caller => sim.kill(caller))
+    _ = kill_at(operations * each(1..4) / 4)
     expect is_unfinished()
 
     simulate(() => { _ = run_command("resume docs") })
     expect shelf().reads_like(before)
-    if is_unfinished() { expect run_command("resume docs").stdout == marked_report }
-    expect shelf() == marked_when_moved()
+    if is_unfinished() { expect run_command("resume docs").stdout == labeled_report }
+    expect_files(labeled_when_moved)
   })
 }
 
 test "what a killed run left unsynced is durable once the move has been resumed" with scenarios {
   set_time_limit(120s)
-  with_marked(() => {
-    _ = apply_with(each(1..=operations), caller => sim.kill(caller))
+  with_labeled(() => {
+    kill_at_each(operations)
     if is_unfinished() {
-      expect run_command("resume docs").stdout == marked_report
+      expect run_command("resume docs").stdout == labeled_report
       power_loss()
-      expect shelf() == marked_when_moved()
+      expect_files(labeled_when_moved)
     }
   })
 }
 
 test "two runs at once don't mix" with scenarios {
-  with_marked(() => {
+  with_labeled(() => {
     check_concurrent("apply docs plan", each("apply docs plan", "check docs"), busy: [
       "another run",
     ])
@@ -570,9 +526,9 @@ fn append(path: Str, text: Str) -> Bool {
 
 test "an edit that's saved at any point in a run isn't lost" with scenarios {
   set_time_limit(120s)
-  with_marked(() => {
+  with_labeled(() => {
     path = Text(each("a.md", "b.md", "m/c.md", "n/d.md"))
-    _ = apply_with(each(1..=operations), _ => if append(path, "\nA note.\n") {
+    _ = disturb_at_each(operations, _ => if append(path, "\nA note.\n") {
       write_file("edited", "")
     })
 
@@ -592,12 +548,13 @@ test "on a disk like NFS, an edit is only lost between the last look at its topi
     for operation in 1..=operations {
       write_file("docs/core/index.md", old_link)
       write_file("docs/radio/setup.md", install_and_remove)
-      _ = apply_with(operation, _ => {
+      _ = disturb_at(operation, _ => {
         write_file("seen", read_file("docs/core/index.md") else "")
         expect append("core/index.md", "A note.\n")
       })
 
       seen = read_file("seen") else break
+      expect operation < operations
       if seen == old_link { renamed_at = operation }
       if is_unfinished() { expect run_command("resume docs").exit_code == 0 }
       index = read_file("docs/core/index.md")
@@ -619,10 +576,10 @@ test "a file that someone saves at a destination is never overwritten" with scen
   set_time_limit(120s)
   with_setup(install_and_remove, "move radio/setup.md -> radio/install.md", () => {
     if each(false, true) { make_disk_like_nfs() }
-    ended = apply_with(each(1..=operations), _ => if read_file("docs/radio/install.md") is none {
+    ended = disturb_at_each(operations, _ => if read_file("docs/radio/install.md") is none {
       write_file("docs/radio/install.md", "Mine.\n")
       write_file("saved", "")
-    })
+    }).ended
 
     if read_file("saved") is none {
       expect ended.exit_code == 0
@@ -639,7 +596,7 @@ test "a file that someone saves at a destination is never overwritten" with scen
 fn kill_once_written(path: Str) {
   before = read_file("docs/{path}")
   for operation in 1..operations {
-    _ = apply_with(operation, caller => sim.kill(caller))
+    _ = kill_at(operation)
     if read_file("docs/{path}") != before { return }
   }
 
@@ -648,8 +605,8 @@ fn kill_once_written(path: Str) {
 
 test "a reference that's added during a move is rewritten before its stub is retired"
     with scenarios {
-  with_marked(() => {
-    _ = apply_with(each(1..=operations), _ => if shelf().files.get("m/c.md") == Text(marked[2].1) {
+  with_labeled(() => {
+    _ = disturb_at_each(operations, _ => if shelf().files.get("m/c.md") == Text(labeled[2].1) {
       write_file("docs/late.md", "[6](a.md#x)")
     })
 
@@ -659,20 +616,20 @@ test "a reference that's added during a move is rewritten before its stub is ret
 
 test "a topic that's edited after it was copied stops the move, until the copy is removed"
     with scenarios {
-  with_marked(() => {
+  with_labeled(() => {
     kill_once_written("n/d.md")
     expect append("a.md", "\nA note.\n")
     stopped = run_command("resume docs")
     expect stopped.exit_code == 3 and stopped.stderr.starts_with("topicmove: n/d.md already exists")
 
     scenarios.remove_file("docs/n/d.md")
-    expect run_command("resume docs") == CommandResult { stdout: marked_report }
-    expect read_file("docs/n/d.md") == marked_when_moved().files["n/d.md"] + "\nA note.\n"
+    expect run_command("resume docs") == CommandResult { stdout: labeled_report }
+    expect read_file("docs/n/d.md") == "@a\n\n# X\n@a x\n\n[1](../b.md#x-1)\n\nA note.\n"
   })
 }
 
 test "an address that's published during a move stops it if it's mistyped" with scenarios {
-  with_marked(() => {
+  with_labeled(() => {
     kill_once_written("n/d.md")
     write_file("docs/published.txt", "aa.md\n")
     expect run_command("resume docs") == stopped_by("published.txt: aa.md: no such topic")
@@ -684,7 +641,7 @@ test "an address that's published during a move stops it if it's mistyped" with 
 }
 
 test "a journal that's damaged stops the move, and nothing is written" with scenarios {
-  with_marked(() => {
+  with_labeled(() => {
     kill_once_written("n/d.md")
     before = shelf()
     write_file("docs/.topicmove/journal.json", "\{")
@@ -695,7 +652,7 @@ test "a journal that's damaged stops the move, and nothing is written" with scen
 }
 
 test "abandon doesn't call a topic a copy once someone has written in it" with scenarios {
-  with_marked(() => {
+  with_labeled(() => {
     kill_once_written("n/d.md")
     expect append("n/d.md", "\nA note.\n")
     expect run_command("abandon docs")
@@ -705,7 +662,7 @@ test "abandon doesn't call a topic a copy once someone has written in it" with s
 
 test "removing whatever abandon calls a copy loses nobody's text" with scenarios {
   set_time_limit(120s)
-  with_marked(() => {
+  with_labeled(() => {
     kill_once_written(each("n/d.md", "m/e.md", "a.md"))
     path = each("a.md", "b.md", "n/d.md", "m/e.md")
     match each("append", "replace", "remove") {
@@ -734,7 +691,7 @@ fn Shelf.words(self) -> Set<Text> {
 }
 
 test "another plan has to wait until the move is finished or abandoned" with scenarios {
-  with_marked(() => {
+  with_labeled(() => {
     before = shelf()
     kill_once_written("n/d.md")
     write_file("other", "move m/c.md -> c.md")
@@ -751,10 +708,7 @@ const move_setup = "move radio/setup.md -> install/radio.md\n"
 
 // The library has radio/setup.md, and this text in core/index.md.
 fn with_index(index: Str, plan_text: Str, scene: fn()) {
-  with_library([("radio/setup.md", setup), ("core/index.md", index)], () => {
-    write_file("plan", plan_text)
-    scene()
-  })
+  with_files([("radio/setup.md", setup), ("core/index.md", index)], plan_text, scene)
 }
 
 test "links in notes follow a move, and examples in notes don't" with scenarios {
@@ -933,8 +887,7 @@ test "check tries links in notes, in HTML examples and to pages" with scenarios 
 
 test "a placeholder in a path stays as it's written when its topic moves" with scenarios {
   text = "# Setup\n\n![Rack](@img/\{\{lang}}/a.png) [Home](\{\{base}}/index.html)\n\n!!! note\n\n    ![Fan](@img/$\{LANG}/fan.png)\n"
-  with_library([("radio/setup.md", text.replace("@", ""))], () => {
-    write_file("plan", move_setup)
+  with_files([("radio/setup.md", text.replace("@", ""))], move_setup, () => {
     expect run_command("apply docs plan") == CommandResult {
       stdout: """
         manual   references changed
@@ -953,26 +906,30 @@ test "links in examples and to pages survive a kill, a power loss or a disk erro
   set_time_limit(120s)
   (a, b) = ("@a\n\n[1]<code>[run](b.md#x)</code>\n", "# X\n@b x\n\n[2]<code>[run](a)</code>\n")
   paths = ["m/a.md", "m/b.md", "n/a.md", "n/b.md", "n/a.markdown"]
-  with_library(
-    [("m/a.md", a), ("m/b.md", b), ("n/a.markdown", "@old\n\n[3](a.html)\n\n[4](../m/b#x)\n")],
-    () => {
-      write_file("plan", "move m/a.md -> n/a.md\nmove m/b.md -> n/b.md\n")
-      before = shelf_with(paths)
-      var last = CommandResult {}
-      simulate(() => { last = run_command("apply docs plan") })
-      expect shelf_with(paths).reads_like(before)
+  files: List<(Str, Str)> = [
+    ("m/a.md", a),
+    ("m/b.md", b),
+    ("n/a.markdown", "@old\n\n[3](a.html)\n\n[4](../m/b#x)\n"),
+  ]
+  moved: List<(Str, Str)> = [
+    ("m/", ""),
+    ("n/a.md", a),
+    ("n/b.md", b),
+    ("n/a.markdown", "@old\n\n[3](a.markdown)\n\n[4](b#x)\n"),
+  ]
+  printed = """
+    manual  references changed
+    n                        2
+    total                    2
+    2 topics moved, 0 sections split off, 0 stubs kept
 
-      if is_unfinished() or shelf_with(paths) == before { last = run_command("apply docs plan") }
-      expect last.stdout.ends_with(
-        "total                    2\n2 topics moved, 0 sections split off, 0 stubs kept\n"
-      )
-      expect shelf_with(paths).files == Map.of_pairs([
-        ("n/a.md", a),
-        ("n/b.md", b),
-        ("n/a.markdown", "@old\n\n[3](a.markdown)\n\n[4](b#x)\n"),
-      ])
-    },
-  )
+    """
+  with_files(files, "move m/a.md -> n/a.md\nmove m/b.md -> n/b.md\n", () => {
+    first = shelf_with(paths)
+    expect_any_fault_survived("apply docs plan", printed, moved, () => {
+      expect shelf_with(paths).reads_like(first)
+    })
+  })
 }
 
 test "links below front matter that ends in dots follow a move, and examples there don't"
@@ -1015,7 +972,7 @@ test "links below front matter that ends in dots follow a move, and examples the
 
 test "a space after front matter's first line doesn't let the opening heading be split off"
     with scenarios {
-  machine.with_files(
+  with_files(
     [("radio/setup.md", "--- \ntitle: Setup\n---\n\n{setup}")],
     "split radio/setup.md#setup -> radio/fitting.md\n",
     () => machine.expect_refused("opens"),
@@ -1078,7 +1035,7 @@ test "Markdown links in marked HTML follow a move, and examples there don't" wit
 
 test "check tries an image in marked HTML" with scenarios {
   topic = "# Setup\n\n<figure markdown=\"1\">\n  ![Rack](rack.png)\n</figure>\n"
-  with_library([("radio/setup.md", topic)], () => {
+  with_files([("radio/setup.md", topic)], "", () => {
     expect run_command("check docs") == CommandResult {
       exit_code: 1,
       stdout: """

@@ -1,11 +1,11 @@
 // Who can read what, while a move is unfinished and afterwards.
 import file_details
 import io
-import sim
 import system
-import server/scenarios { main_host, power_loss, read_file, run_command }
+import server/scenarios { main_host, power_loss, run_command }
 import ./addresses
-import ./machine { mode_of, set_mode, snapshot, with_files }
+import ./faults
+import ./machine { is_unfinished, mode_of, set_mode, snapshot, with_files }
 
 // The bits of a mode that apply to a stranger.
 const stranger = 0o007
@@ -61,16 +61,9 @@ fn at_every_step(files: [(Str, Str)], plan: Str, prepare: fn(), check: fn()) {
   with_files(files, plan, () => {
     prepare()
     main_host().run_function(() => io.sync_tree("docs"))
-    operation = each(1..=operations)
-    (_, killed) = sim.pause_at_file_operation(
-      operation,
-      1m,
-      () => run_command("apply docs plan"),
-      caller => sim.kill(caller),
-    )
-    if operation == operations { expect killed is none }
+    faults.kill_at_each(operations)
     check()
-    if read_file("docs/.topicmove/journal.json") is not none {
+    if is_unfinished() {
       expect run_command("{each("resume", "abandon")} docs").exit_code == 0
     }
 
