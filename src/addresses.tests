@@ -110,7 +110,7 @@ test "an address in a plan stays inside the library" {
   expect parse(each("", "/a.md", "../a.md", "a//b.md", "a/../b.md", "#x")) is none
 }
 
-test "topics and manuals" {
+test "a path says whether it's a topic's, and which manual it's in" {
   expect is_topic("a/B.MD") and not is_topic("a/b.txt") and not is_topic(".git/b.md")
   expect manual_of("radio/old/a.md") == "radio" and manual_of("index.md") == "."
 }

@@ -49,7 +49,7 @@ test "a destination with the same bytes is taken as the copy" with scenarios {
   })
 }
 
-test "anything else in the way gets the plan refused" with scenarios {
+test "a file's move is refused if anything but its copy is in the way" with scenarios {
   (path, text, words) = each(
     ("media/a b.pdf", "sheep", "media/a b.pdf already exists."),
     ("media/a b.pdf", "sheets", "media/a b.pdf already exists."),
@@ -162,7 +162,8 @@ test "an example's image, or its link to a file, keeps a stub for that file" wit
   )
 }
 
-test "it needs none if it moves along with the file, and can't move without it" with scenarios {
+test "an example needs no stub if it moves along with its file, and can't move without it"
+    with scenarios {
   text = each(examples).replace("@", "a.png")
   with_files([("r/a.md", text), ("r/a.png", "a")], "move r/a.md -> a.md", () => {
     expect_refused("r/a.md:3: ")
@@ -172,7 +173,7 @@ test "it needs none if it moves along with the file, and can't move without it" 
   })
 }
 
-test "nor can it lose a file that's hidden, behind a link or outside, or gain another"
+test "an example can't lose a file that's hidden, behind a link or outside, or gain another"
     with scenarios {
   path = each("a.png", "link.png", "linked/a.png", ".hidden/a.png", "../../a.png", "out/a.png")
   text = examples[1].replace("@", path)

@@ -50,7 +50,7 @@ test "an older stub stays at its address" {
     == ["# B\n\n## C\n", "# A\n\n{forward("b.md#b", "B")}\n{older}\n{forward("b.md#c", "C")}"]
 }
 
-test "splits that are refused" {
+test "a split that can't be made is refused with its reason" {
   expect cut_up(each("# A", "> # B"), "split a.md#b -> b.md")
     == ["a.md#b isn't a heading, or is inside a list, a quote or a note"]
   expect cut_up("<a id=x></a> a\n# B\n<a id=x></a>", "split a.md#b -> b.md")
@@ -119,7 +119,9 @@ test "a topic keeps the first thing that a reader sees, or else the split is ref
   expect_opening_kept(start, above, each("# B", "B\n-"))
 }
 
-test "that holds for any mix of blocks above the heading" (picks: List<u8>) {
+test "a split leaves a topic its opening, whatever mix of blocks is above the heading" (
+  picks: List<u8>,
+) {
   blocks = unseen + seen
   above = Set.of(picks.map(pick => blocks[pick % blocks.size])).keys()
   expect_opening_kept("", above, "### B")
@@ -159,12 +161,12 @@ test "an anchor goes with the heading below it, if nothing is shown between them
   expect_divided("Text.\n\n", "{each(bare_anchors)}\n\n{between}{each("", "\n\n<br>", "\n\n***")}")
 }
 
-test "it goes alone, whatever the section before it ends with" {
+test "an anchor above a heading takes nothing along from the section before it" {
   ending = each(seen + ["<svg id=m>\n<path/>\n</svg>", "<a id=n></a><input>", "</div>"])
   expect_divided("Text.\n\n{ending}\n\n", each(bare_anchors))
 }
 
-test "it needs no blank line above it" {
+test "an anchor goes with the heading below it even if no blank line is above it" {
   ending = each("Text.", "- Text.", "> Text.", "| a |\n|-|\n| b |", "<div>Text.</div>", "</div>")
   expect_divided(
     "{ending}\n",

@@ -7,12 +7,12 @@ fn with_first_reference(text: Str, spelling: Str) -> Text {
   shown(respell(topic, "t.md", [Edit { span: topic.references[0], text: copy spelling.bytes }]))
 }
 
-test "respelling changes nothing but the spelling" {
+test "respelling a link that has a writer's own words changes nothing but the spelling" {
   expect with_first_reference("`[a](a.md)` [a]( a.md 'a.md' )\r\n\n", "b/c.md")
     == "`[a](a.md)` [a]( b/c.md 'a.md' )\r\n\n"
 }
 
-test "but for a text that shows it, whose bold and italics are kept" {
+test "respelling updates a text that shows the address, and keeps its bold and italics" {
   link = each("[**_@_**](@ 'a.md')", "<a href=@>*@*</a>", "<p><a href=@>\n  <b>@</b>\n</a>")
   expect with_first_reference(link.replace("@", "a.md"), "b.md") == link.replace("@", "b.md")
 }

@@ -82,7 +82,7 @@ test "a folder, a missing file or a placeholder follows the deepest folder's lin
   expect_respelled("c/a.md", "c/a.md", before, after)
 }
 
-test "one that moves along with its topic stays as it's written" with scenarios {
+test "a path that moves along with its topic stays as it's written" with scenarios {
   path = each(".", "./gone/../gone.png", `./{{n}}/a.png`, `../c/{{n}}.png`)
   expect_respelled("r/a.md", "s/a.md", path, path)
 }

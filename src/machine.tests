@@ -2,7 +2,7 @@
 import file_details
 import io
 import system
-import server/scenarios { main_host, read_file, run_command, write_file }
+import server/scenarios { CommandResult, main_host, read_file, run_command, write_file }
 import ./addresses
 import ./main as program
 
@@ -101,4 +101,19 @@ pub fn make_disk_like_nfs() {
     fake.supports_swaps = false
     fake.supports_new_renames = false
   })
+}
+
+// Adds to a topic as a writer does. Returns false if it isn't there.
+pub fn append(path: Str, text: Str) -> Bool {
+  had = read_file("docs/{path}") else return false
+  write_file("docs/{path}", had + text)
+  true
+}
+
+// How a run ends if it leaves its move unfinished.
+pub fn stopped_by(message: Str) -> CommandResult {
+  CommandResult {
+    exit_code: 3,
+    stderr: "topicmove: {message}\nThe move is unfinished. Use `resume` to go on, or `abandon` to give it up.\n",
+  }
 }

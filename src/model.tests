@@ -193,15 +193,19 @@ test "the manuals read the same at every step, and a resumed move ends the same"
   expect_same_reading(seed, by_file_name)
 }
 
-test "that holds for links to pages, even where two topics have the same page" (seed: u64) {
+test "links to pages read the same at every step, even where two topics have the same page" (
+  seed: u64,
+) {
   expect_same_reading(seed, by_page)
 }
 
-test "and for links in examples, unless the plan is refused with the line of one" (seed: u64) {
+test "links in examples read the same at every step, or the plan is refused with one's line" (
+  seed: u64,
+) {
   expect_same_reading(seed, with_example_links)
 }
 
-test "and links' texts are as the model has them, however often they're respelled" (seed: u64) {
+test "links' texts are as the model has them, however often they're respelled" (seed: u64) {
   set_time_limit(120s)
   expect_same_reading(seed, Mix { ..by_page, has_shown_addresses: true })
 }

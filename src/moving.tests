@@ -105,7 +105,7 @@ test "links to a page that a new topic takes over are given their file's name, a
   expect done.counts == Map.of_pairs([("a.md", 1), ("c.md", 1)])
 }
 
-test "their texts end up as if they'd been respelled only once" {
+test "links to a page that's taken over get the texts that one respelling would give them" {
   library = library_of([
     ("r/a.markdown", "# A\n[a.html](a.html#a) [a.html#a](a.html#a)"),
     ("r/b.md", "# B"),
@@ -124,7 +124,7 @@ test "of two new topics with the same page, the one that keeps it is created fir
   expect done.run.stages[0].changes.map(change => change.path) == ["c.md"]
 }
 
-test "they stay as they are if their own topic takes the page over" {
+test "links to a page stay as they are if their own topic takes the page over" {
   library = library_of([("a.markdown", "# A"), ("c.md", "[a](a.html#a) [a](a)")])
   expect text_of(moved(library, "move a.markdown -> a.md"), "c.md") == "[a](a.html#a) [a](a)"
 }
@@ -254,7 +254,7 @@ test "in any list or quote, a move rewrites the references in prose and none in 
 
 const notes: List<(Text, Text)> = [("!!! note\n\n    ", "    "), (" === \"A\"\n     ", "     ")]
 
-test "so it does in a note, whatever that's in or has in it" {
+test "in a note, however it's nested, a move rewrites the references in prose and none in code" {
   (note, other) = (each(notes), each(containers + notes))
   (outer, inner) = each((note, other), (other, note))
   expect_only_prose_rewritten(outer, inner)
@@ -319,7 +319,7 @@ test "a link in an example keeps a section's stub in its own topic, but can't le
   expect complaint(library, "split a.md#b -> b.md").starts_with("a.md:6: ")
 }
 
-test "nor can it come to reach another topic's section of the same name" {
+test "a link in an example can't come to reach another topic's section of the same name" {
   library =
     library_of([("r/a.md", "<code>[b](b#b)</code>"), ("r/b.markdown", "# B"), ("s/b.md", "# B")])
 
@@ -327,7 +327,7 @@ test "nor can it come to reach another topic's section of the same name" {
     .starts_with("r/a.md:1: ")
 }
 
-test "one that's broken, or is a URL, doesn't stop a move, unless the move would mend it" {
+test "a URL or a broken link in an example doesn't stop a move, unless the move would mend it" {
   text = "<code>[a](gone.md) [b](b.md#gone) [c](c.pdf) [d](https://a.example/)</code>"
   library = library_of([("r/a.md", text), ("r/b.md", "# B")])
   expect text_of(moved(library, "move r/a.md -> s/a.md"), "s/a.md") == Text(text)
@@ -393,7 +393,7 @@ test "in a block of HTML, a move rewrites the references around an example and n
     == text.replace("a.md", "m.md").replace("@", link)
 }
 
-test "nor does an example hide the indented HTML after it, or one that's never closed the rest" {
+test "an HTML example doesn't hide the indented HTML after it, nor the rest if it's never closed" {
   name = each("pre", "code", "textarea")
   text = each(
     "<table>\n    <td><{name}>\nx\n</{name}></td>\n    <td><a href=a.md></td>\n</table>\n",
@@ -561,7 +561,7 @@ test "a destination with just the text that would go there is taken as the copy"
   expect text_of(done, "a.md") == "no file" and text_of(done, "c.md") == "[a](b.md) [b](b.md)"
 }
 
-test "moves that are refused" {
+test "a move is refused if its source is missing or has moved, or its destination is taken" {
   library = library_of([("a.md", "# A"), ("b.md", "# B"), ("old.md", stub("old.md", "b.md"))])
   expect complaint(library, "move x.md -> y.md") == "x.md isn't a topic in the library"
   expect complaint(library, "move a.md -> b.md").starts_with("b.md already exists")

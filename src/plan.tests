@@ -11,7 +11,7 @@ test "a plan has moves, splits and comments" {
     ]
 }
 
-test "a line that can't be read" {
+test "a plan's line that can't be read is refused with its number" {
   line = each(
     "move",
     "move a.md b.md",
@@ -51,7 +51,7 @@ test "a line can move another file, whatever its name" {
     == [Order { from: Address { path }, to: "b/{path}" }]
 }
 
-test "orders that clash" {
+test "a plan whose orders clash is refused" {
   expect complaint("move a.md -> b.md\nmove a.md -> c.md") == "plan:2: a.md is moved twice"
   expect complaint("move a.md -> c.md\nsplit b.md#x -> c.md") == "plan:2: two lines create c.md"
   expect complaint(each("move a.md -> b.md\nmove b.md -> a.md", "move a.md -> a.md"))

@@ -2,10 +2,11 @@
 import file_details
 import io
 import system
-import server/scenarios { main_host, power_loss, run_command }
+import server/scenarios { main_host, power_loss, run_command, write_file }
 import ./addresses
 import ./faults
 import ./machine { is_unfinished, mode_of, set_mode, snapshot, with_files }
+import ./samples { stub_to }
 
 // The bits of a mode that apply to a stranger.
 const stranger = 0o007
@@ -142,7 +143,8 @@ test "a new folder has the old one's mode for as long as it's there" with scenar
   at_every_step(renamed_files, renaming, () => set_old_modes(), () => expect_modes_kept())
 }
 
-test "that holds through power losses and disk errors, on any disk" with scenarios {
+test "a new folder has the old one's mode through power losses and disk errors, on any disk"
+    with scenarios {
   set_time_limit(120s)
   with_files(renamed_files, renaming, () => {
     set_old_modes()
@@ -204,5 +206,28 @@ test "a read-only folder's new one is filled, and then made read-only, even by a
     set_mode("docs/r/d", 0o755)
     expect run_command("resume docs").exit_code == 0
     expect mode_of("docs/n") == 0o550 and mode_of("docs/n/d") == 0o755
+  })
+}
+
+test "a private topic stays private when it moves back onto its stub" with scenarios {
+  with_files([("a.md", stub_to("b.md")), ("b.md", "# A\n")], "move b.md -> a.md", () => {
+    set_mode("docs/b.md", 0o600)
+    expect run_command("apply docs plan").exit_code == 0
+    expect mode_of("docs/a.md") == 0o600
+  })
+}
+
+test "whichever stages write it, a topic has the permissions of the one that its text came from"
+    with scenarios {
+  with_files([("a.md", "# A\n\n[b](b.md)\n\n## X\n"), ("b.md", "# B\n\n[x](a.md#x)\n")], "", () => {
+    (a_mode, b_mode) = each((0o600, 0o664), (0o444, 0o640))
+    set_mode("docs/a.md", a_mode)
+    set_mode("docs/b.md", b_mode)
+    if each(false, true) { write_file("docs/n.md", stub_to("a.md")) }
+    write_file("plan", "move a.md -> n.md\nsplit a.md#x -> x.md\n{each("", "move b.md -> m.md")}")
+
+    expect run_command("apply docs plan").exit_code == 0
+    expect mode_of("docs/n.md") == a_mode and mode_of("docs/x.md") == a_mode
+    expect (mode_of("docs/m.md") else mode_of("docs/b.md")) == b_mode
   })
 }

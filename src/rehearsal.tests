@@ -24,7 +24,7 @@ test "a reference can be pointed at a copy once that exists, and not in the same
   expect verdict(edit hasty, [new, rewritten]) == "the reference in c.md to b.md#x would break"
 }
 
-test "nor by way of a stub in its own file" {
+test "a reference can't be pointed at a new copy by way of a stub in its own file" {
   var run =
     Rehearsal(library_of([("a.md", "# X"), ("d.md", stub("d.md", "b.md#x"))]), rehearsal().homes)
   by_stub = write("d.md", "[x](#x)\n\n{stub("d.md", "b.md#x")}")

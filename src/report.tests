@@ -61,7 +61,7 @@ test "a split updates the texts of the links that follow it" with scenarios {
   })
 }
 
-test "there's no such line if every link keeps its text" with scenarios {
+test "the report has no line for links' texts if every link keeps its text" with scenarios {
   index = """
     # Index
 
@@ -87,7 +87,8 @@ test "there's no such line if every link keeps its text" with scenarios {
   })
 }
 
-test "in a topic that moves, a file name stays and an address doesn't" with scenarios {
+test "in a topic that moves, a text that's a file name stays and one that's an address doesn't"
+    with scenarios {
   index = "# Index\n\nSee [setup.md](setup.md) and [setup.md#power](setup.md#power).\n"
   with_files(radio + [("radio/index.md", index)], "move radio/index.md -> core/index.md", () => {
     expect_report("""
@@ -103,7 +104,8 @@ test "in a topic that moves, a file name stays and an address doesn't" with scen
   })
 }
 
-test "links to folders and other files count, and their line comes last" with scenarios {
+test "the texts of links to folders and other files count, and the texts' line comes last"
+    with scenarios {
   index = "# Index\n\nSee [../radio/](../radio/), [data sheet.pdf](../radio/data%20sheet.pdf#page=3) and [setup.md](../radio/setup.md).\n"
   orders = "move radio/ -> ran/\nmove radio/data sheet.pdf -> ran/fact sheet.pdf"
   with_files(

@@ -30,7 +30,7 @@ test "emphasis never changes a heading's anchor" {
     == anchors_of("# {left}{word}{right}")
 }
 
-test "a mark that pairs with none stays in it" {
+test "a mark that pairs with no other stays in a heading's anchor" {
   expect anchors_of("# _tmp*\n# _max * 2\n# _a _b_\n# __c_") == "_tmp _max--2 _a-b _c"
 }
 
@@ -215,7 +215,7 @@ test "a fence may open right after the marked tag, unless another tag follows it
   expect contents("<td markdown>{fence}</td>\n<a href=a.md>")[0] == ["a.md"]
 }
 
-test "an HTML example there goes on past a blank line, even from a fence, but not from backticks" {
+test "an example in marked HTML goes on past a blank line, even from a fence, but not from backticks" {
   below = "\n\n[a](a.md) </pre>"
   expect contents("<div markdown>\n{each("", "~~~\n")}<pre>{below}")[0].is_empty()
   expect contents("<div markdown>\n`<pre>`{below}")[0] == ["a.md"]

@@ -18,7 +18,7 @@ fn outline(text: Str) -> Text {
     .join(" ")
 }
 
-test "headings" {
+test "a heading is read from its marks or its underline" {
   expect outline("# A #\ntext\n##B\n\nC\nD\n===\r\nE\n-\n###")
     == "h1(A) p(text ##B) h1(C D) h2(E) h3()"
   expect outline("- a\n---\n# C#") == "p(a) h1(C#)"
@@ -82,7 +82,7 @@ test "an example in HTML goes on past a blank line" {
   expect outline("<div>\n# a\n\n# b") == "html(<div> # a) h1(b)"
 }
 
-test "definitions, footnotes and tables" {
+test "definitions, footnotes and a table's cells are blocks" {
   expect outline("[a]: a.md\n[B]: <b.md> 't'\nc\n[d]: d.md") == "[a](a.md) [b](b.md) p(c [d]: d.md)"
   expect outline("[^1]: a\n\n    b\n\nc") == "p(a) footnote([^1]: a b) p(b) p(c)"
   expect outline("a\n| b | c |\n|:-|-|\nd \\| e | f") == `p(a) cell(b) cell(c) cell(d \| e) cell(f)`

@@ -10,14 +10,14 @@ fn references(text: Str) -> Text {
   scanned(text).references.map(span => span.of(text).utf8_lossy()).join(" ")
 }
 
-test "links, images and HTML" {
+test "references are found in links, images and HTML" {
   expect references("[a](a.md) ![b](<b c.png> 'title') [c\nd](\n d.md#x\n)")
     == "a.md b c.png d.md#x"
   expect references("[![a](a.png)](b.md) [c [d] e](f.md)") == "a.png b.md f.md"
   expect references(`<a class=x href="a.md">a</a> <img src='b.png'/>`) == "a.md b.png"
 }
 
-test "a poster, an object's data and each path in a srcset" {
+test "a poster, an object's data and each path in a srcset are references" {
   expect references("<video poster=a.png> <object data=' b.svg '> <p data=c.png>") == "a.png b.svg"
   (srcset, paths) = each(
     ("a.png", "a.png"),
@@ -30,7 +30,7 @@ test "a poster, an object's data and each path in a srcset" {
   expect references("<img srcset='{srcset}'>") == Text(paths)
 }
 
-test "what only looks like a link" {
+test "what only looks like a link isn't a reference" {
   text = each(
     `\[a](a.md)`,
     "[a] (a.md)",
@@ -83,7 +83,7 @@ test "only labels that are defined are used" {
   expect labels.map(label => label.name) == ["guide", "guide", "guide", "^1"]
 }
 
-test "anchors" {
+test "any tag's id is an anchor, and so is a link's name" {
   anchors = scanned(`<a name="a"></a> <span id="b&amp;c"> <input name="d">`).anchors
   expect anchors.map(anchor => anchor.name) == ["a", "b&c"]
 }
