@@ -1,4 +1,8 @@
-import ./helpers { topic }
+import ./helpers { library_of, moved, stub, text_of, topic }
+import ./moving { schedule }
+import ./plan { Order }
+import ./refusal { Refusal }
+import ./rehearsal { Write }
 
 // What a link's text becomes if it gets this address in the topic `r/my power.md`.
 fn text_for(link: Str, spelling: Str) -> Text {
@@ -81,4 +85,85 @@ test "new text is only escaped where it would be read as markup, or can't be sho
     ("[a.md?q=a%26b c](a.md?q=a%26b%20c)", "b.md?q=a%26b%20c", "b.md?q=a%26b c"),
     (`[v/{{ _n | f }}.md](<v/{{ _n | f }}.md>)`, `../v/{{ _n | f }}.md`, `../v/{{ _n | f }}.md`),
   ])
+}
+
+test "a text is updated in a topic's opening and in a heading, whose references keep working" {
+  library = library_of(
+    [
+      ("r/a.md", "# A"),
+      ("r/b.md", "See [./a.md](./a.md).\n\n## In [a.md](a.md)\n"),
+      ("c.md", "# [r/b.md](r/b.md#in-amd)\n[top](#rbmd) [b](r/b.md)"),
+    ],
+    "r/b.md",
+  )
+
+  done = moved(library, "move r/a.md -> r/d.md\nmove r/b.md -> s/b.md")
+  expect text_of(done, "s/b.md")
+    == "See [../r/d.md](../r/d.md).\n\n## In [d.md](../r/d.md) \{#in-amd}\n"
+  expect text_of(done, "c.md") == "# [s/b.md](s/b.md#in-amd) \{#rbmd}\n[top](#rbmd) [b](s/b.md)"
+}
+
+// Topics that show a link, for the @, in their opening or in a heading.
+const link_places: List<Text> = [
+  "@",
+  "See @ and [./a.md](./a.md).",
+  "# @ \{#x}",
+  "Text\n\n## [./a.md](./a.md) @ \{#x}",
+]
+
+test "no stage may change a link's words in an opening or a heading, unless they show its address" {
+  form = each(link_places).replace("@", each("[%](a.md)", "[**%**](a.md)", "<a href=a.md>%</a>"))
+  words = each("Power", "Fig. 1", "on/off", "m.md")
+  library = library_of([("a.md", "# A"), ("b.md", form.replace("%", words))])
+  (orders, path) = each(("", "b.md"), ("move b.md -> c.md", "c.md"))
+  var run = schedule(library, plan.parse("plan", orders)).run
+
+  reworded = topic(form.replace("%", each("Steps", "a.md")))
+  expect run.add(:rewrite, [Write.in_place(run.library, path, reworded)]) fails Refusal { .. }
+}
+
+test "a link in an opening or a heading may come to show its address, or stop showing it" {
+  (before, after) =
+    each(("[m.md](r/s.md)", "[m.md](m.md)"), ("[r/s](r/s)", "[m](m)"), ("[s](r/s)", "[s](m)"))
+  form = each(link_places)
+  library = library_of(
+    [("r/s.md", "# S"), ("b.md", form.replace("@", before)), ("o.md", stub("o.md", "b.md"))],
+    "o.md",
+  )
+  (line, path) = each(("", "b.md"), ("move b.md -> c.md", "c.md"))
+  expect text_of(moved(library, "move r/s.md -> m.md\n{line}"), path) == form.replace("@", after)
+}
+
+// The pieces that odd names are made of, between commas.
+const name_marks = "a,b, ,_,*,[,],(,),<,b>,`,\\,|,~,^,!,&,amp,;,%,20,2E,#,?,\{,},',\",é,.,\u{7}"
+
+// An @ stands for a link's text, and a % for its address.
+const link_forms: List<Text> = [
+  "[@](%)",
+  "[_@_](%)",
+  "# [**@**](%) \{#x}",
+  "| a |\n|-|\n| [@](%) |",
+  "A <a href='%'>@</a>",
+  "<p><a href=%><i>@</i></a>",
+]
+
+test "however odd a name is, a link's text shows it, and follows it again" (picks: List<u8>) {
+  pieces = name_marks.split(',').list()
+  name = picks.first_items(6).map(pick => pieces[pick % pieces.size]).join("") + ".md"
+  if name.starts_with(".") { return }  // It would be hidden.
+  form = link_forms.join("\n\n")
+  library = library_of([("r/c.md", ""), ("i.md", form.replace("@", "c.md").replace("%", "r/c.md"))])
+  away = schedule(library, [Order { from: Address { path: "r/c.md" }, to: "r/{name}" }]).run.library
+
+  words = away.topics["i.md"].link_words()
+  expect words.size == link_forms.size
+  if not name.has('{') and not name.has(7) { expect addresses.unescape(words[0]) == name }
+
+  on = schedule(away, [Order { from: Address { path: "r/{name}" }, to: "r/d.md" }]).run.library
+  expect text_of(on, "i.md") == form.replace("@", "d.md").replace("%", "r/d.md")
+}
+
+test "a stub's link keeps its title, even if that's a file's name" {
+  library = library_of([("a.md", stub("a.md", "b.md", "b.md")), ("b.md", "# b.md")], "a.md")
+  expect text_of(moved(library, "move b.md -> c.md"), "a.md") == stub("a.md", "c.md", "b.md")
 }
