@@ -1,7 +1,7 @@
 // The commands' main job, and how they fail.
 import server/scenarios { CommandResult, read_file, run_command, write_file }
-import ./machine { is_unfinished, with_files }
-import ./samples { are_manuals_untouched, manuals_plan, with_manuals }
+import ./machine { expect_refused, is_unfinished, put, with_files }
+import ./samples { are_manuals_untouched, manuals_plan, stub_to, with_manuals }
 
 test "a library that can't be read, or isn't given, is reported" with scenarios {
   with_files([("a.md", "#\u{0} \u{0}A\u{0}")], "", () => {
@@ -42,6 +42,57 @@ test "a preview lists the writes and changes nothing" with scenarios {
 
     expect are_manuals_untouched()
   })
+}
+
+test "a preview lists other files' writes and the folders that would go" with scenarios {
+  files: List<(Str, Str)> = [
+    ("radio/setup.md", "# Setup\n\nSee [power](alarms.md#power).\n"),
+    ("radio/alarms.md", "# Alarms\n\n## Power\n\nRedo the [setup](setup.md).\n"),
+    ("radio/img/rack.png", "rack\n"),
+    ("core/index.md", "# Index\n\n[Setup](../radio/setup.md) ![Rack](../radio/img/rack.png)\n"),
+    ("published.txt", "radio/setup.md\n"),
+  ]
+
+  lines = """
+    move radio/setup.md -> install/radio.md
+    split radio/alarms.md#power -> radio/power.md
+    move radio/img/ -> media/
+    """
+  with_files(files, lines, () => {
+    expect run_command("preview docs plan") == CommandResult {
+      stdout: """
+        create media/rack.png
+        create install/radio.md
+        create radio/power.md
+        link install/radio.md
+        link radio/power.md
+        stub radio/alarms.md
+        stub radio/setup.md
+        rewrite core/index.md
+        retire radio/alarms.md
+        retire radio/img/rack.png
+        remove radio/img/
+        manual   references changed
+        core                      2
+        install                   1
+        radio                     1
+        total                     4
+        1 topic moved, 1 section split off, 2 stubs kept
+        1 other file moved, 0 symbolic links left
+
+        """,
+    }
+  })
+}
+
+test "a plan is refused if the library's stubs form a loop" with scenarios {
+  files: List<(Str, Str)> = [
+    ("radio/a.md", stub_to("b.md")),
+    ("radio/b.md", stub_to("a.md")),
+    ("radio/setup.md", "# Setup\n"),
+  ]
+
+  with_files(files, "move radio/setup.md -> install/radio.md\n", () => expect_refused("loop"))
 }
 
 test "a plan is refused if a published address is mistyped, or a file is in the way"
@@ -101,5 +152,32 @@ test "an empty plan retires the stubs that are no longer published" with scenari
     write_file("docs/published.txt", "")
     expect run_command("apply docs plan").stdout.ends_with("0 stubs kept\n")
     expect read_file("docs/radio/setup.md") is none
+  })
+}
+
+test "an empty plan points a published stub past another, and retires that one" with scenarios {
+  staying: List<(Str, Str)> = [
+    ("install/radio.md", "# Setup\n"),
+    ("published.txt", "radio/old.md\n"),
+  ]
+  with_files(staying, "# Nothing moves.\n", () => {
+    put("radio/old.md", stub_to("setup.md"))
+    put("radio/setup.md", stub_to("../install/radio.md"))
+    put("core/index.md", "# Index\n\n[Setup](../radio/old.md)\n")
+    expect run_command("apply docs plan") == CommandResult {
+      stdout: """
+        manual   references changed
+        core                      1
+        install                   0
+        radio                     0
+        total                     1
+        0 topics moved, 0 sections split off, 1 stub kept
+
+        """,
+    }
+
+    expect read_file("docs/radio/setup.md") is none
+    expect read_file("docs/radio/old.md") == stub_to("../install/radio.md")
+    expect read_file("docs/core/index.md") == "# Index\n\n[Setup](../install/radio.md)\n"
   })
 }

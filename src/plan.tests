@@ -81,3 +81,11 @@ test "no destination is inside a folder that moves" {
   expect complaint("{line} -> {path}\nmove a/ -> b/")
     == "plan: {path} is inside a folder that moves"
 }
+
+test "a folder's line isn't taken for a line about a file with the same name" {
+  expect complaint("move a/ -> b/\nmove a -> c") == "accepted"
+  expect complaint(each("move c -> b\nmove a/ -> b/", "move a/ -> b/\nmove c -> b"))
+    == "plan: b can't be both a file and a folder"
+  expect complaint("move a/ -> b.md")
+    == "plan:1: a/ can't become b.md, since only one of them is a folder's path"
+}

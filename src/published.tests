@@ -86,3 +86,18 @@ test "a plan goes on if what's called published.txt is a folder, or loses no add
   ]
   with_files(files, line, () => { expect run_command("apply docs/r plan").exit_code == 0 })
 }
+
+test "apply checks published.txt against what the move would leave, and preview doesn't"
+    with scenarios {
+  files: List<(Str, Str)> = [("a.md", "# A\n"), ("a.txt", "-> a.md"), ("published.txt", "a.txt\n")]
+  with_files(files, "move a.md -> b.md", () => {
+    expect run_command("apply docs plan")
+      == CommandResult { exit_code: 1, stderr: "topicmove: published.txt: a.txt: no such file\n" }
+    expect run_command("preview docs plan") == CommandResult {
+      exit_code: 1,
+      stderr: "topicmove: a.md has a second address, through the symbolic link a.txt. Remove the link first\n",
+    }
+
+    expect_files(files)
+  })
+}

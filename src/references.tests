@@ -199,6 +199,32 @@ test "a link to a page keeps its form, unless that would name something else" wi
   })
 }
 
+test "a preview lists the topics whose links to a page are clarified first" with scenarios {
+  files: List<(Str, Str)> = [
+    ("radio/setup.markdown", "# Old setup\n"),
+    ("radio/draft.md", "# New setup\n"),
+    ("core/index.md", "# Index\n\nSee [setup.html](../radio/setup.html).\n"),
+  ]
+
+  with_files(files, "move radio/draft.md -> radio/setup.md\n", () => {
+    expect run_command("preview docs plan") == CommandResult {
+      stdout: """
+        clarify core/index.md
+        create radio/setup.md
+        stub radio/draft.md
+        retire radio/draft.md
+        manual  references changed
+        core                     1
+        radio                    0
+        total                    1
+        1 topic moved, 0 sections split off, 0 stubs kept
+        1 link text updated
+
+        """,
+    }
+  })
+}
+
 test "a link in an HTML example keeps its stubs, until the first run after it's gone"
     with scenarios {
   index = """

@@ -127,6 +127,54 @@ test "a move that was begun by a build that kept links' texts is resumed" with s
   })
 }
 
+const older_journal: (Str, Str) =
+  (".topicmove/journal.json", `{"plan": "move radio/setup.md -> install/radio.md\n"}`)
+
+test "an older build's move blocks other plans, and its finished copy is left as it is"
+    with scenarios {
+  staying: List<(Str, Str)> = [
+    ("install/radio.md", "# Setup\n\nSee [./alarms.md](../radio/alarms.md).\n"),
+    ("radio/alarms.md", "# Alarms\n"),
+  ]
+  changing: List<(Str, Str)> = [
+    ("radio/setup.md", "# Setup\n\nSee [./alarms.md](./alarms.md).\n"),
+    ("core/index.md", "# Index\n\nSee [setup.md](../radio/setup.md).\n"),
+    older_journal,
+  ]
+
+  with_files(staying + changing, "move radio/alarms.md -> ops/alarms.md\n", () => {
+    expect run_command("apply docs plan") == stopped_by("an earlier run had another plan")
+    expect run_command("resume docs") == CommandResult {
+      stdout: """
+        manual   references changed
+        core                      1
+        install                   1
+        radio                     0
+        total                     2
+        1 topic moved, 0 sections split off, 0 stubs kept
+        1 link text updated
+
+        """,
+    }
+
+    expect_files(staying + [("core/index.md", "# Index\n\nSee [radio.md](../install/radio.md).\n")])
+  })
+}
+
+test "abandon lists the copy that an older build's move left" with scenarios {
+  files: List<(Str, Str)> = [
+    ("radio/setup.md", "# Setup\n"),
+    ("install/radio.md", "# Setup\n"),
+    ("core/index.md", "[Setup](../radio/setup.md)\n"),
+  ]
+
+  with_files(files + [older_journal], "", () => {
+    expect run_command("abandon docs")
+      == CommandResult { stdout: "install/radio.md is left as a copy of radio/setup.md\n" }
+    expect_files(files)
+  })
+}
+
 test "abandon doesn't call a topic a copy once someone has written in it" with scenarios {
   with_labeled(() => {
     kill_once_written("n/d.md")
@@ -178,4 +226,14 @@ test "abandon lists the files' copies, and the same plan takes them up" with sce
     expect run_command("apply docs plan").exit_code == 0
     expect_files(stopped_when_moved)
   })
+}
+
+test "abandon doesn't take a file for a copy of the folder that was to have its name"
+    with scenarios {
+  files: List<(Str, Str)> = [
+    ("r/a.png", "a"),
+    ("s", ""),
+    (".topicmove/journal.json", `{"plan": "move r/ -> s/"}`),
+  ]
+  with_files(files, "", () => { expect run_command("abandon docs") == CommandResult {} })
 }
