@@ -1,4 +1,5 @@
-// A new folder that stands for a moved one takes its permissions from that one, which is its model.
+// Makes a move's new folders, and removes its old ones. A new folder that stands for a moved one
+// takes its permissions from that one, which is its model.
 part of disk
 
 // Returns each new folder's model, or refuses if the folders that it stands for differ.
@@ -65,4 +66,20 @@ pub fn LibraryFolder.limit_owners(self, models: Map<Text, Text>) {
       @permissions_of(model).limit_owner_of(@folder.subfolder(place))
     }
   }
+}
+
+// Each folder has to come before its parent. One stays if someone has just saved a file in it.
+pub fn LibraryFolder.remove_empty(self, folders: [Text]) {
+  claim before io.Folder.remove_folder_if_empty(_, path, _) { folders.has(path) }
+  claim never uses files except [io.Folder.remove_folder_if_empty, io.Folder.sync_all]
+
+  var parents = Set<Text>()
+  for name in folders {
+    if @folder.remove_folder_if_empty(name, durable: false) {
+      _ = parents.swap_remove(name)
+      parents.add(addresses.folder_of(name))
+    }
+  }
+
+  @folder.sync_all(parents.keys())
 }
