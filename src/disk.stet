@@ -9,6 +9,7 @@ import json
 import system
 import unix
 import ./addresses { Address, Root }
+import ./disk/draft_names { is_draft }
 import ./journal { Journal }
 import ./library { Library, target_in }
 import ./other_files { File }

@@ -36,7 +36,8 @@ test "whichever call fails, the message names the topic that it was for, and the
   folder.commit(stages[at]) catch Refusal(refused) {
     (subject, cause) = refused.message.cut_text(": ")
     expect call < calls and (try cause).ends_with("{system.FsError.other}")
-    expect not refused.message.contains("drafts/") and not refused.message.contains(draft_prefix)
+    expect not refused.message.contains("drafts/")
+      and not refused.message.contains(".topicmove-draft-")
 
     // Only the drafts' folder is shared by both topics.
     if subject == "can't {verb} {paths[0]} and 1 other topic" {

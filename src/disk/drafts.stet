@@ -3,36 +3,31 @@
 // from.
 part of disk
 
-const drafts_folder = ".topicmove/drafts"
-const draft_prefix = ".topicmove-draft-"
-
-// Most drafts are `depth` below the drafts' folder. But those from a folder that keeps anyone out
+// Most drafts are `depth` below the shared folder. But those from a folder that keeps anyone out
 // stay in that folder, where its permissions cover them, and where a colleague who may write there
 // can clear them away. `kept_in` has those folders, by their changes' indexes.
 type Drafts { depth: Size, kept_in: Map<Size, Text>, user: Int }
 
-fn Drafts.place(self) -> Text { drafts_folder + "/d".repeat(@depth) }
-
 fn Drafts.name(self, index: Size) -> Text {
-  folder = @kept_in.get(index) else return "{@place()}/{index}"
-  "{folder}/{draft_prefix}{@user}-{index}"
+  folder = @kept_in.get(index) else return draft_names.shared_file(@depth, index)
+  draft_names.private_file(folder, @user, index)
 }
-
-fn is_draft(path: Str) -> Bool { (path.cut_last('/').1 else path).starts_with(draft_prefix) }
 
 fn LibraryFolder.drafts_for(self, stage: Stage) -> Drafts {
   user = Process.user()
-  var kept_in = Map<Size, Text>(), places = Map<Text, Text?>()
+  var kept_in = Map<Size, Text>(), known = Map<Text, Text?>()
   for i, change in stage.changes {
     // A draft has its origin's contents at first, and then those that it replaced.
     for path in [change.origin, if change.before is none { change.origin } else { change.path }] {
       folder = addresses.folder_of(path)
-      if not places.has(folder) {
-        places[folder] = @private_place(folder, user) catch e { fail @unwritten([change], e) }
+      if not known.has(folder) {
+        known[folder] = @private_drafts_folder(folder, user) catch e {
+          fail @unwritten([change], e)
+        }
       }
 
-      if places[folder] is some(place) {
-        kept_in[i] = place
+      if known[folder] is some(private) {
+        kept_in[i] = private
         break
       }
     }
@@ -42,13 +37,13 @@ fn LibraryFolder.drafts_for(self, stage: Stage) -> Drafts {
 }
 
 // Returns where a folder's drafts stay, or none if all who can enter the library can enter it.
-fn LibraryFolder.private_place(self, folder: Str, user: Int) -> Text? {
+fn LibraryFolder.private_drafts_folder(self, folder: Str, user: Int) -> Text? {
   for name in addresses.folders_above("{folder}/") {
     if name.is_empty() or @permissions_of(name).lets_everyone_in() { continue }
 
     // `stage` fails for a file of a group that this user isn't in, if the draft inherits an ACL.
     has_default_acl = not @permissions_of(folder).default_acl.is_empty()
-    return if has_default_acl { "{folder}/{draft_prefix}{user}" } else { Text(folder) }
+    return if has_default_acl { draft_names.private_subfolder(folder, user) } else { Text(folder) }
   }
 
   none
@@ -59,17 +54,17 @@ fn LibraryFolder.permissions_of(self, folder: Str) -> Permissions {
 }
 
 // Makes the subfolders in which drafts inherit no ACL.
-fn LibraryFolder.make_places(self, stage: Stage, drafts: Drafts) {
+fn LibraryFolder.make_private_subfolders(self, stage: Stage, drafts: Drafts) {
   claim before io.Folder.make_folders(_, path, _, _) { is_draft(path) }
   claim never uses files except [files.read, io.Folder.make_folders, permissions.remove_default_acl]
 
   var made = Set<Text>()
-  for i, place in drafts.kept_in {
-    if not is_draft(place) or made.has(place) { continue }
-    made.add(place)
+  for i, folder in drafts.kept_in {
+    if not is_draft(folder) or made.has(folder) { continue }
+    made.add(folder)
     {
-      @folder.make_folders(place)
-      permissions.remove_default_acl(@folder.subfolder(place))
+      @folder.make_folders(folder)
+      permissions.remove_default_acl(@folder.subfolder(folder))
     } catch e {
       fail @unwritten([stage.changes[i]], e)
     }
@@ -77,7 +72,7 @@ fn LibraryFolder.make_places(self, stage: Stage, drafts: Drafts) {
 }
 
 // Removes what a finished stage has left in private folders.
-fn LibraryFolder.clear_places(self, stage: Stage, drafts: Drafts) {
+fn LibraryFolder.clear_private_drafts(self, stage: Stage, drafts: Drafts) {
   claim before io.Folder.remove(_, path, _) {
     is_draft(path) or any i, _ in drafts.kept_in { path == drafts.name(i) }
   }
@@ -90,10 +85,10 @@ fn LibraryFolder.clear_places(self, stage: Stage, drafts: Drafts) {
     }
   }
 
-  places = Set.of(drafts.kept_in.values()).keys()
-  @folder.sync_all(places)
-  for place in places {
-    if is_draft(place) { @folder.remove(place) }
+  folders = Set.of(drafts.kept_in.values()).keys()
+  @folder.sync_all(folders)
+  for folder in folders {
+    if is_draft(folder) { @folder.remove(folder) }
   }
 }
 

@@ -19,17 +19,35 @@ fn LibraryFolder.unwritten(self, changes: [Change], failure: io.Error) -> Refusa
     ""
   }
 
-  is_own_file = failure.path == @folder.name_of(first.path)
-    or failure.path.starts_with("{@folder.name_of(drafts_folder)}/")
-  (folder, draft) = failure.path.cut_text("/{draft_prefix}")
-  cause = if is_own_file
-      or (draft is not none and folder == @folder.name_of(addresses.folder_of(first.path))) {
-    "{failure.reason}"
-  } else if draft is not none {
-    "{folder}: {failure.reason}"
-  } else {
-    failure.unquoted()
+  refuse("can't {verb} {first.path}{others}: {@cause(first.path, failure)}")
+}
+
+// Says why `path` couldn't be written. It only names what was at fault if that's another file, or
+// another folder that its draft was in.
+fn LibraryFolder.cause(self, path: Str, failure: io.Error) -> Text {
+  if failure.path == @folder.name_of(path)
+      or failure.path.starts_with("{@folder.name_of(draft_names.shared_folder)}/") {
+    return "{failure.reason}"
   }
 
-  refuse("can't {verb} {first.path}{others}: {cause}")
+  host = draft_names.host_folder(failure.path) else return failure.unquoted()
+  is_own_folder = host == @folder.name_of(addresses.folder_of(path))
+  if is_own_folder { "{failure.reason}" } else { "{host}: {failure.reason}" }
+}
+
+// When a step that topics share fails, such as a sync, its path has to say which it was for.
+fn LibraryFolder.changes_needing(
+  self,
+  stage: Stage,
+  drafts: Drafts,
+  failure: io.Error,
+) -> List<Change> {
+  var concerned = List<Change>()
+  for i, change in stage.changes {
+    folder = addresses.folder_of(change.path)
+    needed = [drafts.name(i), folder, drafts.kept_in.get(i) else folder]
+    if needed.any(path => @folder.name_of(path) == failure.path) { concerned.push(change) }
+  }
+
+  if concerned.is_empty() { stage.changes } else { concerned }
 }

@@ -5,17 +5,17 @@ part of disk
 // Returns each new folder's model, or refuses if the folders that it stands for differ.
 pub fn LibraryFolder.models_for(self, origins: Map<Text, List<Text>>) -> Map<Text, Text> {
   var models = Map<Text, Text>()
-  for place, olds in origins {
+  for path, olds in origins {
     model = olds[0]
     for other in olds[1..] {
       if not @permissions_of(other).matches(@permissions_of(model)) {
         fail refuse(
-          "{model}/ and {other}/ have different permissions, so they can't be merged into the new folder {place}/"
+          "{model}/ and {other}/ have different permissions, so they can't be merged into the new folder {path}/"
         )
       }
     }
 
-    models[place] = model
+    models[path] = model
   }
 
   models
@@ -51,7 +51,7 @@ fn LibraryFolder.make_like(self, path: Str, wanted: Permissions) {
 
   parent = addresses.folder_of(path)
   if not parent.is_empty() and not @folder.exists(parent) { @folder.make_folders(parent) }
-  draft = Text("{parent}/{draft_prefix}{Process.user()}-folder".trim_prefix("/"))
+  draft = draft_names.new_folder(parent, Process.user())
   @folder.make_folders(draft, mode: 0o700, durable: false)
   wanted.give_to(@folder.subfolder(draft))
   @folder.rename_new(draft, path)
@@ -61,9 +61,9 @@ fn LibraryFolder.make_like(self, path: Str, wanted: Permissions) {
 pub fn LibraryFolder.limit_owners(self, models: Map<Text, Text>) {
   claim never uses files except [files.read, Permissions.limit_owner_of]
 
-  for place, model in models {
-    if @folder.exists(model) and @folder.exists(place) {
-      @permissions_of(model).limit_owner_of(@folder.subfolder(place))
+  for path, model in models {
+    if @folder.exists(model) and @folder.exists(path) {
+      @permissions_of(model).limit_owner_of(@folder.subfolder(path))
     }
   }
 }

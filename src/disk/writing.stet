@@ -10,15 +10,7 @@ pub fn LibraryFolder.commit(self, stage: Stage, models: Map<Text, Text> = Map())
 
   drafts = @drafts_for(stage)
   @write(stage, drafts, models) catch io.Error(failure) {
-    // This was a step that topics share, such as a sync, so its path has to say which it was for.
-    var concerned = List<Change>()
-    for i, change in stage.changes {
-      folder = addresses.folder_of(change.path)
-      needed = [drafts.name(i), folder, drafts.kept_in.get(i) else folder]
-      if needed.any(path => @folder.name_of(path) == failure.path) { concerned.push(change) }
-    }
-
-    fail @unwritten(if concerned.is_empty() { stage.changes } else { concerned }, failure)
+    fail @unwritten(@changes_needing(stage, drafts, failure), failure)
   }
 }
 
@@ -50,7 +42,7 @@ fn LibraryFolder.write(self, stage: Stage, drafts: Drafts, models: Map<Text, Tex
     any i in 0..stage.changes.size { draft == drafts.name(i) }
   }
 
-  claim before io.Folder.remove_tree(_, path, _) { path == drafts_folder }
+  claim before io.Folder.remove_tree(_, path, _) { path == draft_names.shared_folder }
   claim never uses files except [
     files.read,
     io.Folder.remove_tree,
@@ -59,14 +51,14 @@ fn LibraryFolder.write(self, stage: Stage, drafts: Drafts, models: Map<Text, Tex
     io.Folder.sync,
     io.Folder.sync_all,
     LibraryFolder.make_folders,
-    LibraryFolder.make_places,
-    LibraryFolder.clear_places,
+    LibraryFolder.make_private_subfolders,
+    LibraryFolder.clear_private_drafts,
     LibraryFolder.prepare_file,
     LibraryFolder.put_in_place,
   ]
 
-  @folder.remove_tree(drafts_folder, durable: false)
-  @folder.make_folders(drafts.place())
+  @folder.remove_tree(draft_names.shared_folder, durable: false)
+  @folder.make_folders(draft_names.shared_subfolder(drafts.depth))
   folders = Set.of(stage.changes.map(change => Text(addresses.folder_of(change.path)))).keys()
   if stage.step is :create {
     for name in folders {
@@ -77,7 +69,7 @@ fn LibraryFolder.write(self, stage: Stage, drafts: Drafts, models: Map<Text, Tex
     }
   }
 
-  @make_places(stage, drafts)
+  @make_private_subfolders(stage, drafts)
   var unsynced = List<Text>()
   for i, change in stage.changes {
     invariant every done in 0..i {
@@ -111,11 +103,11 @@ fn LibraryFolder.write(self, stage: Stage, drafts: Drafts, models: Map<Text, Tex
 
   // A removal was a move into the drafts, which only lasts once its new folder is synced as well.
   if stage.changes.any(change => change.after is none) {
-    @folder.sync(drafts.place())
+    @folder.sync(draft_names.shared_subfolder(drafts.depth))
     @folder.sync_all(folders)
   }
 
-  @clear_places(stage, drafts)
+  @clear_private_drafts(stage, drafts)
 }
 
 // Makes the draft of a file that isn't a topic. Returns what has to be synced before the change.
