@@ -1,4 +1,7 @@
 // Addresses in the library, and how a reference spells one. Nothing here looks at the disk.
+//
+// A folder's path never ends in a slash, and the library's own is "". The slash that a user writes
+// is taken off when a line is read, and only put back in what's printed.
 import html
 import system
 
@@ -52,18 +55,25 @@ pub fn folder_of(path: Str) -> Str {
   if name is none { "" } else { folder }
 }
 
-// Returns the folders that a path is in, from the deepest to the library's own, which is "".
+// Returns the folders that a path is in, from the deepest to the library's own.
 pub fn folders_above(path: Str) -> List<Str> {
   path.bytes.find_all_bytes("/").map(at => path[..at]).reversed() + [path[..0]]
 }
 
-// Each moving folder's new path, by its old one. Neither ends in a slash.
+pub fn folder_and_above(folder: Str) -> List<Str> { [folder] + folders_above(folder) }
+
+// Whether a path is below a folder other than the library's own.
+pub fn is_below(path: Str, folder: Str) -> Bool {
+  path.get(folder.size) == '/' and path.starts_with(folder)
+}
+
+// Each moving folder's new path, by its old one.
 pub data FolderMoves { places: Map<Text, Text> = Map() }
 
 // Returns where the deepest move that covers a path takes it. A move covers its own folder too.
 pub fn FolderMoves.place_of(self, path: Str) -> Text? {
   if @places.is_empty() { return none }
-  for folder in [path] + folders_above(path) {
+  for folder in folder_and_above(path) {
     if @places.get(folder) is some(place) { return place + path[folder.size..] }
   }
 
@@ -212,7 +222,7 @@ fn Root.is_spelling_of(self, spelling: [u8], from: Str, path: Str, paths: Set<Te
 // Whether the symbolic link `link`, which leads to `target`, gives the file `path` a second name.
 pub fn Root.is_alias(self, link: Str, target: Str, path: Str) -> Bool {
   end = @link_end(link, target)
-  end == path or path.starts_with("{end}/") or end.split('/').all(name => name is "" | "..")
+  end == path or is_below(path, end) or end.split('/').all(name => name is "" | "..")
 }
 
 // Returns the path that the symbolic link `link` leads straight to.

@@ -102,7 +102,7 @@ test "a plan and published.txt can name any topic, section or folder" (
   expect published.parse("./{top.path}\n./{section.label()}").addresses == Set.of([top, section])
 
   folder = "new/{top.path}".trim_suffix("{file.text}.md")
-  expect published.parse(folder).folders == [Text(folder)]
+  expect published.parse(folder).folders == [Text(folder.trim_suffix("/"))]
 }
 
 test "an address in a plan stays inside the library" {

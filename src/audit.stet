@@ -58,11 +58,11 @@ pub fn published_problems(library: Library, atlas: Atlas) -> List<Text> {
   }
 
   for folder in library.published.folders {
-    if not library.topics.any((path, _) => path.starts_with(folder))
+    if not library.topics.any((path, _) => addresses.is_below(path, folder))
         and not library.files.any(
-          (path, _) => path.starts_with(folder) and not addresses.is_hidden(path)
+          (path, _) => addresses.is_below(path, folder) and not addresses.is_hidden(path)
         ) {
-      problems.push("{published.file_name}: {folder}: no topics there")
+      problems.push("{published.file_name}: {folder}/: no topics there")
     }
   }
 

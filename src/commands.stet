@@ -76,7 +76,9 @@ pub fn abandon(path: Path) {
   atlas = library.atlas()
   orders = orders_left(journal, library)
   copies = orders.filter(
-    order => not atlas.is_stub(order.from) and atlas.is_section(Address { path: order.to })
+    order => not order.is_folder
+      and not atlas.is_stub(order.from)
+      and atlas.is_section(Address { path: order.to })
   )
   are_unedited = can_go_on(library, orders)
   print(copies.map(order => if is_copy(folder, order, are_unedited) {
@@ -110,9 +112,7 @@ fn all_orders(journal: Journal) -> List<Order> {
 // Once the topics are placed, a file that's no longer at its old path has been moved too.
 fn orders_left(journal: Journal, library: Library) -> List<Order> {
   all_orders(journal).filter(order => {
-    not journal.is_placed
-      or order.kind() is :folder
-      or library.files.get(order.from.path) is some(:plain)
+    not journal.is_placed or order.is_folder or library.files.get(order.from.path) is some(:plain)
   })
 }
 

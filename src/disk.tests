@@ -74,5 +74,5 @@ test "published.txt isn't trusted while someone is writing it" {
 
 test "published.txt may begin with a byte order mark" {
   Fs.write_file("docs/published.txt", "\u{feff}a/\r\n")
-  expect open_to_read("docs").load().published.folders == ["a/"]
+  expect open_to_read("docs").load().published.folders == ["a"]
 }

@@ -17,9 +17,8 @@ pub fn contents(library: Library, orders: [Order]) -> List<Text> {
   }
 
   for folder, _ in moves.places {
-    prefix = "{folder}/"
-    if not found.any(path => path.starts_with(prefix)) {
-      fail refuse("{prefix} holds nothing that can move")
+    if not found.any(path => addresses.is_below(path, folder)) {
+      fail refuse("{folder}/ holds nothing that can move")
     }
   }
 
@@ -29,7 +28,7 @@ pub fn contents(library: Library, orders: [Order]) -> List<Text> {
 // Adds an order for each of the folders' contents that has no line of its own.
 pub fn expand(take orders: List<Order>, paths: [Text]) -> List<Order> {
   moves = plan.folder_moves(orders)
-  named = Set.of(orders.map(order => order.from))
+  named = Set.of(orders.filter(order => not order.is_folder).map(order => order.from))
   for path in paths {
     from = Address { path }
     to = moves.place_of(path)
@@ -47,7 +46,7 @@ pub fn origins(library: Library, orders: [Order]) -> Map<Text, List<Text>> {
   moves = plan.folder_moves(orders)
   var sources = Set<Text>(), needed = Set<Text>()
   for order in orders {
-    if order.kind() is :folder { continue }
+    if order.is_folder { continue }
     for folder in addresses.folders_above(order.from.path) { sources.add(folder) }
     for folder in addresses.folders_above(order.to) { needed.add(folder) }
   }

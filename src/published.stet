@@ -5,14 +5,13 @@ import ./refusal { Refusal, refuse }
 
 pub const file_name = "published.txt"
 
-// Each folder ends in a slash.
 pub data Published { addresses: Set<Address> = Set(), folders: List<Text> = [] }
 
 // A published topic's sections are published too, and so is everything below a published folder.
 pub fn Published.has(self, address: Address) -> Bool {
   @addresses.has(address)
     or @addresses.has(address.top())
-    or @folders.any(folder => address.path.starts_with(folder))
+    or @folders.any(folder => addresses.is_below(address.path, folder))
 }
 
 pub fn parse(text: Str) -> Published {
@@ -33,10 +32,10 @@ pub fn parse_below(folder: Str, text: Str) -> Published {
 }
 
 fn Published.add(edit self, entry: Str) {
-  name = entry.strip_suffix("/") else return @addresses.add(plan.address(entry))
-  folder =
-    addresses.parse_path(name) else fail refuse("`{entry}` isn't a folder inside the library")
-  @folders.push("{folder}/")
+  match plan.parse_folder(entry) {
+    some(folder) => @folders.push(folder)
+    none => @addresses.add(plan.parse_address(entry))
+  }
 }
 
 test "a line publishes a section, a topic, another file or a folder" {

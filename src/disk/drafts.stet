@@ -38,7 +38,7 @@ fn LibraryFolder.drafts_for(self, stage: Stage) -> Drafts {
 
 // Returns where a folder's drafts stay, or none if all who can enter the library can enter it.
 fn LibraryFolder.private_drafts_folder(self, folder: Str, user: Int) -> Text? {
-  for name in addresses.folders_above("{folder}/") {
+  for name in addresses.folder_and_above(folder) {
     if name.is_empty() or @permissions_of(name).lets_everyone_in() { continue }
 
     // `stage` fails for a file of a group that this user isn't in, if the draft inherits an ACL.

@@ -25,7 +25,7 @@ pub fn LibraryFolder.models_for(self, origins: Map<Text, List<Text>>) -> Map<Tex
 fn LibraryFolder.make_folders(self, path: Str, models: Map<Text, Text>) {
   claim never uses files except [files.read, io.Folder.make_folders, LibraryFolder.make_like]
 
-  for name in reverse addresses.folders_above("{path}/") {
+  for name in reverse addresses.folder_and_above(path) {
     if models.get(name) is some(model) and not @folder.exists(name) {
       wanted = @permissions_of(model)
       @make_like(name, wanted) catch e { fail @folder.error(name, e.reason) }
