@@ -50,43 +50,43 @@ fn linked_file(library: Library, path: Str) -> Text? {
 }
 
 // A file that's there already is taken as the copy. Only the disk can say whether it is one.
-pub fn create(edit run: Rehearsal) {
-  claim identical(run.library_before(0), (old run).library_before(0))
+pub fn create(edit rehearsal: Rehearsal) {
+  claim identical(rehearsal.library_before(0), (old rehearsal).library_before(0))
 
   var writes = List<Write>()
-  for source in run.homes.files {
-    path = home(run, source)
-    if run.library.files.get(path) is some(existing) {
+  for source in rehearsal.homes.files {
+    path = home(rehearsal, source)
+    if rehearsal.library.files.get(path) is some(existing) {
       if existing is :plain { continue }
-      if linked_file(run.library, path) != source { fail refusal.not_plain(path) }
+      if linked_file(rehearsal.library, path) != source { fail refusal.not_plain(path) }
     }
 
     writes.push(Write { path, file: :plain, origin: source })
   }
 
-  run.add(:create, writes)
+  rehearsal.add(:create, writes)
 }
 
 // Returns the writes that point symbolic links at their files' new paths.
-pub fn repointed(run: Rehearsal) -> List<Write> {
-  run.library.files.filter_map((path, _) => {
-    end = try linked_file(run.library, path)
-    if run.homes.files.has(end) { some(link(path, home(run, end))) } else { none }
+pub fn repointed(rehearsal: Rehearsal) -> List<Write> {
+  rehearsal.library.files.filter_map((path, _) => {
+    end = try linked_file(rehearsal.library, path)
+    if rehearsal.homes.files.has(end) { some(link(path, home(rehearsal, end))) } else { none }
   })
 }
 
 // Leaves a stub at each old path that's published or `in_use`. Returns the removals of the others.
-pub fn leave_stubs(edit run: Rehearsal, in_use: Set<Address>) -> List<Write> {
+pub fn leave_stubs(edit rehearsal: Rehearsal, in_use: Set<Address>) -> List<Write> {
   var stubs = List<Write>(), removals = List<Write>()
-  for path in run.homes.files {
-    if in_use.has(Address { path }) or run.library.published.has(Address { path }) {
-      stubs.push(link(path, home(run, path)))
+  for path in rehearsal.homes.files {
+    if in_use.has(Address { path }) or rehearsal.library.published.has(Address { path }) {
+      stubs.push(link(path, home(rehearsal, path)))
     } else {
-      removals.push(Write { path, origin: path, copies: [home(run, path)] })
+      removals.push(Write { path, origin: path, copies: [home(rehearsal, path)] })
     }
   }
 
-  run.add(:stub, stubs)
+  rehearsal.add(:stub, stubs)
   removals
 }
 
@@ -94,4 +94,4 @@ fn link(path: Str, to: Text) -> Write {
   Write { path, file: :link(addresses.relative(path, to)), origin: path, copies: [to] }
 }
 
-fn home(run: Rehearsal, path: Str) -> Text { run.homes.of(Address { path }).path }
+fn home(rehearsal: Rehearsal, path: Str) -> Text { rehearsal.homes.of(Address { path }).path }

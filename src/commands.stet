@@ -36,16 +36,16 @@ pub fn preview(path: Path, plan_text: Str) {
   orders = folders.expand(lines, folders.contents(library, lines))
   below = folder.published_below(library)
   schedule = moving.schedule(library, orders)
-  check_kept(below, schedule.run)
-  folder.check_paths(schedule.run.stages, schedule.run.library)
-  _ = folder.models_for(folders.origins(schedule.run.library, orders))
+  check_kept(below, schedule.rehearsal)
+  folder.check_paths(schedule.rehearsal.stages, schedule.rehearsal.library)
+  _ = folder.models_for(folders.origins(schedule.rehearsal.library, orders))
 
-  for stage in schedule.run.stages {
+  for stage in schedule.rehearsal.stages {
     print(stage.changes.map(change => "{stage.step.name} {change.path}").sorted())
   }
 
-  print(folders.emptied(schedule.run.library, orders).map(name => "remove {name}/"))
-  print(report.lines(schedule.run.library, orders, schedule.counts, schedule.text_counts))
+  print(folders.emptied(schedule.rehearsal.library, orders).map(name => "remove {name}/"))
+  print(report.lines(schedule.rehearsal.library, orders, schedule.counts, schedule.text_counts))
 }
 
 // A failure that left a journal behind.
@@ -162,15 +162,15 @@ fn Run.finish(edit self, path: Path, folder: LibraryFolder) {
   }
 
   // The stages were rehearsed on the library as it was last read.
-  claim before carry_out(_, run, _, _) {
+  claim before carry_out(_, rehearsal, _, _) {
     LibraryFolder.load.calls.size == carry_out.calls.size + 1
       and last LibraryFolder.load returned library
-      and identical(run.library_before(0), library)
+      and identical(rehearsal.library_before(0), library)
   }
 
   // **No stub is retired while a line of published.txt leads nowhere,** even in a resumed run.
-  claim before carry_out(_, run, _, _) {
-    check_published(library: run.library, atlas: run.atlas) returned _
+  claim before carry_out(_, rehearsal, _, _) {
+    check_published(library: rehearsal.library, atlas: rehearsal.atlas) returned _
   }
 
   claim if LibraryFolder.commit called { @is_saved }
@@ -188,14 +188,14 @@ fn Run.finish(edit self, path: Path, folder: LibraryFolder) {
 
     below = folder.published_below(library)
     schedule = moving.schedule(library, orders_left(@journal, library))
-    check_kept(below, schedule.run)
+    check_kept(below, schedule.rehearsal)
 
     // The list may have changed since the move began. An address may also lack its topic just now,
     // if that was a copy which had to be removed, so this goes by what the round will leave.
-    check_published(schedule.run.library, schedule.run.atlas)
-    stages = schedule.run.stages
-    folder.check_paths(stages, schedule.run.library)
-    models = folder.models_for(folders.origins(schedule.run.library, all_orders(@journal)))
+    check_published(schedule.rehearsal.library, schedule.rehearsal.atlas)
+    stages = schedule.rehearsal.stages
+    folder.check_paths(stages, schedule.rehearsal.library)
+    models = folder.models_for(folders.origins(schedule.rehearsal.library, all_orders(@journal)))
 
     for place, model in models { @journal.folder_models[place] = model }
     @journal.note(schedule.counts, schedule.text_counts)
@@ -205,13 +205,13 @@ fn Run.finish(edit self, path: Path, folder: LibraryFolder) {
     if round == 0 { folder.remove_drafts() }
 
     is_last = stages.all(stage => stage.step is :retire)
-    carry_out(folder, schedule.run, models, may_retire: is_last)
+    carry_out(folder, schedule.rehearsal, models, may_retire: is_last)
     if is_last {
       folder.limit_owners(@journal.folder_models)
-      folder.remove_empty(folders.emptied(schedule.run.library, lines))
+      folder.remove_empty(folders.emptied(schedule.rehearsal.library, lines))
       print(
         report.lines(
-          schedule.run.library,
+          schedule.rehearsal.library,
           all_orders(@journal),
           @journal.counts,
           @journal.text_counts,
@@ -224,17 +224,22 @@ fn Run.finish(edit self, path: Path, folder: LibraryFolder) {
   fail refuse("references to the old addresses keep being added")
 }
 
-fn carry_out(folder: LibraryFolder, run: Rehearsal, models: Map<Text, Text>, may_retire: Bool) {
+fn carry_out(
+  folder: LibraryFolder,
+  rehearsal: Rehearsal,
+  models: Map<Text, Text>,
+  may_retire: Bool,
+) {
   // **Stages are written in the order that they were checked in,** and none is skipped.
   claim before LibraryFolder.commit(_, stage, _) {
-    LibraryFolder.commit.calls.size < run.stages.size
-      and identical(stage, run.stages[LibraryFolder.commit.calls.size])
+    LibraryFolder.commit.calls.size < rehearsal.stages.size
+      and identical(stage, rehearsal.stages[LibraryFolder.commit.calls.size])
       and LibraryFolder.commit never failed
   }
 
-  claim if succeeds and may_retire { LibraryFolder.commit.calls.size == run.stages.size }
+  claim if succeeds and may_retire { LibraryFolder.commit.calls.size == rehearsal.stages.size }
 
-  for stage in run.stages {
+  for stage in rehearsal.stages {
     if stage.step is :retire and not may_retire { return }
     folder.commit(stage, models)
   }
@@ -246,9 +251,9 @@ fn check_published(library: Library, atlas: Atlas) {
 }
 
 // A list that the plan moves is just another file.
-fn check_kept(published_below: Map<Address, Text>, run: Rehearsal) {
+fn check_kept(published_below: Map<Address, Text>, rehearsal: Rehearsal) {
   for address, list in published_below {
-    if run.library.has(list) and not run.atlas.entries.has(address) {
+    if rehearsal.library.has(list) and not rehearsal.atlas.entries.has(address) {
       fail refuse(
         "{list} publishes {address.label()}. Give the folder that holds it as the library"
       )

@@ -14,7 +14,7 @@ fn stages_of_move() -> List<Stage> {
   }
 
   orders = plan.parse("plan", "move a/old.md -> c/d/new.md\nmove b/old.md -> e/new.md")
-  moving.schedule(open_to_read("docs").load(), orders).run.stages
+  moving.schedule(open_to_read("docs").load(), orders).rehearsal.stages
 }
 
 // More calls than a stage makes.

@@ -50,7 +50,7 @@ test "a section that an example links to is split off first, unless it needs tha
   orders = "split r/a.md#x -> s/a.md\nsplit r/b.md#x -> s/b.md"
   (a, b) = ("# A\n# X\n<code>[b](b.md#x)</code>\n", "# B\n# X\n<code>[a](a.md#x)</code>\n")
   done = schedule(library_of([("r/a.md", a), ("r/b.md", "# B\n# X\n")]), plan.parse("plan", orders))
-  expect done.run.stages[..2].map(stage => stage.changes[0].path) == ["s/b.md", "s/a.md"]
+  expect done.rehearsal.stages[..2].map(stage => stage.changes[0].path) == ["s/b.md", "s/a.md"]
   expect complaint(library_of([("r/a.md", a), ("r/b.md", b)]), orders).starts_with("r/a.md:3: ")
 }
 

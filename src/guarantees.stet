@@ -109,7 +109,7 @@ proof fn checked_link_works(
 // **A published address works all through a move.** At any point in any stage, it reaches the
 // section that it did at the start or its copy, which opens on the same text.
 pub proof fn published_addresses_keep_working(
-  run: Rehearsal,
+  rehearsal: Rehearsal,
   index: Size,
   library: Library,
   now: Atlas,
@@ -117,15 +117,17 @@ pub proof fn published_addresses_keep_working(
   hops: Int,
   at: Arrival,
 ) {
-  require index < run.stages.size, run.stages[index].trial.may_leave(library, now), hops >= 0
-  require run.library_before(0).published.has(address)
-  require arrives(run.atlas_before(0), run.homes, address, hops, at)
-  claim arrives(now, run.homes, address, hops + index + 1, at)
+  require index < rehearsal.stages.size,
+    rehearsal.stages[index].trial.may_leave(library, now),
+    hops >= 0
+  require rehearsal.library_before(0).published.has(address)
+  require arrives(rehearsal.atlas_before(0), rehearsal.homes, address, hops, at)
+  claim arrives(now, rehearsal.homes, address, hops + index + 1, at)
 
-  spec trial = run.stages[index].trial
+  spec trial = rehearsal.stages[index].trial
   if index > 0 {
     published_addresses_keep_working(
-      run,
+      rehearsal,
       index - 1,
       trial.before,
       trial.transition.before,
@@ -135,27 +137,32 @@ pub proof fn published_addresses_keep_working(
     )
   }
 
-  published_list_stays(run, index)
+  published_list_stays(rehearsal, index)
   atlas.references_keep_working(trial.transition, now, address, hops + index, at)
 }
 
 // **Stubs never form a loop.** At any point in any stage, those from every address come to an end.
 pub proof fn no_move_makes_a_loop(
-  run: Rehearsal,
+  rehearsal: Rehearsal,
   index: Size,
   library: Library,
   now: Atlas,
   address: Address,
 ) {
-  require index < run.stages.size, run.stages[index].trial.may_leave(library, now)
-  claim not now.is_stub(walk(now, address, run.atlas_before(0).entries.size + index + 1))
+  require index < rehearsal.stages.size, rehearsal.stages[index].trial.may_leave(library, now)
+  claim not now.is_stub(walk(now, address, rehearsal.atlas_before(0).entries.size + index + 1))
 
-  spec trial = run.stages[index].trial
+  spec trial = rehearsal.stages[index].trial
   if index > 0 {
-    no_move_makes_a_loop(run, index - 1, trial.before, trial.transition.before, address)
+    no_move_makes_a_loop(rehearsal, index - 1, trial.before, trial.transition.before, address)
   }
 
-  atlas.stubs_never_loop(trial.transition, now, address, run.atlas_before(0).entries.size + index)
+  atlas.stubs_never_loop(
+    trial.transition,
+    now,
+    address,
+    rehearsal.atlas_before(0).entries.size + index,
+  )
 }
 
 // **No file is lost,** even if nothing refers to it. At any point in a stage, a file or a section
@@ -178,11 +185,11 @@ pub proof fn nothing_is_lost(
   }
 }
 
-proof fn published_list_stays(run: Rehearsal, index: Size) {
-  require index < run.stages.size
-  claim identical(run.library_before(index).published, run.library_before(0).published)
+proof fn published_list_stays(rehearsal: Rehearsal, index: Size) {
+  require index < rehearsal.stages.size
+  claim identical(rehearsal.library_before(index).published, rehearsal.library_before(0).published)
 
-  if index > 0 { published_list_stays(run, index - 1) }
+  if index > 0 { published_list_stays(rehearsal, index - 1) }
 }
 
 // An entry depends on one file, so a mix of old and new files is a mix of old and new entries.

@@ -29,7 +29,7 @@ pub fn text_of(library: Library, path: Str) -> Text {
 }
 
 pub fn moved(take library: Library, orders: Str) -> Library {
-  moving.schedule(library, plan.parse("plan", orders)).run.library
+  moving.schedule(library, plan.parse("plan", orders)).rehearsal.library
 }
 
 pub fn complaint(take library: Library, orders: Str) -> Text {

@@ -116,10 +116,12 @@ test "no stage may change a link's words in an opening or a heading, unless they
   words = each("Power", "Fig. 1", "on/off", "m.md")
   library = library_of([("a.md", "# A"), ("b.md", form.replace("%", words))])
   (orders, path) = each(("", "b.md"), ("move b.md -> c.md", "c.md"))
-  var run = schedule(library, plan.parse("plan", orders)).run
+  var rehearsal = schedule(library, plan.parse("plan", orders)).rehearsal
 
   reworded = topic(form.replace("%", each("Steps", "a.md")))
-  expect run.add(:rewrite, [Write.in_place(run.library, path, reworded)]) fails Refusal { .. }
+  expect rehearsal.add(:rewrite, [
+    Write.in_place(rehearsal.library, path, reworded),
+  ]) fails Refusal { .. }
 }
 
 test "a link in an opening or a heading may come to show its address, or stop showing it" {
@@ -153,13 +155,17 @@ test "however odd a name is, a link's text shows it, and follows it again" (pick
   if name.starts_with(".") { return }  // It would be hidden.
   form = link_forms.join("\n\n")
   library = library_of([("r/c.md", ""), ("i.md", form.replace("@", "c.md").replace("%", "r/c.md"))])
-  away = schedule(library, [Order { from: Address { path: "r/c.md" }, to: "r/{name}" }]).run.library
+  away = schedule(library, [
+    Order { from: Address { path: "r/c.md" }, to: "r/{name}" },
+  ]).rehearsal.library
 
   words = away.topics["i.md"].link_words()
   expect words.size == link_forms.size
   if not name.has('{') and not name.has(7) { expect addresses.unescape(words[0]) == name }
 
-  on = schedule(away, [Order { from: Address { path: "r/{name}" }, to: "r/d.md" }]).run.library
+  on = schedule(away, [
+    Order { from: Address { path: "r/{name}" }, to: "r/d.md" },
+  ]).rehearsal.library
   expect text_of(on, "i.md") == form.replace("@", "d.md").replace("%", "r/d.md")
 }
 

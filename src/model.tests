@@ -163,7 +163,7 @@ fn breaks_a_link(take shelf: Shelf, orders: [Order]) -> Bool {
   }
 
   blind = moving.schedule(shelf.replacing("code>", "textarea>").library("m/\nn/"), orders)
-  not shelf_of(blind.run.library).replacing("textarea>", "code>").reads_like(shelf)
+  not shelf_of(blind.rehearsal.library).replacing("textarea>", "code>").reads_like(shelf)
 }
 
 fn Shelf.replacing(self, before: Str, after: Str) -> Shelf {
@@ -226,7 +226,7 @@ fn expect_same_reading(seed: u64, mix: Mix) {
     before = copy shelf
     orders = accepted_plan(edit rng, mix, shelf, public)
     whole = moving.schedule(shelf.library(public), orders)
-    for stage in whole.run.stages {
+    for stage in whole.rehearsal.stages {
       var changes = copy stage.changes
       rng.shuffle(edit changes)
       for change in changes {
@@ -245,7 +245,7 @@ fn expect_same_reading(seed: u64, mix: Mix) {
 
         resumed =
           moving.schedule(shelf.library(public), if stage.step is :retire { [] } else { orders })
-        expect shelf_of(resumed.run.library) == shelf_of(whole.run.library)
+        expect shelf_of(resumed.rehearsal.library) == shelf_of(whole.rehearsal.library)
         var journal = Journal { plan: "", counts: whole.counts, text_counts: whole.text_counts }
         journal.note(resumed.counts, resumed.text_counts)
         expect journal.counts == whole.counts and journal.text_counts == whole.text_counts

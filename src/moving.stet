@@ -18,10 +18,10 @@ import ./topics { Topic }
 
 // `counts` has the number of references that change in each topic, by its final path.
 // `text_counts` has the same for links' texts.
-pub data Schedule { run: Rehearsal, counts: Map<Text, Size>, text_counts: Map<Text, Size> }
+pub data Schedule { rehearsal: Rehearsal, counts: Map<Text, Size>, text_counts: Map<Text, Size> }
 
 pub fn schedule(take library: Library, orders: [Order]) -> Schedule {
-  claim if succeeds { identical(result.run.library_before(0), old library) }
+  claim if succeeds { identical(result.rehearsal.library_before(0), old library) }
 
   left = unfinished(library, orders.filter(order => order.kind() is :topic | :section))
   carried = carrying.unfinished(library, orders.filter(order => order.kind() is :file))
@@ -32,17 +32,17 @@ pub fn schedule(take library: Library, orders: [Order]) -> Schedule {
   // Spellings are chosen as if every new file were there already, so that a resumed run agrees.
   paths = Set.of(library.paths() + (left + carried).map(order => order.to))
   homes = homes_of(library, cuts, carried, plan.folder_moves(orders))
-  var run = Rehearsal(library, homes)
-  if clarify(edit run, paths, cuts.pieces) { cuts = cut_all(run.library, left) }
-  carrying.create(edit run)
-  create(edit run, paths, cuts.pieces)
-  run.add(:stub, cuts.stubbed)
-  tidying.rewrite(edit run)
-  tidying.retire(edit run)
+  var rehearsal = Rehearsal(library, homes)
+  if clarify(edit rehearsal, paths, cuts.pieces) { cuts = cut_all(rehearsal.library, left) }
+  carrying.create(edit rehearsal)
+  create(edit rehearsal, paths, cuts.pieces)
+  rehearsal.add(:stub, cuts.stubbed)
+  tidying.rewrite(edit rehearsal)
+  tidying.retire(edit rehearsal)
   Schedule {
-    counts: changed_counts(spellings, run.library, topic => topic.spellings()),
-    text_counts: changed_counts(words, run.library, topic => topic.link_words()),
-    run,
+    counts: changed_counts(spellings, rehearsal.library, topic => topic.spellings()),
+    text_counts: changed_counts(words, rehearsal.library, topic => topic.link_words()),
+    rehearsal,
   }
 }
 
@@ -146,9 +146,10 @@ pub fn unfinished(library: Library, orders: [Order]) -> List<Order> {
 // A new a.md takes the page a.html over from a.markdown, and a new a.html from both. So first,
 // links to that page are given their topic's file name, unless a.md is where their section is
 // going. Returns whether any were.
-fn clarify(edit run: Rehearsal, paths: Set<Text>, pieces: [(Text, Piece)]) -> Bool {
-  takes_page = run.homes.files.any(source => {
-    Link.to(run.homes.of(Address { path: source })).pages[1..].any(page => paths.has(page.path))
+fn clarify(edit rehearsal: Rehearsal, paths: Set<Text>, pieces: [(Text, Piece)]) -> Bool {
+  takes_page = rehearsal.homes.files.any(source => {
+    Link.to(rehearsal.homes.of(Address { path: source })).pages[1..]
+      .any(page => paths.has(page.path))
   })
 
   if not takes_page
@@ -157,45 +158,47 @@ fn clarify(edit run: Rehearsal, paths: Set<Text>, pieces: [(Text, Piece)]) -> Bo
   }
 
   var writes = List<Write>()
-  for path, topic in run.library.topics {
+  for path, topic in rehearsal.library.topics {
     var edits = List<Edit>()
     for span in topic.references {
-      link = link_in(run.library.root, path, topic, span) else continue
-      (now, later) = (run.atlas.target(link), link.among(paths))
-      if now == later or now == link.file or following.home_of(run, now).path == later.path {
+      link = link_in(rehearsal.library.root, path, topic, span) else continue
+      (now, later) = (rehearsal.atlas.target(link), link.among(paths))
+      if now == later or now == link.file or following.home_of(rehearsal, now).path == later.path {
         continue
       }
 
       if topic.example_links.has(span) {
-        if run.atlas.arrival(run.homes, now) is none { continue }
-        fail Need { source: path, at: span.start, path, address: now }.refusal(run)
+        if rehearsal.atlas.arrival(rehearsal.homes, now) is none { continue }
+        fail Need { source: path, at: span.start, path, address: now }.refusal(rehearsal)
       }
 
-      edits.push(Edit { span, text: clarified(run, paths, pieces, path, span, now) })
+      edits.push(Edit { span, text: clarified(rehearsal, paths, pieces, path, span, now) })
     }
 
-    if not edits.is_empty() { writes.push(tidying.respelled(run.library, path, edits)) }
+    if not edits.is_empty() {
+      writes.push(tidying.respelled(rehearsal.library, path, edits))
+    }
   }
 
   is_needed = not writes.is_empty()
-  run.add(:clarify, writes)
+  rehearsal.add(:clarify, writes)
   is_needed
 }
 
 // Spells a link in the topic `path` with the file name of its `target`.
 fn clarified(
-  run: Rehearsal,
+  rehearsal: Rehearsal,
   paths: Set<Text>,
   pieces: [(Text, Piece)],
   path: Str,
   span: Span,
   target: Address,
 ) -> List<u8> {
-  root = run.library.root
-  topic = run.library.topics[path]
+  root = rehearsal.library.root
+  topic = rehearsal.library.topics[path]
   spelling = root.respell(span.of(topic.text), path, target.path, paths)
   link = topic.link_texts.first_where(each => each.spelling == span) else return spelling
-  is_respelled_again = following.home_of(run, target).path != target.path
+  is_respelled_again = following.home_of(rehearsal, target).path != target.path
     or pieces.any(((source, piece)) => {
       source == path
         and piece.positions.has(span.start)
@@ -210,61 +213,61 @@ fn clarified(
 }
 
 // A new topic can't refer to another before that exists, so one that does is written twice.
-fn create(edit run: Rehearsal, paths: Set<Text>, pieces: [(Text, Piece)]) {
-  claim identical(run.library_before(0), (old run).library_before(0))
+fn create(edit rehearsal: Rehearsal, paths: Set<Text>, pieces: [(Text, Piece)]) {
+  claim identical(rehearsal.library_before(0), (old rehearsal).library_before(0))
 
   var drafts = List<Write>(), finals = List<Write>()
   for (source, piece) in pieces {
-    (draft, final) = versions(run, paths, source, piece)
-    existing: read Topic? = run.library.topics.get(piece.path)
+    (draft, final) = versions(rehearsal, paths, source, piece)
+    existing: read Topic? = rehearsal.library.topics.get(piece.path)
     if existing?.text == final.topic?.text { continue }
     if existing?.text != draft.topic?.text {
-      if existing is some(other) { check_replaceable(run, source, piece.path, other) }
+      if existing is some(other) { check_replaceable(rehearsal, source, piece.path, other) }
       drafts.push(draft)
     }
 
     if final.topic?.text != draft.topic?.text { finals.push(final) }
   }
 
-  var needs = examples.needs(run, paths, pieces)
-  run.add(:create, examples.stand_ins(run, pieces, needs))
+  var needs = examples.needs(rehearsal, paths, pieces)
+  rehearsal.add(:create, examples.stand_ins(rehearsal, pieces, needs))
 
   // A topic waits until the links in its examples would work, and until it can't lose its page.
   while not drafts.is_empty() {
-    needs.retain(need => not run.atlas.entries.has(need.address))
+    needs.retain(need => not rehearsal.atlas.entries.has(need.address))
     rivals = drafts.filter_map(draft => addresses.rival_of(draft.path))
     waiting = Set.of(needs.map(need => need.path) + rivals)
     drafts.sort_by(draft => not waiting.has(draft.path))
     ready = drafts.split_off(drafts.count(draft => waiting.has(draft.path)))
-    if ready.is_empty() { fail needs[0].refusal(run) }
-    run.add(:create, ready)
+    if ready.is_empty() { fail needs[0].refusal(rehearsal) }
+    rehearsal.add(:create, ready)
   }
 
-  run.add(:link, finals)
+  rehearsal.add(:link, finals)
 }
 
 // Returns a piece's draft and its final text. An older build didn't update links' texts, so a copy
 // that it left is finished as it was begun.
-fn versions(run: Rehearsal, paths: Set<Text>, source: Str, piece: Piece) -> (Write, Write) {
-  draft = relocated(run, paths, source, piece, is_draft: true)
-  final = relocated(run, paths, source, piece, is_draft: false)
-  existing = run.library.topics.get(piece.path) else return (draft, final)
+fn versions(rehearsal: Rehearsal, paths: Set<Text>, source: Str, piece: Piece) -> (Write, Write) {
+  draft = relocated(rehearsal, paths, source, piece, is_draft: true)
+  final = relocated(rehearsal, paths, source, piece, is_draft: false)
+  existing = rehearsal.library.topics.get(piece.path) else return (draft, final)
   if draft.topic?.text == existing.text or final.topic?.text == existing.text {
     return (draft, final)
   }
 
-  old_draft = relocated(run, paths, source, piece, is_draft: true, keeps_texts: true)
-  old_final = relocated(run, paths, source, piece, is_draft: false, keeps_texts: true)
+  old_draft = relocated(rehearsal, paths, source, piece, is_draft: true, keeps_texts: true)
+  old_final = relocated(rehearsal, paths, source, piece, is_draft: false, keeps_texts: true)
   is_older = old_draft.topic?.text == existing.text or old_final.topic?.text == existing.text
   if is_older { (old_draft, old_final) } else { (draft, final) }
 }
 
 // Only a stub may be replaced, by the topic that it leads to.
-fn check_replaceable(run: Rehearsal, source: Str, path: Str, existing: Topic) {
+fn check_replaceable(rehearsal: Rehearsal, source: Str, path: Str, existing: Topic) {
   if not existing.is_only_stubs() { fail refusal.taken(path, source) }
 
-  end = run.atlas.follow(Address { path })
-  if run.homes.of(end) != Address { path } {
+  end = rehearsal.atlas.follow(Address { path })
+  if rehearsal.homes.of(end) != Address { path } {
     fail refuse("{path} is taken by the stub for {end.label()}")
   }
 }
@@ -272,25 +275,25 @@ fn check_replaceable(run: Rehearsal, source: Str, path: Str, existing: Topic) {
 // Spells a piece's references from its new path. In a draft, a reference to another topic keeps its
 // old address.
 fn relocated(
-  run: Rehearsal,
+  rehearsal: Rehearsal,
   paths: Set<Text>,
   source: Str,
   piece: Piece,
   is_draft: Bool,
   keeps_texts: Bool = false,
 ) -> Write {
-  root = run.library.root
-  meant = run.library.targets(source, piece.topic)
+  root = rehearsal.library.root
+  meant = rehearsal.library.targets(source, piece.topic)
   var edits = List<Edit>()
   for span in piece.topic.references {
     if piece.topic.example_links.has(span) { continue }
     link = link_in(root, source, piece.topic, span) else continue
     target = link.among(paths)
-    home = following.destination(run, paths, link)
-    waits = is_draft and home != piece.path and run.library.topics.has(target.path)
+    home = following.destination(rehearsal, paths, link)
+    waits = is_draft and home != piece.path and rehearsal.library.topics.has(target.path)
     spelling = span.of(piece.topic.text)
     text = following.respell(
-      run,
+      rehearsal,
       paths,
       spelling,
       source,
@@ -302,7 +305,7 @@ fn relocated(
 
   unreadable = refuse("rewriting the references for {piece.path} would change how it reads")
   respelled = editing.respell(piece.topic, piece.path, edits, keeps_texts) else fail unreadable
-  topic = with_stubs_of(respelled, run.library.topics.get(piece.path)) else fail unreadable
+  topic = with_stubs_of(respelled, rehearsal.library.topics.get(piece.path)) else fail unreadable
   Write { path: piece.path, topic, origin: source, meant }
 }
 

@@ -11,18 +11,19 @@ test "a move rewrites incoming and outgoing references, and counts them" {
   ])
 
   done = schedule(library, plan.parse("plan", "move r/a.md -> s/a.md"))
-  expect done.run.stages.map(stage => stage.step) == [:create, :stub, :rewrite, :retire]
+  expect done.rehearsal.stages.map(stage => stage.step) == [:create, :stub, :rewrite, :retire]
   expect done.counts == Map.of_pairs([("s/a.md", 3), ("r/c.md", 2)])
-  expect text_of(done.run.library, "r/a.md") == "no file"
-  expect text_of(done.run.library, "s/a.md")
+  expect text_of(done.rehearsal.library, "r/a.md") == "no file"
+  expect text_of(done.rehearsal.library, "s/a.md")
     == "# A\n[a](#a) [c](../r/c.md) ![i](../r/img/i.png) [gone](../r/gone.md) [web](https://a.example/c.md)\n"
-  expect text_of(done.run.library, "r/c.md") == "[a](../s/a.md#a) [a](../s/a.md)\n\n    [a](a.md)\n"
+  expect text_of(done.rehearsal.library, "r/c.md")
+    == "[a](../s/a.md#a) [a](../s/a.md)\n\n    [a](a.md)\n"
 }
 
 test "topics that move together keep their references to each other" {
   library = library_of([("r/a.md", "[b](./b.md)"), ("r/b.md", "[a](a.md)")])
   done = schedule(library, plan.parse("plan", "move r/a.md -> s/a.md\nmove r/b.md -> s/b.md"))
-  expect text_of(done.run.library, "s/a.md") == "[b](./b.md)"
+  expect text_of(done.rehearsal.library, "s/a.md") == "[b](./b.md)"
   expect done.counts.values().sum() == 0
 }
 
@@ -90,9 +91,9 @@ test "links to a page that a new topic takes over are given their file's name, a
   library = library_of([("a.markdown", "# A"), ("b.md", "# B\n[a](a)"), ("c.md", "[a](a.html#a)")])
   (other_order, path) = each(("", "a.markdown"), ("move a.markdown -> d.md", "d.md"))
   done = schedule(library, plan.parse("plan", "move b.md -> a.md\n{other_order}"))
-  expect done.run.stages[0].step is :clarify
-  expect text_of(done.run.library, "a.md") == "# B\n[a]({path})"
-  expect text_of(done.run.library, "c.md") == "[a]({path}#a)"
+  expect done.rehearsal.stages[0].step is :clarify
+  expect text_of(done.rehearsal.library, "a.md") == "# B\n[a]({path})"
+  expect text_of(done.rehearsal.library, "c.md") == "[a]({path}#a)"
   expect done.counts == Map.of_pairs([("a.md", 1), ("c.md", 1)])
 }
 
@@ -104,15 +105,16 @@ test "links to a page that's taken over get the texts that one respelling would 
   ])
 
   done = schedule(library, plan.parse("plan", "move r/b.md -> r/a.md\nmove r/a.markdown -> s/d.md"))
-  expect text_of(done.run.library, "s/d.md") == "# A\n[d.md](#a) [#a](#a)"
-  expect text_of(done.run.library, "r/c.md") == "[../s/d.md](../s/d.md) [a.markdown](../s/d.md)"
+  expect text_of(done.rehearsal.library, "s/d.md") == "# A\n[d.md](#a) [#a](#a)"
+  expect text_of(done.rehearsal.library, "r/c.md")
+    == "[../s/d.md](../s/d.md) [a.markdown](../s/d.md)"
   expect done.text_counts == Map.of_pairs([("s/d.md", 2), ("r/c.md", 1)])
 }
 
 test "of two new topics with the same page, the one that keeps it is created first" {
   library = library_of([("a.md", "# A"), ("b.md", "# B")])
   done = schedule(library, plan.parse("plan", "move a.md -> c.markdown\nmove b.md -> c.md"))
-  expect done.run.stages[0].changes.map(change => change.path) == ["c.md"]
+  expect done.rehearsal.stages[0].changes.map(change => change.path) == ["c.md"]
 }
 
 test "links to a page stay as they are if their own topic takes the page over" {

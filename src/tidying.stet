@@ -11,18 +11,18 @@ import ./rehearsal { Rehearsal, Write }
 import ./stubs { Stub }
 import ./topics { Topic }
 
-pub fn rewrite(edit run: Rehearsal) {
-  claim identical(run.library_before(0), (old run).library_before(0))
+pub fn rewrite(edit rehearsal: Rehearsal) {
+  claim identical(rehearsal.library_before(0), (old rehearsal).library_before(0))
 
-  paths = Set.of(run.library.paths())
-  var writes = carrying.repointed(run)
-  for path, topic in run.library.topics {
-    var edits = topic.references.filter_map(spelling => followed(run, paths, path, spelling))
-    edits.append(topic.stubs.filter_map(stub => shortcut(run, paths, path, stub)))
-    if not edits.is_empty() { writes.push(respelled(run.library, path, edits)) }
+  paths = Set.of(rehearsal.library.paths())
+  var writes = carrying.repointed(rehearsal)
+  for path, topic in rehearsal.library.topics {
+    var edits = topic.references.filter_map(spelling => followed(rehearsal, paths, path, spelling))
+    edits.append(topic.stubs.filter_map(stub => shortcut(rehearsal, paths, path, stub)))
+    if not edits.is_empty() { writes.push(respelled(rehearsal.library, path, edits)) }
   }
 
-  run.add(:rewrite, writes)
+  rehearsal.add(:rewrite, writes)
 }
 
 pub fn respelled(library: Library, path: Str, edits: [Edit]) -> Write {
@@ -33,37 +33,40 @@ pub fn respelled(library: Library, path: Str, edits: [Edit]) -> Write {
 }
 
 // A reference to an anchor that isn't there still follows its topic.
-fn followed(run: Rehearsal, paths: Set<Text>, path: Str, span: Span) -> Edit? {
-  topic = run.library.topics[path]
+fn followed(rehearsal: Rehearsal, paths: Set<Text>, path: Str, span: Span) -> Edit? {
+  topic = rehearsal.library.topics[path]
   if topic.example_links.has(span) { return none }
-  link = try link_in(run.library.root, path, topic, span)
-  end = following.destination(run, paths, link)
+  link = try link_in(rehearsal.library.root, path, topic, span)
+  end = following.destination(rehearsal, paths, link)
   if end == link.among(paths).path { return none }
-  Edit { span, text: following.respell(run, paths, span.of(topic.text), path, path, end) }
+  Edit { span, text: following.respell(rehearsal, paths, span.of(topic.text), path, path, end) }
 }
 
 // A broken stub stays put.
-fn shortcut(run: Rehearsal, paths: Set<Text>, path: Str, stub: Stub) -> Edit? {
-  target = try run.library.target(path, stub.spelling)
-  end = try run.atlas.reached(target)
+fn shortcut(rehearsal: Rehearsal, paths: Set<Text>, path: Str, stub: Stub) -> Edit? {
+  target = try rehearsal.library.target(path, stub.spelling)
+  end = try rehearsal.atlas.reached(target)
   if end.path == target.path or end.anchor != target.anchor { return none }
-  spelling = stub.spelling.of(run.library.topics[path].text)
-  Edit { span: stub.spelling, text: run.library.root.respell(spelling, path, end.path, paths) }
+  spelling = stub.spelling.of(rehearsal.library.topics[path].text)
+  Edit {
+    span: stub.spelling,
+    text: rehearsal.library.root.respell(spelling, path, end.path, paths),
+  }
 }
 
-pub fn retire(edit run: Rehearsal) {
-  claim identical(run.library_before(0), (old run).library_before(0))
+pub fn retire(edit rehearsal: Rehearsal) {
+  claim identical(rehearsal.library_before(0), (old rehearsal).library_before(0))
 
-  var in_use = run.landings().0
-  for _, entry in run.atlas.entries {
+  var in_use = rehearsal.landings().0
+  for _, entry in rehearsal.atlas.entries {
     if entry is :stub(next) { in_use.add(next) }
   }
 
-  var writes = carrying.leave_stubs(edit run, in_use)
-  for path, topic in run.library.topics {
+  var writes = carrying.leave_stubs(edit rehearsal, in_use)
+  for path, topic in rehearsal.library.topics {
     unneeded = topic.stubs.filter(stub => {
       address = Address { path, anchor: stub.anchor }
-      not in_use.has(address) and not run.library.published.has(address)
+      not in_use.has(address) and not rehearsal.library.published.has(address)
     })
 
     if unneeded.size == topic.stubs.size and topic.is_only_stubs() {
@@ -76,10 +79,10 @@ pub fn retire(edit run: Rehearsal) {
     if retired.is_empty() { continue }
     new = editing.rearrange(topic, parts_without(topic, retired))
       else fail refuse("retiring the stubs in {path} would change how it reads")
-    writes.push(Write.in_place(run.library, path, new))
+    writes.push(Write.in_place(rehearsal.library, path, new))
   }
 
-  run.add(:retire, writes)
+  rehearsal.add(:retire, writes)
 }
 
 fn parts_without(topic: Topic, retired: [Stub]) -> List<Part> {

@@ -3,10 +3,10 @@ import ./helpers { library_of, stub, text_of }
 import ./refusal { Refusal }
 
 fn tidied(files: [(Str, Str)], public: Str = "") -> Library {
-  var run = Rehearsal(library_of(files, public), Homes { moved: Map() })
-  rewrite(edit run)
-  retire(edit run)
-  run.library
+  var rehearsal = Rehearsal(library_of(files, public), Homes { moved: Map() })
+  rewrite(edit rehearsal)
+  retire(edit rehearsal)
+  rehearsal.library
 }
 
 // The stub for a topic with the sections x and y.
