@@ -7,9 +7,9 @@ import ./refusal { refuse }
 import ./stubs
 import ./topics { Topic }
 
-// A new topic. Its references are still spelled as they were in the old one, and `positions` says
-// where each of them was there.
-pub data Piece { path: Text, topic: Topic, positions: List<Size> }
+// A new topic for `path`. Its references are still spelled as they were in the topic `source`, and
+// `positions` says where each of them was there.
+pub data Piece { source: Text, path: Text, topic: Topic, positions: List<Size> }
 
 // `left` is what stays at the old path. `moved` has each section's old address and its new one.
 pub data Cut { pieces: List<Piece>, left: Topic, moved: Map<Address, Address> }
@@ -34,7 +34,7 @@ pub fn cut(path: Str, topic: Topic, orders: [Order]) -> Cut {
       else fail refuse("the text for {taken.to} would read differently outside {path}")
     kept = editing.kept_spans(parts)
     positions = topic.references.map(span => span.start).filter(at => editing.covers(kept, at))
-    pieces.push(Piece { path: taken.to, topic: piece, positions })
+    pieces.push(Piece { source: path, path: taken.to, topic: piece, positions })
   }
 
   var moved = Map<Address, Address>(), parts = kept_parts(topic, segments, path)

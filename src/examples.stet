@@ -20,19 +20,19 @@ pub fn Need.refusal(self, rehearsal: Rehearsal) -> Refusal {
 
 // Refuses a link that wouldn't reach its section from its piece's path. Returns those that only
 // will once another piece is there. `paths` has every file, old or new.
-pub fn needs(rehearsal: Rehearsal, paths: Set<Text>, pieces: [(Text, Piece)]) -> List<Need> {
+pub fn needs(rehearsal: Rehearsal, paths: Set<Text>, pieces: [Piece]) -> List<Need> {
   var new_addresses = Set.of(rehearsal.homes.moved.values()), found = List<Need>()
-  new_addresses.extend(pieces.map(((_, piece)) => Address { path: piece.path }))
-  for (source, piece) in pieces {
+  new_addresses.extend(pieces.map(piece => Address { path: piece.path }))
+  for piece in pieces {
     for i, span in piece.topic.references {
       if not piece.topic.example_links.has(span) { continue }
-      meant = link_in(rehearsal.library.root, source, piece.topic, span) else continue
+      meant = link_in(rehearsal.library.root, piece.source, piece.topic, span) else continue
       link =
         link_in(rehearsal.library.root, piece.path, piece.topic, span) else panic("it names a file")
       now = past_links(rehearsal.library, rehearsal.atlas.target(link))
       later = past_links(rehearsal.library, link.among(paths))
       address = past_links(rehearsal.library, meant.among(paths))
-      need = Need { source, at: piece.positions[i], path: piece.path, address }
+      need = Need { source: piece.source, at: piece.positions[i], path: piece.path, address }
 
       // Nothing outside the library is looked at, so a file there is taken to exist.
       if addresses.is_outside(address.path)
@@ -74,13 +74,14 @@ fn past_links(library: Library, take address: Address) -> Address {
 // Topics that move together may need each other. So until it's written, each that's needed has
 // stubs at its new path, which lead back to the old one. A split-off section can't, since no stub
 // can stand for the top of its new topic, and nor can a topic whose page another new one takes.
-pub fn stand_ins(rehearsal: Rehearsal, pieces: [(Text, Piece)], needed: [Need]) -> List<Write> {
+pub fn stand_ins(rehearsal: Rehearsal, pieces: [Piece], needed: [Need]) -> List<Write> {
   by_path = needed.group_by(need => need.address.path)
-  rivals = Set.of(pieces.filter_map(((_, piece)) => addresses.rival_of(piece.path)))
+  rivals = Set.of(pieces.filter_map(piece => addresses.rival_of(piece.path)))
   var writes = List<Write>()
-  for (source, piece) in pieces {
+  for piece in pieces {
     group = by_path.get(piece.path) else continue
-    if rehearsal.homes.of(Address { path: source }).path != piece.path or rivals.has(piece.path) {
+    if rehearsal.homes.of(Address { path: piece.source }).path != piece.path
+        or rivals.has(piece.path) {
       continue
     }
 
@@ -92,11 +93,13 @@ pub fn stand_ins(rehearsal: Rehearsal, pieces: [(Text, Piece)], needed: [Need]) 
     for anchor in Set.of([Text("")] + group.map(need => need.address.anchor)) {
       if rehearsal.atlas.entries.has(Address { path: piece.path, anchor }) { continue }
       title = cutting.title(piece.topic, anchor)
-      lines.push(:add(stubs.line(piece.path, Address { path: source, anchor }, title).into_bytes()))
+      lines.push(
+        :add(stubs.line(piece.path, Address { path: piece.source, anchor }, title).into_bytes())
+      )
     }
 
     topic = editing.rearrange(piece.topic, lines) else panic("stubs read the same anywhere")
-    writes.push(Write { path: piece.path, topic, origin: source, meant: [] })
+    writes.push(Write { path: piece.path, topic, origin: piece.source, meant: [] })
   }
 
   writes

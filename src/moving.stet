@@ -46,9 +46,9 @@ pub fn schedule(take library: Library, orders: [Order]) -> Schedule {
   }
 }
 
-// Each piece comes with its source's path. `stubbed` is what's left of the sources.
+// `stubbed` is what's left of the pieces' sources.
 data Cuts {
-  pieces: List<(Text, Piece)> = [],
+  pieces: List<Piece> = [],
   stubbed: List<Write> = [],
   moved: Map<Address, Address> = Map(),
 }
@@ -59,7 +59,7 @@ fn cut_all(library: Library, orders: [Order]) -> Cuts {
     topic = library.topics.get(source) else fail refuse("{source} isn't a topic in the library")
     cut = cutting.cut(source, topic, group)
     for from, to in cut.moved { cuts.moved[from] = to }
-    for piece in cut.pieces { cuts.pieces.push((source, piece)) }
+    cuts.pieces.extend(cut.pieces)
     cuts.stubbed.push(Write {
       ..Write.in_place(library, source, cut.left),
       copies: group.map(order => order.to),
@@ -77,7 +77,7 @@ fn homes_of(library: Library, cuts: Cuts, carried: [Order], take folders: Folder
   }
 
   for path, topic in library.topics { note_updatable(edit homes, path, topic) }
-  for (_, piece) in cuts.pieces { note_updatable(edit homes, piece.path, piece.topic) }
+  for piece in cuts.pieces { note_updatable(edit homes, piece.path, piece.topic) }
   homes
 }
 
@@ -105,7 +105,7 @@ fn by_home(library: Library, cuts: Cuts, of: fn(Topic) -> Excerpts) -> Map<Text,
     if write.topic is some(left) { found[write.path] = of(left) }
   }
 
-  for (_, piece) in cuts.pieces { found[piece.path] = of(piece.topic) }
+  for piece in cuts.pieces { found[piece.path] = of(piece.topic) }
   found
 }
 
@@ -146,7 +146,7 @@ pub fn unfinished(library: Library, orders: [Order]) -> List<Order> {
 // A new a.md takes the page a.html over from a.markdown, and a new a.html from both. So first,
 // links to that page are given their topic's file name, unless a.md is where their section is
 // going. Returns whether any were.
-fn clarify(edit rehearsal: Rehearsal, paths: Set<Text>, pieces: [(Text, Piece)]) -> Bool {
+fn clarify(edit rehearsal: Rehearsal, paths: Set<Text>, pieces: [Piece]) -> Bool {
   takes_page = rehearsal.homes.files.any(source => {
     Link.to(rehearsal.homes.of(Address { path: source })).pages[1..]
       .any(page => paths.has(page.path))
@@ -189,7 +189,7 @@ fn clarify(edit rehearsal: Rehearsal, paths: Set<Text>, pieces: [(Text, Piece)])
 fn clarified(
   rehearsal: Rehearsal,
   paths: Set<Text>,
-  pieces: [(Text, Piece)],
+  pieces: [Piece],
   path: Str,
   span: Span,
   target: Address,
@@ -199,8 +199,8 @@ fn clarified(
   spelling = root.respell(span.of(topic.text), path, target.path, paths)
   link = topic.link_texts.first_where(each => each.spelling == span) else return spelling
   is_respelled_again = following.home_of(rehearsal, target).path != target.path
-    or pieces.any(((source, piece)) => {
-      source == path
+    or pieces.any(piece => {
+      piece.source == path
         and piece.positions.has(span.start)
         and root.respell(spelling, piece.path, target.path, paths) != spelling
     })
@@ -213,16 +213,19 @@ fn clarified(
 }
 
 // A new topic can't refer to another before that exists, so one that does is written twice.
-fn create(edit rehearsal: Rehearsal, paths: Set<Text>, pieces: [(Text, Piece)]) {
+fn create(edit rehearsal: Rehearsal, paths: Set<Text>, pieces: [Piece]) {
   claim identical(rehearsal.library_before(0), (old rehearsal).library_before(0))
 
   var drafts = List<Write>(), finals = List<Write>()
-  for (source, piece) in pieces {
-    (draft, final) = versions(rehearsal, paths, source, piece)
+  for piece in pieces {
+    (draft, final) = versions(rehearsal, paths, piece)
     existing: read Topic? = rehearsal.library.topics.get(piece.path)
     if existing?.text == final.topic?.text { continue }
     if existing?.text != draft.topic?.text {
-      if existing is some(other) { check_replaceable(rehearsal, source, piece.path, other) }
+      if existing is some(other) {
+        check_replaceable(rehearsal, piece.source, piece.path, other)
+      }
+
       drafts.push(draft)
     }
 
@@ -248,16 +251,16 @@ fn create(edit rehearsal: Rehearsal, paths: Set<Text>, pieces: [(Text, Piece)]) 
 
 // Returns a piece's draft and its final text. An older build didn't update links' texts, so a copy
 // that it left is finished as it was begun.
-fn versions(rehearsal: Rehearsal, paths: Set<Text>, source: Str, piece: Piece) -> (Write, Write) {
-  draft = relocated(rehearsal, paths, source, piece, is_draft: true)
-  final = relocated(rehearsal, paths, source, piece, is_draft: false)
+fn versions(rehearsal: Rehearsal, paths: Set<Text>, piece: Piece) -> (Write, Write) {
+  draft = relocated(rehearsal, paths, piece, is_draft: true)
+  final = relocated(rehearsal, paths, piece, is_draft: false)
   existing = rehearsal.library.topics.get(piece.path) else return (draft, final)
   if draft.topic?.text == existing.text or final.topic?.text == existing.text {
     return (draft, final)
   }
 
-  old_draft = relocated(rehearsal, paths, source, piece, is_draft: true, keeps_texts: true)
-  old_final = relocated(rehearsal, paths, source, piece, is_draft: false, keeps_texts: true)
+  old_draft = relocated(rehearsal, paths, piece, is_draft: true, keeps_texts: true)
+  old_final = relocated(rehearsal, paths, piece, is_draft: false, keeps_texts: true)
   is_older = old_draft.topic?.text == existing.text or old_final.topic?.text == existing.text
   if is_older { (old_draft, old_final) } else { (draft, final) }
 }
@@ -277,17 +280,16 @@ fn check_replaceable(rehearsal: Rehearsal, source: Str, path: Str, existing: Top
 fn relocated(
   rehearsal: Rehearsal,
   paths: Set<Text>,
-  source: Str,
   piece: Piece,
   is_draft: Bool,
   keeps_texts: Bool = false,
 ) -> Write {
   root = rehearsal.library.root
-  meant = rehearsal.library.targets(source, piece.topic)
+  meant = rehearsal.library.targets(piece.source, piece.topic)
   var edits = List<Edit>()
   for span in piece.topic.references {
     if piece.topic.example_links.has(span) { continue }
-    link = link_in(root, source, piece.topic, span) else continue
+    link = link_in(root, piece.source, piece.topic, span) else continue
     target = link.among(paths)
     home = following.destination(rehearsal, paths, link)
     waits = is_draft and home != piece.path and rehearsal.library.topics.has(target.path)
@@ -296,7 +298,7 @@ fn relocated(
       rehearsal,
       paths,
       spelling,
-      source,
+      piece.source,
       piece.path,
       if waits { target.path } else { home },
     )
@@ -306,7 +308,7 @@ fn relocated(
   unreadable = refuse("rewriting the references for {piece.path} would change how it reads")
   respelled = editing.respell(piece.topic, piece.path, edits, keeps_texts) else fail unreadable
   topic = with_stubs_of(respelled, rehearsal.library.topics.get(piece.path)) else fail unreadable
-  Write { path: piece.path, topic, origin: source, meant }
+  Write { path: piece.path, topic, origin: piece.source, meant }
 }
 
 // When a topic moves back onto its stub, sections that were split off meanwhile keep their stubs.
