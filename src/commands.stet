@@ -45,7 +45,7 @@ pub fn preview(path: Path, plan_text: Str) {
   }
 
   print(folders.emptied(schedule.rehearsal.library, orders).map(name => "remove {name}/"))
-  print(report.lines(schedule.rehearsal.library, orders, schedule.counts, schedule.text_counts))
+  print(report.lines(schedule.rehearsal.library, orders, schedule.counts))
 }
 
 // A failure that left a journal behind.
@@ -198,7 +198,7 @@ fn Run.finish(edit self, path: Path, folder: LibraryFolder) {
     models = folder.models_for(folders.origins(schedule.rehearsal.library, all_orders(@journal)))
 
     for place, model in models { @journal.folder_models[place] = model }
-    @journal.note(schedule.counts, schedule.text_counts)
+    @journal.note(schedule.counts)
     if not stages.any(stage => stage.step is :stub) { @journal.is_placed = true }
     folder.save_journal(@journal)
     @is_saved = true
@@ -209,14 +209,7 @@ fn Run.finish(edit self, path: Path, folder: LibraryFolder) {
     if is_last {
       folder.limit_owners(@journal.folder_models)
       folder.remove_empty(folders.emptied(schedule.rehearsal.library, lines))
-      print(
-        report.lines(
-          schedule.rehearsal.library,
-          all_orders(@journal),
-          @journal.counts,
-          @journal.text_counts,
-        )
-      )
+      print(report.lines(schedule.rehearsal.library, all_orders(@journal), @journal.noted()))
       return folder.remove_journal()
     }
   }

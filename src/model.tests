@@ -246,9 +246,10 @@ fn expect_same_reading(seed: u64, mix: Mix) {
         resumed =
           moving.schedule(shelf.library(public), if stage.step is :retire { [] } else { orders })
         expect shelf_of(resumed.rehearsal.library) == shelf_of(whole.rehearsal.library)
-        var journal = Journal { plan: "", counts: whole.counts, text_counts: whole.text_counts }
-        journal.note(resumed.counts, resumed.text_counts)
-        expect journal.counts == whole.counts and journal.text_counts == whole.text_counts
+        var journal = Journal { plan: "" }
+        journal.note(whole.counts)
+        journal.note(resumed.counts)
+        expect journal.noted() == whole.counts
       }
     }
 

@@ -3,6 +3,7 @@
 import ./addresses { Address, FolderMoves, Link }
 import ./atlas { Atlas, Homes }
 import ./carrying
+import ./counting { Counts, Excerpts }
 import ./cutting { Piece }
 import ./editing { Edit, Part }
 import ./examples { Need }
@@ -16,9 +17,7 @@ import ./rehearsal { Rehearsal, Write }
 import ./tidying
 import ./topics { Topic }
 
-// `counts` has the number of references that change in each topic, by its final path.
-// `text_counts` has the same for links' texts.
-pub data Schedule { rehearsal: Rehearsal, counts: Map<Text, Size>, text_counts: Map<Text, Size> }
+pub data Schedule { rehearsal: Rehearsal, counts: Counts }
 
 pub fn schedule(take library: Library, orders: [Order]) -> Schedule {
   claim if succeeds { identical(result.rehearsal.library_before(0), old library) }
@@ -26,8 +25,7 @@ pub fn schedule(take library: Library, orders: [Order]) -> Schedule {
   left = unfinished(library, orders.filter(order => order.kind() is :topic | :section))
   carried = carrying.unfinished(library, orders.filter(order => order.kind() is :file))
   var cuts = cut_all(library, left)
-  spellings = by_home(library, cuts, topic => topic.spellings())
-  words = by_home(library, cuts, topic => topic.link_words())
+  excerpts = excerpts_by_home(library, cuts)
 
   // Spellings are chosen as if every new file were there already, so that a resumed run agrees.
   paths = Set.of(library.paths() + (left + carried).map(order => order.to))
@@ -39,11 +37,7 @@ pub fn schedule(take library: Library, orders: [Order]) -> Schedule {
   rehearsal.add(:stub, cuts.stubbed)
   tidying.rewrite(edit rehearsal)
   tidying.retire(edit rehearsal)
-  Schedule {
-    counts: changed_counts(spellings, rehearsal.library, topic => topic.spellings()),
-    text_counts: changed_counts(words, rehearsal.library, topic => topic.link_words()),
-    rehearsal,
-  }
+  Schedule { counts: counting.changes(excerpts, rehearsal.library), rehearsal }
 }
 
 // `stubbed` is what's left of the pieces' sources.
@@ -94,35 +88,16 @@ fn note_updatable(edit homes: Homes, path: Str, topic: Topic) {
   }
 }
 
-// A topic's spellings, or its links' texts.
-type Excerpts = List<List<u8>>
-
-// How they're written now, by the topic that they'll end up in.
-fn by_home(library: Library, cuts: Cuts, of: fn(Topic) -> Excerpts) -> Map<Text, Excerpts> {
+// How references and links' texts are written now, by the topic that they'll end up in.
+fn excerpts_by_home(library: Library, cuts: Cuts) -> Map<Text, Excerpts> {
   var found = Map<Text, Excerpts>()
-  for path, topic in library.topics { found[path] = of(topic) }
+  for path, topic in library.topics { found[path] = Excerpts(topic) }
   for write in cuts.stubbed {
-    if write.topic is some(left) { found[write.path] = of(left) }
+    if write.topic is some(left) { found[write.path] = Excerpts(left) }
   }
 
-  for piece in cuts.pieces { found[piece.path] = of(piece.topic) }
+  for piece in cuts.pieces { found[piece.path] = Excerpts(piece.topic) }
   found
-}
-
-// Each counts once, however many stages change it.
-fn changed_counts(
-  before: Map<Text, Excerpts>,
-  done: Library,
-  of: fn(Topic) -> Excerpts,
-) -> Map<Text, Size> {
-  var counts = Map<Text, Size>()
-  for path, topic in done.topics {
-    for i, excerpt in of(topic) {
-      if excerpt != before[path][i] { counts.get_or_insert(path, 0) += 1 }
-    }
-  }
-
-  counts
 }
 
 // An order is finished once its stub is in place. What follows is the same for any stub.

@@ -12,7 +12,7 @@ test "a move rewrites incoming and outgoing references, and counts them" {
 
   done = schedule(library, plan.parse("plan", "move r/a.md -> s/a.md"))
   expect done.rehearsal.stages.map(stage => stage.step) == [:create, :stub, :rewrite, :retire]
-  expect done.counts == Map.of_pairs([("s/a.md", 3), ("r/c.md", 2)])
+  expect done.counts.references == Map.of_pairs([("s/a.md", 3), ("r/c.md", 2)])
   expect text_of(done.rehearsal.library, "r/a.md") == "no file"
   expect text_of(done.rehearsal.library, "s/a.md")
     == "# A\n[a](#a) [c](../r/c.md) ![i](../r/img/i.png) [gone](../r/gone.md) [web](https://a.example/c.md)\n"
@@ -24,7 +24,7 @@ test "topics that move together keep their references to each other" {
   library = library_of([("r/a.md", "[b](./b.md)"), ("r/b.md", "[a](a.md)")])
   done = schedule(library, plan.parse("plan", "move r/a.md -> s/a.md\nmove r/b.md -> s/b.md"))
   expect text_of(done.rehearsal.library, "s/a.md") == "[b](./b.md)"
-  expect done.counts.values().sum() == 0
+  expect done.counts.references.values().sum() == 0
 }
 
 test "a split leaves a repeated heading's references on the right section" {
@@ -94,7 +94,7 @@ test "links to a page that a new topic takes over are given their file's name, a
   expect done.rehearsal.stages[0].step is :clarify
   expect text_of(done.rehearsal.library, "a.md") == "# B\n[a]({path})"
   expect text_of(done.rehearsal.library, "c.md") == "[a]({path}#a)"
-  expect done.counts == Map.of_pairs([("a.md", 1), ("c.md", 1)])
+  expect done.counts.references == Map.of_pairs([("a.md", 1), ("c.md", 1)])
 }
 
 test "links to a page that's taken over get the texts that one respelling would give them" {
@@ -108,7 +108,7 @@ test "links to a page that's taken over get the texts that one respelling would 
   expect text_of(done.rehearsal.library, "s/d.md") == "# A\n[d.md](#a) [#a](#a)"
   expect text_of(done.rehearsal.library, "r/c.md")
     == "[../s/d.md](../s/d.md) [a.markdown](../s/d.md)"
-  expect done.text_counts == Map.of_pairs([("s/d.md", 2), ("r/c.md", 1)])
+  expect done.counts.link_texts == Map.of_pairs([("s/d.md", 2), ("r/c.md", 1)])
 }
 
 test "of two new topics with the same page, the one that keeps it is created first" {

@@ -1,30 +1,25 @@
 // What a run prints when it's done.
 import unicode
 import ./addresses
+import ./counting { Counts }
 import ./library { Library }
 import ./plan { Order }
 
-// `library` is as the move leaves it. `counts` has the references that changed in each topic, and
-// `text_counts` the links' texts.
-pub fn lines(
-  library: Library,
-  orders: [Order],
-  counts: Map<Text, Size>,
-  text_counts: Map<Text, Size>,
-) -> List<Text> {
+// `library` is as the move leaves it.
+pub fn lines(library: Library, orders: [Order], counts: Counts) -> List<Text> {
   var by_manual = Map<Text, Int>(), stub_count = 0
   for path, topic in library.topics {
     by_manual[addresses.manual_of(path)] = 0
     stub_count += topic.stubs.size
   }
 
-  for path, count in counts {
+  for path, count in counts.references {
     by_manual.get_or_insert(addresses.manual_of(path), 0) += count
   }
 
   var rows: List<List<Text>> = [["manual", "references changed"]]
   for manual in by_manual.keys().sorted() { rows.push([manual, "{by_manual[manual]}"]) }
-  rows.push(["total", "{counts.values().sum()}"])
+  rows.push(["total", "{counts.references.values().sum()}"])
 
   kinds = orders.map(order => order.kind())
   summary = [
@@ -36,7 +31,7 @@ pub fn lines(
   unicode.format_table(rows, [:left, :right]).lines().map(line => Text(line))
     + [summary.join(", ")]
     + other_file_lines(library, orders)
-    + link_text_lines(text_counts.values().sum())
+    + link_text_lines(counts.link_texts.values().sum())
 }
 
 fn other_file_lines(library: Library, orders: [Order]) -> List<Text> {
