@@ -4,41 +4,46 @@ import ./cutting { Piece }
 import ./editing { Edit, Part }
 import ./examples
 import ./following
-import ./library { link_in }
+import ./library { Library, link_in }
 import ./refusal { refuse }
 import ./rehearsal { Rehearsal, Write }
 import ./topics { Topic }
 
-// A new topic can't refer to another before that exists, so one that does is written twice.
+// A new topic can't refer to another before that exists, so one that does is written twice. In its
+// `first` version, references to other topics keep their old addresses.
+data Versions { first: Write, final: Write }
+
+// The edits that make each of those versions from a piece.
+data Respellings { first: List<Edit> = [], final: List<Edit> = [] }
+
 pub fn create(edit rehearsal: Rehearsal, paths: Set<Text>, pieces: [Piece]) {
   claim identical(rehearsal.library_before(0), (old rehearsal).library_before(0))
 
-  var drafts = List<Write>(), finals = List<Write>()
+  var firsts = List<Write>(), finals = List<Write>()
   for piece in pieces {
-    (draft, final) = versions(rehearsal, paths, piece)
+    Versions { first, final } = versions(rehearsal, paths, piece)
     existing: read Topic? = rehearsal.library.topics.get(piece.path)
     if existing?.text == final.topic?.text { continue }
-    if existing?.text != draft.topic?.text {
+    if final.topic?.text != first.topic?.text { finals.push(final) }
+    if existing?.text != first.topic?.text {
       if existing is some(other) {
         check_replaceable(rehearsal, piece.source, piece.path, other)
       }
 
-      drafts.push(draft)
+      firsts.push(first)
     }
-
-    if final.topic?.text != draft.topic?.text { finals.push(final) }
   }
 
   var needs = examples.needs(rehearsal, paths, pieces)
   rehearsal.add(:create, examples.stand_ins(rehearsal, pieces, needs))
 
   // A topic waits until the links in its examples would work, and until it can't lose its page.
-  while not drafts.is_empty() {
+  while not firsts.is_empty() {
     needs.retain(need => not rehearsal.atlas.entries.has(need.address))
-    rivals = drafts.filter_map(draft => addresses.rival_of(draft.path))
+    rivals = firsts.filter_map(write => addresses.rival_of(write.path))
     waiting = Set.of(needs.map(need => need.path) + rivals)
-    drafts.sort_by(draft => not waiting.has(draft.path))
-    ready = drafts.split_off(drafts.count(draft => waiting.has(draft.path)))
+    firsts.sort_by(write => not waiting.has(write.path))
+    ready = firsts.split_off(firsts.count(write => waiting.has(write.path)))
     if ready.is_empty() { fail needs[0].refusal(rehearsal) }
     rehearsal.add(:create, ready)
   }
@@ -46,55 +51,59 @@ pub fn create(edit rehearsal: Rehearsal, paths: Set<Text>, pieces: [Piece]) {
   rehearsal.add(:link, finals)
 }
 
-// Returns a piece's draft and its final text. An older build didn't update links' texts, so a copy
-// that it left is finished as it was begun.
-fn versions(rehearsal: Rehearsal, paths: Set<Text>, piece: Piece) -> (Write, Write) {
-  draft = relocated(rehearsal, paths, piece, is_draft: true)
-  final = relocated(rehearsal, paths, piece, is_draft: false)
-  existing = rehearsal.library.topics.get(piece.path) else return (draft, final)
-  if draft.topic?.text == existing.text or final.topic?.text == existing.text {
-    return (draft, final)
-  }
+fn versions(rehearsal: Rehearsal, paths: Set<Text>, piece: Piece) -> Versions {
+  edits = respellings(rehearsal, paths, piece)
+  current = edits.with_link_texts(piece).applied(rehearsal.library, piece)
+  existing = rehearsal.library.topics.get(piece.path) else return current
+  if current.has(existing) { return current }
 
-  old_draft = relocated(rehearsal, paths, piece, is_draft: true, keeps_texts: true)
-  old_final = relocated(rehearsal, paths, piece, is_draft: false, keeps_texts: true)
-  is_older = old_draft.topic?.text == existing.text or old_final.topic?.text == existing.text
-  if is_older { (old_draft, old_final) } else { (draft, final) }
+  // An older build didn't update links' texts, so a copy that it left is finished as it was begun.
+  older = edits.applied(rehearsal.library, piece)
+  if older.has(existing) { older } else { current }
 }
 
-// Spells a piece's references from its new path. In a draft, a reference to another topic keeps its
-// old address.
-fn relocated(
-  rehearsal: Rehearsal,
-  paths: Set<Text>,
-  piece: Piece,
-  is_draft: Bool,
-  keeps_texts: Bool = false,
-) -> Write {
-  root = rehearsal.library.root
-  meant = rehearsal.library.targets(piece.source, piece.topic)
-  var edits = List<Edit>()
+fn Versions.has(self, topic: Topic) -> Bool {
+  @first.topic?.text == topic.text or @final.topic?.text == topic.text
+}
+
+// Spells a piece's references from its new path.
+fn respellings(rehearsal: Rehearsal, paths: Set<Text>, piece: Piece) -> Respellings {
+  var edits = Respellings {}
   for span in piece.topic.references {
     if piece.topic.example_links.has(span) { continue }
-    link = link_in(root, piece.source, piece.topic, span) else continue
-    target = link.among(paths)
-    home = following.destination(rehearsal, paths, link)
-    waits = is_draft and home != piece.path and rehearsal.library.topics.has(target.path)
+    link = link_in(rehearsal.library.root, piece.source, piece.topic, span) else continue
+    (target, home) = (link.among(paths).path, following.destination(rehearsal, paths, link))
     spelling = span.of(piece.topic.text)
-    text = following.respell(
-      rehearsal,
-      paths,
-      spelling,
-      piece.source,
-      piece.path,
-      if waits { target.path } else { home },
-    )
-    if text != spelling { edits.push(Edit { span, text }) }
+    final = following.respell(rehearsal, paths, spelling, piece.source, piece.path, home)
+    first = if home != piece.path and rehearsal.library.topics.has(target) {
+      following.respell(rehearsal, paths, spelling, piece.source, piece.path, target)
+    } else {
+      copy final
+    }
+
+    if first != spelling { edits.first.push(Edit { span, text: first }) }
+    if final != spelling { edits.final.push(Edit { span, text: final }) }
   }
 
+  edits
+}
+
+fn Respellings.with_link_texts(self, piece: Piece) -> Respellings {
+  Respellings {
+    first: editing.with_link_texts(piece.topic, piece.path, @first),
+    final: editing.with_link_texts(piece.topic, piece.path, @final),
+  }
+}
+
+fn Respellings.applied(self, library: Library, piece: Piece) -> Versions {
+  Versions { first: relocated(library, piece, @first), final: relocated(library, piece, @final) }
+}
+
+fn relocated(library: Library, piece: Piece, edits: [Edit]) -> Write {
   unreadable = refuse("rewriting the references for {piece.path} would change how it reads")
-  respelled = editing.respell(piece.topic, piece.path, edits, keeps_texts) else fail unreadable
-  topic = with_stubs_of(respelled, rehearsal.library.topics.get(piece.path)) else fail unreadable
+  respelled = editing.respell(piece.topic, piece.path, edits) else fail unreadable
+  topic = with_stubs_of(respelled, library.topics.get(piece.path)) else fail unreadable
+  meant = library.targets(piece.source, piece.topic)
   Write { path: piece.path, topic, origin: piece.source, meant }
 }
 

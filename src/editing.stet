@@ -7,9 +7,9 @@ import ./topics { Section, Topic }
 
 pub data Edit { span: Span, text: List<u8> }
 
-// Replaces the spellings of some references or stubs, and updates the links' texts that show them.
-// The new topic is for this `path`.
-pub fn respell(topic: Topic, path: Str, edits: [Edit], keeps_texts: Bool = false) -> Topic? {
+// Replaces the spellings of some references or stubs, and any texts that `with_link_texts` added to
+// the edits. The new topic is for this `path`.
+pub fn respell(topic: Topic, path: Str, edits: [Edit]) -> Topic? {
   // **Code is left alone.** The new text has the same code examples as the old, byte for byte.
   claim if result is some(new) {
     new.code.size == topic.code.size
@@ -20,8 +20,7 @@ pub fn respell(topic: Topic, path: Str, edits: [Edit], keeps_texts: Bool = false
   claim if result is some(new) { only_updates_addresses(new, topic, path) }
 
   if edits.is_empty() { return copy topic }
-  updates: List<Edit> = if keeps_texts { [] } else { text_edits(topic, path, edits) }
-  all = (edits + updates).sorted_by(change => change.span.start)
+  all = edits.sorted_by(change => change.span.start)
   var new = Topic.parse(spliced(topic.text, whole(topic)[0], all))
   pinning = pins_as_before(new, topic)
   if not pinning.is_empty() { new = Topic.parse(spliced(new.text, whole(new)[0], pinning)) }
@@ -43,11 +42,13 @@ pub fn respell(topic: Topic, path: Str, edits: [Edit], keeps_texts: Bool = false
   }
 }
 
+// Returns the edits of some spellings, along with those of the links' texts that show them.
 // A heading that has no anchor is left out. It can't be pinned, and could come to take another's.
-fn text_edits(topic: Topic, path: Str, edits: [Edit]) -> List<Edit> {
+pub fn with_link_texts(topic: Topic, path: Str, edits: [Edit]) -> List<Edit> {
+  if edits.is_empty() { return [] }
   spellings = Map.of(edits, change => (change.span, change.text))
   left_out = topic.sections.filter(each => each.anchor.is_empty()).map(each => each.heading.content)
-  topic.link_texts.filter_map(link => {
+  edits + topic.link_texts.filter_map(link => {
     if covers(left_out, link.words.start) { return none }
     words = try link_texts.updated(topic.text, link, try spellings.get(link.spelling), path)
     some(Edit { span: link.words, text: words.into_bytes() })

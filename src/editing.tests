@@ -4,7 +4,8 @@ fn shown(topic: Topic?) -> Text { topic.map(made => made.text.utf8_lossy()) else
 
 fn with_first_reference(text: Str, spelling: Str) -> Text {
   topic = parse(text)
-  shown(respell(topic, "t.md", [Edit { span: topic.references[0], text: copy spelling.bytes }]))
+  edits = [Edit { span: topic.references[0], text: copy spelling.bytes }]
+  shown(respell(topic, "t.md", with_link_texts(topic, "t.md", edits)))
 }
 
 test "respelling a link that has a writer's own words changes nothing but the spelling" {
@@ -53,7 +54,7 @@ test "an edit of a link's text is refused unless it's from the old address to th
     Edit { span: topic.references[0], text: copy spelling.bytes },
   ]
 
-  expect shown(respell(topic, "t.md", edits, keeps_texts: true)) == "refused"
+  expect shown(respell(topic, "t.md", edits)) == "refused"
 }
 
 test "an edit inside an example is refused, even of white space at its end" {

@@ -27,7 +27,7 @@ pub fn rewrite(edit rehearsal: Rehearsal) {
 
 pub fn respelled(library: Library, path: Str, edits: [Edit]) -> Write {
   topic = library.topics[path]
-  new = editing.respell(topic, path, edits)
+  new = editing.respell(topic, path, editing.with_link_texts(topic, path, edits))
     else fail refuse("rewriting the references in {path} would change how it reads")
   Write { path, topic: new, origin: path, meant: library.targets(path, topic) }
 }
