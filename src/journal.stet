@@ -2,6 +2,8 @@
 // got, so the journal only has what they can't.
 import json { Json }
 import ./counting { Counts }
+import ./library { Library }
+import ./plan { Order }
 
 pub data Journal {
   plan: Text,
@@ -28,4 +30,11 @@ pub fn Journal.noted(self) -> Counts { Counts { references: @counts, link_texts:
 
 fn keep_highest(edit noted: Map<Text, Size>, found: Map<Text, Size>) {
   for path, count in found { noted[path] = max(count, noted.get(path) else 0) }
+}
+
+// Once the topics are placed, a file that's no longer at its old path has been moved too.
+pub fn Journal.orders_left(self, orders: [Order], library: Library) -> List<Order> {
+  orders.filter(order => {
+    not @is_placed or order.is_folder or library.files.get(order.from.path) is some(:plain)
+  })
 }

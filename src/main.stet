@@ -1,10 +1,11 @@
 // The command line.
 import cli
 import io
-import ./commands { Unfinished }
+import ./commands
 import ./disk { LibraryFolder }
 import ./editing
 import ./refusal { Refusal }
+import ./runs { Unfinished }
 import ./topics { Topic }
 
 // Apart from the journal, new folders' modes, and removing drafts and empty folders, all that's
@@ -21,8 +22,8 @@ claim never uses files except [
   LibraryFolder.commit,
 ]
 
-claim never uses LibraryFolder.commit except [commands.carry_out]
-claim never uses commands.carry_out except [commands.Run.finish]
+claim never uses LibraryFolder.commit except [runs.carry_out]
+claim never uses runs.carry_out except [runs.Run.write_rounds]
 
 // A topic's text either is read from the disk, or comes from an edit that leaves its code alone.
 claim never uses Topic.parse except [LibraryFolder.load, editing.respell, editing.rearrange]
