@@ -1,9 +1,11 @@
 // Divides a topic into blocks, by CommonMark's rules. That takes following quotes, lists and
 // MkDocs' notes, since they decide whether an indented line or a fence is a code example.
-part lines
+part marks
 
+import ./fences { Fence, opening_fence }
 import ./inlines { Found }
-import ./syntax { Span, blanks, line_ends, next_line, white_space }
+import ./lines { Container, Line, code_indent, is_rule, run_size }
+import ./syntax { Span, blanks, line_ends, white_space }
 
 pub type Kind =
   | paragraph
@@ -22,14 +24,12 @@ pub data Block { kind: Kind, lines: Span, content: Span, is_nested: Bool }
 // lines can be read in one piece, at its own offsets. `body_start` is after any front matter.
 pub data Layout { masked: List<u8>, body_start: Size, blocks: List<Block> }
 
-type Container = quote | item(width: Int) | note(width: Int) | footnote(label: Text, start: Size)
-
 // What the open block is, which decides the line that ends it.
 type Leaf =
   | paragraph
   | table
   | indented_code
-  | fenced_code(mark: u8, size: Int)
+  | fenced_code(Fence)
   | html(until: Text)        // Empty if a blank line ends it.
   | html_example(end: Size)  // A block of HTML that goes on until an example in it has ended.
 
@@ -119,9 +119,9 @@ fn Scanner.continue_verbatim(edit self, line: Line) -> Bool {
       if line.indent() < code_indent { return false }
       @extend(line)
     }
-    :fenced_code(mark, size) => {
+    :fenced_code(fence) => {
       @extend(line)
-      if line.indent() < code_indent and closes_fence(line.rest(@text), mark, size) { @close() }
+      if line.indent() < code_indent and fence.is_closed_by(line.rest(@text)) { @close() }
     }
     :html(until) => {
       if until.is_empty() and line.is_blank() { return @follow_example(open.start) }
@@ -200,7 +200,7 @@ fn Scanner.add_text(edit self, line: Line, depth: Size) {
     @close_down_to(depth)
     @push(:heading(level), Span { start: line.start, end: line.next }, content)
   } else if opening_fence(rest) is some(fence) {
-    @begin(fence, line, depth)
+    @begin(:fenced_code(fence), line, depth)
   } else if html_ending(rest, is_in_paragraph) is some(until) {
     @begin(:html(until), line, depth)
     @add_html(line, until)
@@ -251,7 +251,7 @@ fn Scanner.close(edit self) {
   kind: Kind = match open.leaf {
     :table => return
     :paragraph => :paragraph
-    :indented_code | :fenced_code(_, _) => :code
+    :indented_code | :fenced_code(_) => :code
     :html(_) | :html_example(_) => :html
   }
 

@@ -102,10 +102,10 @@ test "a page break can stand above an underline" {
 }
 
 // An @ stands for a line's only character.
-const lines: List<Text> = ["@", " @ ", "> @", "- @", "a", "", "---", "===", "# a", "```", "|-|"]
+const odd_lines: List<Text> = ["@", " @ ", "> @", "- @", "a", "", "---", "===", "# a", "```", "|-|"]
 
 test "a line with only a control character divides a topic as a line of text does" {
-  text = [each(lines), each(lines[..4]), each(lines)].join("\n")
+  text = [each(odd_lines), each(odd_lines[..4]), each(odd_lines)].join("\n")
   control = each("\u{1}", "\u{b}", "\u{c}", "\u{1a}")
   expect scan(text.replace("@", control)).blocks == scan(text.replace("@", "x")).blocks
 }

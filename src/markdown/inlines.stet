@@ -2,7 +2,7 @@
 part marked
 
 import html
-import ./blocks
+import ./fences { fence_end }
 import ./syntax { Span, Tag, white_space }
 
 // Something with a name, and where it is in the topic.

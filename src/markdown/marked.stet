@@ -44,7 +44,7 @@ fn Found.scan_marked(edit self, text: [u8], start: Size, defined: Set<Text>) -> 
 
 // If a fence opens on this line, returns the position after its last one.
 fn Found.scan_fence(edit self, text: [u8], start: Size) -> Size? {
-  fence = Span { start, end: try blocks.fence_end(text, start) }
+  fence = Span { start, end: try fence_end(text, start) }
   @code.push(fence)
 
   // An HTML example that's open in it still keeps the block going past a blank line.
@@ -100,7 +100,7 @@ fn Found.is_stray_backtick(self, text: [u8], start: Size) -> Bool {
   if line_start == end { return false }
   while line_start < end {
     line_end = syntax.next_line(text, line_start)
-    if blocks.fence_end(text[..line_end], line_start) is not none { return true }
+    if fence_end(text[..line_end], line_start) is not none { return true }
     line_start = line_end
   }
 
