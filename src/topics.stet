@@ -123,16 +123,13 @@ fn definitions_in(masked: [u8], block: Block) -> List<Definition> {
 }
 
 fn scan_block(masked: [u8], block: Block, defined: Set<Text>) -> Found {
-  var found = Found {}
   match block.kind {
-    :paragraph | :cell | :heading(_) => found.scan_text(masked, block.content, defined)
-    :html => found.scan_html(masked, block.content, defined)
-    :code => found.code.push(block.lines)
-    :definition(_) => found.references.push(block.content)
-    :footnote(_) => {}
+    :paragraph | :cell | :heading(_) => inlines.find_in_text(masked, block.content, defined)
+    :html => inlines.find_in_html(masked, block.content, defined)
+    :code => Found { code: [block.lines] }
+    :definition(_) => Found { references: [block.content] }
+    :footnote(_) => Found {}
   }
-
-  found
 }
 
 // Returns where the anchors begin that lead a reader to the block with this index, because only

@@ -3,7 +3,7 @@
 part marks
 
 import ./fences { Fence, opening_fence }
-import ./inlines { Found }
+import ./inlines
 import ./lines { Container, Line, code_indent, is_rule, run_size }
 import ./syntax { Span, blanks, line_ends, white_space }
 
@@ -147,9 +147,7 @@ fn Scanner.add_html(edit self, line: Line, until: Str) {
 // `start` on, that ends further down. Returns whether it has.
 fn Scanner.follow_example(edit self, start: Size) -> Bool {
   edit open = @open else panic("no block is open")
-  var found = Found {}
-  found.scan_html(@text, Span { start, end: open.end })
-  name = found.open_example else return false
+  name = inlines.example_left_open(@text, Span { start, end: open.end }) else return false
   open.leaf = :html_example(element_end(@text, open.end, name) else return false)
   true
 }

@@ -15,22 +15,53 @@ pub data LinkText { words: Span, spelling: Span, is_markdown: Bool }
 // The lines that define a link's label or a footnote.
 pub data Definition { label: Text, lines: Span }
 
-// An `<a href>` that hasn't been closed. Its text begins at `start`.
-pub data OpenLink { spelling: Span, start: Size }
-
 pub data Found {
   references: List<Span> = [],     // each one's spelling
   example_links: List<Span> = [],  // those of images and clickable links in code
   link_texts: List<LinkText> = [],
-  open_link: OpenLink? = none,
   anchors: List<Named> = [],
   labels: List<Named> = [],            // where a definition or a footnote is used
   definitions: List<Definition> = [],  // those in marked HTML
   code: List<Span> = [],
   markup: List<Span> = [],  // what a reader doesn't see as text
-  unclosed: Set<Text> = Set(),  // closers that the rest of the block doesn't have
+}
+
+// Reads a paragraph, a heading or a cell. `defined` has the labels that the topic defines.
+pub fn find_in_text(topic: [u8], content: Span, defined: Set<Text>) -> Found {
+  var scanner = Scanner {}
+  scanner.scan_text(topic, content, defined)
+  take scanner.found
+}
+
+// Reads a block of HTML, in which Markdown's marks mean nothing outside a marked element.
+pub fn find_in_html(topic: [u8], content: Span, defined: Set<Text>) -> Found {
+  var scanner = Scanner {}
+  scanner.scan_html(topic, content, defined)
+  take scanner.found
+}
+
+// If some HTML ends inside an element that holds code, returns that element's name.
+internal fn example_left_open(topic: [u8], content: Span, within: Within = :prose) -> Text? {
+  var scanner = Scanner { within }
+  scanner.scan_html(topic, content)
+  scanner.open_example
+}
+
+// What the text that's being read is part of. Only in prose can HTML be marked as Markdown.
+internal type Within =
+  | prose
+  | example  // a `pre` or a `code`, where only images and clickable links are listed
+  | fence    // one in marked HTML, which is only read for an example that it leaves open
+
+// An `<a href>` that hasn't been closed. Its text begins at `start`.
+type OpenLink { spelling: Span, start: Size }
+
+type Scanner {
+  found: Found = Found {},
+  within: Within = :prose,
+  open_link: OpenLink? = none,
   open_example: Text? = none,  // the element that holds code, if a block of HTML ends inside one
-  is_in_example: Bool = false,  // then only images and clickable links are listed
+  unclosed: Set<Text> = Set(),  // closers that the rest of the block doesn't have
   marked: Map<Text, Int> = Map(),  // the closing tags that each open marked element waits for
 }
 
@@ -40,8 +71,7 @@ type Brackets { openers: List<Opener> = [], link_count: Int = 0 }
 
 const special = ascii_set("\\`<[]!")
 
-// Reads a paragraph, a heading or a cell. `defined` has the labels that the topic defines.
-pub fn Found.scan_text(edit self, topic: [u8], content: Span, defined: Set<Text>) {
+fn Scanner.scan_text(edit self, topic: [u8], content: Span, defined: Set<Text>) {
   text = topic[..content.end]
   var at = content.start, brackets = Brackets {}
   loop {
@@ -51,7 +81,7 @@ pub fn Found.scan_text(edit self, topic: [u8], content: Span, defined: Set<Text>
 }
 
 // Reads what begins with a special byte, and returns the position after it.
-fn Found.scan_mark(
+fn Scanner.scan_mark(
   edit self,
   text: [u8],
   at: Size,
@@ -61,7 +91,7 @@ fn Found.scan_mark(
   is_image = text[at..].starts_with("![")
   if text[at] == '`' {
     end = code_span_end(text, at) else return text.skip(at, "`")
-    @code.push(Span { start: at, end })
+    @found.code.push(Span { start: at, end })
     end
   } else if text[at] == '<' {
     autolink_end(text, at) else @scan_tag(text, at, defined) else at + 1
@@ -80,8 +110,7 @@ fn Found.scan_mark(
   }
 }
 
-// Reads a block of HTML, in which Markdown's marks mean nothing outside a marked element.
-pub fn Found.scan_html(edit self, topic: [u8], content: Span, defined: Set<Text> = Set()) {
+fn Scanner.scan_html(edit self, topic: [u8], content: Span, defined: Set<Text> = Set()) {
   text = topic[..content.end]
   var at = content.start
   loop {
@@ -112,7 +141,7 @@ fn autolink_end(text: [u8], at: Size) -> Size? {
 
 // Returns the position after a comment or a tag, or after the whole element if it holds code. In a
 // block of HTML, one that isn't closed takes the rest of the block.
-fn Found.scan_tag(
+fn Scanner.scan_tag(
   edit self,
   text: [u8],
   start: Size,
@@ -122,7 +151,7 @@ fn Found.scan_tag(
   unclosed_end: Size? = if is_block { text.size } else { none }
   if text[start..].starts_with("<!--") {
     end = try (@closer_end(text, start + 2, "-->") else unclosed_end)
-    @markup.push(Span { start, end })
+    @found.markup.push(Span { start, end })
     return end
   }
 
@@ -132,41 +161,44 @@ fn Found.scan_tag(
   }
 
   if is_block { @track_marking(text, tag) }
-  @markup.push(Span { start, end: tag.end })
+  @found.markup.push(Span { start, end: tag.end })
   for (key, value) in tag.attributes {
     is_shown = not tag.is_closing
       and if key == "href" { tag.name == "a" } else { tag.name != "script" }
-    if @is_in_example and not is_shown { continue }
+    if @within is :example and not is_shown { continue }
     if key == "srcset" {
-      @references.extend(srcset_paths(text, value))
+      @found.references.extend(srcset_paths(text, value))
     } else if key is "href" | "src" | "poster" or (key == "data" and tag.name == "object") {
-      @references.push(unpadded(text, value))
+      @found.references.push(unpadded(text, value))
     }
   }
 
   for value in tag.anchors() {
-    @anchors.push(Named { name: html.unescape_attribute(value.of(text).utf8_lossy()), at: start })
+    @found.anchors.push(Named {
+      name: html.unescape_attribute(value.of(text).utf8_lossy()),
+      at: start,
+    })
   }
 
   if tag.is_closing or not syntax.holds_code(tag.name) { return tag.end }
   shows_links = tag.name is "pre" | "code"
-  if shows_links and @is_in_example { return tag.end }
+  if shows_links and @within is :example { return tag.end }
 
   closed = @closer_end(text, tag.end, "</{tag.name}>")
   if closed is some(end) {
-    @markup.push(Span { start: end - "</{tag.name}>".size, end })
+    @found.markup.push(Span { start: end - "</{tag.name}>".size, end })
   }
 
   end = closed else unclosed_end else return tag.end
   if closed is none { @open_example = tag.name }
   example = Span { start: tag.end, end }
-  @code.push(example)
+  @found.code.push(example)
   if shows_links { @scan_example(text, example, defined, is_block) }
   end
 }
 
 // As in a browser, any `<a>` or `</a>` ends the link before it.
-fn Found.scan_link_tag(edit self, text: [u8], start: Size, tag: Tag, is_markdown: Bool) {
+fn Scanner.scan_link_tag(edit self, text: [u8], start: Size, tag: Tag, is_markdown: Bool) {
   before = @open_link.take()
   if tag.is_closing {
     link = before else return
@@ -176,11 +208,11 @@ fn Found.scan_link_tag(edit self, text: [u8], start: Size, tag: Tag, is_markdown
   }
 }
 
-fn Found.add_link_text(edit self, text: [u8], content: Span, spelling: Span, is_markdown: Bool) {
+fn Scanner.add_link_text(edit self, text: [u8], content: Span, spelling: Span, is_markdown: Bool) {
   var words = unpadded(text, content)
   while inside_emphasis(text, words, is_markdown) is some(inner) { words = inner }
-  if reaches_into(@markup, words) or reaches_into(@code, words) { return }
-  @link_texts.push(LinkText { words, spelling, is_markdown })
+  if reaches_into(@found.markup, words) or reaches_into(@found.code, words) { return }
+  @found.link_texts.push(LinkText { words, spelling, is_markdown })
 }
 
 fn reaches_into(found: [Span], words: Span) -> Bool {
@@ -206,11 +238,11 @@ fn inside_emphasis(text: [u8], outer: Span, is_markdown: Bool) -> Span? {
 }
 
 // What's in a `pre` or a `code` is still HTML, and in a paragraph it's still Markdown.
-fn Found.scan_example(edit self, text: [u8], example: Span, defined: Set<Text>, is_block: Bool) {
-  var inside = Found { is_in_example: true }
+fn Scanner.scan_example(edit self, text: [u8], example: Span, defined: Set<Text>, is_block: Bool) {
+  var inside = Scanner { within: :example }
   if is_block { inside.scan_html(text, example) } else { inside.scan_text(text, example, defined) }
-  @example_links.extend(inside.references)
-  @labels.extend(inside.labels)
+  @found.example_links.extend(inside.found.references)
+  @found.labels.extend(inside.found.labels)
 }
 
 // A browser ignores white space around an address.
@@ -248,7 +280,7 @@ fn find_unbraced(text: [u8], start: Size, wanted: AsciiSet) -> Size {
 
 // Returns the position after the next `closer`. A search that fails isn't repeated, or a long block
 // full of unclosed tags would take minutes.
-fn Found.closer_end(edit self, text: [u8], start: Size, closer: Str) -> Size? {
+fn Scanner.closer_end(edit self, text: [u8], start: Size, closer: Str) -> Size? {
   if @unclosed.has(closer) { return none }
   for at in start..text.size {
     if text[at..].starts_with_no_case_ascii(closer) { return at + closer.size }
@@ -259,7 +291,7 @@ fn Found.closer_end(edit self, text: [u8], start: Size, closer: Str) -> Size? {
 }
 
 // If the brackets from `opener` to `close` are a link or an image, returns the position after it.
-fn Found.scan_link(
+fn Scanner.scan_link(
   edit self,
   text: [u8],
   opener: Opener,
@@ -268,7 +300,7 @@ fn Found.scan_link(
 ) -> Size? {
   var end = close + 1
   if inline_destination(text, end) is some((spelling, after)) {
-    @references.push(spelling)
+    @found.references.push(spelling)
     if not opener.is_image {
       @add_link_text(text, Span { start: opener.at + 1, end: close }, spelling, is_markdown: true)
     }
@@ -277,16 +309,16 @@ fn Found.scan_link(
   } else {
     (label, after) = try used_label(text, opener.at, close)
     if not defined.has(label) { return none }
-    @labels.push(Named { name: label, at: opener.at })
+    @found.labels.push(Named { name: label, at: opener.at })
     end = after
   }
 
-  @markup.push(Span {
+  @found.markup.push(Span {
     start: if opener.is_image { opener.at - 1 } else { opener.at },
     end: if opener.is_image { close } else { opener.at + 1 },
   })
 
-  @markup.push(Span { start: close, end })
+  @found.markup.push(Span { start: close, end })
   end
 }
 

@@ -1,10 +1,10 @@
 import tasks
 
 fn scanned(text: Str) -> Found {
-  var found = Found {}
-  found.scan_text(text, Span { start: 0, end: text.size }, Set.of(["guide", "^1"]))
-  found
+  find_in_text(text, Span { start: 0, end: text.size }, Set.of(["guide", "^1"]))
 }
+
+fn scanned_html(text: Str) -> Found { find_in_html(text, Span { start: 0, end: text.size }, Set()) }
 
 fn references(text: Str) -> Text {
   scanned(text).references.map(span => span.of(text).utf8_lossy()).join(" ")
@@ -53,9 +53,7 @@ test "code hides references" {
 
 test "a block of HTML has no Markdown in it" {
   text = `<td>[a](a.md) <a href="b.md"> <pre><a href="c.md"></pre> <!-- <a href="d.md">`
-  var found = Found {}
-  found.scan_html(text, Span { start: 0, end: text.size })
-  expect found.references.map(span => span.of(text).utf8_lossy()) == ["b.md"]
+  expect scanned_html(text).references.map(span => span.of(text).utf8_lossy()) == ["b.md"]
 }
 
 // The pieces that tags are made of, between semicolons.
@@ -65,8 +63,8 @@ const tag_marks =
 test "a block of HTML has the references that a browser finds in it" (picks: List<u8>) {
   pieces = tag_marks.split(';').list()
   text = picks.map(pick => pieces[pick % pieces.size]).join("") + "x'\"'\">"
-  var found = Found {}, expected = List<Text>()
-  found.scan_html(text, Span { start: 0, end: text.size })
+  var expected = List<Text>()
+  found = scanned_html(text)
   for token in html.tokens(text) {
     :start(tag) = token else continue
     for (key, value) in tag.attributes {
@@ -91,9 +89,7 @@ test "any tag's id is an anchor, and so is a link's name" {
 test "examples inside examples are read quickly" {
   text = "<pre><code>".repeat(50_000) + "<a href=a.md>"
   links = tasks.isolated(limits: tasks.Limits { cpu: :total(5s) }, () => {
-    var found = Found {}
-    found.scan_html(text, Span { start: 0, end: text.size })
-    found.example_links
+    scanned_html(text).example_links
   })
 
   expect links.map(span => span.of(text).utf8_lossy()) == ["a.md"]
@@ -109,9 +105,7 @@ test "a long block of marked HTML is read quickly" {
     each("x<y ", "<td markdown>`a`</td>", "<b markdown>\n", "[a\n", "~~~\n", "`</i><i markdown>\n")
   text = "<div markdown>\n{piece.repeat(20_000)}[a](a.md)"
   links = tasks.isolated(limits: tasks.Limits { cpu: :total(5s) }, () => {
-    var found = Found {}
-    found.scan_html(text, Span { start: 0, end: text.size })
-    found.references
+    scanned_html(text).references
   })
 
   expect links.map(span => span.of(text).utf8_lossy()) == ["a.md"]

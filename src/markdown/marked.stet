@@ -3,12 +3,12 @@
 part of inlines
 
 // Notes a tag in a block of HTML. An example stays code, whatever its attributes.
-fn Found.track_marking(edit self, text: [u8], tag: Tag) {
+fn Scanner.track_marking(edit self, text: [u8], tag: Tag) {
   if edit @marked.get(tag.name) is some(depth) {
     depth += if tag.is_closing { -1 } else { 1 }
     if depth == 0 { _ = @marked.swap_remove(tag.name) }
   } else if not tag.is_closing
-      and not @is_in_example
+      and @within is :prose
       and not syntax.holds_code(tag.name)
       and tag.attributes.any(((key, value)) => key == "markdown" and value.of(text) != "0".bytes) {
     @marked[tag.name] = 1
@@ -19,7 +19,7 @@ const marked_special = ascii_set("\\`<[]!\r\n")
 const tag_or_line_end = ascii_set("<\r\n")
 
 // Reads on from a marked tag, and returns the position after the last marked element has ended.
-fn Found.scan_marked(edit self, text: [u8], start: Size, defined: Set<Text>) -> Size {
+fn Scanner.scan_marked(edit self, text: [u8], start: Size, defined: Set<Text>) -> Size {
   is_last_on_line = text.get(start + text[start..].find_in_or_end(tag_or_line_end)) != '<'
   var at = if is_last_on_line { @scan_fence(text, start) else start } else { start }
   var brackets = Brackets {}
@@ -43,27 +43,17 @@ fn Found.scan_marked(edit self, text: [u8], start: Size, defined: Set<Text>) -> 
 }
 
 // If a fence opens on this line, returns the position after its last one.
-fn Found.scan_fence(edit self, text: [u8], start: Size) -> Size? {
+fn Scanner.scan_fence(edit self, text: [u8], start: Size) -> Size? {
   fence = Span { start, end: try fence_end(text, start) }
-  @code.push(fence)
+  @found.code.push(fence)
 
   // An HTML example that's open in it still keeps the block going past a blank line.
-  if fence.end == text.size { @open_example = example_left_open(text, fence) }
+  if fence.end == text.size { @open_example = example_left_open(text, fence, :fence) }
   fence.end
 }
 
-// Returns the element that holds code, if plain HTML would end inside one.
-fn example_left_open(text: [u8], content: Span) -> Text? {
-  var found = Found {}, at = content.start
-  while text[at..].find('<') is some(gap) {
-    at = found.scan_tag(text, at + gap, Set(), is_block: true) else at + gap + 1
-  }
-
-  found.open_example
-}
-
 // If this line defines a link's label, returns the position after it.
-fn Found.scan_definition(edit self, text: [u8], start: Size) -> Size? {
+fn Scanner.scan_definition(edit self, text: [u8], start: Size) -> Size? {
   lines = Span { start, end: syntax.next_line(text, start) }
   found = try syntax.definition(text[..lines.end], text.skip(start, syntax.blanks))
   spelling = found.destination.of(text)
@@ -73,8 +63,8 @@ fn Found.scan_definition(edit self, text: [u8], start: Size) -> Size? {
     return none
   }
 
-  @references.push(found.destination)
-  @definitions.push(Definition { label: found.label, lines })
+  @found.references.push(found.destination)
+  @found.definitions.push(Definition { label: found.label, lines })
   lines.end
 }
 
@@ -94,7 +84,7 @@ fn is_tag(text: [u8], start: Size) -> Bool {
 }
 
 // A code span can't reach into a fence, or run over lines and out of its marked element.
-fn Found.is_stray_backtick(self, text: [u8], start: Size) -> Bool {
+fn Scanner.is_stray_backtick(self, text: [u8], start: Size) -> Bool {
   end = code_span_end(text, start) else return true
   var line_start = syntax.next_line(text[..end], start)
   if line_start == end { return false }
