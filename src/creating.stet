@@ -118,7 +118,7 @@ fn with_stubs_of(take topic: Topic, replaced: read Topic?) -> Topic? {
 
 // Only a stub may be replaced, by the topic that it leads to.
 fn check_replaceable(rehearsal: Rehearsal, source: Str, path: Str, existing: Topic) {
-  if not existing.is_only_stubs() { fail refusal.taken(path, source) }
+  if not existing.has_moved_leaving_only_stubs() { fail refusal.taken(path, source) }
 
   end = rehearsal.atlas.follow(Address { path })
   if rehearsal.homes.of(end) != Address { path } {

@@ -32,7 +32,7 @@ test "splits can be nested, in a topic that moves too" {
     "move a.md -> m.md\nsplit a.md#c -> c.md\nsplit a.md#b -> b.md",
   )
   expect texts[..3] == ["# A\n\n## E\n", "# C\n", "# B\n\n## D\n"]
-  expect topic(texts[3]).is_only_stubs() and topic(texts[3]).stubs.size == 6
+  expect topic(texts[3]).has_moved_leaving_only_stubs() and topic(texts[3]).stubs.size == 6
 }
 
 test "each side gets the definitions and footnotes that it uses" {

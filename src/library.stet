@@ -61,7 +61,7 @@ pub spec fn is_entry_in(root: Root, topic: Topic, address: Address, entry: Entry
   } else if topic.stubs.last_where(each => each.anchor == anchor) is some(stub) {
     entry is some(:stub(next)) and target_in(root, address.path, topic, stub.spelling) == next
   } else if anchor == "" {
-    entry is some(:section(opening)) and opening == topic.opening_text
+    entry is some(:section(opening)) and opening == topic.opening_wording
   } else {
     entry is none
   }
@@ -154,7 +154,7 @@ pub fn chart(edit entries: Map<Address, Entry>, root: Root, path: Str, topic: To
     }
   }
 
-  entries[Address { path }] = :section(topic.opening_text)
+  entries[Address { path }] = :section(topic.opening_wording)
   for i, stub in topic.stubs {
     invariant every address: Address {
       if address.path != path {
@@ -163,7 +163,7 @@ pub fn chart(edit entries: Map<Address, Entry>, root: Root, path: Str, topic: To
         entries.get(address) is some(:stub(next))
           and target_in(root, path, topic, last.spelling) == next
       } else if address.anchor == "" {
-        entries.get(address) is some(:section(opening)) and opening == topic.opening_text
+        entries.get(address) is some(:section(opening)) and opening == topic.opening_wording
       } else {
         not entries.has(address)
       }

@@ -83,8 +83,8 @@ fn note_updatable(edit homes: Homes, path: Str, topic: Topic) {
     homes.updatable[Address { path, anchor: section.anchor }] = wording.updatable()
   }
 
-  if not topic.opening_text.links.is_empty() {
-    homes.updatable[Address { path }] = topic.opening_text.updatable()
+  if not topic.opening_wording.links.is_empty() {
+    homes.updatable[Address { path }] = topic.opening_wording.updatable()
   }
 }
 

@@ -69,7 +69,7 @@ pub fn retire(edit rehearsal: Rehearsal) {
       not in_use.has(address) and not rehearsal.library.published.has(address)
     })
 
-    if unneeded.size == topic.stubs.size and topic.is_only_stubs() {
+    if unneeded.size == topic.stubs.size and topic.has_moved_leaving_only_stubs() {
       writes.push(Write { path, topic: none, origin: path, meant: [] })
       continue
     }

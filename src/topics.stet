@@ -12,12 +12,12 @@ pub data Section { heading: Heading, anchor: Text, start: Size }
 // Each list is in the order of the text. A stub's anchor and link are only listed in `stubs`.
 // `example_links` are the references that are inside `code`, and so can't be rewritten.
 // `opening` is where a reader first sees something of the topic's own, or else the end of the text.
-// `opening_text` is what they see there.
+// `opening_wording` is what they see there.
 pub type Topic {
   pub readonly text: List<u8>,
   pub readonly body_start: Size,
   pub readonly opening: Size,
-  pub readonly opening_text: Wording,
+  pub readonly opening_wording: Wording,
   pub readonly sections: List<Section>,
   pub readonly html_anchors: List<Named>,
   pub readonly references: List<Span>,
@@ -67,7 +67,7 @@ pub fn Topic.parse(take text: List<u8>) -> Topic {
 
   Topic {
     body_start: layout.body_start,
-    opening_text: text_at(opening, text, layout, sections, all),
+    opening_wording: wording_at(opening, text, layout, sections, all),
     sections,
     html_anchors: all.anchors,
     references: (all.references + all.example_links).sorted_by(span => span.start),
@@ -97,12 +97,12 @@ pub fn Topic.link_words(self) -> List<List<u8>> {
   @link_texts.map(link => copy link.words.of(@text))
 }
 
-// Whether this is the stub for a whole topic, and nobody has written anything else in it.
-pub fn Topic.is_only_stubs(self) -> Bool {
+// Whether it has the stub for the whole topic, and nobody has written anything else in it.
+pub fn Topic.has_moved_leaving_only_stubs(self) -> Bool {
   @stubs.any(stub => stub.anchor.is_empty()) and @holds_only_stubs()
 }
 
-// The same, but the stubs may all be for sections.
+// The stubs may all be for sections.
 pub fn Topic.holds_only_stubs(self) -> Bool {
   not @stubs.is_empty() and ink(@text) == @stubs.sum(stub => ink(stub.line.of(@text)))
 }
@@ -187,7 +187,7 @@ fn opening_of(text: [u8], layout: Layout) -> Size {
 // Returns the block at this position, or the line if it's in none, in a form in which a move only
 // changes links' texts: without its references' spellings or the anchors that end it, and with a
 // heading's anchor always written out.
-fn text_at(at: Size, text: [u8], layout: Layout, sections: [Section], all: Found) -> Wording {
+fn wording_at(at: Size, text: [u8], layout: Layout, sections: [Section], all: Found) -> Wording {
   if sections.first_where(section => section.heading.lines.has(at)) is some(section) {
     var title = section.heading.wording
     title.add(" \{#{section.anchor}}")

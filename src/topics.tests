@@ -57,7 +57,7 @@ test "an anchor that stands above a heading belongs to its section" {
 }
 
 fn opens_on(text: Str) -> Text {
-  wording = parse(text).opening_text
+  wording = parse(text).opening_wording
   wording.start
     + wording.without(wording.updatable()).links.map(link => link.words + link.after).join("")
 }
@@ -101,8 +101,10 @@ test "a note's title can have a reference" {
 
 test "a stub is a paragraph of its own, and isn't in an example" {
   stub = "This topic has moved to [A](a.md). <!-- forwarding stub -->"
-  expect parse("{stub}\n").is_only_stubs() and parse("{stub}\n").references.is_empty()
-  expect parse("{stub}\n\nA note").stubs.size == 1 and not parse("{stub}\n\nA note").is_only_stubs()
+  expect parse("{stub}\n").has_moved_leaving_only_stubs()
+    and parse("{stub}\n").references.is_empty()
+  expect parse("{stub}\n\nA note").stubs.size == 1
+    and not parse("{stub}\n\nA note").has_moved_leaving_only_stubs()
   expect parse(each("```\n{stub}\n```", "> {stub}", "{stub}\nA note")).stubs.is_empty()
 }
 

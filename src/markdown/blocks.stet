@@ -264,7 +264,7 @@ fn Scanner.close(edit self) {
 fn Scanner.take_definitions(edit self) {
   while @open?.leaf is some(:paragraph) {
     open = (copy @open) else return
-    found = syntax.definition(@text[..open.end], open.start) else return
+    found = syntax.link_definition(@text[..open.end], open.start) else return
     @push(
       :definition(found.label),
       Span { start: open.line_start, end: found.end },

@@ -55,7 +55,7 @@ fn Scanner.scan_fence(edit self, text: [u8], start: Size) -> Size? {
 // If this line defines a link's label, returns the position after it.
 fn Scanner.scan_definition(edit self, text: [u8], start: Size) -> Size? {
   lines = Span { start, end: syntax.next_line(text, start) }
-  found = try syntax.definition(text[..lines.end], text.skip(start, syntax.blanks))
+  found = try syntax.link_definition(text[..lines.end], text.skip(start, syntax.blanks))
   spelling = found.destination.of(text)
   if found.label.starts_with("^")
       or spelling.contains("](")

@@ -199,9 +199,9 @@ pub fn loose_tag(text: [u8], at: Size) -> Tag? {
 pub fn holds_code(name: Str) -> Bool { name is "pre" | "code" | "script" | "style" | "textarea" }
 
 // `[label]: destination "title"`. `end` is where the next line begins.
-pub data Definition { label: Text, destination: Span, end: Size }
+pub data LinkDefinition { label: Text, destination: Span, end: Size }
 
-pub fn definition(text: [u8], at: Size) -> Definition? {
+pub fn link_definition(text: [u8], at: Size) -> LinkDefinition? {
   colon = try label_end(text, at)
   if text.get(colon) != ':' { return none }
   label = label_key(text[at + 1..colon - 1])
@@ -210,10 +210,10 @@ pub fn definition(text: [u8], at: Size) -> Definition? {
   if label.is_empty() or after == start { return none }
 
   if title_end(text, after) is some(title) and blank_line_end(text, title) is some(end) {
-    return Definition { label, destination: spelling, end }
+    return LinkDefinition { label, destination: spelling, end }
   }
 
-  Definition { label, destination: spelling, end: try blank_line_end(text, after) }
+  LinkDefinition { label, destination: spelling, end: try blank_line_end(text, after) }
 }
 
 // Returns where the next line begins, if the rest of this one is blank.

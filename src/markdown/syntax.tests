@@ -11,10 +11,10 @@ test "a destination ends at a space or at a parenthesis that it didn't open" {
 }
 
 test "a definition has nothing after its title" {
-  expect definition("[Power  Up]:\n a.md\n 'title' \nrest", 0)
-    == Definition { label: "power up", destination: Span { start: 14, end: 18 }, end: 29 }
-  expect definition("[a]: a.md\n'title' rest", 0)?.end == 10
-  expect definition(each("[a]: a.md rest", "[a]:", "[ ]: a.md", "[a] a.md"), 0) is none
+  expect link_definition("[Power  Up]:\n a.md\n 'title' \nrest", 0)
+    == LinkDefinition { label: "power up", destination: Span { start: 14, end: 18 }, end: 29 }
+  expect link_definition("[a]: a.md\n'title' rest", 0)?.end == 10
+  expect link_definition(each("[a]: a.md rest", "[a]:", "[ ]: a.md", "[a] a.md"), 0) is none
 }
 
 test "a tag's values may be quoted or bare" {
